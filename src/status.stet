@@ -1,0 +1,57 @@
+// The exit status of a dead process, as the kernel reports it.
+import unix
+
+pub type Status = exited(code: u8) | killed(signal: u8, dumped_core: Bool)
+
+// What a status says about a death. The first five name a cause by themselves. The others are
+// signals that anyone could have sent, so they only say how it died.
+pub type Manner =
+  | own_exit
+  | crash
+  | processor_limit
+  | file_size_limit
+  | broken_pipe
+  | sigkill
+  | hangup
+  | other_signal
+
+// Reads the number that waitpid gives. Returns none if it isn't that of a dead process.
+pub fn decode(wait_status: Int) -> Status? {
+  bits = try u16.of(wait_status)
+  signal = u8(bits & 0x7f)
+  match signal {
+    0 => :exited(u8(bits >> 8))
+    1..=64 => :killed(signal, (bits & 0x80) != 0)
+    else => none
+  }
+}
+
+table manner_of_signal(signal: u8) -> Manner {
+  1                                 => :hangup
+  4 or 5 or 6 or 7 or 8 or 11 or 31 => :crash  // SIGILL, TRAP, ABRT, BUS, FPE, SEGV and SYS
+  9                                 => :sigkill
+  13                                => :broken_pipe
+  24                                => :processor_limit
+  25                                => :file_size_limit
+  else                              => :other_signal
+}
+
+pub fn Status.manner(self) -> Manner {
+  match self {
+    :exited(_) => :own_exit
+    :killed(signal, _) => manner_of_signal(signal)
+  }
+}
+
+fn signal_name(number: Int) -> Text {
+  kind = unix.SignalKind.of_number(number) else return "signal {number}"
+  "SIG{kind.name.upper_ascii()}"
+}
+
+pub fn Status.describe(self) -> Text {
+  match self {
+    :exited(code) => "exited with code {code}"
+    :killed(signal, false) => "killed by {signal_name(signal)}"
+    :killed(signal, true) => "killed by {signal_name(signal)}, core dumped"
+  }
+}

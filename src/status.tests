@@ -1,0 +1,34 @@
+import unix { SignalKind }
+
+fn described(wait_status: Int) -> Text { decode(wait_status)?.describe() else "not a death" }
+
+test described {
+  0      => "exited with code 0"
+  0x0300 => "exited with code 3"
+  0x8900 => "exited with code 137"
+  9      => "killed by SIGKILL"
+  0x8b   => "killed by SIGSEGV, core dumped"
+  32     => "killed by signal 32"
+  0x137f => "not a death"  // This is a stop by SIGSTOP.
+  0xffff => "not a death"
+  -1     => "not a death"
+}
+
+test "each signal has its manner" {
+  kind = each(SignalKind.all)
+  expected: Manner = match kind {
+    :segv | :bus | :ill | :fpe | :abrt | :trap | :sys => :crash
+    :xcpu => :processor_limit
+    :xfsz => :file_size_limit
+    :pipe => :broken_pipe
+    :kill => :sigkill
+    :hup => :hangup
+    else => :other_signal
+  }
+
+  expect decode(kind.number)?.manner() == expected
+}
+
+test "an exit code that imitates a signal is still an exit" {
+  expect decode(137 << 8)?.manner() == :own_exit
+}
