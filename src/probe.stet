@@ -1,0 +1,105 @@
+// Reads a process's state from /proc. Nothing here can say that a process is dead: a missing file
+// may only mean that it has been hidden from us.
+import io
+import ./proc_text { Limits, MachineMemory, Pid, Stat, Terminal, Usage }
+
+// A pid alone doesn't name a process, since the kernel reuses them.
+pub data Identity { pid: Pid, start_time: Size }
+
+// The state of a living process, and of the machine, at one moment.
+pub data Sample {
+  at: MonotonicTime,
+  stat: Stat,
+  usage: Usage,
+  limits: Limits,
+  descriptors: Size?,  // how many are open, if we may know
+  oom_adjustment: OomAdjustment,
+  is_pty_listed: Bool,  // its terminal is in our /dev/pts
+  machine: Machine,
+}
+
+pub type OomAdjustment = Int where -1000 <= it <= 1000
+
+// Either is none if it couldn't be read.
+pub data Machine { oom_kills: Size?, memory: MachineMemory? }
+
+pub type Look =
+  | alive(Sample)
+  | leaving  // It's being killed or is exiting, so its figures no longer describe its life.
+  | unreadable(reason: Text)
+
+// The text of a file in /proc wasn't in the form that we know.
+type Garbled { file: Text }
+
+// Names and other fields in these files needn't be UTF-8.
+fn read_text(path: Path) -> Text { io.read(path).utf8_lossy() }
+
+// Returns none if the kernel doesn't count them, or the count can't be read.
+pub fn oom_kills() -> Size? {
+  proc_text.parse_oom_kills(read_text("/proc/vmstat") catch _ { return none })
+}
+
+fn machine_memory() -> MachineMemory? {
+  proc_text.parse_machine_memory(read_text("/proc/meminfo") catch _ { return none })
+}
+
+pub fn machine() -> Machine { Machine { oom_kills: oom_kills(), memory: machine_memory() } }
+
+// Returns none if it can't be read, for any reason.
+pub fn stat(pid: Pid) -> Stat? {
+  proc_text.parse_stat(io.read("/proc/{pid}/stat") catch _ { return none })
+}
+
+fn count_descriptors(pid: Pid) -> Size? {
+  // Since Linux 6.2 the folder's size is the count, which any user may read.
+  size = (io.stat("/proc/{pid}/fd") catch _ { return none })?.size
+  if size is some(count) and count > 0 { return Size.of(count) }
+  (io.list_names("/proc/{pid}/fd") catch _ { return none }).size
+}
+
+// Says whether a pseudo-terminal is in /dev/pts, which it leaves when its other end closes. Returns
+// none for any other terminal, or if we can't tell.
+pub fn is_pty_listed(terminal: Terminal?) -> Bool? {
+  number = try (try terminal).pty_number()
+  io.exists("/dev/pts/{number}") catch _ { return none }
+}
+
+// Read `machine_before` before you call this. The kernel counts an out-of-memory kill just as it
+// sends SIGKILL, so a process that's found alive afterward wasn't among the victims in that count.
+pub fn look(identity: Identity, machine_before: Machine) -> Look {
+  read_look(identity, machine_before) catch e {
+    match e {
+      io.Error(error) => :unreadable("{error.unquoted()}")
+      Garbled(garbled) => :unreadable("/proc/{identity.pid}/{garbled.file} is in an unknown form")
+    }
+  }
+}
+
+fn read_look(identity: Identity, machine_before: Machine) -> Look {
+  pid = identity.pid
+  at = Clock.monotonic()
+  status_text = read_text("/proc/{pid}/status")
+  limits_text = read_text("/proc/{pid}/limits")
+  adjustment_text = read_text("/proc/{pid}/oom_score_adj")
+  descriptors = count_descriptors(pid)
+
+  // This comes last, to vouch that all of the above was read from the same, living process.
+  seen = proc_text.parse_stat(io.read("/proc/{pid}/stat")) else fail Garbled { file: "stat" }
+  if seen.start_time != identity.start_time { return :unreadable("another process has its pid") }
+  if seen.is_exiting { return :leaving }
+
+  usage = proc_text.parse_usage(status_text) else fail Garbled { file: "status" }
+  if usage.has_sigkill_pending { return :leaving }
+
+  adjustment = adjustment_text.trim().to_int() else fail Garbled { file: "oom_score_adj" }
+  :alive(Sample {
+    at,
+    stat: seen,
+    usage,
+    limits: proc_text.parse_limits(limits_text) else fail Garbled { file: "limits" },
+    descriptors,
+    oom_adjustment: OomAdjustment.of(adjustment) else fail Garbled { file: "oom_score_adj" },
+    is_pty_listed: is_pty_listed(seen.terminal) == true,
+    machine: machine_before,
+  })
+}

@@ -1,0 +1,25 @@
+// The rolling record of one process.
+import ./probe { Sample }
+
+pub type Capacity = Int where it >= 2  // It takes two samples to show a trend.
+
+// The latest samples, oldest first.
+pub type Record { pub readonly capacity: Capacity, pub readonly samples: List<Sample> }
+  claim 1 <= @samples.size <= @capacity
+
+pub fn Record.new(capacity: Capacity, take first: Sample) -> Record {
+  Record { capacity, samples: [first] }
+}
+
+pub fn Record.add(edit self, take sample: Sample) {
+  // Only the oldest sample is ever dropped, and only to make room.
+  claim @samples == (old @samples + [old sample]).last_items(@capacity)
+  claim @capacity == old @capacity
+
+  if @samples.size == @capacity { @samples.remove(0) }
+  @samples.push(sample)
+}
+
+pub fn Record.oldest(self) -> read Sample { @samples[0] }
+pub fn Record.latest(self) -> read Sample { @samples[@samples.size - 1] }
+pub fn Record.previous(self) -> read Sample? { @samples.get(@samples.size - 2) }
