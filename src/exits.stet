@@ -1,0 +1,18 @@
+// Hears from the kernel when a process ends, though it isn't our child. exits.c answers the port,
+// with a pidfd for each process. A pidfd goes on naming that process even if its pid is reused.
+import glue
+
+pub port Exits {
+  // Returns an id that's good until it's forgotten, or none if that process isn't running.
+  follow(pid: Int) -> Int? fails glue.LibraryError
+
+  // Waits until a followed process ends, for at most `longest`. Returns the ids of all those that
+  // have ended since the last call, in the order of their ends.
+  wait(longest: Duration) within forever -> ok(List<Int>) | failed(glue.LibraryError)
+
+  // The status of an ended process, as waitpid would give it. The kernel has it from Linux 6.15,
+  // and only once the process's parent has reaped it.
+  wait_status(id: Int) readonly -> Int?
+
+  forget(id: Int)
+}
