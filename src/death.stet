@@ -1,0 +1,12 @@
+// All that's known about one death.
+import ./proc_text { Pid }
+import ./record { Record }
+import ./tracker { End }
+import ./words
+
+pub data Death { pid: Pid, record: Record, end: End }
+
+// The longest that it may have lived after its last sample.
+pub fn Death.unseen_time(self) -> Duration { @end.noticed - @record.latest().at }
+
+pub fn Death.label(self) -> Text { words.process(@record.latest().stat.name, @pid) }

@@ -1,0 +1,59 @@
+"""Helpers for the scripts that run the built program, $PROGRAM, on real processes."""
+import atexit
+import os
+import re
+import signal
+import subprocess
+import sys
+import time
+
+PROGRAM = os.environ["PROGRAM"]
+
+# Ends a script that hangs, and cleans up after it.
+signal.signal(signal.SIGALRM, lambda *_: sys.exit("the script took too long"))
+signal.alarm(120)
+
+
+def require_kept_statuses():
+    """Skips the script on a kernel that forgets a status once the process is reaped."""
+    if tuple(map(int, re.findall(r"\d+", os.uname().release)[:2])) < (6, 15):
+        with open(os.environ["SKIP_FILE"], "w") as reason:
+            reason.write("this needs Linux 6.15 or later")
+        sys.exit(0)
+
+
+def reset_signals():
+    """Keeps a child from inheriting signals that whoever ran the tests had ignored."""
+    for number in (signal.SIGHUP, signal.SIGINT, signal.SIGTERM, signal.SIGXCPU):
+        signal.signal(number, signal.SIG_DFL)
+
+
+def start(*command, **options):
+    process = subprocess.Popen(command, text=True, preexec_fn=reset_signals, **options)
+    atexit.register(process.kill)
+    return process
+
+
+def wait_until(condition):
+    while not condition():
+        time.sleep(0.02)
+
+
+def watch(*arguments, count=1):
+    """Starts the watcher, and returns once it's watching `count` processes."""
+    watcher = start(PROGRAM, *map(str, arguments), stdout=subprocess.PIPE, stderr=subprocess.PIPE)
+    for _ in range(count):
+        expect(watcher.stderr.readline(), "watching")
+    return watcher
+
+
+def accounts(watcher):
+    """Waits for the watcher to finish, and returns what it printed."""
+    output, errors = watcher.communicate()
+    assert watcher.returncode == 0, (watcher.returncode, errors)
+    return output
+
+
+def expect(text, *phrases):
+    for phrase in phrases:
+        assert phrase in text, f"expected {phrase!r} in:\n{text}"
