@@ -3,17 +3,18 @@ import unix
 
 pub type Status = exited(code: u8) | killed(signal: u8, dumped_core: Bool)
 
-// What a status says about a death. The first five name a cause by themselves. The others are
-// signals that anyone could have sent, so they only say how it died.
-pub type Manner =
-  | own_exit
-  | crash
-  | processor_limit
-  | file_size_limit
-  | broken_pipe
-  | sigkill
-  | hangup
-  | other_signal
+// A cause of death that a status names by itself.
+pub table Cause   | description: Str {
+  own_exit        | "it exited by itself"
+  crash           | "it crashed"
+  processor_limit | "it reached its processor limit"
+  file_size_limit | "it reached its limit on a file's size"
+  broken_pipe     | "it wrote to a pipe or a socket that had been closed"
+}
+
+// What a status says about a death. The last three are signals that anyone could have sent, so they
+// say how it died and not why.
+pub type Manner = named(Cause) | sigkill | hangup | other_signal
 
 // Reads the number that waitpid gives. Returns none if it isn't that of a dead process.
 pub fn decode(wait_status: Int) -> Status? {
@@ -28,17 +29,17 @@ pub fn decode(wait_status: Int) -> Status? {
 
 table manner_of_signal(signal: u8) -> Manner {
   1                                 => :hangup
-  4 or 5 or 6 or 7 or 8 or 11 or 31 => :crash  // SIGILL, TRAP, ABRT, BUS, FPE, SEGV and SYS
+  4 or 5 or 6 or 7 or 8 or 11 or 31 => :named(:crash)  // SIGILL, TRAP, ABRT, BUS, FPE, SEGV and SYS
   9                                 => :sigkill
-  13                                => :broken_pipe
-  24                                => :processor_limit
-  25                                => :file_size_limit
+  13                                => :named(:broken_pipe)
+  24                                => :named(:processor_limit)
+  25                                => :named(:file_size_limit)
   else                              => :other_signal
 }
 
 pub fn Status.manner(self) -> Manner {
   match self {
-    :exited(_) => :own_exit
+    :exited(_) => :named(:own_exit)
     :killed(signal, _) => manner_of_signal(signal)
   }
 }

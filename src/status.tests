@@ -17,10 +17,10 @@ test described {
 test "each signal has its manner" {
   kind = each(SignalKind.all)
   expected: Manner = match kind {
-    :segv | :bus | :ill | :fpe | :abrt | :trap | :sys => :crash
-    :xcpu => :processor_limit
-    :xfsz => :file_size_limit
-    :pipe => :broken_pipe
+    :segv | :bus | :ill | :fpe | :abrt | :trap | :sys => :named(:crash)
+    :xcpu => :named(:processor_limit)
+    :xfsz => :named(:file_size_limit)
+    :pipe => :named(:broken_pipe)
     :kill => :sigkill
     :hup => :hangup
     else => :other_signal
@@ -30,5 +30,5 @@ test "each signal has its manner" {
 }
 
 test "an exit code that imitates a signal is still an exit" {
-  expect decode(137 << 8)?.manner() == :own_exit
+  expect decode(137 << 8)?.manner() == :named(:own_exit)
 }
