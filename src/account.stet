@@ -2,16 +2,73 @@
 import time
 import unicode
 import ./death { Death }
+import ./inquest { Inquest }
 import ./probe { Sample }
+import ./verdicts { Explanation, Standing, Verdict, Weight }
 import ./words
 
-pub fn write(death: Death) -> Text { [heading(death), last_moments(death)].join("\n") }
+pub fn write(inquest: Inquest) -> Text {
+  summary = heading(inquest.death) + conclusion(inquest)
+  [summary, evidence(inquest), last_moments(inquest.death)].join("\n")
+}
 
 fn heading(death: Death) -> Text {
   var text = "{death.label()} vanished at {time.Timestamp.of(death.end.date).format_fixed(0)}"
   delay = death.end.noticed - death.end.earliest
   if delay > 1s { text.add(", or up to {words.seconds(delay)} earlier") }
   text.add("\nExit status: {death.end.status?.describe() else "not captured"}\n")
+  text
+}
+
+fn conclusion(inquest: Inquest) -> Text {
+  supported = verdicts.supported(inquest.death.end.status, inquest.findings)
+  match inquest.verdict {
+    :certain(cause) => {
+      others = supported.filter(explanation => not is_confirmed(explanation, inquest.verdict))
+      lead_up = if others.is_empty() { "" } else { "What may have led to that: {list(others)}.\n" }
+      "Cause: {cause.description}, as its exit status shows.\n{lead_up}"
+    }
+    :likely(explanation) => "Cause: probably {explanation.phrase}.\n"
+    :unknown if supported.is_empty() =>
+      "Cause: unknown. No explanation has strong enough evidence.\n"
+    :unknown => "Cause: unknown. The evidence can't choose between {list(supported)}.\n"
+  }
+}
+
+fn list(explanations: [Explanation]) -> Text { explanations.map(one => one.phrase).join(" and ") }
+
+// Whether the exit status names this very explanation.
+fn is_confirmed(explanation: Explanation, verdict: Verdict) -> Bool {
+  explanation == :processor_limit and verdict == :certain(:processor_limit)
+}
+
+table standing_text(standing: Standing) -> Str {
+  :ruled_out => "ruled out by the exit status"
+  :unlikely  => "unlikely"
+  :possible  => "possible"
+  :supported => "well supported"
+}
+
+table weight_text(weight: Weight) -> Str {
+  :strong_for     => "strongly for"
+  :weak_for       => "for"
+  :weak_against   => "against"
+  :strong_against => "strongly against"
+}
+
+fn evidence(inquest: Inquest) -> Text {
+  var text = ""
+  for finding in inquest.findings {
+    standing = if is_confirmed(finding.explanation, inquest.verdict) {
+      "confirmed by the exit status"
+    } else {
+      standing_text(finding.standing(inquest.death.end.status))
+    }
+
+    text.add("{finding.explanation.title}: {standing}\n")
+    for clue in finding.clues { text.add("  {weight_text(clue.weight)}: {clue.text}\n") }
+  }
+
   text
 }
 

@@ -1,10 +1,14 @@
 // All that's known about one death.
 import ./proc_text { Pid }
 import ./record { Record }
+import ./status { Manner }
 import ./tracker { End }
 import ./words
 
 pub data Death { pid: Pid, record: Record, end: End }
+
+// Returns none if no status was captured.
+pub fn Death.manner(self) -> Manner? { @end.status?.manner() }
 
 // The longest that it may have lived after its last sample.
 pub fn Death.unseen_time(self) -> Duration { @end.noticed - @record.latest().at }

@@ -5,6 +5,7 @@ import cli
 import io
 import system
 import ./account
+import ./inquest
 import ./proc_text { Pid }
 import ./record { Capacity }
 import ./watcher { Plan, Watcher }
@@ -40,7 +41,7 @@ fn run(options: Options) -> u8 {
   while watcher.has_work() {
     watcher.step() catch e { return complain(1, "{e}") }
     for death in watcher.take_settled() {
-      io.write_stdout("{account.write(death)}\n") catch e {
+      io.write_stdout("{account.write(inquest.hold(death))}\n") catch e {
         return complain(3, "an account was lost: {e}")
       }
     }

@@ -42,6 +42,14 @@ fn watch(arguments: Str, story: fn()) -> u8 {
 
 fn output() -> Text { Stdout.out.utf8_lossy() }
 
+// The cause in each account so far.
+fn causes() -> Text {
+  output().lines().filter_map(line => line.strip_prefix("Cause: ")).join(" | ")
+}
+
+const unknown = "unknown. No explanation has strong enough evidence."
+const own_exit = "it exited by itself, as its exit status shows."
+
 fn logged(words: Str) -> Int { Log.lines.count(line => line.contains(words)) }
 
 test "an account has the exit status and the last moments" {
@@ -56,6 +64,14 @@ test "an account has the exit status and the last moments" {
   expect output() == """
     kds (pid 40) vanished at 2027-03-01T09:00:01Z
     Exit status: exited with code 3
+    Cause: it exited by itself, as its exit status shows.
+
+    Processor limit: ruled out by the exit status
+      strongly against: it had no limit that could kill it
+    Memory limit: unlikely
+      strongly against: it had no limit on its address space or data
+    Descriptor limit: unlikely
+      against: it had 9 descriptors open, of the 100 allowed
 
     Last moments:
     before    memory  processor  descriptors  parent  terminal  free memory  OOM kills
@@ -110,4 +126,114 @@ test "a pid that can't be watched is an error" {
 
 test "a wrong command line is refused" {
   expect watch(each("", "0", "kds", "40 --keep 1", "40 --every 0s"), () => {}) == 2
+}
+
+// Watches a process that's given by `at_step` for each tenth of a second, and ends after the last.
+fn watch_changing(steps: Int, wait_status: Int?, at_step: fn(Int) -> FakeProcess) {
+  start(at_step(0))
+  expect watch("40", () => {
+    for step in 1..=steps {
+      show(at_step(step))
+      pass(100ms)
+    }
+
+    end(40, wait_status)
+  }) == 0
+}
+
+fn spin(cpu_limit: Str, steps: Int, wait_status: Int?) {
+  watch_changing(steps, wait_status, step => FakeProcess { pid: 40, cpu: 100ms * step, cpu_limit })
+}
+
+test "a busy process that dies at its processor limit" {
+  spin("3 3", 29, each(sigkill, none))
+  expect causes() == "probably its processor limit."
+}
+
+test "a busy process that's killed short of its processor limit" {
+  spin("3 3", 23, each(sigkill, none))
+  expect causes() == unknown and output().contains("had no time to use the rest")
+}
+
+test "the soft processor limit doesn't explain a SIGKILL" {
+  wait_status: Int? = each(sigkill, none)
+  spin("3 60", 29, wait_status)
+  expect causes() == if wait_status is none { "probably its processor limit." } else { unknown }
+}
+
+test "an exit at the processor limit is still an exit" {
+  spin("3 3", 29, 0)
+  expect causes() == own_exit and output().contains("Processor limit: ruled out")
+}
+
+test "SIGXCPU outranks a record that shows no limit" {
+  spin("unlimited unlimited", 5, 24)
+  expect causes() == "it reached its processor limit, as its exit status shows."
+  expect output().contains("Processor limit: confirmed by the exit status")
+}
+
+test "an idle process near its processor limit is weak evidence" {
+  watch_changing(20, sigkill, _ => FakeProcess { pid: 40, cpu: 2990ms, cpu_limit: "3 3" })
+  expect causes() == unknown and output().contains("Processor limit: possible")
+}
+
+fn leak_descriptors(wait_status: Int?) {
+  watch_changing(24, wait_status, step => FakeProcess { pid: 40, descriptors: 4 + 4 * step })
+}
+
+test "a leak of descriptors explains a death that has no status" {
+  leak_descriptors(none)
+  expect causes() == "probably its descriptor limit."
+}
+
+test "a leak of descriptors can lead to an exit" {
+  leak_descriptors(1 << 8)
+  expect causes() == own_exit
+    and output().contains("What may have led to that: its descriptor limit.")
+}
+
+test "a leak of descriptors doesn't explain a SIGKILL" {
+  leak_descriptors(sigkill)
+  expect causes() == unknown
+}
+
+test "sitting at the descriptor limit is weak evidence" {
+  watch_changing(20, none, _ => FakeProcess { pid: 40, descriptors: 100 })
+  expect causes() == unknown and output().contains("Descriptor limit: possible")
+}
+
+test "growing up to the limit on address space" {
+  address_space_limit = "{100 * mib}"
+  watch_changing(24, none, step => FakeProcess {
+    pid: 40,
+    memory: 2 * mib * step,
+    address_space_limit,
+  })
+
+  expect causes() == "probably its memory limit."
+}
+
+test "two limits at once leave the cause unknown" {
+  watch_changing(29, none, step => FakeProcess {
+    pid: 40,
+    cpu: 100ms * step,
+    cpu_limit: "3 3",
+    descriptors: 13 + 3 * step,
+  })
+
+  expect causes()
+    == "unknown. The evidence can't choose between its processor limit and its descriptor limit."
+}
+
+test "a record that stopped long before the death is weak evidence" {
+  start(FakeProcess { pid: 40 })
+  expect watch("40", () => {
+    show(FakeProcess { pid: 40, descriptors: 100 })
+    pass(500ms)
+    hide(40)
+    pass(1m)
+    end(40, none)
+  }) == 0
+
+  expect causes() == unknown and output().contains("against: the last sample was 60.")
 }
