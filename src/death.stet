@@ -1,11 +1,19 @@
 // All that's known about one death.
 import ./proc_text { Pid }
 import ./record { Record }
+import ./relatives { Relative }
 import ./status { Manner }
 import ./tracker { End }
 import ./words
 
-pub data Death { pid: Pid, record: Record, end: End }
+pub data Death {
+  pid: Pid,
+  record: Record,
+  end: End,
+  parent: Relative?,
+  leader: Relative?,       // none if it led its own session
+  is_terminal_gone: Bool,  // its pseudo-terminal closed after the last sample
+}
 
 // Returns none if no status was captured.
 pub fn Death.manner(self) -> Manner? { @end.status?.manner() }

@@ -1,5 +1,6 @@
 // Tests each explanation of a death.
 import ./death { Death }
+import ./family_clues
 import ./limit_clues
 import ./verdicts { Clue, Finding, Verdict, weak_against }
 import ./words
@@ -23,6 +24,8 @@ fn allow_for_age(death: Death, take clues: List<Clue>) -> List<Clue> {
 }
 
 fn gather(death: Death) -> List<Finding> {
+  session = Finding { explanation: :lost_session, clues: family_clues.session(death) }
+  is_session_lost = session.standing(death.end.status) == :supported
   [
     Finding {
       explanation: :processor_limit,
@@ -33,6 +36,8 @@ fn gather(death: Death) -> List<Finding> {
       explanation: :descriptor_limit,
       clues: allow_for_age(death, limit_clues.descriptors(death)),
     },
+    session,
+    Finding { explanation: :dying_parent, clues: family_clues.parent(death, is_session_lost) },
   ]
 }
 

@@ -12,7 +12,9 @@ with Env = FakeEnv.new(),
   Stdout, Console = FakeStdout.new(),
   Log = FakeLog.new()
 
+const sighup = 1
 const sigkill = 9
+const sigterm = 15
 
 fn start(process: FakeProcess) {
   show(process)
@@ -29,6 +31,7 @@ fn pass(time: Duration) { _ = tasks.sleep(time) }
 // Runs the watcher beside a story, which begins once it's watching. Returns its exit code.
 fn watch(arguments: Str, story: fn()) -> u8 {
   show_machine()
+  start(FakeProcess { pid: 1, name: "init", parent: 0 })
   Env.arguments = arguments.words().map(word => "{word}")
   (exit_code, _) = tasks.all(
     () => main(),
@@ -72,6 +75,11 @@ test "an account has the exit status and the last moments" {
       strongly against: it had no limit on its address space or data
     Descriptor limit: unlikely
       against: it had 9 descriptors open, of the 100 allowed
+    Lost session: unlikely
+      against: it had no terminal
+      against: its session leader, init (pid 1), outlived it
+    Dying parent: unlikely
+      strongly against: its parent, init (pid 1), outlived it
 
     Last moments:
     before    memory  processor  descriptors  parent  terminal  free memory  OOM kills
@@ -236,4 +244,121 @@ test "a record that stopped long before the death is weak evidence" {
   }) == 0
 
   expect causes() == unknown and output().contains("against: the last sample was 60.")
+}
+
+fn watch_with_parent(story: fn()) {
+  start(FakeProcess { pid: 30, name: "launcher" })
+  start(FakeProcess { pid: 40, parent: 30 })
+  expect watch("40", story) == 0
+  expect Exits.pidfds.is_empty()
+}
+
+fn orphan_for(time: Duration) {
+  end(30, 0)
+  show(FakeProcess { pid: 40, parent: 1 })
+  pass(time)
+}
+
+test "a parent that ends just before, even if the orphan is sampled in between" {
+  watch_with_parent(() => {
+    orphan_for(each(0s, 1s))
+    end(40, each(sigterm, sigkill, sighup, none))
+  })
+
+  expect causes() == "probably its dying parent."
+  expect output().contains("launcher (pid 30), ended just before it (exited with code 0)")
+}
+
+test "a parent that ends just after is weak evidence" {
+  watch_with_parent(() => {
+    end(40, sigkill)
+    end(30, 137 << 8)
+  })
+
+  expect causes() == unknown and output().contains("Dying parent: possible")
+}
+
+test "a parent that ended long before isn't blamed" {
+  watch_with_parent(() => {
+    orphan_for(2m)
+    end(40, sigkill)
+  })
+
+  expect causes() == unknown and output().contains("launcher (pid 30), ended 120.")
+}
+
+test "a crash outranks a dying parent" {
+  watch_with_parent(() => {
+    orphan_for(0s)
+    end(40, 11)
+  })
+
+  expect causes() == "it crashed, as its exit status shows."
+}
+
+test "a parent that becomes unreadable isn't taken for dead" {
+  watch_with_parent(() => {
+    hide(30)
+    end(40, sigkill)
+  })
+
+  expect causes() == unknown and output().contains("launcher (pid 30), outlived it")
+}
+
+const pty = "/dev/pts/3"
+
+// The display is a job of a login shell.
+fn watch_in_session(ignores_hangup: Bool, story: fn()) {
+  Fs.files[pty] = []
+  start(FakeProcess { pid: 30, name: "bash", session: 30, pty: 3 })
+  start(FakeProcess { pid: 40, parent: 30, session: 30, pty: 3, ignores_hangup })
+  expect watch("40", story) == 0
+  expect Exits.pidfds.is_empty()
+}
+
+fn close_terminal() { _ = Fs.files.swap_remove(pty) }
+
+test "a hangup takes the shell and its job, in either order" {
+  watch_in_session(false, () => {
+    close_terminal()
+    for pid in each([30, 40], [40, 30]) { end(pid, sighup) }
+  })
+
+  expect causes() == "probably a lost session."
+}
+
+test "a session that's lost just before explains a death that has no status" {
+  watch_in_session(false, () => {
+    end(30, none)
+    show(FakeProcess { pid: 40, session: 30 })
+    pass(each(0s, 1s))
+    end(40, none)
+  })
+
+  expect causes() == "probably a lost session."
+}
+
+test "a terminal that closes after a death is weak evidence" {
+  watch_in_session(false, () => {
+    end(40, none)
+    end(30, none)
+    close_terminal()
+  })
+
+  expect causes() == unknown and output().contains("Lost session: possible")
+}
+
+test "SIGHUP in a healthy session is weak evidence" {
+  watch_in_session(false, () => end(40, sighup))
+  expect causes() == unknown and output().contains("Lost session: possible")
+}
+
+test "a lost session isn't blamed under nohup" {
+  watch_in_session(true, () => {
+    close_terminal()
+    end(30, none)
+    end(40, none)
+  })
+
+  expect output().contains("Lost session: unlikely") and output().contains("ignoring SIGHUP")
 }

@@ -4,6 +4,7 @@ import ./death { Death }
 import ./probe { Identity, Machine }
 import ./proc_text { Pid }
 import ./record { Capacity, Record }
+import ./relatives { FollowedRelative, Relative }
 import ./tracker { FollowId, Tracker }
 import ./words
 
@@ -11,6 +12,11 @@ pub type Watched {
   pub readonly identity: Identity,
   pub readonly id: FollowId,
   record: Record,
+  parent: FollowedRelative? = none,
+  former_parent: FollowedRelative? = none,
+  leader: FollowedRelative? = none,
+  is_end_noted: Bool = false,
+  is_terminal_gone: Bool = false,
   unreadable_because: Text? = none,
   is_reported_unreadable: Bool = false,
 }
@@ -36,17 +42,41 @@ pub fn Watched.start(
     fail CannotWatch.not_running
   }
 
-  Watched { identity, id, record: Record.new(capacity, first) }
+  var process = Watched { identity, id, record: Record.new(capacity, first) }
+  process.follow_relatives(edit tracker)
+  process
 }
 
-pub fn Watched.release(self, edit tracker: Tracker) { tracker.forget(@id) }
+// Keeps up with the parent and the session in the latest sample.
+fn Watched.follow_relatives(edit self, edit tracker: Tracker) {
+  parent = @record.latest().stat.parent
+  if parent != @parent?.pid {
+    relatives.release(edit tracker, @former_parent)
+    @former_parent = replace(edit @parent, parent.map(pid => relatives.follow(edit tracker, pid)))
+  }
+
+  session = @record.latest().stat.session
+  leader = if session == @identity.pid { none } else { session }
+  if leader != @leader?.pid {
+    relatives.release(edit tracker, @leader)
+    @leader = leader.map(pid => relatives.follow(edit tracker, pid))
+  }
+}
+
+pub fn Watched.release(self, edit tracker: Tracker) {
+  tracker.forget(@id)
+  relatives.release(edit tracker, @parent)
+  relatives.release(edit tracker, @former_parent)
+  relatives.release(edit tracker, @leader)
+}
 
 pub fn Watched.label(self) -> Text { words.process(@record.latest().stat.name, @identity.pid) }
 
-pub fn Watched.sample(edit self, machine: Machine) {
+pub fn Watched.sample(edit self, edit tracker: Tracker, machine: Machine) {
   match probe.look(@identity, machine) {
     :alive(sample) => {
       @record.add(sample)
+      @follow_relatives(edit tracker)
       @unreadable_because = none
     }
     :leaving => {}
@@ -68,10 +98,32 @@ pub fn Watched.report_visibility(edit self) {
   }
 }
 
+// Looks at what the death has left behind. Only the first call counts, since that soon changes.
+pub fn Watched.note_end(edit self) {
+  if replace(edit @is_end_noted, true) { return }
+  latest = @record.latest()
+  @is_terminal_gone = latest.is_pty_listed and probe.is_pty_listed(latest.stat.terminal) == false
+}
+
+// An orphan gets a new parent at once. Unless that one has ended too, the old one is of more
+// interest.
+fn Watched.parent_of_interest(self, tracker: Tracker) -> Relative? {
+  parent = @parent?.current(tracker)
+  if parent?.fate is some(:ended(_)) { return parent }
+  @former_parent?.current(tracker) else parent
+}
+
 pub fn Watched.death(self, tracker: Tracker) -> Death? {
   // Whatever /proc showed, it's dead only if the tracker has its end, and keeps that end's status.
   claim result?.end == tracker.end_of(@id)
 
   end = try tracker.end_of(@id)
-  Death { pid: @identity.pid, record: @record, end }
+  Death {
+    pid: @identity.pid,
+    record: @record,
+    end,
+    parent: @parent_of_interest(tracker),
+    leader: @leader?.current(tracker),
+    is_terminal_gone: @is_terminal_gone,
+  }
 }

@@ -39,7 +39,11 @@ pub fn Watcher.step(edit self) {
   @tracker.wait((@next_sample - Clock.monotonic()).clamp(0s, longest_step))
 
   for _, edit process in @processes {
-    if @tracker.end_of(process.id) is none { process.report_visibility() }
+    if @tracker.end_of(process.id) is none {
+      process.report_visibility()
+    } else {
+      process.note_end()
+    }
   }
 }
 
@@ -47,7 +51,7 @@ fn Watcher.sample_all(edit self) {
   @next_sample = Clock.monotonic() + @plan.interval
   machine = probe.machine()
   for _, edit process in @processes {
-    if @tracker.end_of(process.id) is none { process.sample(machine) }
+    if @tracker.end_of(process.id) is none { process.sample(edit @tracker, machine) }
   }
 }
 

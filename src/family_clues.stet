@@ -1,0 +1,140 @@
+// The evidence that a process went down with its parent or its session.
+import ./death { Death }
+import ./proc_text { Terminal }
+import ./relatives { Relative }
+import ./tracker { End }
+import ./verdicts { Clue, strong_against, strong_for, support, weak_against, weak_for }
+import ./words
+
+// Two ends that are this close may be connected. It allows for a short, orderly shutdown.
+const close_in_time = 3s
+
+// When a relative ended, compared with the dead process.
+type Timing = just_before | just_after | apart | unclear
+
+fn timing(relative: End, own: End) -> Timing {
+  is_before = relative.order < own.order
+  (first, second) = if is_before { (relative, own) } else { (own, relative) }
+  if second.earliest - first.noticed > close_in_time { return :apart }
+  if second.noticed - first.earliest > close_in_time { return :unclear }
+  if is_before { :just_before } else { :just_after }
+}
+
+// Returns when the relative ended, and a sentence that says so.
+fn tell(role: Str, relative: Relative, own: End) -> (Timing, Text) {
+  who = "its {role}, {relative.label},"
+  match relative.fate {
+    :running => (:apart, "{who} outlived it")
+    :ended_unseen => (:apart, "{who} had ended before we could follow it")
+    :unknown => (:unclear, "{who} couldn't be followed")
+    :ended(end) => {
+      order = timing(end, own)
+      side = if end.order < own.order { "before" } else { "after" }
+      when = match order {
+        :just_before => "just before it"
+        :just_after => "just after it, perhaps as a result"
+        :apart => "{words.seconds((own.noticed - end.noticed).abs())} {side} it"
+        :unclear => "{side} it, but it isn't clear how long {side}"
+      }
+
+      (order, "{who} ended {when} ({end.status?.describe() else "status not captured"})")
+    }
+  }
+}
+
+pub fn parent(death: Death, is_session_lost: Bool) -> List<Clue> {
+  relative = death.parent else return [weak_against("it had no parent that we could see")]
+  (order, text) = tell("parent", relative, death.end)
+  match order {
+    :apart => [strong_against(text)]
+    :unclear => [weak_against(text)]
+    :just_after => [weak_for(text)]
+    :just_before if is_session_lost => [weak_for("{text}, as the session was lost")]
+    :just_before if is_killed_alike(relative, death) => [
+      strong_for(text),
+      weak_against("one sender may have sent that signal to both"),
+    ]
+    :just_before => [strong_for(text)]
+  }
+}
+
+fn is_killed_alike(relative: Relative, death: Death) -> Bool {
+  relative.fate is :ended(end)
+    and end.status is some(:killed(_, _))
+    and end.status == death.end.status
+}
+
+// What became of its controlling terminal.
+type TerminalFate =
+  | never_seen
+  | kept(Terminal)
+  | closed(Terminal)
+  | just_lost(Terminal)
+  | outlived(Terminal)
+
+fn terminal_fate(death: Death) -> TerminalFate {
+  latest = death.record.latest().stat
+  if latest.terminal is some(terminal) {
+    return if death.is_terminal_gone { :closed(terminal) } else { :kept(terminal) }
+  }
+
+  // A process that starts a new session gives up its terminal on purpose.
+  sample = death.record.samples.last_where(
+    one => one.stat.terminal is not none and one.stat.session == latest.session
+  ) else return :never_seen
+  terminal = sample.stat.terminal else panic("that sample has a terminal")
+  if death.end.noticed - sample.at <= close_in_time {
+    :just_lost(terminal)
+  } else {
+    :outlived(terminal)
+  }
+}
+
+fn terminal_clue(fate: TerminalFate, is_hangup: Bool) -> Clue {
+  match fate {
+    :never_seen => weak_against("it had no terminal")
+    :kept(terminal) => weak_against("its terminal, {terminal.name()}, wasn't seen to close")
+    // A terminal also closes because the program in it has died, but then there's no SIGHUP.
+    :closed(terminal) =>
+      support(is_hangup, "its terminal, {terminal.name()}, closed at about that time")
+    :just_lost(terminal) => strong_for("it lost its terminal, {terminal.name()}, just before")
+    :outlived(terminal) =>
+      weak_against("it had lived on after losing its terminal, {terminal.name()}")
+  }
+}
+
+fn leader_clue(death: Death, leader: Relative, had_terminal: Bool) -> Clue {
+  is_hangup = death.manner() == :hangup
+  (order, text) = tell("session leader", leader, death.end)
+  match order {
+    // Without a terminal, the kernel sends no SIGHUP when a leader ends. A login manager may, but
+    // so may a parent's death.
+    :just_before => support(had_terminal or (is_hangup and death.parent?.pid != leader.pid), text)
+    // A leader hangs up its terminal on the way out, so its jobs can finish dying before it does.
+    :just_after => support(had_terminal and is_hangup, text)
+    :apart | :unclear => weak_against(text)
+  }
+}
+
+pub fn session(death: Death) -> List<Clue> {
+  is_hangup = death.manner() == :hangup
+  fate = terminal_fate(death)
+  var clues: List<Clue> = [terminal_clue(fate, is_hangup)]
+  if death.leader is some(leader) {
+    clues.push(
+      leader_clue(death, leader, had_terminal: fate is :kept(_) | :closed(_) | :just_lost(_))
+    )
+  }
+
+  if is_hangup {
+    clues.push(weak_for("a lost session sends SIGHUP, though anyone else can too"))
+  } else if death.record.latest().usage.ignores_hangup {
+    // It may still have chosen to exit, on finding that it couldn't use the terminal.
+    clues.push(Clue {
+      weight: if death.end.status is none { :strong_against } else { :weak_against },
+      text: "it was ignoring SIGHUP",
+    })
+  }
+
+  clues
+}

@@ -1,0 +1,41 @@
+// Follows a watched process's parent or session leader, so that we know if it went first.
+import ./probe
+import ./proc_text { Pid }
+import ./tracker { End, FollowId, Tracker }
+import ./words
+
+pub type Fate = running | ended(End) | ended_unseen | unknown
+
+pub data Relative { pid: Pid, label: Text, fate: Fate }
+
+type Link = followed(FollowId) | already_ended | not_followed
+
+pub type FollowedRelative { pub readonly pid: Pid, label: Text, link: Link }
+
+pub fn follow(edit tracker: Tracker, pid: Pid) -> FollowedRelative {
+  stat = probe.stat(pid)
+  label = stat.map(found => words.process(found.name, pid)) else "pid {pid}"
+  id = tracker.follow(pid, stat?.start_time) catch _ {
+    return FollowedRelative { pid, label, link: :not_followed }  // The account will say so.
+  }
+
+  FollowedRelative {
+    pid,
+    label,
+    link: if id is some(found) { :followed(found) } else { :already_ended },
+  }
+}
+
+pub fn release(edit tracker: Tracker, relative: FollowedRelative?) {
+  if relative?.link is some(:followed(id)) { tracker.forget(id) }
+}
+
+pub fn FollowedRelative.current(self, tracker: Tracker) -> Relative {
+  fate: Fate = match @link {
+    :followed(id) => if tracker.end_of(id) is some(end) { :ended(end) } else { :running }
+    :already_ended => :ended_unseen
+    :not_followed => :unknown
+  }
+
+  Relative { pid: @pid, label: @label, fate }
+}

@@ -1,0 +1,52 @@
+#!/usr/bin/env python3
+"""Real processes go down with their parents and their terminals, or only seem to."""
+import os
+import pty
+import signal
+import time
+from subprocess import PIPE
+
+from harness import accounts, expect, require_kept_statuses, reset_signals, start, watch
+
+require_kept_statuses()
+
+# Prints its pid, and ends by itself if the test fails to end it.
+DISPLAY = "sh -c 'echo $$; exec sleep 30'"
+
+
+def launch(command):
+    """Returns a launcher, and the pid of the display that it has started."""
+    launcher = start("sh", "-c", f"{command}; exit 1", stdout=PIPE, start_new_session=True)
+    return launcher, int(launcher.stdout.readline())
+
+
+launcher, display = launch(f"setpriv --pdeathsig TERM {DISPLAY}")
+watcher = watch(display)
+launcher.kill()
+expect(accounts(watcher), "Exit status: killed by SIGTERM", "Cause: probably its dying parent.")
+
+# Here the launcher exits because the display died, and not the other way around.
+launcher, display = launch(f"{DISPLAY} 2> /dev/null")
+watcher = watch(display)
+os.kill(display, signal.SIGKILL)
+expect(accounts(watcher), "Cause: unknown.", "ended just after it")
+
+# A watcher that was stopped can't tell how close together two deaths were.
+launcher, display = launch(DISPLAY)
+watcher = watch(display)
+watcher.send_signal(signal.SIGSTOP)
+launcher.kill()
+time.sleep(3.5)
+os.kill(display, signal.SIGKILL)
+watcher.send_signal(signal.SIGCONT)
+expect(accounts(watcher), "Cause: unknown.")
+
+# The display is the leader of a terminal's session, or else a job of that leader.
+for command in [f"exec {DISPLAY}", f"{DISPLAY}; exit 1"]:
+    leader, terminal = pty.fork()
+    if leader == 0:
+        reset_signals()
+        os.execvp("sh", ["sh", "-c", command])
+    with open(terminal) as screen:
+        watcher = watch(int(screen.readline()))
+    expect(accounts(watcher), "Exit status: killed by SIGHUP", "Cause: probably a lost session.")
