@@ -13,6 +13,7 @@ pub data Death {
   parent: Relative?,
   leader: Relative?,       // none if it led its own session
   is_terminal_gone: Bool,  // its pseudo-terminal closed after the last sample
+  oom_kills: Size?,        // the machine's count just after the death
 }
 
 // Returns none if no status was captured.

@@ -2,13 +2,15 @@
 import ./death { Death }
 import ./family_clues
 import ./limit_clues
+import ./oom_clues
+import ./oom_ledger { Ledger, Share, Suspect }
 import ./verdicts { Clue, Finding, Verdict, weak_against }
 import ./words
 
 // A sample that's older than this says little about the moment of death.
 const stale_after = 30s
 
-pub data Inquest { death: Death, findings: List<Finding>, verdict: Verdict }
+pub data Inquest { death: Death, share: Share?, findings: List<Finding>, verdict: Verdict }
 
 // Weakens clues that come from the record, if it stopped long before the death.
 fn allow_for_age(death: Death, take clues: List<Clue>) -> List<Clue> {
@@ -23,10 +25,14 @@ fn allow_for_age(death: Death, take clues: List<Clue>) -> List<Clue> {
   clues + [weak_against("the last sample was {words.seconds(death.unseen_time())} old")]
 }
 
-fn gather(death: Death) -> List<Finding> {
+fn gather(death: Death, share: Share?) -> List<Finding> {
   session = Finding { explanation: :lost_session, clues: family_clues.session(death) }
   is_session_lost = session.standing(death.end.status) == :supported
   [
+    Finding {
+      explanation: :out_of_memory,
+      clues: allow_for_age(death, oom_clues.out_of_memory(death, share)),
+    },
     Finding {
       explanation: :processor_limit,
       clues: allow_for_age(death, limit_clues.processor(death)),
@@ -41,10 +47,21 @@ fn gather(death: Death) -> List<Finding> {
   ]
 }
 
-pub fn hold(death: Death) -> Inquest {
+// `others` are the processes that may compete with this one for an out-of-memory kill.
+pub fn hold(death: Death, edit ledger: Ledger, others: [Suspect]) -> Inquest {
   claim result.death.end == death.end
   claim result.verdict == verdicts.decide(death.end.status, result.findings)
 
-  findings = gather(death)
-  Inquest { death, verdict: verdicts.decide(death.end.status, findings), findings }
+  // Blaming an out-of-memory kill uses up one that no earlier death has used, for good.
+  claim if result.verdict == :likely(:out_of_memory) {
+    result.share is some(:granted(kill))
+      and not (old ledger).used.has(kill)
+      and ledger.used.has(kill)
+  }
+
+  claim every kill in (old ledger).used { ledger.used.has(kill) }
+
+  share = oom_clues.dead_suspect(death).map(suspect => ledger.share(suspect, others))
+  findings = gather(death, share)
+  Inquest { death, share, verdict: verdicts.decide(death.end.status, findings), findings }
 }

@@ -5,7 +5,6 @@ import cli
 import io
 import system
 import ./account
-import ./inquest
 import ./proc_text { Pid }
 import ./record { Capacity }
 import ./watcher { Plan, Watcher }
@@ -40,8 +39,8 @@ fn run(options: Options) -> u8 {
 
   while watcher.has_work() {
     watcher.step() catch e { return complain(1, "{e}") }
-    for death in watcher.take_settled() {
-      io.write_stdout("{account.write(inquest.hold(death))}\n") catch e {
+    for inquest in watcher.judge_settled() {
+      io.write_stdout("{account.write(inquest)}\n") catch e {
         return complain(3, "an account was lost: {e}")
       }
     }

@@ -69,6 +69,9 @@ test "an account has the exit status and the last moments" {
     Exit status: exited with code 3
     Cause: it exited by itself, as its exit status shows.
 
+    Out-of-memory kill: ruled out by the exit status
+      strongly against: such a kill is always by SIGKILL
+      against: it held 30.0 MiB of the machine's 1000.0 MiB
     Processor limit: ruled out by the exit status
       strongly against: it had no limit that could kill it
     Memory limit: unlikely
@@ -361,4 +364,118 @@ test "a lost session isn't blamed under nohup" {
   })
 
   expect output().contains("Lost session: unlikely") and output().contains("ignoring SIGHUP")
+}
+
+const oom = "probably an out-of-memory kill."
+
+fn watch_oom_kill(process: FakeProcess, wait_status: Int?, available: Int = 600 * mib) {
+  start(process)
+  expect watch("40", () => {
+    show_machine(7, available)
+    pass(1s)
+    show_machine(8, available)
+    end(40, wait_status)
+  }) == 0
+}
+
+test "a large process that gets SIGKILL as a kill is counted" {
+  watch_oom_kill(FakeProcess { pid: 40, memory: 300 * mib }, sigkill)
+  expect causes() == oom and output().contains("number 8 since boot")
+}
+
+test "a small process may only have died at the same time as a victim" {
+  watch_oom_kill(FakeProcess { pid: 40 }, each(sigkill, none), available: 5 * mib)
+  expect causes() == unknown and output().contains("Out-of-memory kill: possible")
+}
+
+test "without a status, size alone isn't enough" {
+  available = each(600 * mib, 5 * mib)
+  watch_oom_kill(FakeProcess { pid: 40, memory: 300 * mib }, none, available)
+  expect causes() == if available == 5 * mib { oom } else { unknown }
+}
+
+test "any status but SIGKILL outranks a counted kill" {
+  watch_oom_kill(
+    FakeProcess { pid: 40, memory: 900 * mib },
+    each(0, 137 << 8, 11, sigterm),
+    5 * mib,
+  )
+  expect output().contains("Out-of-memory kill: ruled out") and causes() != oom
+}
+
+test "an exempt process isn't a victim" {
+  watch_oom_kill(FakeProcess { pid: 40, memory: 900 * mib, oom_adjustment: -1000 }, sigkill)
+  expect causes() == unknown and output().contains("it was exempt")
+}
+
+test "a process that swells until it's killed, as under a control group's limit" {
+  start(FakeProcess { pid: 40 })
+  expect watch("40", () => {
+    show(FakeProcess { pid: 40, memory: 60 * mib })
+    pass(1s)
+    show_machine(1)
+    end(40, sigkill)
+  }) == 0
+
+  expect causes() == oom
+}
+
+test "a kill that it survived doesn't explain a later death" {
+  start(FakeProcess { pid: 40, memory: 900 * mib })
+  expect watch("40", () => {
+    show_machine(1)
+    pass(1s)
+    end(40, sigkill)
+  }) == 0
+
+  expect causes() == unknown and output().contains("counted no kill")
+}
+
+test "two deaths need two kills" {
+  kills = each(1, 2)
+  for pid in [40, 41] { start(FakeProcess { pid, memory: 400 * mib }) }
+  expect watch("40 41", () => {
+    show_machine(kills)
+    for pid in [40, 41] { end(pid, sigkill) }
+  }) == 0
+
+  expect causes() == if kills == 1 { "{unknown} | {unknown}" } else { "{oom} | {oom}" }
+}
+
+test "a victim that's slow to die keeps its kill" {
+  start(FakeProcess { pid: 40, memory: 200 * mib })
+  start(FakeProcess { pid: 41, memory: 700 * mib })
+  expect watch("40 41", () => {
+    show_machine(1)
+    show(FakeProcess { pid: 41, memory: 10 * mib, has_sigkill_pending: true })
+    end(40, sigkill)
+    pass(5s)
+    end(41, sigkill)
+  }) == 0
+
+  expect causes() == "{unknown} | {oom}"
+}
+
+test "a kill isn't used again for a process that was unreadable at the time" {
+  for pid in [40, 41] { start(FakeProcess { pid, memory: 400 * mib }) }
+  expect watch("40 41", () => {
+    hide(41)
+    show_machine(1)
+    end(40, sigkill)
+    pass(10s)
+    end(41, sigkill)
+  }) == 0
+
+  expect causes() == "{oom} | {unknown}" and output().contains("put down to another death")
+}
+
+test "a child that follows its parent doesn't share the parent's kill" {
+  start(FakeProcess { pid: 30, memory: 700 * mib })
+  start(FakeProcess { pid: 40, parent: 30, memory: 150 * mib })
+  expect watch("30 40", () => {
+    show_machine(1)
+    for pid in [30, 40] { end(pid, sigkill) }
+  }) == 0
+
+  expect causes() == "{oom} | probably its dying parent."
 }

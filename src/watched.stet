@@ -1,6 +1,8 @@
 // One process under watch.
 import system
 import ./death { Death }
+import ./oom_clues
+import ./oom_ledger { Suspect }
 import ./probe { Identity, Machine }
 import ./proc_text { Pid }
 import ./record { Capacity, Record }
@@ -17,6 +19,7 @@ pub type Watched {
   leader: FollowedRelative? = none,
   is_end_noted: Bool = false,
   is_terminal_gone: Bool = false,
+  oom_kills_at_end: Size? = none,
   unreadable_because: Text? = none,
   is_reported_unreadable: Bool = false,
 }
@@ -101,6 +104,7 @@ pub fn Watched.report_visibility(edit self) {
 // Looks at what the death has left behind. Only the first call counts, since that soon changes.
 pub fn Watched.note_end(edit self) {
   if replace(edit @is_end_noted, true) { return }
+  @oom_kills_at_end = probe.oom_kills()
   latest = @record.latest()
   @is_terminal_gone = latest.is_pty_listed and probe.is_pty_listed(latest.stat.terminal) == false
 }
@@ -125,5 +129,15 @@ pub fn Watched.death(self, tracker: Tracker) -> Death? {
     parent: @parent_of_interest(tracker),
     leader: @leader?.current(tracker),
     is_terminal_gone: @is_terminal_gone,
+    oom_kills: @oom_kills_at_end,
   }
+}
+
+// Returns its claim to an out-of-memory kill, if it's dead or dying. A large victim can take
+// seconds to die, and a smaller process that died meanwhile mustn't get its kill.
+pub fn Watched.suspect(self, tracker: Tracker, machine: Machine) -> Suspect? {
+  if @death(tracker) is some(dead) { return oom_clues.dead_suspect(dead) }
+  if machine.oom_kills == @record.latest().machine.oom_kills { return none }
+  if probe.look(@identity, machine) is not :leaving { return none }
+  oom_clues.suspect(@identity.pid, @record.latest(), machine.oom_kills, has_sigkill: true)
 }

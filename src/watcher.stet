@@ -1,6 +1,8 @@
-// Samples the watched processes, and hands over each death once it has settled.
+// Samples the watched processes, and judges each death once it has settled.
 import system
 import ./death { Death }
+import ./inquest { Inquest }
+import ./oom_ledger { Ledger }
 import ./probe
 import ./proc_text { Pid }
 import ./record { Capacity }
@@ -15,13 +17,14 @@ const longest_step = 200ms
 pub type Watcher {
   plan: Plan,
   tracker: Tracker,
+  ledger: Ledger,
   processes: Map<Pid, Watched>,
   next_sample: MonotonicTime,
 }
 
 pub fn Watcher.new(take plan: Plan) -> Watcher {
   next_sample = Clock.monotonic() + plan.interval
-  Watcher { plan, tracker: Tracker.new(), processes: Map(), next_sample }
+  Watcher { plan, tracker: Tracker.new(), ledger: Ledger.new(), processes: Map(), next_sample }
 }
 
 pub fn Watcher.watch(edit self, pid: Pid) {
@@ -55,16 +58,28 @@ fn Watcher.sample_all(edit self) {
   }
 }
 
-// Returns the deaths that have settled, earliest first, and stops watching those processes.
-pub fn Watcher.take_settled(edit self) -> List<Death> {
+// Judges the deaths that have settled, earliest first, and stops watching those processes.
+pub fn Watcher.judge_settled(edit self) -> List<Inquest> {
   cutoff = Clock.monotonic() - settling_time
-  var deaths = @processes.filter_map((_, process) => process.death(@tracker))
-  deaths.retain(death => death.end.noticed <= cutoff)
-  deaths.sort_by(death => death.end.order)
-  for death in deaths {
-    process = @processes.swap_remove(death.pid) else panic("it was being watched")
-    process.release(edit @tracker)
+  var deaths = List<Death>()
+  for _, process in @processes {
+    if @tracker.end_of(process.id) is some(end) and end.noticed <= cutoff {
+      deaths.push(process.death(@tracker) else panic("it has ended"))
+    }
   }
 
-  deaths
+  if deaths.is_empty() { return [] }
+  deaths.sort_by(death => death.end.order)
+
+  machine = probe.machine()
+  var suspects = @processes.filter_map((_, process) => process.suspect(@tracker, machine))
+  var inquests = List<Inquest>()
+  for death in take deaths {
+    process = @processes.swap_remove(death.pid) else panic("it was being watched")
+    process.release(edit @tracker)
+    suspects.retain(suspect => suspect.pid != death.pid)
+    inquests.push(inquest.hold(death, edit @ledger, suspects))
+  }
+
+  inquests
 }

@@ -1,0 +1,71 @@
+// Shares out the machine's out-of-memory kills among deaths. The kernel only gives a count, so a
+// kill is known by its number: kill 5 is the one that took the count from 4 to 5.
+import ./proc_text { Pid }
+
+// A process that one of the kills may have ended.
+pub data Suspect {
+  pid: Pid,
+  kills_before: Size,  // the count when it was last seen unharmed
+  kills_after: Size,   // the count once it was seen to be dead or dying
+  has_sigkill: Bool,   // it's known to have got SIGKILL
+  badness: Badness,
+}
+
+// How the kernel ranks its victims: thousandths of the machine's memory, plus oom_score_adj.
+pub type Badness = Int where -1000 <= it <= 1 << 60
+
+// A lead of a tenth of the machine's memory.
+const clear_lead = 100
+
+pub fn Suspect.could_be(self, kill: Int) -> Bool { @kills_before < kill <= @kills_after }
+
+fn Suspect.outranks(self, other: Suspect) -> Bool {
+  if @has_sigkill != other.has_sigkill { return @has_sigkill }
+  @badness >= other.badness + clear_lead
+}
+
+pub type Share =
+  | no_kill   // None was counted at the time.
+  | all_used  // Those that were have gone to other deaths.
+  | contested(rival: Pid)
+  | granted(kill: Int)
+
+// It grows only when a watched process dies at the time of a kill.
+pub type Ledger {
+  pub readonly used: Set<Int> = Set(),
+  // These lost a contest. They stay rivals, or the last of the contestants would win by default.
+  passed_over: List<Suspect> = [],
+}
+
+pub fn Ledger.new() -> Ledger { Ledger {} }
+
+// Grants the suspect a kill, unless that could leave too few for rivals with as good a claim.
+// `others` are the suspects that haven't been judged yet.
+pub fn Ledger.share(edit self, suspect: Suspect, others: [Suspect]) -> Share {
+  claim if result is :granted(kill) {
+    suspect.kills_before < kill <= suspect.kills_after
+      and not (old @used).has(kill)
+      and @used.has(kill)
+  }
+
+  claim every kill in old @used { @used.has(kill) }
+
+  if suspect.kills_after <= suspect.kills_before { return :no_kill }
+
+  var free = List<Int>()
+  for count in suspect.kills_before..suspect.kills_after {
+    if not @used.has(count + 1) { free.push(count + 1) }
+  }
+
+  earliest = free.first() else return :all_used
+  rivals = (others + @passed_over).filter(
+    other => not suspect.outranks(other) and free.any(kill => other.could_be(kill))
+  )
+  if rivals.size >= free.size {
+    @passed_over.push(suspect)
+    return :contested(rivals[0].pid)
+  }
+
+  @used.add(earliest)
+  :granted(earliest)
+}

@@ -1,0 +1,50 @@
+fn suspect(
+  pid: Pid,
+  kills_before: Size,
+  kills_after: Size,
+  badness: Badness = 300,
+  has_sigkill: Bool = true,
+) -> Suspect {
+  Suspect { pid, kills_before, kills_after, has_sigkill, badness }
+}
+
+// Judges them in order, each against those that come after it.
+fn shares(suspects: [Suspect]) -> List<Share> {
+  var ledger = Ledger.new()
+  List.filled_by(suspects.size, at => ledger.share(suspects[at], suspects[at + 1..]))
+}
+
+test "a kill has to fall within the suspect's time" {
+  expect shares([suspect(1, 4, 4), suspect(2, 4, 5), suspect(3, 5, 4)])
+    == [:no_kill, :granted(5), :no_kill]
+}
+
+test "two equal suspects get two kills, but neither gets a single one" {
+  expect shares([suspect(1, 0, 2), suspect(2, 0, 2)]) == [:granted(1), :granted(2)]
+  expect shares([suspect(1, 0, 1), suspect(2, 0, 1)]) == [:contested(2), :contested(1)]
+}
+
+test "a much larger suspect gets the kill, whichever is judged first" {
+  (large, small) = (suspect(1, 0, 1, badness: 700), suspect(2, 0, 1, badness: 20))
+  expect shares([large, small]) == [:granted(1), :all_used]
+  expect shares([small, large]) == [:contested(1), :granted(1)]
+}
+
+test "a captured SIGKILL outranks size" {
+  expect shares([suspect(1, 0, 1, badness: 900, has_sigkill: false), suspect(2, 0, 1)])
+    == [:contested(2), :granted(1)]
+}
+
+test "an old contest doesn't affect a new kill" {
+  expect shares([suspect(1, 0, 1), suspect(2, 0, 1), suspect(3, 1, 2)])[2] == :granted(2)
+}
+
+type Count = Int where 0 <= it <= 3
+
+test "no kill is granted twice" (cases: List<(Count, Count, Badness, Bool)>) {
+  suspects = cases.map(
+    ((before, after, badness, has_sigkill)) => suspect(1, before, after, badness, has_sigkill)
+  )
+  granted = shares(suspects)
+  for kill in 1..=3 { expect granted.count(share => share == :granted(kill)) <= 1 }
+}
