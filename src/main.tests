@@ -1,7 +1,9 @@
 // These tests run the real main on a fake machine, in simulated time. The scripts in test/ use real
 // processes.
+import sockets { FakeSignals }
 import system { FakeDisk, FakeEnv, FakeLog, FakeStdout }
 import tasks
+import unix
 import ./exits { Exits }
 import ./fake_exits { FakeExits }
 import ./fake_proc { FakeProcess, hide, mib, show, show_machine }
@@ -10,6 +12,8 @@ with Env = FakeEnv.new(),
   Fs, Disk, FileInfo, FileControl = FakeDisk.new(),
   Exits = FakeExits {},
   Stdout, Console = FakeStdout.new(),
+  Signals = FakeSignals.new(),
+  Process = unix.FakeProcess.new(),
   Log = FakeLog.new()
 
 const sighup = 1
@@ -86,10 +90,10 @@ test "an account has the exit status and the last moments" {
 
     Last moments:
     before    memory  processor  descriptors  parent  terminal  free memory  OOM kills
-    1.67 s  20.0 MiB     0.00 s            5       1      none    600.0 MiB          0
-    1.17 s  20.0 MiB     0.00 s            5       1      none    600.0 MiB          0
-    0.67 s  20.0 MiB     0.00 s            5       1      none    600.0 MiB          0
-    0.17 s  30.0 MiB     0.25 s            9       1      none    600.0 MiB          0
+    1.63 s  20.0 MiB     0.00 s            5       1      none    600.0 MiB          0
+    1.13 s  20.0 MiB     0.00 s            5       1      none    600.0 MiB          0
+    0.62 s  20.0 MiB     0.00 s            5       1      none    600.0 MiB          0
+    0.12 s  30.0 MiB     0.25 s            9       1      none    600.0 MiB          0
 
 
     """
@@ -478,4 +482,111 @@ test "a child that follows its parent doesn't share the parent's kill" {
   }) == 0
 
   expect causes() == "{oom} | probably its dying parent."
+}
+
+fn stop() { Signals.after(0s, :term) }
+
+test "a name is watched across restarts, and other names aren't" {
+  start(FakeProcess { pid: 40, name: "kitchen-display" })
+  start(FakeProcess { pid: 41, name: "kitchen" })
+  expect watch("--name kitchen-display-v2", () => {
+    for pid in [40, 41] { end(pid, sigkill) }
+    start(FakeProcess { pid: 40, name: "kitchen-display", start_time: 900 })
+    pass(5s)
+    end(40, 0)
+    pass(5s)
+    stop()
+  }) == 0
+
+  expect causes() == "{unknown} | {own_exit}" and logged("watching kitchen-display (pid 40)") == 2
+}
+
+test "the watcher doesn't watch itself, or a zombie" {
+  start(FakeProcess { pid: Process.pid() })
+  show(FakeProcess { pid: 40, zombie_status: 0 })
+  expect watch("--name kds", stop) == 0 and Log.lines.is_empty() and output() == ""
+}
+
+test "a process that can't be watched is reported once, and tried again" {
+  start(FakeProcess { pid: 40 })
+  Exits.is_out_of_descriptors = true
+  expect watch("--name kds", () => {
+    pass(5s)
+    Exits.is_out_of_descriptors = false
+    pass(1s)
+    stop()
+  }) == 0
+
+  expect Log.lines == ["can't watch pid 40: too many open files", "watching kds (pid 40)"]
+}
+
+test "a stop loses no death and invents none, and SIGHUP isn't a stop" {
+  for pid in [40, 41, 42] { start(FakeProcess { pid }) }
+  expect watch("40 41 42", () => {
+    Signals.after(0s, :hup)
+    pass(5s)
+    end(40, 0)
+    stop()
+    pass(500ms)
+    end(41, sigterm)
+  }) == 0
+
+  expect causes() == "{own_exit} | {unknown}"
+}
+
+type Slot = Int where 0 <= it <= 2
+
+table Ending | wait_status: Int? | text: Str {
+  no_status  | none              | "not captured"
+  killed     | 9                 | "killed by SIGKILL"
+  exited     | 0                 | "exited with code 0"
+}
+
+type Event = launch(Slot) | die(Slot, Ending) | conceal(Slot) | oom_kill | pause
+type Events = List<Event> where it.size <= 14
+
+// Plays the events. Returns the pid and the status line of each death, in order.
+fn play(events: [Event]) -> List<Text> {
+  var kills = 0, launches = 0, living = Set<Int>(), deaths = List<Text>()
+  for event in events {
+    match event {
+      :launch(slot) => if not living.has(slot) {
+        living.add(slot)
+        launches += 1
+        start(FakeProcess { pid: 40 + slot, start_time: launches, memory: (slot + 1) * 150 * mib })
+        pass(2s)
+      }
+      :die(slot, ending) => if living.has(slot) {
+        _ = living.swap_remove(slot)
+        end(40 + slot, ending.wait_status)
+        deaths.push("{40 + slot} {ending.text}")
+      }
+      :conceal(slot) => hide(40 + slot)
+      :oom_kill => {
+        kills += 1
+        show_machine(kills, 5 * mib)
+      }
+      :pause => pass(700ms)
+    }
+  }
+
+  deaths
+}
+
+test "whatever happens, each death has one account, and each kill explains at most one" (
+  events: Events,
+) {
+  exit_code = watch("--name kds", () => {
+    deaths = play([Event.launch(0), :launch(1), :launch(2)] + events)
+    stop()
+    pass(2s)
+    accounts = output().split_text("kds (pid ").list()[1..].map(text => {
+      "{text.cut(')').0} {text.lines()[1].trim_prefix("Exit status: ")}"
+    })
+
+    expect accounts == deaths
+  })
+
+  expect exit_code == 0 and output().count(oom) <= events.count(event => event == :oom_kill)
+  for kill in 1..=events.size { expect output().count("number {kill} since boot") <= 1 }
 }

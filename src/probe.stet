@@ -1,6 +1,7 @@
 // Reads a process's state from /proc. Nothing here can say that a process is dead: a missing file
 // may only mean that it has been hidden from us.
 import io
+import unix { Process }
 import ./proc_text { Limits, MachineMemory, Pid, Stat, Terminal, Usage }
 
 // A pid alone doesn't name a process, since the kernel reuses them.
@@ -48,6 +49,20 @@ pub fn machine() -> Machine { Machine { oom_kills: oom_kills(), memory: machine_
 // Returns none if it can't be read, for any reason.
 pub fn stat(pid: Pid) -> Stat? {
   proc_text.parse_stat(io.read("/proc/{pid}/stat") catch _ { return none })
+}
+
+// The kernel keeps only this much of a process's name.
+const name_bytes = 15
+
+// Returns the processes that have one of these names, apart from this one and any that we can't
+// read.
+pub fn find_named(names: [Text]) -> List<Pid> {
+  wanted = names.map(name => concat([name.bytes.first_items(name_bytes), "\n"]))
+  io.list_names("/proc").filter_map(entry => {
+    pid = try Pid.of(try entry.to_int())
+    name = io.read("/proc/{pid}/comm") catch _ { return none }
+    if wanted.has(name) and pid != Process.pid() { pid } else { none }
+  })
 }
 
 fn count_descriptors(pid: Pid) -> Size? {

@@ -9,7 +9,7 @@ import ./record { Capacity }
 import ./tracker { Tracker, settling_time }
 import ./watched { Watched }
 
-pub data Plan { interval: Duration, capacity: Capacity }
+pub data Plan { names: List<Text>, interval: Duration, capacity: Capacity }
 
 // The longest that a step waits. It bounds how late a settled death is noticed.
 const longest_step = 200ms
@@ -20,10 +20,12 @@ pub type Watcher {
   ledger: Ledger,
   processes: Map<Pid, Watched>,
   next_sample: MonotonicTime,
+  last_complaints: Set<Text> = Set(),
 }
 
 pub fn Watcher.new(take plan: Plan) -> Watcher {
-  next_sample = Clock.monotonic() + plan.interval
+  // Names are looked for at once.
+  next_sample = Clock.monotonic() + if plan.names.is_empty() { plan.interval } else { 0s }
   Watcher { plan, tracker: Tracker.new(), ledger: Ledger.new(), processes: Map(), next_sample }
 }
 
@@ -34,7 +36,29 @@ pub fn Watcher.watch(edit self, pid: Pid) {
   @processes[pid] = process
 }
 
-pub fn Watcher.has_work(self) -> Bool { not @processes.is_empty() }
+// Starts to watch each new process that has one of the plan's names. What fails is tried again next
+// time, but is only reported once.
+fn Watcher.watch_named(edit self) {
+  var complaints = Set<Text>()
+  pids = probe.find_named(@plan.names) catch e {
+    complaints.add("can't look for processes: {e.unquoted()}")
+    []
+  }
+
+  for pid in pids {
+    @watch(pid) catch e {
+      if e is :refused(reason) { complaints.add("can't watch pid {pid}: {reason}") }
+    }
+  }
+
+  for complaint in complaints.difference(@last_complaints) {
+    Log.line("{system.unquoted_line(complaint)}")
+  }
+
+  @last_complaints = complaints
+}
+
+pub fn Watcher.has_work(self) -> Bool { not (@processes.is_empty() and @plan.names.is_empty()) }
 
 // Takes the samples that are due, and then waits a short while for a process to end.
 pub fn Watcher.step(edit self) {
@@ -56,11 +80,25 @@ fn Watcher.sample_all(edit self) {
   for _, edit process in @processes {
     if @tracker.end_of(process.id) is none { process.sample(edit @tracker, machine) }
   }
+
+  if not @plan.names.is_empty() { @watch_named() }
 }
 
-// Judges the deaths that have settled, earliest first, and stops watching those processes.
 pub fn Watcher.judge_settled(edit self) -> List<Inquest> {
-  cutoff = Clock.monotonic() - settling_time
+  @judge_until(Clock.monotonic() - settling_time)
+}
+
+// Judges all the deaths that are left. It watches a little longer first, because whatever is
+// stopping the watcher, such as a shutdown, may be ending its processes too.
+pub fn Watcher.finish(edit self) -> List<Inquest> {
+  deadline = Clock.monotonic() + settling_time
+  while not @processes.is_empty() and Clock.monotonic() < deadline { @step() }
+  @judge_until(MonotonicTime.distant_future())
+}
+
+// Judges the deaths that were noticed by `cutoff`, earliest first, and stops watching those
+// processes.
+fn Watcher.judge_until(edit self, cutoff: MonotonicTime) -> List<Inquest> {
   var deaths = List<Death>()
   for _, process in @processes {
     if @tracker.end_of(process.id) is some(end) and end.noticed <= cutoff {
