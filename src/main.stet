@@ -1,12 +1,11 @@
-// vanished [PID...] [--name NAME]...
+// vanished [PID...] [--name NAME]... [--out FOLDER]
 //
 // Watches processes that it didn't start, and writes an account of each one that disappears.
 import cli
 import io
 import sockets { SignalQueue }
 import system
-import ./account
-import ./inquest { Inquest }
+import ./outbox { Outbox }
 import ./proc_text { Pid }
 import ./record { Capacity }
 import ./watcher { Plan, Watcher }
@@ -15,12 +14,17 @@ import ./watcher { Plan, Watcher }
 data Options {
   pids: List<Pid>,          // the processes to watch
   names: List<Name>,        // watch every process with this name, now or later
+  out: cli.File?,           // also save each account in this folder
   every: Interval = 500ms,  // the time between samples
   keep: Capacity = 120,     // how many samples to keep of each process
 } where not (pids.is_empty() and names.is_empty()), "give a PID or a --name to watch"
 
 Options is cli.Cli {
-  pids as "PID", names as "--name NAME", every as "--every DURATION", keep as "--keep N"
+  pids as "PID",
+  names as "--name NAME",
+  out as "--out FOLDER",
+  every as "--every DURATION",
+  keep as "--keep N"
 }
 
 type Name = Text where not it.is_empty(), "can't be empty"
@@ -31,6 +35,7 @@ fn complain(exit_code: u8, message: Str) -> u8 {
 }
 
 fn run(options: Options, signals: SignalQueue) -> u8 {
+  var outbox = Outbox.open(options.out?.path()) catch e { return complain(1, "{e}") }
   var watcher =
     Watcher.new(Plan { names: options.names, interval: options.every, capacity: options.keep })
   for pid in options.pids {
@@ -42,18 +47,17 @@ fn run(options: Options, signals: SignalQueue) -> u8 {
     }
   }
 
-  while watcher.has_work() and not is_asked_to_stop(signals) {
-    watcher.step() catch e { return complain(1, "{e}") }
-    print(watcher.judge_settled()) catch e { return complain(3, "an account was lost: {e}") }
-  }
-
-  last = watcher.finish() catch e { return complain(1, "{e}") }
-  print(last) catch e { return complain(3, "an account was lost: {e}") }
-  0
+  keep_watch(edit watcher, edit outbox, signals) catch e { return complain(1, "{e}") }
+  if outbox.has_lost_any { 3 } else { 0 }
 }
 
-fn print(inquests: [Inquest]) {
-  for inquest in inquests { io.write_stdout("{account.write(inquest)}\n") }
+fn keep_watch(edit watcher: Watcher, edit outbox: Outbox, signals: SignalQueue) {
+  while watcher.has_work() and outbox.is_usable() and not is_asked_to_stop(signals) {
+    watcher.step()
+    for inquest in watcher.judge_settled() { outbox.send(inquest) }
+  }
+
+  for inquest in watcher.finish() { outbox.send(inquest) }
 }
 
 fn is_asked_to_stop(signals: SignalQueue) -> Bool { signals.next(wait: 0s) is some(:int | :term) }

@@ -590,3 +590,45 @@ test "whatever happens, each death has one account, and each kill explains at mo
   expect exit_code == 0 and output().count(oom) <= events.count(event => event == :oom_kill)
   for kill in 1..=events.size { expect output().count("number {kill} since boot") <= 1 }
 }
+
+const saved_account = "accounts/2027-03-01T090000Z-pid40.txt"
+
+fn watch_into_folder(before_death: fn()) -> u8 {
+  start(FakeProcess { pid: 40 })
+  watch("40 --out accounts", () => {
+    before_death()
+    end(40, 0)
+  })
+}
+
+test "an account is saved as well as printed" {
+  expect watch_into_folder(() => {}) == 0
+  expect "{Fs.files[saved_account].utf8_lossy()}\n" == output()
+}
+
+test "an earlier account isn't replaced" {
+  expect watch_into_folder(() => Fs.files[saved_account] = copy "earlier".bytes) == 0
+  expect Fs.files[saved_account] == "earlier"
+    and Fs.files.has(saved_account.replace(".txt", "-2.txt"))
+}
+
+test "an account that can't be saved is still printed" {
+  expect watch_into_folder(() => Fs.free_bytes = 0) == 3
+  expect causes() == own_exit and logged("can't save the account of kds (pid 40)") == 1
+}
+
+test "an account that can't be printed is still saved" {
+  Stdout.write_unbuffered.answer_next(:failed(:closed))
+  expect watch_into_folder(() => {}) == 0 and Fs.files.has(saved_account)
+}
+
+test "the watcher gives up if its accounts have nowhere to go" {
+  Stdout.write_unbuffered.answer_next(:failed(:closed))
+  start(FakeProcess { pid: 40 })
+  expect watch("--name kds", () => end(40, 0)) == 3 and logged("can't print the account") == 1
+}
+
+test "a folder that can't be made is an error at the start" {
+  Fs.files["accounts"] = []
+  expect watch_into_folder(() => {}) == 1 and logged("watching") == 0
+}

@@ -1,0 +1,53 @@
+// Sends each account to standard output, and to a folder if there is one. Neither failing stops the
+// other, since the terminal may have gone with the process, and the disk may be full.
+import io
+import system
+import time
+import ./account
+import ./death { Death }
+import ./inquest { Inquest }
+
+pub type Outbox {
+  folder: Path?,
+  pub readonly has_lost_any: Bool = false,  // an account is missing from the place that keeps them
+}
+
+pub fn Outbox.open(take folder: Path?) -> Outbox {
+  if folder is some(path) { io.make_folders(path) }
+  Outbox { folder }
+}
+
+// Whether there's still any point in watching.
+pub fn Outbox.is_usable(self) -> Bool { @folder is not none or not @has_lost_any }
+
+pub fn Outbox.send(edit self, inquest: Inquest) {
+  text = account.write(inquest)
+  label = system.unquoted_line(inquest.death.label())
+  if @folder is some(folder) {
+    save(folder, inquest.death, text) catch e {
+      @has_lost_any = true
+      Log.line("can't save the account of {label}: {e}")
+    }
+  }
+
+  io.write_stdout("{text}\n") catch e {
+    if @folder is none { @has_lost_any = true }
+    Log.line("can't print the account of {label}: {e}")
+  }
+}
+
+// Never replaces a file. A machine without a clock battery can repeat both a time and a pid.
+fn save(folder: Path, death: Death, text: Str) {
+  io.make_folders(folder)  // Someone may have cleared it away.
+  date = time.Timestamp.of(death.end.date).format_fixed(0).replace(":", "")
+  var name = "{date}-pid{death.pid}.txt", copies = 1
+  loop {
+    io.save_new("{folder}/{name}", text) catch io.Error { reason: :exists, .. } {
+      copies += 1
+      name = "{date}-pid{death.pid}-{copies}.txt"
+      continue
+    }
+
+    return
+  }
+}

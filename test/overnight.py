@@ -1,0 +1,59 @@
+#!/usr/bin/env python3
+"""The watcher finds a display by name, outlives its own terminal, and saves the accounts."""
+import atexit
+import os
+import pty
+import shutil
+import signal
+from pathlib import Path
+from subprocess import PIPE
+
+from harness import PROGRAM, expect, reset_signals, start, wait_until
+
+NAME = f"kds{os.getpid()}"
+shutil.copy(shutil.which("sh"), NAME)
+
+watcher, terminal = pty.fork()
+if watcher == 0:
+    reset_signals()
+    os.execv(PROGRAM, [PROGRAM, "--name", NAME, "--out", "accounts", "--every", "50ms"])
+
+
+def kill_watcher():
+    os.kill(watcher, signal.SIGKILL)
+
+
+def start_display():
+    return start(f"./{NAME}", "-c", "read line", stdin=PIPE)
+
+
+def is_watched(display):
+    def info(path):
+        try:
+            return path.read_text()
+        except OSError:  # The watcher has just closed that descriptor.
+            return ""
+
+    return any(f"Pid:\t{display.pid}\n" in info(path) for path in Path(f"/proc/{watcher}/fdinfo").iterdir())
+
+
+def saved():
+    return list(Path("accounts").glob("*.txt"))
+
+
+atexit.register(kill_watcher)
+first = start_display()
+with open(terminal) as screen:
+    expect(screen.readline(), f"watching {NAME} (pid {first.pid})")
+
+first.kill()
+wait_until(saved)
+expect(saved()[0].read_text(), f"{NAME} (pid {first.pid}) vanished", "Cause: unknown.")
+
+second = start_display()
+wait_until(lambda: is_watched(second))
+os.kill(watcher, signal.SIGTERM)
+status = os.waitpid(watcher, 0)[1]
+atexit.unregister(kill_watcher)
+assert status == 0, status
+assert len(saved()) == 1, "the second display is still running"
