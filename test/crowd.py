@@ -1,0 +1,37 @@
+#!/usr/bin/env python3
+"""Many processes die at once. Each gets one account, and the watcher closes all that it opened."""
+import os
+import re
+import shutil
+from pathlib import Path
+
+from harness import PROGRAM, start, wait_until
+
+COUNT = int(os.environ.get("COUNT", 300))
+NAME = f"crowd{os.getpid()}"
+shutil.copy(shutil.which("sh"), NAME)
+
+reader, writer = os.pipe()
+displays = [start(f"./{NAME}", "-c", "read line", stdin=reader) for _ in range(COUNT)]
+with open("out", "w") as out, open("log", "w") as log:
+    watcher = start(PROGRAM, "--name", NAME, stdout=out, stderr=log)
+wait_until(lambda: Path("log").read_text().count("watching") == COUNT)
+
+
+def dead_pids():
+    return [int(pid) for pid in re.findall(r"\(pid (\d+)\) vanished", Path("out").read_text())]
+
+
+def has_pidfds():
+    try:
+        return any("pidfd" in os.readlink(path) for path in Path(f"/proc/{watcher.pid}/fd").iterdir())
+    except FileNotFoundError:  # It closed one as we looked.
+        return True
+
+
+assert has_pidfds()
+os.close(writer)
+wait_until(lambda: not has_pidfds())
+watcher.terminate()
+assert watcher.wait() == 0
+assert sorted(dead_pids()) == sorted(display.pid for display in displays)
