@@ -68,7 +68,10 @@ test "an account has the exit status and the last moments" {
     end(40, 3 << 8)
   }) == 0
 
-  expect output() == """
+  // The samples' ages depend on how long the fake disk takes. account.tests checks that column.
+  lines =
+    output().split('\n').map(line => if line.get(1) == '.' { "#.##{line[4..]}" } else { "{line}" })
+  expect lines.join("\n") == """
     kds (pid 40) vanished at 2027-03-01T09:00:01Z
     Exit status: exited with code 3
     Cause: it exited by itself, as its exit status shows.
@@ -90,10 +93,10 @@ test "an account has the exit status and the last moments" {
 
     Last moments:
     before    memory  processor  descriptors  parent  terminal  free memory  OOM kills
-    1.63 s  20.0 MiB     0.00 s            5       1      none    600.0 MiB          0
-    1.13 s  20.0 MiB     0.00 s            5       1      none    600.0 MiB          0
-    0.62 s  20.0 MiB     0.00 s            5       1      none    600.0 MiB          0
-    0.12 s  30.0 MiB     0.25 s            9       1      none    600.0 MiB          0
+    #.## s  20.0 MiB     0.00 s            5       1      none    600.0 MiB          0
+    #.## s  20.0 MiB     0.00 s            5       1      none    600.0 MiB          0
+    #.## s  20.0 MiB     0.00 s            5       1      none    600.0 MiB          0
+    #.## s  30.0 MiB     0.25 s            9       1      none    600.0 MiB          0
 
 
     """

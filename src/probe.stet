@@ -90,17 +90,41 @@ pub fn look(identity: Identity, machine_before: Machine) -> Look {
   }
 }
 
+fn read_stat(pid: Pid) -> Stat {
+  proc_text.parse_stat(io.read("/proc/{pid}/stat")) else fail Garbled { file: "stat" }
+}
+
 fn read_look(identity: Identity, machine_before: Machine) -> Look {
   pid = identity.pid
+  main_look = read_thread(pid, machine_before)
+
+  // Checking this afterward shows that what was read came from the right process.
+  main_stat = read_stat(pid)
+  if main_stat.start_time != identity.start_time {
+    return :unreadable("another process has its pid")
+  }
+
+  if not main_stat.is_exiting { return main_look }
+
+  // A process lives on if only its main thread ends, and any other thread then has its figures.
+  if main_stat.threads <= 1 { return :leaving }
+  threads = io.list_names("/proc/{pid}/task").filter_map(name => Pid.of(try name.to_int()))
+  other = threads.first_where(thread => thread != pid) else return :leaving
+  var other_look = read_thread(other, machine_before) catch _ { return :leaving }
+  if edit other_look is :alive(sample) { sample.stat.name = main_stat.name }
+  other_look
+}
+
+// /proc takes a thread's id in place of a pid, and describes that thread's whole process.
+fn read_thread(pid: Pid, machine_before: Machine) -> Look {
   at = Clock.monotonic()
   status_text = read_text("/proc/{pid}/status")
   limits_text = read_text("/proc/{pid}/limits")
   adjustment_text = read_text("/proc/{pid}/oom_score_adj")
   descriptors = count_descriptors(pid)
 
-  // This comes last, to vouch that all of the above was read from the same, living process.
-  seen = proc_text.parse_stat(io.read("/proc/{pid}/stat")) else fail Garbled { file: "stat" }
-  if seen.start_time != identity.start_time { return :unreadable("another process has its pid") }
+  // This comes last, to vouch that it was still alive when all of the above was read.
+  seen = read_stat(pid)
   if seen.is_exiting { return :leaving }
 
   usage = proc_text.parse_usage(status_text) else fail Garbled { file: "status" }
