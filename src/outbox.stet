@@ -2,13 +2,18 @@
 // other, since the terminal may have gone with the process, and the disk may be full.
 import io
 import system
+import tasks
 import time
 import ./account
 import ./death { Death }
 import ./inquest { Inquest }
 
+// If accounts are being saved, a reader that stalls for this long is given up on.
+const printing_patience = 2s
+
 pub type Outbox {
   folder: Path?,
+  is_printing: Bool = true,
   pub readonly has_lost_any: Bool = false,  // an account is missing from the place that keeps them
 }
 
@@ -30,8 +35,10 @@ pub fn Outbox.send(edit self, inquest: Inquest) {
     }
   }
 
-  io.write_stdout("{text}\n") catch e {
-    if @folder is none { @has_lost_any = true }
+  if not @is_printing { return }
+  patience = if @folder is none { forever } else { printing_patience }
+  tasks.limit_waits(patience, () => io.write_stdout("{text}\n")) catch e {
+    if @folder is none { @has_lost_any = true } else { @is_printing = false }
     Log.line("can't print the account of {label}: {e}")
   }
 }

@@ -4,6 +4,7 @@ import os
 import re
 import shutil
 from pathlib import Path
+from subprocess import PIPE
 
 from harness import PROGRAM, start, wait_until
 
@@ -35,3 +36,14 @@ wait_until(lambda: not has_pidfds())
 watcher.terminate()
 assert watcher.wait() == 0
 assert sorted(dead_pids()) == sorted(display.pid for display in displays)
+
+# Nobody reads the output, so its pipe fills up. The accounts are still saved.
+reader, writer = os.pipe()
+displays = [start(f"./{NAME}", "-c", "read line", stdin=reader) for _ in range(COUNT)]
+with open("log", "w") as log:
+    watcher = start(PROGRAM, "--name", NAME, "--out", "accounts", stdout=PIPE, stderr=log)
+wait_until(lambda: Path("log").read_text().count("watching") == COUNT)
+os.close(writer)
+wait_until(lambda: len(list(Path("accounts").glob("*.txt"))) == COUNT)
+watcher.terminate()
+assert watcher.wait() == 0, watcher.returncode
