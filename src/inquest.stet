@@ -14,6 +14,8 @@ pub data Inquest { death: Death, share: Share?, findings: List<Finding>, verdict
 
 // Weakens clues that come from the record, if it stopped long before the death.
 fn allow_for_age(death: Death, take clues: List<Clue>) -> List<Clue> {
+  claim if result.any(clue => clue.weight == :strong_for) { result == old clues }
+
   if death.unseen_time() <= stale_after { return clues }
   for edit clue in clues {
     clue.weight = match clue.weight {
@@ -26,6 +28,12 @@ fn allow_for_age(death: Death, take clues: List<Clue>) -> List<Clue> {
 }
 
 fn gather(death: Death, share: Share?) -> List<Finding> {
+  claim every finding in result {
+    if finding.explanation == :out_of_memory and finding.has(:strong_for) {
+      share is some(:granted(_))
+    }
+  }
+
   session = Finding { explanation: :lost_session, clues: family_clues.session(death) }
   is_session_lost = session.standing(death.end.status) == :supported
   [

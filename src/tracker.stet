@@ -25,6 +25,10 @@ type Followed { pid: Pid, start_time: Size?, end: End? = none }
 
 pub type Tracker { followed: Map<Int, Followed>, ends_seen: Int, heard_at: MonotonicTime }
 
+spec fn has_ended(followed: Map<Int, Followed>, id: Int) -> Bool {
+  followed.get(id) is some(process) and process.end is not none
+}
+
 pub fn Tracker.new() -> Tracker {
   Tracker { followed: Map(), ends_seen: 0, heard_at: Clock.monotonic() }
 }
@@ -32,21 +36,40 @@ pub fn Tracker.new() -> Tracker {
 // Returns none if the process isn't running. Without a start time, its status isn't read from
 // /proc.
 pub fn Tracker.follow(edit self, pid: Pid, start_time: Size?) -> FollowId? {
+  claim every other: Int {
+    if has_ended(@followed, other) { has_ended(old @followed, other) }
+  }
+
   id = try Exits.follow(pid)
   @followed[id] = Followed { pid, start_time }
   FollowId(id)
 }
 
 pub fn Tracker.forget(edit self, id: FollowId) {
+  claim every other: Int {
+    if has_ended(@followed, other) { has_ended(old @followed, other) }
+  }
+
   _ = @followed.swap_remove(Int(id)) else panic("an id is forgotten only once")
   Exits.forget(Int(id))
 }
 
 // Returns none while the process is running.
-pub fn Tracker.end_of(self, id: FollowId) -> End? { @followed.get(Int(id))?.end }
+pub fn Tracker.end_of(self, id: FollowId) -> End? {
+  claim (result is not none) == has_ended(@followed, Int(id))
+
+  @followed.get(Int(id))?.end
+}
 
 // Waits until a followed process ends, for at most `longest`.
 pub fn Tracker.wait(edit self, longest: Duration) {
+  // A process is only taken for dead when the kernel has reported its end.
+  claim every id: Int {
+    if has_ended(@followed, id) and not has_ended(old @followed, id) {
+      last Exits.wait returned :ok(reported) and reported.has(id)
+    }
+  }
+
   ids = match Exits.wait(longest) {
     :ok(ended) => ended
     :failed(cause) => fail error.other("can't wait for processes: {cause.message}")
@@ -58,6 +81,10 @@ pub fn Tracker.wait(edit self, longest: Duration) {
 }
 
 fn Tracker.note_ends(edit self, ids: [Int], now: MonotonicTime, date: Moment) {
+  claim every id: Int {
+    has_ended(@followed, id) == (has_ended(old @followed, id) or ids.has(id))
+  }
+
   for id in ids {
     edit process = @followed.get(id) else panic("the kernel only reports what we follow")
     process.end = End { order: @ends_seen, earliest: @heard_at, noticed: now, date, status: none }
@@ -68,6 +95,8 @@ fn Tracker.note_ends(edit self, ids: [Int], now: MonotonicTime, date: Moment) {
 }
 
 fn Tracker.capture_statuses(edit self) {
+  claim every id: Int { has_ended(@followed, id) == has_ended(old @followed, id) }
+
   for id, edit process in @followed {
     if edit process.end is some(end) and end.status is none {
       if @heard_at - end.noticed <= settling_time * 2 {
