@@ -17,3 +17,31 @@
 5. Each watched process that dies gets exactly one account, and a process that inherits its number is
    never mistaken for it.
 6. The record stays short, however long the watcher runs.
+
+## Other rules
+- `--name` matches the first 15 bytes of a process's name, as /proc/PID/comm has them. Helpers that
+  share the name get accounts too. One that lives and dies between two samples is missed.
+- A pid on the command line that isn't running, or can't be read at the start, is an error.
+- An account comes a second after the death, so that its status and related deaths can be included.
+  After SIGINT or SIGTERM, the watcher goes on for a second, and then writes any that are left.
+- If the status names a cause, a well-supported explanation that fits is added as "what may have led
+  to that", as when a leak of descriptors ends in an exit with code 1.
+- An exit code such as 137 is an exit. It isn't taken for the signal that a shell would mean by it.
+- A counted out-of-memory kill is strong only if it came after the last sample and the process looks
+  like a victim. With SIGKILL, it held a tenth of the machine's memory (allowing for oom_score_adj), or
+  grew by a quarter and at least 16 MiB during the record. With no status, it held that tenth, and
+  either grew like that or the machine had under a tenth free.
+- If there are too few kills for the deaths at that time, a captured SIGKILL beats no status, and then
+  a lead of a tenth of the machine's memory wins. Without a clear winner, nobody gets the kill.
+- A limit is strong only if use had risen during the record, and would reach 99% of the limit by the
+  death at twice its latest pace. Sitting at a limit is weak.
+- A parent's end is strong only if it came first, by at most 3 seconds, and a lost session doesn't
+  explain both. A parent that ends just afterward may only be reacting.
+- A lost session is strong if the process lost its terminal, or had one and lost its session leader,
+  at most 3 seconds before. With SIGHUP, it's also enough that its terminal closed, that it had one
+  and the leader ended just afterward, or that a leader other than its parent ended just before.
+- If the last sample is more than 30 seconds old, its evidence about memory and limits is weak. So an
+  `--every` that's longer than that makes more causes unknown.
+- Accounts are saved as `TIME-pidN.txt`, in UTC, and are never replaced or removed.
+- With `--out`, printing stops for good if it fails or stalls for 2 seconds. Without it, a failure to
+  print ends the watcher, and a reader that stalls holds it up.
