@@ -635,3 +635,50 @@ test "a folder that can't be made is an error at the start" {
   Fs.files["accounts"] = []
   expect watch_into_folder(() => {}) == 1 and logged("watching") == 0
 }
+
+test "a session leader that was gone before the watch isn't blamed" {
+  start(FakeProcess { pid: 40, session: 30 })
+  expect watch("40", () => end(40, sighup)) == 0
+  expect causes() == unknown and output().contains("pid 30, had ended before we could follow it")
+}
+
+test "a parent that can't be followed isn't blamed" {
+  start(FakeProcess { pid: 30, name: "launcher" })
+  start(FakeProcess { pid: 40 })
+  expect watch("40", () => {
+    Exits.is_out_of_descriptors = true
+    show(FakeProcess { pid: 40, parent: 30 })
+    pass(1s)
+    for pid in [30, 40] { end(pid, sigterm) }
+  }) == 0
+
+  expect causes() == unknown
+}
+
+test "a terminal that was lost long before isn't blamed" {
+  watch_in_session(false, () => {
+    close_terminal()
+    end(30, sighup)
+    show(FakeProcess { pid: 40, session: 30 })
+    pass(20s)
+    end(40, each(sighup, none))
+  })
+
+  expect causes() == unknown and output().contains("lived on after losing its terminal, pts/3")
+}
+
+test "a kill isn't blamed if the machine's count can't be read" {
+  start(FakeProcess { pid: 40, memory: 900 * mib })
+  expect watch("40", () => {
+    Fs.denied = ["/proc/vmstat"]
+    end(40, sigkill)
+  }) == 0
+
+  expect causes() == unknown and output().contains("count of kills couldn't be read")
+}
+
+test "a wait that fails is an error, and not a death" {
+  start(FakeProcess { pid: 40 })
+  Exits.wait.answer_next(:malformed)
+  expect watch("40", () => {}) == 1 and output() == "" and logged("broke off") == 1
+}
