@@ -579,6 +579,7 @@ fn play(events: [Event]) -> List<Text> {
 test "whatever happens, each death has one account, and each kill explains at most one" (
   events: Events,
 ) {
+  set_time_limit(120s)
   exit_code = watch("--name kds", () => {
     deaths = play([Event.launch(0), :launch(1), :launch(2)] + events)
     stop()
