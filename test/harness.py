@@ -14,12 +14,16 @@ signal.signal(signal.SIGALRM, lambda *_: sys.exit("the script took too long"))
 signal.alarm(120)
 
 
+def skip(reason):
+    with open(os.environ["SKIP_FILE"], "w") as file:
+        file.write(reason)
+    sys.exit(0)
+
+
 def require_kept_statuses():
     """Skips the script on a kernel that forgets a status once the process is reaped."""
     if tuple(map(int, re.findall(r"\d+", os.uname().release)[:2])) < (6, 15):
-        with open(os.environ["SKIP_FILE"], "w") as reason:
-            reason.write("this needs Linux 6.15 or later")
-        sys.exit(0)
+        skip("this needs Linux 6.15 or later")
 
 
 def reset_signals():
