@@ -7,12 +7,16 @@ import ./words
 // Using this share of a limit is a hint.
 const near_share = 0.9
 
-// Using this share counts as reaching it. The kernel's own count differs a little from /proc's, and
-// the call that fails is one that asks for more.
+// Using this share of a limit on memory or descriptors counts as reaching it, since the call that
+// fails is one that asks for more. Processor time is used a tick at a time, and has no such margin.
 const reached_share = 0.99
 
 // Two ticks of the clock that measures processor time, and as much again for the kernel to act.
 const cpu_slack_seconds = 0.04
+
+// The kernel's own count of processor time may differ from /proc's by this share. That keeps the
+// limit from being dismissed, but is no evidence for it.
+const cpu_drift_share = 0.01
 
 // How much more it may have used after its last sample, going at up to twice its latest pace.
 fn unseen_growth(death: Death, used: fn(Sample) -> F64?) -> F64? {
@@ -45,10 +49,12 @@ pub fn processor(death: Death) -> List<Clue> {
   used = stat.cpu.float_seconds()
   usage = "it had used {words.seconds(stat.cpu)} of the {limit} s allowed"
 
-  needed = F64(limit) * reached_share - cpu_slack_seconds - used
+  needed = F64(limit) - cpu_slack_seconds - used
   at_full_speed = F64(stat.threads) * death.unseen_time().float_seconds()
   if needed > at_full_speed {
-    return [strong_against("{usage}, and had no time to use the rest")]
+    no_time = "{usage}, and had no time to use the rest"
+    if needed - at_full_speed > F64(limit) * cpu_drift_share { return [strong_against(no_time)] }
+    return [weak_against("{no_time}, unless the kernel's own count was higher")]
   }
 
   growth = unseen_growth(death, sample => sample.stat.cpu.float_seconds())

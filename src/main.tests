@@ -195,6 +195,29 @@ test "an idle process near its processor limit is weak evidence" {
   expect causes() == unknown and output().contains("Processor limit: possible")
 }
 
+test "a nearly idle process isn't on course to use the last second of a long limit" {
+  watch_changing(21, each(sigkill, none), step => FakeProcess {
+    pid: 40,
+    cpu: 119030ms + 10ms * (step / 5),
+    cpu_limit: "120 120",
+  })
+
+  expect causes() == unknown and output().contains("Processor limit: unlikely")
+  expect output()
+    .contains("had used 119.07 s of the 120 s allowed, and had no time to use the rest")
+}
+
+test "a busy process is blamed on a long processor limit only if it got there" {
+  left = each(0s, 1s, 30s)
+  watch_changing(30, sigkill, step => FakeProcess {
+    pid: 40,
+    cpu: 1h - 3s - left + 100ms * step,
+    cpu_limit: "3600 3600",
+  })
+
+  expect causes() == if left == 0s { "probably its processor limit." } else { unknown }
+}
+
 fn leak_descriptors(wait_status: Int?) {
   watch_changing(24, wait_status, step => FakeProcess { pid: 40, descriptors: 4 + 4 * step })
 }
