@@ -14,6 +14,7 @@ pub data Death {
   leader: Relative?,       // none if it led its own session
   is_terminal_gone: Bool,  // its pseudo-terminal closed after the last sample
   oom_kills: Size?,        // the machine's count just after the death
+  kills_outlived: Size,    // it ran on, unreadable, after the count had reached this
 }
 
 // Returns none if no status was captured.

@@ -461,6 +461,37 @@ test "a kill that it survived doesn't explain a later death" {
   expect causes() == unknown and output().contains("counted no kill")
 }
 
+// The display becomes unreadable, and gets SIGKILL once the story is over.
+fn watch_unreadable(story: fn()) {
+  start(FakeProcess { pid: 40, oom_adjustment: 300 })
+  expect watch("40", () => {
+    hide(40)
+    story()
+    end(40, sigkill)
+  }) == 0
+}
+
+test "a kill that it ran on after, unreadable, doesn't explain its death" {
+  watch_unreadable(() => {
+    show_machine(1)
+    pass(each(2s, 10s))
+  })
+
+  expect causes() == unknown and output().contains("but it ran on afterward")
+  expect not output().contains("a kill at that time")
+}
+
+test "an unreadable process can still be the victim of a kill as it dies" {
+  watch_unreadable(() => {
+    show_machine(1)
+    pass(10s)
+    show_machine(2)
+    pass(each(0s, 900ms))
+  })
+
+  expect causes() == oom and output().contains("number 2 since boot")
+}
+
 test "two deaths need two kills" {
   kills = each(1, 2)
   for pid in [40, 41] { start(FakeProcess { pid, memory: 400 * mib }) }

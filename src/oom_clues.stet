@@ -18,11 +18,18 @@ fn badness(sample: Sample) -> Badness {
 }
 
 // Returns none if the kernel wouldn't choose this process, or its kills couldn't be counted.
-pub fn suspect(pid: Pid, latest: Sample, kills_after: Size?, has_sigkill: Bool) -> Suspect? {
+pub fn suspect(
+  pid: Pid,
+  latest: Sample,
+  kills_outlived: Size,
+  kills_after: Size?,
+  has_sigkill: Bool,
+) -> Suspect? {
   if is_exempt(latest) { return none }
   Suspect {
     pid,
     kills_before: try latest.machine.oom_kills,
+    kills_outlived,
     kills_after: try kills_after,
     has_sigkill,
     badness: badness(latest),
@@ -32,7 +39,13 @@ pub fn suspect(pid: Pid, latest: Sample, kills_after: Size?, has_sigkill: Bool) 
 // A death whose status rules out a kill doesn't compete for one.
 pub fn dead_suspect(death: Death) -> Suspect? {
   if not verdicts.fits(:out_of_memory, death.end.status) { return none }
-  suspect(death.pid, death.record.latest(), death.oom_kills, death.manner() == :sigkill)
+  suspect(
+    death.pid,
+    death.record.latest(),
+    death.kills_outlived,
+    death.oom_kills,
+    death.manner() == :sigkill,
+  )
 }
 
 fn has_swollen(death: Death) -> Bool {
@@ -57,6 +70,8 @@ fn kill_clue(death: Death, share: Share?) -> Clue {
     some(:granted(kill)) =>
       support(looks_like_victim(death), "{counted} (number {kill} since boot)")
     some(:contested(rival)) => weak_for("{counted}, but its victim may have been pid {rival}")
+    some(:outlived) =>
+      weak_against("the machine counted a kill while it couldn't be read, but it ran on afterward")
     some(:all_used) => strong_against("{counted}, but it's been put down to another death")
     some(:no_kill) => strong_against("the machine counted no kill at that time")
     none if is_exempt(death.record.latest()) =>

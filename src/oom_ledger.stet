@@ -5,9 +5,10 @@ import ./proc_text { Pid }
 // A process that one of the kills may have ended.
 pub data Suspect {
   pid: Pid,
-  kills_before: Size,  // the count when it was last seen unharmed
-  kills_after: Size,   // the count once it was seen to be dead or dying
-  has_sigkill: Bool,   // it's known to have got SIGKILL
+  kills_before: Size,    // the count when it was last seen unharmed
+  kills_outlived: Size,  // it ran on after the count had reached this, though it couldn't be read
+  kills_after: Size,     // the count once it was seen to be dead or dying
+  has_sigkill: Bool,     // it's known to have got SIGKILL
   badness: Badness,
 }
 
@@ -17,7 +18,9 @@ pub type Badness = Int where -1000 <= it <= 1 << 60
 // A lead of a tenth of the machine's memory.
 const clear_lead = 100
 
-pub fn Suspect.could_be(self, kill: Int) -> Bool { @kills_before < kill <= @kills_after }
+pub fn Suspect.could_be(self, kill: Int) -> Bool {
+  max(@kills_before, @kills_outlived) < kill <= @kills_after
+}
 
 fn Suspect.outranks(self, other: Suspect) -> Bool {
   if @has_sigkill != other.has_sigkill { return @has_sigkill }
@@ -27,6 +30,7 @@ fn Suspect.outranks(self, other: Suspect) -> Bool {
 pub type Share =
   | no_kill   // None was counted at the time.
   | all_used  // Those that were have gone to other deaths.
+  | outlived  // It ran on after those that are left.
   | contested(rival: Pid)
   | granted(kill: Int)
 
@@ -44,6 +48,7 @@ pub fn Ledger.new() -> Ledger { Ledger {} }
 pub fn Ledger.share(edit self, suspect: Suspect, others: [Suspect]) -> Share {
   claim if result is :granted(kill) {
     suspect.kills_before < kill <= suspect.kills_after
+      and kill > suspect.kills_outlived
       and not (old @used).has(kill)
       and @used.has(kill)
   }
@@ -57,7 +62,9 @@ pub fn Ledger.share(edit self, suspect: Suspect, others: [Suspect]) -> Share {
     if not @used.has(count + 1) { free.push(count + 1) }
   }
 
-  earliest = free.first() else return :all_used
+  if free.is_empty() { return :all_used }
+  free.retain(kill => suspect.could_be(kill))
+  earliest = free.first() else return :outlived
   rivals = (others + @passed_over).filter(
     other => not suspect.outranks(other) and free.any(kill => other.could_be(kill))
   )

@@ -5,7 +5,7 @@ fn suspect(
   badness: Badness = 300,
   has_sigkill: Bool = true,
 ) -> Suspect {
-  Suspect { pid, kills_before, kills_after, has_sigkill, badness }
+  Suspect { pid, kills_before, kills_outlived: 0, kills_after, has_sigkill, badness }
 }
 
 // Judges them in order, each against those that come after it.
@@ -37,6 +37,13 @@ test "a captured SIGKILL outranks size" {
 
 test "an old contest doesn't affect a new kill" {
   expect shares([suspect(1, 0, 1), suspect(2, 0, 1), suspect(3, 1, 2)])[2] == :granted(2)
+}
+
+test "a suspect neither gets nor contests a kill that it outlived" {
+  survivor = Suspect { ..suspect(1, 0, 1, badness: 900), kills_outlived: 1 }
+  expect shares([survivor, suspect(2, 0, 1)]) == [:outlived, :granted(1)]
+  expect shares([suspect(2, 0, 1), survivor]) == [:granted(1), :all_used]
+  expect shares([Suspect { ..survivor, kills_after: 2 }]) == [:granted(2)]
 }
 
 type Count = Int where 0 <= it <= 3

@@ -23,7 +23,11 @@ pub data End {
 
 type Followed { pid: Pid, start_time: Size?, end: End? = none }
 
-pub type Tracker { followed: Map<Int, Followed>, ends_seen: Int, heard_at: MonotonicTime }
+pub type Tracker {
+  followed: Map<Int, Followed>,
+  ends_seen: Int,
+  pub readonly heard_at: MonotonicTime,  // when the kernel last told us of any ends
+}
 
 spec fn has_ended(followed: Map<Int, Followed>, id: Int) -> Bool {
   followed.get(id) is some(process) and process.end is not none

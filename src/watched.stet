@@ -1,6 +1,7 @@
 // One process under watch.
 import system
 import ./death { Death }
+import ./gap { Gap }
 import ./oom_clues
 import ./oom_ledger { Suspect }
 import ./probe { Identity, Machine }
@@ -14,6 +15,7 @@ pub type Watched {
   pub readonly identity: Identity,
   pub readonly id: FollowId,
   record: Record,
+  gap: Gap = Gap.new(),
   parent: FollowedRelative? = none,
   former_parent: FollowedRelative? = none,
   leader: FollowedRelative? = none,
@@ -79,16 +81,25 @@ pub fn Watched.sample(edit self, edit tracker: Tracker, machine: Machine) {
   match probe.look(@identity, machine) {
     :alive(sample) => {
       @record.add(sample)
+      @gap = Gap.new()
       @follow_relatives(edit tracker)
       @unreadable_because = none
     }
     :leaving => {}
-    :unreadable(reason) => @unreadable_because = reason
+    :unreadable(reason) => {
+      @unreadable_because = reason
+      if machine.oom_kills is some(kills) { @gap.note_unreadable(kills, Clock.monotonic()) }
+    }
   }
 }
 
 // Call this once the tracker is up to date, so that a death isn't reported as a failure to read.
-pub fn Watched.report_visibility(edit self) {
+pub fn Watched.note_running(edit self, at: MonotonicTime) {
+  @gap.note_running(at)
+  @report_visibility()
+}
+
+fn Watched.report_visibility(edit self) {
   is_unreadable = @unreadable_because is not none
   if is_unreadable == @is_reported_unreadable { return }
   @is_reported_unreadable = is_unreadable
@@ -130,6 +141,7 @@ pub fn Watched.death(self, tracker: Tracker) -> Death? {
     leader: @leader?.current(tracker),
     is_terminal_gone: @is_terminal_gone,
     oom_kills: @oom_kills_at_end,
+    kills_outlived: @gap.kills_outlived,
   }
 }
 
@@ -139,5 +151,11 @@ pub fn Watched.suspect(self, tracker: Tracker, machine: Machine) -> Suspect? {
   if @death(tracker) is some(dead) { return oom_clues.dead_suspect(dead) }
   if machine.oom_kills == @record.latest().machine.oom_kills { return none }
   if probe.look(@identity, machine) is not :leaving { return none }
-  oom_clues.suspect(@identity.pid, @record.latest(), machine.oom_kills, has_sigkill: true)
+  oom_clues.suspect(
+    @identity.pid,
+    @record.latest(),
+    @gap.kills_outlived,
+    machine.oom_kills,
+    has_sigkill: true,
+  )
 }

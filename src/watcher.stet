@@ -67,7 +67,7 @@ pub fn Watcher.step(edit self) {
 
   for _, edit process in @processes {
     if @tracker.end_of(process.id) is none {
-      process.report_visibility()
+      process.note_running(@tracker.heard_at)
     } else {
       process.note_end()
     }

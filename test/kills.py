@@ -2,6 +2,7 @@
 """Real processes die as the machine counts out-of-memory kills. Only the count is staged."""
 import errno
 import signal
+import time
 from pathlib import Path
 
 from harness import accounts, expect, require_kept_statuses, start, watch
@@ -49,3 +50,11 @@ expect(die_with_kills(1, 300, by=signal.SIGTERM), "Cause: unknown.", "Out-of-mem
 for kills, adjustments, blamed in [(1, (300, 300), 0), (1, (300, 350), 0), (1, (300, 900), 1), (2, (300, 300), 2)]:
     output = die_with_kills(kills, *adjustments)
     assert output.count(BLAMED) == blamed and output.count("Cause: unknown.") == 2 - blamed, output
+
+# It ran on after the kill, though the watcher couldn't read it.
+watcher, [display] = watch_displays(300)
+hide(watcher, [display])
+proc.oom_kills += 1
+time.sleep(3)
+display.kill()
+expect(accounts(watcher), "Cause: unknown.", "but it ran on afterward")
