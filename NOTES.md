@@ -31,6 +31,8 @@
   like a victim. With SIGKILL, it held a tenth of the machine's memory (allowing for oom_score_adj), or
   grew by a quarter and at least 16 MiB during the record. With no status, it held that tenth, and
   either grew like that or the machine had under a tenth free.
+- The count of kills is read about once a second even if `--every` is longer, and a new kill brings
+  the next sample forward.
 - A process that can't be read, and is still running over a second after the watcher sees a kill
   counted, isn't taken for that kill's victim.
 - If there are too few kills for the deaths at that time, a captured SIGKILL beats no status, and then

@@ -492,6 +492,20 @@ test "an unreadable process can still be the victim of a kill as it dies" {
   expect causes() == oom and output().contains("number 2 since boot")
 }
 
+test "a kill that it survived between two distant samples doesn't explain its death" {
+  start(FakeProcess { pid: 40, oom_adjustment: 300 })
+  (is_readable, ran_on) = (each(true, false), each(0s, 10s))
+  expect watch("40 --every 20s", () => {
+    if not is_readable { hide(40) }
+    pass(2500ms)
+    show_machine(1)
+    pass(ran_on)
+    end(40, sigkill)
+  }) == 0
+
+  expect causes() == if ran_on == 0s { oom } else { unknown }
+}
+
 test "two deaths need two kills" {
   kills = each(1, 2)
   for pid in [40, 41] { start(FakeProcess { pid, memory: 400 * mib }) }

@@ -14,19 +14,32 @@ pub data Plan { names: List<Text>, interval: Duration, capacity: Capacity }
 // The longest that a step waits. It bounds how late a settled death is noticed.
 const longest_step = 200ms
 
+// The longest that the count of out-of-memory kills goes unread, however far apart the samples are.
+const count_interval = 1s
+
 pub type Watcher {
   plan: Plan,
   tracker: Tracker,
   ledger: Ledger,
   processes: Map<Pid, Watched>,
   next_sample: MonotonicTime,
+  oom_kills: Size?,
+  counted_at: MonotonicTime,
   last_complaints: Set<Text> = Set(),
 }
 
 pub fn Watcher.new(take plan: Plan) -> Watcher {
   // Names are looked for at once.
   next_sample = Clock.monotonic() + if plan.names.is_empty() { plan.interval } else { 0s }
-  Watcher { plan, tracker: Tracker.new(), ledger: Ledger.new(), processes: Map(), next_sample }
+  Watcher {
+    plan,
+    tracker: Tracker.new(),
+    ledger: Ledger.new(),
+    processes: Map(),
+    next_sample,
+    oom_kills: probe.oom_kills(),
+    counted_at: Clock.monotonic(),
+  }
 }
 
 pub fn Watcher.watch(edit self, pid: Pid) {
@@ -62,7 +75,7 @@ pub fn Watcher.has_work(self) -> Bool { not (@processes.is_empty() and @plan.nam
 
 // Takes the samples that are due, and then waits a short while for a process to end.
 pub fn Watcher.step(edit self) {
-  if Clock.monotonic() >= @next_sample { @sample_all() }
+  if Clock.monotonic() >= @next_sample or @has_new_kill() { @sample_all() }
   @tracker.wait((@next_sample - Clock.monotonic()).clamp(0s, longest_step))
 
   for _, edit process in @processes {
@@ -74,9 +87,18 @@ pub fn Watcher.step(edit self) {
   }
 }
 
+// A new kill brings the samples forward, to show which processes survived it.
+fn Watcher.has_new_kill(edit self) -> Bool {
+  if Clock.monotonic() - @counted_at < count_interval { return false }
+  @counted_at = Clock.monotonic()
+  probe.oom_kills() != @oom_kills
+}
+
 fn Watcher.sample_all(edit self) {
   @next_sample = Clock.monotonic() + @plan.interval
+  @counted_at = Clock.monotonic()
   machine = probe.machine()
+  @oom_kills = machine.oom_kills
   for _, edit process in @processes {
     if @tracker.end_of(process.id) is none { process.sample(edit @tracker, machine) }
   }
