@@ -45,6 +45,8 @@
 - A lost session is strong if the process lost its terminal, or had one and lost its session leader,
   at most 3 seconds before. With SIGHUP, it's also enough that its terminal closed, that it had one
   and the leader ended just afterward, or that a leader other than its parent ended just before.
+- Once a process is seen to be dying, a later kill or a parent's later end isn't blamed. Its use of a
+  limit isn't forecast past that time, or more than a second into a stall of the watcher.
 - If the last sample is more than 30 seconds old, its evidence about memory and limits is weak. So an
   `--every` that's longer than that makes more causes unknown.
 - Accounts are saved as `TIME-pidN.txt`, in UTC, and are never replaced or removed.

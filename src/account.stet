@@ -1,7 +1,7 @@
 // Writes the account of a death.
 import time
 import unicode
-import ./death { Death }
+import ./death { Death, longest_delay }
 import ./inquest { Inquest }
 import ./probe { Sample }
 import ./verdicts { Explanation, Standing, Verdict, Weight }
@@ -15,7 +15,7 @@ pub fn write(inquest: Inquest) -> Text {
 fn heading(death: Death) -> Text {
   var text = "{death.label()} vanished at {time.Timestamp.of(death.end.date).format_fixed(0)}"
   delay = death.end.noticed - death.end.earliest
-  if delay > 1s { text.add(", or up to {words.seconds(delay)} earlier") }
+  if delay > longest_delay { text.add(", or up to {words.seconds(delay)} earlier") }
   text.add("\nExit status: {death.end.status?.describe() else "not captured"}\n")
   text
 }

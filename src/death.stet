@@ -6,15 +6,19 @@ import ./status { Manner }
 import ./tracker { End }
 import ./words
 
+// A watcher that takes longer than this to notice an end has been held up.
+pub const longest_delay = 1s
+
 pub data Death {
   pid: Pid,
   record: Record,
   end: End,
   parent: Relative?,
-  leader: Relative?,       // none if it led its own session
-  is_terminal_gone: Bool,  // its pseudo-terminal closed after the last sample
-  oom_kills: Size?,        // the machine's count just after the death
-  kills_outlived: Size,    // it ran on, unreadable, after the count had reached this
+  leader: Relative?,            // none if it led its own session
+  is_terminal_gone: Bool,       // its pseudo-terminal closed after the last sample
+  dying_since: MonotonicTime?,  // when it was first seen to be dying, if it was
+  oom_kills: Size?,             // the machine's count just after it was seen to be dead or dying
+  kills_outlived: Size,         // it ran on, unreadable, after the count had reached this
 }
 
 // Returns none if no status was captured.
@@ -22,5 +26,12 @@ pub fn Death.manner(self) -> Manner? { @end.status?.manner() }
 
 // The longest that it may have lived after its last sample.
 pub fn Death.unseen_time(self) -> Duration { @end.noticed - @record.latest().at }
+
+// How long it can be taken to have gone on working after its last sample. That leaves out the time
+// that it took to die, and any time in which a stalled watcher would have missed its end.
+pub fn Death.working_time(self) -> Duration {
+  stopped = min(@dying_since else @end.noticed, min(@end.noticed, @end.earliest + longest_delay))
+  max(stopped - @record.latest().at, 0s)
+}
 
 pub fn Death.label(self) -> Text { words.process(@record.latest().stat.name, @pid) }

@@ -10,6 +10,7 @@ pub shared type FakeExits {
   pub pidfds: Map<Int, Pidfd> = Map(),
   pub ready: List<Int> = [],
   pub is_out_of_descriptors: Bool = false,
+  pub stall: Duration = 0s,  // how late the answer to the next wait arrives
 }
 
 // Ends a process. Without a status, it's like a kernel that's too old to keep one.
@@ -35,6 +36,7 @@ pub FakeExits is Exits {
   }
 
   fn wait(edit self, longest: Duration) -> Exits.wait {
+    if @stall > 0s { Sim.delay(replace(edit @stall, 0s).ms()) }
     if @ready.is_empty() { Sim.delay(longest.clamp(1ms, 50ms).ms()) }
     :ok(replace(edit @ready, []))
   }

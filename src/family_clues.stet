@@ -10,7 +10,7 @@ import ./words
 const close_in_time = 3s
 
 // When a relative ended, compared with the dead process.
-type Timing = just_before | just_after | apart | unclear
+type Timing = just_before | while_dying | just_after | apart | unclear
 
 fn timing(relative: End, own: End) -> Timing {
   is_before = relative.order < own.order
@@ -21,17 +21,23 @@ fn timing(relative: End, own: End) -> Timing {
 }
 
 // Returns when the relative ended, and a sentence that says so.
-fn tell(role: Str, relative: Relative, own: End) -> (Timing, Text) {
+fn tell(role: Str, relative: Relative, death: Death) -> (Timing, Text) {
+  own = death.end
   who = "its {role}, {relative.label},"
   match relative.fate {
     :running => (:apart, "{who} outlived it")
     :ended_unseen => (:apart, "{who} had ended before we could follow it")
     :unknown => (:unclear, "{who} couldn't be followed")
     :ended(end) => {
-      order = timing(end, own)
+      var order = timing(end, own)
+      if order == :just_before and death.dying_since is some(since) and since <= end.earliest {
+        order = :while_dying
+      }
+
       side = if end.order < own.order { "before" } else { "after" }
       when = match order {
         :just_before => "just before it"
+        :while_dying => "when it was already dying"
         :just_after => "just after it, perhaps as a result"
         :apart => "{words.seconds((own.noticed - end.noticed).abs())} {side} it"
         :unclear => "{side} it, but it isn't clear how long {side}"
@@ -44,11 +50,11 @@ fn tell(role: Str, relative: Relative, own: End) -> (Timing, Text) {
 
 pub fn parent(death: Death, is_session_lost: Bool) -> List<Clue> {
   relative = death.parent else return [weak_against("it had no parent that we could see")]
-  (order, text) = tell("parent", relative, death.end)
+  (order, text) = tell("parent", relative, death)
   match order {
     :apart => [strong_against(text)]
     :unclear => [weak_against(text)]
-    :just_after => [weak_for(text)]
+    :while_dying | :just_after => [weak_for(text)]
     :just_before if is_session_lost => [weak_for("{text}, as the session was lost")]
     :just_before if is_killed_alike(relative, death) => [
       strong_for(text),
@@ -105,13 +111,13 @@ fn terminal_clue(fate: TerminalFate, is_hangup: Bool) -> Clue {
 
 fn leader_clue(death: Death, leader: Relative, had_terminal: Bool) -> Clue {
   is_hangup = death.manner() == :hangup
-  (order, text) = tell("session leader", leader, death.end)
+  (order, text) = tell("session leader", leader, death)
   match order {
     // Without a terminal, the kernel sends no SIGHUP when a leader ends. A login manager may, but
     // so may a parent's death.
     :just_before => support(had_terminal or (is_hangup and death.parent?.pid != leader.pid), text)
     // A leader hangs up its terminal on the way out, so its jobs can finish dying before it does.
-    :just_after => support(had_terminal and is_hangup, text)
+    :while_dying | :just_after => support(had_terminal and is_hangup, text)
     :apart | :unclear => weak_against(text)
   }
 }

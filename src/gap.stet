@@ -6,7 +6,11 @@ const time_to_die = 1s
 
 data Count { kills: Size, seen_at: MonotonicTime }
 
+// When it was first seen to be dying, and the machine's count of kills just after that.
+pub data Dying { seen_at: MonotonicTime, oom_kills: Size? }
+
 pub type Gap {
+  pub readonly dying: Dying? = none,
   pub readonly kills_outlived: Size = 0,  // It ran on after the machine's count had reached this.
   recent_counts: List<Count> = [],
 }
@@ -15,9 +19,14 @@ pub fn Gap.new() -> Gap { Gap {} }
 
 // Notes the machine's count of out-of-memory kills, at a time when the process couldn't be read.
 pub fn Gap.note_unreadable(edit self, kills: Size, now: MonotonicTime) {
-  if kills > (@recent_counts.last()?.kills else @kills_outlived) {
+  if @dying is none and kills > (@recent_counts.last()?.kills else @kills_outlived) {
     @recent_counts.push(Count { kills, seen_at: now })
   }
+}
+
+// Nothing that happens after the first call can have caused the death.
+pub fn Gap.note_dying(edit self, take dying: Dying) {
+  if @dying is none { @dying = dying }
 }
 
 // Notes that the kernel had reported no end by this time.

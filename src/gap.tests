@@ -24,3 +24,13 @@ test "a long gap keeps only the counts of its last second" {
 
   expect gap.kills_outlived == 989
 }
+
+test "a process that's dying outlives no more kills, and its dying isn't dated again" {
+  var gap = Gap.new()
+  first = Dying { seen_at: at(0s), oom_kills: 1 }
+  gap.note_dying(first)
+  gap.note_dying(Dying { seen_at: at(1s), oom_kills: 2 })
+  gap.note_unreadable(2, at(2s))
+  gap.note_running(at(9s))
+  expect gap.dying == first and gap.kills_outlived == 0
+}

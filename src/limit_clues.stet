@@ -24,7 +24,7 @@ fn unseen_growth(death: Death, used: fn(Sample) -> F64?) -> F64? {
   span = (latest.at - previous.at).float_seconds()
   if span <= 0.0 { return none }
   pace = ((try used(latest)) - (try used(previous))) / span
-  2.0 * max(pace, 0.0) * death.unseen_time().float_seconds()
+  2.0 * max(pace, 0.0) * death.working_time().float_seconds()
 }
 
 fn has_grown(death: Death, used: fn(Sample) -> F64?) -> Bool {
@@ -59,7 +59,8 @@ pub fn processor(death: Death) -> List<Clue> {
 
   growth = unseen_growth(death, sample => sample.stat.cpu.float_seconds())
   is_working = has_grown(death, sample => sample.stat.cpu.float_seconds())
-  if is_working and growth is some(more) and more >= needed {
+  had_time = F64(stat.threads) * death.working_time().float_seconds() >= needed
+  if is_working and had_time and growth is some(more) and more >= needed {
     return [strong_for("{usage}, and was on course to use the rest")]
   }
 

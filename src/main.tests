@@ -555,6 +555,95 @@ test "a child that follows its parent doesn't share the parent's kill" {
   expect causes() == "{oom} | probably its dying parent."
 }
 
+// Shows the process as one that has been sent SIGKILL, and is taking its time to end.
+fn start_dying(process: FakeProcess) { show(FakeProcess { ..process, has_sigkill_pending: true }) }
+
+test "a kill that's counted when it's already dying isn't its own" {
+  display = FakeProcess { pid: 40, memory: 900 * mib }
+  start(display)
+  expect watch("40", () => {
+    start_dying(display)
+    pass(1s)
+    show_machine(1)
+    pass(each(0s, 5s))
+    end(40, sigkill)
+  }) == 0
+
+  expect causes() == unknown and output().contains("counted no kill")
+}
+
+test "a victim that was seen dying keeps its kill when it can't be read" {
+  victim = FakeProcess { pid: 41, memory: 700 * mib }
+  start(FakeProcess { pid: 40, memory: 200 * mib })
+  start(victim)
+  expect watch("40 41", () => {
+    show_machine(1)
+    start_dying(victim)
+    end(40, sigkill)
+    pass(600ms)
+    hide(41)
+    pass(5s)
+    end(41, sigkill)
+  }) == 0
+
+  expect causes() == "{unknown} | {oom}"
+}
+
+test "a process that only seemed to be dying can be a victim later" {
+  display = FakeProcess { pid: 40, memory: 900 * mib }
+  start(display)
+  expect watch("40", () => {
+    show(FakeProcess { ..display, zombie_status: 0 })  // as when another of its threads calls exec
+    pass(1s)
+    show(display)
+    pass(1s)
+    show_machine(1)
+    end(40, sigkill)
+  }) == 0
+
+  expect causes() == oom
+}
+
+test "the time that it took to die doesn't count toward its processor limit" {
+  start(FakeProcess { pid: 40, cpu_limit: "5 5" })
+  expect watch("40", () => {
+    for step in 1..=10 {
+      show(FakeProcess { pid: 40, cpu: 100ms * step, cpu_limit: "5 5" })
+      pass(100ms)
+    }
+
+    start_dying(FakeProcess { pid: 40 })
+    pass(10s)
+    end(40, sigkill)
+  }) == 0
+
+  expect causes() == unknown
+}
+
+test "a parent that ends when it's already dying isn't blamed" {
+  watch_with_parent(() => {
+    start_dying(FakeProcess { pid: 40, parent: 30 })
+    pass(1s)
+    end(30, 0)
+    end(40, sigkill)
+  })
+
+  expect causes() == unknown and output().contains("launcher (pid 30), ended when it was already")
+}
+
+test "a limit isn't forecast through a stall of the watcher" {
+  start(FakeProcess { pid: 40 })
+  expect watch("40", () => {
+    show(FakeProcess { pid: 40, descriptors: 10 })
+    pass(450ms)
+    Exits.stall = 20s
+    pass(100ms)
+    end(40, none)
+  }) == 0
+
+  expect causes() == unknown and output().contains("it had 10 descriptors open")
+}
+
 fn stop() { Signals.after(0s, :term) }
 
 test "a name is watched across restarts, and other names aren't" {

@@ -74,13 +74,18 @@ pub fn Tracker.wait(edit self, longest: Duration) {
     }
   }
 
+  deadline = Clock.monotonic() + longest
   ids = match Exits.wait(longest) {
     :ok(ended) => ended
     :failed(cause) => fail error.other("can't wait for processes: {cause.message}")
     :timed_out | :canceled | :malformed => fail error.other("the wait for processes broke off")
   }
 
-  @note_ends(ids, Clock.monotonic(), Clock.now())
+  now = Clock.monotonic()
+  @note_ends(ids, now, Clock.now())
+
+  // If the watcher was held up, the kernel's answer may be from before that.
+  @heard_at = min(now, deadline)
   @capture_statuses()
 }
 
@@ -94,8 +99,6 @@ fn Tracker.note_ends(edit self, ids: [Int], now: MonotonicTime, date: Moment) {
     process.end = End { order: @ends_seen, earliest: @heard_at, noticed: now, date, status: none }
     @ends_seen += 1
   }
-
-  @heard_at = now
 }
 
 fn Tracker.capture_statuses(edit self) {

@@ -57,3 +57,13 @@ test "an end that's noticed late says how early it may have been" {
   tracker.wait(1s)
   expect tracker.end_of(id) is some(end) and end.noticed - end.earliest >= 1h
 }
+
+test "an answer that arrives late doesn't vouch for the time in between" {
+  var tracker = Tracker.new()
+  id = tracker.follow_running(40)
+  Exits.stall = 1h
+  tracker.wait(1s)
+  Exits.end(40, 9)
+  tracker.wait(1s)
+  expect tracker.end_of(id) is some(end) and end.noticed - end.earliest >= 59m
+}

@@ -1,7 +1,7 @@
 // One process under watch.
 import system
 import ./death { Death }
-import ./gap { Gap }
+import ./gap { Dying, Gap }
 import ./oom_clues
 import ./oom_ledger { Suspect }
 import ./probe { Identity, Machine }
@@ -85,7 +85,12 @@ pub fn Watched.sample(edit self, edit tracker: Tracker, machine: Machine) {
       @follow_relatives(edit tracker)
       @unreadable_because = none
     }
-    :leaving => {}
+    :leaving => {
+      // `machine` was read before the look, so its count may lack this process's own kill.
+      if @gap.dying is none {
+        @gap.note_dying(Dying { seen_at: Clock.monotonic(), oom_kills: probe.oom_kills() })
+      }
+    }
     :unreadable(reason) => {
       @unreadable_because = reason
       if machine.oom_kills is some(kills) { @gap.note_unreadable(kills, Clock.monotonic()) }
@@ -140,7 +145,8 @@ pub fn Watched.death(self, tracker: Tracker) -> Death? {
     parent: @parent_of_interest(tracker),
     leader: @leader?.current(tracker),
     is_terminal_gone: @is_terminal_gone,
-    oom_kills: @oom_kills_at_end,
+    dying_since: @gap.dying?.seen_at,
+    oom_kills: if @gap.dying is some(dying) { dying.oom_kills } else { @oom_kills_at_end },
     kills_outlived: @gap.kills_outlived,
   }
 }
@@ -150,12 +156,12 @@ pub fn Watched.death(self, tracker: Tracker) -> Death? {
 pub fn Watched.suspect(self, tracker: Tracker, machine: Machine) -> Suspect? {
   if @death(tracker) is some(dead) { return oom_clues.dead_suspect(dead) }
   if machine.oom_kills == @record.latest().machine.oom_kills { return none }
-  if probe.look(@identity, machine) is not :leaving { return none }
+  if @gap.dying is none and probe.look(@identity, machine) is not :leaving { return none }
   oom_clues.suspect(
     @identity.pid,
     @record.latest(),
     @gap.kills_outlived,
-    machine.oom_kills,
+    @gap.dying?.oom_kills else machine.oom_kills,
     has_sigkill: true,
   )
 }
