@@ -43,12 +43,13 @@
 - A parent's end is strong only if it came first, by at most 3 seconds, and a lost session doesn't
   explain both. A parent that ends just afterward may only be reacting.
 - A lost session is strong if the process lost its terminal, or had one and lost its session leader,
-  at most 3 seconds before. With SIGHUP, it's also enough that its terminal closed, that it had one
-  and the leader ended just afterward, or that a leader other than its parent ended just before.
+  at most 3 seconds before. With SIGHUP, it's also enough that its terminal closed and was seen open
+  at most 3 seconds before, that it had one and the leader ended just afterward, or that a leader
+  other than its parent ended just before.
 - Once a process is seen to be dying, a later kill or a parent's later end isn't blamed. Its use of a
   limit isn't forecast past that time, or more than a second into a stall of the watcher.
-- If the last sample is more than 30 seconds old, its evidence about memory and limits is weak. So an
-  `--every` that's longer than that makes more causes unknown.
+- If the last sample is more than 30 seconds old, its evidence about memory, limits and the session is
+  weak. So a long `--every` makes more causes unknown.
 - Accounts are saved as `TIME-pidN.txt`, in UTC, and are never replaced or removed.
 - With `--out`, printing stops for good if it fails or stalls for 2 seconds. Without it, a failure to
   print ends the watcher, and a reader that stalls holds it up.

@@ -74,14 +74,17 @@ fn is_killed_alike(relative: Relative, death: Death) -> Bool {
 type TerminalFate =
   | never_seen
   | kept(Terminal)
-  | closed(Terminal)
+  | just_closed(Terminal)
+  | closed_sometime(Terminal)
   | just_lost(Terminal)
   | outlived(Terminal)
 
 fn terminal_fate(death: Death) -> TerminalFate {
   latest = death.record.latest().stat
   if latest.terminal is some(terminal) {
-    return if death.is_terminal_gone { :closed(terminal) } else { :kept(terminal) }
+    if not death.is_terminal_gone { return :kept(terminal) }
+    if death.unseen_time() > close_in_time { return :closed_sometime(terminal) }
+    return :just_closed(terminal)
   }
 
   // A process that starts a new session gives up its terminal on purpose.
@@ -101,8 +104,10 @@ fn terminal_clue(fate: TerminalFate, is_hangup: Bool) -> Clue {
     :never_seen => weak_against("it had no terminal")
     :kept(terminal) => weak_against("its terminal, {terminal.name()}, wasn't seen to close")
     // A terminal also closes because the program in it has died, but then there's no SIGHUP.
-    :closed(terminal) =>
+    :just_closed(terminal) =>
       support(is_hangup, "its terminal, {terminal.name()}, closed at about that time")
+    :closed_sometime(terminal) =>
+      weak_for("its terminal, {terminal.name()}, closed at some time after its last sample")
     :just_lost(terminal) => strong_for("it lost its terminal, {terminal.name()}, just before")
     :outlived(terminal) =>
       weak_against("it had lived on after losing its terminal, {terminal.name()}")
@@ -127,9 +132,7 @@ pub fn session(death: Death) -> List<Clue> {
   fate = terminal_fate(death)
   var clues: List<Clue> = [terminal_clue(fate, is_hangup)]
   if death.leader is some(leader) {
-    clues.push(
-      leader_clue(death, leader, had_terminal: fate is :kept(_) | :closed(_) | :just_lost(_))
-    )
+    clues.push(leader_clue(death, leader, had_terminal: fate is not :never_seen | :outlived(_)))
   }
 
   if is_hangup {

@@ -35,6 +35,8 @@ fn gather(death: Death, share: Share?) -> List<Finding> {
   }
 
   session = Finding { explanation: :lost_session, clues: family_clues.session(death) }
+
+  // The record's age isn't allowed for here, or doubt about the session would convict the parent.
   is_session_lost = session.standing(death.end.status) == :supported
   [
     Finding {
@@ -50,7 +52,7 @@ fn gather(death: Death, share: Share?) -> List<Finding> {
       explanation: :descriptor_limit,
       clues: allow_for_age(death, limit_clues.descriptors(death)),
     },
-    session,
+    Finding { explanation: :lost_session, clues: allow_for_age(death, session.clues) },
     Finding { explanation: :dying_parent, clues: family_clues.parent(death, is_session_lost) },
   ]
 }

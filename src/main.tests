@@ -825,6 +825,28 @@ test "a terminal that was lost long before isn't blamed" {
   expect causes() == unknown and output().contains("lived on after losing its terminal, pts/3")
 }
 
+test "a terminal that closed while it couldn't be read doesn't explain a later SIGHUP" {
+  watch_in_session(false, () => {
+    hide(40)
+    close_terminal()
+    pass(each(10s, 1m))
+    end(40, sighup)
+  })
+
+  expect causes() == unknown
+    and output().contains("pts/3, closed at some time after its last sample")
+}
+
+test "a record that stopped long before doesn't show that it was still in the session" {
+  watch_in_session(false, () => {
+    hide(40)
+    pass(1m)
+    for pid in [30, 40] { end(pid, none) }
+  })
+
+  expect causes() == unknown and output().contains("Lost session: possible")
+}
+
 test "a kill isn't blamed if the machine's count can't be read" {
   start(FakeProcess { pid: 40, memory: 900 * mib })
   expect watch("40", () => {
