@@ -47,8 +47,15 @@ fn run(options: Options, signals: SignalQueue) -> u8 {
     }
   }
 
-  keep_watch(edit watcher, edit outbox, signals) catch e { return complain(1, "{e}") }
-  if outbox.has_lost_any { 3 } else { 0 }
+  var has_failed = false
+  keep_watch(edit watcher, edit outbox, signals) catch e {
+    _ = complain(1, "{e}")
+    has_failed = true
+  }
+
+  // However the watch ended, the deaths that it saw get their accounts.
+  for inquest in watcher.judge_all() { outbox.send(inquest) }
+  if has_failed { 1 } else if outbox.has_lost_any { 3 } else { 0 }
 }
 
 fn keep_watch(edit watcher: Watcher, edit outbox: Outbox, signals: SignalQueue) {
@@ -57,7 +64,7 @@ fn keep_watch(edit watcher: Watcher, edit outbox: Outbox, signals: SignalQueue) 
     for inquest in watcher.judge_settled() { outbox.send(inquest) }
   }
 
-  for inquest in watcher.finish() { outbox.send(inquest) }
+  watcher.linger()
 }
 
 fn is_asked_to_stop(signals: SignalQueue) -> Bool { signals.next(wait: 0s) is some(:int | :term) }

@@ -857,6 +857,46 @@ test "a kill isn't blamed if the machine's count can't be read" {
   expect causes() == unknown and output().contains("count of kills couldn't be read")
 }
 
+test "a status that appears while the watcher is held up still outranks the evidence" {
+  watch_with_parent(() => {
+    orphan_for(0s)
+    end(40, none)
+    pass(150ms)
+    Exits.stall = 5s
+    pass(150ms)
+    for _, edit pidfd in Exits.pidfds {
+      if pidfd.pid == 40 { pidfd.wait_status = 11 }
+    }
+  })
+
+  expect causes() == "it crashed, as its exit status shows."
+}
+
+test "a death isn't judged until the watcher has caught up with its rivals" {
+  for pid in [40, 41] { start(FakeProcess { pid, memory: 400 * mib }) }
+  expect watch("40 41", () => {
+    show_machine(1)
+    end(40, sigkill)
+    pass(150ms)
+    Exits.stall = 5s
+    pass(150ms)
+    end(41, sigkill)
+  }) == 0
+
+  expect causes() == "{unknown} | {unknown}"
+}
+
+test "a death just before a wait fails still gets its account" {
+  for pid in [40, 41] { start(FakeProcess { pid }) }
+  expect watch("40 41", () => {
+    end(40, 0)
+    pass(300ms)
+    Exits.wait.answer_next(:malformed)
+  }) == 1
+
+  expect causes() == own_exit
+}
+
 test "a wait that fails is an error, and not a death" {
   start(FakeProcess { pid: 40 })
   Exits.wait.answer_next(:malformed)

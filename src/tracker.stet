@@ -83,10 +83,10 @@ pub fn Tracker.wait(edit self, longest: Duration) {
 
   now = Clock.monotonic()
   @note_ends(ids, now, Clock.now())
+  @capture_statuses()
 
   // If the watcher was held up, the kernel's answer may be from before that.
   @heard_at = min(now, deadline)
-  @capture_statuses()
 }
 
 fn Tracker.note_ends(edit self, ids: [Int], now: MonotonicTime, date: Moment) {
@@ -101,6 +101,7 @@ fn Tracker.note_ends(edit self, ids: [Int], now: MonotonicTime, date: Moment) {
   }
 }
 
+// Call this before `heard_at` moves on, so that a stall can't use up the time for trying.
 fn Tracker.capture_statuses(edit self) {
   claim every id: Int { has_ended(@followed, id) == has_ended(old @followed, id) }
 

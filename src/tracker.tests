@@ -67,3 +67,14 @@ test "an answer that arrives late doesn't vouch for the time in between" {
   tracker.wait(1s)
   expect tracker.end_of(id) is some(end) and end.noticed - end.earliest >= 59m
 }
+
+test "a status that appears while the watcher is held up is captured" {
+  var tracker = Tracker.new()
+  id = tracker.follow_running(40)
+  Exits.end(40, none)
+  tracker.wait(1s)
+  Exits.pidfds[Int(id)].wait_status = 11
+  _ = tasks.sleep(1h)
+  tracker.wait(1s)
+  expect tracker.end_of(id)?.status == :killed(11, false)
+}

@@ -106,15 +106,20 @@ fn Watcher.sample_all(edit self) {
   if not @plan.names.is_empty() { @watch_named() }
 }
 
+// This goes by the tracker's time, since after a stall it hasn't yet heard of the related deaths.
 pub fn Watcher.judge_settled(edit self) -> List<Inquest> {
-  @judge_until(Clock.monotonic() - settling_time)
+  @judge_until(@tracker.heard_at - settling_time)
 }
 
-// Judges all the deaths that are left. It watches a little longer first, because whatever is
-// stopping the watcher, such as a shutdown, may be ending its processes too.
-pub fn Watcher.finish(edit self) -> List<Inquest> {
+// Watches a little longer, because whatever is stopping the watcher, such as a shutdown, may be
+// ending its processes too.
+pub fn Watcher.linger(edit self) {
   deadline = Clock.monotonic() + settling_time
   while not @processes.is_empty() and Clock.monotonic() < deadline { @step() }
+}
+
+// Judges all the deaths that are left, whether or not they've settled.
+pub fn Watcher.judge_all(edit self) -> List<Inquest> {
   @judge_until(MonotonicTime.distant_future())
 }
 
