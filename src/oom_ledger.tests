@@ -30,6 +30,12 @@ test "a much larger suspect gets the kill, whichever is judged first" {
   expect shares([small, large]) == [:contested(1), :granted(1)]
 }
 
+test "a contested kill takes a lead of a tenth of the machine's memory" {
+  other = suspect(2, 0, 1, badness: 300)
+  expect shares([suspect(1, 0, 1, badness: 400), other]) == [:granted(1), :all_used]
+  expect shares([suspect(1, 0, 1, badness: 399), other]) == [:contested(2), :contested(1)]
+}
+
 test "a captured SIGKILL outranks size" {
   expect shares([suspect(1, 0, 1, badness: 900, has_sigkill: false), suspect(2, 0, 1)])
     == [:contested(2), :granted(1)]

@@ -1,0 +1,226 @@
+// Tries each line between strong and weak evidence from both sides. The numbers are NOTES.md's.
+import ./probe { Machine, Sample }
+import ./proc_text { Limits, MachineMemory, Stat, Terminal, Usage }
+import ./record { Record }
+import ./relatives { Relative }
+import ./status { Status }
+import ./tracker { End }
+
+const mib = 1 << 20
+const sigkill: Status = :killed(9, false)
+const sighup: Status = :killed(1, false)
+
+fn at(time: Duration) -> MonotonicTime { MonotonicTime.distant_past() + 1h + time }
+
+// An idle process, on a machine that has 1,000 MiB.
+fn quiet() -> Sample {
+  Sample {
+    at: at(0s),
+    stat: Stat {
+      name: "kds",
+      is_exiting: false,
+      parent: 30,
+      session: 20,
+      terminal: none,
+      cpu: 0s,
+      threads: 1,
+      start_time: 500,
+      zombie_status: none,
+    },
+    usage: Usage {
+      memory: mib,
+      address_space: mib,
+      data_size: mib,
+      ignores_hangup: false,
+      survives_sigxcpu: false,
+      has_sigkill_pending: false,
+    },
+    limits: Limits {},
+    descriptors: 5,
+    oom_adjustment: 0,
+    is_pty_listed: false,
+    machine: Machine {
+      oom_kills: 0,
+      memory: MachineMemory { total: 1000 * mib, available: 600 * mib },
+    },
+  }
+}
+
+fn end_at(time: Duration, order: Int, status: Status?) -> End {
+  End { order, earliest: at(time), noticed: at(time), date: Moment.epoch(), status }
+}
+
+// The samples are a second apart, and the death comes `unseen` after the last.
+fn death_after(samples: [Sample], status: Status?, unseen: Duration = 0s) -> Death {
+  dated =
+    List.filled_by(samples.size, i => Sample { ..samples[i], at: at(1s * (i + 1 - samples.size)) })
+  var record = Record.new(120, dated[0])
+  for sample in dated[1..] { record.add(sample) }
+
+  Death {
+    pid: 40,
+    record,
+    end: end_at(unseen, 1, status),
+    parent: none,
+    leader: none,
+    is_terminal_gone: false,
+    dying_since: none,
+    oom_kills: 0,
+    kills_outlived: 0,
+  }
+}
+
+// Returns the name of the explanation that's blamed.
+fn blamed(death: Death) -> Text {
+  var ledger = Ledger.new()
+  match hold(death, edit ledger, []).verdict {
+    :likely(explanation) => explanation.name
+    :certain(_) => "certain"
+    :unknown => "unknown"
+  }
+}
+
+fn holding(memory: Size, available: Size = 600 * mib, oom_adjustment: Int = 0) -> Sample {
+  var sample = quiet()
+  sample.usage.memory = memory
+  sample.oom_adjustment = oom_adjustment
+  sample.machine.memory = MachineMemory { total: 1000 * mib, available }
+  sample
+}
+
+fn with_kill(samples: [Sample], status: Status?, unseen: Duration = 0s) -> Text {
+  blamed(Death { ..death_after(samples, status, unseen), oom_kills: 1 })
+}
+
+test "a victim holds a tenth of the machine's memory, allowing for its adjustment" {
+  expect with_kill([holding(100 * mib)], sigkill) == "out_of_memory"
+  expect with_kill([holding(100 * mib - 1)], sigkill) == "unknown"
+  expect with_kill([holding(mib, oom_adjustment: 99)], sigkill) == "out_of_memory"
+  expect with_kill([holding(900 * mib, oom_adjustment: -801)], sigkill) == "unknown"
+}
+
+test "or it grows by a quarter, and by 16 MiB" {
+  expect with_kill([holding(72 * mib), holding(90 * mib)], sigkill) == "out_of_memory"
+  expect with_kill([holding(72 * mib), holding(90 * mib - 1)], sigkill) == "unknown"
+  expect with_kill([holding(4 * mib), holding(20 * mib)], sigkill) == "out_of_memory"
+  expect with_kill([holding(4 * mib), holding(20 * mib - 1)], sigkill) == "unknown"
+}
+
+test "without a status, a victim is large, and has grown or the machine is short" {
+  expect with_kill([holding(80 * mib), holding(100 * mib)], none) == "out_of_memory"
+  expect with_kill([holding(10 * mib), holding(99 * mib)], none) == "unknown"
+  expect with_kill([holding(500 * mib, available: 100 * mib - 1)], none) == "out_of_memory"
+  expect with_kill([holding(500 * mib, available: 100 * mib)], none) == "unknown"
+}
+
+fn using(amount: Size, resource: Str) -> Sample {
+  var sample = quiet()
+  sample.limits = Limits {
+    descriptors: 10_000,
+    address_space: 10_000 * mib,
+    data_size: 10_000 * mib,
+  }
+
+  match resource {
+    "descriptors" => sample.descriptors = amount
+    "address space" => sample.usage.address_space = amount * mib
+    else => sample.usage.data_size = amount * mib
+  }
+
+  sample
+}
+
+test "use has to be rising, and reach 99% of a limit at twice its latest pace" {
+  (resource, limit) = each(
+    ("descriptors", "descriptor_limit"),
+    ("address space", "memory_limit"),
+    ("data", "memory_limit"),
+  )
+  (amounts, expected) = each(
+    ([9000, 9900, 9900], limit),
+    ([9000, 9899, 9899], "unknown"),
+    ([9000, 9600, 9700], limit),
+    ([9000, 9599, 9699], "unknown"),
+    ([9000, 9990, 9900], limit),
+    ([9999, 9000, 9999], "unknown"),
+  )
+  samples = amounts.map(amount => using(amount, resource))
+  expect blamed(death_after(samples, none, unseen: 1s)) == expected
+}
+
+// Its processor limit is 120 s.
+fn computing(times: [Duration], unseen: Duration, threads: Size = 1) -> Text {
+  samples = times.map(cpu => {
+    var sample = quiet()
+    sample.limits = Limits { cpu_seconds: 120, hard_cpu_seconds: 120 }
+    sample.stat.cpu = cpu
+    sample.stat.threads = threads
+    sample
+  })
+
+  blamed(death_after(samples, sigkill, unseen))
+}
+
+test "processor time has to come within 0.04 s of its limit, at a pace that it could keep" {
+  expect computing([119.57s, 119.67s], 1.5s) == "processor_limit"
+  expect computing([119.55s, 119.65s], 1.5s) == "unknown"
+  expect computing([118s, 119s], 970ms) == "processor_limit"
+  expect computing([118s, 119s], 950ms) == "unknown"
+  expect computing([118s, 119s], 490ms, threads: 2) == "processor_limit"
+  expect computing([119.06s, 119.07s], 200ms) == "unknown"
+}
+
+test "evidence from the record is weak once it's over 30 seconds old" {
+  (unseen, is_strong) = each((30s, true), (30001ms, false))
+  causes = [
+    with_kill([holding(900 * mib)], sigkill, unseen),
+    computing([118s, 119s], unseen),
+    blamed(death_after([using(9000, "data"), using(9999, "data")], none, unseen)),
+    blamed(death_after([using(9000, "descriptors"), using(9999, "descriptors")], none, unseen)),
+    blamed(Death { ..death_after([on_terminal()], none, unseen), leader: ended(20, unseen, 0) }),
+  ]
+
+  strong = ["out_of_memory", "processor_limit", "memory_limit", "descriptor_limit", "lost_session"]
+  for i, cause in causes {
+    expect cause == if is_strong { strong[i] } else { "unknown" }
+  }
+}
+
+// A relative with an order of 0 ends before the display, and with 2 after it.
+fn ended(pid: Int, time: Duration, order: Int) -> Relative {
+  Relative { pid, label: "relative", fate: :ended(end_at(time, order, none)) }
+}
+
+test "a parent has to end first, by at most 3 seconds" {
+  orphan = death_after([quiet()], sigkill)
+  expect blamed(Death { ..orphan, parent: ended(30, -3s, 0) }) == "dying_parent"
+  expect blamed(Death { ..orphan, parent: ended(30, -3001ms, 0) }) == "unknown"
+  expect blamed(Death { ..orphan, parent: ended(30, 0s, 2) }) == "unknown"
+}
+
+fn on_terminal() -> Sample {
+  var sample = quiet()
+  sample.stat.terminal = Terminal { major: 136, minor: 3 }
+  sample
+}
+
+test "a terminal has to have been there at most 3 seconds before" {
+  (late, expected) = each((0s, "lost_session"), (1ms, "unknown"))
+  expect blamed(death_after([on_terminal(), quiet()], none, 2s + late)) == expected
+  hung_up = death_after([on_terminal()], sighup, 3s + late)
+  expect blamed(Death { ..hung_up, is_terminal_gone: true }) == expected
+}
+
+test "a process that starts a new session hasn't lost its terminal" {
+  var detached = quiet()
+  detached.stat.session = 40
+  expect blamed(death_after([on_terminal(), detached], sighup)) == "unknown"
+}
+
+test "without a terminal, a leader's end takes SIGHUP to be strong, and a parent's is its own" {
+  leader = ended(20, -1s, 0)
+  expect blamed(Death { ..death_after([quiet()], sighup), leader }) == "lost_session"
+  expect blamed(Death { ..death_after([quiet()], none), leader }) == "unknown"
+  expect blamed(Death { ..death_after([quiet()], sighup), leader, parent: leader })
+    == "dying_parent"
+}
