@@ -4,6 +4,7 @@ import ./family_clues
 import ./limit_clues
 import ./oom_clues
 import ./oom_ledger { Ledger, Share, Suspect }
+import ./standard
 import ./verdicts { Clue, Finding, Verdict, weak_against }
 import ./words
 
@@ -14,7 +15,11 @@ pub data Inquest { death: Death, share: Share?, findings: List<Finding>, verdict
 
 // Weakens clues that come from the record, if it stopped long before the death.
 fn allow_for_age(death: Death, take clues: List<Clue>) -> List<Clue> {
-  claim if result.any(clue => clue.weight == :strong_for) { result == old clues }
+  claim if standard.is_fresh(death) {
+    result == old clues
+  } else {
+    not standard.has_strong_clue(result)
+  }
 
   if death.unseen_time() <= stale_after { return clues }
   for edit clue in clues {
@@ -30,7 +35,7 @@ fn allow_for_age(death: Death, take clues: List<Clue>) -> List<Clue> {
 fn gather(death: Death, share: Share?) -> List<Finding> {
   claim every finding in result {
     if finding.explanation == :out_of_memory and finding.has(:strong_for) {
-      share is some(:granted(_))
+      share is some(:granted(_)) and standard.is_fresh(death) and standard.looks_like_victim(death)
     }
   }
 
@@ -67,6 +72,13 @@ pub fn hold(death: Death, edit ledger: Ledger, others: [Suspect]) -> Inquest {
     result.share is some(:granted(kill))
       and not (old ledger).used.has(kill)
       and ledger.used.has(kill)
+  }
+
+  claim if result.verdict == :likely(:out_of_memory) {
+    standard.is_fresh(death)
+      and standard.looks_like_victim(death)
+      and result.share is some(:granted(kill))
+      and standard.is_timely(death, kill)
   }
 
   claim every kill in (old ledger).used { ledger.used.has(kill) }

@@ -3,6 +3,7 @@ import ./death { Death }
 import ./oom_ledger { Badness, Share, Suspect }
 import ./probe { Sample }
 import ./proc_text { Pid }
+import ./standard
 import ./verdicts { Clue, strong_against, support, weak_against, weak_for }
 import ./words
 
@@ -111,7 +112,8 @@ fn memory_clues(death: Death) -> List<Clue> {
 
 // `share` is none if the death wasn't a suspect.
 pub fn out_of_memory(death: Death, share: Share?) -> List<Clue> {
-  claim if result.any(clue => clue.weight == :strong_for) { share is some(:granted(_)) }
+  claim standard.has_strong_clue(result)
+    == (share is some(:granted(_)) and standard.looks_like_victim(death))
 
   [kill_clue(death, share)] + memory_clues(death)
 }

@@ -43,6 +43,18 @@ pub type Ledger {
 
 pub fn Ledger.new() -> Ledger { Ledger {} }
 
+// Whether a suspect has to give way to this rival over a kill. It repeats NOTES.md, and not the
+// code.
+spec fn has_as_good_a_claim(rival: Suspect, suspect: Suspect, kill: Int) -> Bool {
+  is_timely = rival.kills_before < kill <= rival.kills_after and kill > rival.kills_outlived
+  is_timely
+    and if rival.has_sigkill == suspect.has_sigkill {
+      suspect.badness - rival.badness < 100
+    } else {
+      rival.has_sigkill
+    }
+}
+
 // Grants the suspect a kill, unless that could leave too few for rivals with as good a claim.
 // `others` are the suspects that haven't been judged yet.
 pub fn Ledger.share(edit self, suspect: Suspect, others: [Suspect]) -> Share {
@@ -51,6 +63,15 @@ pub fn Ledger.share(edit self, suspect: Suspect, others: [Suspect]) -> Share {
       and kill > suspect.kills_outlived
       and not (old @used).has(kill)
       and @used.has(kill)
+  }
+
+  // A single kill goes to the suspect if it's the clear winner, and only then.
+  claim if suspect.kills_outlived <= suspect.kills_before == suspect.kills_after - 1 {
+    kill = suspect.kills_after
+    (result == :granted(kill))
+      == (not (old @used).has(kill)
+        and (every rival in others { not has_as_good_a_claim(rival, suspect, kill) })
+        and (every rival in old @passed_over { not has_as_good_a_claim(rival, suspect, kill) }))
   }
 
   claim every kill in old @used { @used.has(kill) }
