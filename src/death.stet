@@ -25,7 +25,7 @@ pub data Death {
 pub fn Death.manner(self) -> Manner? { @end.status?.manner() }
 
 // The longest that it may have lived after its last sample.
-pub fn Death.unseen_time(self) -> Duration { @end.noticed - @record.latest().at }
+pub fn Death.unseen_time(self) -> Duration { max(@end.noticed - @record.latest().at, 0s) }
 
 // How long it can be taken to have gone on working after its last sample. That leaves out the time
 // that it took to die, and any time in which a stalled watcher would have missed its end.
