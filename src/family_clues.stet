@@ -2,6 +2,7 @@
 import ./death { Death }
 import ./proc_text { Terminal }
 import ./relatives { Relative }
+import ./standard
 import ./tracker { End }
 import ./verdicts { Clue, strong_against, strong_for, support, weak_against, weak_for }
 import ./words
@@ -49,6 +50,9 @@ fn tell(role: Str, relative: Relative, death: Death) -> (Timing, Text) {
 }
 
 pub fn parent(death: Death, is_session_lost: Bool) -> List<Clue> {
+  claim standard.has_strong_clue(result)
+    == (standard.lost_its_parent(death) and not is_session_lost)
+
   relative = death.parent else return [weak_against("it had no parent that we could see")]
   (order, text) = tell("parent", relative, death)
   match order {
@@ -128,6 +132,8 @@ fn leader_clue(death: Death, leader: Relative, had_terminal: Bool) -> Clue {
 }
 
 pub fn session(death: Death) -> List<Clue> {
+  claim standard.has_strong_clue(result) == standard.lost_its_session(death)
+
   is_hangup = death.manner() == :hangup
   fate = terminal_fate(death)
   var clues: List<Clue> = [terminal_clue(fate, is_hangup)]

@@ -34,8 +34,9 @@ fn allow_for_age(death: Death, take clues: List<Clue>) -> List<Clue> {
 
 fn gather(death: Death, share: Share?) -> List<Finding> {
   claim every finding in result {
-    if finding.explanation == :out_of_memory and finding.has(:strong_for) {
-      share is some(:granted(_)) and standard.is_fresh(death) and standard.looks_like_victim(death)
+    if standard.has_strong_clue(finding.clues) {
+      standard.is_met(death, finding.explanation)
+        and (finding.explanation != :out_of_memory or share is some(:granted(_)))
     }
   }
 
@@ -67,21 +68,36 @@ pub fn hold(death: Death, edit ledger: Ledger, others: [Suspect]) -> Inquest {
   claim result.death.end == death.end
   claim result.verdict == verdicts.decide(death.end.status, result.findings)
 
-  // Blaming an out-of-memory kill uses up one that no earlier death has used, for good.
+  // No explanation is blamed on evidence that falls short of the standard.
+  claim if result.verdict is :likely(explanation) { standard.is_met(death, explanation) }
+
+  // Blaming an out-of-memory kill uses up one from that time that no earlier death has used, for
+  // good.
   claim if result.verdict == :likely(:out_of_memory) {
     result.share is some(:granted(kill))
+      and standard.is_timely(death, kill)
       and not (old ledger).used.has(kill)
       and ledger.used.has(kill)
   }
 
-  claim if result.verdict == :likely(:out_of_memory) {
-    standard.is_fresh(death)
-      and standard.looks_like_victim(death)
-      and result.share is some(:granted(kill))
-      and standard.is_timely(death, kill)
+  claim every kill in (old ledger).used { ledger.used.has(kill) }
+
+  // Whatever the standard says, nobody is sent after a cause that can't have been the killer: a
+  // processor limit that it had no time to reach, a kill that it was exempt from, or a parent that
+  // was still running.
+  spec latest = standard.last(death)
+  claim if result.verdict == :likely(:processor_limit) {
+    most = latest.stat.cpu.micros()
+      + latest.stat.threads * max((death.end.noticed - latest.at).micros(), 0)
+    [latest.limits.cpu_seconds, latest.limits.hard_cpu_seconds].any(
+      limit => limit is some(seconds) and most + 40_000 >= Int(seconds) * 1_000_000
+    )
   }
 
-  claim every kill in (old ledger).used { ledger.used.has(kill) }
+  claim if result.verdict == :likely(:out_of_memory) { latest.oom_adjustment != -1000 }
+  claim if result.verdict == :likely(:dying_parent) {
+    death.parent?.fate is some(:ended(end)) and end.order < death.end.order
+  }
 
   share = oom_clues.dead_suspect(death).map(suspect => ledger.share(suspect, others))
   findings = gather(death, share)

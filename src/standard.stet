@@ -2,7 +2,8 @@
 // and no helper with the code that it judges, so that one slip can't change both.
 import ./death { Death }
 import ./probe { Sample }
-import ./verdicts { Clue }
+import ./relatives { Relative }
+import ./verdicts { Clue, Explanation }
 
 pub spec fn has_strong_clue(clues: [Clue]) -> Bool {
   any clue in clues { clue.weight == :strong_for }
@@ -83,4 +84,60 @@ pub spec fn ran_out_of_processor_time(death: Death) -> Bool {
   goal = Int(limit) * 1_000_000 - 40_000
   was_on_course(death, goal, one => one.stat.cpu.micros())
     and sample.stat.cpu.micros() + sample.stat.threads * time_at_work(death) >= goal
+}
+
+// The relative ended at most 3 seconds before it, however late either end was noticed.
+spec fn ended_just_before(relative: Relative?, death: Death) -> Bool {
+  relative?.fate is some(:ended(end))
+    and end.order < death.end.order
+    and death.end.noticed - end.earliest <= 3s
+    and death.end.earliest - end.noticed <= 3s
+}
+
+spec fn ended_just_after(relative: Relative?, death: Death) -> Bool {
+  relative?.fate is some(:ended(end))
+    and end.order >= death.end.order
+    and end.noticed - death.end.earliest <= 3s
+    and end.earliest - death.end.noticed <= 3s
+}
+
+spec fn went_first(relative: Relative?, death: Death) -> Bool {
+  some(:ended(end)) = relative?.fate else return false
+  was_dying = death.dying_since is some(since) and since <= end.earliest
+  ended_just_before(relative, death) and not was_dying
+}
+
+pub spec fn lost_its_parent(death: Death) -> Bool { went_first(death.parent, death) }
+
+spec fn just_lost_its_terminal(death: Death) -> Bool {
+  last(death).stat.terminal is none
+    and death.record.samples.last_where(
+      sample => sample.stat.terminal is not none and sample.stat.session == last(death).stat.session
+    ) is some(attached)
+    and death.end.noticed - attached.at <= 3s
+}
+
+pub spec fn lost_its_session(death: Death) -> Bool {
+  has_terminal = last(death).stat.terminal is not none
+  is_leader_first = went_first(death.leader, death)
+  if just_lost_its_terminal(death) or (has_terminal and is_leader_first) { return true }
+  if death.end.status is not some(:killed(1, _)) { return false }
+
+  has_just_closed = death.is_terminal_gone and death.end.noticed - last(death).at <= 3s
+  is_leader_close = ended_just_before(death.leader, death) or ended_just_after(death.leader, death)
+  (has_terminal and (has_just_closed or is_leader_close))
+    or (is_leader_first and death.leader?.pid != death.parent?.pid)
+}
+
+// What it takes for circumstantial evidence to name a cause. An out-of-memory kill also takes a
+// kill from the ledger.
+pub spec fn is_met(death: Death, explanation: Explanation) -> Bool {
+  match explanation {
+    :out_of_memory => is_fresh(death) and looks_like_victim(death)
+    :processor_limit => is_fresh(death) and ran_out_of_processor_time(death)
+    :memory_limit => is_fresh(death) and ran_out_of_memory_allowed(death)
+    :descriptor_limit => is_fresh(death) and ran_out_of_descriptors(death)
+    :lost_session => is_fresh(death) and lost_its_session(death)
+    :dying_parent => lost_its_parent(death)
+  }
 }
