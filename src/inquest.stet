@@ -65,7 +65,7 @@ fn gather(death: Death, share: Share?) -> List<Finding> {
 
 // `others` are the processes that may compete with this one for an out-of-memory kill.
 pub fn hold(death: Death, edit ledger: Ledger, others: [Suspect]) -> Inquest {
-  claim result.death.end == death.end
+  claim result.death.pid == death.pid and result.death.end == death.end
   claim result.verdict == verdicts.decide(death.end.status, result.findings)
 
   // No explanation is blamed on evidence that falls short of the standard.

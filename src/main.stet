@@ -5,10 +5,16 @@ import cli
 import io
 import sockets { SignalQueue }
 import system
+import ./inquest
+import ./oom_ledger
 import ./outbox { Outbox }
 import ./proc_text { Pid }
 import ./record { Capacity }
 import ./watcher { Plan, Watcher }
+
+// Every death is judged in one place, against one ledger of out-of-memory kills.
+claim never uses inquest.hold except [watcher.Watcher.judge_until]
+claim before oom_ledger.Ledger.new() { not oom_ledger.Ledger.new called }
 
 // Watches running processes, and says why each one disappears.
 data Options {

@@ -136,6 +136,7 @@ fn Watched.parent_of_interest(self, tracker: Tracker) -> Relative? {
 pub fn Watched.death(self, tracker: Tracker) -> Death? {
   // Whatever /proc showed, it's dead only if the tracker has its end, and keeps that end's status.
   claim result?.end == tracker.end_of(@id)
+  claim if result is some(found) { found.pid == @identity.pid }
 
   end = try tracker.end_of(@id)
   Death {

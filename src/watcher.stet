@@ -27,6 +27,12 @@ pub type Watcher {
   counted_at: MonotonicTime,
   last_complaints: Set<Text> = Set(),
 }
+  claim every pid, process in @processes { process.identity.pid == pid }
+
+  // A kill that has been used stays used, for as long as the watcher runs.
+  claim every method {
+    every kill in old @ledger.used { @ledger.used.has(kill) }
+  }
 
 pub fn Watcher.new(take plan: Plan) -> Watcher {
   // Names are looked for at once.
@@ -123,23 +129,95 @@ pub fn Watcher.judge_all(edit self) -> List<Inquest> {
   @judge_until(MonotonicTime.distant_future())
 }
 
-// Judges the deaths that were noticed by `cutoff`, earliest first, and stops watching those
-// processes.
-fn Watcher.judge_until(edit self, cutoff: MonotonicTime) -> List<Inquest> {
+spec fn Watcher.is_due(self, pid: Pid, cutoff: MonotonicTime) -> Bool {
+  @processes.get(pid) is some(process)
+    and @tracker.end_of(process.id) is some(end)
+    and end.noticed <= cutoff
+}
+
+spec fn Watcher.has_heard_of(self, death: Death) -> Bool {
+  @processes.get(death.pid) is some(process) and @tracker.end_of(process.id) == death.end
+}
+
+// Returns the deaths that were noticed by `cutoff`, earliest first.
+fn Watcher.due_deaths(self, cutoff: MonotonicTime) -> List<Death> {
+  claim every death in result { @has_heard_of(death) }
+  claim every pid: Pid {
+    result.count(death => death.pid == pid) == if @is_due(pid, cutoff) { 1 } else { 0 }
+  }
+
   var deaths = List<Death>()
   for _, process in @processes {
+    invariant every death in deaths { @has_heard_of(death) }
+    invariant every pid: Pid {
+      deaths.count(death => death.pid == pid)
+        == if @is_due(pid, cutoff) and not _rest.has(pid) { 1 } else { 0 }
+    }
+
     if @tracker.end_of(process.id) is some(end) and end.noticed <= cutoff {
       deaths.push(process.death(@tracker) else panic("it has ended"))
     }
   }
 
-  if deaths.is_empty() { return [] }
   deaths.sort_by(death => death.end.order)
+  deaths
+}
+
+spec fn blamed_kill(inquest: Inquest) -> Int? {
+  if inquest.verdict == :likely(:out_of_memory) and inquest.share is some(:granted(kill)) {
+    kill
+  } else {
+    none
+  }
+}
+
+// Each verdict of an out-of-memory kill has its own kill, which was used up between the two
+// ledgers.
+spec fn uses_new_kills(inquests: [Inquest], earlier: Ledger, later: Ledger) -> Bool {
+  every i in 0..inquests.size {
+    if inquests[i].verdict == :likely(:out_of_memory) {
+      blamed_kill(inquests[i]) is some(kill)
+        and not earlier.used.has(kill)
+        and later.used.has(kill)
+        and every j in 0..i { blamed_kill(inquests[j]) != kill }
+    }
+  }
+}
+
+// Judges the deaths that were noticed by `cutoff`, earliest first, and stops watching those
+// processes.
+fn Watcher.judge_until(edit self, cutoff: MonotonicTime) -> List<Inquest> {
+  // No kill is blamed twice, in this call or in two.
+  claim uses_new_kills(result, old @ledger, @ledger)
+
+  // An inquest is only held on a process whose end the tracker has, and has that end's status.
+  claim every held in result { (old self).has_heard_of(held.death) }
+
+  // Each death that's due gets one inquest, and can't get another. The other processes stay
+  // watched.
+  claim every pid: Pid {
+    is_due = (old self).is_due(pid, cutoff)
+    @processes.has(pid) == ((old @processes).has(pid) and not is_due)
+      and result.count(held => held.death.pid == pid) == if is_due { 1 } else { 0 }
+  }
+
+  deaths = @due_deaths(cutoff)
+  if deaths.is_empty() { return [] }
 
   machine = probe.machine()
   var suspects = @processes.filter_map((_, process) => process.suspect(@tracker, machine))
   var inquests = List<Inquest>()
-  for death in take deaths {
+  spec due = deaths
+  for at, death in take deaths {
+    invariant every kill in old @ledger.used { @ledger.used.has(kill) }
+    invariant uses_new_kills(inquests, old @ledger, @ledger)
+    invariant every held in inquests { (old self).has_heard_of(held.death) }
+    invariant every pid: Pid {
+      judged = due[..at].count(one => one.pid == pid)
+      inquests.count(held => held.death.pid == pid) == judged
+        and @processes.has(pid) == ((old @processes).has(pid) and judged == 0)
+    }
+
     process = @processes.swap_remove(death.pid) else panic("it was being watched")
     process.release(edit @tracker)
     suspects.retain(suspect => suspect.pid != death.pid)
