@@ -124,6 +124,18 @@ test "a process that becomes unreadable isn't declared dead" {
   expect output().count("vanished at") == 1 and logged("can't be read") == 1
 }
 
+test "the record reaches back only as far as --keep" {
+  start(FakeProcess { pid: 40, descriptors: 77 })
+  (keep, rows) = each((2, 2), (3, 3))
+  expect watch("40 --keep {keep}", () => {
+    show(FakeProcess { pid: 40 })
+    pass(5s)
+    end(40, 0)
+  }) == 0
+
+  expect output().count("600.0 MiB") == rows and not output().contains(" 77 ")
+}
+
 test "a process that inherits the pid isn't mistaken for the dead one" {
   start(FakeProcess { pid: 40 })
   expect watch("40 40", () => {
@@ -396,6 +408,15 @@ test "a lost session isn't blamed under nohup" {
   expect output().contains("Lost session: unlikely") and output().contains("ignoring SIGHUP")
 }
 
+test "a lost session may lead a process that ignores SIGHUP to exit" {
+  watch_in_session(true, () => {
+    end(30, sighup)
+    end(40, 1 << 8)
+  })
+
+  expect causes() == own_exit and output().contains("What may have led to that: a lost session.")
+}
+
 const oom = "probably an out-of-memory kill."
 
 fn watch_oom_kill(process: FakeProcess, wait_status: Int?, available: Int = 600 * mib) {
@@ -515,6 +536,18 @@ test "two deaths need two kills" {
   }) == 0
 
   expect causes() == if kills == 1 { "{unknown} | {unknown}" } else { "{oom} | {oom}" }
+}
+
+test "a captured SIGKILL wins a kill from a larger process that has no status" {
+  start(FakeProcess { pid: 40, memory: 700 * mib })
+  start(FakeProcess { pid: 41, memory: 200 * mib })
+  expect watch("40 41", () => {
+    show_machine(1)
+    end(40, none)
+    end(41, sigkill)
+  }) == 0
+
+  expect causes() == "{unknown} | {oom}"
 }
 
 test "a victim that's slow to die keeps its kill" {

@@ -24,6 +24,13 @@ test "two equal suspects get two kills, but neither gets a single one" {
   expect shares([suspect(1, 0, 1), suspect(2, 0, 1)]) == [:contested(2), :contested(1)]
 }
 
+test "three equal suspects get none of two kills, but a clear leader gets one" {
+  equals = [suspect(1, 0, 2), suspect(2, 0, 2)]
+  expect shares(equals + [suspect(3, 0, 2)]).all(share => share is :contested(_))
+  expect shares(equals + [suspect(3, 0, 2, badness: 400)])
+    == [:contested(2), :contested(3), :granted(1)]
+}
+
 test "a much larger suspect gets the kill, whichever is judged first" {
   (large, small) = (suspect(1, 0, 1, badness: 700), suspect(2, 0, 1, badness: 20))
   expect shares([large, small]) == [:granted(1), :all_used]

@@ -21,6 +21,15 @@ test "a signal rules out the explanations that don't fit it" {
   expect supported(none, all_strong()).size == Explanation.all.size
 }
 
+test "a status that names a cause leaves only what could have led to it" {
+  expect supported(:exited(1), all_strong())
+    == [:memory_limit, :descriptor_limit, :lost_session, :dying_parent]
+  expect supported(:killed(11, true), all_strong()) == [:memory_limit, :descriptor_limit]
+  expect supported(:killed(13, false), all_strong()) == [:lost_session, :dying_parent]
+  expect supported(:killed(24, false), all_strong()) == [:processor_limit]
+  expect supported(:killed(25, false), all_strong()) == []
+}
+
 test "it takes a strong clue for an explanation, and none against" {
   expect decide(none, [finding(:lost_session, [:strong_for, :weak_against])])
     == :likely(:lost_session)
