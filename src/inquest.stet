@@ -90,7 +90,7 @@ pub fn hold(death: Death, edit ledger: Ledger, others: [Suspect]) -> Inquest {
     most = latest.stat.cpu.micros()
       + latest.stat.threads * max((death.end.noticed - latest.at).micros(), 0)
     [latest.limits.cpu_seconds, latest.limits.hard_cpu_seconds].any(
-      limit => limit is some(seconds) and most + 40_000 >= Int(seconds) * 1_000_000
+      limit => limit is some(seconds) and most + 100_000 >= Int(seconds) * 1_000_000
     )
   }
 

@@ -148,11 +148,10 @@ test "use has to be rising, and reach 99% of a limit at twice its latest pace" {
   expect blamed(death_after(samples, none, unseen: 1s)) == expected
 }
 
-// Its processor limit is 120 s.
-fn computing(times: [Duration], unseen: Duration, threads: Size = 1) -> Text {
+fn computing(times: [Duration], unseen: Duration, threads: Size = 1, limit: u64 = 120) -> Text {
   samples = times.map(cpu => {
     var sample = quiet()
-    sample.limits = Limits { cpu_seconds: 120, hard_cpu_seconds: 120 }
+    sample.limits = Limits { cpu_seconds: limit, hard_cpu_seconds: limit }
     sample.stat.cpu = cpu
     sample.stat.threads = threads
     sample
@@ -161,13 +160,18 @@ fn computing(times: [Duration], unseen: Duration, threads: Size = 1) -> Text {
   blamed(death_after(samples, sigkill, unseen))
 }
 
-test "processor time has to come within 0.04 s of its limit, at a pace that it could keep" {
-  expect computing([119.57s, 119.67s], 1.5s) == "processor_limit"
-  expect computing([119.55s, 119.65s], 1.5s) == "unknown"
-  expect computing([118s, 119s], 970ms) == "processor_limit"
-  expect computing([118s, 119s], 950ms) == "unknown"
-  expect computing([118s, 119s], 490ms, threads: 2) == "processor_limit"
+test "processor time has to come within 0.1 s of its limit, at a pace that it could keep" {
+  expect computing([119.5s, 119.6s], 1.5s) == "processor_limit"
+  expect computing([119.49s, 119.59s], 1.5s) == "unknown"
+  expect computing([118s, 119s], 900ms) == "processor_limit"
+  expect computing([118s, 119s], 899ms) == "unknown"
+  expect computing([118s, 119s], 450ms, threads: 2) == "processor_limit"
   expect computing([119.06s, 119.07s], 200ms) == "unknown"
+}
+
+test "a short processor limit has a smaller margin" {
+  expect computing([0s, 1s], 940ms, limit: 2) == "processor_limit"
+  expect computing([0s, 1s], 939ms, limit: 2) == "unknown"
 }
 
 test "evidence from the record is weak once it's over 30 seconds old" {

@@ -9,15 +9,18 @@ import ./words
 const near_percent = 90
 
 // Using this much of a limit on memory or descriptors counts as reaching it, since the call that
-// fails is one that asks for more. Processor time is used a tick at a time, and has no such margin.
+// fails is one that asks for more.
 const reached_percent = 99
 
 // Two ticks of the clock that measures processor time, and as much again for the kernel to act.
 const cpu_slack = 40ms
 
-// The kernel's own count of processor time may differ from /proc's by this much. That keeps the
-// limit from being dismissed, but is no evidence for it.
+// The kernel's own count of processor time may differ from /proc's by this much of the limit.
 const cpu_drift_percent = 1
+
+// This much drift is common on a busy machine. The chance of more keeps the limit from being
+// dismissed, but is no evidence for it.
+const usual_cpu_drift = 60ms
 
 // How much more it may have used after its last sample, going at up to twice its latest pace.
 fn unseen_growth(death: Death, used: fn(Sample) -> Int?) -> i128? {
@@ -53,11 +56,13 @@ pub fn processor(death: Death) -> List<Clue> {
 
   // These amounts are in microseconds.
   allowed = i128(limit) * 1s.micros()
-  needed = allowed - cpu_slack.micros() - stat.cpu.micros()
+  drift = allowed * cpu_drift_percent / 100
+  usual_drift = min(drift, usual_cpu_drift.micros())
+  needed = allowed - cpu_slack.micros() - usual_drift - stat.cpu.micros()
   shortfall = needed - i128(stat.threads) * death.unseen_time().micros()
   if shortfall > 0 {
     no_time = "{usage}, and had no time to use the rest"
-    if shortfall > allowed * cpu_drift_percent / 100 { return [strong_against(no_time)] }
+    if shortfall > drift - usual_drift { return [strong_against(no_time)] }
     return [weak_against("{no_time}, unless the kernel's own count was higher")]
   }
 

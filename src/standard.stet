@@ -81,7 +81,7 @@ pub spec fn ran_out_of_processor_time(death: Death) -> Bool {
   is_hard = sample.usage.survives_sigxcpu or death.end.status is some(:killed(9, _))
   limit = (if is_hard { sample.limits.hard_cpu_seconds } else { sample.limits.cpu_seconds })
     else return false
-  goal = Int(limit) * 1_000_000 - 40_000
+  goal = Int(limit) * 1_000_000 - min(40_000 + Int(limit) * 10_000, 100_000)
   was_on_course(death, goal, one => one.stat.cpu.micros())
     and sample.stat.cpu.micros() + sample.stat.threads * time_at_work(death) >= goal
 }
