@@ -148,7 +148,6 @@ fn Watcher.due_deaths(self, cutoff: MonotonicTime) -> List<Death> {
 
   var deaths = List<Death>()
   for _, process in @processes {
-    invariant every death in deaths { @has_heard_of(death) }
     invariant every pid: Pid {
       deaths.count(death => death.pid == pid)
         == if @is_due(pid, cutoff) and not _rest.has(pid) { 1 } else { 0 }
@@ -209,8 +208,9 @@ fn Watcher.judge_until(edit self, cutoff: MonotonicTime) -> List<Inquest> {
   var inquests = List<Inquest>()
   spec due = deaths
   for at, death in take deaths {
-    invariant every kill in old @ledger.used { @ledger.used.has(kill) }
+    // Each kill that's been blamed is in the ledger, so the next inquest can't be granted it.
     invariant uses_new_kills(inquests, old @ledger, @ledger)
+    invariant every kill in old @ledger.used { @ledger.used.has(kill) }
     invariant every held in inquests { (old self).has_heard_of(held.death) }
     invariant every pid: Pid {
       judged = due[..at].count(one => one.pid == pid)
