@@ -8,6 +8,9 @@
   watcher itself, leaves no account.
 - **Can two watchers run on one machine?** They can, but each keeps its own list of the out-of-memory
   kills that it has used. Give all the displays to one watcher.
+- **Should a doubtful case be named, or left unknown?** We leave it unknown. That loses a real victim
+  that can't be read and takes over a second to die, and a real death at a processor limit if the
+  kernel's own count ran more than 0.1 s ahead of /proc's, as it can on an overloaded machine.
 
 ## Rules that must always hold
 1. An exit status captured from the dead process outranks all circumstantial evidence.
@@ -52,5 +55,7 @@
 - If the last sample is more than 30 seconds old, its evidence about memory, limits and the session is
   weak. So a long `--every` makes more causes unknown.
 - Accounts are saved as `TIME-pidN.txt`, in UTC, and are never replaced or removed.
+- If the wait for processes fails, the deaths that were already seen get their accounts, and the
+  watcher exits with 1.
 - With `--out`, printing stops for good if it fails or stalls for 2 seconds. Without it, a failure to
   print ends the watcher, and a reader that stalls holds it up.
