@@ -341,6 +341,34 @@ test "a crash outranks a dying parent" {
   expect causes() == "it crashed, as its exit status shows."
 }
 
+const one_sender = "one sender may have signalled both"
+
+test "a parent that's killed by the same signal isn't blamed, whichever ends first" {
+  signal = each(sigterm, sigkill)
+  watch_with_parent(() => {
+    [first, second] = each([30, 40], [40, 30])
+    end(first, signal)
+    pass(each(0s, 200ms))
+    end(second, signal)
+  })
+
+  expect causes() == unknown and output().contains(one_sender)
+}
+
+test "a parent that's killed by another signal is blamed, unless that was over 3 seconds before" {
+  (gap, stall, cause) =
+    each((200ms, 0s, "probably its dying parent."), (4s, 0s, unknown), (4s, 5s, unknown))
+  watch_with_parent(() => {
+    Exits.stall = stall
+    pass(100ms)
+    end(30, sigkill)
+    pass(gap)
+    end(40, sigterm)
+  })
+
+  expect causes() == cause and not output().contains(one_sender)
+}
+
 test "a parent that becomes unreadable isn't taken for dead" {
   watch_with_parent(() => {
     hide(30)
@@ -369,7 +397,7 @@ test "a hangup takes the shell and its job, in either order" {
     for pid in each([30, 40], [40, 30]) { end(pid, sighup) }
   })
 
-  expect causes() == "probably a lost session."
+  expect causes() == "probably a lost session." and output().contains(one_sender)
 }
 
 test "a session that's lost just before explains a death that has no status" {
@@ -586,6 +614,19 @@ test "a child that follows its parent doesn't share the parent's kill" {
   }) == 0
 
   expect causes() == "{oom} | probably its dying parent."
+}
+
+test "a parent that got SIGKILL too doesn't keep a counted kill from being named" {
+  start(FakeProcess { pid: 30, name: "launcher" })
+  start(FakeProcess { pid: 40, parent: 30, oom_adjustment: 300 })
+  expect watch("40", () => {
+    end(30, sigkill)
+    pass(200ms)
+    show_machine(1)
+    end(40, sigkill)
+  }) == 0
+
+  expect causes() == oom and output().contains(one_sender)
 }
 
 // Shows the process as one that has been sent SIGKILL, and is taking its time to end.

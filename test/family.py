@@ -31,6 +31,22 @@ watcher = watch(display)
 os.kill(display, signal.SIGKILL)
 expect(accounts(watcher), "Cause: unknown.", "ended just after it")
 
+# One signal goes to the whole group. Either of the two may end first.
+for number in [signal.SIGTERM, signal.SIGKILL]:
+    launcher, display = launch(DISPLAY)
+    watcher = watch(display)
+    os.killpg(launcher.pid, number)
+    expect(accounts(watcher), "Cause: unknown.", "one sender may have signalled both")
+
+# The launcher is sure to end first here.
+for number, cause in [(signal.SIGTERM, "Cause: unknown."), (signal.SIGKILL, "Cause: probably its dying parent.")]:
+    launcher, display = launch(DISPLAY)
+    watcher = watch(display)
+    launcher.send_signal(number)
+    time.sleep(0.2)
+    os.kill(display, signal.SIGTERM)
+    expect(accounts(watcher), cause, "ended just before it")
+
 # A watcher that was stopped can't tell how close together two deaths were.
 launcher, display = launch(DISPLAY)
 watcher = watch(display)

@@ -1,9 +1,11 @@
 #!/usr/bin/env python3
 """Real processes die as the machine counts out-of-memory kills. Only the count is staged."""
 import errno
+import os
 import signal
 import time
 from pathlib import Path
+from subprocess import PIPE
 
 from harness import accounts, expect, require_kept_statuses, start, watch
 from staged_proc import StagedProc
@@ -58,3 +60,17 @@ proc.oom_kills += 1
 time.sleep(3)
 display.kill()
 expect(accounts(watcher), "Cause: unknown.", "but it ran on afterward")
+
+# Its launcher got SIGKILL just before, which is no rival to the kill.
+launcher = start("sh", "-c", "sh -c 'echo $$; exec sleep 30'; exit 1", stdout=PIPE)
+pid = int(launcher.stdout.readline())
+Path(f"/proc/{pid}/oom_score_adj").write_text("300")
+watcher = watch(pid, "--every", "100ms")
+proc.hidden[pid] = errno.ENOENT
+expect(watcher.stderr.readline(), "can't be read")
+launcher.kill()
+time.sleep(0.2)
+proc.oom_kills += 1
+os.kill(pid, signal.SIGKILL)
+del proc.hidden[pid]  # An orphan may not be reaped soon, and until then its status is only in /proc.
+expect(accounts(watcher), BLAMED, "ended just before it (killed by SIGKILL)")
