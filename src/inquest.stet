@@ -99,6 +99,20 @@ pub fn hold(death: Death, edit ledger: Ledger, others: [Suspect]) -> Inquest {
     death.parent?.fate is some(:ended(end)) and end.order < death.end.order
   }
 
+  // A parent that the same signal killed isn't blamed, even as what may have led to the status.
+  claim if standard.died_like_its_parent(death) {
+    result.verdict != :likely(:dying_parent)
+      and not verdicts.supported(death.end.status, result.findings).has(:dying_parent)
+  }
+
+  // Nor does it keep a well-supported cause from being named, when that has no other rival.
+  claim if standard.died_like_its_parent(death) {
+    causes = result.findings.count(
+      one => one.explanation != :dying_parent and one.standing(death.end.status) == :supported
+    )
+    if causes == 1 { result.verdict != :unknown }
+  }
+
   share = oom_clues.dead_suspect(death).map(suspect => ledger.share(suspect, others))
   findings = gather(death, share)
   Inquest { death, share, verdict: verdicts.decide(death.end.status, findings), findings }

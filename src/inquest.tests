@@ -202,6 +202,49 @@ test "a parent has to end first, by at most 3 seconds" {
   expect blamed(Death { ..orphan, parent: ended(30, 0s, 2) }) == "unknown"
 }
 
+type Signal = u8 where 1 <= it <= 64
+
+// Returns what the account says about a display's parent, which ended as `end` says.
+fn parent_finding(display: Death, end: End) -> Finding {
+  var ledger = Ledger.new()
+  death = Death { ..display, parent: Relative { pid: 30, label: "launcher", fate: :ended(end) } }
+  hold(death, edit ledger, []).findings.first_where(one => one.explanation == :dying_parent)
+    else panic("each explanation has a finding")
+}
+
+fn mentions_one_sender(finding: Finding) -> Bool {
+  finding.clues.any(clue => clue.text == "one sender may have signalled both")
+}
+
+test "a parent that the same signal killed is weak evidence, and within 3 seconds it says why" (
+  signal: Signal,
+  display_dumped: Bool,
+  parent_dumped: Bool,
+  was_dying: Bool,
+) {
+  var display = death_after([quiet()], :killed(signal, display_dumped))
+  if was_dying { display.dying_since = at(-10s) }
+  (time, order) = each((-3001ms, 0), (-3s, 0), (0s, 0), (0s, 2), (3s, 2), (3001ms, 2))
+  finding = parent_finding(display, end_at(time, order, :killed(signal, parent_dumped)))
+  expect not finding.has(:strong_for)
+  expect mentions_one_sender(finding) == (time.abs() <= 3s)
+}
+
+test "ends that a stalled watcher couldn't date may have had one sender too" {
+  var display = death_after([quiet()], sigkill)
+  display.end.earliest = at(-1m)
+  finding = parent_finding(display, End { ..display.end, order: each(0, 2) })
+  expect not finding.has(:strong_for) and mentions_one_sender(finding)
+}
+
+test "a parent that ended first is strong evidence unless both statuses show one signal" {
+  statuses: List<Status?> = [none, :exited(9), :exited(137), sigkill, sighup, :killed(3, true)]
+  (own, parents) = (each(statuses), each(statuses))
+  is_shared = own is some(:killed(_, _)) and own == parents
+  finding = parent_finding(death_after([quiet()], own), end_at(-1s, 0, parents))
+  expect finding.has(:strong_for) != is_shared and mentions_one_sender(finding) == is_shared
+}
+
 fn on_terminal() -> Sample {
   var sample = quiet()
   sample.stat.terminal = Terminal { major: 136, minor: 3 }

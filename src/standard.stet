@@ -107,7 +107,17 @@ spec fn went_first(relative: Relative?, death: Death) -> Bool {
   ended_just_before(relative, death) and not was_dying
 }
 
-pub spec fn lost_its_parent(death: Death) -> Bool { went_first(death.parent, death) }
+// The captured statuses show that one signal killed both it and its parent.
+pub spec fn died_like_its_parent(death: Death) -> Bool {
+  death.end.status is some(:killed(signal, _))
+    and death.parent?.fate is some(:ended(end))
+    and end.status is some(:killed(parents_signal, _))
+    and parents_signal == signal
+}
+
+pub spec fn lost_its_parent(death: Death) -> Bool {
+  went_first(death.parent, death) and not died_like_its_parent(death)
+}
 
 spec fn just_lost_its_terminal(death: Death) -> Bool {
   last(death).stat.terminal is none
