@@ -20,6 +20,8 @@
 5. Each watched process that dies gets exactly one account, and a process that inherits its number is
    never mistaken for it.
 6. The record stays short, however long the watcher runs.
+7. A dying parent is never given as the cause when the statuses show that the same signal killed both.
+8. A parent killed by that same signal never keeps another well-supported cause from being named.
 
 ## Other rules
 - `--name` matches the first 15 bytes of a process's name, as /proc/PID/comm has them. Helpers that
@@ -46,6 +48,9 @@
   thread going faster than the clock.
 - A parent's end is strong only if it came first, by at most 3 seconds, and a lost session doesn't
   explain both. A parent that ends just afterward may only be reacting.
+- If the captured statuses show that the same signal killed a process and its parent, the parent's end
+  is weak at most, whichever ended first and whether or not either dumped core. The account says that
+  one sender may have signalled both, unless they're known to have ended over 3 seconds apart.
 - A lost session is strong if the process lost its terminal, or had one and lost its session leader,
   at most 3 seconds before. With SIGHUP, it's also enough that its terminal closed and was seen open
   at most 3 seconds before, that it had one and the leader ended just afterward, or that a leader

@@ -55,23 +55,24 @@ pub fn parent(death: Death, is_session_lost: Bool) -> List<Clue> {
 
   relative = death.parent else return [weak_against("it had no parent that we could see")]
   (order, text) = tell("parent", relative, death)
-  match order {
-    :apart => [strong_against(text)]
-    :unclear => [weak_against(text)]
-    :while_dying | :just_after => [weak_for(text)]
-    :just_before if is_session_lost => [weak_for("{text}, as the session was lost")]
-    :just_before if is_killed_alike(relative, death) => [
-      strong_for(text),
-      weak_against("one sender may have sent that signal to both"),
-    ]
-    :just_before => [strong_for(text)]
+  is_signal_shared = is_killed_by_same_signal(relative, death)
+  clue = match order {
+    :apart => return [strong_against(text)]
+    :unclear => weak_against(text)
+    :while_dying | :just_after => weak_for(text)
+    :just_before if is_session_lost => weak_for("{text}, as the session was lost")
+    :just_before => support(not is_signal_shared, text)
   }
+
+  // Even if the timing is unclear, they may have ended close together.
+  if is_signal_shared { [clue, weak_against("one sender may have signalled both")] } else { [clue] }
 }
 
-fn is_killed_alike(relative: Relative, death: Death) -> Bool {
-  relative.fate is :ended(end)
-    and end.status is some(:killed(_, _))
-    and end.status == death.end.status
+fn is_killed_by_same_signal(relative: Relative, death: Death) -> Bool {
+  :ended(end) = relative.fate else return false
+  (some(:killed(theirs, _)), some(:killed(own, _))) =
+    (end.status, death.end.status) else return false
+  theirs == own
 }
 
 // What became of its controlling terminal.

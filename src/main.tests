@@ -608,12 +608,14 @@ test "a kill isn't used again for a process that was unreadable at the time" {
 test "a child that follows its parent doesn't share the parent's kill" {
   start(FakeProcess { pid: 30, memory: 700 * mib })
   start(FakeProcess { pid: 40, parent: 30, memory: 150 * mib })
+  (wait_status, cause) = each((sigkill, unknown), (sigterm, "probably its dying parent."))
   expect watch("30 40", () => {
     show_machine(1)
-    for pid in [30, 40] { end(pid, sigkill) }
+    end(30, sigkill)
+    end(40, wait_status)
   }) == 0
 
-  expect causes() == "{oom} | probably its dying parent."
+  expect causes() == "{oom} | {cause}"
 }
 
 test "a parent that got SIGKILL too doesn't keep a counted kill from being named" {
