@@ -1,16 +1,7 @@
 # Notes
 
 ## Open questions
-- **Does a captured SIGKILL, SIGTERM or SIGHUP count as a cause?** Anyone can send those, so we take
-  them to say how a process died and not why. They rule out every explanation that they don't fit,
-  and the cause is unknown unless strong evidence points to one of the rest.
-- **Should the record outlive the watcher?** It's kept in memory, so a power cut, or a SIGKILL to the
-  watcher itself, leaves no account.
-- **Can two watchers run on one machine?** They can, but each keeps its own list of the out-of-memory
-  kills that it has used. Give all the displays to one watcher.
-- **Should a doubtful case be named, or left unknown?** We leave it unknown. That loses a real victim
-  that can't be read and takes over a second to die, and a real death at a processor limit if the
-  kernel's own count ran more than 0.1 s ahead of /proc's, as it can on an overloaded machine.
+None.
 
 ## Rules that must always hold
 1. An exit status captured from the dead process outranks all circumstantial evidence.
@@ -24,6 +15,13 @@
 8. A parent killed by that same signal never keeps another well-supported cause from being named.
 
 ## Other rules
+- A captured SIGKILL, SIGTERM or SIGHUP says how a process died and not why, since anyone can send one.
+- A doubtful case stays unknown. That loses a real victim that can't be read and takes over a second to
+  die, and a real death at a processor limit if the kernel's own count ran more than 0.1 s ahead of
+  /proc's, as it can on an overloaded machine.
+- One watcher serves a machine. A second would keep its own list of the out-of-memory kills that it has
+  used, so give all the displays to one.
+- The record is kept in memory, so a power cut, or a SIGKILL to the watcher itself, leaves no account.
 - `--name` matches the first 15 bytes of a process's name, as /proc/PID/comm has them. Helpers that
   share the name get accounts too. One that lives and dies between two samples is missed.
 - A pid on the command line that isn't running, or can't be read at the start, is an error.
