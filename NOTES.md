@@ -1,7 +1,11 @@
 # Notes
 
 ## Open questions
-None.
+- **Should an account wait 3 seconds for a parent that the same signal may yet kill?** It comes a second
+  after the death. A parent that's still running then has no status to compare, so the account says
+  that it outlived the process, and nothing about one sender, even if it ends within 3 seconds. It isn't
+  blamed either way. Waiting would delay most accounts of a signal by 2 seconds, and a session leader's
+  end in that time would become evidence for a lost session. So we don't wait.
 
 ## Rules that must always hold
 1. An exit status captured from the dead process outranks all circumstantial evidence.

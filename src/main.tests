@@ -355,6 +355,18 @@ test "a parent that's killed by the same signal isn't blamed, whichever ends fir
   expect causes() == unknown and output().contains(one_sender)
 }
 
+test "an account mentions one sender only if the parent has ended by the time that it's written" {
+  (gap, has_ended) = each((900ms, true), (2s, false))
+  watch_with_parent(() => {
+    end(40, sigterm)
+    pass(gap)
+    end(30, sigterm)
+  })
+
+  expect causes() == unknown and output().contains(one_sender) == has_ended
+  expect output().contains("launcher (pid 30), outlived it") != has_ended
+}
+
 test "a parent that's killed by another signal is blamed, unless that was over 3 seconds before" {
   (gap, stall, cause) =
     each((200ms, 0s, "probably its dying parent."), (4s, 0s, unknown), (4s, 5s, unknown))
