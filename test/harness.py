@@ -6,6 +6,7 @@ import signal
 import subprocess
 import sys
 import time
+from pathlib import Path
 
 PROGRAM = os.environ["PROGRAM"]
 
@@ -49,6 +50,17 @@ def watch(*arguments, count=1):
     for _ in range(count):
         expect(watcher.stderr.readline(), "watching")
     return watcher
+
+
+def is_watching(watcher_pid, pid):
+    """Says whether the watcher has a pidfd for this process."""
+    def info(path):
+        try:
+            return path.read_text()
+        except OSError:  # The watcher has just closed that descriptor.
+            return ""
+
+    return any(f"Pid:\t{pid}\n" in info(path) for path in Path(f"/proc/{watcher_pid}/fdinfo").iterdir())
 
 
 def accounts(watcher):

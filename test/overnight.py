@@ -8,7 +8,7 @@ import signal
 from pathlib import Path
 from subprocess import PIPE
 
-from harness import PROGRAM, expect, reset_signals, start, wait_until
+from harness import PROGRAM, expect, is_watching, reset_signals, start, wait_until
 
 NAME = f"kds{os.getpid()}"
 shutil.copy(shutil.which("sh"), NAME)
@@ -27,16 +27,6 @@ def start_display():
     return start(f"./{NAME}", "-c", "read line", stdin=PIPE)
 
 
-def is_watched(display):
-    def info(path):
-        try:
-            return path.read_text()
-        except OSError:  # The watcher has just closed that descriptor.
-            return ""
-
-    return any(f"Pid:\t{display.pid}\n" in info(path) for path in Path(f"/proc/{watcher}/fdinfo").iterdir())
-
-
 def saved():
     return list(Path("accounts").glob("*.txt"))
 
@@ -51,7 +41,7 @@ wait_until(saved)
 expect(saved()[0].read_text(), f"{NAME} (pid {first.pid}) vanished", "Cause: unknown.")
 
 second = start_display()
-wait_until(lambda: is_watched(second))
+wait_until(lambda: is_watching(watcher, second.pid))
 os.kill(watcher, signal.SIGTERM)
 status = os.waitpid(watcher, 0)[1]
 atexit.unregister(kill_watcher)
