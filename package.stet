@@ -6,5 +6,11 @@ limits src/main.stet
   may edit $--out
   only src/outbox, src/probe may use files
 
+  // A plain print or log line waits for its reader forever, so the watch goes through these two
+  // modules, which set a time limit. src/main only uses them to report on the command line.
+  only src/main, src/outbox may use Stdout, Console
+  only src/main, src/messages may use Stderr, Log except LogLine
+  only src/ may use LogLine
+
 // The sandbox for libraries has no pidfd_open.
 foreign src/exits trusted
