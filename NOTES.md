@@ -66,3 +66,6 @@
   watcher exits with 1.
 - With `--out`, printing stops for good if it fails or stalls for 2 seconds. Without it, a failure to
   print ends the watcher, and a reader that stalls holds it up.
+- A message on standard error waits a quarter of a second for its reader. After that, messages are
+  dropped until it reads again. But a terminal that the watcher may not open by name, as after `su`,
+  still holds it up once it's full.

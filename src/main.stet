@@ -2,10 +2,10 @@
 //
 // Watches processes that it didn't start, and writes an account of each one that disappears.
 import cli
-import io
 import sockets { SignalQueue }
 import system
 import ./inquest
+import ./messages { ErrorStream, Messages }
 import ./oom_ledger
 import ./outbox { Outbox }
 import ./proc_text { Pid }
@@ -37,7 +37,8 @@ type Name = Text where not it.is_empty(), "can't be empty"
 type Interval = Duration where it > 0s
 
 fn complain(exit_code: u8, message: Str) -> u8 {
-  io.report(exit_code, "vanished: {system.unquoted_line(message)}")
+  messages.tell("vanished: {system.unquoted_line(message)}")
+  exit_code
 }
 
 fn run(options: Options, signals: SignalQueue) -> u8 {
@@ -78,6 +79,8 @@ fn is_asked_to_stop(signals: SignalQueue) -> Bool { signals.next(wait: 0s) is so
 fn main() -> u8 {
   options = cli.read<Options>("vanished") catch e { return cli.report(e) }
 
-  // SIGHUP is caught and dropped, since the session that's lost may be the watcher's too.
-  sockets.receive_signals([:int, :term, :hup], signals => run(options, signals))
+  with Messages = ErrorStream.open() {
+    // SIGHUP is caught and dropped, since the session that's lost may be the watcher's too.
+    sockets.receive_signals([:int, :term, :hup], signals => run(options, signals))
+  }
 }

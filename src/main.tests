@@ -1,5 +1,6 @@
 // These tests run the real main on a fake machine, in simulated time. The scripts in test/ use real
 // processes.
+import exec { Exec, FakeExec }
 import sockets { FakeSignals }
 import system { FakeDisk, FakeEnv, FakeLog, FakeStdout }
 import tasks
@@ -14,6 +15,7 @@ with Env = FakeEnv.new(),
   Stdout, Console = FakeStdout.new(),
   Signals = FakeSignals.new(),
   Process = unix.FakeProcess.new(),
+  Exec = FakeExec.new(),  // It has no standard error, so messages go to the log.
   Log = FakeLog.new()
 
 const sighup = 1

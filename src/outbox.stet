@@ -7,6 +7,7 @@ import time
 import ./account
 import ./death { Death }
 import ./inquest { Inquest }
+import ./messages
 
 // If accounts are being saved, a reader that stalls for this long is given up on.
 const printing_patience = 2s
@@ -31,7 +32,7 @@ pub fn Outbox.send(edit self, inquest: Inquest) {
   if @folder is some(folder) {
     save(folder, inquest.death, text) catch e {
       @has_lost_any = true
-      Log.line("can't save the account of {label}: {e}")
+      messages.tell("can't save the account of {label}: {e}")
     }
   }
 
@@ -39,7 +40,7 @@ pub fn Outbox.send(edit self, inquest: Inquest) {
   patience = if @folder is none { forever } else { printing_patience }
   tasks.limit_waits(patience, () => io.write_stdout("{text}\n")) catch e {
     if @folder is none { @has_lost_any = true } else { @is_printing = false }
-    Log.line("can't print the account of {label}: {e}")
+    messages.tell("can't print the account of {label}: {e}")
   }
 }
 

@@ -2,6 +2,7 @@
 import system
 import ./death { Death }
 import ./gap { Dying, Gap }
+import ./messages
 import ./oom_clues
 import ./oom_ledger { Suspect }
 import ./probe { Identity, Machine }
@@ -111,9 +112,9 @@ fn Watched.report_visibility(edit self) {
 
   name = system.unquoted_line(@label())
   if @unreadable_because is some(reason) {
-    Log.line("{name} is still running, but can't be read: {system.unquoted_line(reason)}")
+    messages.tell("{name} is still running, but can't be read: {system.unquoted_line(reason)}")
   } else {
-    Log.line("{name} can be read again")
+    messages.tell("{name} can be read again")
   }
 }
 

@@ -2,6 +2,7 @@
 import system
 import ./death { Death }
 import ./inquest { Inquest }
+import ./messages
 import ./oom_ledger { Ledger }
 import ./probe
 import ./proc_text { Pid }
@@ -51,7 +52,7 @@ pub fn Watcher.new(take plan: Plan) -> Watcher {
 pub fn Watcher.watch(edit self, pid: Pid) {
   if @processes.has(pid) { return }
   process = Watched.start(edit @tracker, pid, @plan.capacity, probe.machine())
-  Log.line("watching {system.unquoted_line(process.label())}")
+  messages.tell("watching {system.unquoted_line(process.label())}")
   @processes[pid] = process
 }
 
@@ -71,7 +72,7 @@ fn Watcher.watch_named(edit self) {
   }
 
   for complaint in complaints.difference(@last_complaints) {
-    Log.line("{system.unquoted_line(complaint)}")
+    messages.tell("{system.unquoted_line(complaint)}")
   }
 
   @last_complaints = complaints
