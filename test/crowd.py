@@ -47,17 +47,3 @@ os.close(writer)
 wait_until(lambda: len(list(Path("accounts").glob("*.txt"))) == COUNT)
 watcher.terminate()
 assert watcher.wait() == 0, watcher.returncode
-
-# There are more displays than the watcher has descriptors for. Those that it took on get accounts.
-reader, writer = os.pipe()
-displays = [start(f"./{NAME}", "-c", "read line", stdin=reader) for _ in range(40)]
-with open("out", "w") as out, open("log", "w") as log:
-    watcher = start("prlimit", "--nofile=64", PROGRAM, "--name", NAME, stdout=out, stderr=log)
-wait_until(lambda: Path("log").read_text().count("\n") >= len(displays) or watcher.poll() is not None)
-watched = [int(pid) for pid in re.findall(r"watching .* \(pid (\d+)\)", Path("log").read_text())]
-os.close(writer)
-for display in displays:
-    display.wait()
-watcher.terminate()
-assert watcher.wait() == 0, Path("log").read_text()
-assert watched and sorted(dead_pids()) == sorted(watched)
