@@ -29,6 +29,8 @@
 - `--name` matches the first 15 bytes of a process's name, as /proc/PID/comm has them. Helpers that
   share the name get accounts too. One that lives and dies between two samples is missed.
 - A pid on the command line that isn't running, or can't be read at the start, is an error.
+- Each process takes up to four of the watcher's descriptors, and 16 are kept spare. When the rest run
+  out, a process that has a wanted name is reported and tried again, and a relative isn't followed.
 - An account comes a second after the death, so that its status and related deaths can be included.
   After SIGINT or SIGTERM, the watcher goes on for a second, and then writes any that are left.
 - If the status names a cause, a well-supported explanation that fits is added as "what may have led

@@ -9,6 +9,7 @@
 #include <string.h>
 #include <sys/epoll.h>
 #include <sys/ioctl.h>
+#include <sys/resource.h>
 #include <sys/syscall.h>
 #include <unistd.h>
 
@@ -35,6 +36,16 @@ static bool has_epoll(void) {
   return epoll_fd >= 0;
 }
 
+// Pidfds are held for a long time, so they leave this many descriptors for reading /proc, saving
+// accounts and the runtime, which panics without any.
+#define SPARE_DESCRIPTORS 16
+
+// The kernel gives out the lowest free number, so the spare ones are the highest.
+static bool is_spare(int fd) {
+  struct rlimit limit;
+  return getrlimit(RLIMIT_NOFILE, &limit) == 0 && (rlim_t)fd + SPARE_DESCRIPTORS >= limit.rlim_cur;
+}
+
 static StetOutcome exits_follow(int64_t pid, StetOutcome ok(IntOrNone result)) {
   const IntOrNone not_running = {.is_some = false};
   if (!has_epoll()) return stet_fail("epoll_create: %s", strerror(epoll_error));
@@ -50,6 +61,11 @@ static StetOutcome exits_follow(int64_t pid, StetOutcome ok(IntOrNone result)) {
   if (poll(&(struct pollfd){.fd = pidfd, .events = POLLIN}, 1, 0) > 0) {
     close(pidfd);
     return ok(not_running);
+  }
+
+  if (is_spare(pidfd)) {
+    close(pidfd);
+    return stet_fail("pidfd_open: %s", strerror(EMFILE));
   }
 
   struct epoll_event event = {.events = EPOLLIN | EPOLLONESHOT, .data.fd = pidfd};
