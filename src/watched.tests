@@ -1,7 +1,11 @@
 import system { FakeDisk, FakeLog }
+import tasks
 import ./exits { Exits }
 import ./fake_exits { FakeExits }
 import ./fake_proc { FakeProcess, show, show_machine }
+import ./inquest
+import ./oom_ledger { Ledger }
+import ./verdicts { Verdict }
 
 with Fs, Disk, FileInfo, FileControl = FakeDisk.new(),
   Exits = FakeExits { running: Set.of([1, 30, 31, 40]) },
@@ -18,9 +22,13 @@ fn Watched.see(edit self, edit tracker: Tracker, process: FakeProcess) {
   @sample(edit tracker, probe.machine())
 }
 
+fn hear(edit tracker: Tracker) {
+  tracker.wait(1s) catch _ { panic("the fake doesn't fail") }
+}
+
 fn Watched.see_end(edit self, edit tracker: Tracker) -> Death {
   Exits.end(40, 9)
-  tracker.wait(1s) catch _ { panic("the fake doesn't fail") }
+  hear(edit tracker)
   @note_end()
   @death(tracker) else panic("it has ended")
 }
@@ -60,6 +68,22 @@ test "an orphan's new parent is the one of interest only if it has ended too" {
   process.see(edit tracker, FakeProcess { pid: 40, parent: 31 })
   if has_ended { Exits.end(31, 0) }
   expect process.see_end(edit tracker).parent?.pid == if has_ended { 31 } else { 30 }
+}
+
+fn verdict_on(death: Death) -> Verdict {
+  var ledger = Ledger.new()
+  inquest.hold(death, edit ledger, []).verdict
+}
+
+test "a parent that ends right after the sample that found it dying isn't blamed" {
+  var tracker = Tracker.new()
+  var process = start_watching(edit tracker, FakeProcess { pid: 40, parent: 30 })
+  _ = tasks.sleep(1ms)
+  process.see(edit tracker, FakeProcess { pid: 40, parent: 30, has_sigkill_pending: true })
+  _ = tasks.sleep(100ms)
+  Exits.end(30, 0)
+  hear(edit tracker)
+  expect verdict_on(process.see_end(edit tracker)) == :unknown
 }
 
 test "relatives that come and go don't pile up" {
