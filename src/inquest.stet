@@ -99,6 +99,11 @@ pub fn hold(death: Death, edit ledger: Ledger, others: [Suspect]) -> Inquest {
     death.parent?.fate is some(:ended(end)) and end.order < death.end.order
   }
 
+  // Nor after a parent that may still have been running when the process was already dying.
+  claim if result.verdict == :likely(:dying_parent) and death.dying_since is some(since) {
+    death.parent?.fate is some(:ended(end)) and end.noticed < since
+  }
+
   // A parent that the same signal killed isn't blamed, even as what may have led to the status.
   claim if standard.died_like_its_parent(death) {
     result.verdict != :likely(:dying_parent)

@@ -202,6 +202,18 @@ test "a parent has to end first, by at most 3 seconds" {
   expect blamed(Death { ..orphan, parent: ended(30, 0s, 2) }) == "unknown"
 }
 
+test "a relative has to be known to have ended before the process was seen dying" {
+  (seen_dying, is_strong) =
+    each((-1300ms, false), (-1200ms, false), (-1100ms, false), (-1s, false), (-999ms, true))
+  end = End { ..end_at(-1s, 0, none), earliest: at(-1200ms) }
+  relative = Relative { pid: 30, label: "relative", fate: :ended(end) }
+  display = Death { ..death_after([on_terminal()], none), dying_since: at(seen_dying) }
+  expect blamed(Death { ..display, parent: relative })
+    == if is_strong { "dying_parent" } else { "unknown" }
+  expect blamed(Death { ..display, leader: relative })
+    == if is_strong { "lost_session" } else { "unknown" }
+}
+
 type Signal = u8 where 1 <= it <= 64
 
 // Returns what the account says about a display's parent, which ended as `end` says.

@@ -101,10 +101,10 @@ spec fn ended_just_after(relative: Relative?, death: Death) -> Bool {
     and end.earliest - death.end.noticed <= 3s
 }
 
+// It's known to have ended before the process was seen dying, too.
 spec fn went_first(relative: Relative?, death: Death) -> Bool {
   some(:ended(end)) = relative?.fate else return false
-  was_dying = death.dying_since is some(since) and since <= end.earliest
-  ended_just_before(relative, death) and not was_dying
+  ended_just_before(relative, death) and if death.dying_since is some(since) { end.noticed < since }
 }
 
 // The captured statuses show that one signal killed both it and its parent.
