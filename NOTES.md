@@ -59,8 +59,9 @@
   at most 3 seconds before. With SIGHUP, it's also enough that its terminal closed and was seen open
   at most 3 seconds before, that it had one and the leader ended just afterward, or that a leader
   other than its parent ended just before.
-- Once a process is seen to be dying, a later kill or a parent's later end isn't blamed. Its use of a
-  limit isn't forecast past that time, or more than a second into a stall of the watcher.
+- Once a process is seen to be dying, a later kill or a parent's later end isn't blamed, and nor
+  is an end that may have been later. Its use of a limit isn't forecast past that time, or more than
+  a second into a stall of the watcher.
 - If the last sample is more than 30 seconds old, its evidence about memory, limits and the session is
   weak. So a long `--every` makes more causes unknown.
 - Accounts are saved as `TIME-pidN.txt`, in UTC, and are never replaced or removed.

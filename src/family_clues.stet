@@ -10,7 +10,8 @@ import ./words
 // Two ends that are this close may be connected. It allows for a short, orderly shutdown.
 const close_in_time = 3s
 
-// When a relative ended, compared with the dead process.
+// When a relative ended, compared with the dead process. If it may have ended after the process was
+// seen dying, that counts as `while_dying`.
 type Timing = just_before | while_dying | just_after | apart | unclear
 
 fn timing(relative: End, own: End) -> Timing {
@@ -31,14 +32,16 @@ fn tell(role: Str, relative: Relative, death: Death) -> (Timing, Text) {
     :unknown => (:unclear, "{who} couldn't be followed")
     :ended(end) => {
       var order = timing(end, own)
-      if order == :just_before and death.dying_since is some(since) and since <= end.earliest {
+      if order == :just_before and death.dying_since is some(since) and since <= end.noticed {
         order = :while_dying
       }
 
       side = if end.order < own.order { "before" } else { "after" }
       when = match order {
         :just_before => "just before it"
-        :while_dying => "when it was already dying"
+        :while_dying if death.dying_since is some(since) and since <= end.earliest =>
+          "when it was already dying"
+        :while_dying => "when it may already have been dying"
         :just_after => "just after it, perhaps as a result"
         :apart => "{words.seconds((own.noticed - end.noticed).abs())} {side} it"
         :unclear => "{side} it, but it isn't clear how long {side}"

@@ -1,11 +1,11 @@
 import system { FakeDisk, FakeLog }
 import tasks
+import ./account
 import ./exits { Exits }
 import ./fake_exits { FakeExits }
 import ./fake_proc { FakeProcess, show, show_machine }
 import ./inquest
 import ./oom_ledger { Ledger }
-import ./verdicts { Verdict }
 
 with Fs, Disk, FileInfo, FileControl = FakeDisk.new(),
   Exits = FakeExits { running: Set.of([1, 30, 31, 40]) },
@@ -70,11 +70,6 @@ test "an orphan's new parent is the one of interest only if it has ended too" {
   expect process.see_end(edit tracker).parent?.pid == if has_ended { 31 } else { 30 }
 }
 
-fn verdict_on(death: Death) -> Verdict {
-  var ledger = Ledger.new()
-  inquest.hold(death, edit ledger, []).verdict
-}
-
 test "a parent that ends right after the sample that found it dying isn't blamed" {
   var tracker = Tracker.new()
   var process = start_watching(edit tracker, FakeProcess { pid: 40, parent: 30 })
@@ -83,7 +78,10 @@ test "a parent that ends right after the sample that found it dying isn't blamed
   _ = tasks.sleep(100ms)
   Exits.end(30, 0)
   hear(edit tracker)
-  expect verdict_on(process.see_end(edit tracker)) == :unknown
+  var ledger = Ledger.new()
+  held = inquest.hold(process.see_end(edit tracker), edit ledger, [])
+  expect held.verdict == :unknown
+  expect account.write(held).contains("ended when it may already have been dying")
 }
 
 test "relatives that come and go don't pile up" {
