@@ -734,6 +734,19 @@ test "a limit isn't forecast through a stall of the watcher" {
   expect causes() == unknown and output().contains("it had 10 descriptors open")
 }
 
+test "a small rise isn't forecast through all the time that it couldn't be read" {
+  start(FakeProcess { pid: 40 })
+  expect watch("40", () => {
+    show(FakeProcess { pid: 40, descriptors: 7 })
+    pass(450ms)
+    hide(40)
+    pass(25s)
+    end(40, none)
+  }) == 0
+
+  expect causes() == unknown and output().contains("it had 7 descriptors open")
+}
+
 fn stop() { Signals.after(0s, :term) }
 
 test "a name is watched across restarts, and other names aren't" {
