@@ -63,6 +63,10 @@ fn gather(death: Death, share: Share?) -> List<Finding> {
   ]
 }
 
+spec fn is_a_sixth_of(used: Int, limit: u64?) -> Bool {
+  limit is some(allowed) and used * 6 >= Int(allowed)
+}
+
 // `others` are the processes that may compete with this one for an out-of-memory kill.
 pub fn hold(death: Death, edit ledger: Ledger, others: [Suspect]) -> Inquest {
   claim result.death.pid == death.pid and result.death.end == death.end
@@ -102,6 +106,16 @@ pub fn hold(death: Death, edit ledger: Ledger, others: [Suspect]) -> Inquest {
   // Nor after a parent that may still have been running when the process was already dying.
   claim if result.verdict == :likely(:dying_parent) and death.dying_since is some(since) {
     death.parent?.fate is some(:ended(end)) and end.noticed < since
+  }
+
+  // Nor after a leak, when the process was last seen with under a sixth of what it was allowed.
+  claim if result.verdict == :likely(:descriptor_limit) {
+    latest.descriptors is some(count) and is_a_sixth_of(count, latest.limits.descriptors)
+  }
+
+  claim if result.verdict == :likely(:memory_limit) {
+    is_a_sixth_of(latest.usage.address_space, latest.limits.address_space)
+      or is_a_sixth_of(latest.usage.data_size, latest.limits.data_size)
   }
 
   // A parent that the same signal killed isn't blamed, even as what may have led to the status.

@@ -169,6 +169,16 @@ test "processor time has to come within 0.1 s of its limit, at a pace that it co
   expect computing([119.06s, 119.07s], 200ms) == "unknown"
 }
 
+test "a pace is forecast for at most twice the time that it was measured over" {
+  unseen = each(2s, 2001ms, 30s)
+  (resource, limit) = each(("descriptors", "descriptor_limit"), ("data", "memory_limit"))
+  (start, is_enough) = each((0, true), (-1, false))
+  samples = [using(9400 + start, resource), using(9500 + start, resource)]
+  expect blamed(death_after(samples, none, unseen)) == if is_enough { limit } else { "unknown" }
+  expect computing([119.4s + 10ms * start, 119.5s + 10ms * start], unseen)
+    == if is_enough { "processor_limit" } else { "unknown" }
+}
+
 test "a short processor limit has a smaller margin" {
   expect computing([0s, 1s], 940ms, limit: 2) == "processor_limit"
   expect computing([0s, 1s], 939ms, limit: 2) == "unknown"
