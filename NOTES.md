@@ -47,7 +47,8 @@
 - If there are too few kills for the deaths at that time, a captured SIGKILL beats no status, and then
   a lead of a tenth of the machine's memory wins. Without a clear winner, nobody gets the kill.
 - A limit is strong only if use had risen during the record, and would reach the limit by the death
-  at twice its latest pace. Sitting at a limit is weak. For memory and descriptors, 99% counts as
+  at twice its latest pace. That pace is carried on for at most twice the time between the last two
+  samples. Sitting at a limit throughout the record is weak. For memory and descriptors, 99% counts as
   reaching it. Processor time has to come within 1% plus 0.04 s, and always within 0.1 s, with no
   thread going faster than the clock.
 - A parent's end is strong only if it came first, by at most 3 seconds, and a lost session doesn't

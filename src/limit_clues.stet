@@ -22,13 +22,14 @@ const cpu_drift_percent = 1
 // dismissed, but is no evidence for it.
 const usual_cpu_drift = 60ms
 
-// How much more it may have used after its last sample, going at up to twice its latest pace.
+// How much more it may have used after its last sample, going at up to twice its latest pace. A
+// pace says little about a time that's much longer than the one that it was measured over.
 fn unseen_growth(death: Death, used: fn(Sample) -> Int?) -> i128? {
   (previous, latest) = (try death.record.previous(), death.record.latest())
   span = (latest.at - previous.at).micros()
   if span <= 0 { return none }
   rise = i128(try used(latest)) - (try used(previous))
-  2 * max(rise, 0) * death.working_time().micros() / span
+  2 * max(rise, 0) * min(death.working_time().micros(), 2 * span) / span
 }
 
 fn has_grown(death: Death, used: fn(Sample) -> Int?) -> Bool {

@@ -50,21 +50,28 @@ spec fn time_at_work(death: Death) -> Int {
   max(min(until_end, (dying - since).micros()), 0)
 }
 
-// Use had risen during the record, and twice its latest pace would take it to the goal.
+// Use had risen during the record, and twice its latest pace would take it to the goal, in at most
+// twice the time between its last two samples.
 spec fn was_on_course(death: Death, goal: Int, used: fn(Sample) -> Int?) -> Bool {
   (some(at_first), some(at_last)) = (used(first(death)), used(last(death))) else return false
   if at_last <= at_first { return false }
   previous = death.record.samples[death.record.samples.size - 2]
   span = (last(death).at - previous.at).micros()
   if span > 0 and used(previous) is some(before) and before < at_last {
-    at_last + 2 * (at_last - before) * time_at_work(death) / span >= goal
+    at_last + 2 * (at_last - before) * min(time_at_work(death), 2 * span) / span >= goal
   } else {
     at_last >= goal
   }
 }
 
-spec fn climbed_to(death: Death, limit: u64?, used: fn(Sample) -> Int?) -> Bool {
-  limit is some(allowed) and was_on_course(death, (Int(allowed) * 99).ceil_div(100), used)
+spec fn climbed_to(death: Death, limit: u64?, used: fn(Sample) -> Size?) -> Bool {
+  // The forecast adds at most four times the latest rise, which is no more than what was in use.
+  claim if result {
+    limit is some(allowed) and used(last(death)) is some(seen) and seen * 6 >= Int(allowed)
+  }
+
+  limit is some(allowed)
+    and was_on_course(death, (Int(allowed) * 99).ceil_div(100), one => used(one))
 }
 
 pub spec fn ran_out_of_descriptors(death: Death) -> Bool {
