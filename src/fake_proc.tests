@@ -15,6 +15,7 @@ pub data FakeProcess {
   descriptors: Int = 5,
   oom_adjustment: Int = 0,
   ignores_hangup: Bool = false,
+  blocks_sigxcpu: Bool = false,
   has_sigkill_pending: Bool = false,
   cpu_limit: Text = "unlimited unlimited",  // soft and hard
   address_space_limit: Text = "unlimited",
@@ -47,6 +48,7 @@ fn status_text(process: FakeProcess) -> Text {
     VmSwap: 0 kB
     SigPnd: 0
     ShdPnd: {pending}
+    SigBlk: {if process.blocks_sigxcpu { "800000" } else { "0" }}
     SigIgn: {if process.ignores_hangup { 1 } else { 0 }}
     SigCgt: 0
     """

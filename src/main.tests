@@ -193,6 +193,17 @@ test "the soft processor limit doesn't explain a SIGKILL" {
   expect causes() == if wait_status is none { "probably its processor limit." } else { unknown }
 }
 
+test "the soft processor limit doesn't explain the death of a process that blocks SIGXCPU" {
+  watch_changing(29, none, step => FakeProcess {
+    pid: 40,
+    cpu: 100ms * step,
+    cpu_limit: "3 60",
+    blocks_sigxcpu: true,
+  })
+
+  expect causes() == unknown
+}
+
 test "an exit at the processor limit is still an exit" {
   spin("3 3", 29, 0)
   expect causes() == own_exit and output().contains("Processor limit: ruled out")
