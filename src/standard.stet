@@ -85,7 +85,11 @@ pub spec fn ran_out_of_memory_allowed(death: Death) -> Bool {
 
 pub spec fn ran_out_of_processor_time(death: Death) -> Bool {
   sample = last(death)
-  is_hard = sample.usage.survives_sigxcpu or death.end.status is some(:killed(9, _))
+  has_soft_limit_moved = first(death).limits.cpu_seconds is some(earlier)
+    and sample.limits.cpu_seconds is some(later)
+    and earlier < later
+  is_hard =
+    sample.usage.survives_sigxcpu or has_soft_limit_moved or death.end.status is some(:killed(9, _))
   limit = (if is_hard { sample.limits.hard_cpu_seconds } else { sample.limits.cpu_seconds })
     else return false
   goal = Int(limit) * 1_000_000 - min(40_000 + Int(limit) * 10_000, 100_000)

@@ -36,3 +36,21 @@ try:
 except MemoryError: time.sleep(0.3); os._exit(1)
 """
 expect(account_of("--as=100000000", LEAK_MEMORY), "exited with code 1", "led to that: its memory limit.")
+
+# However a process survives its soft limit, the account weighs the hard one. While a thread waits for
+# a signal, /proc doesn't show that it's blocked.
+BLOCK = "signal.pthread_sigmask(signal.SIG_BLOCK, [signal.SIGXCPU])"
+SURVIVORS = [
+    "signal.signal(signal.SIGXCPU, signal.SIG_IGN); work()",
+    "signal.signal(signal.SIGXCPU, lambda *_: None); work()",
+    f"{BLOCK}; work()",
+    f"{BLOCK}; threading.Thread(target=work).start()\nwhile True: signal.sigwait([signal.SIGXCPU])",
+]
+WORK = """
+import signal, threading
+def work():
+    while time.process_time() < 1.5: pass
+    os.kill(os.getpid(), signal.SIGTERM)
+"""
+for survivor in SURVIVORS:
+    expect(account_of("--cpu=1:60", WORK + survivor), "killed by SIGTERM", "of the 60 s allowed")
