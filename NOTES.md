@@ -51,6 +51,8 @@
   samples. Sitting at a limit throughout the record is weak. For memory and descriptors, 99% counts as
   reaching it. Processor time has to come within 1% plus 0.04 s, and always within 0.1 s, with no
   thread going faster than the clock.
+- The processor limit that counts is the hard one if the process got SIGKILL, if it ignores, catches
+  or blocks SIGXCPU, or if its soft limit rose during the record. Otherwise it's the soft one.
 - A parent's end is strong only if it came first, by at most 3 seconds, and a lost session doesn't
   explain both. A parent that ends just afterward may only be reacting.
 - If the captured statuses show that the same signal killed a process and its parent, the parent's end

@@ -38,10 +38,18 @@ fn has_grown(death: Death, used: fn(Sample) -> Int?) -> Bool {
     and last > first
 }
 
+// The kernel raises the soft limit each time it sends SIGXCPU. That's the only sign that a process
+// survives the signal by waiting for it.
+fn has_soft_limit_risen(death: Death) -> Bool {
+  death.record.oldest().limits.cpu_seconds is some(first)
+    and death.record.latest().limits.cpu_seconds is some(last)
+    and last > first
+}
+
 // The soft limit sends SIGXCPU, which a process can survive, and the hard one sends SIGKILL.
 fn fatal_cpu_limit(death: Death) -> u64? {
   latest = death.record.latest()
-  if latest.usage.survives_sigxcpu or death.manner() == :sigkill {
+  if latest.usage.survives_sigxcpu or has_soft_limit_risen(death) or death.manner() == :sigkill {
     return latest.limits.hard_cpu_seconds
   }
 

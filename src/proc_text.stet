@@ -111,20 +111,21 @@ pub data Usage {
   address_space: Size,
   data_size: Size,
   ignores_hangup: Bool,
-  survives_sigxcpu: Bool,
+  survives_sigxcpu: Bool,  // It ignores, catches or blocks it.
   has_sigkill_pending: Bool,
 }
 
 pub fn parse_usage(text: Str) -> Usage? {
   ignored = try signals_after(text, "SigIgn:")
   caught = try signals_after(text, "SigCgt:")
+  blocked = try signals_after(text, "SigBlk:")
   pending = (try signals_after(text, "SigPnd:")) | (try signals_after(text, "ShdPnd:"))
   Usage {
     memory: try Size.of((try bytes_after(text, "VmRSS:")) + (try bytes_after(text, "VmSwap:"))),
     address_space: try bytes_after(text, "VmSize:"),
     data_size: try bytes_after(text, "VmData:"),
     ignores_hangup: (ignored & sighup_bit) != 0,
-    survives_sigxcpu: ((ignored | caught) & sigxcpu_bit) != 0,
+    survives_sigxcpu: ((ignored | caught | blocked) & sigxcpu_bit) != 0,
     has_sigkill_pending: (pending & sigkill_bit) != 0,
   }
 }

@@ -53,6 +53,7 @@ const status_file = """
   VmSwap:\t     400 kB
   SigPnd:\t0000000000000000
   ShdPnd:\t0000000000000100
+  SigBlk:\t0000000000000000
   SigIgn:\t8000000000000001
   SigCgt:\t0000000000800000
   """
