@@ -690,6 +690,24 @@ test "a victim that was seen dying keeps its kill when it can't be read" {
   expect causes() == "{unknown} | {oom}"
 }
 
+test "a victim that's slow to die doesn't lose its kill to the victim of the next" {
+  slow = FakeProcess { pid: 41, memory: 700 * mib }
+  start(FakeProcess { pid: 40, memory: 200 * mib })
+  start(slow)
+  expect watch("40 41", () => {
+    hide(40)
+    show_machine(1)
+    start_dying(slow)
+    pass(600ms)
+    show_machine(2)
+    end(40, sigkill)
+    pass(2s)
+    end(41, sigkill)
+  }) == 0
+
+  expect causes() == "{oom} | {oom}"
+}
+
 test "a process that only seemed to be dying can be a victim later" {
   display = FakeProcess { pid: 40, memory: 900 * mib }
   start(display)
