@@ -68,3 +68,22 @@ test "no kill is granted twice" (cases: List<(Count, Count, Badness, Bool)>) {
   granted = shares(suspects)
   for kill in 1..=3 { expect granted.count(share => share == :granted(kill)) <= 1 }
 }
+
+// A real victim, whose span of time takes in some of the kills on each side of its own.
+data Victim { earlier: Count, later: Count, turn: u8 }
+
+test "if equal suspects each had a kill, none finds them all used" (victims: List<Victim>) {
+  suspects = List.filled_by(victims.size, at => {
+    victim = victims[at]
+    suspect(at + 1, max(at - victim.earlier, 0), min(at + 1 + victim.later, victims.size))
+  })
+
+  judged = shares(suspects.sorted_by(one => victims[one.pid - 1].turn))
+  expect judged.all(share => share is :granted(_) | :contested(_))
+}
+
+test "a kill is left for a stronger suspect, but not for a weaker one at a rival's cost" {
+  expect shares([suspect(1, 0, 2), suspect(2, 0, 1, badness: 700)]) == [:granted(2), :granted(1)]
+  expect shares([suspect(1, 0, 2), suspect(2, 0, 1, badness: 20), suspect(3, 1, 2)])
+    == [:granted(1), :all_used, :granted(2)]
+}
