@@ -46,6 +46,8 @@
   counted, isn't taken for that kill's victim.
 - If there are too few kills for the deaths at that time, a captured SIGKILL beats no status, and then
   a lead of a tenth of the machine's memory wins. Without a clear winner, nobody gets the kill.
+- A process that could have had any of several kills takes one that no rival with as good a claim
+  needs, if there is one.
 - A limit is strong only if use had risen during the record, and would reach the limit by the death
   at twice its latest pace. That pace is carried on for at most twice the time between the last two
   samples. Sitting at a limit throughout the record is weak. For memory and descriptors, 99% counts as

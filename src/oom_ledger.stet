@@ -94,6 +94,25 @@ pub fn Ledger.share(edit self, suspect: Suspect, others: [Suspect]) -> Share {
     return :contested(rivals[0].pid)
   }
 
-  @used.add(earliest)
-  :granted(earliest)
+  needed = @needed_sooner(suspect, others)
+  chosen = free.first_where(kill => not needed.has(kill)) else earliest
+  @used.add(chosen)
+  :granted(chosen)
+}
+
+// Returns the kills to leave for rivals that were dying sooner, and so can't have the later ones.
+fn Ledger.needed_sooner(self, suspect: Suspect, others: [Suspect]) -> Set<Int> {
+  sooner =
+    others.filter(other => other.kills_after < suspect.kills_after and not suspect.outranks(other))
+  var needed = Set<Int>()
+  for rival in sooner.sorted_by(other => other.kills_after) {
+    for kill in rival.kills_before..=rival.kills_after {
+      if rival.could_be(kill) and not @used.has(kill) and not needed.has(kill) {
+        needed.add(kill)
+        break
+      }
+    }
+  }
+
+  needed
 }
