@@ -51,7 +51,7 @@ pub fn Tracker.follow(edit self, pid: Pid, start_time: Size?) -> FollowId? {
 
 pub fn Tracker.forget(edit self, id: FollowId) {
   claim every other: Int {
-    if has_ended(@followed, other) { has_ended(old @followed, other) }
+    has_ended(@followed, other) == (has_ended(old @followed, other) and other != Int(id))
   }
 
   _ = @followed.swap_remove(Int(id)) else panic("an id is forgotten only once")
@@ -72,6 +72,15 @@ pub fn Tracker.wait(edit self, longest: Duration) {
     if has_ended(@followed, id) and not has_ended(old @followed, id) {
       last Exits.wait returned :ok(reported) and reported.has(id)
     }
+  }
+
+  // No end that the kernel has reported is lost, now or in a later wait.
+  claim if succeeds {
+    last Exits.wait returned :ok(reported) and every id in reported { has_ended(@followed, id) }
+  }
+
+  claim every id: Int {
+    if has_ended(old @followed, id) { has_ended(@followed, id) }
   }
 
   deadline = Clock.monotonic() + longest
