@@ -18,7 +18,10 @@ pub data Stat {
   zombie_status: Status?,  // only if it's a zombie whose status we're allowed to see
 }
 
-pub data Terminal { major: Int, minor: Int }
+// The kernel's device numbers have 12 bits and 20.
+pub type Major = Int where 0 <= it < 1 << 12
+pub type Minor = Int where 0 <= it < 1 << 20
+pub data Terminal { major: Major, minor: Minor }
 
 // Returns N for /dev/pts/N.
 pub fn Terminal.pty_number(self) -> Int? {

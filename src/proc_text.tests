@@ -38,11 +38,12 @@ test "the signal that stopped a process isn't an exit status" {
 fn terminal_name(device: u32) -> Text { terminal_of(device)?.name() else "none" }
 
 test terminal_name {
-  0        => "none"
-  0x0401   => "tty1"
-  0x0440   => "ttyS0"
-  0x10882c => "pts/300"
-  0xbc00   => "device 188:0"
+  0          => "none"
+  0x0401     => "tty1"
+  0x0440     => "ttyS0"
+  0x10882c   => "pts/300"
+  0xbc00     => "device 188:0"
+  0xffffffff => "device 4095:1048575"
 }
 
 const status_file = """
