@@ -6,6 +6,20 @@
   that it outlived the process, and nothing about one sender, even if it ends within 3 seconds. It isn't
   blamed either way. Waiting would delay most accounts of a signal by 2 seconds, and a session leader's
   end in that time would become evidence for a lost session. So we don't wait.
+- **Should a closed terminal be strong evidence when the display leads its session?** If someone sends
+  such a display SIGHUP, as under `xterm -e kds`, the terminal closes because it died, and the account
+  usually blames a lost session. A real hangup looks the same, and would become unknown if the clue were
+  weak. So it's still strong.
+- **Should a kill that's counted while the watcher is stalled be strong evidence?** It may have come up
+  to 30 seconds after the death, though the account says "at that time". A machine that's out of memory
+  is just what stalls the watcher, so making it weak would lose real victims. It's still strong.
+- **Should a limit be blamed when the process reached it early in the record, and then ran on?** It is,
+  for as long as the record shows the rise, which is a minute by default and longer with a large
+  `--keep`. A process can take a while to fail, so we don't ask that the rise be recent.
+- **Should SIGINT or SIGTERM stop a watcher whose reader has stalled?** Without `--out`, it waits for the
+  reader, since stopping would lose the accounts. Only a signal such as SIGKILL ends it sooner.
+- **Should the watcher refuse to start if it can't write in the `--out` folder?** It only checks that the
+  folder exists or can be made, so it finds out at the first death. A check would write a trial file.
 
 ## Rules that must always hold
 1. An exit status captured from the dead process outranks all circumstantial evidence.
