@@ -1,23 +1,6 @@
 # Notes
 
 ## Open questions
-- **Should an account wait 3 seconds for a parent that the same signal may yet kill?** It comes a second
-  after the death. A parent that's still running then has no status to compare, so the account says
-  that it outlived the process, and nothing about one sender, even if it ends within 3 seconds. It isn't
-  blamed either way. Waiting would delay most accounts of a signal by 2 seconds, and a session leader's
-  end in that time would become evidence for a lost session. So we don't wait.
-- **Should a closed terminal be strong evidence when the display leads its session?** If someone sends
-  such a display SIGHUP, as under `xterm -e kds`, the terminal closes because it died, and the account
-  usually blames a lost session. A real hangup looks the same, and would become unknown if the clue were
-  weak. So it's still strong.
-- **Should a kill that's counted while the watcher is stalled be strong evidence?** It may have come up
-  to 30 seconds after the death, though the account says "at that time". A machine that's out of memory
-  is just what stalls the watcher, so making it weak would lose real victims. It's still strong.
-- **Should a limit be blamed when the process reached it early in the record, and then ran on?** It is,
-  for as long as the record shows the rise, which is a minute by default and longer with a large
-  `--keep`. A process can take a while to fail, so we don't ask that the rise be recent.
-- **Should SIGINT or SIGTERM stop a watcher whose reader has stalled?** Without `--out`, it waits for the
-  reader, since stopping would lose the accounts. Only a signal such as SIGKILL ends it sooner.
 - **Should the watcher refuse to start if it can't write in the `--out` folder?** It only checks that the
   folder exists or can be made, so it finds out at the first death. A check would write a trial file.
 
@@ -46,7 +29,9 @@
 - Each process takes up to four of the watcher's descriptors, and 16 are kept spare. When the rest run
   out, a process that has a wanted name is reported and tried again, and a relative isn't followed.
 - An account comes a second after the death, so that its status and related deaths can be included.
-  After SIGINT or SIGTERM, the watcher goes on for a second, and then writes any that are left.
+  It doesn't wait 3 seconds for a parent. One that's still running then is said to have outlived the
+  process, and nothing is said about one sender.
+- After SIGINT or SIGTERM, the watcher goes on for a second, and then writes any that are left.
 - If the status names a cause, a well-supported explanation that fits is added as "what may have led
   to that", as when a leak of descriptors ends in an exit with code 1.
 - An exit code such as 137 is an exit. It isn't taken for the signal that a shell would mean by it.
@@ -54,6 +39,8 @@
   like a victim. With SIGKILL, it held a tenth of the machine's memory (allowing for oom_score_adj), or
   grew by a quarter and at least 16 MiB during the record. With no status, it held that tenth, and
   either grew like that or the machine had under a tenth free.
+- A kill that's counted while the watcher is stalled is still strong, though it may have come up to
+  30 seconds after the death.
 - The count of kills is read about once a second even if `--every` is longer, and a new kill brings
   the next sample forward.
 - A process that can't be read, and is still running over a second after the watcher sees a kill
@@ -67,6 +54,7 @@
   samples. Sitting at a limit throughout the record is weak. For memory and descriptors, 99% counts as
   reaching it. Processor time has to come within 1% plus 0.04 s, and always within 0.1 s, with no
   thread going faster than the clock.
+- A limit that was reached early in the record still counts, for as long as the record shows the rise.
 - The processor limit that counts is the hard one if the process got SIGKILL, if it ignores, catches
   or blocks SIGXCPU, or if its soft limit rose during the record. Otherwise it's the soft one.
 - A parent's end is strong only if it came first, by at most 3 seconds, and a lost session doesn't
@@ -78,6 +66,7 @@
   at most 3 seconds before. With SIGHUP, it's also enough that its terminal closed and was seen open
   at most 3 seconds before, that it had one and the leader ended just afterward, or that a leader
   other than its parent ended just before.
+- With SIGHUP, a closed terminal is strong even if the process led its session.
 - Once a process is seen to be dying, a later kill or a parent's later end isn't blamed, and nor
   is an end that may have been later. Its use of a limit isn't forecast past that time, or more than
   a second into a stall of the watcher.
@@ -87,7 +76,7 @@
 - If the wait for processes fails, the deaths that were already seen get their accounts, and the
   watcher exits with 1.
 - With `--out`, printing stops for good if it fails or stalls for 2 seconds. Without it, a failure to
-  print ends the watcher, and a reader that stalls holds it up.
+  print ends the watcher, and it waits for a reader that stalls, even after SIGINT or SIGTERM.
 - A message on standard error waits a quarter of a second for its reader. After that, messages are
   dropped until it reads again. But a terminal that the watcher may not open by name, as after `su`,
   still holds it up once it's full.
