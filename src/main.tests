@@ -1,6 +1,7 @@
 // These tests run the real main on a fake machine, in simulated time. The scripts in test/ use real
 // processes.
 import exec { Exec, FakeExec }
+import io
 import sockets { FakeSignals }
 import system { FakeDisk, FakeEnv, FakeLog, FakeStdout }
 import tasks
@@ -903,6 +904,15 @@ test "an earlier account isn't replaced" {
   expect watch_into_folder(() => Fs.files[saved_account] = copy "earlier".bytes) == 0
   expect Fs.files[saved_account] == "earlier"
     and Fs.files.has(saved_account.replace(".txt", "-2.txt"))
+}
+
+test "a folder that has been cleared away is made again" {
+  expect watch_into_folder(() => {
+    io.remove_tree("accounts") catch e { panic("the fake disk failed: {e}") }
+    expect not Fs.is_folder("accounts")
+  }) == 0
+
+  expect io.list_names("accounts").size == 1 and Fs.files.has(saved_account)
 }
 
 test "an account that can't be saved is still printed" {

@@ -47,15 +47,16 @@ for number, cause in [(signal.SIGTERM, "Cause: unknown."), (signal.SIGKILL, "Cau
     os.kill(display, signal.SIGTERM)
     expect(accounts(watcher), cause, "ended just before it")
 
-# A watcher that was stopped can't tell how close together two deaths were.
+# A watcher that was stopped can't tell how close together two deaths were. The signals differ,
+# since a shared one would make the cause unknown by itself.
 launcher, display = launch(DISPLAY)
 watcher = watch(display)
 watcher.send_signal(signal.SIGSTOP)
 launcher.kill()
-time.sleep(3.5)
-os.kill(display, signal.SIGKILL)
+time.sleep(4)
+os.kill(display, signal.SIGTERM)
 watcher.send_signal(signal.SIGCONT)
-expect(accounts(watcher), "Cause: unknown.")
+expect(accounts(watcher), "Cause: unknown.", "ended before it, but it isn't clear how long before")
 
 # The display is the leader of a terminal's session, or else a job of that leader.
 for command in [f"exec {DISPLAY}", f"{DISPLAY}; exit 1"]:
