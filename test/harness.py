@@ -44,6 +44,13 @@ def wait_until(condition):
         time.sleep(0.02)
 
 
+def expect_soon(condition, failure):
+    deadline = time.monotonic() + 20
+    while not condition():
+        assert time.monotonic() < deadline, failure
+        time.sleep(0.02)
+
+
 def watch(*arguments, count=1):
     """Starts the watcher, and returns once it's watching `count` processes."""
     watcher = start(PROGRAM, *map(str, arguments), stdout=subprocess.PIPE, stderr=subprocess.PIPE)

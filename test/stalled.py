@@ -1,51 +1,14 @@
 #!/usr/bin/env python3
 """Nobody reads the watcher's output or its messages. It still keeps every account, and still stops."""
-import contextlib
 import os
-import pty
 import shutil
-import socket
-import termios
-import time
 from pathlib import Path
 
-from harness import PROGRAM, is_watching, start
+from harness import PROGRAM, expect_soon, is_watching, start
+from readers import full_pipe, full_socket, paused_terminal
 
 NAME = f"kds{os.getpid()}"
 shutil.copy(shutil.which("sleep"), NAME)
-
-
-def expect_soon(condition, failure):
-    deadline = time.monotonic() + 20
-    while not condition():
-        assert time.monotonic() < deadline, failure
-        time.sleep(0.02)
-
-
-def paused_terminal():
-    """This is what Ctrl-S does."""
-    reader, writer = pty.openpty()
-    termios.tcflow(writer, termios.TCOOFF)
-    return reader, writer
-
-
-def filled(reader, writer):
-    os.set_blocking(writer, False)
-    with contextlib.suppress(BlockingIOError):
-        while True:
-            os.write(writer, b"x")
-    os.set_blocking(writer, True)
-    return reader, writer
-
-
-def full_pipe():
-    return filled(*os.pipe())
-
-
-def full_socket():
-    """A service's output goes to the system's journal through one of these."""
-    return filled(*(end.detach() for end in socket.socketpair()))
-
 
 # Each watcher is known by the folder that its accounts go to.
 watchers = {}

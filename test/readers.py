@@ -1,0 +1,41 @@
+"""Streams whose readers have stalled. Each is a pair of the reader's end and the writer's."""
+import contextlib
+import os
+import pty
+import select
+import socket
+import termios
+
+
+def paused_terminal():
+    """This is what Ctrl-S does."""
+    reader, writer = pty.openpty()
+    termios.tcflow(writer, termios.TCOOFF)
+    return reader, writer
+
+
+def filled(reader, writer):
+    os.set_blocking(writer, False)
+    with contextlib.suppress(BlockingIOError):
+        while True:
+            os.write(writer, b"x")
+    os.set_blocking(writer, True)
+    return reader, writer
+
+
+def full_pipe():
+    return filled(*os.pipe())
+
+
+def full_socket():
+    """A service's output goes to the system's journal through one of these."""
+    return filled(*(end.detach() for end in socket.socketpair()))
+
+
+def read_until(reader, phrase):
+    """Reads again, and fails unless the phrase comes soon. Returns all that came."""
+    text = b""
+    while phrase.encode() not in text:
+        assert select.select([reader], [], [], 20)[0], f"expected {phrase!r} after {text[-200:]!r}"
+        text += os.read(reader, 65536)
+    return text.decode()
