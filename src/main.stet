@@ -2,6 +2,7 @@
 //
 // Watches processes that it didn't start, and writes an account of each one that disappears.
 import cli
+import io
 import sockets { SignalQueue }
 import system
 import ./inquest
@@ -42,6 +43,9 @@ fn complain(exit_code: u8, message: Str) -> u8 {
 }
 
 fn run(options: Options, signals: SignalQueue) -> u8 {
+  // With --out, nothing is watched until a file has been saved. The limits allow no other folder.
+  claim before Watcher.watch(_, _) { options.out is none or io.save_new returned _ }
+
   var outbox = Outbox.open(options.out?.path()) catch e { return complain(1, "{e}") }
   var watcher =
     Watcher.new(Plan { names: options.names, interval: options.every, capacity: options.keep })

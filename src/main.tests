@@ -1,6 +1,7 @@
 // These tests run the real main on a fake machine, in simulated time. The scripts in test/ use real
 // processes.
 import exec { Exec, FakeExec }
+import file_details
 import io
 import sockets { FakeSignals }
 import system { FakeDisk, FakeEnv, FakeLog, FakeStdout }
@@ -934,6 +935,44 @@ test "the watcher gives up if its accounts have nowhere to go" {
 test "a folder that can't be made is an error at the start" {
   Fs.files["accounts"] = []
   expect watch_into_folder(() => {}) == 1 and logged("watching") == 0
+}
+
+// The names and the contents of all that's in the accounts' folder.
+fn folder_contents() -> List<(Text, List<u8>)> {
+  Fs.files.filter_map((path, bytes) => (try path.strip_prefix("accounts/"), bytes))
+}
+
+table FolderFault | reason: Str {
+  not_writable    | "access is denied"
+  disk_full       | "the disk is full"
+  no_size         | "it's too large"
+}
+
+test "a folder that wouldn't keep an account is refused at the start, and left as it was" {
+  Fs.files["accounts/earlier.txt"] = copy "earlier".bytes
+  contents = folder_contents()
+  show_machine()
+  start(FakeProcess { pid: 40 })
+
+  fault = each(FolderFault.all)
+  match fault {
+    :not_writable => file_details.chmod("accounts", 0o555)
+    :disk_full => Fs.free_bytes = 0
+    :no_size => Fs.max_file_size = 0
+  }
+
+  Env.arguments = each("40", "--name=kds").words().map(word => "{word}") + ["--out", "accounts"]
+  Signals.after(5s, :term)
+  expect main() == 1 and Exits.follow never called and folder_contents() == contents
+  expect Log.lines == ["vanished: can't save accounts in \"accounts\": {fault.reason}"]
+}
+
+test "trying the folder leaves it as it was, wherever the disk fails" {
+  Fs.files["accounts/earlier.txt"] = copy "earlier".bytes
+  contents = folder_contents()
+  Fs.failing_changes = [each(0..12)]
+  _ = Outbox.open("accounts") catch _ {}
+  expect folder_contents() == contents
 }
 
 test "a session leader that was gone before the watch isn't blamed" {
