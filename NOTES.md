@@ -1,8 +1,7 @@
 # Notes
 
 ## Open questions
-- **Should the watcher refuse to start if it can't write in the `--out` folder?** It only checks that the
-  folder exists or can be made, so it finds out at the first death. A check would write a trial file.
+None.
 
 ## Rules that must always hold
 1. An exit status captured from the dead process outranks all circumstantial evidence.
@@ -14,6 +13,7 @@
 6. The record stays short, however long the watcher runs.
 7. A dying parent is never given as the cause when the statuses show that the same signal killed both.
 8. A parent killed by that same signal never keeps another well-supported cause from being named.
+9. If the watcher starts with `--out`, it could make a file in that folder at the time.
 
 ## Other rules
 - A captured SIGKILL, SIGTERM or SIGHUP says how a process died and not why, since anyone can send one.
@@ -73,6 +73,12 @@
 - If the last sample is more than 30 seconds old, its evidence about memory, limits and the session is
   weak. So a long `--every` makes more causes unknown.
 - Accounts are saved as `TIME-pidN.txt`, in UTC, and are never replaced or removed.
+- Before it watches, the watcher saves a small hidden file, `.trial-N`, in the `--out` folder, and
+  removes it. If that fails, as it also does on a full disk, it gives the folder and the reason, and
+  exits with 1. A hidden file is left only if the watcher is killed just then, or if nothing can be
+  removed from the folder, as after `chattr +a`.
+- If the folder goes bad later, each account that can't be saved is reported, and the watch goes on.
+  A folder that has been cleared away is made again.
 - If the wait for processes fails, the deaths that were already seen get their accounts, and the
   watcher exits with 1.
 - With `--out`, printing stops for good if it fails or stalls for 2 seconds. Without it, a failure to

@@ -1,5 +1,6 @@
 // Sends each account to standard output, and to a folder if there is one. Neither failing stops the
 // other, since the terminal may have gone with the process, and the disk may be full.
+import error
 import io
 import system
 import tasks
@@ -19,8 +20,31 @@ pub type Outbox {
 }
 
 pub fn Outbox.open(take folder: Path?) -> Outbox {
-  if folder is some(path) { io.make_folders(path) }
+  claim if succeeds and old folder is not none { io.save_new returned _ }
+
+  if folder is some(path) {
+    io.make_folders(path)
+    try_saving(path) catch e {
+      fail error.other("can't save accounts in {io.error(path, e.reason)}")
+    }
+  }
+
   Outbox { folder }
+}
+
+// Saves a hidden file just as an account is saved, and removes it. Permissions alone wouldn't show
+// a full disk, or a file system that takes no files.
+fn try_saving(folder: Path) {
+  claim if succeeds { io.save_new returned _ }
+
+  trial: Path = "{folder}/.trial-{Random.below(Int.max_value())}"
+  {
+    io.save_new(trial, "This file only tests the folder.\n")
+    io.remove(trial)
+  } catch e {
+    io.remove(trial) catch _ {}  // A failing disk can leave it there after either call.
+    fail e
+  }
 }
 
 // Whether there's still any point in watching.
