@@ -10,6 +10,9 @@ from pathlib import Path
 
 PROGRAM = os.environ["PROGRAM"]
 
+# Put before a command, this makes it obey a file's mode even if it runs as root.
+WITHOUT_OVERRIDE = ["setpriv", "--bounding-set=-dac_override,-dac_read_search"] if os.geteuid() == 0 else []
+
 # Ends a script that hangs, and cleans up after it.
 signal.signal(signal.SIGALRM, lambda *_: sys.exit("the script took too long"))
 signal.alarm(120)

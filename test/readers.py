@@ -14,6 +14,12 @@ def paused_terminal():
     return reader, writer
 
 
+def locked(reader, writer):
+    """Keeps a program that's run WITHOUT_OVERRIDE from opening the stream by name, as su does."""
+    os.fchmod(writer, 0)
+    return reader, writer
+
+
 def filled(reader, writer):
     os.set_blocking(writer, False)
     with contextlib.suppress(BlockingIOError):

@@ -1,0 +1,39 @@
+#!/usr/bin/env python3
+"""With --out, both streams go to a terminal that nobody reads, and that fills up during the watch."""
+import os
+import pty
+import shutil
+import time
+from pathlib import Path
+
+from harness import PROGRAM, WITHOUT_OVERRIDE, expect_soon, is_watching, start
+from readers import locked
+
+NAME = f"kds{os.getpid()}"
+shutil.copy(shutil.which("sleep"), NAME)
+
+
+def start_displays():
+    return [start(f"./{NAME}", "100") for _ in range(40)]
+
+
+def end_once_watched(displays, watcher):
+    time.sleep(2)
+    expect_soon(lambda: all(is_watching(watcher.pid, one.pid) for one in displays), "a display wasn't watched")
+    for display in displays:
+        display.terminate()
+
+
+def count_accounts(folder):
+    return len(list(Path(folder).glob("*.txt")))
+
+
+# The watcher may not open this terminal by name.
+_, writer = locked(*pty.openpty())
+watcher = start(*WITHOUT_OVERRIDE, PROGRAM, "--name", NAME, "--out", "locked", stdout=writer, stderr=writer)
+end_once_watched(start_displays(), watcher)
+time.sleep(6)
+end_once_watched(start_displays(), watcher)
+expect_soon(lambda: count_accounts("locked") == 80, "an account is missing")
+watcher.terminate()
+assert watcher.wait(20) == 0, watcher.returncode
