@@ -28,6 +28,13 @@ def count_accounts(folder):
     return len(list(Path(folder).glob("*.txt")))
 
 
+# On an ordinary terminal, an account is cut short. Every one was saved, so that's no failure.
+_, writer = pty.openpty()
+displays = start_displays()
+watcher = start(PROGRAM, *(str(one.pid) for one in displays), "--out", "ordinary", stdout=writer, stderr=writer)
+end_once_watched(displays, watcher)
+assert (watcher.wait(20), count_accounts("ordinary")) == (0, 40), (watcher.returncode, count_accounts("ordinary"))
+
 # The watcher may not open this terminal by name.
 _, writer = locked(*pty.openpty())
 watcher = start(*WITHOUT_OVERRIDE, PROGRAM, "--name", NAME, "--out", "locked", stdout=writer, stderr=writer)
