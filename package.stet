@@ -6,10 +6,11 @@ limits src/main.stet
   may edit $--out
   only src/outbox, src/probe may use files
 
-  // A plain print or log line waits for its reader forever, so the watch goes through these two
-  // modules, which set a time limit. src/main only uses them to report on the command line.
+  // The runtime's own writes can wait for their reader forever, even under a time limit. src/main
+  // only uses them to report on the command line, and src/outbox only if there's no --out.
   only src/main, src/outbox may use Stdout, Console
-  only src/main, src/messages may use Stderr, Log except LogLine
+  only src/main may use Stderr, Log except LogLine
+  nobody may use Exec, Net
   only src/ may use LogLine
 
 // The sandbox for libraries has no pidfd_open.

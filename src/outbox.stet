@@ -51,6 +51,12 @@ fn try_saving(folder: Path) {
 pub fn Outbox.is_usable(self) -> Bool { @folder is not none or not @has_lost_any }
 
 pub fn Outbox.send(edit self, inquest: Inquest) {
+  // With a folder, nothing is printed by the runtime. That could freeze the watch on a stalled
+  // terminal, or turn the exit code into 101.
+  claim if old @folder is not none {
+    Stdout.write never called and Stdout.write_unbuffered never called and Stdout.flush never called
+  }
+
   text = account.write(inquest)
   label = system.unquoted_line(inquest.death.label())
   if @folder is some(folder) {

@@ -1,5 +1,6 @@
 """Streams whose readers have stalled. Each is a pair of the reader's end and the writer's."""
 import contextlib
+import fcntl
 import os
 import pty
 import select
@@ -12,6 +13,11 @@ def paused_terminal():
     reader, writer = pty.openpty()
     termios.tcflow(writer, termios.TCOOFF)
     return reader, writer
+
+
+def unread_terminal():
+    """This one takes some output, and then fills up in the middle of an account."""
+    return pty.openpty()
 
 
 def locked(reader, writer):
@@ -31,6 +37,13 @@ def filled(reader, writer):
 
 def full_pipe():
     return filled(*os.pipe())
+
+
+def unread_pipe():
+    """An account that's longer than a page is cut short here."""
+    reader, writer = os.pipe()
+    fcntl.fcntl(writer, fcntl.F_SETPIPE_SZ, 4096)
+    return reader, writer
 
 
 def full_socket():

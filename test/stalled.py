@@ -1,42 +1,74 @@
 #!/usr/bin/env python3
-"""Nobody reads the watcher's output or its messages. It still keeps every account, and still stops."""
+"""Nobody reads the watcher's output or its messages. Whatever kind of stream they go to, it still
+keeps every account, still stops, and only reports a failure if an account was lost."""
+import itertools
 import os
 import shutil
+import time
 from pathlib import Path
 
-from harness import PROGRAM, expect_soon, is_watching, start
-from readers import full_pipe, full_socket, paused_terminal
+from harness import PROGRAM, WITHOUT_OVERRIDE, expect_soon, is_watching, start
+from readers import full_pipe, full_socket, locked, paused_terminal, unread_pipe, unread_terminal
 
 NAME = f"kds{os.getpid()}"
 shutil.copy(shutil.which("sleep"), NAME)
 
+STREAMS = [paused_terminal, unread_terminal, full_pipe, unread_pipe, full_socket]
+
+
+def start_watcher(stalled, is_locked, *options, stdout=None):
+    _, writer = locked(*stalled()) if is_locked else stalled()
+    return start(*WITHOUT_OVERRIDE, PROGRAM, "--name", NAME, *options, stdout=stdout or writer, stderr=writer)
+
+
 # Each watcher is known by the folder that its accounts go to.
 watchers = {}
-for stalled in [paused_terminal, full_pipe, full_socket]:
-    _, writer = stalled()
-    folder = Path(stalled.__name__)
-    watchers[folder] = start(PROGRAM, "--name", NAME, "--out", folder, stdout=writer, stderr=writer)
+for stalled, is_locked in itertools.product(STREAMS, [False, True]):
+    folder = Path(f"{'locked_' if is_locked else ''}{stalled.__name__}")
+    watchers[folder] = start_watcher(stalled, is_locked, "--out", folder, "--every", "100ms")
 
     # This one has no --out, and prints its accounts to a file.
     folder = Path(f"{folder}_for_messages")
     folder.mkdir()
     with open(folder / "printed.txt", "w") as printed:
-        watchers[folder] = start(PROGRAM, "--name", NAME, stdout=printed, stderr=writer)
+        watchers[folder] = start_watcher(stalled, is_locked, stdout=printed)
+
+# These lose their accounts, since a file takes the place of their folder.
+losers = [start_watcher(unread_terminal, is_locked, "--out", "lost") for is_locked in [False, True]]
 
 
 def count_accounts(folder):
     return sum(path.read_text().count("vanished at") for path in folder.glob("*.txt"))
 
 
-for deaths in [1, 2]:
-    display = start(f"./{NAME}", "100")
-    for folder, watcher in watchers.items():
-        expect_soon(lambda: is_watching(watcher.pid, display.pid), f"{folder}: a display wasn't watched")
-    display.kill()
-    display.wait()
+def start_displays(count):
+    displays = [start(f"./{NAME}", "100") for _ in range(count)]
+    for folder, watcher in [*watchers.items(), *(("lost", loser) for loser in losers)]:
+        expect_soon(
+            lambda: all(is_watching(watcher.pid, display.pid) for display in displays),
+            f"{folder}: a display wasn't watched",
+        )
+    return displays
+
+
+def end(displays, deaths):
+    for display in displays:
+        display.kill()
+        display.wait()
     for folder in watchers:
         expect_soon(lambda: count_accounts(folder) == deaths, f"{folder}: an account is missing")
 
-for folder, watcher in watchers.items():
+
+# The first accounts are long enough, and many enough, to fill each stream.
+displays = start_displays(16)
+os.rmdir("lost")
+Path("lost").touch()
+time.sleep(5)
+end(displays, deaths=16)
+end(start_displays(1), deaths=17)
+
+for watcher in [*watchers.values(), *losers]:
     watcher.terminate()
+for folder, watcher in watchers.items():
     assert watcher.wait(20) == 0, (folder, watcher.returncode)
+assert [loser.wait(20) for loser in losers] == [3, 3]
