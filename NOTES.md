@@ -84,5 +84,4 @@ None.
 - With `--out`, printing stops for good if it fails or stalls for 2 seconds. Without it, a failure to
   print ends the watcher, and it waits for a reader that stalls, even after SIGINT or SIGTERM.
 - A message on standard error waits a quarter of a second for its reader. After that, messages are
-  dropped until it reads again. But a terminal that the watcher may not open by name, as after `su`,
-  still holds it up once it's full.
+  dropped until it reads again. It then gets all of the one that waited in vain.

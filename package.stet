@@ -15,3 +15,6 @@ limits src/main.stet
 
 // The sandbox for libraries has no pidfd_open.
 foreign src/exits trusted
+
+// A sandboxed library runs in a process of its own, and not on the program's streams.
+foreign src/streams trusted

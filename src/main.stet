@@ -83,7 +83,7 @@ fn is_asked_to_stop(signals: SignalQueue) -> Bool { signals.next(wait: 0s) is so
 fn main() -> u8 {
   options = cli.read<Options>("vanished") catch e { return cli.report(e) }
 
-  with Messages = ErrorStream.open() {
+  with Messages = ErrorStream.new() {
     // SIGHUP is caught and dropped, since the session that's lost may be the watcher's too.
     sockets.receive_signals([:int, :term, :hup], signals => run(options, signals))
   }

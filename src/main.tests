@@ -1,6 +1,5 @@
 // These tests run the real main on a fake machine, in simulated time. The scripts in test/ use real
 // processes.
-import exec { Exec, FakeExec }
 import file_details
 import io
 import sockets { FakeSignals }
@@ -10,6 +9,8 @@ import unix
 import ./exits { Exits }
 import ./fake_exits { FakeExits }
 import ./fake_proc { FakeProcess, hide, mib, show, show_machine }
+import ./fake_streams { FakeStreams }
+import ./streams { Streams }
 
 with Env = FakeEnv.new(),
   Fs, Disk, FileInfo, FileControl = FakeDisk.new(),
@@ -17,7 +18,7 @@ with Env = FakeEnv.new(),
   Stdout, Console = FakeStdout.new(),
   Signals = FakeSignals.new(),
   Process = unix.FakeProcess.new(),
-  Exec = FakeExec.new(),  // It has no standard error, so messages go to the log.
+  Streams = FakeStreams {},
   Log = FakeLog.new()
 
 const sighup = 1
@@ -61,7 +62,7 @@ fn causes() -> Text {
 const unknown = "unknown. No explanation has strong enough evidence."
 const own_exit = "it exited by itself, as its exit status shows."
 
-fn logged(words: Str) -> Int { Log.lines.count(line => line.contains(words)) }
+fn logged(words: Str) -> Int { Streams.messages.count(line => line.contains(words)) }
 
 test "an account has the exit status and the last moments" {
   start(FakeProcess { pid: 40 })
@@ -798,7 +799,7 @@ test "a name is watched across restarts, and other names aren't" {
 test "the watcher doesn't watch itself, or a zombie" {
   start(FakeProcess { pid: Process.pid() })
   show(FakeProcess { pid: 40, zombie_status: 0 })
-  expect watch("--name kds", stop) == 0 and Log.lines.is_empty() and output() == ""
+  expect watch("--name kds", stop) == 0 and Streams.messages.is_empty() and output() == ""
 }
 
 test "a process that can't be watched is reported once, and tried again" {
@@ -811,7 +812,7 @@ test "a process that can't be watched is reported once, and tried again" {
     stop()
   }) == 0
 
-  expect Log.lines == ["can't watch pid 40: too many open files", "watching kds (pid 40)"]
+  expect Streams.messages == ["can't watch pid 40: too many open files", "watching kds (pid 40)"]
 }
 
 test "a stop loses no death and invents none, and SIGHUP isn't a stop" {
@@ -926,6 +927,22 @@ test "an account that can't be printed is still saved" {
   expect watch_into_folder(() => {}) == 0 and Fs.files.has(saved_account)
 }
 
+test "only the first message waits long for a stalled reader, and they come again when it reads" {
+  for pid in 40..80 { start(FakeProcess { pid }) }
+  Streams.stalled = [:error]
+  expect watch("--name kds --out accounts", () => {
+    pass(3s)
+    for pid in 40..80 { end(pid, sigterm) }
+    pass(3s)
+    Streams.stalled = []
+    start(FakeProcess { pid: 90 })
+    pass(1s)
+    stop()
+  }) == 0
+
+  expect folder_contents().size == 40 and Streams.messages == ["watching kds (pid 90)"]
+}
+
 test "the watcher gives up if its accounts have nowhere to go" {
   Stdout.write_unbuffered.answer_next(:failed(:closed))
   start(FakeProcess { pid: 40 })
@@ -964,7 +981,7 @@ test "a folder that wouldn't keep an account is refused at the start, and left a
   Env.arguments = each("40", "--name=kds").words().map(word => "{word}") + ["--out", "accounts"]
   Signals.after(5s, :term)
   expect main() == 1 and Exits.follow never called and folder_contents() == contents
-  expect Log.lines == ["vanished: can't save accounts in \"accounts\": {fault.reason}"]
+  expect Streams.messages == ["vanished: can't save accounts in \"accounts\": {fault.reason}"]
 }
 
 test "trying the folder leaves it as it was, wherever the disk fails" {

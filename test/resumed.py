@@ -8,25 +8,36 @@ import time
 from pathlib import Path
 from subprocess import DEVNULL
 
-from harness import PROGRAM, expect_soon, start
-from readers import paused_terminal, read_until
+from harness import PROGRAM, WITHOUT_OVERRIDE, expect_soon, start
+from readers import locked, paused_terminal, read_until
 
 NAME = f"kds{os.getpid()}"
 shutil.copy(shutil.which("sleep"), NAME)
 
-reader, writer = paused_terminal()
+# One terminal is ordinary, and the watcher may not open the other by name.
+terminals = {"ordinary": paused_terminal(), "locked": locked(*paused_terminal())}
 displays = [start(f"./{NAME}", "100") for _ in range(40)]
-watcher = start(PROGRAM, "--name", NAME, "--out", "accounts", stdout=DEVNULL, stderr=writer)
+watchers = [
+    start(*WITHOUT_OVERRIDE, PROGRAM, "--name", NAME, "--out", folder, stdout=DEVNULL, stderr=writer)
+    for folder, (_, writer) in terminals.items()
+]
 
 # If each "watching" line waited a quarter of a second, only 12 displays would be watched by then.
 time.sleep(3)
 for display in displays:
     display.terminate()
-expect_soon(lambda: len(list(Path("accounts").glob("*.txt"))) == 40, "an account is missing")
+for folder in terminals:
+    expect_soon(lambda: len(list(Path(folder).glob("*.txt"))) == 40, f"{folder}: an account is missing")
 
-termios.tcflow(writer, termios.TCOON)
+for reader, writer in terminals.values():
+    assert os.get_blocking(writer), "the terminal was changed for the others that share it"
+    termios.tcflow(writer, termios.TCOON)
+    read_until(reader, "watching")  # This is the one that waited in vain.
+
 display = start(f"./{NAME}", "100")
-read_until(reader, f"watching {NAME} (pid {display.pid})")
+for reader, _ in terminals.values():
+    read_until(reader, f"watching {NAME} (pid {display.pid})")
 
-watcher.terminate()
-assert watcher.wait(20) == 0, watcher.returncode
+for watcher in watchers:
+    watcher.terminate()
+    assert watcher.wait(20) == 0, watcher.returncode
