@@ -14,6 +14,7 @@ None.
 7. A dying parent is never given as the cause when the statuses show that the same signal killed both.
 8. A parent killed by that same signal never keeps another well-supported cause from being named.
 9. If the watcher starts with `--out`, it could make a file in that folder at the time.
+10. With `--out`, a terminal that nobody reads never stops the watch.
 
 ## Other rules
 - A captured SIGKILL, SIGTERM or SIGHUP says how a process died and not why, since anyone can send one.
@@ -81,7 +82,10 @@ None.
   A folder that has been cleared away is made again.
 - If the wait for processes fails, the deaths that were already seen get their accounts, and the
   watcher exits with 1.
-- With `--out`, printing stops for good if it fails or stalls for 2 seconds. Without it, a failure to
-  print ends the watcher, and it waits for a reader that stalls, even after SIGINT or SIGTERM.
+- With `--out`, printing stops for good if it fails, or if the reader hasn't taken an account within
+  2 seconds. That doesn't change the exit code. A reader that comes back while the watcher is running
+  gets the rest of that account.
+- Without `--out`, a failure to print ends the watcher, and it waits for a reader that stalls, even
+  after SIGINT or SIGTERM.
 - A message on standard error waits a quarter of a second for its reader. After that, messages are
   dropped until it reads again. It then gets all of the one that waited in vain.

@@ -52,7 +52,8 @@ fn watch(arguments: Str, story: fn()) -> u8 {
   exit_code
 }
 
-fn output() -> Text { Stdout.out.utf8_lossy() }
+// With --out, accounts are printed through Streams.
+fn output() -> Text { Stdout.out.utf8_lossy() + Streams.output }
 
 // The cause in each account so far.
 fn causes() -> Text {
@@ -923,8 +924,20 @@ test "an account that can't be saved is still printed" {
 }
 
 test "an account that can't be printed is still saved" {
-  Stdout.write_unbuffered.answer_next(:failed(:closed))
-  expect watch_into_folder(() => {}) == 0 and Fs.files.has(saved_account)
+  expect watch_into_folder(() => Streams.write.answer_next(:failed(:closed))) == 0
+  expect Fs.files.has(saved_account) and output() == ""
+  expect logged(`can't print the account of kds (pid 40): "standard output": it's closed`) == 1
+}
+
+test "with a folder, a stalled reader is waited for once, and for 2 seconds" {
+  for pid in [40, 41] { start(FakeProcess { pid }) }
+  Streams.stalled = [:output]
+  expect watch("40 41 --out accounts", () => {
+    for pid in [40, 41] { end(pid, 0) }
+  }) == 0
+
+  prints = Streams.write.calls.filter(call => call.args.stream == :output)
+  expect prints.map(call => call.args.longest) == [2s] and folder_contents().size == 2
 }
 
 test "only the first message waits long for a stalled reader, and they come again when it reads" {

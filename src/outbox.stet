@@ -3,12 +3,12 @@
 import error
 import io
 import system
-import tasks
 import time
 import ./account
 import ./death { Death }
 import ./inquest { Inquest }
 import ./messages
+import ./streams { Streams }
 
 // If accounts are being saved, a reader that stalls for this long is given up on.
 const printing_patience = 2s
@@ -67,11 +67,22 @@ pub fn Outbox.send(edit self, inquest: Inquest) {
   }
 
   if not @is_printing { return }
-  patience = if @folder is none { forever } else { printing_patience }
-  tasks.limit_waits(patience, () => io.write_stdout("{text}\n")) catch e {
+  (if @folder is none { io.write_stdout("{text}\n") } else { print_copy("{text}\n") }) catch e {
     if @folder is none { @has_lost_any = true } else { @is_printing = false }
     messages.tell("can't print the account of {label}: {e}")
   }
+}
+
+// Prints an account that the folder keeps too, so the reader isn't worth a long wait.
+fn print_copy(text: Str) {
+  reason: system.FsError = match Streams.write(:output, text, printing_patience) {
+    :ok => return
+    :failed(cause) => cause
+    :timed_out | :canceled => :canceled
+    :malformed => :other
+  }
+
+  fail io.Error { path: "standard output", reason }
 }
 
 // Never replaces a file. A machine without a clock battery can repeat both a time and a pid.
