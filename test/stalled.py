@@ -25,7 +25,8 @@ def start_watcher(stalled, is_locked, *options, stdout=None):
 watchers = {}
 for stalled, is_locked in itertools.product(STREAMS, [False, True]):
     folder = Path(f"{'locked_' if is_locked else ''}{stalled.__name__}")
-    watchers[folder] = start_watcher(stalled, is_locked, "--out", folder, "--every", "100ms")
+    every = "100ms" if stalled is unread_pipe else "500ms"  # This makes its accounts long.
+    watchers[folder] = start_watcher(stalled, is_locked, "--out", folder, "--every", every)
 
     # This one has no --out, and prints its accounts to a file.
     folder = Path(f"{folder}_for_messages")
