@@ -16,5 +16,5 @@ limits src/main.stet
 // The sandbox for libraries has no pidfd_open.
 foreign src/exits trusted
 
-// A sandboxed library runs in a process of its own, and not on the program's streams.
+// It writes to the program's own streams, from threads that have to end with the program.
 foreign src/streams trusted
