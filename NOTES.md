@@ -1,7 +1,10 @@
 # Notes
 
 ## Open questions
-None.
+- If a display runs on through a break in the watch and is then seen to die, does what it used during
+  the break count? For now it's only a hint. So one that swelled only while the watcher was down, and
+  is then killed for memory, gets an unknown cause unless it held a tenth of the machine's.
+- Should `--resume --out DIR` be enough by itself? For now it still takes a pid or a `--name`.
 
 ## Rules that must always hold
 1. An exit status captured from the dead process outranks all circumstantial evidence.
@@ -15,6 +18,12 @@ None.
 8. A parent killed by that same signal never keeps another well-supported cause from being named.
 9. If the watcher starts with `--out`, it could make a file in that folder at the time.
 10. With `--out`, a terminal that nobody reads never stops the watch.
+11. With `--resume`, each saved process that dies gets exactly one saved account, however often and at
+    whatever moment the watcher is killed.
+12. Resuming never gives an account to a process that's still running.
+13. One out-of-memory kill never proves two deaths, even in different runs that resume in one folder.
+14. Nothing that happened while the watcher wasn't running is strongly for any explanation but a
+    restart of the machine, and no other is well supported for a death that nobody saw.
 
 ## Other rules
 - A captured SIGKILL, SIGTERM or SIGHUP says how a process died and not why, since anyone can send one.
@@ -23,10 +32,12 @@ None.
   /proc's, as it can on an overloaded machine.
 - One watcher serves a machine. A second would keep its own list of the out-of-memory kills that it has
   used, so give all the displays to one.
-- The record is kept in memory, so a power cut, or a SIGKILL to the watcher itself, leaves no account.
+- Without `--resume`, the record is only in memory, so a power cut, or a SIGKILL to the watcher itself,
+  leaves no account.
 - `--name` matches the first 15 bytes of a process's name, as /proc/PID/comm has them. Helpers that
   share the name get accounts too. One that lives and dies between two samples is missed.
 - A pid on the command line that isn't running, or can't be read at the start, is an error.
+  One that `--resume` has taken up needn't be readable.
 - Each process takes up to four of the watcher's descriptors, and 16 are kept spare. When the rest run
   out, a process that has a wanted name is reported and tried again, and a relative isn't followed.
 - An account comes a second after the death, so that its status and related deaths can be included.
@@ -89,3 +100,38 @@ None.
   after SIGINT or SIGTERM.
 - A message on standard error waits a quarter of a second for its reader. After that, messages are
   dropped until it reads again. It then gets all of the one that waited in vain.
+
+### With `--resume`
+- What the watcher knows is in `.watch`, at most 5 seconds behind. A newly watched process is saved
+  before it's announced, and a death or its status at once. Samples alone wait until 2 seconds after
+  the last save. An account goes into `.judged` first, and that file is removed once it's saved.
+- If saving the hidden files fails, the watcher says so once, and tries again every 2 seconds. It says
+  so again only if they've been saved in between.
+- An account that can't be saved is reported once, printed, and tried again, in the next run too. The
+  exit code is 3 only if one is still unsaved at the exit.
+- A second watcher waits 2 seconds for the folder, in case the first has just been killed, and then
+  exits with 1. So does one that can't read the machine's boot id, boot time and uptime.
+- Hidden files that can't be read count as damaged. The watcher says so and starts afresh, but still
+  saves any finished account that it can read.
+- A saved process is still running if the boot id is the same, and the process with its pid has the
+  same start time. From Linux 6.9 the kernel can also vouch for one that can't be read.
+- A saved process that can't be followed, or told from another with its pid, is reported once, stays
+  saved and is tried again. If it's gone by then, it died unseen, and the account's second time is
+  when that was found.
+- A death that was seen is judged from the last save, so its status may be missing, and a parent that
+  was running then is said to have outlived it.
+- The accounts at a start come in the order of the times that they're named for, and before any pid on
+  the command line is refused. Within a second, deaths that were seen come first.
+- An unseen death takes no kill from another. What would be strongly for an explanation is only "for",
+  and what's against it isn't weakened by the length of the break.
+- Counts of kills and relatives aren't compared across a restart of the machine.
+- "Machine restart" is tested only for an unseen death, and no exit status rules it out. It's unlikely
+  if the boot id is the same. Otherwise it's well supported if the watcher was cut off, or if the
+  machine booted from 0 to 5 minutes after it stopped, in whole seconds, and else it's possible.
+- Any exit of the watcher's own is a stop in good order, even one with code 1 or 3.
+- For a process that runs on through a break and is then seen to die, these are weak:
+  - a kill that was counted before the watch resumed, or growth during the break
+  - a limit, if its use rose during a break and not afterward, or it hasn't been sampled since
+  - a terminal, a session leader or a parent that may have gone during the break
+- An account that's moved out of the folder before `.judged` is removed is saved again if the watcher
+  is killed just then.
