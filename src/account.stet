@@ -1,5 +1,4 @@
 // Writes the account of a death.
-import time
 import unicode
 import ./death { Death, longest_delay }
 import ./inquest { Inquest }
@@ -13,11 +12,22 @@ pub fn write(inquest: Inquest) -> Text {
 }
 
 fn heading(death: Death) -> Text {
-  var text = "{death.label()} vanished at {time.Timestamp.of(death.end.date).format_fixed(0)}"
+  status = death.end.status?.describe() else "not captured"
+  "{death.label()} vanished {when(death)}\nExit status: {status}\n"
+}
+
+fn when(death: Death) -> Text {
+  date = words.date(death.end.date)
+  if death.unseen is some(unseen) {
+    return "between {date} and {words.date(unseen.found)}, while the watcher wasn't running"
+  }
+
   delay = death.end.noticed - death.end.earliest
-  if delay > longest_delay { text.add(", or up to {words.seconds(delay)} earlier") }
-  text.add("\nExit status: {death.end.status?.describe() else "not captured"}\n")
-  text
+  if delay > longest_delay {
+    "at {date}, or up to {words.seconds(delay)} earlier"
+  } else {
+    "at {date}"
+  }
 }
 
 fn conclusion(inquest: Inquest) -> Text {
@@ -92,9 +102,10 @@ fn last_moments(death: Death) -> Text {
     ],
   ]
 
+  end = if death.unseen is none { death.end.noticed } else { death.record.latest().at }
   for sample in shown_samples(death.record.samples) {
     rows.push([
-      words.seconds(death.end.noticed - sample.at),
+      words.seconds(end - sample.at),
       words.size(sample.usage.memory),
       words.seconds(sample.stat.cpu),
       sample.descriptors.map(count => "{count}") else "?",

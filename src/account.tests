@@ -1,3 +1,4 @@
+import ./death { Unseen }
 import ./record { Record }
 import ./tracker { End }
 
@@ -9,7 +10,7 @@ fn death_after(count: Int, sample: Sample, model: Death, delay: Duration = 0s) -
 
   noticed = samples.latest().at + 120ms
   end = End { ..model.end, earliest: noticed - delay, noticed, date: Moment.epoch() }
-  Death { ..model, record: samples, end }
+  Death { ..model, record: samples, end, unseen: none }
 }
 
 fn ages(death: Death) -> Text {
@@ -25,4 +26,16 @@ test "the samples that are shown thin out with age" (sample: Sample, model: Deat
 test "a death that was noticed late says so" (sample: Sample, model: Death) {
   expect heading(death_after(1, sample, model)).contains("at 1970-01-01T00:00:00Z\n")
   expect heading(death_after(1, sample, model, delay: 9s)).contains(", or up to 9.00 s earlier\n")
+}
+
+test "an unseen death has two times, and counts back from its last sample" (
+  sample: Sample,
+  model: Death,
+) {
+  unseen = Unseen { found: Moment.epoch() + 8h, restart: none }
+  death = Death { ..death_after(3, sample, model, delay: 9s), unseen }
+  expect heading(death).contains(
+    " vanished between 1970-01-01T00:00:00Z and 1970-01-01T08:00:00Z, while the watcher wasn't running\n"
+  )
+  expect ages(death) == "2.00 1.00 0.00"
 }

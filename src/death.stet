@@ -9,6 +9,13 @@ import ./words
 // A watcher that takes longer than this to notice an end has been held up.
 pub const longest_delay = 1s
 
+// A restart of the machine. `stopped` is when the watcher had stopped in good order, if it had.
+pub data Restart { booted: Moment, stopped: Moment? }
+
+// What's known of a death that came while the watcher wasn't running. Its end has the date of the
+// last sample.
+pub data Unseen { found: Moment, restart: Restart? }
+
 pub data Death {
   pid: Pid,
   record: Record,
@@ -19,6 +26,7 @@ pub data Death {
   dying_since: MonotonicTime?,  // when it was first seen to be dying, if it was
   oom_kills: Size?,             // the machine's count just after it was seen to be dead or dying
   kills_outlived: Size,         // it ran on, unreadable, after the count had reached this
+  unseen: Unseen? = none,
 }
 
 // Returns none if no status was captured.

@@ -1,11 +1,12 @@
 // Tests each explanation of a death.
+import ./break_clues
 import ./death { Death }
 import ./family_clues
 import ./limit_clues
 import ./oom_clues
 import ./oom_ledger { Ledger, Share, Suspect }
 import ./standard
-import ./verdicts { Clue, Finding, Verdict, weak_against }
+import ./verdicts { Clue, Explanation, Finding, Verdict, weak_against }
 import ./words
 
 // A sample that's older than this says little about the moment of death.
@@ -32,6 +33,17 @@ fn allow_for_age(death: Death, take clues: List<Clue>) -> List<Clue> {
   clues + [weak_against("the last sample was {words.seconds(death.unseen_time())} old")]
 }
 
+// Weakens the clues for an explanation as far as the watcher missed what they rest on.
+fn weigh(death: Death, explanation: Explanation, take clues: List<Clue>) -> Finding {
+  // An unseen death may have come right after its last sample, so that has no known age.
+  if death.unseen is not none {
+    return Finding { explanation, clues: break_clues.as_hints(clues) }
+  }
+
+  if explanation == :dying_parent { return Finding { explanation, clues } }
+  Finding { explanation, clues: allow_for_age(death, clues) }
+}
+
 fn gather(death: Death, share: Share?) -> List<Finding> {
   claim every finding in result {
     if standard.has_strong_clue(finding.clues) {
@@ -44,23 +56,18 @@ fn gather(death: Death, share: Share?) -> List<Finding> {
 
   // The record's age isn't allowed for here, or doubt about the session would convict the parent.
   is_session_lost = session.standing(death.end.status) == :supported
-  [
-    Finding {
-      explanation: :out_of_memory,
-      clues: allow_for_age(death, oom_clues.out_of_memory(death, share)),
-    },
-    Finding {
-      explanation: :processor_limit,
-      clues: allow_for_age(death, limit_clues.processor(death)),
-    },
-    Finding { explanation: :memory_limit, clues: allow_for_age(death, limit_clues.memory(death)) },
-    Finding {
-      explanation: :descriptor_limit,
-      clues: allow_for_age(death, limit_clues.descriptors(death)),
-    },
-    Finding { explanation: :lost_session, clues: allow_for_age(death, session.clues) },
-    Finding { explanation: :dying_parent, clues: family_clues.parent(death, is_session_lost) },
+  findings: List<Finding> = [
+    weigh(death, :out_of_memory, oom_clues.out_of_memory(death, share)),
+    weigh(death, :processor_limit, limit_clues.processor(death)),
+    weigh(death, :memory_limit, limit_clues.memory(death)),
+    weigh(death, :descriptor_limit, limit_clues.descriptors(death)),
+    weigh(death, :lost_session, session.clues),
+    weigh(death, :dying_parent, family_clues.parent(death, is_session_lost)),
   ]
+
+  unseen = death.unseen else return findings
+  restart = break_clues.machine_restart(unseen.restart)
+  findings + [Finding { explanation: :machine_restart, clues: [restart] }]
 }
 
 spec fn is_a_sixth_of(used: Int, limit: u64?) -> Bool {

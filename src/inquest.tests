@@ -1,4 +1,6 @@
 // Tries each line between strong and weak evidence from both sides. The numbers are NOTES.md's.
+import ./account
+import ./death { Restart, Unseen }
 import ./probe { Machine, Sample }
 import ./proc_text { Limits, MachineMemory, Stat, Terminal, Usage }
 import ./record { Record }
@@ -292,4 +294,56 @@ test "without a terminal, a leader's end takes SIGHUP to be strong, and a parent
   expect blamed(Death { ..death_after([quiet()], none), leader }) == "unknown"
   expect blamed(Death { ..death_after([quiet()], sighup), leader, parent: leader })
     == "dying_parent"
+}
+
+// The watcher comes back an hour after the last sample, and finds it gone.
+fn unseen_after(samples: [Sample], status: Status? = none, restart: Restart? = none) -> Death {
+  var death = death_after(samples, status, 1h)
+  death.end.earliest = at(0s)
+  Death { ..death, unseen: Unseen { found: Moment.epoch() + 1h, restart } }
+}
+
+fn account_of(death: Death) -> Text {
+  var ledger = Ledger.new()
+  account.write(hold(death, edit ledger, []))
+}
+
+test "a restart explains an unseen death if it cut the watcher off, or came within 5 minutes" {
+  stop = Moment.epoch() + 1h
+  (stopped, delay, is_strong) = each<(Moment?, Duration, Bool)>(
+    (none, 9h, true),
+    (none, -9h, true),
+    (stop, 0s, true),
+    (stop + 999ms, 0s, true),
+    (stop, 5m, true),
+    (stop, 5m + 1s, false),
+    (stop, -1s, false),
+  )
+  death = unseen_after([quiet()], restart: Restart { booted: stop + delay, stopped })
+  expect blamed(death) == if is_strong { "machine_restart" } else { "unknown" }
+  expect account_of(death)
+    .contains("Machine restart: {if is_strong { "well supported" } else { "possible" }}\n")
+}
+
+test "a restart is unlikely if there was none, and isn't tested for a death that was seen" {
+  status: Status? = each(none, sigkill, :exited(1))
+  expect account_of(unseen_after([quiet()], status)).contains("Machine restart: unlikely\n")
+  expect not account_of(death_after([quiet()], status)).contains("Machine restart")
+}
+
+test "use that had risen to a limit is only a hint for an unseen death, however short the break" {
+  (resource, title) = each(("descriptors", "Descriptor limit"), ("data", "Memory limit"))
+  var death = unseen_after([using(9000, resource), using(9999, resource)])
+  death.end.noticed = at(each(100ms, 1h))
+  expect blamed(death) == "unknown"
+  text = account_of(death)
+  expect text.contains("{title}: possible\n") and not text.contains("strongly for")
+  expect text.lines().any(line => line.starts_with("  for: ") and line.ends_with("more and more"))
+}
+
+test "the status of an unseen death counts as any other does" {
+  leaking = [using(9000, "data"), using(9999, "data")]
+  crashed = account_of(unseen_after(leaking, :killed(11, false)))
+  expect crashed.contains("Cause: it crashed, as its exit status shows.\n\n")
+  expect account_of(unseen_after(leaking, sigkill)).contains("Memory limit: ruled out")
 }

@@ -3,12 +3,12 @@
 import error
 import io
 import system
-import time
 import ./account
 import ./death { Death }
 import ./inquest { Inquest }
 import ./messages
 import ./streams { Streams }
+import ./words
 
 // If accounts are being saved, a reader that stalls for this long is given up on.
 const printing_patience = 2s
@@ -88,7 +88,7 @@ fn print_copy(text: Str) {
 // Never replaces a file. A machine without a clock battery can repeat both a time and a pid.
 fn save(folder: Path, death: Death, text: Str) {
   io.make_folders(folder)  // Someone may have cleared it away.
-  date = time.Timestamp.of(death.end.date).format_fixed(0).replace(":", "")
+  date = words.date(death.end.date).replace(":", "")
   var name = "{date}-pid{death.pid}.txt", copies = 1
   loop {
     io.save_new("{folder}/{name}", text) catch io.Error { reason: :exists, .. } {

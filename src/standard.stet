@@ -150,6 +150,14 @@ pub spec fn lost_its_session(death: Death) -> Bool {
     or (is_leader_first and death.leader?.pid != death.parent?.pid)
 }
 
+// Nobody saw it die, and the machine has restarted: under the watcher, or from 0 to 5 minutes after
+// that had stopped.
+pub spec fn went_down_with_machine(death: Death) -> Bool {
+  restart = death.unseen?.restart else return false
+  stopped = restart.stopped else return true
+  0 <= restart.booted.micros() - stopped.micros().floor_div(1_000_000) * 1_000_000 <= 300_000_000
+}
+
 // What it takes for circumstantial evidence to name a cause. An out-of-memory kill also takes a
 // kill from the ledger.
 pub spec fn is_met(death: Death, explanation: Explanation) -> Bool {
@@ -160,5 +168,6 @@ pub spec fn is_met(death: Death, explanation: Explanation) -> Bool {
     :descriptor_limit => is_fresh(death) and ran_out_of_descriptors(death)
     :lost_session => is_fresh(death) and lost_its_session(death)
     :dying_parent => lost_its_parent(death)
+    :machine_restart => went_down_with_machine(death)
   }
 }

@@ -9,6 +9,7 @@ pub table Explanation | title: Str           | phrase: Str {
   descriptor_limit    | "Descriptor limit"   | "its descriptor limit"
   lost_session        | "Lost session"       | "a lost session"
   dying_parent        | "Dying parent"       | "its dying parent"
+  machine_restart     | "Machine restart"    | "a power cut or a restart of the machine"
 }
 
 pub type Weight = strong_for | weak_for | weak_against | strong_against
@@ -39,6 +40,7 @@ table could_lead_to(explanation: Explanation, manner: Manner) -> Bool {
   // A process can ask for any signal when its parent dies.
   :dying_parent                      | :sigkill or :hangup or :other_signal      => true
   :dying_parent                      | :named(:own_exit) or :named(:broken_pipe) => true
+  :machine_restart                   | _                                         => true
   _                                  | _                                         => false
 }
 

@@ -15,19 +15,22 @@ test "a status that names a cause outranks any evidence" {
 
 test "a signal rules out the explanations that don't fit it" {
   expect supported(:killed(9, false), all_strong())
-    == [:out_of_memory, :processor_limit, :dying_parent]
-  expect supported(:killed(1, false), all_strong()) == [:lost_session, :dying_parent]
-  expect supported(:killed(15, false), all_strong()) == [:dying_parent]
+    == [:out_of_memory, :processor_limit, :dying_parent, :machine_restart]
+  expect supported(:killed(1, false), all_strong())
+    == [:lost_session, :dying_parent, :machine_restart]
+  expect supported(:killed(15, false), all_strong()) == [:dying_parent, :machine_restart]
   expect supported(none, all_strong()).size == Explanation.all.size
 }
 
 test "a status that names a cause leaves only what could have led to it" {
   expect supported(:exited(1), all_strong())
-    == [:memory_limit, :descriptor_limit, :lost_session, :dying_parent]
-  expect supported(:killed(11, true), all_strong()) == [:memory_limit, :descriptor_limit]
-  expect supported(:killed(13, false), all_strong()) == [:lost_session, :dying_parent]
-  expect supported(:killed(24, false), all_strong()) == [:processor_limit]
-  expect supported(:killed(25, false), all_strong()) == []
+    == [:memory_limit, :descriptor_limit, :lost_session, :dying_parent, :machine_restart]
+  expect supported(:killed(11, true), all_strong())
+    == [:memory_limit, :descriptor_limit, :machine_restart]
+  expect supported(:killed(13, false), all_strong())
+    == [:lost_session, :dying_parent, :machine_restart]
+  expect supported(:killed(24, false), all_strong()) == [:processor_limit, :machine_restart]
+  expect supported(:killed(25, false), all_strong()) == [:machine_restart]
 }
 
 test "it takes a strong clue for an explanation, and none against" {
