@@ -11,8 +11,9 @@ import ./words
 const close_in_time = 3s
 
 // When a relative ended, compared with the dead process. If it may have ended after the process was
-// seen dying, that counts as `while_dying`.
-type Timing = just_before | while_dying | just_after | apart | unclear
+// seen dying, that counts as `while_dying`. `unwatched` means that they may have ended close
+// together, but the watcher wasn't running for one of the ends.
+type Timing = just_before | while_dying | just_after | apart | unclear | unwatched
 
 fn timing(relative: End, own: End) -> Timing {
   is_before = relative.order < own.order
@@ -22,6 +23,12 @@ fn timing(relative: End, own: End) -> Timing {
   if is_before { :just_before } else { :just_after }
 }
 
+fn rough_timing(relative: End, own: End) -> Timing {
+  if own.earliest - relative.noticed > close_in_time { :apart } else { :unwatched }
+}
+
+fn status_text(end: End) -> Text { end.status?.describe() else "status not captured" }
+
 // Returns when the relative ended, and a sentence that says so.
 fn tell(role: Str, relative: Relative, death: Death) -> (Timing, Text) {
   own = death.end
@@ -30,6 +37,11 @@ fn tell(role: Str, relative: Relative, death: Death) -> (Timing, Text) {
     :running => (:apart, "{who} outlived it")
     :ended_unseen => (:apart, "{who} had ended before we could follow it")
     :unknown => (:unclear, "{who} couldn't be followed")
+    :lost_in_restart => (:unclear, "{who} can't be traced across the restart")
+    :ended_in_break(end) =>
+      (rough_timing(end, own), "{who} ended while the watcher wasn't running ({status_text(end)})")
+    :ended(end) if death.unseen is not none =>
+      (rough_timing(end, own), "{who} ended at {words.date(end.date)} ({status_text(end)})")
     :ended(end) => {
       var order = timing(end, own)
       if order == :just_before and death.dying_since is some(since) and since <= end.noticed {
@@ -44,10 +56,10 @@ fn tell(role: Str, relative: Relative, death: Death) -> (Timing, Text) {
         :while_dying => "when it may already have been dying"
         :just_after => "just after it, perhaps as a result"
         :apart => "{words.seconds((own.noticed - end.noticed).abs())} {side} it"
-        :unclear => "{side} it, but it isn't clear how long {side}"
+        :unclear | :unwatched => "{side} it, but it isn't clear how long {side}"
       }
 
-      (order, "{who} ended {when} ({end.status?.describe() else "status not captured"})")
+      (order, "{who} ended {when} ({status_text(end)})")
     }
   }
 }
@@ -62,7 +74,7 @@ pub fn parent(death: Death, is_session_lost: Bool) -> List<Clue> {
   clue = match order {
     :apart => return [strong_against(text)]
     :unclear => weak_against(text)
-    :while_dying | :just_after => weak_for(text)
+    :while_dying | :just_after | :unwatched => weak_for(text)
     :just_before if is_session_lost => weak_for("{text}, as the session was lost")
     :just_before => support(not is_signal_shared, text)
   }
@@ -72,7 +84,7 @@ pub fn parent(death: Death, is_session_lost: Bool) -> List<Clue> {
 }
 
 fn is_killed_by_same_signal(relative: Relative, death: Death) -> Bool {
-  :ended(end) = relative.fate else return false
+  end = relative.fate.end() else return false
   (some(:killed(theirs, _)), some(:killed(own, _))) =
     (end.status, death.end.status) else return false
   theirs == own
@@ -85,6 +97,7 @@ type TerminalFate =
   | just_closed(Terminal)
   | closed_sometime(Terminal)
   | just_lost(Terminal)
+  | lost_near_break(Terminal)
   | outlived(Terminal)
 
 fn terminal_fate(death: Death) -> TerminalFate {
@@ -102,6 +115,8 @@ fn terminal_fate(death: Death) -> TerminalFate {
   terminal = sample.stat.terminal else panic("that sample has a terminal")
   if death.end.noticed - sample.at <= close_in_time {
     :just_lost(terminal)
+  } else if death.unseen is not none and death.end.earliest - sample.at <= close_in_time {
+    :lost_near_break(terminal)
   } else {
     :outlived(terminal)
   }
@@ -117,6 +132,8 @@ fn terminal_clue(fate: TerminalFate, is_hangup: Bool) -> Clue {
     :closed_sometime(terminal) =>
       weak_for("its terminal, {terminal.name()}, closed at some time after its last sample")
     :just_lost(terminal) => strong_for("it lost its terminal, {terminal.name()}, just before")
+    :lost_near_break(terminal) =>
+      weak_for("it lost its terminal, {terminal.name()}, just before its last sample")
     :outlived(terminal) =>
       weak_against("it had lived on after losing its terminal, {terminal.name()}")
   }
@@ -131,6 +148,7 @@ fn leader_clue(death: Death, leader: Relative, had_terminal: Bool) -> Clue {
     :just_before => support(had_terminal or (is_hangup and death.parent?.pid != leader.pid), text)
     // A leader hangs up its terminal on the way out, so its jobs can finish dying before it does.
     :while_dying | :just_after => support(had_terminal and is_hangup, text)
+    :unwatched => weak_for(text)
     :apart | :unclear => weak_against(text)
   }
 }
@@ -142,7 +160,8 @@ pub fn session(death: Death) -> List<Clue> {
   fate = terminal_fate(death)
   var clues: List<Clue> = [terminal_clue(fate, is_hangup)]
   if death.leader is some(leader) {
-    clues.push(leader_clue(death, leader, had_terminal: fate is not :never_seen | :outlived(_)))
+    had_terminal = fate is not :never_seen | :lost_near_break(_) | :outlived(_)
+    clues.push(leader_clue(death, leader, had_terminal))
   }
 
   if is_hangup {

@@ -139,7 +139,10 @@ pub fn hold(death: Death, edit ledger: Ledger, others: [Suspect]) -> Inquest {
     if causes == 1 { result.verdict != :unknown }
   }
 
-  share = oom_clues.dead_suspect(death).map(suspect => ledger.share(suspect, others))
+  share = oom_clues.dead_suspect(death).map(suspect => {
+    if death.unseen is none { ledger.share(suspect, others) } else { ledger.left_for(suspect) }
+  })
+
   findings = gather(death, share)
   Inquest { death, share, verdict: verdicts.decide(death.end.status, findings), findings }
 }

@@ -4,7 +4,7 @@ import ./death { Restart, Unseen }
 import ./probe { Machine, Sample }
 import ./proc_text { Limits, MachineMemory, Stat, Terminal, Usage }
 import ./record { Record }
-import ./relatives { Relative }
+import ./relatives { Fate, Relative }
 import ./status { Status }
 import ./tracker { End }
 
@@ -346,4 +346,46 @@ test "the status of an unseen death counts as any other does" {
   crashed = account_of(unseen_after(leaking, :killed(11, false)))
   expect crashed.contains("Cause: it crashed, as its exit status shows.\n\n")
   expect account_of(unseen_after(leaking, sigkill)).contains("Memory limit: ruled out")
+}
+
+test "an unseen death takes no kill, and one that's been taken doesn't count for it" {
+  victim = [holding(10 * mib), holding(900 * mib)]
+  unseen = Death { ..unseen_after(victim, each(none, sigkill)), oom_kills: 1 }
+  var ledger = Ledger.new()
+  first = hold(unseen, edit ledger, [])
+  expect first.verdict == :unknown and ledger == Ledger.new()
+  expect account.write(first)
+    .contains("Out-of-memory kill: possible\n  for: the machine counted a kill meanwhile\n")
+
+  seen = Death { ..death_after(victim, sigkill), oom_kills: 1 }
+  expect hold(seen, edit ledger, []).verdict == :likely(:out_of_memory)
+  expect hold(unseen, edit ledger, []).share == :all_used
+}
+
+fn launcher(fate: Fate) -> Relative { Relative { pid: 30, label: "launcher", fate } }
+
+test "a parent that's gone is a hint for an unseen death, unless it had gone long before" {
+  (fate, clue) = each<(Fate, Str)>(
+    (:ended_in_break(end_at(1h, 0, none)), "possible\n  for"),
+    (:ended(end_at(-3s, 0, none)), "possible\n  for"),
+    (:ended(end_at(-3001ms, 0, none)), "unlikely\n  strongly against"),
+    (:running, "unlikely\n  strongly against"),
+    (:lost_in_restart, "unlikely\n  against"),
+  )
+  death = Death { ..unseen_after([quiet()]), parent: launcher(fate) }
+  expect blamed(death) == "unknown" and account_of(death).contains("Dying parent: {clue}: its")
+}
+
+test "a parent that went during a break is only a hint for a death that's seen just after it" {
+  (resumed, standing) = each((-3s, "possible"), (-3001ms, "unlikely"))
+  parent = launcher(:ended_in_break(end_at(resumed, 0, sigkill)))
+  text = account_of(Death { ..death_after([quiet()], sigkill), parent })
+  expect text.contains("Dying parent: {standing}\n")
+  expect text.contains("one sender") == (standing == "possible")
+}
+
+test "a terminal that was lost just before the last sample is a hint for an unseen death" {
+  expect account_of(unseen_after([on_terminal(), quiet()])).contains("Lost session: possible")
+  expect account_of(unseen_after([on_terminal()] + List.filled(4, quiet())))
+    .contains("Lost session: unlikely")
 }

@@ -71,12 +71,15 @@ fn kill_clue(death: Death, share: Share?) -> Clue {
     some(:granted(kill)) =>
       support(looks_like_victim(death), "{counted} (number {kill} since boot)")
     some(:contested(rival)) => weak_for("{counted}, but its victim may have been pid {rival}")
+    some(:unproven) => weak_for("the machine counted a kill meanwhile")
     some(:outlived) =>
       weak_against("the machine counted a kill while it couldn't be read, but it ran on afterward")
     some(:all_used) => strong_against("{counted}, but it's been put down to another death")
     some(:no_kill) => strong_against("the machine counted no kill at that time")
     none if is_exempt(death.record.latest()) =>
       strong_against("it was exempt (oom_score_adj -1000)")
+    none if death.unseen?.restart is not none =>
+      weak_against("the machine's count of kills began again when it restarted")
     none if verdicts.fits(:out_of_memory, death.end.status) =>
       weak_against("the machine's count of kills couldn't be read")
     none => strong_against("such a kill is always by SIGKILL")

@@ -33,6 +33,7 @@ pub type Share =
   | outlived  // It ran on after those that are left.
   | contested(rival: Pid)
   | granted(kill: Int)
+  | unproven  // One is left, but nobody saw the death.
 
 // It grows only when a watched process dies at the time of a kill.
 pub type Ledger {
@@ -98,6 +99,15 @@ pub fn Ledger.share(edit self, suspect: Suspect, others: [Suspect]) -> Share {
   chosen = free.first_where(kill => not needed.has(kill)) else earliest
   @used.add(chosen)
   :granted(chosen)
+}
+
+// Says what's left for a suspect that died unseen. No kill can prove that, so it takes none.
+pub fn Ledger.left_for(self, suspect: Suspect) -> Share {
+  claim result is not :granted(_)
+
+  var scratch = copy self
+  share = scratch.share(suspect, [])
+  if share is :granted(_) | :contested(_) { :unproven } else { share }
 }
 
 // Returns the kills to leave for rivals that were dying sooner, and so can't have the later ones.

@@ -4,7 +4,20 @@ import ./proc_text { Pid }
 import ./tracker { End, FollowId, Tracker }
 import ./words
 
-pub type Fate = running | ended(End) | ended_unseen | unknown
+pub type Fate =
+  | running
+  | ended(End)
+  | ended_unseen         // It had ended before we could follow it.
+  | ended_in_break(End)  // It was found gone when the watch resumed.
+  | lost_in_restart      // It was last seen running, before the machine restarted.
+  | unknown
+
+pub fn Fate.end(self) -> End? {
+  match self {
+    :ended(end) | :ended_in_break(end) => end
+    :running | :ended_unseen | :lost_in_restart | :unknown => none
+  }
+}
 
 pub data Relative { pid: Pid, label: Text, fate: Fate }
 

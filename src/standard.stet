@@ -100,6 +100,7 @@ pub spec fn ran_out_of_processor_time(death: Death) -> Bool {
 // The relative ended at most 3 seconds before it, however late either end was noticed.
 spec fn ended_just_before(relative: Relative?, death: Death) -> Bool {
   relative?.fate is some(:ended(end))
+    and death.unseen is none
     and end.order < death.end.order
     and death.end.noticed - end.earliest <= 3s
     and death.end.earliest - end.noticed <= 3s
@@ -107,6 +108,7 @@ spec fn ended_just_before(relative: Relative?, death: Death) -> Bool {
 
 spec fn ended_just_after(relative: Relative?, death: Death) -> Bool {
   relative?.fate is some(:ended(end))
+    and death.unseen is none
     and end.order >= death.end.order
     and end.noticed - death.end.earliest <= 3s
     and end.earliest - death.end.noticed <= 3s
@@ -121,7 +123,7 @@ spec fn went_first(relative: Relative?, death: Death) -> Bool {
 // The captured statuses show that one signal killed both it and its parent.
 pub spec fn died_like_its_parent(death: Death) -> Bool {
   death.end.status is some(:killed(signal, _))
-    and death.parent?.fate is some(:ended(end))
+    and death.parent?.fate is some(:ended(end) | :ended_in_break(end))
     and end.status is some(:killed(parents_signal, _))
     and parents_signal == signal
 }
