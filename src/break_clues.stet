@@ -1,7 +1,11 @@
-// Weighs what happened while the watcher wasn't running.
-import ./death { Restart }
+// Weighs what happened during a break in the watch, when the watcher wasn't running.
+import ./death { Death, Restart }
+import ./family_clues { close_in_time }
+import ./oom_clues
+import ./oom_ledger { Share }
+import ./probe { Sample }
 import ./standard
-import ./verdicts { Clue, strong_against, strong_for, support }
+import ./verdicts { Clue, Explanation, strong_against, strong_for, support }
 import ./words
 
 // A boot that comes this soon after the watcher stopped belongs to the same shutdown.
@@ -16,6 +20,67 @@ pub fn as_hints(take clues: List<Clue>) -> List<Clue> {
   }
 
   clues
+}
+
+// Whether the evidence for an explanation could rest on something that happened during a break.
+pub fn may_rest_on_break(death: Death, explanation: Explanation, share: Share?) -> Bool {
+  if death.unseen is not none { return true }
+  limits = death.record.latest().limits
+  match explanation {
+    :out_of_memory => was_kill_missed(death, share) or swelled_in_breaks(death)
+    :processor_limit => was_rise_missed(death, sample => sample.stat.cpu.micros())
+    :descriptor_limit => was_rise_missed(death, sample => sample.descriptors)
+    :memory_limit => (limits.address_space is not none
+        and was_rise_missed(death, sample => sample.usage.address_space))
+      or (limits.data_size is not none and was_rise_missed(death, sample => sample.usage.data_size))
+    :lost_session => was_hangup_missed(death)
+    :dying_parent | :machine_restart => false  // A parent's fate says whether its end was seen.
+  }
+}
+
+fn was_kill_missed(death: Death, share: Share?) -> Bool {
+  resumption = death.resumption else return false
+  not (share is some(:granted(kill)) and resumption.oom_kills is some(missed) and kill > missed)
+}
+
+// It only looks like a victim because of how it grew during the breaks.
+fn swelled_in_breaks(death: Death) -> Bool {
+  samples = death.record.samples
+  var growth = 0
+  for at in 1..samples.size {
+    if samples[at].follows_break {
+      growth += max(samples[at].usage.memory - samples[at - 1].usage.memory, 0)
+    }
+  }
+
+  oom_clues.looks_like_victim(death) and not oom_clues.looks_like_victim(death, growth)
+}
+
+// Its use may have risen during a break, and hasn't been seen to rise since.
+fn was_rise_missed(death: Death, used: fn(Sample) -> Int?) -> Bool {
+  if death.resumption is not none { return true }
+  samples = death.record.samples
+  latest = used(death.record.latest())
+  for at in 1..samples.size {
+    if not samples[at].follows_break { continue }
+    (some(earlier), some(later)) = (used(samples[at - 1]), used(samples[at])) else return true
+    if earlier < later and not (latest is some(last) and later < last) { return true }
+  }
+
+  false
+}
+
+// Its terminal may have gone during a break that ended just before the death.
+fn was_hangup_missed(death: Death) -> Bool {
+  if death.resumption is not none and death.is_terminal_gone { return true }
+  samples = death.record.samples
+  for at in 1..samples.size {
+    is_lost = samples[at - 1].stat.terminal is not none and samples[at].stat.terminal is none
+    is_recent = death.end.noticed - samples[at - 1].at <= close_in_time
+    if samples[at].follows_break and is_lost and is_recent { return true }
+  }
+
+  false
 }
 
 pub fn machine_restart(found: Restart?) -> Clue {

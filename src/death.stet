@@ -1,4 +1,5 @@
 // All that's known about one death.
+import ./gap { Resumption }
 import ./proc_text { Pid }
 import ./record { Record }
 import ./relatives { Relative }
@@ -21,11 +22,12 @@ pub data Death {
   record: Record,
   end: End,
   parent: Relative?,
-  leader: Relative?,            // none if it led its own session
-  is_terminal_gone: Bool,       // its pseudo-terminal closed after the last sample
-  dying_since: MonotonicTime?,  // when it was first seen to be dying, if it was
-  oom_kills: Size?,             // the machine's count just after it was seen to be dead or dying
-  kills_outlived: Size,         // it ran on, unreadable, after the count had reached this
+  leader: Relative?,               // none if it led its own session
+  is_terminal_gone: Bool,          // its pseudo-terminal closed after the last sample
+  dying_since: MonotonicTime?,     // when it was first seen to be dying, if it was
+  oom_kills: Size?,                // the machine's count just after it was seen to be dead or dying
+  kills_outlived: Size,            // it ran on, unreadable, after the count had reached this
+  resumption: Resumption? = none,  // if there was a break in the watch after its last sample
   unseen: Unseen? = none,
 }
 

@@ -8,7 +8,7 @@ import ./verdicts { Clue, strong_against, strong_for, support, weak_against, wea
 import ./words
 
 // Two ends that are this close may be connected. It allows for a short, orderly shutdown.
-const close_in_time = 3s
+pub const close_in_time = 3s
 
 // When a relative ended, compared with the dead process. If it may have ended after the process was
 // seen dying, that counts as `while_dying`. `unwatched` means that they may have ended close

@@ -9,7 +9,11 @@ data Count { kills: Size, seen_at: MonotonicTime }
 // When it was first seen to be dying, and the machine's count of kills just after that.
 pub data Dying { seen_at: MonotonicTime, oom_kills: Size? }
 
+// The watch has resumed, and this was the machine's count of kills by then.
+pub data Resumption { oom_kills: Size? }
+
 pub type Gap {
+  pub readonly resumption: Resumption? = none,
   pub readonly dying: Dying? = none,
   pub readonly kills_outlived: Size = 0,  // It ran on after the machine's count had reached this.
   recent_counts: List<Count> = [],

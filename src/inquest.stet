@@ -34,14 +34,14 @@ fn allow_for_age(death: Death, take clues: List<Clue>) -> List<Clue> {
 }
 
 // Weakens the clues for an explanation as far as the watcher missed what they rest on.
-fn weigh(death: Death, explanation: Explanation, take clues: List<Clue>) -> Finding {
-  // An unseen death may have come right after its last sample, so that has no known age.
-  if death.unseen is not none {
-    return Finding { explanation, clues: break_clues.as_hints(clues) }
+fn weigh(death: Death, share: Share?, explanation: Explanation, take clues: List<Clue>) -> Finding {
+  if break_clues.may_rest_on_break(death, explanation, share) {
+    clues = break_clues.as_hints(clues)
   }
 
-  if explanation == :dying_parent { return Finding { explanation, clues } }
-  Finding { explanation, clues: allow_for_age(death, clues) }
+  // An unseen death may have come right after its last sample, so that has no known age.
+  if death.unseen is none and explanation != :dying_parent { clues = allow_for_age(death, clues) }
+  Finding { explanation, clues }
 }
 
 fn gather(death: Death, share: Share?) -> List<Finding> {
@@ -57,12 +57,12 @@ fn gather(death: Death, share: Share?) -> List<Finding> {
   // The record's age isn't allowed for here, or doubt about the session would convict the parent.
   is_session_lost = session.standing(death.end.status) == :supported
   findings: List<Finding> = [
-    weigh(death, :out_of_memory, oom_clues.out_of_memory(death, share)),
-    weigh(death, :processor_limit, limit_clues.processor(death)),
-    weigh(death, :memory_limit, limit_clues.memory(death)),
-    weigh(death, :descriptor_limit, limit_clues.descriptors(death)),
-    weigh(death, :lost_session, session.clues),
-    weigh(death, :dying_parent, family_clues.parent(death, is_session_lost)),
+    weigh(death, share, :out_of_memory, oom_clues.out_of_memory(death, share)),
+    weigh(death, share, :processor_limit, limit_clues.processor(death)),
+    weigh(death, share, :memory_limit, limit_clues.memory(death)),
+    weigh(death, share, :descriptor_limit, limit_clues.descriptors(death)),
+    weigh(death, share, :lost_session, session.clues),
+    weigh(death, share, :dying_parent, family_clues.parent(death, is_session_lost)),
   ]
 
   unseen = death.unseen else return findings

@@ -1,6 +1,7 @@
 // Tries each line between strong and weak evidence from both sides. The numbers are NOTES.md's.
 import ./account
 import ./death { Restart, Unseen }
+import ./gap { Resumption }
 import ./probe { Machine, Sample }
 import ./proc_text { Limits, MachineMemory, Stat, Terminal, Usage }
 import ./record { Record }
@@ -388,4 +389,64 @@ test "a terminal that was lost just before the last sample is a hint for an unse
   expect account_of(unseen_after([on_terminal(), quiet()])).contains("Lost session: possible")
   expect account_of(unseen_after([on_terminal()] + List.filled(4, quiet())))
     .contains("Lost session: unlikely")
+}
+
+// Marks the sample at `at` as the first after a break.
+fn with_break(take samples: List<Sample>, at: Int) -> List<Sample> {
+  samples[at].follows_break = true
+  samples
+}
+
+test "use that rose during a break is strong only if it's seen to rise afterward" {
+  (resource, limit) = each(
+    ("descriptors", "descriptor_limit"),
+    ("address space", "memory_limit"),
+    ("data", "memory_limit"),
+  )
+  (amounts, is_strong) = each(
+    ([10, 20, 9950, 9950], false),
+    ([10, 20, 9950, 9951], true),
+    ([10, 9950, 9950, 9950], true),
+  )
+  samples = with_break(amounts.map(amount => using(amount, resource)), 2)
+  expect blamed(death_after(samples, none)) == if is_strong { limit } else { "unknown" }
+  expect account_of(death_after(samples, none)).contains("and had been using more and more")
+}
+
+test "no limit is forecast from a pace that spans a break, or through one" {
+  samples = [118s, 119s].map(cpu => {
+    var sample = quiet()
+    sample.limits = Limits { hard_cpu_seconds: 120 }
+    sample.stat.cpu = cpu
+    sample
+  })
+
+  busy = death_after(samples, sigkill, 1s)
+  expect blamed(busy) == "processor_limit"
+  expect blamed(death_after(with_break(samples, 1), sigkill, 1s)) == "unknown"
+  expect blamed(Death { ..busy, resumption: Resumption { oom_kills: 0 } }) == "unknown"
+}
+
+test "growth during a break doesn't make a victim, but growth on either side of it does" {
+  (sizes, is_strong) =
+    each(([4, 4, 60, 75], false), ([4, 12, 60, 68], true), ([4, 4, 100, 100], true))
+  samples = with_break(sizes.map(size => holding(size * mib)), 2)
+  expect with_kill(samples, sigkill) == if is_strong { "out_of_memory" } else { "unknown" }
+}
+
+test "a kill is strong only if it was counted after the watch resumed" {
+  (oom_kills, is_strong) = each<(Size?, Bool)>((0, true), (1, false), (none, false))
+  var death = death_after([holding(900 * mib)], sigkill)
+  death.oom_kills = 1
+  death.resumption = Resumption { oom_kills }
+  expect blamed(death) == if is_strong { "out_of_memory" } else { "unknown" }
+}
+
+test "a terminal that may have gone during a break is only a hint" {
+  samples: List<Sample> = [on_terminal(), on_terminal(), quiet()]
+  expect blamed(death_after(with_break(samples, 1), sighup)) == "lost_session"
+  expect blamed(death_after(with_break(samples, 2), sighup)) == "unknown"
+
+  closed = Death { ..death_after([on_terminal()], sighup), is_terminal_gone: true }
+  expect blamed(Death { ..closed, resumption: Resumption { oom_kills: 0 } }) == "unknown"
 }

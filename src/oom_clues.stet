@@ -49,9 +49,9 @@ pub fn dead_suspect(death: Death) -> Suspect? {
   )
 }
 
-fn has_swollen(death: Death) -> Bool {
+fn has_swollen(death: Death, ignored_growth: Int = 0) -> Bool {
   first = death.record.oldest().usage.memory
-  death.record.latest().usage.memory - first >= max(first / 4, least_growth)
+  death.record.latest().usage.memory - first - ignored_growth >= max(first / 4, least_growth)
 }
 
 fn is_machine_short(sample: Sample) -> Bool {
@@ -59,10 +59,11 @@ fn is_machine_short(sample: Sample) -> Bool {
 }
 
 // The count doesn't say who was killed, so the process has to look like a victim too.
-fn looks_like_victim(death: Death) -> Bool {
+pub fn looks_like_victim(death: Death, ignored_growth: Int = 0) -> Bool {
   is_target = badness(death.record.latest()) >= likely_target
-  if death.manner() == :sigkill { return is_target or has_swollen(death) }
-  is_target and (has_swollen(death) or is_machine_short(death.record.latest()))
+  is_swollen = has_swollen(death, ignored_growth)
+  if death.manner() == :sigkill { return is_target or is_swollen }
+  is_target and (is_swollen or is_machine_short(death.record.latest()))
 }
 
 fn kill_clue(death: Death, share: Share?) -> Clue {

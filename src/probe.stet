@@ -17,6 +17,7 @@ pub data Sample {
   oom_adjustment: OomAdjustment,
   is_pty_listed: Bool,  // its terminal is in our /dev/pts
   machine: Machine,
+  follows_break: Bool = false,  // the sample before it is from an earlier run of the watcher
 }
 
 pub type OomAdjustment = Int where -1000 <= it <= 1000
