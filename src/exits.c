@@ -10,7 +10,9 @@
 #include <sys/epoll.h>
 #include <sys/ioctl.h>
 #include <sys/resource.h>
+#include <sys/stat.h>
 #include <sys/syscall.h>
+#include <sys/vfs.h>
 #include <unistd.h>
 
 // The first version of the kernel's struct pidfd_info, which older headers lack.
@@ -100,6 +102,17 @@ static IntOrNone exits_wait_status(int64_t id) {
   struct exit_info info = {.mask = INFO_HAS_EXIT};
   bool has_status = ioctl(id, GET_INFO, &info) == 0 && (info.mask & INFO_HAS_EXIT);
   return (IntOrNone){.is_some = has_status, .value = info.exit_code};
+}
+
+// PID_FS_MAGIC. Before pidfds had a file system of their own, they all shared one inode.
+#define PIDFD_FILE_SYSTEM 0x50494446
+
+static IntOrNone exits_serial(int64_t id) {
+  struct statfs system;
+  struct stat file = {0};
+  bool has_serial =
+      fstatfs(id, &system) == 0 && system.f_type == PIDFD_FILE_SYSTEM && fstat(id, &file) == 0;
+  return (IntOrNone){.is_some = has_serial, .value = file.st_ino};
 }
 
 // Closing a pidfd also takes it out of the epoll instance.

@@ -14,5 +14,9 @@ pub port Exits {
   // and only once the process's parent has reaped it.
   wait_status(id: Int) readonly -> Int?
 
+  // A number that no other process has until the machine restarts. The kernel gives one from Linux
+  // 6.9, even if it hides the process in /proc.
+  serial(id: Int) readonly -> Int?
+
   forget(id: Int)
 }

@@ -3,22 +3,25 @@ import glue
 import sim
 import ./exits { Exits }
 
-pub data Pidfd { pid: Int, has_ended: Bool = false, wait_status: Int? = none }
+pub data Pidfd { pid: Int, serial: Int, has_ended: Bool = false, wait_status: Int? = none }
 
 pub shared type FakeExits {
   pub running: Set<Int> = Set(),
   pub pidfds: Map<Int, Pidfd> = Map(),
   pub ready: List<Int> = [],
   pub is_out_of_descriptors: Bool = false,
+  pub has_serials: Bool = true,
+  pub ended: List<Int> = [],
   pub stall: Duration = 0s,  // how late the answer to the next wait arrives
 }
 
 // Ends a process. Without a status, it's like a kernel that's too old to keep one.
 pub fn FakeExits.end(edit self, pid: Int, wait_status: Int?) {
   _ = @running.swap_remove(pid)
+  @ended.push(pid)
   for id, edit pidfd in @pidfds {
     if pidfd.pid != pid or pidfd.has_ended { continue }
-    pidfd = Pidfd { pid, has_ended: true, wait_status }
+    pidfd = Pidfd { ..pidfd, has_ended: true, wait_status }
     @ready.push(id)
   }
 }
@@ -31,7 +34,7 @@ pub FakeExits is Exits {
     // As with real descriptors, the lowest free number is used again.
     var id = 3
     while @pidfds.has(id) { id += 1 }
-    @pidfds[id] = Pidfd { pid }
+    @pidfds[id] = Pidfd { pid, serial: pid * 1000 + @ended.count(other => other == pid) }
     id
   }
 
@@ -42,6 +45,10 @@ pub FakeExits is Exits {
   }
 
   fn wait_status(self, id: Int) -> Int? { @pidfds[id].wait_status }
+
+  fn serial(self, id: Int) -> Int? {
+    if @has_serials { @pidfds[id].serial } else { none }
+  }
 
   fn forget(edit self, id: Int) {
     expect @pidfds.swap_remove(id) is not none

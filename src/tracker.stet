@@ -21,7 +21,13 @@ pub data End {
   status: Status?,
 }
 
-type Followed { pid: Pid, start_time: Size?, end: End? = none }
+// What tells a process from any other with its pid, until the machine restarts.
+pub data Mark { pid: Pid, start_time: Size?, serial: Int? }
+
+type Followed { mark: Mark, end: End? = none }
+
+// What became of a process that an earlier run followed.
+pub type Search = running(FollowId) | gone(End) | unsure(reason: Text)
 
 pub type Tracker {
   followed: Map<Int, Followed>,
@@ -45,8 +51,43 @@ pub fn Tracker.follow(edit self, pid: Pid, start_time: Size?) -> FollowId? {
   }
 
   id = try Exits.follow(pid)
-  @followed[id] = Followed { pid, start_time }
+  @followed[id] = Followed { mark: Mark { pid, start_time, serial: Exits.serial(id) } }
   FollowId(id)
+}
+
+pub fn Tracker.mark_of(self, id: FollowId) -> Mark { @followed[Int(id)].mark }
+
+// Says whether two marks with one pid are of the same process, or returns none if they don't show.
+fn is_same_process(earlier: Mark, later: Mark) -> Bool? {
+  has_starts = earlier.start_time is not none and later.start_time is not none
+  has_serials = earlier.serial is not none and later.serial is not none
+  if has_starts and earlier.start_time != later.start_time { return false }
+  if has_serials { return earlier.serial == later.serial }
+  if has_starts { true } else { none }
+}
+
+// Looks for a process that was running at `last_seen`, and follows it if it still is. The mark has
+// to be from since the machine booted.
+pub fn Tracker.find(edit self, mark: Mark, last_seen: MonotonicTime) -> Search {
+  followed = @follow(mark.pid, mark.start_time) catch e { return :unsure(e.message) }
+  if followed is some(id) {
+    // Reading this afterward shows which process is being followed.
+    found = Mark { ..@mark_of(id), start_time: probe.stat(mark.pid)?.start_time }
+    is_same = is_same_process(mark, found)
+    if is_same == true { return :running(id) }
+    @forget(id)
+    if is_same is none {
+      return :unsure("it can't be read, so another process may have its pid")
+    }
+  }
+
+  :gone(End {
+    order: @ends_seen,
+    earliest: last_seen,
+    noticed: Clock.monotonic(),
+    date: Clock.now(),
+    status: zombie_status(mark),
+  })
 }
 
 pub fn Tracker.forget(edit self, id: FollowId) {
@@ -117,7 +158,7 @@ fn Tracker.capture_statuses(edit self) {
   for id, edit process in @followed {
     if edit process.end is some(end) and end.status is none {
       if @heard_at - end.noticed <= settling_time * 2 {
-        end.status = capture_status(id, process.pid, process.start_time)
+        end.status = capture_status(id, process.mark)
       }
     }
   }
@@ -125,10 +166,11 @@ fn Tracker.capture_statuses(edit self) {
 
 // A zombie's status is in /proc, and a reaped process's is in its pidfd. They're read in that order
 // so that a reaping in between loses nothing.
-fn capture_status(id: Int, pid: Pid, start_time: Size?) -> Status? {
-  if probe.stat(pid) is some(stat) and stat.start_time == start_time {
-    if stat.zombie_status is some(found) { return found }
-  }
+fn capture_status(id: Int, mark: Mark) -> Status? {
+  zombie_status(mark) else status.decode(try Exits.wait_status(id))
+}
 
-  status.decode(try Exits.wait_status(id))
+fn zombie_status(mark: Mark) -> Status? {
+  stat = try probe.stat(mark.pid)
+  if stat.start_time == mark.start_time { stat.zombie_status } else { none }
 }

@@ -78,3 +78,53 @@ test "a status that appears while the watcher is held up is captured" {
   tracker.wait(1s)
   expect tracker.end_of(id)?.status == :killed(11, false)
 }
+
+// Follows pid 40, and looks for it again with a new tracker once the story is over.
+fn search_after(story: fn()) -> Search {
+  show(FakeProcess { pid: 40 })
+  var first = Tracker.new(), second = Tracker.new()
+  id = first.follow_running(40)
+  mark = first.mark_of(id)
+  first.forget(id)
+
+  story()
+  search = second.find(mark, Clock.monotonic())
+  if search is :running(again) { second.forget(again) }
+  expect Exits.pidfds.is_empty()
+  search
+}
+
+fn reuse_pid(start_time: Int) {
+  Exits.end(40, 0)
+  Exits.running.add(40)
+  show(FakeProcess { pid: 40, start_time })
+}
+
+test "a process is found again, and another with its pid isn't taken for it" {
+  Exits.has_serials = each(true, false)
+  expect search_after(() => {}) is :running(_)
+  expect search_after(() => reuse_pid(900)) is :gone(End { status: none, .. })
+}
+
+test "a serial tells two processes apart that can't be read, or that started in the same tick" {
+  expect search_after(() => hide(40)) is :running(_)
+  expect search_after(() => reuse_pid(500)) is :gone(_)
+  expect search_after(() => {
+    reuse_pid(900)
+    hide(40)
+  }) is :gone(_)
+}
+
+test "a process that can't be identified or followed isn't taken to be gone" {
+  Exits.has_serials = false
+  expect search_after(() => hide(40)) is :unsure(_)
+  expect search_after(() => Exits.is_out_of_descriptors = true) is :unsure(_)
+}
+
+test "a process that's gone keeps its status for as long as it's a zombie" {
+  (start_time, status) = each<(Int, Status?)>((500, :killed(11, false)), (900, none))
+  expect search_after(() => {
+    Exits.end(40, 11)
+    show(FakeProcess { pid: 40, start_time, zombie_status: 11 })
+  }) is :gone(end) and end.status == status
+}
