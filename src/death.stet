@@ -19,6 +19,7 @@ pub data Unseen { found: Moment, restart: Restart? }
 
 pub data Death {
   pid: Pid,
+  start_time: Size,
   record: Record,
   end: End,
   parent: Relative?,

@@ -62,6 +62,7 @@ fn death_after(samples: [Sample], status: Status?, unseen: Duration = 0s) -> Dea
 
   Death {
     pid: 40,
+    start_time: 500,
     record,
     end: end_at(unseen, 1, status),
     parent: none,

@@ -1,5 +1,6 @@
 // Shares out the machine's out-of-memory kills among deaths. The kernel only gives a count, so a
 // kill is known by its number: kill 5 is the one that took the count from 4 to 5.
+import bytes { Bytes }
 import ./proc_text { Pid }
 
 // A process that one of the kills may have ended.
@@ -41,6 +42,8 @@ pub type Ledger {
   // These lost a contest. They stay rivals, or the last of the contestants would win by default.
   passed_over: List<Suspect> = [],
 }
+
+pub Ledger is Bytes
 
 pub fn Ledger.new() -> Ledger { Ledger {} }
 

@@ -11,6 +11,12 @@ pub fn Record.new(capacity: Capacity, take first: Sample) -> Record {
   Record { capacity, samples: [first] }
 }
 
+// Keeps the latest of these samples. Returns none if there are none.
+pub fn Record.of(capacity: Capacity, samples: [Sample]) -> Record? {
+  if samples.is_empty() { return none }
+  Record { capacity, samples: copy samples.last_items(capacity) }
+}
+
 pub fn Record.add(edit self, take sample: Sample) {
   // Only the oldest sample is ever dropped, and only to make room.
   claim @samples == (old @samples + [old sample]).last_items(@capacity)

@@ -1,7 +1,7 @@
 // Follows a watched process's parent or session leader, so that we know if it went first.
 import ./probe
 import ./proc_text { Pid }
-import ./tracker { End, FollowId, Tracker }
+import ./tracker { End, FollowId, Mark, Tracker }
 import ./words
 
 pub type Fate =
@@ -19,7 +19,8 @@ pub fn Fate.end(self) -> End? {
   }
 }
 
-pub data Relative { pid: Pid, label: Text, fate: Fate }
+// One that's running has a mark, by which a later run can find it.
+pub data Relative { pid: Pid, label: Text, fate: Fate, mark: Mark? = none }
 
 type Link = followed(FollowId) | already_ended | not_followed
 
@@ -50,5 +51,6 @@ pub fn FollowedRelative.current(self, tracker: Tracker) -> Relative {
     :not_followed => :unknown
   }
 
-  Relative { pid: @pid, label: @label, fate }
+  mark = if @link is :followed(id) and fate == :running { tracker.mark_of(id) } else { none }
+  Relative { pid: @pid, label: @label, fate, mark }
 }

@@ -27,6 +27,18 @@ pub type Watched {
   is_reported_unreadable: Bool = false,
 }
 
+// What a later run needs to know of a process that hasn't been seen to end.
+pub data Living {
+  identity: Identity,
+  serial: Int?,
+  record: Record,
+  dying: Dying?,
+  kills_outlived: Size,
+  parent: Relative?,
+  former_parent: Relative?,
+  leader: Relative?,
+}
+
 pub type CannotWatch = not_running | refused(reason: Text)
 
 pub fn Watched.start(
@@ -142,6 +154,7 @@ pub fn Watched.death(self, tracker: Tracker) -> Death? {
   end = try tracker.end_of(@id)
   Death {
     pid: @identity.pid,
+    start_time: @identity.start_time,
     record: @record,
     end,
     parent: @parent_of_interest(tracker),

@@ -1,0 +1,237 @@
+// All that the watcher knows at one moment, and the form in which that's saved.
+import bytes { Bytes }
+import ./death { Death }
+import ./gap { Dying, Resumption }
+import ./oom_ledger { Ledger, Suspect }
+import ./probe { Identity, Machine, OomAdjustment, Sample }
+import ./proc_text { Limits, Pid, Stat, Usage }
+import ./record { Capacity, Record }
+import ./relatives { Fate, Relative }
+import ./status { Status }
+import ./tracker { End, Mark }
+import ./watched { Living }
+
+pub data Snapshot {
+  living: List<Living>,
+  deaths: List<Death>,      // those that have been seen, and not yet judged
+  suspects: List<Suspect>,  // all that were competing with those deaths for a kill
+  ledger: Ledger,
+}
+
+// A monotonic time and the order of an end mean nothing to another run, so they're saved as
+// distances from an origin: the time of the snapshot, and the order that the next end would get.
+pub data Origin { time: MonotonicTime, order: Int }
+
+pub data SavedSnapshot {
+  living: List<SavedLiving>,
+  deaths: List<SavedDeath>,
+  suspects: List<Suspect>,
+  ledger: Ledger,
+}
+
+pub SavedSnapshot is Bytes
+
+pub fn Snapshot.saved(self, origin: Origin) -> SavedSnapshot {
+  SavedSnapshot {
+    living: @living.map(process => origin.save_living(process)),
+    deaths: @deaths.map(death => origin.save_death(death)),
+    suspects: @suspects,
+    ledger: @ledger,
+  }
+}
+
+pub fn SavedSnapshot.loaded(self, origin: Origin) -> Snapshot {
+  Snapshot {
+    living: @living.map(process => origin.load_living(process)),
+    deaths: @deaths.map(death => origin.load_death(death)),
+    suspects: @suspects,
+    ledger: @ledger,
+  }
+}
+
+data SavedLiving {
+  identity: Identity,
+  serial: Int?,
+  record: SavedRecord,
+  dying: (Duration, Size?)?,
+  kills_outlived: Size,
+  parent: SavedRelative?,
+  former_parent: SavedRelative?,
+  leader: SavedRelative?,
+}
+
+fn Origin.save_living(self, process: Living) -> SavedLiving {
+  SavedLiving {
+    identity: process.identity,
+    serial: process.serial,
+    record: @save_record(process.record),
+    dying: process.dying.map(dying => (dying.seen_at - @time, dying.oom_kills)),
+    kills_outlived: process.kills_outlived,
+    parent: @save_relative(process.parent),
+    former_parent: @save_relative(process.former_parent),
+    leader: @save_relative(process.leader),
+  }
+}
+
+fn Origin.load_living(self, saved: SavedLiving) -> Living {
+  Living {
+    identity: saved.identity,
+    serial: saved.serial,
+    record: @load_record(saved.record),
+    dying: saved.dying.map(((seen_at, oom_kills)) => Dying { seen_at: @time + seen_at, oom_kills }),
+    kills_outlived: saved.kills_outlived,
+    parent: @load_relative(saved.parent),
+    former_parent: @load_relative(saved.former_parent),
+    leader: @load_relative(saved.leader),
+  }
+}
+
+data SavedDeath {
+  identity: Identity,
+  record: SavedRecord,
+  end: SavedEnd,
+  parent: SavedRelative?,
+  leader: SavedRelative?,
+  is_terminal_gone: Bool,
+  dying_since: Duration?,
+  oom_kills: Size?,
+  kills_outlived: Size,
+  resumption: Resumption?,
+}
+
+fn Origin.save_death(self, death: Death) -> SavedDeath {
+  SavedDeath {
+    identity: Identity { pid: death.pid, start_time: death.start_time },
+    record: @save_record(death.record),
+    end: @save_end(death.end),
+    parent: @save_relative(death.parent),
+    leader: @save_relative(death.leader),
+    is_terminal_gone: death.is_terminal_gone,
+    dying_since: death.dying_since.map(since => since - @time),
+    oom_kills: death.oom_kills,
+    kills_outlived: death.kills_outlived,
+    resumption: death.resumption,
+  }
+}
+
+fn Origin.load_death(self, saved: SavedDeath) -> Death {
+  Death {
+    pid: saved.identity.pid,
+    start_time: saved.identity.start_time,
+    record: @load_record(saved.record),
+    end: @load_end(saved.end),
+    parent: @load_relative(saved.parent),
+    leader: @load_relative(saved.leader),
+    is_terminal_gone: saved.is_terminal_gone,
+    dying_since: saved.dying_since.map(since => @time + since),
+    oom_kills: saved.oom_kills,
+    kills_outlived: saved.kills_outlived,
+    resumption: saved.resumption,
+  }
+}
+
+data SavedRecord { capacity: Capacity, samples: List<SavedSample> } where samples.size > 0
+
+data SavedSample {
+  at: Duration,
+  stat: Stat,
+  usage: Usage,
+  limits: Limits,
+  descriptors: Size?,
+  oom_adjustment: OomAdjustment,
+  is_pty_listed: Bool,
+  machine: Machine,
+  follows_break: Bool,
+}
+
+fn Origin.save_record(self, record: Record) -> SavedRecord {
+  samples = record.samples.map(sample => SavedSample {
+    at: sample.at - @time,
+    stat: sample.stat,
+    usage: sample.usage,
+    limits: sample.limits,
+    descriptors: sample.descriptors,
+    oom_adjustment: sample.oom_adjustment,
+    is_pty_listed: sample.is_pty_listed,
+    machine: sample.machine,
+    follows_break: sample.follows_break,
+  })
+
+  SavedRecord { capacity: record.capacity, samples }
+}
+
+fn Origin.load_record(self, saved: SavedRecord) -> Record {
+  samples = saved.samples.map(sample => Sample {
+    at: @time + sample.at,
+    stat: sample.stat,
+    usage: sample.usage,
+    limits: sample.limits,
+    descriptors: sample.descriptors,
+    oom_adjustment: sample.oom_adjustment,
+    is_pty_listed: sample.is_pty_listed,
+    machine: sample.machine,
+    follows_break: sample.follows_break,
+  })
+
+  Record.of(saved.capacity, samples) else panic("a saved record has a sample")
+}
+
+data SavedEnd { order: Int, earliest: Duration, noticed: Duration, date: Moment, status: Status? }
+
+fn Origin.save_end(self, end: End) -> SavedEnd {
+  SavedEnd {
+    order: end.order - @order,
+    earliest: end.earliest - @time,
+    noticed: end.noticed - @time,
+    date: end.date,
+    status: end.status,
+  }
+}
+
+fn Origin.load_end(self, saved: SavedEnd) -> End {
+  End {
+    order: @order + saved.order,
+    earliest: @time + saved.earliest,
+    noticed: @time + saved.noticed,
+    date: saved.date,
+    status: saved.status,
+  }
+}
+
+type SavedFate =
+  | running
+  | ended(SavedEnd)
+  | ended_unseen
+  | ended_in_break(SavedEnd)
+  | lost_in_restart
+  | unknown
+
+data SavedRelative { pid: Pid, label: Text, fate: SavedFate, mark: Mark? }
+
+fn Origin.save_relative(self, known: Relative?) -> SavedRelative? {
+  relative = try known
+  fate: SavedFate = match relative.fate {
+    :running => :running
+    :ended(end) => :ended(@save_end(end))
+    :ended_unseen => :ended_unseen
+    :ended_in_break(end) => :ended_in_break(@save_end(end))
+    :lost_in_restart => :lost_in_restart
+    :unknown => :unknown
+  }
+
+  SavedRelative { pid: relative.pid, label: relative.label, fate, mark: relative.mark }
+}
+
+fn Origin.load_relative(self, known: SavedRelative?) -> Relative? {
+  saved = try known
+  fate: Fate = match saved.fate {
+    :running => :running
+    :ended(end) => :ended(@load_end(end))
+    :ended_unseen => :ended_unseen
+    :ended_in_break(end) => :ended_in_break(@load_end(end))
+    :lost_in_restart => :lost_in_restart
+    :unknown => :unknown
+  }
+
+  Relative { pid: saved.pid, label: saved.label, fate, mark: saved.mark }
+}
