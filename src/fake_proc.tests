@@ -94,3 +94,9 @@ pub fn show_machine(oom_kills: Int = 0, available: Int = 600 * mib) {
   put("/proc/vmstat", "oom_kill {oom_kills}\n")
   put("/proc/meminfo", "MemTotal: {1000 * 1024} kB\nMemAvailable: {available / 1024} kB\n")
 }
+
+pub fn show_boot(id: Str, date: Moment) {
+  make_folder("/proc/sys/kernel/random")
+  put("/proc/sys/kernel/random/boot_id", "{id}\n")
+  put("/proc/stat", "cpu 1 2 3\nbtime {date.seconds()}\nprocesses 9\n")
+}

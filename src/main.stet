@@ -1,11 +1,13 @@
-// vanished [PID...] [--name NAME]... [--out FOLDER]
+// vanished [PID...] [--name NAME]... [--out FOLDER [--resume]]
 //
 // Watches processes that it didn't start, and writes an account of each one that disappears.
 import cli
+import error
 import io
 import sockets { SignalQueue }
 import system
 import ./inquest
+import ./journal { Journal }
 import ./messages { ErrorStream, Messages }
 import ./oom_ledger
 import ./outbox { Outbox }
@@ -22,14 +24,18 @@ data Options {
   pids: List<Pid>,          // the processes to watch
   names: List<Name>,        // watch every process with this name, now or later
   out: cli.File?,           // also save each account in this folder
+  resume: Bool,             // keep the watch in that folder, and take up the one that's there
   every: Interval = 500ms,  // the time between samples
   keep: Capacity = 120,     // how many samples to keep of each process
-} where not (pids.is_empty() and names.is_empty()), "give a PID or a --name to watch"
+}
+  where not (pids.is_empty() and names.is_empty()), "give a PID or a --name to watch",
+    not (resume and out is none), "--resume needs --out"
 
 Options is cli.Cli {
   pids as "PID",
   names as "--name NAME",
   out as "--out FOLDER",
+  resume as "--resume",
   every as "--every DURATION",
   keep as "--keep N"
 }
@@ -47,26 +53,40 @@ fn run(options: Options, signals: SignalQueue) -> u8 {
   claim before Watcher.watch(_, _) { options.out is none or io.save_new returned _ }
 
   var outbox = Outbox.open(options.out?.path()) catch e { return complain(1, "{e}") }
-  var watcher =
-    Watcher.new(Plan { names: options.names, interval: options.every, capacity: options.keep })
-  for pid in options.pids {
-    watcher.watch(pid) catch e {
-      return match e {
-        :not_running => complain(1, "can't find a running process with pid {pid}")
-        :refused(reason) => complain(1, "can't watch pid {pid}: {reason}")
-      }
-    }
+  var journal: Journal? = none
+  if options.resume and options.out is some(folder) {
+    journal = Journal.open(folder.path()) catch e { return complain(1, "{e}") }
   }
 
+  plan = Plan { names: options.names, interval: options.every, capacity: options.keep }
+  var watcher = Watcher.new(plan, journal)
   var has_failed = false
-  keep_watch(edit watcher, edit outbox, signals) catch e {
+  {
+    watch_pids(edit watcher, options.pids)
+    keep_watch(edit watcher, edit outbox, signals)
+  } catch e {
     _ = complain(1, "{e}")
     has_failed = true
   }
 
   // However the watch ended, the deaths that it saw get their accounts.
   for inquest in watcher.judge_all() { outbox.send(inquest) }
+  watcher.save(is_stopped: true)
   if has_failed { 1 } else if outbox.has_lost_any { 3 } else { 0 }
+}
+
+fn watch_pids(edit watcher: Watcher, pids: [Pid]) {
+  for pid in pids {
+    watcher.watch(pid) catch e {
+      watcher.announce()
+      fail error.other(match e {
+        :not_running => "can't find a running process with pid {pid}"
+        :refused(reason) => "can't watch pid {pid}: {system.unquoted_line(reason)}"
+      })
+    }
+  }
+
+  watcher.announce()
 }
 
 fn keep_watch(edit watcher: Watcher, edit outbox: Outbox, signals: SignalQueue) {

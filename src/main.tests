@@ -8,7 +8,7 @@ import tasks
 import unix
 import ./exits { Exits }
 import ./fake_exits { FakeExits }
-import ./fake_proc { FakeProcess, hide, mib, show, show_machine }
+import ./fake_proc { FakeProcess, hide, mib, show, show_boot, show_machine }
 import ./fake_streams { FakeStreams }
 import ./streams { Streams }
 
@@ -161,7 +161,10 @@ test "a pid that can't be watched is an error" {
 }
 
 test "a wrong command line is refused" {
-  expect watch(each("", "0", "kds", "40 --keep 1", "40 --every 0s"), () => {}) == 2
+  expect watch(
+    each("", "0", "kds", "40 --keep 1", "40 --every 0s", "--name kds --resume"),
+    () => {},
+  ) == 2
 }
 
 // Watches a process that's given by `at_step` for each tenth of a second, and ends after the last.
@@ -1112,4 +1115,136 @@ test "a wait that fails is an error, and not a death" {
   start(FakeProcess { pid: 40 })
   Exits.wait.answer_next(:malformed)
   expect watch("40", () => {}) == 1 and output() == "" and logged("broke off") == 1
+}
+
+// The rest of these tests are of --resume.
+
+const resuming = "--name kds --out accounts --resume"
+const watch_file = "accounts/.watch"
+
+fn boot(id: Str = "first", date: Moment = Moment.epoch()) {
+  show_boot(id, date)
+  show_machine()
+  start(FakeProcess { pid: 1, name: "init", parent: 0 })
+  Fs.files["/proc/uptime"] = copy "60.00 0.00\n".bytes
+}
+
+// Lets time pass, with the machine's uptime keeping up.
+fn run_for(time: Duration) {
+  deadline = Clock.monotonic() + time
+  while Clock.monotonic() < deadline {
+    since = Clock.monotonic()
+    pass(min(deadline - since, 100ms))
+    uptime = Fs.files["/proc/uptime"].cut(' ').0.to_float() else panic("it's a number")
+    elapsed = (Clock.monotonic() - since).float_seconds()
+    Fs.files["/proc/uptime"] = copy "{(uptime + elapsed).to_fixed(3)} 0.00\n".bytes
+  }
+}
+
+// Runs the watcher beside a story, and stops it afterward. Returns its exit code.
+fn run_until_stop(story: fn(), arguments: Str = resuming) -> u8 {
+  Env.arguments = arguments.words().map(word => "{word}")
+  (exit_code, _) = tasks.all(
+    () => main(),
+    () => {
+      run_for(300ms)
+      story()
+      stop()
+    },
+  )
+
+  // The kernel closes what a process leaves open, and nobody gets a signal that came too late.
+  Exits.pidfds = Map()
+  Exits.ready = []
+  Signals.timed = []
+  Signals.scheduled = []
+  exit_code
+}
+
+fn folder_names() -> List<Text> { folder_contents().map(((name, _)) => name).sorted() }
+
+// Lets that time pass, and returns the times in it at which the hidden file changed.
+fn saves_during(time: Duration) -> List<Duration> {
+  var saved = copy Fs.files[watch_file], times = List<Duration>()
+  started = Clock.monotonic()
+  while Clock.monotonic() - started < time {
+    run_for(10ms)
+    if Fs.files[watch_file] != saved {
+      saved = Fs.files[watch_file]
+      times.push(Clock.monotonic() - started)
+    }
+  }
+
+  times
+}
+
+test "samples alone are saved every 2 to 5 seconds, and the file stops growing" {
+  boot()
+  start(FakeProcess { pid: 40 })
+  expect run_until_stop(() => {
+    run_for(5s)
+    size = Fs.files[watch_file].size
+    times = saves_during(20s)
+    expect times.size >= 4 and Fs.files[watch_file].size <= size + 8
+    for at in 1..times.size { expect 2s <= times[at] - times[at - 1] <= 4s }
+  }, "{resuming} --every 100ms --keep 5") == 0
+
+  expect folder_names() == [".watch"]
+}
+
+test "a new process, a death and a late status are saved at once, and nothing if all is quiet" {
+  boot()
+  expect run_until_stop(() => {
+    start(FakeProcess { pid: 40 })
+    while logged("watching") == 0 { run_for(1ms) }
+    expect Fs.files[watch_file].contains("kds")
+
+    end(40, none)
+    expect saves_during(200ms).size == 1
+    for _, edit pidfd in Exits.pidfds {
+      if pidfd.pid == 40 { pidfd.wait_status = 11 }
+    }
+
+    expect saves_during(200ms).size == 1
+    run_for(5s)
+    expect saves_during(10s).is_empty()
+  }) == 0
+}
+
+test "a failure to save the watch is reported once, and the watcher goes on and keeps trying" {
+  boot()
+  start(FakeProcess { pid: 40 })
+  expect run_until_stop(() => {
+    Fs.denied = [watch_file]
+    start(FakeProcess { pid: 41, name: "kds" })
+    expect saves_during(10s).is_empty() and logged("watching kds (pid 41)") == 1
+    Fs.denied = []
+    expect saves_during(2500ms).size > 0
+  }) == 0
+
+  expect logged("can't save the watch") == 1
+}
+
+test "a second watcher is refused, even once the folder has been cleared away and made again" {
+  boot()
+  start(FakeProcess { pid: 40 })
+  expect run_until_stop(() => {
+    if each(false, true) {
+      io.remove_tree("accounts") catch e { panic("the fake disk failed: {e}") }
+      run_for(3s)
+    }
+
+    with Signals = FakeSignals.new() { expect main() == 1 }
+    expect logged("vanished: another watcher is resuming in accounts") == 1
+    end(40, 0)
+    run_for(2s)
+  }) == 0
+
+  expect causes() == own_exit and logged("watching") == 1
+}
+
+test "the watcher won't resume if it couldn't tell that the machine had restarted" {
+  boot()
+  Fs.denied = [each("/proc/sys/kernel/random/boot_id", "/proc/stat", "/proc/uptime")]
+  expect run_until_stop(() => {}) == 1 and logged("can't tell when the machine booted") == 1
 }

@@ -104,6 +104,16 @@ pub fn Ledger.share(edit self, suspect: Suspect, others: [Suspect]) -> Share {
   :granted(chosen)
 }
 
+// Returns the part that's about the kills after the count had reached one of these.
+pub fn Ledger.after(self, counts: [Size]) -> Ledger {
+  claim every kill in @used { result.used.has(kill) == counts.any(count => count < kill) }
+
+  var part = copy self
+  part.used.retain(kill => counts.any(count => count < kill))
+  part.passed_over.retain(rival => counts.any(count => count < rival.kills_after))
+  part
+}
+
 // Says what's left for a suspect that died unseen. No kill can prove that, so it takes none.
 pub fn Ledger.left_for(self, suspect: Suspect) -> Share {
   claim result is not :granted(_)

@@ -47,6 +47,24 @@ fn machine_memory() -> MachineMemory? {
 
 pub fn machine() -> Machine { Machine { oom_kills: oom_kills(), memory: machine_memory() } }
 
+// The id is new at each boot, and a change of the clock only moves the date.
+pub data Boot { id: Text, date: Moment }
+
+fn read_parsed<T: Owned>(path: Path, parse: fn(Str) -> T?) -> T {
+  parse(read_text(path)) else fail io.error(path, :invalid)
+}
+
+pub fn boot() -> Boot {
+  Boot {
+    id: read_parsed("/proc/sys/kernel/random/boot_id", text => copy try text.words().first()),
+    date: read_parsed("/proc/stat", text => proc_text.parse_boot_date(text)),
+  }
+}
+
+pub fn uptime() -> Duration {
+  read_parsed("/proc/uptime", text => proc_text.parse_uptime(text))
+}
+
 // Returns none if it can't be read, for any reason.
 pub fn stat(pid: Pid) -> Stat? {
   proc_text.parse_stat(io.read("/proc/{pid}/stat") catch _ { return none })

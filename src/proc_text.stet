@@ -171,3 +171,14 @@ pub fn parse_machine_memory(text: Str) -> MachineMemory? {
 
 // Returns the count of out-of-memory kills since boot, from /proc/vmstat.
 pub fn parse_oom_kills(text: Str) -> Size? { number_after(text, "oom_kill ") }
+
+// Returns the time of the boot, in whole seconds by the clock as it's now set, from /proc/stat.
+pub fn parse_boot_date(text: Str) -> Moment? {
+  words = try words_after(text, "btime ")
+  Moment.checked_from_seconds(try (try words.first()).to_int())
+}
+
+// Returns the time since the boot, from /proc/uptime.
+pub fn parse_uptime(text: Str) -> Duration? {
+  Duration.from_float_seconds(try (try text.words().first()).to_float())
+}

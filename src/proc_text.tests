@@ -104,3 +104,10 @@ test "a damaged file doesn't crash a parser" (position: u16, new_byte: u8?) {
   _ = parse_usage(text.utf8_lossy())
   _ = parse_limits(text.utf8_lossy())
 }
+
+test "the boot's date and the uptime" {
+  expect parse_boot_date("cpu  5 0\nbtime 1799462989\nprocesses 9\n")
+    == Moment.from_seconds(1799462989)
+  expect parse_uptime("52.25 189.49\n") == 52250ms
+  expect parse_boot_date("cpu  5 0\n") is none and parse_uptime(each("", "soon", "inf")) is none
+}

@@ -18,6 +18,23 @@ pub data Snapshot {
   ledger: Ledger,
 }
 
+// Leaves out the kills that none of these processes could have had. One that's watched later is
+// seen alive after them all, so what's saved needn't grow with time.
+pub fn Snapshot.new(
+  take living: List<Living>,
+  take deaths: List<Death>,
+  take suspects: List<Suspect>,
+  ledger: Ledger,
+) -> Snapshot {
+  counts = living.filter_map(process => kills_survived(process.record, process.kills_outlived))
+    + deaths.filter_map(death => kills_survived(death.record, death.kills_outlived))
+  Snapshot { living, deaths, suspects, ledger: ledger.after(counts) }
+}
+
+fn kills_survived(record: Record, kills_outlived: Size) -> Size? {
+  max(try record.latest().machine.oom_kills, kills_outlived)
+}
+
 // A monotonic time and the order of an end mean nothing to another run, so they're saved as
 // distances from an origin: the time of the snapshot, and the order that the next end would get.
 pub data Origin { time: MonotonicTime, order: Int }

@@ -31,7 +31,8 @@ pub type Search = running(FollowId) | gone(End) | unsure(reason: Text)
 
 pub type Tracker {
   followed: Map<Int, Followed>,
-  ends_seen: Int,
+  pub readonly ends_seen: Int,
+  pub readonly statuses_captured: Int = 0,
   pub readonly heard_at: MonotonicTime,  // when the kernel last told us of any ends
 }
 
@@ -159,6 +160,7 @@ fn Tracker.capture_statuses(edit self) {
     if edit process.end is some(end) and end.status is none {
       if @heard_at - end.noticed <= settling_time * 2 {
         end.status = capture_status(id, process.mark)
+        if end.status is not none { @statuses_captured += 1 }
       }
     }
   }

@@ -180,3 +180,16 @@ pub fn Watched.suspect(self, tracker: Tracker, machine: Machine) -> Suspect? {
     has_sigkill: true,
   )
 }
+
+pub fn Watched.living(self, tracker: Tracker) -> Living {
+  Living {
+    identity: @identity,
+    serial: tracker.mark_of(@id).serial,
+    record: @record,
+    dying: @gap.dying,
+    kills_outlived: @gap.kills_outlived,
+    parent: @parent?.current(tracker),
+    former_parent: @former_parent?.current(tracker),
+    leader: @leader?.current(tracker),
+  }
+}

@@ -2,13 +2,15 @@
 import system
 import ./death { Death }
 import ./inquest { Inquest }
+import ./journal { Journal }
 import ./messages
-import ./oom_ledger { Ledger }
+import ./oom_ledger { Ledger, Suspect }
 import ./probe
 import ./proc_text { Pid }
 import ./record { Capacity }
+import ./snapshot { Snapshot }
 import ./tracker { Tracker, settling_time }
-import ./watched { Watched }
+import ./watched { Living, Watched }
 
 pub data Plan { names: List<Text>, interval: Duration, capacity: Capacity }
 
@@ -20,12 +22,14 @@ const count_interval = 1s
 
 pub type Watcher {
   plan: Plan,
+  journal: Journal?,
   tracker: Tracker,
   ledger: Ledger,
   processes: Map<Pid, Watched>,
   next_sample: MonotonicTime,
   oom_kills: Size?,
   counted_at: MonotonicTime,
+  announcements: List<Text> = [],
   last_complaints: Set<Text> = Set(),
 }
   claim every pid, process in @processes { process.identity.pid == pid }
@@ -35,11 +39,12 @@ pub type Watcher {
     every kill in old @ledger.used { @ledger.used.has(kill) }
   }
 
-pub fn Watcher.new(take plan: Plan) -> Watcher {
+pub fn Watcher.new(take plan: Plan, take journal: Journal?) -> Watcher {
   // Names are looked for at once.
   next_sample = Clock.monotonic() + if plan.names.is_empty() { plan.interval } else { 0s }
   Watcher {
     plan,
+    journal,
     tracker: Tracker.new(),
     ledger: Ledger.new(),
     processes: Map(),
@@ -52,8 +57,40 @@ pub fn Watcher.new(take plan: Plan) -> Watcher {
 pub fn Watcher.watch(edit self, pid: Pid) {
   if @processes.has(pid) { return }
   process = Watched.start(edit @tracker, pid, @plan.capacity, probe.machine())
-  messages.tell("watching {system.unquoted_line(process.label())}")
+  @announcements.push("watching {process.label()}")
   @processes[pid] = process
+}
+
+// Says which processes are newly watched. They're saved first, so whoever hears it can rely on it.
+pub fn Watcher.announce(edit self) {
+  if @announcements.is_empty() { return }
+  @save()
+  for line in replace(edit @announcements, []) { messages.tell("{system.unquoted_line(line)}") }
+}
+
+fn Watcher.suspects(self) -> List<Suspect> {
+  machine = probe.machine()
+  @processes.filter_map((_, process) => process.suspect(@tracker, machine))
+}
+
+fn Watcher.snapshot(self) -> Snapshot {
+  var living = List<Living>(), deaths = List<Death>()
+  for _, process in @processes {
+    match process.death(@tracker) {
+      some(death) => deaths.push(death)
+      none => living.push(process.living(@tracker))
+    }
+  }
+
+  suspects = if deaths.is_empty() { List<Suspect>() } else { @suspects() }
+  Snapshot.new(living, deaths, suspects, @ledger)
+}
+
+// Does nothing without --resume.
+pub fn Watcher.save(edit self, is_stopped: Bool = false) {
+  if @journal is none { return }
+  snapshot = @snapshot()
+  if edit @journal is some(journal) { journal.save(snapshot, @tracker.ends_seen, is_stopped) }
 }
 
 // Starts to watch each new process that has one of the plan's names. What fails is tried again next
@@ -71,6 +108,7 @@ fn Watcher.watch_named(edit self) {
     }
   }
 
+  @announce()
   for complaint in complaints.difference(@last_complaints) {
     messages.tell("{system.unquoted_line(complaint)}")
   }
@@ -83,6 +121,7 @@ pub fn Watcher.has_work(self) -> Bool { not (@processes.is_empty() and @plan.nam
 // Takes the samples that are due, and then waits a short while for a process to end.
 pub fn Watcher.step(edit self) {
   if Clock.monotonic() >= @next_sample or @has_new_kill() { @sample_all() }
+  heard = (@tracker.ends_seen, @tracker.statuses_captured)
   @tracker.wait((@next_sample - Clock.monotonic()).clamp(0s, longest_step))
 
   for _, edit process in @processes {
@@ -92,6 +131,9 @@ pub fn Watcher.step(edit self) {
       process.note_end()
     }
   }
+
+  has_news = (@tracker.ends_seen, @tracker.statuses_captured) != heard
+  if has_news or @journal?.is_due() == true { @save() }
 }
 
 // A new kill brings the samples forward, to show which processes survived it.
@@ -110,6 +152,7 @@ fn Watcher.sample_all(edit self) {
     if @tracker.end_of(process.id) is none { process.sample(edit @tracker, machine) }
   }
 
+  if edit @journal is some(journal) and not @processes.is_empty() { journal.note_samples() }
   if not @plan.names.is_empty() { @watch_named() }
 }
 
@@ -204,8 +247,7 @@ fn Watcher.judge_until(edit self, cutoff: MonotonicTime) -> List<Inquest> {
   deaths = @due_deaths(cutoff)
   if deaths.is_empty() { return [] }
 
-  machine = probe.machine()
-  var suspects = @processes.filter_map((_, process) => process.suspect(@tracker, machine))
+  var suspects = @suspects()
   var inquests = List<Inquest>()
   spec due = deaths
   for at, death in take deaths {
