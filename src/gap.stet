@@ -21,6 +21,11 @@ pub type Gap {
 
 pub fn Gap.new() -> Gap { Gap {} }
 
+// Carries on from what an earlier run had learned.
+pub fn Gap.resume(resumption: Resumption, dying: Dying?, kills_outlived: Size) -> Gap {
+  Gap { resumption, dying, kills_outlived }
+}
+
 // Notes the machine's count of out-of-memory kills, at a time when the process couldn't be read.
 pub fn Gap.note_unreadable(edit self, kills: Size, now: MonotonicTime) {
   if @dying is none and kills > (@recent_counts.last()?.kills else @kills_outlived) {

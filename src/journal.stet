@@ -3,6 +3,7 @@ import bytes { Bytes }
 import crc
 import error
 import io
+import ./death { Restart }
 import ./messages
 import ./probe { Boot }
 import ./snapshot { Origin, SavedSnapshot, Snapshot }
@@ -36,7 +37,8 @@ pub type Journal {
   lock: FolderLock,
   boot: Boot,
   next_save: MonotonicTime,
-  is_behind: Bool = false,
+  // At first, the file may be damaged, or say that the watcher has stopped.
+  is_behind: Bool = true,
   is_failing: Bool = false,
 }
 
@@ -49,14 +51,34 @@ pub fn Journal.open(take folder: Path) -> Journal {
     fail error.other("can't resume in {io.error(folder, e.reason)}")
   }
 
-  boot = {
-    _ = probe.uptime()
-    probe.boot()
-  } catch e {
-    fail error.other("can't tell when the machine booted: {e}")
+  boot = probe.boot() catch e { fail error.other("can't tell when the machine booted: {e}") }
+  Journal { folder, lock, boot, next_save: Clock.monotonic() }
+}
+
+// What an earlier run left, and the restart of the machine that has come since, if there was one.
+pub data Recovered { snapshot: Snapshot, restart: Restart? }
+
+// Returns none if there's nothing to take up.
+pub fn Journal.recover(self) -> Recovered? {
+  file = try (read_file<WatchFile>("{@folder}/.watch") catch e {
+    messages.tell("the saved watch is damaged, so it starts afresh: {e}")
+    return none
+  })
+
+  // The clock may have been changed, so it's only used if the uptime has begun again.
+  uptime = @boot.uptime
+  var restart: Restart? = none, age = max(uptime - file.uptime, 0s)
+  if file.boot_id != @boot.id {
+    restart = Restart {
+      booted: @boot.date,
+      stopped: if file.is_stopped { file.date } else { none },
+    }
+
+    age = max(Clock.now() - file.date, uptime)
   }
 
-  Journal { folder, lock, boot, next_save: Clock.monotonic() }
+  origin = Origin { time: @boot.seen_at - age, order: 0 }
+  Recovered { snapshot: file.snapshot.loaded(origin), restart }
 }
 
 pub fn Journal.note_samples(edit self) { @is_behind = true }
@@ -103,4 +125,12 @@ fn Journal.save_watch(self, snapshot: Snapshot, next_order: Int, is_stopped: Boo
 fn with_checksum(take contents: List<u8>) -> List<u8> {
   contents.put_be32(crc.crc32(0, contents))
   contents
+}
+
+// Returns none if there's no such file.
+fn read_file<T: Bytes<bytes.Anywhere> + Owned>(path: Path) -> T? {
+  saved = io.read(path) catch io.Error { reason: :missing, .. } { return none }
+  contents = saved.slice(0, saved.size - 4) else fail io.error(path, :invalid)
+  if saved.be32(contents.size) != crc.crc32(0, contents) { fail io.error(path, :invalid) }
+  bytes.try_decode<T>(contents) else fail io.error(path, :invalid)
 }

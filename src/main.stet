@@ -15,8 +15,8 @@ import ./proc_text { Pid }
 import ./record { Capacity }
 import ./watcher { Plan, Watcher }
 
-// Every death is judged in one place, against one ledger of out-of-memory kills.
-claim never uses inquest.hold except [watcher.Watcher.judge_until]
+// Every death is judged in one place, against the one ledger of out-of-memory kills for its boot.
+claim never uses inquest.hold except [watcher.judge_each]
 claim before oom_ledger.Ledger.new() { not oom_ledger.Ledger.new called }
 
 // Watches running processes, and says why each one disappears.
@@ -60,6 +60,8 @@ fn run(options: Options, signals: SignalQueue) -> u8 {
 
   plan = Plan { names: options.names, interval: options.every, capacity: options.keep }
   var watcher = Watcher.new(plan, journal)
+  watcher.report(watcher.resume(), edit outbox)
+
   var has_failed = false
   {
     watch_pids(edit watcher, options.pids)
@@ -70,7 +72,7 @@ fn run(options: Options, signals: SignalQueue) -> u8 {
   }
 
   // However the watch ended, the deaths that it saw get their accounts.
-  for inquest in watcher.judge_all() { outbox.send(inquest) }
+  watcher.report(watcher.judge_all(), edit outbox)
   watcher.save(is_stopped: true)
   if has_failed { 1 } else if outbox.has_lost_any { 3 } else { 0 }
 }
@@ -78,7 +80,7 @@ fn run(options: Options, signals: SignalQueue) -> u8 {
 fn watch_pids(edit watcher: Watcher, pids: [Pid]) {
   for pid in pids {
     watcher.watch(pid) catch e {
-      watcher.announce()
+      watcher.keep_up()
       fail error.other(match e {
         :not_running => "can't find a running process with pid {pid}"
         :refused(reason) => "can't watch pid {pid}: {system.unquoted_line(reason)}"
@@ -86,13 +88,13 @@ fn watch_pids(edit watcher: Watcher, pids: [Pid]) {
     }
   }
 
-  watcher.announce()
+  watcher.keep_up()
 }
 
 fn keep_watch(edit watcher: Watcher, edit outbox: Outbox, signals: SignalQueue) {
   while watcher.has_work() and outbox.is_usable() and not is_asked_to_stop(signals) {
     watcher.step()
-    for inquest in watcher.judge_settled() { outbox.send(inquest) }
+    watcher.report(watcher.judge_settled() + watcher.settle_doubts(), edit outbox)
   }
 
   watcher.linger()

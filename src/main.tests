@@ -1144,13 +1144,13 @@ fn run_for(time: Duration) {
 // Runs the watcher beside a story, and stops it afterward. Returns its exit code.
 fn run_until_stop(story: fn(), arguments: Str = resuming) -> u8 {
   Env.arguments = arguments.words().map(word => "{word}")
-  (exit_code, _) = tasks.all(
-    () => main(),
+  (_, exit_code) = tasks.all(
     () => {
       run_for(300ms)
       story()
       stop()
     },
+    () => main(),
   )
 
   // The kernel closes what a process leaves open, and nobody gets a signal that came too late.
@@ -1247,4 +1247,177 @@ test "the watcher won't resume if it couldn't tell that the machine had restarte
   boot()
   Fs.denied = [each("/proc/sys/kernel/random/boot_id", "/proc/stat", "/proc/uptime")]
   expect run_until_stop(() => {}) == 1 and logged("can't tell when the machine booted") == 1
+}
+
+// Runs the watcher beside a story, and leaves the folder as a SIGKILL at the end of that would.
+fn run_until_kill(story: fn(), arguments: Str = resuming) {
+  var left = folder_contents()
+  _ = run_until_stop(() => {
+    story()
+    left = folder_contents()
+  }, arguments)
+
+  Fs.files.retain((path, _) => not path.starts_with("accounts/"))
+  for (name, contents) in left { Fs.files["accounts/{name}"] = contents }
+  Streams.output = ""
+}
+
+// Watches these displays for 7 seconds, and is killed once the story is over.
+fn watch_until_kill(displays: [FakeProcess], story: fn()) {
+  boot()
+  for display in displays { start(display) }
+  run_until_kill(() => {
+    run_for(7s)
+    story()
+  })
+
+  Streams.messages = []
+}
+
+fn restart_machine(booted_in: Duration = 0s) {
+  for pid in Exits.running.keys() { end(pid, none) }
+  Exits.ended = []
+  boot("boot {Random.below(1 << 60)}", Clock.now() + booted_in)
+}
+
+// The saved accounts, in the order of their names.
+fn saved_accounts() -> List<Text> {
+  folder_contents().sorted().filter_map(((name, contents)) => {
+    if name.starts_with(".") { none } else { contents.utf8_lossy() }
+  })
+}
+
+fn expect_one_account(phrases: [Str]) -> Text {
+  accounts = saved_accounts()
+  expect accounts.size == 1
+  for phrase in phrases { expect accounts[0].contains(phrase) }
+  accounts[0]
+}
+
+// The age of each sample that an account shows, in seconds.
+fn sample_ages(account: Str) -> List<F64> {
+  account.lines().filter_map(line => line.trim().cut(' ').0.to_float())
+}
+
+const power_cut = "Cause: probably a power cut or a restart of the machine.\n"
+
+test "a display that's still running is taken up, and its record goes on" {
+  watch_until_kill([FakeProcess { pid: 40 }], () => {})
+  run_for(10s)
+  expect run_until_stop(
+    () => {
+      expect Streams.messages == ["still watching kds (pid 40)"] and saved_accounts().is_empty()
+      run_for(1s)
+      end(40, sigterm)
+      run_for(2s)
+    },
+    each(resuming, "--name other --out accounts --resume", "40 --out accounts --resume"),
+  ) == 0
+
+  account = expect_one_account(["vanished at", "Exit status: killed by SIGTERM"])
+  expect not account.contains("Machine restart") and 18.0 < sample_ages(account)[0] < 21.0
+}
+
+test "a death that was seen gets its account at the next start, and only then" {
+  watch_until_kill([FakeProcess { pid: 40 }], () => {
+    end(40, 11)
+    run_for(500ms)
+  })
+
+  expect saved_accounts().is_empty()
+  if each(false, true) { restart_machine() }
+  for _ in 0..2 {
+    expect run_until_stop(() => {}) == 0
+    account = expect_one_account([
+      "vanished at 2027-03-01T09:00:07Z\n",
+      "Exit status: killed by SIGSEGV",
+      "Cause: it crashed, as its exit status shows.",
+    ])
+    expect output() == "{account}\n" and not account.contains("Machine restart")
+    expect not Fs.files[watch_file].contains("kds")
+  }
+}
+
+test "a kill that's counted while the watcher is down is only a hint" {
+  watch_until_kill([FakeProcess { pid: 40 }], () => {
+    show(FakeProcess { pid: 40, memory: 120 * mib })
+    run_for(3s)
+  })
+
+  show_machine(1)
+  end(40, sigkill)
+  run_for(1m)
+  expect run_until_stop(() => {}) == 0
+  account = expect_one_account([
+    "kds (pid 40) vanished between 2027-03-01T09:00:10Z and 2027-03-01T09:01:11Z, while the",
+    "Exit status: not captured",
+    "Cause: unknown.",
+    "Out-of-memory kill: possible\n  for: the machine counted a kill meanwhile",
+    "its parent, init (pid 1), outlived it",
+    "Machine restart: unlikely",
+  ])
+  expect folder_names() == [".watch", "2027-03-01T090010Z-pid40.txt"]
+  expect sample_ages(account).last() == 0.0
+}
+
+test "no process survives a restart, and its kills and relatives aren't compared" {
+  watch_until_kill([FakeProcess { pid: 40 }], () => {})
+  restart_machine()
+  show_machine(1)
+  start(FakeProcess { pid: 40 })
+  expect run_until_stop(() => {}) == 0 and Streams.messages == ["watching kds (pid 40)"]
+  _ = expect_one_account([
+    "Machine restart: well supported",
+    power_cut,
+    "count of kills began again",
+    "its parent, init (pid 1), can't be traced",
+  ])
+}
+
+test "after a stop in good order, a restart is the cause only if it came soon afterward" {
+  boot()
+  start(FakeProcess { pid: 40 })
+  expect run_until_stop(() => run_for(7s)) == 0
+  delay = each(1m, 1h, -1h)
+  restart_machine(booted_in: delay)
+  expect run_until_stop(() => {}) == 0
+  _ = expect_one_account(
+    if delay == 1m {
+      [power_cut, "Machine restart: well"]
+    } else {
+      ["Cause: unknown.", "Machine restart: possible"]
+    }
+  )
+}
+
+test "a display that can't be read at the start isn't taken for dead" {
+  Exits.has_serials = each(true, false)
+  watch_until_kill([FakeProcess { pid: 40 }], () => {})
+  hide(40)
+  expect run_until_stop(() => {
+    run_for(5s)
+    expect saved_accounts().is_empty() and logged("can't be read") == 1
+    show(FakeProcess { pid: 40 })
+    run_for(2s)
+    end(40, sigterm)
+    run_for(2s)
+  }) == 0
+
+  _ = expect_one_account(["vanished at", "Exit status: killed by SIGTERM"])
+  expect logged("watching") == 1 and logged("still watching kds (pid 40)") == 1
+}
+
+test "damaged files are reported, and the watcher starts afresh" {
+  watch_until_kill([FakeProcess { pid: 40 }], () => {})
+  damage = each(0..4)
+  edit saved = Fs.files[watch_file]
+  match damage {
+    0 => saved = copy "rubbish".bytes
+    1 => saved.clear()
+    2 => saved.truncate(saved.size - 1)
+    else => saved = saved.replace("kds", "kdt")
+  }
+
+  expect run_until_stop(() => {}) == 0 and saved_accounts().is_empty()
+  expect logged("damaged") == 1 and Streams.messages[1..] == ["watching kds (pid 40)"]
 }

@@ -104,6 +104,15 @@ pub fn Ledger.share(edit self, suspect: Suspect, others: [Suspect]) -> Share {
   :granted(chosen)
 }
 
+// Adds what an earlier run had shared out, since the machine booted.
+pub fn Ledger.take_over(edit self, earlier: Ledger) {
+  claim every kill in old @used { @used.has(kill) }
+  claim every kill in earlier.used { @used.has(kill) }
+
+  @used.add_all(earlier.used)
+  @passed_over.extend(earlier.passed_over)
+}
+
 // Returns the part that's about the kills after the count had reached one of these.
 pub fn Ledger.after(self, counts: [Size]) -> Ledger {
   claim every kill in @used { result.used.has(kill) == counts.any(count => count < kill) }

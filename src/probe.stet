@@ -48,7 +48,7 @@ fn machine_memory() -> MachineMemory? {
 pub fn machine() -> Machine { Machine { oom_kills: oom_kills(), memory: machine_memory() } }
 
 // The id is new at each boot, and a change of the clock only moves the date.
-pub data Boot { id: Text, date: Moment }
+pub data Boot { id: Text, date: Moment, uptime: Duration, seen_at: MonotonicTime }
 
 fn read_parsed<T: Owned>(path: Path, parse: fn(Str) -> T?) -> T {
   parse(read_text(path)) else fail io.error(path, :invalid)
@@ -58,6 +58,8 @@ pub fn boot() -> Boot {
   Boot {
     id: read_parsed("/proc/sys/kernel/random/boot_id", text => copy try text.words().first()),
     date: read_parsed("/proc/stat", text => proc_text.parse_boot_date(text)),
+    uptime: uptime(),
+    seen_at: Clock.monotonic(),
   }
 }
 

@@ -22,7 +22,7 @@ pub fn Fate.end(self) -> End? {
 // One that's running has a mark, by which a later run can find it.
 pub data Relative { pid: Pid, label: Text, fate: Fate, mark: Mark? = none }
 
-type Link = followed(FollowId) | already_ended | not_followed
+type Link = followed(FollowId) | known(Fate)
 
 pub type FollowedRelative { pub readonly pid: Pid, label: Text, link: Link }
 
@@ -30,14 +30,44 @@ pub fn follow(edit tracker: Tracker, pid: Pid) -> FollowedRelative {
   stat = probe.stat(pid)
   label = stat.map(found => words.process(found.name, pid)) else "pid {pid}"
   id = tracker.follow(pid, stat?.start_time) catch _ {
-    return FollowedRelative { pid, label, link: :not_followed }  // The account will say so.
+    return FollowedRelative { pid, label, link: :known(:unknown) }  // The account will say so.
   }
 
   FollowedRelative {
     pid,
     label,
-    link: if id is some(found) { :followed(found) } else { :already_ended },
+    link: if id is some(found) { :followed(found) } else { :known(:ended_unseen) },
   }
+}
+
+// Follows a relative again after a break. If it was running, that was at `last_seen`.
+pub fn Relative.resume(self, edit tracker: Tracker, last_seen: MonotonicTime) -> FollowedRelative {
+  link: Link = match @mark.map(mark => tracker.find(mark, last_seen)) {
+    none => :known(@fate)
+    some(:running(id)) => :followed(id)
+    some(:gone(end)) => :known(:ended_in_break(end))
+    some(:unsure(_)) => :known(:unknown)
+  }
+
+  FollowedRelative { pid: @pid, label: @label, link }
+}
+
+// Returns what has become of it since, without going on following it.
+pub fn Relative.after_break(self, edit tracker: Tracker, last_seen: MonotonicTime) -> Relative {
+  followed = @resume(edit tracker, last_seen)
+  relative = followed.current(tracker)
+  release(edit tracker, followed)
+  relative
+}
+
+pub fn Relative.after_restart(self) -> Relative {
+  if @fate == :running { Relative { ..self, fate: :lost_in_restart, mark: none } } else { self }
+}
+
+// An orphan gets a new parent at once. Unless that one has ended too, the old one is of more
+// interest.
+pub fn parent_of_interest(take parent: Relative?, take former: Relative?) -> Relative? {
+  if parent?.fate.end() is not none { parent } else { former else parent }
 }
 
 pub fn release(edit tracker: Tracker, relative: FollowedRelative?) {
@@ -47,8 +77,7 @@ pub fn release(edit tracker: Tracker, relative: FollowedRelative?) {
 pub fn FollowedRelative.current(self, tracker: Tracker) -> Relative {
   fate: Fate = match @link {
     :followed(id) => if tracker.end_of(id) is some(end) { :ended(end) } else { :running }
-    :already_ended => :ended_unseen
-    :not_followed => :unknown
+    :known(settled) => settled
   }
 
   mark = if @link is :followed(id) and fate == :running { tracker.mark_of(id) } else { none }

@@ -70,6 +70,7 @@ data SavedLiving {
   identity: Identity,
   serial: Int?,
   record: SavedRecord,
+  sampled_on: Moment,
   dying: (Duration, Size?)?,
   kills_outlived: Size,
   parent: SavedRelative?,
@@ -82,6 +83,7 @@ fn Origin.save_living(self, process: Living) -> SavedLiving {
     identity: process.identity,
     serial: process.serial,
     record: @save_record(process.record),
+    sampled_on: process.sampled_on,
     dying: process.dying.map(dying => (dying.seen_at - @time, dying.oom_kills)),
     kills_outlived: process.kills_outlived,
     parent: @save_relative(process.parent),
@@ -95,6 +97,7 @@ fn Origin.load_living(self, saved: SavedLiving) -> Living {
     identity: saved.identity,
     serial: saved.serial,
     record: @load_record(saved.record),
+    sampled_on: saved.sampled_on,
     dying: saved.dying.map(((seen_at, oom_kills)) => Dying { seen_at: @time + seen_at, oom_kills }),
     kills_outlived: saved.kills_outlived,
     parent: @load_relative(saved.parent),

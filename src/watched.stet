@@ -1,21 +1,22 @@
 // One process under watch.
 import system
-import ./death { Death }
-import ./gap { Dying, Gap }
+import ./death { Death, Restart, Unseen }
+import ./gap { Dying, Gap, Resumption }
 import ./messages
 import ./oom_clues
 import ./oom_ledger { Suspect }
-import ./probe { Identity, Machine }
+import ./probe { Identity, Machine, Sample }
 import ./proc_text { Pid }
 import ./record { Capacity, Record }
 import ./relatives { FollowedRelative, Relative }
-import ./tracker { FollowId, Tracker }
+import ./tracker { End, FollowId, Mark, Tracker }
 import ./words
 
 pub type Watched {
   pub readonly identity: Identity,
   pub readonly id: FollowId,
   record: Record,
+  sampled_on: Moment,  // the date of the latest sample
   gap: Gap = Gap.new(),
   parent: FollowedRelative? = none,
   former_parent: FollowedRelative? = none,
@@ -32,6 +33,7 @@ pub data Living {
   identity: Identity,
   serial: Int?,
   record: Record,
+  sampled_on: Moment,
   dying: Dying?,
   kills_outlived: Size,
   parent: Relative?,
@@ -60,7 +62,13 @@ pub fn Watched.start(
     fail CannotWatch.not_running
   }
 
-  var process = Watched { identity, id, record: Record.new(capacity, first) }
+  var process = Watched {
+    identity,
+    id,
+    record: Record.new(capacity, first),
+    sampled_on: Clock.now(),
+  }
+
   process.follow_relatives(edit tracker)
   process
 }
@@ -93,7 +101,8 @@ pub fn Watched.label(self) -> Text { words.process(@record.latest().stat.name, @
 pub fn Watched.sample(edit self, edit tracker: Tracker, machine: Machine) {
   match probe.look(@identity, machine) {
     :alive(sample) => {
-      @record.add(sample)
+      @record.add(Sample { ..sample, follows_break: @gap.resumption is not none })
+      @sampled_on = Clock.now()
       @gap = Gap.new()
       @follow_relatives(edit tracker)
       @unreadable_because = none
@@ -134,16 +143,11 @@ fn Watched.report_visibility(edit self) {
 pub fn Watched.note_end(edit self) {
   if replace(edit @is_end_noted, true) { return }
   @oom_kills_at_end = probe.oom_kills()
-  latest = @record.latest()
-  @is_terminal_gone = latest.is_pty_listed and probe.is_pty_listed(latest.stat.terminal) == false
+  @is_terminal_gone = has_terminal_closed(@record.latest())
 }
 
-// An orphan gets a new parent at once. Unless that one has ended too, the old one is of more
-// interest.
-fn Watched.parent_of_interest(self, tracker: Tracker) -> Relative? {
-  parent = @parent?.current(tracker)
-  if parent?.fate is some(:ended(_)) { return parent }
-  @former_parent?.current(tracker) else parent
+fn has_terminal_closed(latest: Sample) -> Bool {
+  latest.is_pty_listed and probe.is_pty_listed(latest.stat.terminal) == false
 }
 
 pub fn Watched.death(self, tracker: Tracker) -> Death? {
@@ -157,12 +161,16 @@ pub fn Watched.death(self, tracker: Tracker) -> Death? {
     start_time: @identity.start_time,
     record: @record,
     end,
-    parent: @parent_of_interest(tracker),
+    parent: relatives.parent_of_interest(
+      @parent?.current(tracker),
+      @former_parent?.current(tracker),
+    ),
     leader: @leader?.current(tracker),
     is_terminal_gone: @is_terminal_gone,
     dying_since: @gap.dying?.seen_at,
     oom_kills: if @gap.dying is some(dying) { dying.oom_kills } else { @oom_kills_at_end },
     kills_outlived: @gap.kills_outlived,
+    resumption: @gap.resumption,
   }
 }
 
@@ -186,10 +194,79 @@ pub fn Watched.living(self, tracker: Tracker) -> Living {
     identity: @identity,
     serial: tracker.mark_of(@id).serial,
     record: @record,
+    sampled_on: @sampled_on,
     dying: @gap.dying,
     kills_outlived: @gap.kills_outlived,
     parent: @parent?.current(tracker),
     former_parent: @former_parent?.current(tracker),
     leader: @leader?.current(tracker),
+  }
+}
+
+pub fn Living.mark(self) -> Mark {
+  Mark { pid: @identity.pid, start_time: @identity.start_time, serial: @serial }
+}
+
+// Takes up a process that the tracker has found still running.
+pub fn Living.resume(self, edit tracker: Tracker, id: FollowId, capacity: Capacity) -> Watched {
+  claim result.identity == @identity
+
+  last_seen = @record.latest().at
+  machine = probe.machine()
+  var process = Watched {
+    identity: @identity,
+    id,
+    record: Record.of(capacity, @record.samples) else panic("a record has a sample"),
+    sampled_on: @sampled_on,
+    gap: Gap.resume(Resumption { oom_kills: machine.oom_kills }, @dying, @kills_outlived),
+    parent: @parent.map(relative => relative.resume(edit tracker, last_seen)),
+    former_parent: @former_parent.map(relative => relative.resume(edit tracker, last_seen)),
+    leader: @leader.map(relative => relative.resume(edit tracker, last_seen)),
+  }
+
+  process.sample(edit tracker, machine)
+  process
+}
+
+// `end` is dated when it was found gone.
+fn Living.unseen_death(self, end: End, restart: Restart?) -> Death {
+  Death {
+    pid: @identity.pid,
+    start_time: @identity.start_time,
+    record: @record,
+    end: End { ..end, date: @sampled_on },
+    parent: none,
+    leader: none,
+    is_terminal_gone: false,
+    dying_since: @dying?.seen_at,
+    oom_kills: @dying?.oom_kills,
+    kills_outlived: @kills_outlived,
+    unseen: Unseen { found: end.date, restart },
+  }
+}
+
+// The death of a process that the tracker has found gone.
+pub fn Living.death_in_break(self, edit tracker: Tracker, end: End) -> Death {
+  latest = @record.latest()
+  Death {
+    ..@unseen_death(end, none),
+    parent: relatives.parent_of_interest(
+      @parent.map(relative => relative.after_break(edit tracker, latest.at)),
+      @former_parent.map(relative => relative.after_break(edit tracker, latest.at)),
+    ),
+    leader: @leader.map(relative => relative.after_break(edit tracker, latest.at)),
+    is_terminal_gone: has_terminal_closed(latest),
+    oom_kills: if @dying is some(dying) { dying.oom_kills } else { probe.oom_kills() },
+  }
+}
+
+// No process survives a restart, and nothing in /proc can be compared with what it had before.
+pub fn Living.death_in_restart(self, restart: Restart) -> Death uses Clock {
+  earliest = @record.latest().at
+  end = End { order: 0, earliest, noticed: Clock.monotonic(), date: Clock.now(), status: none }
+  Death {
+    ..@unseen_death(end, restart),
+    parent: relatives.parent_of_interest(@parent?.after_restart(), @former_parent?.after_restart()),
+    leader: @leader?.after_restart(),
   }
 }

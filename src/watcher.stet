@@ -2,9 +2,10 @@
 import system
 import ./death { Death }
 import ./inquest { Inquest }
-import ./journal { Journal }
+import ./journal { Journal, Recovered }
 import ./messages
 import ./oom_ledger { Ledger, Suspect }
+import ./outbox { Outbox }
 import ./probe
 import ./proc_text { Pid }
 import ./record { Capacity }
@@ -26,6 +27,7 @@ pub type Watcher {
   tracker: Tracker,
   ledger: Ledger,
   processes: Map<Pid, Watched>,
+  doubtful: Map<Pid, Living> = Map(),  // saved processes that haven't been found running or gone
   next_sample: MonotonicTime,
   oom_kills: Size?,
   counted_at: MonotonicTime,
@@ -54,17 +56,63 @@ pub fn Watcher.new(take plan: Plan, take journal: Journal?) -> Watcher {
   }
 }
 
+// Takes up what an earlier run saved, and judges the deaths in it, oldest first.
+pub fn Watcher.resume(edit self) -> List<Inquest> {
+  Recovered { snapshot, restart } = @journal?.recover() else return []
+  var deaths = snapshot.deaths.sorted_by(death => death.end.order)
+  living = snapshot.living.sorted_by(process => process.record.latest().at)
+  var inquests = if restart is some(found) {
+    // The machine numbers its kills from 1 again, so the old ledger ends with these deaths.
+    var ledger = snapshot.ledger
+    deaths += living.map(process => process.death_in_restart(found))
+    judge_each(deaths, edit ledger, snapshot.suspects)
+  } else {
+    @ledger.take_over(snapshot.ledger)
+    deaths += living.filter_map(process => @take_up(process))
+    judge_each(deaths, edit @ledger, snapshot.suspects)
+  }
+
+  inquests.sort_by(held => held.death.end.date.seconds())
+  inquests
+}
+
+// Watches a saved process again if it's still running, or returns its death if it's gone.
+fn Watcher.take_up(edit self, saved: Living) -> Death? {
+  pid = saved.identity.pid
+  was_doubtful = @doubtful.swap_remove(pid) is not none
+  match @tracker.find(saved.mark(), saved.record.latest().at) {
+    :gone(end) => return saved.death_in_break(edit @tracker, end)
+    :running(id) => {
+      process = saved.resume(edit @tracker, id, @plan.capacity)
+      @announcements.push("still watching {process.label()}")
+      @processes[pid] = process
+    }
+    :unsure(reason) => {
+      if not was_doubtful { @announcements.push("can't watch pid {pid} yet: {reason}") }
+      @doubtful[pid] = saved
+    }
+  }
+
+  none
+}
+
+// Looks again for the saved processes that are in doubt, and judges those that are gone.
+pub fn Watcher.settle_doubts(edit self) -> List<Inquest> {
+  deaths = @doubtful.values().filter_map(process => @take_up(process))
+  judge_each(deaths, edit @ledger, [])
+}
+
 pub fn Watcher.watch(edit self, pid: Pid) {
-  if @processes.has(pid) { return }
+  if @processes.has(pid) or @doubtful.has(pid) { return }
   process = Watched.start(edit @tracker, pid, @plan.capacity, probe.machine())
   @announcements.push("watching {process.label()}")
   @processes[pid] = process
 }
 
-// Says which processes are newly watched. They're saved first, so whoever hears it can rely on it.
-pub fn Watcher.announce(edit self) {
-  if @announcements.is_empty() { return }
-  @save()
+// Saves the watch if that's due, and then says which processes are newly watched. In that order,
+// whoever hears it can rely on their having been saved.
+pub fn Watcher.keep_up(edit self, has_news: Bool = false) {
+  if has_news or not @announcements.is_empty() or @journal?.is_due() == true { @save() }
   for line in replace(edit @announcements, []) { messages.tell("{system.unquoted_line(line)}") }
 }
 
@@ -74,7 +122,7 @@ fn Watcher.suspects(self) -> List<Suspect> {
 }
 
 fn Watcher.snapshot(self) -> Snapshot {
-  var living = List<Living>(), deaths = List<Death>()
+  var living = @doubtful.values(), deaths = List<Death>()
   for _, process in @processes {
     match process.death(@tracker) {
       some(death) => deaths.push(death)
@@ -108,7 +156,7 @@ fn Watcher.watch_named(edit self) {
     }
   }
 
-  @announce()
+  @keep_up()
   for complaint in complaints.difference(@last_complaints) {
     messages.tell("{system.unquoted_line(complaint)}")
   }
@@ -116,7 +164,9 @@ fn Watcher.watch_named(edit self) {
   @last_complaints = complaints
 }
 
-pub fn Watcher.has_work(self) -> Bool { not (@processes.is_empty() and @plan.names.is_empty()) }
+pub fn Watcher.has_work(self) -> Bool {
+  not (@processes.is_empty() and @doubtful.is_empty() and @plan.names.is_empty())
+}
 
 // Takes the samples that are due, and then waits a short while for a process to end.
 pub fn Watcher.step(edit self) {
@@ -132,8 +182,7 @@ pub fn Watcher.step(edit self) {
     }
   }
 
-  has_news = (@tracker.ends_seen, @tracker.statuses_captured) != heard
-  if has_news or @journal?.is_due() == true { @save() }
+  @keep_up(has_news: (@tracker.ends_seen, @tracker.statuses_captured) != heard)
 }
 
 // A new kill brings the samples forward, to show which processes survived it.
@@ -247,25 +296,59 @@ fn Watcher.judge_until(edit self, cutoff: MonotonicTime) -> List<Inquest> {
   deaths = @due_deaths(cutoff)
   if deaths.is_empty() { return [] }
 
-  var suspects = @suspects()
-  var inquests = List<Inquest>()
-  spec due = deaths
-  for at, death in take deaths {
-    // Each kill that's been blamed is in the ledger, so the next inquest can't be granted it.
-    invariant uses_new_kills(inquests, old @ledger, @ledger)
-    invariant every kill in old @ledger.used { @ledger.used.has(kill) }
-    invariant every held in inquests { (old self).has_heard_of(held.death) }
+  inquests = judge_each(deaths, edit @ledger, @suspects())
+  for at, death in deaths {
     invariant every pid: Pid {
-      judged = due[..at].count(one => one.pid == pid)
-      inquests.count(held => held.death.pid == pid) == judged
-        and @processes.has(pid) == ((old @processes).has(pid) and judged == 0)
+      @processes.has(pid)
+        == ((old @processes).has(pid) and deaths[..at].count(one => one.pid == pid) == 0)
     }
 
     process = @processes.swap_remove(death.pid) else panic("it was being watched")
     process.release(edit @tracker)
-    suspects.retain(suspect => suspect.pid != death.pid)
-    inquests.push(inquest.hold(death, edit @ledger, suspects))
   }
 
   inquests
+}
+
+// Holds an inquest on each death in turn. Each competes with the suspects that are still unjudged.
+fn judge_each(
+  take deaths: List<Death>,
+  edit ledger: Ledger,
+  take suspects: List<Suspect>,
+) -> List<Inquest> {
+  claim uses_new_kills(result, old ledger, ledger)
+  claim every kill in (old ledger).used { ledger.used.has(kill) }
+  claim every held in result {
+    any death in old deaths { death.pid == held.death.pid and death.end == held.death.end }
+  }
+
+  claim every pid: Pid {
+    result.count(held => held.death.pid == pid) == (old deaths).count(death => death.pid == pid)
+  }
+
+  var inquests = List<Inquest>()
+  for at, death in take deaths {
+    // Each kill that's been blamed is in the ledger, so the next inquest can't be granted it.
+    invariant uses_new_kills(inquests, old ledger, ledger)
+    invariant every kill in (old ledger).used { ledger.used.has(kill) }
+    invariant every held in inquests {
+      any one in old deaths { one.pid == held.death.pid and one.end == held.death.end }
+    }
+
+    invariant every pid: Pid {
+      inquests.count(held => held.death.pid == pid)
+        == (old deaths)[..at].count(one => one.pid == pid)
+    }
+
+    suspects.retain(suspect => suspect.pid != death.pid)
+    inquests.push(inquest.hold(death, edit ledger, suspects))
+  }
+
+  inquests
+}
+
+// Sends the accounts of these deaths, and saves the watch without them.
+pub fn Watcher.report(edit self, inquests: [Inquest], edit outbox: Outbox) {
+  for held in inquests { outbox.send(held) }
+  @keep_up(has_news: not inquests.is_empty())
 }
