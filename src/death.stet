@@ -10,6 +10,10 @@ import ./words
 // A watcher that takes longer than this to notice an end has been held up.
 pub const longest_delay = 1s
 
+// A random number that names one watched process in every run. After a restart of the machine, even
+// its pid and its start time can come again.
+pub type WatchId = distinct Int
+
 // A restart of the machine. `stopped` is when the watcher had stopped in good order, if it had.
 pub data Restart { booted: Moment, stopped: Moment? }
 
@@ -19,7 +23,7 @@ pub data Unseen { found: Moment, restart: Restart? }
 
 pub data Death {
   pid: Pid,
-  start_time: Size,
+  watch_id: WatchId,
   record: Record,
   end: End,
   parent: Relative?,

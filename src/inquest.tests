@@ -1,6 +1,6 @@
 // Tries each line between strong and weak evidence from both sides. The numbers are NOTES.md's.
 import ./account
-import ./death { Restart, Unseen }
+import ./death { Restart, Unseen, WatchId }
 import ./gap { Resumption }
 import ./probe { Machine, Sample }
 import ./proc_text { Limits, MachineMemory, Stat, Terminal, Usage }
@@ -62,7 +62,7 @@ fn death_after(samples: [Sample], status: Status?, unseen: Duration = 0s) -> Dea
 
   Death {
     pid: 40,
-    start_time: 500,
+    watch_id: WatchId(1),
     record,
     end: end_at(unseen, 1, status),
     parent: none,

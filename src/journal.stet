@@ -1,10 +1,17 @@
 // Keeps what the watcher knows in the accounts' folder, so that a later run can resume.
+//
+// .watch has the processes. A death's account goes into .judged first, with the name that it will
+// have, and from then on the process in .watch no longer counts. So wherever a run is cut off, the
+// next one either judges the death for the first time, or saves the same text under the same name.
+// .judged is a small file of its own so that accounts are still saved while .watch can't be.
 import bytes { Bytes }
 import crc
 import error
 import io
-import ./death { Restart }
+import ./death { Death, Restart, WatchId }
 import ./messages
+import ./oom_ledger { Ledger }
+import ./outbox
 import ./probe { Boot }
 import ./snapshot { Origin, SavedSnapshot, Snapshot }
 
@@ -24,6 +31,16 @@ data WatchFile {
 
 WatchFile is Bytes { is_saved = true }
 
+data Account { label: Text, stem: Text, text: Text, name: Text? = none, is_reported: Bool = false }
+
+data JudgedFile {
+  watch_ids: Set<WatchId> = Set(),  // the judged processes that .watch may still have
+  accounts: List<Account> = [],     // those that may not have been saved yet
+  ledger: (Text, Ledger)? = none,   // a boot's id, and its ledger after the latest verdict
+}
+
+JudgedFile is Bytes { is_saved = true }
+
 // The lock is on the folder itself, so it leaves no file, and the kernel drops it at a kill.
 type FolderLock { _lock: io.Lock, folder: io.Stat }
 
@@ -36,6 +53,8 @@ pub type Journal {
   folder: Path,
   lock: FolderLock,
   boot: Boot,
+  judged: JudgedFile = JudgedFile {},
+  is_judged_stale: Bool = false,  // the file may differ from `judged`
   next_save: MonotonicTime,
   // At first, the file may be damaged, or say that the watcher has stopped.
   is_behind: Bool = true,
@@ -59,11 +78,17 @@ pub fn Journal.open(take folder: Path) -> Journal {
 pub data Recovered { snapshot: Snapshot, restart: Restart? }
 
 // Returns none if there's nothing to take up.
-pub fn Journal.recover(self) -> Recovered? {
-  file = try (read_file<WatchFile>("{@folder}/.watch") catch e {
-    messages.tell("the saved watch is damaged, so it starts afresh: {e}")
+pub fn Journal.recover(edit self) -> Recovered? {
+  @is_judged_stale = true
+  saved = {
+    @judged = read_file<JudgedFile>("{@folder}/.judged") else JudgedFile {}
+    read_file<WatchFile>("{@folder}/.watch")
+  } catch e {
+    messages.tell("the hidden files are damaged, so the watch starts afresh: {e}")
     return none
-  })
+  }
+
+  file = try saved
 
   // The clock may have been changed, so it's only used if the uptime has begun again.
   uptime = @boot.uptime
@@ -77,9 +102,26 @@ pub fn Journal.recover(self) -> Recovered? {
     age = max(Clock.now() - file.date, uptime)
   }
 
-  origin = Origin { time: @boot.seen_at - age, order: 0 }
-  Recovered { snapshot: file.snapshot.loaded(origin), restart }
+  var snapshot = file.snapshot.loaded(Origin { time: @boot.seen_at - age, order: 0 })
+  snapshot.drop_judged(@judged.watch_ids)
+  if @judged.ledger is some((boot_id, ledger)) and boot_id == file.boot_id {
+    snapshot.ledger = ledger
+  }
+
+  Recovered { snapshot, restart }
 }
+
+// Takes the accounts of deaths that have just been judged. The next save writes them.
+pub fn Journal.add_accounts(edit self, accounts: [(Death, Text)], ledger: Ledger) {
+  for (death, text) in accounts {
+    @judged.watch_ids.add(death.watch_id)
+    @judged.accounts.push(Account { label: death.label(), stem: outbox.name_stem(death), text })
+  }
+
+  @judged.ledger = (@boot.id, ledger)
+}
+
+pub fn Journal.has_unsaved_accounts(self) -> Bool { not @judged.accounts.is_empty() }
 
 pub fn Journal.note_samples(edit self) { @is_behind = true }
 
@@ -88,18 +130,85 @@ pub fn Journal.is_due(self) -> Bool { @is_behind and Clock.monotonic() >= @next_
 // `next_order` is the order that the next end will get.
 pub fn Journal.save(edit self, snapshot: Snapshot, next_order: Int, is_stopped: Bool) {
   was_failing = replace(edit @is_failing, false)
-  {
-    @keep_folder()
-    @save_watch(snapshot, next_order, is_stopped)
-  } catch e {
+  @save_in_order(snapshot, next_order, is_stopped) catch e {
     @is_failing = true
     if not was_failing {
       messages.tell("can't save the watch, and will keep trying: {e}")
     }
+
+    for edit account in @judged.accounts { account.report(e) }
   }
 
-  @is_behind = @is_failing
+  @is_behind = @is_failing or @has_unsaved_accounts()
   @next_save = Clock.monotonic() + save_interval
+}
+
+// Fails if a hidden file can't be saved.
+fn Journal.save_in_order(edit self, snapshot: Snapshot, next_order: Int, is_stopped: Bool) {
+  @keep_folder()
+  if @has_unsaved_accounts() {
+    @is_judged_stale = true
+    @name_accounts()
+    @save_judged()
+  }
+
+  @save_watch(snapshot, next_order, is_stopped) catch e {
+    if @has_unsaved_accounts() {
+      @save_accounts()
+
+      // This only keeps it small, and the first failure is the one to tell.
+      @save_judged() catch _ {}
+    }
+
+    fail e
+  }
+
+  @save_accounts()
+  if @is_judged_stale {
+    @judged.watch_ids.clear()
+    if @has_unsaved_accounts() { @save_judged() } else { io.remove("{@folder}/.judged") }
+    @is_judged_stale = false
+  }
+}
+
+fn Journal.name_accounts(edit self) {
+  var taken = Set.of(io.list_names(@folder) + @judged.accounts.filter_map(account => account.name))
+  for edit account in @judged.accounts {
+    if account.name is not none { continue }
+    var copies = 1
+    while taken.has(outbox.file_name(account.stem, copies)) { copies += 1 }
+    account.name = outbox.file_name(account.stem, copies)
+    taken.add(outbox.file_name(account.stem, copies))
+  }
+}
+
+fn Journal.save_judged(self) {
+  io.save("{@folder}/.judged", with_checksum(bytes.encode(@judged)))
+}
+
+// Keeps those that can't be saved for the next try.
+fn Journal.save_accounts(edit self) {
+  for saving in replace(edit @judged.accounts, []) {
+    var account = saving
+    account.save(@folder) catch e {
+      account.report(e)
+      @judged.accounts.push(account)
+    }
+  }
+}
+
+fn Account.save(edit self, folder: Path) {
+  path: Path = "{folder}/{@name else panic("it was named before .judged was saved")}"
+  io.save_new(path, @text) catch io.Error { reason: :exists, .. } {
+    // The name was free when it was chosen, so the same text there is this very account.
+    if io.read(path) == @text.bytes { return }
+    @name = none
+    fail io.error(path, :exists)
+  }
+}
+
+fn Account.report(edit self, failure: io.Error) {
+  if not replace(edit @is_reported, true) { outbox.report_unsaved(@label, failure) }
 }
 
 // If the folder has been cleared away, it's made again, and the new one has to be locked.

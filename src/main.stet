@@ -74,7 +74,7 @@ fn run(options: Options, signals: SignalQueue) -> u8 {
   // However the watch ended, the deaths that it saw get their accounts.
   watcher.report(watcher.judge_all(), edit outbox)
   watcher.save(is_stopped: true)
-  if has_failed { 1 } else if outbox.has_lost_any { 3 } else { 0 }
+  if has_failed { 1 } else if outbox.has_lost_any or watcher.has_unsaved_accounts() { 3 } else { 0 }
 }
 
 fn watch_pids(edit watcher: Watcher, pids: [Pid]) {

@@ -1421,3 +1421,139 @@ test "damaged files are reported, and the watcher starts afresh" {
   expect run_until_stop(() => {}) == 0 and saved_accounts().is_empty()
   expect logged("damaged") == 1 and Streams.messages[1..] == ["watching kds (pid 40)"]
 }
+
+// Runs the watcher beside a story, and cuts it off after it has made this many changes to the disk.
+// Returns false if it didn't make so many.
+fn cut_off_after(changes: Int, is_power_cut: Bool, story: fn()) -> Bool {
+  Fs.snapshot_at = changes
+  _ = run_until_stop(story)
+  was_cut_off = Fs.has_snapshot()
+  var disk = Fs.at_snapshot()
+  if is_power_cut { disk.restart(changes % 3) }
+  Fs.files.retain((path, _) => not path.starts_with("accounts/"))
+  for path, contents in disk.files {
+    if path.starts_with("accounts/") { Fs.files[path] = contents }
+  }
+
+  was_cut_off
+}
+
+fn expect_an_account_each(pids: [Int]) {
+  accounts = saved_accounts()
+  expect accounts.map(account => "{account.cut(')').0})").sorted()
+    == pids.map(pid => "kds (pid {pid})")
+  expect accounts.all(account => sample_ages(account).size > 0 and account.ends_with("\n"))
+  expect folder_names().filter(name => name.starts_with(".") and not name.contains("trial"))
+    == [".watch"]
+}
+
+test "wherever the watcher is cut off, each death has one account, and a kill proves one" {
+  set_time_limit(120s)
+  (changes, is_power_cut) = (each(0..=90), each(false, true))
+  watch_until_kill([40, 41, 42, 43].map(pid => FakeProcess { pid, memory: 400 * mib }), () => {})
+
+  // One dies unseen, one as a kill is counted, and one that can't be read dies just afterward.
+  end(40, sigterm)
+  was_cut_off = cut_off_after(changes, is_power_cut, () => {
+    Fs.denied = ["/proc/41/stat", "/proc/42/stat"]
+    Fs.files["/proc/vmstat"] = copy "oom_kill 1\n".bytes
+    Exits.end(41, sigkill)
+    run_for(1500ms)
+    Exits.end(42, sigkill)
+  })
+
+  expect changes < 90 or not was_cut_off
+  expect run_until_stop(() => {}) == 0
+  expect_an_account_each([40, 41, 42])
+  expect saved_accounts().count(account => account.contains(oom)) <= 1
+}
+
+test "wherever the first start after a power cut is cut off, a pid that came again is kept apart" {
+  set_time_limit(120s)
+  (changes, is_power_cut) = (each(0..=55), each(false, true))
+  watch_until_kill([FakeProcess { pid: 40 }], () => {})
+  restart_machine()
+  start(FakeProcess { pid: 40 })
+  was_cut_off = cut_off_after(changes, is_power_cut, () => {})
+  expect changes < 55 or not was_cut_off
+
+  expect run_until_stop(() => end(40, 0)) == 0
+  expect_an_account_each([40, 40])
+  expect saved_accounts().count(account => account.contains(power_cut)) == 1
+}
+
+test "whichever change to the disk fails, the account is saved once" {
+  failing = each(0..40)
+  watch_until_kill([FakeProcess { pid: 40 }], () => {})
+  expect run_until_stop(() => {
+    end(40, 0)
+    Fs.failing_changes = [failing]
+    run_for(5s)
+    Fs.failing_changes = []
+  }) == 0
+
+  expect_an_account_each([40])
+  expect causes() == own_exit
+}
+
+test "an account is saved while the watch can't be, and the next run doesn't give another" {
+  watch_until_kill([FakeProcess { pid: 40 }], () => {
+    Fs.denied = [watch_file]
+    end(40, 0)
+    run_for(5s)
+    _ = expect_one_account([own_exit])
+    expect logged("can't save") == 1
+  })
+
+  Fs.denied = []
+  expect run_until_stop(() => {}) == 0
+  expect_an_account_each([40])
+}
+
+test "an account that can't be saved is reported once, and kept for a later try or the next run" {
+  (is_disk_full, is_mended) = (each(false, true), each(false, true))
+  boot()
+  start(FakeProcess { pid: 40 })
+  room = Fs.free_bytes
+  expect run_until_stop(() => {
+    end(40, 0)
+    run_for(500ms)
+    if is_disk_full { Fs.free_bytes = 0 } else { Fs.denied = [saved_account] }
+    run_for(10s)
+    expect saved_accounts().is_empty() and causes() == own_exit
+    if is_mended {
+      Fs.free_bytes = room
+      Fs.denied = []
+      run_for(2500ms)
+      expect_an_account_each([40])
+    }
+  }) == if is_mended { 0 } else { 3 }
+
+  expect logged("can't save the account of kds (pid 40)") == 1
+  Fs.free_bytes = room
+  Fs.denied = []
+  expect run_until_stop(() => {}) == 0
+  expect_an_account_each([40])
+  _ = expect_one_account([own_exit])
+}
+
+test "a resuming watcher replaces no file, even one that appears under the name that it chose" {
+  is_late = each(false, true)
+  boot()
+  start(FakeProcess { pid: 40 })
+  expect run_until_stop(() => {
+    end(40, 0)
+    if is_late {
+      Fs.denied = [saved_account]
+      run_for(2s)
+    }
+
+    Fs.files[saved_account] = copy "earlier".bytes
+    Fs.denied = []
+    run_for(5s)
+  }) == 0
+
+  expect Fs.files[saved_account] == "earlier"
+  expect folder_names()
+    == [".watch", "2027-03-01T090000Z-pid40-2.txt", "2027-03-01T090000Z-pid40.txt"]
+}

@@ -58,18 +58,26 @@ pub fn Outbox.send(edit self, inquest: Inquest) {
   }
 
   text = account.write(inquest)
-  label = system.unquoted_line(inquest.death.label())
   if @folder is some(folder) {
     save(folder, inquest.death, text) catch e {
       @has_lost_any = true
-      messages.tell("can't save the account of {label}: {e}")
+      report_unsaved(inquest.death.label(), e)
     }
+  }
+
+  @print(inquest.death, text)
+}
+
+// Only prints an account, which leaves saving it to the caller.
+pub fn Outbox.print(edit self, death: Death, text: Str) {
+  claim if old @folder is not none {
+    Stdout.write never called and Stdout.write_unbuffered never called and Stdout.flush never called
   }
 
   if not @is_printing { return }
   (if @folder is none { io.write_stdout("{text}\n") } else { print_copy("{text}\n") }) catch e {
     if @folder is none { @has_lost_any = true } else { @is_printing = false }
-    messages.tell("can't print the account of {label}: {e}")
+    messages.tell("can't print the account of {system.unquoted_line(death.label())}: {e}")
   }
 }
 
@@ -85,15 +93,30 @@ fn print_copy(text: Str) {
   fail io.Error { path: "standard output", reason }
 }
 
-// Never replaces a file. A machine without a clock battery can repeat both a time and a pid.
+pub fn report_unsaved(label: Str, failure: io.Error) {
+  messages.tell("can't save the account of {system.unquoted_line(label)}: {failure}")
+}
+
+// The start of the name of a death's account.
+pub fn name_stem(death: Death) -> Text {
+  "{words.date(death.end.date).replace(":", "")}-pid{death.pid}"
+}
+
+// A machine without a clock battery can repeat both a time and a pid.
+pub fn file_name(stem: Str, copies: Int) -> Text {
+  if copies == 1 { "{stem}.txt" } else { "{stem}-{copies}.txt" }
+}
+
+// Never replaces a file.
 fn save(folder: Path, death: Death, text: Str) {
   io.make_folders(folder)  // Someone may have cleared it away.
-  date = words.date(death.end.date).replace(":", "")
-  var name = "{date}-pid{death.pid}.txt", copies = 1
+  var copies = 1
   loop {
-    io.save_new("{folder}/{name}", text) catch io.Error { reason: :exists, .. } {
+    io.save_new(
+      "{folder}/{file_name(name_stem(death), copies)}",
+      text,
+    ) catch io.Error { reason: :exists, .. } {
       copies += 1
-      name = "{date}-pid{death.pid}-{copies}.txt"
       continue
     }
 

@@ -1,6 +1,6 @@
 // All that the watcher knows at one moment, and the form in which that's saved.
 import bytes { Bytes }
-import ./death { Death }
+import ./death { Death, WatchId }
 import ./gap { Dying, Resumption }
 import ./oom_ledger { Ledger, Suspect }
 import ./probe { Identity, Machine, OomAdjustment, Sample }
@@ -33,6 +33,17 @@ pub fn Snapshot.new(
 
 fn kills_survived(record: Record, kills_outlived: Size) -> Size? {
   max(try record.latest().machine.oom_kills, kills_outlived)
+}
+
+// Drops the processes that have been judged since the snapshot was taken.
+pub fn Snapshot.drop_judged(edit self, judged: Set<WatchId>) {
+  claim @living == (old @living).filter(process => not judged.has(process.watch_id))
+  claim @deaths == (old @deaths).filter(death => not judged.has(death.watch_id))
+
+  @living.retain(process => not judged.has(process.watch_id))
+  @deaths.retain(death => not judged.has(death.watch_id))
+  pids = Set.of(@living.map(process => process.identity.pid) + @deaths.map(death => death.pid))
+  @suspects.retain(suspect => pids.has(suspect.pid))
 }
 
 // A monotonic time and the order of an end mean nothing to another run, so they're saved as
@@ -68,6 +79,7 @@ pub fn SavedSnapshot.loaded(self, origin: Origin) -> Snapshot {
 
 data SavedLiving {
   identity: Identity,
+  watch_id: WatchId,
   serial: Int?,
   record: SavedRecord,
   sampled_on: Moment,
@@ -81,6 +93,7 @@ data SavedLiving {
 fn Origin.save_living(self, process: Living) -> SavedLiving {
   SavedLiving {
     identity: process.identity,
+    watch_id: process.watch_id,
     serial: process.serial,
     record: @save_record(process.record),
     sampled_on: process.sampled_on,
@@ -95,6 +108,7 @@ fn Origin.save_living(self, process: Living) -> SavedLiving {
 fn Origin.load_living(self, saved: SavedLiving) -> Living {
   Living {
     identity: saved.identity,
+    watch_id: saved.watch_id,
     serial: saved.serial,
     record: @load_record(saved.record),
     sampled_on: saved.sampled_on,
@@ -107,7 +121,8 @@ fn Origin.load_living(self, saved: SavedLiving) -> Living {
 }
 
 data SavedDeath {
-  identity: Identity,
+  pid: Pid,
+  watch_id: WatchId,
   record: SavedRecord,
   end: SavedEnd,
   parent: SavedRelative?,
@@ -121,7 +136,8 @@ data SavedDeath {
 
 fn Origin.save_death(self, death: Death) -> SavedDeath {
   SavedDeath {
-    identity: Identity { pid: death.pid, start_time: death.start_time },
+    pid: death.pid,
+    watch_id: death.watch_id,
     record: @save_record(death.record),
     end: @save_end(death.end),
     parent: @save_relative(death.parent),
@@ -136,8 +152,8 @@ fn Origin.save_death(self, death: Death) -> SavedDeath {
 
 fn Origin.load_death(self, saved: SavedDeath) -> Death {
   Death {
-    pid: saved.identity.pid,
-    start_time: saved.identity.start_time,
+    pid: saved.pid,
+    watch_id: saved.watch_id,
     record: @load_record(saved.record),
     end: @load_end(saved.end),
     parent: @load_relative(saved.parent),

@@ -1,6 +1,6 @@
 // One process under watch.
 import system
-import ./death { Death, Restart, Unseen }
+import ./death { Death, Restart, Unseen, WatchId }
 import ./gap { Dying, Gap, Resumption }
 import ./messages
 import ./oom_clues
@@ -15,6 +15,7 @@ import ./words
 pub type Watched {
   pub readonly identity: Identity,
   pub readonly id: FollowId,
+  watch_id: WatchId,
   record: Record,
   sampled_on: Moment,  // the date of the latest sample
   gap: Gap = Gap.new(),
@@ -31,6 +32,7 @@ pub type Watched {
 // What a later run needs to know of a process that hasn't been seen to end.
 pub data Living {
   identity: Identity,
+  watch_id: WatchId,
   serial: Int?,
   record: Record,
   sampled_on: Moment,
@@ -65,6 +67,7 @@ pub fn Watched.start(
   var process = Watched {
     identity,
     id,
+    watch_id: WatchId(Random.below(Int.max_value())),
     record: Record.new(capacity, first),
     sampled_on: Clock.now(),
   }
@@ -158,7 +161,7 @@ pub fn Watched.death(self, tracker: Tracker) -> Death? {
   end = try tracker.end_of(@id)
   Death {
     pid: @identity.pid,
-    start_time: @identity.start_time,
+    watch_id: @watch_id,
     record: @record,
     end,
     parent: relatives.parent_of_interest(
@@ -192,6 +195,7 @@ pub fn Watched.suspect(self, tracker: Tracker, machine: Machine) -> Suspect? {
 pub fn Watched.living(self, tracker: Tracker) -> Living {
   Living {
     identity: @identity,
+    watch_id: @watch_id,
     serial: tracker.mark_of(@id).serial,
     record: @record,
     sampled_on: @sampled_on,
@@ -216,6 +220,7 @@ pub fn Living.resume(self, edit tracker: Tracker, id: FollowId, capacity: Capaci
   var process = Watched {
     identity: @identity,
     id,
+    watch_id: @watch_id,
     record: Record.of(capacity, @record.samples) else panic("a record has a sample"),
     sampled_on: @sampled_on,
     gap: Gap.resume(Resumption { oom_kills: machine.oom_kills }, @dying, @kills_outlived),
@@ -232,7 +237,7 @@ pub fn Living.resume(self, edit tracker: Tracker, id: FollowId, capacity: Capaci
 fn Living.unseen_death(self, end: End, restart: Restart?) -> Death {
   Death {
     pid: @identity.pid,
-    start_time: @identity.start_time,
+    watch_id: @watch_id,
     record: @record,
     end: End { ..end, date: @sampled_on },
     parent: none,

@@ -1,5 +1,6 @@
 // Samples the watched processes, and judges each death once it has settled.
 import system
+import ./account
 import ./death { Death }
 import ./inquest { Inquest }
 import ./journal { Journal, Recovered }
@@ -58,7 +59,8 @@ pub fn Watcher.new(take plan: Plan, take journal: Journal?) -> Watcher {
 
 // Takes up what an earlier run saved, and judges the deaths in it, oldest first.
 pub fn Watcher.resume(edit self) -> List<Inquest> {
-  Recovered { snapshot, restart } = @journal?.recover() else return []
+  Recovered { snapshot, restart } =
+    (if edit @journal is some(journal) { journal.recover() } else { none }) else return []
   var deaths = snapshot.deaths.sorted_by(death => death.end.order)
   living = snapshot.living.sorted_by(process => process.record.latest().at)
   var inquests = if restart is some(found) {
@@ -347,8 +349,21 @@ fn judge_each(
   inquests
 }
 
-// Sends the accounts of these deaths, and saves the watch without them.
+// Saves and prints the accounts of these deaths. Call it before anything else can save the watch,
+// which no longer has their processes.
 pub fn Watcher.report(edit self, inquests: [Inquest], edit outbox: Outbox) {
-  for held in inquests { outbox.send(held) }
-  @keep_up(has_news: not inquests.is_empty())
+  if @journal is none {
+    for held in inquests { outbox.send(held) }
+    return
+  }
+
+  accounts = inquests.map(held => (held.death, account.write(held)))
+  if edit @journal is some(journal) and not accounts.is_empty() {
+    journal.add_accounts(accounts, @ledger)
+  }
+
+  @keep_up(has_news: not accounts.is_empty())
+  for (death, text) in accounts { outbox.print(death, text) }
 }
+
+pub fn Watcher.has_unsaved_accounts(self) -> Bool { @journal?.has_unsaved_accounts() == true }
