@@ -1,5 +1,6 @@
 // These tests run the real main on a fake machine, in simulated time. The scripts in test/ use real
 // processes.
+import clock { FakeClock }
 import file_details
 import io
 import sockets { FakeSignals }
@@ -1556,4 +1557,219 @@ test "a resuming watcher replaces no file, even one that appears under the name 
   expect Fs.files[saved_account] == "earlier"
   expect folder_names()
     == [".watch", "2027-03-01T090000Z-pid40-2.txt", "2027-03-01T090000Z-pid40.txt"]
+}
+
+fn printed_pids() -> List<Text> {
+  output().lines().filter_map(line => "{(try line.strip_prefix("kds (pid ")).cut(')').0}")
+}
+
+test "saved deaths are written oldest first, even if a pid is then refused" {
+  watch_until_kill([40, 41, 42, 43, 44].map(pid => FakeProcess { pid }), () => {
+    hide(43)
+    run_for(3s)
+    end(42, 0)
+    run_for(100ms)
+    end(41, 0)
+    run_for(100ms)
+  })
+
+  for pid in [40, 43] { end(pid, 0) }
+  expect run_until_stop(() => {}, "40 --out accounts --resume") == 1
+  expect printed_pids() == ["43", "42", "41", "40"] and logged("can't find a running process") == 1
+
+  // The one that's left is still saved, and the watcher wasn't cut off.
+  restart_machine(booted_in: 1h)
+  expect run_until_stop(() => {}) == 0 and saved_accounts().size == 5
+  expect output().contains("Machine restart: possible")
+}
+
+test "a watcher that resumed after a stop, and was then killed, was cut off" {
+  boot()
+  start(FakeProcess { pid: 40 })
+  expect run_until_stop(() => {}) == 0
+  hide(40)
+  Exits.has_serials = each(true, false)
+  run_until_kill(() => {})
+  restart_machine(booted_in: 1h)
+  expect run_until_stop(() => {}) == 0
+  _ = expect_one_account([power_cut])
+}
+
+test "a change of the clock isn't a restart, and doesn't age the record"
+    with Clock = FakeClock.new() {
+  watch_until_kill([FakeProcess { pid: 40 }, FakeProcess { pid: 41 }], () => {})
+  change = each(-5h, 5h)
+  Clock.jump_after(0s, change)
+  show_boot("first", Moment.epoch() + change)
+  end(40, sigkill)
+  expect run_until_stop(() => end(41, sigterm)) == 0 and logged("still watching kds (pid 41)") == 1
+  expect output().contains("Machine restart: unlikely")
+  expect sample_ages(output()).all(age => 0.0 <= age < 9.0)
+}
+
+test "another process with its pid isn't it, whether or not that can be read" {
+  Exits.has_serials = each(true, false)
+  watch_until_kill([FakeProcess { pid: 40 }], () => {})
+  end(40, 0)
+  start(FakeProcess { pid: 40, name: "other", start_time: 900 })
+  if each(false, true) { hide(40) }
+  expect run_until_stop(() => {
+    end(40, 11)
+    run_for(2s)
+  }) == 0
+
+  _ = expect_one_account(["vanished between", "Exit status: not captured"])
+  expect logged("watching") == 0
+}
+
+test "a saved process that can't be followed stays saved, and is taken up when it can be" {
+  watch_until_kill([FakeProcess { pid: 40 }], () => {})
+  Exits.is_out_of_descriptors = true
+  expect run_until_stop(() => run_for(3s)) == 0
+  expect run_until_stop(() => {
+    run_for(3s)
+    Exits.is_out_of_descriptors = false
+    run_for(1s)
+    expect saved_accounts().is_empty()
+    end(40, 0)
+  }, "40 --out accounts --resume") == 0
+
+  refusal = "can't watch pid 40 yet: too many open files"
+  expect Streams.messages == [refusal, refusal, "still watching kds (pid 40)"]
+  _ = expect_one_account([own_exit])
+}
+
+test "an unseen death's status is captured if it's still a zombie" {
+  watch_until_kill([FakeProcess { pid: 40 }], () => {})
+  Exits.end(40, 11)
+  show(FakeProcess { pid: 40, zombie_status: 11 })
+  expect run_until_stop(() => {}) == 0
+  _ = expect_one_account(["vanished between", "Cause: it crashed", "Machine restart: unlikely"])
+}
+
+fn watch_with_launcher_until_kill(story: fn()) {
+  displays = [FakeProcess { pid: 30, name: "launcher" }, FakeProcess { pid: 40, parent: 30 }]
+  watch_until_kill(displays, story)
+}
+
+test "a death that was seen is judged from what was saved, and from nothing later" {
+  (is_parent_first, cause) = each((true, "probably its dying parent."), (false, unknown))
+  watch_with_launcher_until_kill(() => {
+    if is_parent_first { end(30, 0) }
+    run_for(300ms)
+    end(40, sigkill)
+    run_for(300ms)
+  })
+
+  end(30, 0)
+  show_machine(1)
+  expect run_until_stop(() => {}) == 0 and causes() == cause
+  expect output().contains("counted no kill")
+  expect output().contains("launcher (pid 30), outlived it") != is_parent_first
+}
+
+test "a parent is blamed after a break only if its end was seen" {
+  ending = each("before", "during", "after")
+  watch_with_launcher_until_kill(() => {
+    if ending == "before" { orphan_for(200ms) }
+  })
+
+  if ending == "during" { orphan_for(0s) }
+  expect run_until_stop(() => {
+    if ending == "after" { orphan_for(200ms) }
+    end(40, sigterm)
+  }) == 0
+
+  expect causes() == if ending == "during" { unknown } else { "probably its dying parent." }
+  expect output().contains("Dying parent: possible") == (ending == "during")
+}
+
+test "a parent and a terminal that are gone are hints for an unseen death" {
+  Fs.files[pty] = []
+  shell = FakeProcess { pid: 30, name: "bash", session: 30, pty: 3 }
+  watch_until_kill([shell, FakeProcess { pid: 40, parent: 30, session: 30, pty: 3 }], () => {})
+  close_terminal()
+  for pid in [30, 40] { end(pid, sighup) }
+  expect run_until_stop(() => {}) == 0 and causes() == unknown and Exits.pidfds.is_empty()
+  _ = expect_one_account([
+    "Lost session: possible\n  for: its terminal, pts/3, closed",
+    "Dying parent: possible\n  for: its parent, bash (pid 30), ended while the watcher wasn't",
+  ])
+}
+
+test "a leak explains a later death only if the watcher saw it" {
+  is_seen = each(true, false)
+  watch_until_kill([FakeProcess { pid: 40 }], () => {
+    if is_seen { show(FakeProcess { pid: 40, descriptors: 100 }) }
+    run_for(3s)
+  })
+
+  show(FakeProcess { pid: 40, descriptors: 100 })
+  run_until_kill(() => {
+    run_for(2s)
+    end(40, none)
+    run_for(300ms)
+  })
+
+  expect run_until_stop(() => {}) == 0
+  expect causes() == if is_seen { "probably its descriptor limit." } else { unknown }
+}
+
+test "a kill during a break doesn't explain the death of a display that's then seen to end" {
+  display = FakeProcess { pid: 40, memory: 900 * mib }
+  watch_until_kill([display], () => {})
+  show_machine(1)
+  if each(false, true) { start_dying(display) } else { hide(40) }
+  expect run_until_stop(() => end(40, sigkill)) == 0
+  _ = expect_one_account(["vanished at", "Cause: unknown.", "Out-of-memory kill: possible"])
+}
+
+test "a kill that one run has used, or found contested, proves nothing in the next" {
+  (memory, expected) = each((700 * mib, 1), (300 * mib, 0))
+  displays = [FakeProcess { pid: 40, memory }, FakeProcess { pid: 41, memory: 300 * mib }]
+  watch_until_kill(displays, () => {
+    show_machine(1)
+    start_dying(displays[1])
+    end(40, sigkill)
+    run_for(2s)
+    end(41, sigkill)
+    run_for(300ms)
+  })
+
+  expect saved_accounts().size == 1
+  if each(false, true) { restart_machine() }
+  expect run_until_stop(() => {}) == 0 and saved_accounts().size == 2
+  expect saved_accounts().count(account => account.contains(oom)) == expected
+}
+
+test "a saved death still gives way to a rival that was dying when it was saved" {
+  victim = FakeProcess { pid: 41, memory: 700 * mib }
+  watch_until_kill([FakeProcess { pid: 40, memory: 200 * mib }, victim], () => {
+    show_machine(1)
+    start_dying(victim)
+    end(40, sigkill)
+    run_for(100ms)
+  })
+
+  end(41, sigkill)
+  expect run_until_stop(() => {}) == 0 and causes() == "{unknown} | {unknown}"
+}
+
+test "kills are numbered afresh after a restart" {
+  boot()
+  for round in 0..2 {
+    if round == 1 { restart_machine() }
+    start(FakeProcess { pid: 39 })
+    run_until_kill(() => {
+      for kill in 1..=4 {
+        start(FakeProcess { pid: 40, start_time: kill, memory: 400 * mib })
+        run_for(1s)
+        show_machine(kill)
+        end(40, sigkill)
+        run_for(2s)
+      }
+    })
+  }
+
+  expect saved_accounts().count(account => account.contains(oom)) == 8
 }

@@ -22,3 +22,27 @@ test "a saved end keeps its age, and comes before any that the next run sees" {
   expect Origin { time: start, order: 0 }.load_end(saved)
     == End { ..end, order: -1, earliest: start - 3s, noticed: start - 2s }
 }
+
+test "a snapshot keeps just the kills that one of its processes could have had" (model: Living) {
+  var ledger = Ledger.new()
+  for count in 0..5 {
+    winner = Suspect {
+      pid: 40,
+      kills_before: count,
+      kills_outlived: 0,
+      kills_after: count + 1,
+      has_sigkill: true,
+      badness: 900,
+    }
+
+    expect ledger.share(Suspect { ..winner, badness: 0 }, [winner]) == :contested(40)
+    expect ledger.share(winner, []) == :granted(count + 1)
+  }
+
+  var sample = copy model.record.latest()
+  (seen_at, kills_outlived) = each((3, 0), (1, 3))
+  sample.machine.oom_kills = seen_at
+  living = Living { ..model, record: Record.new(2, sample), kills_outlived }
+  expect Snapshot.new([living], [], [], ledger).ledger.used == Set.of([4, 5])
+  expect Snapshot.new([], [], [], ledger).ledger == Ledger.new()
+}
