@@ -53,6 +53,7 @@ class StagedProc:
     def __init__(self):
         self.oom_kills = 0  # what /proc/vmstat says
         self.hidden = {}    # for a pid, the errno that opening its files gives
+        self.texts = {}     # for a path, what it says
         self.listener = listen()
         threading.Thread(target=self.serve, daemon=True).start()
 
@@ -68,9 +69,10 @@ class StagedProc:
         fcntl.ioctl(self.listener, RECEIVE, request)
         call, thread, path_address = struct.unpack_from("QI28xQ", request)
         path = read_path(thread, path_address)
-        if path == "/proc/vmstat":
-            with open(os.memfd_create("vmstat"), "w") as file:
-                print("oom_kill", self.oom_kills, file=file, flush=True)
+        text = f"oom_kill {self.oom_kills}" if path == "/proc/vmstat" else self.texts.get(path)
+        if text is not None:
+            with open(os.memfd_create("staged"), "w") as file:
+                print(text, file=file, flush=True)
                 fcntl.ioctl(self.listener, ADD_FD, struct.pack("QIIII", call, AS_RESULT, file.fileno(), 0, 0))
             return
 
