@@ -84,12 +84,15 @@ fn was_hangup_missed(death: Death) -> Bool {
 }
 
 pub fn machine_restart(found: Restart?) -> Clue {
+  claim (result.weight == :strong_for)
+    == (found is some(restart) and standard.is_one_shutdown(restart))
+
   restart = found else return strong_against("the machine hasn't restarted")
   booted = "the machine booted at {words.date(restart.booted)}"
   stopped = restart.stopped else return strong_for("the watcher was cut off, and {booted}")
 
   // The kernel gives the time of a boot in whole seconds.
-  delay = restart.booted - stopped.round_down(1s)
+  delay = 1s * (restart.booted.seconds() - stopped.seconds())
   support(
     0s <= delay <= longest_restart,
     "the watcher stopped in good order at {words.date(stopped)}, and {booted}",

@@ -139,6 +139,29 @@ pub fn hold(death: Death, edit ledger: Ledger, others: [Suspect]) -> Inquest {
     if causes == 1 { result.verdict != :unknown }
   }
 
+  // Nothing but a restart is strongly supported for a death that nobody saw, and it takes no kill.
+  claim if death.unseen is not none {
+    identical(ledger, old ledger) and every finding in result.findings {
+      if standard.has_strong_clue(finding.clues) { finding.explanation == :machine_restart }
+    }
+  }
+
+  // A restart is tested for such a death alone. If there's no status, it's the cause just when it
+  // meets the standard.
+  claim result.findings.any(one => one.explanation == :machine_restart)
+    == (death.unseen is not none)
+  claim if death.end.status is none {
+    (result.verdict == :likely(:machine_restart)) == standard.went_down_with_machine(death)
+  }
+
+  // If it hasn't been sampled since a break, no limit is blamed, and no kill from before then.
+  claim if death.resumption is some(resumed) {
+    result.verdict is not :likely(:processor_limit | :memory_limit | :descriptor_limit)
+      and if result.verdict == :likely(:out_of_memory) {
+        result.share is some(:granted(kill)) and resumed.oom_kills is some(missed) and missed < kill
+      }
+  }
+
   share = oom_clues.dead_suspect(death).map(suspect => {
     if death.unseen is none { ledger.share(suspect, others) } else { ledger.left_for(suspect) }
   })

@@ -145,6 +145,15 @@ pub fn Journal.save(edit self, snapshot: Snapshot, next_order: Int, is_stopped: 
 
 // Fails if a hidden file can't be saved.
 fn Journal.save_in_order(edit self, snapshot: Snapshot, next_order: Int, is_stopped: Bool) {
+  // Until .judged has the new accounts, none is saved, and .watch doesn't drop their processes.
+  claim before Account.save(_, _) { Journal.save_judged returned _ }
+  claim before Journal.save_watch(_, _, _, _) {
+    (old @judged).accounts.is_empty() or Journal.save_judged returned _
+  }
+
+  // It's only removed once .watch has dropped them.
+  claim before io.remove(_, _) { Journal.save_watch returned _ }
+
   @keep_folder()
   if @has_unsaved_accounts() {
     @is_judged_stale = true

@@ -51,6 +51,7 @@ fn complain(exit_code: u8, message: Str) -> u8 {
 fn run(options: Options, signals: SignalQueue) -> u8 {
   // With --out, nothing is watched until a file has been saved. The limits allow no other folder.
   claim before Watcher.watch(_, _) { options.out is none or io.save_new returned _ }
+  claim before Watcher.resume(_) { options.out is none or io.save_new returned _ }
 
   var outbox = Outbox.open(options.out?.path()) catch e { return complain(1, "{e}") }
   var journal: Journal? = none

@@ -7,6 +7,7 @@ import ./probe { Identity, Machine, OomAdjustment, Sample }
 import ./proc_text { Limits, Pid, Stat, Usage }
 import ./record { Capacity, Record }
 import ./relatives { Fate, Relative }
+import ./standard
 import ./status { Status }
 import ./tracker { End, Mark }
 import ./watched { Living }
@@ -26,6 +27,22 @@ pub fn Snapshot.new(
   take suspects: List<Suspect>,
   ledger: Ledger,
 ) -> Snapshot {
+  claim every death in result.deaths {
+    every kill in ledger.used {
+      if standard.is_timely(death, kill) { result.ledger.used.has(kill) }
+    }
+  }
+
+  claim every process in result.living {
+    every kill in ledger.used {
+      if process.record.latest().machine.oom_kills is some(before)
+          and before < kill
+          and process.kills_outlived < kill {
+        result.ledger.used.has(kill)
+      }
+    }
+  }
+
   counts = living.filter_map(process => kills_survived(process.record, process.kills_outlived))
     + deaths.filter_map(death => kills_survived(death.record, death.kills_outlived))
   Snapshot { living, deaths, suspects, ledger: ledger.after(counts) }

@@ -1,6 +1,6 @@
 // The standard of evidence that NOTES.md sets, for claims to hold the clues to. It shares no number
 // and no helper with the code that it judges, so that one slip can't change both.
-import ./death { Death }
+import ./death { Death, Restart }
 import ./probe { Sample }
 import ./relatives { Relative }
 import ./verdicts { Clue, Explanation }
@@ -152,12 +152,15 @@ pub spec fn lost_its_session(death: Death) -> Bool {
     or (is_leader_first and death.leader?.pid != death.parent?.pid)
 }
 
-// Nobody saw it die, and the machine has restarted: under the watcher, or from 0 to 5 minutes after
-// that had stopped.
-pub spec fn went_down_with_machine(death: Death) -> Bool {
-  restart = death.unseen?.restart else return false
+// The machine restarted under the watcher, or from 0 to 5 minutes after it stopped, in whole
+// seconds.
+pub spec fn is_one_shutdown(restart: Restart) -> Bool {
   stopped = restart.stopped else return true
-  0 <= restart.booted.micros() - stopped.micros().floor_div(1_000_000) * 1_000_000 <= 300_000_000
+  0 <= restart.booted.micros().floor_div(1_000_000) - stopped.micros().floor_div(1_000_000) <= 300
+}
+
+pub spec fn went_down_with_machine(death: Death) -> Bool {
+  death.unseen?.restart is some(restart) and is_one_shutdown(restart)
 }
 
 // What it takes for circumstantial evidence to name a cause. An out-of-memory kill also takes a

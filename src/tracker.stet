@@ -70,6 +70,24 @@ fn is_same_process(earlier: Mark, later: Mark) -> Bool? {
 // Looks for a process that was running at `last_seen`, and follows it if it still is. The mark has
 // to be from since the machine booted.
 pub fn Tracker.find(edit self, mark: Mark, last_seen: MonotonicTime) -> Search {
+  // It's only taken for gone if the kernel has no running process with its pid, or if that one has
+  // another start time or serial. Failing to read or to follow it is never enough.
+  claim if result is :gone(_) {
+    Exits.follow(mark.pid) returned none
+      or (mark.start_time is not none and any probe.stat(pid) returned some(stat) {
+        pid == mark.pid and stat.start_time != mark.start_time
+      })
+      or (mark.serial is not none
+        and any Exits.serial(_) returned some(serial) { serial != mark.serial })
+  }
+
+  // It's only taken to be running if one of those matches.
+  claim if result is :running(_) {
+    (any probe.stat(pid) returned some(stat) {
+      pid == mark.pid and stat.start_time == mark.start_time
+    }) or any Exits.serial(_) returned some(serial) { serial == mark.serial }
+  }
+
   followed = @follow(mark.pid, mark.start_time) catch e { return :unsure(e.message) }
   if followed is some(id) {
     // Reading this afterward shows which process is being followed.

@@ -1,9 +1,9 @@
 // Samples the watched processes, and judges each death once it has settled.
 import system
 import ./account
-import ./death { Death }
+import ./death { Death, Restart }
 import ./inquest { Inquest }
-import ./journal { Journal, Recovered }
+import ./journal { Journal }
 import ./messages
 import ./oom_ledger { Ledger, Suspect }
 import ./outbox { Outbox }
@@ -59,8 +59,20 @@ pub fn Watcher.new(take plan: Plan, take journal: Journal?) -> Watcher {
 
 // Takes up what an earlier run saved, and judges the deaths in it, oldest first.
 pub fn Watcher.resume(edit self) -> List<Inquest> {
-  Recovered { snapshot, restart } =
-    (if edit @journal is some(journal) { journal.recover() } else { none }) else return []
+  recovered = if edit @journal is some(journal) { journal.recover() } else { none }
+  if recovered is some(found) { @take_over(found.snapshot, found.restart) } else { [] }
+}
+
+fn Watcher.take_over(edit self, snapshot: Snapshot, restart: Restart?) -> List<Inquest> {
+  // A kill that the saved ledger has used is blamed neither now, nor later in the same boot.
+  claim every held in result {
+    if blamed_kill(held) is some(kill) { not snapshot.ledger.used.has(kill) }
+  }
+
+  claim if restart is none {
+    every kill in snapshot.ledger.used { @ledger.used.has(kill) }
+  }
+
   var deaths = snapshot.deaths.sorted_by(death => death.end.order)
   living = snapshot.living.sorted_by(process => process.record.latest().at)
   var inquests = if restart is some(found) {
