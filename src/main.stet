@@ -95,7 +95,8 @@ fn watch_pids(edit watcher: Watcher, pids: [Pid]) {
 fn keep_watch(edit watcher: Watcher, edit outbox: Outbox, signals: SignalQueue) {
   while watcher.has_work() and outbox.is_usable() and not is_asked_to_stop(signals) {
     watcher.step()
-    watcher.report(watcher.judge_settled() + watcher.settle_doubts(), edit outbox)
+    watcher.report(watcher.judge_settled(), edit outbox)
+    watcher.report(watcher.settle_doubts(), edit outbox)
   }
 
   watcher.linger()

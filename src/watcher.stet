@@ -310,7 +310,7 @@ fn Watcher.judge_until(edit self, cutoff: MonotonicTime) -> List<Inquest> {
   deaths = @due_deaths(cutoff)
   if deaths.is_empty() { return [] }
 
-  inquests = judge_each(deaths, edit @ledger, @suspects())
+  suspects = @suspects()
   for at, death in deaths {
     invariant every pid: Pid {
       @processes.has(pid)
@@ -321,7 +321,7 @@ fn Watcher.judge_until(edit self, cutoff: MonotonicTime) -> List<Inquest> {
     process.release(edit @tracker)
   }
 
-  inquests
+  judge_each(deaths, edit @ledger, suspects)
 }
 
 // Holds an inquest on each death in turn. Each competes with the suspects that are still unjudged.
