@@ -1773,3 +1773,56 @@ test "kills are numbered afresh after a restart" {
 
   expect saved_accounts().count(account => account.contains(oom)) == 8
 }
+
+test "a kill that was used before a restart doesn't stand for the new boot's" {
+  displays = [FakeProcess { pid: 40, memory: 700 * mib }, FakeProcess { pid: 41 }]
+  watch_until_kill(displays, () => {
+    start_dying(displays[1])
+    show_machine(1)
+    end(40, sigkill)
+    run_for(2s)
+  })
+
+  restart_machine()
+  start(displays[0])
+  expect run_until_stop(() => {
+    show_machine(1)
+    end(40, sigkill)
+  }) == 0
+
+  expect saved_accounts().count(account => account.contains(oom)) == 2
+}
+
+test "a verdict keeps its kill, and claims no other, though the watch wasn't saved after it" {
+  kills = each(1, 2)
+  displays = [
+    FakeProcess { pid: 40, memory: 600 * mib },
+    FakeProcess { pid: 41, memory: 300 * mib },
+  ]
+  watch_until_kill(displays, () => {
+    show_machine(kills)
+    start_dying(displays[1])
+    end(40, sigkill)
+    run_for(700ms)
+    end(41, sigkill)
+    run_for(100ms)
+    Fs.denied = [watch_file]
+    run_for(600ms)
+  })
+
+  _ = expect_one_account([oom])
+  Fs.denied = []
+  expect run_until_stop(() => {}) == 0
+  expect_an_account_each([40, 41])
+  expect saved_accounts().count(account => account.contains(oom)) == kills
+}
+
+test "damage is mended at once, even if there's nothing to watch" {
+  boot()
+  Fs.files[each(watch_file, "accounts/.judged")] = copy "rubbish".bytes
+  for _ in 0..2 {
+    run_until_kill(() => {})
+  }
+
+  expect logged("damaged") == 1 and folder_names() == [".watch"]
+}
