@@ -82,8 +82,8 @@
 - Once a process is seen to be dying, a later kill or a parent's later end isn't blamed, and nor
   is an end that may have been later. Its use of a limit isn't forecast past that time, or more than
   a second into a stall of the watcher.
-- If the last sample is more than 30 seconds old, its evidence about memory, limits and the session is
-  weak. So a long `--every` makes more causes unknown.
+- If the last sample is more than 30 seconds old at a death that was seen, its evidence about memory,
+  limits and the session is weak. So a long `--every` makes more causes unknown.
 - Accounts are saved as `TIME-pidN.txt`, in UTC, and are never replaced or removed.
 - Before it watches, the watcher saves a small hidden file, `.trial-N`, in the `--out` folder, and
   removes it. If that fails, as it also does on a full disk, it gives the folder and the reason, and
@@ -108,11 +108,12 @@
 - If saving the hidden files fails, the watcher says so once, and tries again every 2 seconds. It says
   so again only if they've been saved in between.
 - An account that can't be saved is reported once, printed, and tried again, in the next run too. The
-  exit code is 3 only if one is still unsaved at the exit.
+  exit code is 3 only if one is still unsaved at the exit. A run doesn't print an account that an
+  earlier one had finished.
 - A second watcher waits 2 seconds for the folder, in case the first has just been killed, and then
-  exits with 1. So does one that can't read the machine's boot id, boot time and uptime.
+  exits with 1. A watcher that can't read the machine's boot id, boot time or uptime exits with 1 too.
 - Hidden files that can't be read count as damaged. The watcher says so and starts afresh, but still
-  saves any finished account that it can read.
+  saves the accounts in `.judged` if that's whole.
 - A saved process is still running if the boot id is the same, and the process with its pid has the
   same start time. From Linux 6.9 the kernel can also vouch for one that can't be read.
 - A saved process that can't be followed, or told from another with its pid, is reported once, stays
