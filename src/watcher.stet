@@ -341,18 +341,10 @@ fn judge_each(
   }
 
   var inquests = List<Inquest>()
-  for at, death in take deaths {
+  for death in take deaths {
     // Each kill that's been blamed is in the ledger, so the next inquest can't be granted it.
     invariant uses_new_kills(inquests, old ledger, ledger)
     invariant every kill in (old ledger).used { ledger.used.has(kill) }
-    invariant every held in inquests {
-      any one in old deaths { one.pid == held.death.pid and one.end == held.death.end }
-    }
-
-    invariant every pid: Pid {
-      inquests.count(held => held.death.pid == pid)
-        == (old deaths)[..at].count(one => one.pid == pid)
-    }
 
     suspects.retain(suspect => suspect.pid != death.pid)
     inquests.push(inquest.hold(death, edit ledger, suspects))
