@@ -24,10 +24,14 @@ pub fn as_hints(take clues: List<Clue>) -> List<Clue> {
 
 // Whether the evidence for an explanation could rest on something that happened during a break.
 pub fn may_rest_on_break(death: Death, explanation: Explanation, share: Share?) -> Bool {
+  claim result or (death.unseen is none and standard.was_watched(death, explanation, share))
+
   if death.unseen is not none { return true }
   limits = death.record.latest().limits
   match explanation {
     :out_of_memory => was_kill_missed(death, share) or swelled_in_breaks(death)
+    // A forecast from the last sample would run through the break.
+    :processor_limit | :descriptor_limit | :memory_limit if death.resumption is not none => true
     :processor_limit => was_rise_missed(death, sample => sample.stat.cpu.micros())
     :descriptor_limit => was_rise_missed(death, sample => sample.descriptors)
     :memory_limit => (limits.address_space is not none
@@ -58,7 +62,6 @@ fn swelled_in_breaks(death: Death) -> Bool {
 
 // Its use may have risen during a break, and hasn't been seen to rise since.
 fn was_rise_missed(death: Death, used: fn(Sample) -> Int?) -> Bool {
-  if death.resumption is not none { return true }
   samples = death.record.samples
   latest = used(death.record.latest())
   for at in 1..samples.size {

@@ -48,6 +48,7 @@ fn gather(death: Death, share: Share?) -> List<Finding> {
   claim every finding in result {
     if standard.has_strong_clue(finding.clues) {
       standard.is_met(death, finding.explanation)
+        and standard.was_watched(death, finding.explanation, share)
         and (finding.explanation != :out_of_memory or share is some(:granted(_)))
     }
   }
@@ -155,11 +156,8 @@ pub fn hold(death: Death, edit ledger: Ledger, others: [Suspect]) -> Inquest {
   }
 
   // If it hasn't been sampled since a break, no limit is blamed, and no kill from before then.
-  claim if death.resumption is some(resumed) {
-    result.verdict is not :likely(:processor_limit | :memory_limit | :descriptor_limit)
-      and if result.verdict == :likely(:out_of_memory) {
-        result.share is some(:granted(kill)) and resumed.oom_kills is some(missed) and missed < kill
-      }
+  claim if result.verdict is :likely(explanation) {
+    standard.was_watched(death, explanation, result.share)
   }
 
   share = oom_clues.dead_suspect(death).map(suspect => {

@@ -192,6 +192,8 @@ fn Journal.name_accounts(edit self) {
 }
 
 fn Journal.save_judged(self) {
+  claim if succeeds { io.save returned _ }
+
   io.save("{@folder}/.judged", with_checksum(bytes.encode(@judged)))
 }
 
@@ -228,6 +230,8 @@ fn Journal.keep_folder(edit self) {
 }
 
 fn Journal.save_watch(self, snapshot: Snapshot, next_order: Int, is_stopped: Bool) {
+  claim if succeeds { io.save returned _ }
+
   origin = Origin { time: Clock.monotonic(), order: next_order }
   file = WatchFile {
     boot_id: @boot.id,

@@ -1,6 +1,7 @@
 // The standard of evidence that NOTES.md sets, for claims to hold the clues to. It shares no number
 // and no helper with the code that it judges, so that one slip can't change both.
 import ./death { Death, Restart }
+import ./oom_ledger { Share }
 import ./probe { Sample }
 import ./relatives { Relative }
 import ./verdicts { Clue, Explanation }
@@ -161,6 +162,17 @@ pub spec fn is_one_shutdown(restart: Restart) -> Bool {
 
 pub spec fn went_down_with_machine(death: Death) -> Bool {
   death.unseen?.restart is some(restart) and is_one_shutdown(restart)
+}
+
+// With no sample since a break, a limit can't be the cause, and a kill has to be from after it.
+pub spec fn was_watched(death: Death, explanation: Explanation, share: Share?) -> Bool {
+  resumed = death.resumption else return true
+  match explanation {
+    :processor_limit | :memory_limit | :descriptor_limit => false
+    :out_of_memory =>
+      share is some(:granted(kill)) and resumed.oom_kills is some(missed) and missed < kill
+    :lost_session | :dying_parent | :machine_restart => true
+  }
 }
 
 // What it takes for circumstantial evidence to name a cause. An out-of-memory kill also takes a
