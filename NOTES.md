@@ -1,10 +1,8 @@
 # Notes
 
 ## Open questions
-- If a display runs on through a break in the watch and is then seen to die, does what it used during
-  the break count? For now it's only a hint. So one that swelled only while the watcher was down, and
-  is then killed for memory, gets an unknown cause unless it held a tenth of the machine's.
-- Should `--resume --out DIR` be enough by itself? For now it still takes a pid or a `--name`.
+- If a script and its display are both watched, may one kill explain both? For now rule 2 holds: the
+  display has the kill, and the script's account only calls an out-of-memory kill possible.
 
 ## Rules that must always hold
 1. An exit status captured from the dead process outranks all circumstantial evidence.
@@ -24,6 +22,9 @@
 13. One out-of-memory kill never proves two deaths, even in different runs that resume in one folder.
 14. Nothing that happened while the watcher wasn't running is strongly for any explanation but a
     restart of the machine, and no other is well supported for a death that nobody saw.
+15. An account of a captured exit always says "Cause: it exited by itself, as its exit status shows."
+16. An out-of-memory kill is said to have led to an exit only if the code is 137, and the machine
+    counted a kill in the 3 seconds before.
 
 ## Other rules
 - A captured SIGKILL, SIGTERM or SIGHUP says how a process died and not why, since anyone can send one.
@@ -46,13 +47,14 @@
 - After SIGINT or SIGTERM, the watcher goes on for a second, and then writes any that are left.
 - If the status names a cause, a well-supported explanation that fits is added as "what may have led
   to that", as when a leak of descriptors ends in an exit with code 1.
-- An exit code such as 137 is an exit. It isn't taken for the signal that a shell would mean by it.
-- A counted out-of-memory kill is strong only if it came after the last sample and the process looks
-  like a victim. With SIGKILL, it held a tenth of the machine's memory (allowing for oom_score_adj), or
-  grew by a quarter and at least 16 MiB during the record. With no status, it held that tenth, and
-  either grew like that or the machine had under a tenth free.
+- For an exit code from 129 to 192, the "Exit status" line names the signal that a shell would mean by
+  it. A clue about a parent or a session leader gives just the code.
+- Unless the process exited with 137, a counted out-of-memory kill is strong only if it came after the
+  last sample and the process looks like a victim. With SIGKILL, it held a tenth of the machine's
+  memory (allowing for oom_score_adj), or grew by a quarter and at least 16 MiB during the record. With
+  no status, it held that tenth, and either grew like that or the machine had under a tenth free.
 - A kill that's counted while the watcher is stalled is still strong, though it may have come up to
-  30 seconds after the death.
+  30 seconds after the death. For an exit with 137 it's weak, by rule 16.
 - The count of kills is read about once a second even if `--every` is longer, and a new kill brings
   the next sample forward.
 - A process that can't be read, and is still running over a second after the watcher sees a kill
@@ -101,7 +103,23 @@
 - A message on standard error waits a quarter of a second for its reader. After that, messages are
   dropped until it reads again. It then gets all of the one that waited in vain.
 
+### An exit with code 137
+- The process is taken for a script whose command got SIGKILL. Its own memory and oom_score_adj count
+  for nothing, even against a rival. A machine with under a tenth of its memory free is still a hint.
+- A kill is strong if the count rose, while the watcher was running, after a sample in the record from
+  at most 3 seconds before the end. It doesn't matter that the script ran on, readable or not.
+- If the watcher was over a second late to notice the end, the 3 seconds are counted from when it did,
+  and a sample has to show the kill, which may otherwise have come after the end.
+- Any other kill is weak, unless the watcher had seen it counted 3 seconds before the end. If it had
+  seen them all by then, the explanation is unlikely.
+- A script uses up its kill, as any death does. It gives way to every process that's known to be dead
+  or dying and may itself be the victim, and takes no kill that one of those could need.
+- Of two scripts, one that could have had a later kill gives way. Otherwise neither gets a single kill.
+- A kill that's contested, or has gone to another death, is still weakly for the explanation, since
+  that death may have been the script's command.
+
 ### With `--resume`
+- It still takes a pid or a `--name`.
 - What the watcher knows is in `.watch`, at most 5 seconds behind. A newly watched process is saved
   before it's announced, and a death or its status at once. Samples alone wait until 2 seconds after
   the last save. An account goes into `.judged` first, and that file is removed once it's saved.
@@ -131,7 +149,8 @@
   machine booted from 0 to 5 minutes after it stopped, in whole seconds, and else it's possible.
 - Any exit of the watcher's own is a stop in good order, even one with code 1 or 3.
 - For a process that runs on through a break and is then seen to die, these are weak:
-  - a kill that was counted before the watch resumed, or growth during the break
+  - a kill that was counted before the watch resumed, unless a script's earlier samples show it
+  - growth during the break
   - a limit, if its use rose during a break and not afterward, or it hasn't been sampled since
   - a terminal, a session leader or a parent that may have gone during the break
 - An account that's moved out of the folder before `.judged` is removed is saved again if the watcher
