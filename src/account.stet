@@ -12,7 +12,7 @@ pub fn write(inquest: Inquest) -> Text {
 }
 
 fn heading(death: Death) -> Text {
-  status = death.end.status?.describe() else "not captured"
+  status = death.end.status?.explain() else "not captured"
   "{death.label()} vanished {when(death)}\nExit status: {status}\n"
 }
 

@@ -344,6 +344,16 @@ test "a parent that ends just after is weak evidence" {
   expect causes() == unknown and output().contains("Dying parent: possible")
 }
 
+test "the status line says what a shell means by a code, and a clue about a parent doesn't" {
+  watch_with_parent(() => {
+    for pid in [40, 30] { end(pid, 139 << 8) }
+  })
+
+  expect causes() == own_exit and output().contains("as a result (exited with code 139)\n")
+  expect output()
+    .contains("Exit status: exited with code 139, which is how a shell reports SIGSEGV\n")
+}
+
 test "a parent that ended long before isn't blamed" {
   watch_with_parent(() => {
     orphan_for(2m)

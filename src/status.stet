@@ -56,3 +56,12 @@ pub fn Status.describe(self) -> Text {
     :killed(signal, true) => "killed by {signal_name(signal)}, core dumped"
   }
 }
+
+// Also says what a shell would mean by it: 128 plus the signal that killed its command.
+pub fn Status.explain(self) -> Text {
+  if self is :exited(code) and 129 <= code <= 192 {
+    return "{@describe()}, which is how a shell reports {signal_name(code - 128)}"
+  }
+
+  @describe()
+}
