@@ -11,6 +11,7 @@ pub data Suspect {
   kills_after: Size,     // the count once it was seen to be dead or dying
   has_sigkill: Bool,     // it's known to have got SIGKILL
   badness: Badness,
+  is_script: Bool = false,  // the victim would have been its command
 }
 
 // How the kernel ranks its victims: thousandths of the machine's memory, plus oom_score_adj.
@@ -23,7 +24,13 @@ pub fn Suspect.could_be(self, kill: Int) -> Bool {
   max(@kills_before, @kills_outlived) < kill <= @kills_after
 }
 
+fn Suspect.span(self) -> (Size, Size) { (max(@kills_before, @kills_outlived), @kills_after) }
+
 fn Suspect.outranks(self, other: Suspect) -> Bool {
+  if @is_script != other.is_script { return other.is_script }
+
+  // Nothing is known of two scripts' commands, but one that has a later kill can do without these.
+  if @is_script { return @kills_after < other.kills_after }
   if @has_sigkill != other.has_sigkill { return @has_sigkill }
   @badness >= other.badness + clear_lead
 }
@@ -52,7 +59,11 @@ pub fn Ledger.new() -> Ledger { Ledger {} }
 spec fn has_as_good_a_claim(rival: Suspect, suspect: Suspect, kill: Int) -> Bool {
   is_timely = rival.kills_before < kill <= rival.kills_after and kill > rival.kills_outlived
   is_timely
-    and if rival.has_sigkill == suspect.has_sigkill {
+    and if rival.is_script {
+      suspect.is_script and rival.kills_after <= suspect.kills_after
+    } else if suspect.is_script {
+      true
+    } else if rival.has_sigkill == suspect.has_sigkill {
       suspect.badness - rival.badness < 100
     } else {
       rival.has_sigkill
@@ -89,19 +100,28 @@ pub fn Ledger.share(edit self, suspect: Suspect, others: [Suspect]) -> Share {
 
   if free.is_empty() { return :all_used }
   free.retain(kill => suspect.could_be(kill))
-  earliest = free.first() else return :outlived
+  if free.is_empty() { return :outlived }
   rivals = (others + @passed_over).filter(
     other => not suspect.outranks(other) and free.any(kill => other.could_be(kill))
   )
-  if rivals.size >= free.size {
+  choices = if suspect.is_script { spare_kills(free, suspect, others) } else { copy free }
+  if rivals.size >= free.size or choices.is_empty() {
     @passed_over.push(suspect)
     return :contested(rivals[0].pid)
   }
 
   needed = @needed_sooner(suspect, others)
-  chosen = free.first_where(kill => not needed.has(kill)) else earliest
+  chosen = choices.first_where(kill => not needed.has(kill)) else choices[0]
   @used.add(chosen)
   :granted(chosen)
+}
+
+// Returns the kills that a script may take, at no cost to a suspect that may itself be a victim. If
+// those all have the script's span of kills, it only matters that there are enough to go around.
+fn spare_kills(free: [Int], script: Suspect, others: [Suspect]) -> List<Int> {
+  victims = others.filter(other => not other.is_script and other.could_be(other.kills_after))
+  are_alike = victims.all(victim => victim.span() == script.span())
+  free.filter(kill => are_alike or not victims.any(victim => victim.could_be(kill)))
 }
 
 // Adds what an earlier run had shared out, since the machine booted.

@@ -87,3 +87,51 @@ test "a kill is left for a stronger suspect, but not for a weaker one at a rival
   expect shares([suspect(1, 0, 2), suspect(2, 0, 1, badness: 20), suspect(3, 1, 2)])
     == [:granted(1), :all_used, :granted(2)]
 }
+
+fn script(pid: Pid, kills_before: Size, kills_after: Size) -> Suspect {
+  Suspect { ..suspect(pid, kills_before, kills_after), is_script: true }
+}
+
+test "a script gives way to the weakest of other suspects, whichever is judged first" {
+  weakest = suspect(2, 0, 1, badness: -999, has_sigkill: false)
+  expect shares([script(1, 0, 1), weakest]) == [:contested(2), :granted(1)]
+  expect shares([weakest, script(1, 0, 1)]) == [:granted(1), :all_used]
+  expect shares([script(1, 0, 2), suspect(2, each(0, 1), 2)]) == [:granted(1), :granted(2)]
+}
+
+test "two scripts need two kills" {
+  expect shares([script(1, 0, 1), script(2, 0, 1)]) == [:contested(2), :contested(1)]
+  expect shares([script(1, 0, each(1, 2)), script(2, 0, 2)]) == [:granted(1), :granted(2)]
+  expect shares([script(2, 0, 2), script(1, 0, 1)]) == [:granted(2), :granted(1)]
+}
+
+test "a script doesn't leave two other suspects to contest a kill" {
+  expect shares([script(1, 0, 3), suspect(2, 0, 2), suspect(3, 0, 3)])
+    == [:contested(2), :granted(1), :granted(2)]
+  expect shares([suspect(1, 2, 3), suspect(2, 2, 3), script(3, 0, 2), suspect(4, 0, 3)])[2..]
+    == [:contested(4), :granted(1)]
+}
+
+data Entrant { earlier: Count, kills: Count, is_large: Bool, is_script: Bool }
+
+test "the other suspects that get a kill are those that would with no scripts" (
+  entrants: List<Entrant>,
+) {
+  suspects = List.filled_by(entrants.size, at => {
+    Entrant { earlier, kills, is_large, is_script } = entrants[at]
+    badness: Badness = if is_large { 700 } else { 20 }
+    Suspect { ..suspect(at + 1, earlier, earlier + kills, badness), is_script }
+  })
+
+  expect victims(suspects) == victims(suspects.filter(one => not one.is_script))
+}
+
+// Returns the suspects that are granted a kill, apart from scripts.
+fn victims(suspects: [Suspect]) -> List<Suspect> {
+  var found = List<Suspect>()
+  for at, share in shares(suspects) {
+    if share is :granted(_) and not suspects[at].is_script { found.push(suspects[at]) }
+  }
+
+  found
+}
