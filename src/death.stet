@@ -39,6 +39,9 @@ pub data Death {
 // Returns none if no status was captured.
 pub fn Death.manner(self) -> Manner? { @end.status?.manner() }
 
+// Whether it exited as a script does when its command gets SIGKILL.
+pub fn Death.lost_its_command(self) -> Bool { @end.status == status.command_killed }
+
 // The longest that it may have lived after its last sample.
 pub fn Death.unseen_time(self) -> Duration { max(@end.noticed - @record.latest().at, 0s) }
 

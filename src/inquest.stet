@@ -35,6 +35,11 @@ fn allow_for_age(death: Death, take clues: List<Clue>) -> List<Clue> {
 
 // Weakens the clues for an explanation as far as the watcher missed what they rest on.
 fn weigh(death: Death, share: Share?, explanation: Explanation, take clues: List<Clue>) -> Finding {
+  // A script's clue goes by when the kill was counted, so it has allowed for breaks and for age.
+  if explanation == :out_of_memory and death.lost_its_command() {
+    return Finding { explanation, clues }
+  }
+
   if break_clues.may_rest_on_break(death, explanation, share) {
     clues = break_clues.as_hints(clues)
   }

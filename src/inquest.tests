@@ -451,3 +451,101 @@ test "a terminal that may have gone during a break is only a hint" {
   closed = Death { ..death_after([on_terminal()], sighup), is_terminal_gone: true }
   expect blamed(Death { ..closed, resumption: Resumption { oom_kills: 0 } }) == "unknown"
 }
+
+// A script whose samples showed these counts of kills. The count was `oom_kills` at its end.
+fn script_after(counts: [Size?], oom_kills: Size?, unseen: Duration = 0s) -> Death {
+  samples = counts.map(count => {
+    var sample = quiet()
+    sample.machine.oom_kills = count
+    sample
+  })
+
+  Death { ..death_after(samples, :exited(137), unseen), oom_kills }
+}
+
+// Returns what a script's account makes of an out-of-memory kill.
+fn kill_standing(script: Death) -> Text {
+  text = account_of(script)
+  standing = text.lines().filter_map(line => line.strip_prefix("Out-of-memory kill: "))[0]
+  expect text.contains("Cause: it exited by itself, as its exit status shows.\n")
+  expect text.contains("What may have led to that: an out-of-memory kill.\n")
+    == (standing == "well supported")
+  standing
+}
+
+test "a script's kill is strong if a sample from its last 3 seconds lacks it" {
+  (unseen, standing) =
+    each((0s, "well supported"), (1ms, "possible"), (999ms, "possible"), (1s, "unlikely"))
+  expect kill_standing(script_after([7, 7, 8, 8, 8], 8, unseen)) == standing
+  expect kill_standing(script_after([7], 8, 3s)) == "well supported"
+  expect kill_standing(script_after([7], 8, each(3001ms, 1m))) == "possible"
+}
+
+test "a kill from before a script's record is a hint if that began under 3 seconds before" {
+  expect kill_standing(script_after([7, 7, 7], 7)) == "possible"
+  expect kill_standing(script_after([0, 0, 0], 0)) == "unlikely"
+}
+
+test "a count that couldn't be read shows nothing about a script, and hides nothing" {
+  expect kill_standing(script_after([7, none, 8, none], none)) == "well supported"
+  expect kill_standing(script_after([7, none, 8, 8, 8], each<Size?>(8, none))) == "possible"
+  expect kill_standing(script_after([7, none, none, none, none], 7)) == "unlikely"
+  expect account_of(script_after([7, 7, 7, 7], none)).contains("count of kills couldn't be read")
+}
+
+test "a script's own memory and adjustment count for nothing" {
+  (oom_kills, clue) = each(
+    (0, "unlikely\n  strongly against: the machine counted no kill in its last 3 seconds"),
+    (
+      1,
+      "well supported\n  strongly for: the machine counted a kill in its last 3 seconds (number 1 since boot)",
+    ),
+  )
+  samples = [quiet(), holding(each(mib, 900 * mib), oom_adjustment: each(-1000, 0, 1000))]
+  expect account_of(Death { ..death_after(samples, :exited(137)), oom_kills })
+    .contains("Out-of-memory kill: {clue}\nProcessor limit: ruled out")
+}
+
+test "a machine that's short of memory is no match for a count that hasn't risen" {
+  script = death_after([holding(mib, available: mib)], :exited(137), each(0s, 1m))
+  expect kill_standing(script) == "unlikely" and account_of(script).contains("memory was free")
+}
+
+test "a kill that a stalled watcher counted may have come after the script's end" {
+  (delay, standing) = each((1s, "well supported"), (1001ms, "possible"))
+  is_sampled = each(false, true)
+  var script = script_after([7, if is_sampled { 8 } else { 7 }], 8, 2s)
+  script.end.earliest = at(2s - delay)
+  expect kill_standing(script) == if is_sampled { "well supported" } else { standing }
+}
+
+test "after a long stall, a kill just before it may or may not be from the last 3 seconds" {
+  var script = script_after([7, 7, 7, 7, 8], 8, 10s)
+  script.end.earliest = at(0s)
+  expect kill_standing(script) == "possible"
+}
+
+test "a script's kill is strong on either side of a break, but not in it" {
+  var script = script_after([7, 7, 8, 8], 8)
+  first_after = each(0..4)
+  script.record =
+    Record.of(120, with_break(script.record.samples, first_after)) else panic("it has samples")
+  expect kill_standing(script) == if first_after == 2 { "possible" } else { "well supported" }
+}
+
+test "the same goes for a script that hasn't been sampled since the break" {
+  (sampled, resumed, standing) = each<(Size, Size?, Str)>(
+    (8, 8, "well supported"),
+    (7, 8, "possible"),
+    (7, none, "possible"),
+    (7, 7, "well supported"),
+  )
+  script = Death { ..script_after([7, sampled], 8), resumption: Resumption { oom_kills: resumed } }
+  expect kill_standing(script) == standing
+}
+
+test "a kill is only a hint for a script whose end nobody saw, even if a sample shows it" {
+  unseen = Unseen { found: Moment.epoch(), restart: none }
+  expect kill_standing(Death { ..script_after([7, 7, 7, each(7, 8)], 8), unseen }) == "possible"
+  expect kill_standing(Death { ..script_after([7, 7, 7, 7], 7), unseen }) == "unlikely"
+}

@@ -516,10 +516,10 @@ test "without a status, size alone isn't enough" {
   expect causes() == if available == 5 * mib { oom } else { unknown }
 }
 
-test "any status but SIGKILL outranks a counted kill" {
+test "any status but SIGKILL or code 137 outranks a counted kill" {
   watch_oom_kill(
     FakeProcess { pid: 40, memory: 900 * mib },
-    each(0, 137 << 8, 11, sigterm),
+    each(0, 9 << 8, 139 << 8, 11, sigterm),
     5 * mib,
   )
   expect output().contains("Out-of-memory kill: ruled out") and causes() != oom

@@ -3,6 +3,7 @@ import ./death { Death }
 import ./oom_ledger { Badness, Share, Suspect }
 import ./probe { Sample }
 import ./proc_text { Pid }
+import ./script_clues
 import ./standard
 import ./verdicts { Clue, strong_against, support, weak_against, weak_for }
 import ./words
@@ -40,6 +41,7 @@ pub fn suspect(
 // A death whose status rules out a kill doesn't compete for one.
 pub fn dead_suspect(death: Death) -> Suspect? {
   if not verdicts.fits(:out_of_memory, death.end.status) { return none }
+  if death.lost_its_command() { return script_clues.suspect(death) }
   suspect(
     death.pid,
     death.record.latest(),
@@ -107,17 +109,23 @@ fn memory_clues(death: Death) -> List<Clue> {
     )
   }
 
-  if is_machine_short(latest) {
-    clues.push(weak_for("less than a tenth of the machine's memory was free"))
-  }
-
   clues
+}
+
+fn machine_clues(death: Death) -> List<Clue> {
+  if not is_machine_short(death.record.latest()) { return [] }
+  [weak_for("less than a tenth of the machine's memory was free")]
 }
 
 // `share` is none if the death wasn't a suspect.
 pub fn out_of_memory(death: Death, share: Share?) -> List<Clue> {
   claim standard.has_strong_clue(result)
-    == (share is some(:granted(_)) and standard.looks_like_victim(death))
+    == (share is some(:granted(_))
+      and (standard.is_script(death) or standard.looks_like_victim(death)))
 
-  [kill_clue(death, share)] + memory_clues(death)
+  if death.lost_its_command() {
+    return [script_clues.kill_clue(death, share)] + machine_clues(death)
+  }
+
+  [kill_clue(death, share)] + memory_clues(death) + machine_clues(death)
 }

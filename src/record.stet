@@ -29,3 +29,10 @@ pub fn Record.add(edit self, take sample: Sample) {
 pub fn Record.oldest(self) -> read Sample { @samples[0] }
 pub fn Record.latest(self) -> read Sample { @samples[@samples.size - 1] }
 pub fn Record.previous(self) -> read Sample? { @samples.get(@samples.size - 2) }
+
+// How many out-of-memory kills the samples show that the machine had counted by this time.
+pub fn Record.kills_by(self, time: MonotonicTime) -> Size {
+  counted =
+    @samples.last_where(sample => sample.at <= time and sample.machine.oom_kills is not none)
+  counted?.machine.oom_kills else 0
+}

@@ -41,6 +41,8 @@ pub spec fn is_timely(death: Death, kill: Int) -> Bool {
     and kill > death.kills_outlived
 }
 
+pub spec fn is_script(death: Death) -> Bool { death.end.status is some(:exited(137)) }
+
 // The microseconds from its last sample until it died, was seen dying, or the watcher had stalled
 // for a second.
 spec fn time_at_work(death: Death) -> Int {

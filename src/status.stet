@@ -3,6 +3,9 @@ import unix
 
 pub type Status = exited(code: u8) | killed(signal: u8, dumped_core: Bool)
 
+// How a shell exits when its command has got SIGKILL.
+pub const command_killed: Status = :exited(137)
+
 // A cause of death that a status names by itself.
 pub table Cause   | description: Str {
   own_exit        | "it exited by itself"

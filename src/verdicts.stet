@@ -47,6 +47,7 @@ table could_lead_to(explanation: Explanation, manner: Manner) -> Bool {
 pub fn fits(explanation: Explanation, exit_status: Status?) -> Bool {
   captured = exit_status else return true
   could_lead_to(explanation, captured.manner())
+    or (explanation == :out_of_memory and captured == status.command_killed)
 }
 
 // No number of weak clues adds up to a strong one.

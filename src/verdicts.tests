@@ -33,6 +33,12 @@ test "a status that names a cause leaves only what could have led to it" {
   expect supported(:killed(25, false), all_strong()) == [:machine_restart]
 }
 
+test "code 137 fits an out-of-memory kill, and is otherwise like any exit" {
+  code = u8(each(0..=255))
+  extra: List<Explanation> = if code == 137 { [:out_of_memory] } else { [] }
+  expect supported(:exited(code), all_strong()) == extra + supported(:exited(1), all_strong())
+}
+
 test "it takes a strong clue for an explanation, and none against" {
   expect decide(none, [finding(:lost_session, [:strong_for, :weak_against])])
     == :likely(:lost_session)

@@ -1,0 +1,72 @@
+// The evidence that a script exited with 137 because the kernel had killed its command for memory.
+// The script outlives that kill, and its own memory says nothing about it.
+import ./death { Death, longest_delay }
+import ./oom_ledger { Share, Suspect }
+import ./verdicts { Clue, strong_against, strong_for, weak_against, weak_for }
+
+// A command takes a while to die, and its script may tidy up afterward.
+pub const time_to_exit = 3s
+
+// Follows the machine's count of kills through readings that are given to it in order.
+type Rise {
+  start: Size? = none,         // the first count since the latest break
+  span: (Size, Size)? = none,  // the latest rise that had no break in it
+}
+
+fn Rise.note(edit self, kills: Size?, follows_break: Bool) {
+  if follows_break or @start is none { @start = kills }
+  if @start is some(start) and kills is some(count) and start < count { @span = (start, count) }
+}
+
+// Returns none unless the watcher saw a kill counted in the script's last 3 seconds.
+pub fn suspect(death: Death) -> Suspect? {
+  if death.unseen is not none { return none }
+
+  var rise = Rise {}
+  for sample in death.record.samples {
+    is_recent = death.end.noticed - sample.at <= time_to_exit
+    rise.note(if is_recent { sample.machine.oom_kills } else { none }, sample.follows_break)
+  }
+
+  // A watcher that was held up may have counted a kill that came after the end.
+  is_prompt = death.end.noticed - death.end.earliest <= longest_delay
+  if is_prompt and death.unseen_time() <= time_to_exit {
+    if death.resumption is some(resumed) { rise.note(resumed.oom_kills, follows_break: true) }
+    rise.note(death.oom_kills, follows_break: false)
+  }
+
+  (kills_before, kills_after) = try rise.span
+  Suspect {
+    pid: death.pid,
+    kills_before,
+    kills_outlived: 0,
+    kills_after,
+    has_sigkill: false,
+    badness: 0,
+    is_script: true,
+  }
+}
+
+// `share` is none if the script wasn't a suspect.
+pub fn kill_clue(death: Death, share: Share?) -> Clue {
+  counted = "the machine counted a kill in its last 3 seconds"
+  match share {
+    some(:granted(kill)) => strong_for("{counted} (number {kill} since boot)")
+    some(:contested(rival)) => weak_for("{counted}, but that may explain the end of pid {rival}")
+    some(:all_used) =>
+      weak_for("{counted}, but it's been put down to another death, perhaps its command's")
+    none | some(:no_kill | :outlived | :unproven) => undated_clue(death)
+  }
+}
+
+// No kill is known to be from the script's last 3 seconds, but one may be.
+fn undated_clue(death: Death) -> Clue {
+  old_kills = death.record.kills_by(death.end.earliest - time_to_exit)
+  if (death.oom_kills else death.record.kills_by(death.end.noticed)) > old_kills {
+    weak_for("the machine counted a kill, but it wasn't seen to come in its last 3 seconds")
+  } else if death.oom_kills is none {
+    weak_against("the machine's count of kills couldn't be read")
+  } else {
+    strong_against("the machine counted no kill in its last 3 seconds")
+  }
+}
