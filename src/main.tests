@@ -850,6 +850,7 @@ table Ending | wait_status: Int? | text: Str {
   no_status  | none              | "not captured"
   killed     | 9                 | "killed by SIGKILL"
   exited     | 0                 | "exited with code 0"
+  as_script  | 137 << 8          | "exited with code 137, which is how a shell reports SIGKILL"
 }
 
 type Event = launch(Slot) | die(Slot, Ending) | conceal(Slot) | oom_kill | pause
@@ -898,7 +899,8 @@ test "whatever happens, each death has one account, and each kill explains at mo
     expect accounts == deaths
   })
 
-  expect exit_code == 0 and output().count(oom) <= events.count(event => event == :oom_kill)
+  blamed = output().count(oom) + output().count(led_by_kill)
+  expect exit_code == 0 and blamed <= events.count(event => event == :oom_kill)
   for kill in 1..=events.size { expect output().count("number {kill} since boot") <= 1 }
 }
 
@@ -1128,7 +1130,7 @@ test "a wait that fails is an error, and not a death" {
   expect watch("40", () => {}) == 1 and output() == "" and logged("broke off") == 1
 }
 
-// The rest of these tests are of --resume.
+// These tests are of --resume.
 
 const resuming = "--name kds --out accounts --resume"
 const watch_file = "accounts/.watch"
@@ -1835,4 +1837,134 @@ test "damage is mended at once, even if there's nothing to watch" {
   }
 
   expect logged("damaged") == 1 and folder_names() == [".watch"]
+}
+
+// These tests are of a start script, whose display isn't watched unless a test says so.
+
+fn script(pid: Int = 40) -> FakeProcess { FakeProcess { pid, memory: mib } }
+
+const command_killed = 137 << 8
+const sigkill_line = "Exit status: exited with code 137, which is how a shell reports SIGKILL\n"
+const led_by_kill = "What may have led to that: an out-of-memory kill.\n"
+
+// What each account so far makes of an out-of-memory kill.
+fn kill_standings() -> Text {
+  standings = output().lines().filter_map(line => line.strip_prefix("Out-of-memory kill: "))
+  standings.join(" | ")
+}
+
+// Watches a script for 4 seconds, on a machine that has had kills before, and then tells the story.
+fn watch_script(story: fn(), options: Str = "") {
+  start(script())
+  expect watch("40 {options}", () => {
+    show_machine(7)
+    pass(4s)
+    story()
+  }) == 0
+}
+
+test "a script whose display crashes as a kill is counted" {
+  watch_script(() => {
+    show_machine(8)
+    end(40, 139 << 8)
+  })
+
+  expect causes() == own_exit and kill_standings() == "ruled out by the exit status"
+  expect not output().contains("What may have led")
+}
+
+test "a script whose display is killed as a kill is counted, even if it tidies up" {
+  watch_script(() => {
+    if each(false, true) { hide(40) }
+    show_machine(8)
+    pass(each(0s, 1500ms, 2400ms))
+    end(40, command_killed)
+  })
+
+  expect causes() == own_exit and kill_standings() == "well supported"
+  expect output().contains(sigkill_line) and output().contains(led_by_kill)
+  expect not output().contains("it held")
+}
+
+test "a script whose display is killed with no kill counted, or 6 seconds after one" {
+  watch_script(() => {
+    if each(false, true) {
+      show_machine(8)
+      pass(6s)
+    }
+
+    end(40, command_killed)
+  })
+
+  expect causes() == own_exit and kill_standings() == "unlikely" and output().contains(sigkill_line)
+  expect output().contains("Processor limit: ruled out by the exit status")
+  expect not output().contains("What may have led")
+}
+
+test "a display that's watched too keeps its kill, whenever its script ends" {
+  display = FakeProcess { pid: 41, memory: 300 * mib }
+  (is_script_first, gap) = (each(false, true), each(0s, 2s))
+  start(display)
+  watch_script(() => {
+    show_machine(7, 5 * mib)
+    pass(1s)
+    show_machine(8, 5 * mib)
+    start_dying(display)
+    if is_script_first {
+      end(40, command_killed)
+      pass(gap)
+    }
+
+    end(41, each(sigkill, none))
+    if not is_script_first {
+      pass(gap)
+      end(40, command_killed)
+    }
+  }, "41")
+
+  expect kill_standings()
+    == if is_script_first { "possible | well supported" } else { "well supported | possible" }
+  expect output().contains(oom) and not output().contains(led_by_kill)
+}
+
+test "two scripts need two kills, however large one of them is" {
+  (kills, gap) = (each(1, 2), each(0s, 700ms))
+  start(FakeProcess { pid: 41, memory: 900 * mib })
+  watch_script(() => {
+    show_machine(8)
+    end(40, command_killed)
+    pass(gap)
+    show_machine(7 + kills)
+    end(41, command_killed)
+  }, "41")
+
+  standing = if kills == 1 { "possible" } else { "well supported" }
+  expect kill_standings() == "{standing} | {standing}"
+}
+
+test "a kill that comes after a script's end, while the watcher is stalled, didn't lead to it" {
+  watch_script(() => {
+    Exits.stall = 2s
+    pass(200ms)
+    end(40, command_killed)
+    pass(1s)
+    show_machine(8)
+  })
+
+  expect kill_standings() == "possible" and not output().contains("What may have led")
+}
+
+test "a kill that's counted while the watcher is down is only a hint for a script" {
+  is_end_seen = each(false, true)
+  watch_until_kill([script()], () => {})
+  show_machine(1)
+  if not is_end_seen {
+    Exits.end(40, command_killed)
+    show(FakeProcess { ..script(), zombie_status: command_killed })
+  }
+
+  expect run_until_stop(() => end(40, command_killed)) == 0
+  when = if is_end_seen { "vanished at" } else { "vanished between" }
+  account = expect_one_account([when, sigkill_line, own_exit, "Out-of-memory kill: possible"])
+  expect not account.contains("What may have led")
 }
