@@ -1968,3 +1968,30 @@ test "a kill that's counted while the watcher is down is only a hint for a scrip
   account = expect_one_account([when, sigkill_line, own_exit, "Out-of-memory kill: possible"])
   expect not account.contains("What may have led")
 }
+
+test "a kill that one run has used, or found contested, isn't a script's in the next" {
+  (victims, expected) = each<(List<Int>, Int)>(([41], 1), ([41, 42], 0))
+  displays = victims.map(pid => FakeProcess { pid, memory: 300 * mib })
+  watch_until_kill([script()] + displays, () => {
+    show_machine(1)
+    for pid in victims { end(pid, sigkill) }
+    run_for(1300ms)
+  })
+
+  expect saved_accounts().count(account => account.contains(oom)) == expected
+  expect run_until_stop(() => end(40, command_killed)) == 0 and kill_standings() == "possible"
+  expect output().contains("counted a kill in its last 3 seconds, but")
+}
+
+test "a kill that one run saw counted explains a script's exit in the next" {
+  has_ended = each(false, true)
+  watch_until_kill([script(), script(41)], () => {
+    show_machine(1)
+    run_for(700ms)
+    end(41, 0)  // Any death is saved at once, with the samples so far.
+    if has_ended { end(40, command_killed) }
+    run_for(300ms)
+  })
+
+  expect run_until_stop(() => end(40, command_killed)) == 0 and output().count(led_by_kill) == 1
+}

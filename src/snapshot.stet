@@ -7,6 +7,7 @@ import ./probe { Identity, Machine, OomAdjustment, Sample }
 import ./proc_text { Limits, Pid, Stat, Usage }
 import ./record { Capacity, Record }
 import ./relatives { Fate, Relative }
+import ./script_clues { time_to_exit }
 import ./standard
 import ./status { Status }
 import ./tracker { End, Mark }
@@ -20,12 +21,14 @@ pub data Snapshot {
 }
 
 // Leaves out the kills that none of these processes could have had. One that's watched later is
-// seen alive after them all, so what's saved needn't grow with time.
+// seen alive after them all, so what's saved needn't grow with time. The living were all running at
+// `heard_at`.
 pub fn Snapshot.new(
   take living: List<Living>,
   take deaths: List<Death>,
   take suspects: List<Suspect>,
   ledger: Ledger,
+  heard_at: MonotonicTime,
 ) -> Snapshot {
   claim every death in result.deaths {
     every kill in ledger.used {
@@ -45,11 +48,23 @@ pub fn Snapshot.new(
 
   counts = living.filter_map(process => kills_survived(process.record, process.kills_outlived))
     + deaths.filter_map(death => kills_survived(death.record, death.kills_outlived))
+    + living.filter_map(process => lowest_recent_count(process.record, heard_at))
+    + deaths.filter_map(death => lowest_recent_count(death.record, death.end.noticed))
   Snapshot { living, deaths, suspects, ledger: ledger.after(counts) }
 }
 
 fn kills_survived(record: Record, kills_outlived: Size) -> Size? {
   max(try record.latest().machine.oom_kills, kills_outlived)
+}
+
+// Any process may turn out to be a script, which can have a kill that it survived, if that's
+// recent.
+fn lowest_recent_count(record: Record, end: MonotonicTime) -> Size? {
+  counts = record.samples.filter_map(sample => {
+    if end - sample.at <= time_to_exit { sample.machine.oom_kills } else { none }
+  })
+
+  counts.min()
 }
 
 // Drops the processes that have been judged since the snapshot was taken.

@@ -42,7 +42,12 @@ test "a snapshot keeps just the kills that one of its processes could have had" 
   var sample = copy model.record.latest()
   (seen_at, kills_outlived) = each((3, 0), (1, 3))
   sample.machine.oom_kills = seen_at
+  sample.at = MonotonicTime.distant_past() + 1h
   living = Living { ..model, record: Record.new(2, sample), kills_outlived }
-  expect Snapshot.new([living], [], [], ledger).ledger.used == Set.of([4, 5])
-  expect Snapshot.new([], [], [], ledger).ledger == Ledger.new()
+  expect Snapshot.new([living], [], [], ledger, sample.at + 3001ms).ledger.used == Set.of([4, 5])
+  expect Snapshot.new([], [], [], ledger, sample.at).ledger == Ledger.new()
+
+  // It could still exit as a script, and have a kill that it has outlived.
+  expect Snapshot.new([living], [], [], ledger, sample.at + 3s).ledger.used
+    == Set.of([2, 3, 4, 5].filter(kill => kill > seen_at))
 }

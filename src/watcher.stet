@@ -145,7 +145,7 @@ fn Watcher.snapshot(self) -> Snapshot {
   }
 
   suspects = if deaths.is_empty() { List<Suspect>() } else { @suspects() }
-  Snapshot.new(living, deaths, suspects, @ledger)
+  Snapshot.new(living, deaths, suspects, @ledger, @tracker.heard_at)
 }
 
 // Does nothing without --resume.
