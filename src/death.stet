@@ -32,6 +32,7 @@ pub data Death {
   dying_since: MonotonicTime?,     // when it was first seen to be dying, if it was
   oom_kills: Size?,                // the machine's count just after it was seen to be dead or dying
   kills_outlived: Size,            // it ran on, unreadable, after the count had reached this
+  old_kills: Size = 0,             // the count had reached this 3 seconds before its end
   resumption: Resumption? = none,  // if there was a break in the watch after its last sample
   unseen: Unseen? = none,
 }

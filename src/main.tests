@@ -1901,6 +1901,33 @@ test "a script whose display is killed with no kill counted, or 6 seconds after 
   expect not output().contains("What may have led")
 }
 
+test "an old kill is known to be old, even if the script's record doesn't show it" {
+  (options, is_hidden) = each(("--keep 2", false), ("", true), ("--every 20s", true))
+  (age, standing) = each((2s, "possible"), (6s, "unlikely"))
+  watch_script(() => {
+    if is_hidden { hide(40) }
+    pass(4s)
+    show_machine(8)
+    pass(age)
+    end(40, command_killed)
+  }, options)
+
+  expect kill_standings() == standing
+}
+
+test "kills from long before a script started aren't a hint, however soon it ends" {
+  expect watch("--name kds", () => {
+    show_machine(7)
+    pass(4s)
+    start(script())
+    pass(1s)
+    end(40, command_killed)
+    stop()
+  }) == 0
+
+  expect kill_standings() == "unlikely"
+}
+
 test "a display that's watched too keeps its kill, whenever its script ends" {
   display = FakeProcess { pid: 41, memory: 300 * mib }
   (is_script_first, gap) = (each(false, true), each(0s, 2s))

@@ -61,7 +61,7 @@ pub fn kill_clue(death: Death, share: Share?) -> Clue {
 
 // No kill is known to be from the script's last 3 seconds, but one may be.
 fn undated_clue(death: Death) -> Clue {
-  old_kills = death.record.kills_by(death.end.earliest - time_to_exit)
+  old_kills = max(death.old_kills, death.record.kills_by(death.end.earliest - time_to_exit))
   if (death.oom_kills else death.record.kills_by(death.end.noticed)) > old_kills {
     weak_for("the machine counted a kill, but it wasn't seen to come in its last 3 seconds")
   } else if death.oom_kills is none {

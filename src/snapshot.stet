@@ -164,6 +164,7 @@ data SavedDeath {
   oom_kills: Size?,
   kills_outlived: Size,
   resumption: Resumption?,
+  old_kills: Size = 0,
 }
 
 fn Origin.save_death(self, death: Death) -> SavedDeath {
@@ -179,6 +180,7 @@ fn Origin.save_death(self, death: Death) -> SavedDeath {
     oom_kills: death.oom_kills,
     kills_outlived: death.kills_outlived,
     resumption: death.resumption,
+    old_kills: death.old_kills,
   }
 }
 
@@ -195,6 +197,7 @@ fn Origin.load_death(self, saved: SavedDeath) -> Death {
     oom_kills: saved.oom_kills,
     kills_outlived: saved.kills_outlived,
     resumption: saved.resumption,
+    old_kills: saved.old_kills,
   }
 }
 

@@ -25,6 +25,7 @@ pub type Watched {
   is_end_noted: Bool = false,
   is_terminal_gone: Bool = false,
   oom_kills_at_end: Size? = none,
+  old_kills_at_end: Size = 0,
   unreadable_because: Text? = none,
   is_reported_unreadable: Bool = false,
 }
@@ -143,9 +144,10 @@ fn Watched.report_visibility(edit self) {
 }
 
 // Looks at what the death has left behind. Only the first call counts, since that soon changes.
-pub fn Watched.note_end(edit self) {
+pub fn Watched.note_end(edit self, old_kills: Size) {
   if replace(edit @is_end_noted, true) { return }
   @oom_kills_at_end = probe.oom_kills()
+  @old_kills_at_end = old_kills
   @is_terminal_gone = has_terminal_closed(@record.latest())
 }
 
@@ -173,6 +175,7 @@ pub fn Watched.death(self, tracker: Tracker) -> Death? {
     dying_since: @gap.dying?.seen_at,
     oom_kills: if @gap.dying is some(dying) { dying.oom_kills } else { @oom_kills_at_end },
     kills_outlived: @gap.kills_outlived,
+    old_kills: @old_kills_at_end,
     resumption: @gap.resumption,
   }
 }

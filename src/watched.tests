@@ -29,7 +29,7 @@ fn hear(edit tracker: Tracker) {
 fn Watched.see_end(edit self, edit tracker: Tracker) -> Death {
   Exits.end(40, 9)
   hear(edit tracker)
-  @note_end()
+  @note_end(old_kills: 0)
   @death(tracker) else panic("it has ended")
 }
 
@@ -50,7 +50,7 @@ test "a kill or a closed terminal that follows the death isn't evidence" {
   _ = process.see_end(edit tracker)
   show_machine(1)
   _ = Fs.files.swap_remove("/dev/pts/3")
-  process.note_end()
+  process.note_end(old_kills: 0)
   expect process.death(tracker) is some(Death { oom_kills: some(0), is_terminal_gone: false, .. })
 }
 

@@ -4,6 +4,7 @@ import ./account
 import ./death { Death, Restart }
 import ./inquest { Inquest }
 import ./journal { Journal }
+import ./kill_history { KillHistory }
 import ./messages
 import ./oom_ledger { Ledger, Suspect }
 import ./outbox { Outbox }
@@ -32,6 +33,7 @@ pub type Watcher {
   next_sample: MonotonicTime,
   oom_kills: Size?,
   counted_at: MonotonicTime,
+  history: KillHistory,
   announcements: List<Text> = [],
   last_complaints: Set<Text> = Set(),
 }
@@ -45,6 +47,9 @@ pub type Watcher {
 pub fn Watcher.new(take plan: Plan, take journal: Journal?) -> Watcher {
   // Names are looked for at once.
   next_sample = Clock.monotonic() + if plan.names.is_empty() { plan.interval } else { 0s }
+  oom_kills = probe.oom_kills()
+  var history = KillHistory.new()
+  history.note(oom_kills, Clock.monotonic())
   Watcher {
     plan,
     journal,
@@ -52,8 +57,9 @@ pub fn Watcher.new(take plan: Plan, take journal: Journal?) -> Watcher {
     ledger: Ledger.new(),
     processes: Map(),
     next_sample,
-    oom_kills: probe.oom_kills(),
+    oom_kills,
     counted_at: Clock.monotonic(),
+    history,
   }
 }
 
@@ -185,6 +191,7 @@ pub fn Watcher.has_work(self) -> Bool {
 // Takes the samples that are due, and then waits a short while for a process to end.
 pub fn Watcher.step(edit self) {
   if Clock.monotonic() >= @next_sample or @has_new_kill() { @sample_all() }
+  @history.advance_to(@tracker.heard_at)
   heard = (@tracker.ends_seen, @tracker.statuses_captured)
   @tracker.wait((@next_sample - Clock.monotonic()).clamp(0s, longest_step))
 
@@ -192,7 +199,7 @@ pub fn Watcher.step(edit self) {
     if @tracker.end_of(process.id) is none {
       process.note_running(@tracker.heard_at)
     } else {
-      process.note_end()
+      process.note_end(@history.old_kills)
     }
   }
 
@@ -211,6 +218,7 @@ fn Watcher.sample_all(edit self) {
   @counted_at = Clock.monotonic()
   machine = probe.machine()
   @oom_kills = machine.oom_kills
+  @history.note(machine.oom_kills, Clock.monotonic())
   for _, edit process in @processes {
     if @tracker.end_of(process.id) is none { process.sample(edit @tracker, machine) }
   }
