@@ -23,6 +23,9 @@ const longest_step = 200ms
 // The longest that the count of out-of-memory kills goes unread, however far apart the samples are.
 const count_interval = 1s
 
+// A sample's count dates a kill for a script, so a round that's slow or held up reads it again.
+const stale_count = 100ms
+
 pub type Watcher {
   plan: Plan,
   journal: Journal?,
@@ -216,10 +219,15 @@ fn Watcher.has_new_kill(edit self) -> Bool {
 fn Watcher.sample_all(edit self) {
   @next_sample = Clock.monotonic() + @plan.interval
   @counted_at = Clock.monotonic()
-  machine = probe.machine()
+  var machine = probe.machine(), read_at = @counted_at
   @oom_kills = machine.oom_kills
   @history.note(machine.oom_kills, Clock.monotonic())
   for _, edit process in @processes {
+    if Clock.monotonic() - read_at > stale_count {
+      read_at = Clock.monotonic()
+      machine = probe.machine()
+    }
+
     if @tracker.end_of(process.id) is none { process.sample(edit @tracker, machine) }
   }
 

@@ -54,6 +54,7 @@ class StagedProc:
         self.oom_kills = 0  # what /proc/vmstat says
         self.hidden = {}    # for a pid, the errno that opening its files gives
         self.texts = {}     # for a path, what it says
+        self.hooks = {}     # for a path, what to do once before it's next opened
         self.listener = listen()
         threading.Thread(target=self.serve, daemon=True).start()
 
@@ -69,6 +70,7 @@ class StagedProc:
         fcntl.ioctl(self.listener, RECEIVE, request)
         call, thread, path_address = struct.unpack_from("QI28xQ", request)
         path = read_path(thread, path_address)
+        self.hooks.pop(path, lambda: None)()
         text = f"oom_kill {self.oom_kills}" if path == "/proc/vmstat" else self.texts.get(path)
         if text is not None:
             with open(os.memfd_create("staged"), "w") as file:
