@@ -14,6 +14,13 @@ const stale_after = 30s
 
 pub data Inquest { death: Death, share: Share?, findings: List<Finding>, verdict: Verdict }
 
+// Its account gives an out-of-memory kill as the cause, or as what may have led to it.
+pub spec fn Inquest.blames_a_kill(self) -> Bool {
+  @verdict == :likely(:out_of_memory)
+    or (@verdict is :certain(_)
+      and verdicts.supported(@death.end.status, @findings).has(:out_of_memory))
+}
+
 // Weakens clues that come from the record, if it stopped long before the death.
 fn allow_for_age(death: Death, take clues: List<Clue>) -> List<Clue> {
   claim if standard.is_fresh(death) {
@@ -52,9 +59,11 @@ fn weigh(death: Death, share: Share?, explanation: Explanation, take clues: List
 fn gather(death: Death, share: Share?) -> List<Finding> {
   claim every finding in result {
     if standard.has_strong_clue(finding.clues) {
-      standard.is_met(death, finding.explanation)
-        and standard.was_watched(death, finding.explanation, share)
-        and (finding.explanation != :out_of_memory or share is some(:granted(_)))
+      is_kill = finding.explanation == :out_of_memory
+      (not is_kill or share is some(:granted(_)))
+        and ((is_kill and standard.is_script(death))
+          or (standard.is_met(death, finding.explanation)
+            and standard.was_watched(death, finding.explanation, share)))
     }
   }
 
@@ -90,11 +99,20 @@ pub fn hold(death: Death, edit ledger: Ledger, others: [Suspect]) -> Inquest {
 
   // Blaming an out-of-memory kill uses up one from that time that no earlier death has used, for
   // good.
-  claim if result.verdict == :likely(:out_of_memory) {
+  claim if result.blames_a_kill() {
     result.share is some(:granted(kill))
-      and standard.is_timely(death, kill)
+      and (if standard.is_script(death) {
+        standard.came_just_before(death, kill)
+      } else {
+        standard.is_timely(death, kill)
+      })
       and not (old ledger).used.has(kill)
       and ledger.used.has(kill)
+  }
+
+  // An exit is always its own cause, and a kill is only said to have led to one with code 137.
+  claim if death.end.status is some(:exited(code)) {
+    result.verdict == :certain(:own_exit) and (code == 137 or not result.blames_a_kill())
   }
 
   claim every kill in (old ledger).used { ledger.used.has(kill) }

@@ -2,6 +2,7 @@
 // The script outlives that kill, and its own memory says nothing about it.
 import ./death { Death, longest_delay }
 import ./oom_ledger { Share, Suspect }
+import ./standard
 import ./verdicts { Clue, strong_against, strong_for, weak_against, weak_for }
 
 // A command takes a while to die, and its script may tidy up afterward.
@@ -20,10 +21,30 @@ fn Rise.note(edit self, kills: Size?, follows_break: Bool) {
 
 // Returns none unless the watcher saw a kill counted in the script's last 3 seconds.
 pub fn suspect(death: Death) -> Suspect? {
+  claim if result is some(found) {
+    every kill: Int {
+      if found.kills_before < kill <= found.kills_after { standard.came_just_before(death, kill) }
+    }
+  }
+
   if death.unseen is not none { return none }
 
+  samples = death.record.samples
   var rise = Rise {}
-  for sample in death.record.samples {
+  for at, sample in samples {
+    invariant if rise.start is some(start) {
+      any from in 0..at {
+        standard.recently_lacked(death, samples[from], start + 1)
+          and standard.is_unbroken(samples, from, at - 1)
+      }
+    }
+
+    invariant if rise.span is some((start, count)) {
+      every kill: Int {
+        if start < kill <= count { standard.came_just_before(death, kill) }
+      }
+    }
+
     is_recent = death.end.noticed - sample.at <= time_to_exit
     rise.note(if is_recent { sample.machine.oom_kills } else { none }, sample.follows_break)
   }
@@ -49,6 +70,8 @@ pub fn suspect(death: Death) -> Suspect? {
 
 // `share` is none if the script wasn't a suspect.
 pub fn kill_clue(death: Death, share: Share?) -> Clue {
+  claim (result.weight == :strong_for) == (share is some(:granted(_)))
+
   counted = "the machine counted a kill in its last 3 seconds"
   match share {
     some(:granted(kill)) => strong_for("{counted} (number {kill} since boot)")

@@ -32,7 +32,12 @@ pub fn Snapshot.new(
 ) -> Snapshot {
   claim every death in result.deaths {
     every kill in ledger.used {
-      if standard.is_timely(death, kill) { result.ledger.used.has(kill) }
+      if standard.is_timely(death, kill)
+          or (any sample in death.record.samples {
+            standard.recently_lacked(death, sample, kill)
+          }) {
+        result.ledger.used.has(kill)
+      }
     }
   }
 
@@ -42,6 +47,18 @@ pub fn Snapshot.new(
           and before < kill
           and process.kills_outlived < kill {
         result.ledger.used.has(kill)
+      }
+    }
+  }
+
+  claim every process in result.living {
+    every sample in process.record.samples {
+      every kill in ledger.used {
+        if heard_at - sample.at <= 3s
+            and sample.machine.oom_kills is some(before)
+            and before < kill {
+          result.ledger.used.has(kill)
+        }
       }
     }
   }
@@ -60,6 +77,12 @@ fn kills_survived(record: Record, kills_outlived: Size) -> Size? {
 // Any process may turn out to be a script, which can have a kill that it survived, if that's
 // recent.
 fn lowest_recent_count(record: Record, end: MonotonicTime) -> Size? {
+  claim every sample in record.samples {
+    if end - sample.at <= 3s and sample.machine.oom_kills is some(count) {
+      result is some(lowest) and lowest <= count
+    }
+  }
+
   counts = record.samples.filter_map(sample => {
     if end - sample.at <= time_to_exit { sample.machine.oom_kills } else { none }
   })

@@ -43,6 +43,44 @@ pub spec fn is_timely(death: Death, kill: Int) -> Bool {
 
 pub spec fn is_script(death: Death) -> Bool { death.end.status is some(:exited(137)) }
 
+// The sample is from its last 3 seconds, and the machine hadn't yet counted this kill.
+pub spec fn recently_lacked(death: Death, sample: Sample, kill: Int) -> Bool {
+  death.end.noticed - sample.at <= 3s and sample.machine.oom_kills is some(count) and count < kill
+}
+
+// One run of the watcher took both these samples, and all those between.
+pub spec fn is_unbroken(samples: [Sample], from: Int, to: Int) -> Bool {
+  every at in 0..samples.size {
+    if from < at <= to { not samples[at].follows_break }
+  }
+}
+
+spec fn has_counted(count: Size?, kill: Int) -> Bool { count is some(kills) and kill <= kills }
+
+// The watcher was running when this kill was counted, in the script's last 3 seconds.
+pub spec fn came_just_before(death: Death, kill: Int) -> Bool {
+  samples = death.record.samples
+  came_between_samples = any from in 0..samples.size {
+    recently_lacked(death, samples[from], kill) and any to in from..samples.size {
+      has_counted(samples[to].machine.oom_kills, kill) and is_unbroken(samples, from, to)
+    }
+  }
+
+  is_new_at_end = match death.resumption {
+    some(resumed) => death.end.noticed - last(death).at <= 3s
+      and resumed.oom_kills is some(missed)
+      and missed < kill
+    none => any from in 0..samples.size {
+      recently_lacked(death, samples[from], kill) and is_unbroken(samples, from, samples.size - 1)
+    }
+  }
+
+  is_prompt = death.end.noticed - death.end.earliest <= 1s
+  death.unseen is none
+    and (came_between_samples
+      or (is_new_at_end and is_prompt and has_counted(death.oom_kills, kill)))
+}
+
 // The microseconds from its last sample until it died, was seen dying, or the watcher had stalled
 // for a second.
 spec fn time_at_work(death: Death) -> Int {

@@ -286,18 +286,14 @@ fn Watcher.due_deaths(self, cutoff: MonotonicTime) -> List<Death> {
 }
 
 spec fn blamed_kill(inquest: Inquest) -> Int? {
-  if inquest.verdict == :likely(:out_of_memory) and inquest.share is some(:granted(kill)) {
-    kill
-  } else {
-    none
-  }
+  if inquest.blames_a_kill() and inquest.share is some(:granted(kill)) { kill } else { none }
 }
 
-// Each verdict of an out-of-memory kill has its own kill, which was used up between the two
+// Each inquest that blames an out-of-memory kill has its own, which was used up between the two
 // ledgers.
 spec fn uses_new_kills(inquests: [Inquest], earlier: Ledger, later: Ledger) -> Bool {
   every i in 0..inquests.size {
-    if inquests[i].verdict == :likely(:out_of_memory) {
+    if inquests[i].blames_a_kill() {
       blamed_kill(inquests[i]) is some(kill)
         and not earlier.used.has(kill)
         and later.used.has(kill)
