@@ -90,3 +90,110 @@ An account is missing or doubled:
 - A damaged `.judged` discards a whole `.watch` too, so a saved display that has died gets no account.
   The damage is reported.
 - A run without `--resume`, between two with it, gives one death two accounts.
+
+## 2027-01-09, at aea7755
+A second review of the same code, which looked where the first didn't: displays that draw frames,
+launchers with threads, supervisors, a failing or slow disk, and limits on the watcher itself. It ran
+the built program on real processes, and only the disk's faults were staged, with `strace -e inject`.
+The bugs above are still open, and a real out-of-memory kill is still untried.
+
+These went well:
+- a process whose main thread has ended, reaped at once or automatically, and a terminal above pts/255
+- a failure of each sync, rename or removal in turn, once or for good, with and without `--resume`:
+  no account was doubled, and none was lost without exit code 3
+- 4,800 deaths in a minute with `--resume`: 4,800 accounts, no descriptors left over, and 12 MB of memory
+- resuming from a `.watch` of 69 MB, and 150 displays under descriptor limits from 16 to 268
+- odd `--out` paths, a folder whose parent is removed, hidden files that are links, and all streams closed
+
+### Bugs
+**1. For a display with a steady frame rate, the processor limit is judged wrongly, in both directions.**
+This display draws 50 frames a second, at 2 ms each. Run it alone, on an idle machine, with
+`prlimit --cpu=2 python3 -S display.py`, and watch its pid. If it's still running after 35 s, `kill -9` it.
+
+    import time
+    due = time.monotonic()
+    while True:
+        end = time.monotonic() + 0.002
+        while time.monotonic() < end: pass
+        due += 0.02
+        time.sleep(max(due - time.monotonic(), 0))
+
+Which case comes up depends on the moment that it starts. All 12 runs were wrong, half of them with the
+same loop in C. The kernel had `CONFIG_HZ=250` and `CONFIG_TICK_CPU_ACCOUNTING`.
+
+- *A `kill -9` is blamed on the limit,* in 8 runs. Right: an unknown cause, as SPEC.md asks for weak
+  evidence. The watcher had seen it run on for some 15 s after it seemed to pass its hard limit, and
+  the count that the kernel enforces (`clock_gettime(~pid << 3)`) was between 0.02 s and 0.47 s. Seen:
+
+      Cause: probably its processor limit.
+      Processor limit: well supported
+        strongly for: it had used 3.48 s of the 2 s allowed, and was on course to use the rest
+
+- *A real death at the limit is dismissed,* in 4 runs. Right: the limit is at least possible. NOTES.md
+  allows an unknown cause when the kernel's count runs ahead, "as it can on an overloaded machine", but
+  this one was idle, and the clue is false. Seen:
+
+      Processor limit: unlikely
+        strongly against: it had used 1.00 s of the 2 s allowed, and had no time to use the rest
+
+With a 3 s limit, real deaths were also dismissed at 10 frames a second (2 of 8) and at 30 (2 of 8).
+At 60, all 8 were right. README.md calls it proved that the cause is never "a processor limit that was
+over 0.1 s out of reach". That holds only for /proc's figure, and in the first case the limit was over
+1.5 s out of reach.
+
+**2. If a launcher has threads, its death is presented as a result of the display's.** A Python launcher
+starts one idle thread, runs `setpriv --pdeathsig TERM sleep 50` from its main thread, and waits. Watch
+the `sleep`, and SIGKILL the launcher. Nothing else is signalled.
+
+Right: "Cause: probably its dying parent", as in 10 of 10 runs without the thread. The launcher's death
+is what killed the display. Seen in 8 of 10 runs, and in 30 of 30 with a launcher in C that has four idle
+threads and gets SIGSEGV:
+
+    Cause: unknown. No explanation has strong enough evidence.
+    Dying parent: possible
+      for: its parent, ..., ended just after it, perhaps as a result (killed by SIGSEGV)
+
+The kernel does report the launcher's end second, so this keeps to the letter of NOTES.md. But it turns
+cause and effect around, for one of the three causes that SPEC.md names, and no limit mentions it.
+
+**3. A supervisor that exits after the display hides the launcher's death.** A supervisor sets
+`PR_SET_CHILD_SUBREAPER`, starts a launcher, and exits when it has no children left. The launcher is
+`sh -c 'setpriv --pdeathsig TERM display; exit 1'`. On SIGTERM the display tidies up for 1 s, and then
+raises the signal again. Watch the display, and SIGKILL the launcher.
+
+Right: "Cause: probably its dying parent", with "its parent, sh (pid 3427), ended just before it (killed
+by SIGKILL)". That's the account if the supervisor stays up, and what it does after the death can't
+change the cause. Seen, in 3 of 3 runs: an unknown cause, and no word of the launcher's end. The only clue
+about a parent is on the supervisor, which "ended just after it, perhaps as a result (exited with code 0)".
+
+**4. Under a file size limit of 512 KiB or less, the watcher panics at its first message.** Run
+`prlimit --fsize=524288 tmp/main PID 2>&1 | cat`. Right: it watches, since it has no file to write, or
+else it exits with 1 and says why. Seen: "src/streams: write failed: the program has too many open files",
+a panic, and exit code 101. A descriptor limit of 10, 12 or 14 also ends in 101. Few users will meet either.
+
+### For the owner to decide
+I saw each of these too.
+
+An account is missing:
+- **With `--resume` and several pids, one death stops the watch of the rest.** Watch two pids, kill the
+  watcher and one process, and run the same command. It writes that account, says "still watching" of the
+  other, and exits with 1, as it will at every later start. NOTES.md means that, but README.md says that
+  it "goes on watching what's still running".
+- **With `--resume`, a slow disk holds up the watch.** With each sync taking 1 s, as it might on a worn
+  SD card, it was blind for up to 11 s at a time. Of 10 displays that ran for 3 s each, 6 got no account.
+- A watcher in the background of a terminal with `stty tostop` is stopped by its first message, even with
+  `--out`, and saves nothing.
+
+A cause is missed:
+- **A slow leak is only possible.** A display that leaked a descriptor every 70 s, and exited at its
+  limit, got no "What may have led to that", since the default record covers 60 s.
+- A watcher that may not trace a process gets no status if its parent takes 3 s to reap it, even from
+  Linux 6.15. A SIGSEGV became an unknown cause. README.md gives such a limit only for older kernels.
+- A display that catches SIGXCPU at its soft limit, and exits with 1, gets "Processor limit: ruled out
+  by the exit status" and "it had no limit that could kill it".
+
+The wrong thing is blamed:
+- A display under `nohup` loses its terminal and its shell, and then gets SIGTERM, as a login manager
+  may send. A lost session is "ruled out", despite two strong clues for it, and its parent is blamed.
+- SIGHUP, sent by hand to a display whose start script leads a terminal's session, is put down to a lost
+  session, though the terminal stayed open. README.md warns only of a display that leads its own.
