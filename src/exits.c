@@ -13,6 +13,7 @@
 #include <sys/stat.h>
 #include <sys/syscall.h>
 #include <sys/vfs.h>
+#include <time.h>
 #include <unistd.h>
 
 // The first version of the kernel's struct pidfd_info, which older headers lack.
@@ -117,3 +118,11 @@ static IntOrNone exits_serial(int64_t id) {
 
 // Closing a pidfd also takes it out of the epoll instance.
 static void exits_forget(int64_t id) { close(id); }
+
+static DurationOrNone exits_counted_cpu(int64_t pid) {
+  // This names the process's CPUCLOCK_PROF, which the C library has no call for.
+  clockid_t clock = (clockid_t)(~(uint32_t)pid << 3);
+  struct timespec time = {0};
+  bool is_read = clock_gettime(clock, &time) == 0;
+  return (DurationOrNone){.is_some = is_read, .value = time.tv_sec * 1000000LL + time.tv_nsec / 1000};
+}

@@ -19,4 +19,8 @@ pub port Exits {
   serial(id: Int) readonly -> Int?
 
   forget(id: Int)
+
+  // The processor time that the kernel holds against a process's limit, and ends it by. It charges
+  // each whole tick to whoever is running just then, so this can be far from the time in /proc.
+  counted_cpu(pid: Int) readonly -> Duration?
 }

@@ -12,6 +12,7 @@ pub shared type FakeExits {
   pub is_out_of_descriptors: Bool = false,
   pub has_serials: Bool = true,
   pub ended: List<Int> = [],
+  pub counted_times: Map<Int, Duration> = Map(),
   pub stall: Duration = 0s,  // how late the answer to the next wait arrives
 }
 
@@ -54,4 +55,6 @@ pub FakeExits is Exits {
     expect @pidfds.swap_remove(id) is not none
     @ready.retain(other => other != id)
   }
+
+  fn counted_cpu(self, pid: Int) -> Duration? { @counted_times.get(pid) }
 }

@@ -118,15 +118,14 @@ pub fn hold(death: Death, edit ledger: Ledger, others: [Suspect]) -> Inquest {
   claim every kill in (old ledger).used { ledger.used.has(kill) }
 
   // Whatever the standard says, nobody is sent after a cause that can't have been the killer: a
-  // processor limit that it had no time to reach, a kill that it was exempt from, or a parent that
-  // was still running.
+  // processor limit that the kernel's count had no time to reach, a kill that it was exempt from,
+  // or a parent that was still running.
   spec latest = standard.last(death)
   claim if result.verdict == :likely(:processor_limit) {
-    most = latest.stat.cpu.micros()
-      + latest.stat.threads * max((death.end.noticed - latest.at).micros(), 0)
-    [latest.limits.cpu_seconds, latest.limits.hard_cpu_seconds].any(
-      limit => limit is some(seconds) and most + 100_000 >= Int(seconds) * 1_000_000
-    )
+    latest.counted_cpu is not none
+      and [latest.limits.cpu_seconds, latest.limits.hard_cpu_seconds].any(
+        limit => standard.may_have_counted_to(death, limit, margin: 100_000)
+      )
   }
 
   claim if result.verdict == :likely(:out_of_memory) { latest.oom_adjustment != -1000 }

@@ -30,6 +30,7 @@ fn quiet() -> Sample {
       start_time: 500,
       zombie_status: none,
     },
+    counted_cpu: 0s,
     usage: Usage {
       memory: mib,
       address_space: mib,

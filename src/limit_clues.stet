@@ -59,6 +59,11 @@ fn fatal_cpu_limit(death: Death) -> u64? {
 pub fn processor(death: Death) -> List<Clue> {
   claim standard.has_strong_clue(result) == standard.ran_out_of_processor_time(death)
 
+  // Nothing is said against a limit that the kernel may really have enforced.
+  claim if standard.may_have_counted_to(death, standard.fatal_cpu_limit(death), margin: 40_000) {
+    result.size == 1 and result[0].weight is :strong_for | :weak_for
+  }
+
   limit = fatal_cpu_limit(death) else return [strong_against("it had no limit that could kill it")]
   stat = death.record.latest().stat
   usage = "it had used {words.seconds(stat.cpu)} of the {limit} s allowed"

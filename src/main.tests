@@ -168,12 +168,19 @@ test "a wrong command line is refused" {
   ) == 2
 }
 
+// Shows a process whose processor time the kernel has counted just as /proc has it.
+fn show_working(process: FakeProcess) {
+  show(process)
+  Exits.counted_times[process.pid] = process.cpu
+}
+
 // Watches a process that's given by `at_step` for each tenth of a second, and ends after the last.
 fn watch_changing(steps: Int, wait_status: Int?, at_step: fn(Int) -> FakeProcess) {
   start(at_step(0))
+  show_working(at_step(0))
   expect watch("40", () => {
     for step in 1..=steps {
-      show(at_step(step))
+      show_working(at_step(step))
       pass(100ms)
     }
 
@@ -249,6 +256,34 @@ test "a busy process is blamed on a long processor limit only if it got there" {
   })
 
   expect causes() == if left == 0s { "probably its processor limit." } else { unknown }
+}
+
+type Percent = Int where 0 <= it <= 100
+type Tenths = Int where 10 <= it <= 60
+
+test "a processor limit is judged by the kernel's count, whatever /proc shows" (
+  shown_load: Percent,
+  counted_load: Percent,
+  killed_after: Tenths,
+) {
+  start(FakeProcess { pid: 40, cpu_limit: "2 2" })
+  Exits.counted_times[40] = 0s
+  expect watch("40", () => {
+    for step in 1..=killed_after {
+      Exits.counted_times[40] += 1ms * counted_load
+      show(FakeProcess { pid: 40, cpu: 1ms * shown_load * step, cpu_limit: "2 2" })
+      pass(100ms)
+      if Exits.counted_times[40] >= 2s { break }
+    }
+
+    end(40, sigkill)
+  }) == 0
+
+  counted = Exits.counted_times[40]
+  if counted >= 2s { expect causes() == "probably its processor limit." }
+
+  // It was over a second from its limit, at the pace that it was going.
+  if counted + 10ms * counted_load < 1950ms { expect causes() == unknown }
 }
 
 fn leak_descriptors(wait_status: Int?) {
@@ -745,7 +780,7 @@ test "the time that it took to die doesn't count toward its processor limit" {
   start(FakeProcess { pid: 40, cpu_limit: "5 5" })
   expect watch("40", () => {
     for step in 1..=10 {
-      show(FakeProcess { pid: 40, cpu: 100ms * step, cpu_limit: "5 5" })
+      show_working(FakeProcess { pid: 40, cpu: 100ms * step, cpu_limit: "5 5" })
       pass(100ms)
     }
 

@@ -2,6 +2,7 @@
 // may only mean that it has been hidden from us.
 import io
 import unix { Process }
+import ./exits { Exits }
 import ./proc_text { Limits, MachineMemory, Pid, Stat, Terminal, Usage }
 
 // A pid alone doesn't name a process, since the kernel reuses them.
@@ -11,6 +12,7 @@ pub data Identity { pid: Pid, start_time: Size }
 pub data Sample {
   at: MonotonicTime,
   stat: Stat,
+  counted_cpu: Duration?,  // what the kernel holds against its processor limit, if we know
   usage: Usage,
   limits: Limits,
   descriptors: Size?,  // how many are open, if we may know
@@ -117,7 +119,7 @@ fn read_stat(pid: Pid) -> Stat {
 
 fn read_look(identity: Identity, machine_before: Machine) -> Look {
   pid = identity.pid
-  main_look = read_thread(pid, machine_before)
+  main_look = read_thread(pid, pid, machine_before)
 
   // Checking this afterward shows that what was read came from the right process.
   main_stat = read_stat(pid)
@@ -131,21 +133,22 @@ fn read_look(identity: Identity, machine_before: Machine) -> Look {
   if main_stat.threads <= 1 { return :leaving }
   threads = io.list_names("/proc/{pid}/task").filter_map(name => Pid.of(try name.to_int()))
   other = threads.first_where(thread => thread != pid) else return :leaving
-  var other_look = read_thread(other, machine_before) catch _ { return :leaving }
+  var other_look = read_thread(pid, other, machine_before) catch _ { return :leaving }
   if edit other_look is :alive(sample) { sample.stat.name = main_stat.name }
   other_look
 }
 
 // /proc takes a thread's id in place of a pid, and describes that thread's whole process.
-fn read_thread(pid: Pid, machine_before: Machine) -> Look {
+fn read_thread(pid: Pid, thread: Pid, machine_before: Machine) -> Look {
   at = Clock.monotonic()
-  status_text = read_text("/proc/{pid}/status")
-  limits_text = read_text("/proc/{pid}/limits")
-  adjustment_text = read_text("/proc/{pid}/oom_score_adj")
-  descriptors = count_descriptors(pid)
+  counted_cpu = Exits.counted_cpu(pid)
+  status_text = read_text("/proc/{thread}/status")
+  limits_text = read_text("/proc/{thread}/limits")
+  adjustment_text = read_text("/proc/{thread}/oom_score_adj")
+  descriptors = count_descriptors(thread)
 
   // This comes last, to vouch that it was still alive when all of the above was read.
-  seen = read_stat(pid)
+  seen = read_stat(thread)
   if seen.is_exiting { return :leaving }
 
   usage = proc_text.parse_usage(status_text) else fail Garbled { file: "status" }
@@ -155,6 +158,7 @@ fn read_thread(pid: Pid, machine_before: Machine) -> Look {
   :alive(Sample {
     at,
     stat: seen,
+    counted_cpu,
     usage,
     limits: proc_text.parse_limits(limits_text) else fail Garbled { file: "limits" },
     descriptors,

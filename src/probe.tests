@@ -1,7 +1,8 @@
 import system { FakeDisk }
+import ./fake_exits { FakeExits }
 import ./fake_proc { FakeProcess, hide, mib, show, show_machine }
 
-with Fs, Disk, FileInfo, FileControl = FakeDisk.new()
+with Fs, Disk, FileInfo, FileControl = FakeDisk.new(), Exits = FakeExits {}
 
 fn look_at_display() -> Look { look(Identity { pid: 40, start_time: 500 }, machine()) }
 
@@ -9,9 +10,11 @@ test "a sample has the process's figures and the machine's" {
   show_machine(oom_kills: 3)
   Fs.files["/dev/pts/2"] = []
   show(FakeProcess { pid: 40, parent: 30, pty: 2, cpu: 3s, cpu_limit: "5 6", oom_adjustment: -7 })
+  Exits.counted_times[40] = 2s
   :alive(sample) = look_at_display() else panic("it's alive")
   expect sample.usage.memory == 20 * mib and sample.descriptors == 5 and sample.stat.cpu == 3s
   expect sample.stat.parent == 30 and sample.is_pty_listed and sample.oom_adjustment == -7
+  expect sample.counted_cpu == 2s
   expect sample.limits == Limits { cpu_seconds: 5, hard_cpu_seconds: 6, descriptors: 100 }
   expect sample.machine.oom_kills == 3 and sample.machine.memory?.available == 600 * mib
 }

@@ -236,12 +236,14 @@ data SavedSample {
   is_pty_listed: Bool,
   machine: Machine,
   follows_break: Bool,
+  counted_cpu: Duration? = none,
 }
 
 fn Origin.save_record(self, record: Record) -> SavedRecord {
   samples = record.samples.map(sample => SavedSample {
     at: sample.at - @time,
     stat: sample.stat,
+    counted_cpu: sample.counted_cpu,
     usage: sample.usage,
     limits: sample.limits,
     descriptors: sample.descriptors,
@@ -258,6 +260,7 @@ fn Origin.load_record(self, saved: SavedRecord) -> Record {
   samples = saved.samples.map(sample => Sample {
     at: @time + sample.at,
     stat: sample.stat,
+    counted_cpu: sample.counted_cpu,
     usage: sample.usage,
     limits: sample.limits,
     descriptors: sample.descriptors,

@@ -124,15 +124,28 @@ pub spec fn ran_out_of_memory_allowed(death: Death) -> Bool {
     or climbed_to(death, last(death).limits.data_size, sample => sample.usage.data_size)
 }
 
-pub spec fn ran_out_of_processor_time(death: Death) -> Bool {
+// With all its threads at work, the kernel's count could have come this close to the limit, in
+// microseconds. One that wasn't read could have been anything.
+pub spec fn may_have_counted_to(death: Death, limit: u64?, margin: Int) -> Bool {
+  seconds = limit else return false
+  counted = last(death).counted_cpu else return true
+  unseen = max((death.end.noticed - last(death).at).micros(), 0)
+  counted.micros() + last(death).stat.threads * unseen + margin >= Int(seconds) * 1_000_000
+}
+
+pub spec fn fatal_cpu_limit(death: Death) -> u64? {
   sample = last(death)
   has_soft_limit_moved = first(death).limits.cpu_seconds is some(earlier)
     and sample.limits.cpu_seconds is some(later)
     and earlier < later
   is_hard =
     sample.usage.survives_sigxcpu or has_soft_limit_moved or death.end.status is some(:killed(9, _))
-  limit = (if is_hard { sample.limits.hard_cpu_seconds } else { sample.limits.cpu_seconds })
-    else return false
+  if is_hard { sample.limits.hard_cpu_seconds } else { sample.limits.cpu_seconds }
+}
+
+pub spec fn ran_out_of_processor_time(death: Death) -> Bool {
+  sample = last(death)
+  limit = fatal_cpu_limit(death) else return false
   goal = Int(limit) * 1_000_000 - min(40_000 + Int(limit) * 10_000, 100_000)
   was_on_course(death, goal, one => one.stat.cpu.micros())
     and sample.stat.cpu.micros() + sample.stat.threads * time_at_work(death) >= goal
