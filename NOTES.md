@@ -25,12 +25,12 @@
 15. An account of a captured exit always says "Cause: it exited by itself, as its exit status shows."
 16. An out-of-memory kill is said to have led to an exit only if the code is 137, and the machine
     counted a kill in the 3 seconds before.
+17. A processor limit that the kernel wasn't about to enforce is never given as the cause.
 
 ## Other rules
 - A captured SIGKILL, SIGTERM or SIGHUP says how a process died and not why, since anyone can send one.
 - A doubtful case stays unknown. That loses a real victim that can't be read and takes over a second to
-  die, and a real death at a processor limit if the kernel's own count ran more than 0.1 s ahead of
-  /proc's, as it can on an overloaded machine.
+  die, and a real death at a processor limit that came in a burst of work after the last sample.
 - One watcher serves a machine. A second would keep its own list of the out-of-memory kills that it has
   used, so give all the displays to one.
 - Without `--resume`, the record is only in memory, so a power cut, or a SIGKILL to the watcher itself,
@@ -66,9 +66,12 @@
 - A limit is strong only if use had risen during the record, and would reach the limit by the death
   at twice its latest pace. That pace is carried on for at most twice the time between the last two
   samples. Sitting at a limit throughout the record is weak. For memory and descriptors, 99% counts as
-  reaching it. Processor time has to come within 1% plus 0.04 s, and always within 0.1 s, with no
-  thread going faster than the clock.
-- A limit that was reached early in the record still counts, for as long as the record shows the rise.
+  reaching it. Processor time has to come within 0.04 s, with no thread going faster than the clock.
+- A limit on memory or descriptors that was reached early in the record still counts, for as long as
+  the record shows the rise. Processor time has to have risen in the record's last second.
+- A processor limit is weighed by the count that the kernel enforces, and not by /proc's figure, which
+  "Last moments" shows. The clue says so if they differ by over 0.1 s. If the last sample lacks that
+  count, as one that an older version saved does, the limit is only possible.
 - The processor limit that counts is the hard one if the process got SIGKILL, if it ignores, catches
   or blocks SIGXCPU, or if its soft limit rose during the record. Otherwise it's the soft one.
 - A parent's end is strong only if it came first, by at most 3 seconds, and a lost session doesn't

@@ -32,7 +32,8 @@ pub fn may_rest_on_break(death: Death, explanation: Explanation, share: Share?) 
     :out_of_memory => was_kill_missed(death, share) or swelled_in_breaks(death)
     // A forecast from the last sample would run through the break.
     :processor_limit | :descriptor_limit | :memory_limit if death.resumption is not none => true
-    :processor_limit => was_rise_missed(death, sample => sample.stat.cpu.micros())
+    // A count that wasn't read may have been as low as 0.
+    :processor_limit => was_rise_missed(death, sample => sample.counted_cpu?.micros() else 0)
     :descriptor_limit => was_rise_missed(death, sample => sample.descriptors)
     :memory_limit => (limits.address_space is not none
         and was_rise_missed(death, sample => sample.usage.address_space))

@@ -124,7 +124,7 @@ pub fn hold(death: Death, edit ledger: Ledger, others: [Suspect]) -> Inquest {
   claim if result.verdict == :likely(:processor_limit) {
     latest.counted_cpu is not none
       and [latest.limits.cpu_seconds, latest.limits.hard_cpu_seconds].any(
-        limit => standard.may_have_counted_to(death, limit, margin: 100_000)
+        limit => standard.may_have_counted_to(death, limit, margin: 40_000)
       )
   }
 

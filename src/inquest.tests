@@ -153,25 +153,46 @@ test "use has to be rising, and reach 99% of a limit at twice its latest pace" {
   expect blamed(death_after(samples, none, unseen: 1s)) == expected
 }
 
-fn computing(times: [Duration], unseen: Duration, threads: Size = 1, limit: u64 = 120) -> Text {
-  samples = times.map(cpu => {
-    var sample = quiet()
-    sample.limits = Limits { cpu_seconds: limit, hard_cpu_seconds: limit }
-    sample.stat.cpu = cpu
-    sample.stat.threads = threads
-    sample
-  })
-
-  blamed(death_after(samples, sigkill, unseen))
+fn counted(cpu: Duration?, threads: Size = 1, limit: u64 = 120) -> Sample {
+  var sample = quiet()
+  sample.limits = Limits { cpu_seconds: limit, hard_cpu_seconds: limit }
+  sample.counted_cpu = cpu
+  sample.stat.threads = threads
+  sample
 }
 
-test "processor time has to come within 0.1 s of its limit, at a pace that it could keep" {
-  expect computing([119.5s, 119.6s], 1.5s) == "processor_limit"
-  expect computing([119.49s, 119.59s], 1.5s) == "unknown"
-  expect computing([118s, 119s], 900ms) == "processor_limit"
-  expect computing([118s, 119s], 899ms) == "unknown"
-  expect computing([118s, 119s], 450ms, threads: 2) == "processor_limit"
+fn computing(times: [Duration], unseen: Duration, threads: Size = 1, limit: u64 = 120) -> Text {
+  blamed(death_after(times.map(cpu => counted(cpu, threads, limit)), sigkill, unseen))
+}
+
+test "processor time has to come within 0.04 s of its limit, at a pace that it could keep" {
+  expect computing([119.56s, 119.66s], 1.5s) == "processor_limit"
+  expect computing([119.55s, 119.65s], 1.5s) == "unknown"
+  expect computing([118s, 119s], 960ms) == "processor_limit"
+  expect computing([118s, 119s], 959ms) == "unknown"
+  expect computing([118s, 119s], 480ms, threads: 2) == "processor_limit"
   expect computing([119.06s, 119.07s], 200ms) == "unknown"
+}
+
+test "a process that has stopped just short of its processor limit isn't about to reach it" {
+  expect computing([119s, 119.99s, 119.99s], 100ms) == "processor_limit"
+  expect computing([119s, 119.99s, 119.99s, 119.99s], 100ms) == "unknown"
+}
+
+test "a processor limit is only possible without the kernel's count, as in an old saved record" {
+  unread = death_after([counted(none), counted(none)], sigkill)
+  expect account_of(unread).contains("Processor limit: possible\n  for: the kernel's count toward")
+
+  resumed = with_break([counted(none), counted(118s), counted(119s)], 1)
+  expect blamed(death_after(resumed, sigkill, 1s)) == "processor_limit"
+}
+
+test "a clue says whose count it gives, if the table of last moments has another figure" {
+  (shown, whose) = each((2100ms, ""), (2110ms, ", by the kernel's own count"))
+  var sample = counted(2s)
+  sample.stat.cpu = shown
+  expect account_of(death_after([sample], sigkill))
+    .contains("it had used 2.00 s of the 120 s allowed{whose}, and had no time to use the rest")
 }
 
 test "a pace is forecast for at most twice the time that it was measured over" {
@@ -180,13 +201,13 @@ test "a pace is forecast for at most twice the time that it was measured over" {
   (start, is_enough) = each((0, true), (-1, false))
   samples = [using(9400 + start, resource), using(9500 + start, resource)]
   expect blamed(death_after(samples, none, unseen)) == if is_enough { limit } else { "unknown" }
-  expect computing([119.4s + 10ms * start, 119.5s + 10ms * start], unseen)
+  expect computing([119.46s + 10ms * start, 119.56s + 10ms * start], unseen)
     == if is_enough { "processor_limit" } else { "unknown" }
 }
 
-test "a short processor limit has a smaller margin" {
-  expect computing([0s, 1s], 940ms, limit: 2) == "processor_limit"
-  expect computing([0s, 1s], 939ms, limit: 2) == "unknown"
+test "a short processor limit has the same margin" {
+  expect computing([0s, 1s], 960ms, limit: 2) == "processor_limit"
+  expect computing([0s, 1s], 959ms, limit: 2) == "unknown"
 }
 
 test "evidence from the record is weak once it's over 30 seconds old" {
@@ -416,13 +437,7 @@ test "use that rose during a break is strong only if it's seen to rise afterward
 }
 
 test "no limit is forecast from a pace that spans a break, or through one" {
-  samples = [118s, 119s].map(cpu => {
-    var sample = quiet()
-    sample.limits = Limits { hard_cpu_seconds: 120 }
-    sample.stat.cpu = cpu
-    sample
-  })
-
+  samples = [118s, 119s].map(cpu => counted(cpu))
   busy = death_after(samples, sigkill, 1s)
   expect blamed(busy) == "processor_limit"
   expect blamed(death_after(with_break(samples, 1), sigkill, 1s)) == "unknown"

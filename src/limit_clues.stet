@@ -15,12 +15,11 @@ const reached_percent = 99
 // Two ticks of the clock that measures processor time, and as much again for the kernel to act.
 const cpu_slack = 40ms
 
-// The kernel's own count of processor time may differ from /proc's by this much of the limit.
-const cpu_drift_percent = 1
+// A process that has used no processor time for this long has stopped short of its limit.
+const idle_after = 1s
 
-// This much drift is common on a busy machine. The chance of more keeps the limit from being
-// dismissed, but is no evidence for it.
-const usual_cpu_drift = 60ms
+// A difference between the kernel's count and /proc's figure that a reader would notice.
+const visible_drift = 100ms
 
 // How much more it may have used after its last sample, going at up to twice its latest pace. A
 // pace says little about a time that's much longer than the one that it was measured over.
@@ -56,6 +55,21 @@ fn fatal_cpu_limit(death: Death) -> u64? {
   latest.limits.cpu_seconds
 }
 
+fn is_still_working(death: Death) -> Bool {
+  claim result == standard.was_still_working(death)
+
+  samples = death.record.samples
+  for at in 1..samples.size {
+    if death.record.latest().at - samples[at].at > idle_after { continue }
+    (some(earlier), some(later)) =
+      (samples[at - 1].counted_cpu, samples[at].counted_cpu) else continue
+    if earlier < later { return true }
+  }
+
+  false
+}
+
+// The kernel goes by its own count, so /proc's figure is no evidence either way.
 pub fn processor(death: Death) -> List<Clue> {
   claim standard.has_strong_clue(result) == standard.ran_out_of_processor_time(death)
 
@@ -65,25 +79,22 @@ pub fn processor(death: Death) -> List<Clue> {
   }
 
   limit = fatal_cpu_limit(death) else return [strong_against("it had no limit that could kill it")]
-  stat = death.record.latest().stat
-  usage = "it had used {words.seconds(stat.cpu)} of the {limit} s allowed"
+  latest = death.record.latest()
+  counted = latest.counted_cpu
+    else return [weak_for("the kernel's count toward the {limit} s allowed wasn't read")]
+
+  var usage = "it had used {words.seconds(counted)} of the {limit} s allowed"
+  if (counted - latest.stat.cpu).abs() > visible_drift { usage.add(", by the kernel's own count") }
 
   // These amounts are in microseconds.
-  allowed = i128(limit) * 1s.micros()
-  drift = allowed * cpu_drift_percent / 100
-  usual_drift = min(drift, usual_cpu_drift.micros())
-  needed = allowed - cpu_slack.micros() - usual_drift - stat.cpu.micros()
-  shortfall = needed - i128(stat.threads) * death.unseen_time().micros()
-  if shortfall > 0 {
-    no_time = "{usage}, and had no time to use the rest"
-    if shortfall > drift - usual_drift { return [strong_against(no_time)] }
-    return [weak_against("{no_time}, unless the kernel's own count was higher")]
+  needed = i128(limit) * 1s.micros() - cpu_slack.micros() - counted.micros()
+  if i128(latest.stat.threads) * death.unseen_time().micros() < needed {
+    return [strong_against("{usage}, and had no time to use the rest")]
   }
 
-  growth = unseen_growth(death, sample => sample.stat.cpu.micros()) else 0
-  is_working = has_grown(death, sample => sample.stat.cpu.micros())
-  had_time = i128(stat.threads) * death.working_time().micros() >= needed
-  if is_working and had_time and growth >= needed {
+  growth = unseen_growth(death, sample => sample.counted_cpu?.micros()) else 0
+  had_time = i128(latest.stat.threads) * death.working_time().micros() >= needed
+  if is_still_working(death) and had_time and growth >= needed {
     return [strong_for("{usage}, and was on course to use the rest")]
   }
 

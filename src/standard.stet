@@ -91,11 +91,11 @@ spec fn time_at_work(death: Death) -> Int {
   max(min(until_end, (dying - since).micros()), 0)
 }
 
-// Use had risen during the record, and twice its latest pace would take it to the goal, in at most
-// twice the time between its last two samples.
+// Twice its latest pace would take its use to the goal, in at most twice the time between its last
+// two samples.
 spec fn was_on_course(death: Death, goal: Int, used: fn(Sample) -> Int?) -> Bool {
-  (some(at_first), some(at_last)) = (used(first(death)), used(last(death))) else return false
-  if at_last <= at_first { return false }
+  at_last = used(last(death)) else return false
+  if death.record.samples.size < 2 { return false }
   previous = death.record.samples[death.record.samples.size - 2]
   span = (last(death).at - previous.at).micros()
   if span > 0 and used(previous) is some(before) and before < at_last {
@@ -112,6 +112,9 @@ spec fn climbed_to(death: Death, limit: u64?, used: fn(Sample) -> Size?) -> Bool
   }
 
   limit is some(allowed)
+    and used(first(death)) is some(at_first)
+    and used(last(death)) is some(at_last)
+    and at_first < at_last
     and was_on_course(death, (Int(allowed) * 99).ceil_div(100), one => used(one))
 }
 
@@ -143,12 +146,23 @@ pub spec fn fatal_cpu_limit(death: Death) -> u64? {
   if is_hard { sample.limits.hard_cpu_seconds } else { sample.limits.cpu_seconds }
 }
 
+// A sample in the last second of the record showed that the kernel's count had risen.
+pub spec fn was_still_working(death: Death) -> Bool {
+  samples = death.record.samples
+  any at in 1..samples.size {
+    last(death).at - samples[at].at <= 1s
+      and samples[at - 1].counted_cpu is some(earlier)
+      and samples[at].counted_cpu is some(later)
+      and earlier < later
+  }
+}
+
 pub spec fn ran_out_of_processor_time(death: Death) -> Bool {
-  sample = last(death)
-  limit = fatal_cpu_limit(death) else return false
-  goal = Int(limit) * 1_000_000 - min(40_000 + Int(limit) * 10_000, 100_000)
-  was_on_course(death, goal, one => one.stat.cpu.micros())
-    and sample.stat.cpu.micros() + sample.stat.threads * time_at_work(death) >= goal
+  (some(limit), some(counted)) = (fatal_cpu_limit(death), last(death).counted_cpu) else return false
+  goal = Int(limit) * 1_000_000 - 40_000
+  was_still_working(death)
+    and was_on_course(death, goal, one => one.counted_cpu?.micros())
+    and counted.micros() + last(death).stat.threads * time_at_work(death) >= goal
 }
 
 // The relative ended at most 3 seconds before it, however late either end was noticed.
