@@ -286,6 +286,30 @@ test "a processor limit is judged by the kernel's count, whatever /proc shows" (
   if counted + 10ms * counted_load < 1950ms { expect causes() == unknown }
 }
 
+type Pause = Int where 5 <= it <= 40
+
+test "however old its last sample, a process that stops short of its limit isn't blamed on it" (
+  tenths_left: Pause,
+  idle_tenths: Pause,
+) {
+  (options, is_hidden) = each(("--every 5s", false), ("", true))
+  has_stopped = each(false, true)
+  start(FakeProcess { pid: 40, cpu_limit: "10 10" })
+  Exits.counted_times[40] = 0s
+  expect watch("40 {options}", () => {
+    for step in 1..=if has_stopped { 100 - tenths_left } else { 100 } {
+      Exits.counted_times[40] = 100ms * step
+      if is_hidden and step == 92 { hide(40) }
+      pass(100ms)
+    }
+
+    if has_stopped { pass(100ms * idle_tenths) }
+    end(40, sigkill)
+  }) == 0
+
+  expect causes() == if has_stopped { unknown } else { "probably its processor limit." }
+}
+
 fn leak_descriptors(wait_status: Int?) {
   watch_changing(24, wait_status, step => FakeProcess { pid: 40, descriptors: 4 + 4 * step })
 }
