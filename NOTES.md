@@ -69,6 +69,8 @@
   reaching it. Processor time has to come within 0.04 s, with no thread going faster than the clock.
 - A limit on memory or descriptors that was reached early in the record still counts, for as long as
   the record shows the rise. Processor time has to have risen in the record's last second.
+- If a process has a processor limit, the kernel's count is also read about five times a second, even
+  if /proc can't be. The limit is strong only if it would be reached from the latest of those too.
 - A processor limit is weighed by the count that the kernel enforces, and not by /proc's figure, which
   "Last moments" shows. The clue says so if they differ by over 0.1 s. If the last sample lacks that
   count, as one that an older version saved does, the limit is only possible.

@@ -1,5 +1,5 @@
 // All that's known about one death.
-import ./gap { Resumption }
+import ./gap { LateCount, Resumption }
 import ./proc_text { Pid }
 import ./record { Record }
 import ./relatives { Relative }
@@ -34,6 +34,7 @@ pub data Death {
   kills_outlived: Size,            // it ran on, unreadable, after the count had reached this
   old_kills: Size = 0,             // the count had reached this 3 seconds before its end
   resumption: Resumption? = none,  // if there was a break in the watch after its last sample
+  late_count: LateCount? = none,   // the latest, if it had a processor limit
   unseen: Unseen? = none,
 }
 

@@ -12,10 +12,14 @@ pub data Dying { seen_at: MonotonicTime, oom_kills: Size? }
 // The watch has resumed, and this was the machine's count of kills by then.
 pub data Resumption { oom_kills: Size? }
 
+// The kernel's count of its processor time, and how long after the last sample that was read.
+pub data LateCount { counted_cpu: Duration, since_sample: Duration } where since_sample >= 0s
+
 pub type Gap {
   pub readonly resumption: Resumption? = none,
   pub readonly dying: Dying? = none,
   pub readonly kills_outlived: Size = 0,  // It ran on after the machine's count had reached this.
+  pub late_count: LateCount? = none,
   recent_counts: List<Count> = [],
 }
 

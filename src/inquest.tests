@@ -1,7 +1,7 @@
 // Tries each line between strong and weak evidence from both sides. The numbers are NOTES.md's.
 import ./account
 import ./death { Restart, Unseen, WatchId }
-import ./gap { Resumption }
+import ./gap { LateCount, Resumption }
 import ./probe { Machine, Sample }
 import ./proc_text { Limits, MachineMemory, Stat, Terminal, Usage }
 import ./record { Record }
@@ -177,6 +177,13 @@ test "processor time has to come within 0.04 s of its limit, at a pace that it c
 test "a process that has stopped just short of its processor limit isn't about to reach it" {
   expect computing([119s, 119.99s, 119.99s], 100ms) == "processor_limit"
   expect computing([119s, 119.99s, 119.99s, 119.99s], 100ms) == "unknown"
+}
+
+test "a count that's read after the last sample has to be on course too" {
+  (counted_cpu, cause) = each((119.76s, "processor_limit"), (119.759s, "unknown"))
+  death = death_after([counted(118s), counted(119s)], sigkill, 1s)
+  late_count = LateCount { counted_cpu, since_sample: 800ms }
+  expect blamed(Death { ..death, late_count }) == cause
 }
 
 test "a processor limit is only possible without the kernel's count, as in an old saved record" {

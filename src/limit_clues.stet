@@ -21,14 +21,14 @@ const idle_after = 1s
 // A difference between the kernel's count and /proc's figure that a reader would notice.
 const visible_drift = 100ms
 
-// How much more it may have used after its last sample, going at up to twice its latest pace. A
-// pace says little about a time that's much longer than the one that it was measured over.
-fn unseen_growth(death: Death, used: fn(Sample) -> Int?) -> i128? {
+// How much more it may have used in this time, going at up to twice its latest pace. A pace says
+// little about a time that's much longer than the one that it was measured over.
+fn unseen_growth(death: Death, time: Duration, used: fn(Sample) -> Int?) -> i128? {
   (previous, latest) = (try death.record.previous(), death.record.latest())
   span = (latest.at - previous.at).micros()
   if span <= 0 { return none }
   rise = i128(try used(latest)) - (try used(previous))
-  2 * max(rise, 0) * min(death.working_time().micros(), 2 * span) / span
+  2 * max(rise, 0) * min(time.micros(), 2 * span) / span
 }
 
 fn has_grown(death: Death, used: fn(Sample) -> Int?) -> Bool {
@@ -69,6 +69,20 @@ fn is_still_working(death: Death) -> Bool {
   false
 }
 
+// The microseconds that it had left, until it was as good as at the limit.
+fn cpu_left(limit: u64, counted: Duration) -> i128 {
+  i128(limit) * 1s.micros() - cpu_slack.micros() - counted.micros()
+}
+
+// Whether it was on course to get from this count to the limit in this time.
+fn would_reach(limit: u64, death: Death, counted: Duration, time: Duration) -> Bool {
+  claim result == standard.would_count_to(death, limit, counted, time.micros())
+
+  needed = cpu_left(limit, counted)
+  growth = unseen_growth(death, time, sample => sample.counted_cpu?.micros()) else 0
+  growth >= needed and i128(death.record.latest().stat.threads) * time.micros() >= needed
+}
+
 // The kernel goes by its own count, so /proc's figure is no evidence either way.
 pub fn processor(death: Death) -> List<Clue> {
   claim standard.has_strong_clue(result) == standard.ran_out_of_processor_time(death)
@@ -86,15 +100,15 @@ pub fn processor(death: Death) -> List<Clue> {
   var usage = "it had used {words.seconds(counted)} of the {limit} s allowed"
   if (counted - latest.stat.cpu).abs() > visible_drift { usage.add(", by the kernel's own count") }
 
-  // These amounts are in microseconds.
-  needed = i128(limit) * 1s.micros() - cpu_slack.micros() - counted.micros()
-  if i128(latest.stat.threads) * death.unseen_time().micros() < needed {
+  if i128(latest.stat.threads) * death.unseen_time().micros() < cpu_left(limit, counted) {
     return [strong_against("{usage}, and had no time to use the rest")]
   }
 
-  growth = unseen_growth(death, sample => sample.counted_cpu?.micros()) else 0
-  had_time = i128(latest.stat.threads) * death.working_time().micros() >= needed
-  if is_still_working(death) and had_time and growth >= needed {
+  time = death.working_time()
+  has_fallen_behind = death.late_count is some(late)
+    and not would_reach(limit, death, late.counted_cpu, max(time - late.since_sample, 0s))
+  is_on_course = would_reach(limit, death, counted, time) and not has_fallen_behind
+  if is_still_working(death) and is_on_course {
     return [strong_for("{usage}, and was on course to use the rest")]
   }
 
@@ -107,7 +121,7 @@ fn percent_of(limit: u64, percent: Int) -> i128 { (i128(limit) * percent + 99) /
 // only strong if it was climbing toward it.
 fn climb_toward(limit: u64, death: Death, usage: Str, used: fn(Sample) -> Int?) -> Clue {
   last = used(death.record.latest()) else panic("the caller has read this amount")
-  forecast = (unseen_growth(death, used) else 0) + last
+  forecast = (unseen_growth(death, death.working_time(), used) else 0) + last
   if has_grown(death, used) and forecast >= percent_of(limit, reached_percent) {
     strong_for("{usage}, and had been using more and more")
   } else if last >= percent_of(limit, near_percent) {

@@ -193,7 +193,7 @@ fn spin(cpu_limit: Str, steps: Int, wait_status: Int?) {
 }
 
 test "a busy process that dies at its processor limit" {
-  spin("3 3", 29, each(sigkill, none))
+  spin("3 3", 30, each(sigkill, none))
   expect causes() == "probably its processor limit."
 }
 
@@ -204,12 +204,12 @@ test "a busy process that's killed short of its processor limit" {
 
 test "the soft processor limit doesn't explain a SIGKILL" {
   wait_status: Int? = each(sigkill, none)
-  spin("3 60", 29, wait_status)
+  spin("3 60", 30, wait_status)
   expect causes() == if wait_status is none { "probably its processor limit." } else { unknown }
 }
 
 test "the soft processor limit doesn't explain the death of a process that blocks SIGXCPU" {
-  watch_changing(29, none, step => FakeProcess {
+  watch_changing(30, none, step => FakeProcess {
     pid: 40,
     cpu: 100ms * step,
     cpu_limit: "3 60",
@@ -220,7 +220,7 @@ test "the soft processor limit doesn't explain the death of a process that block
 }
 
 test "an exit at the processor limit is still an exit" {
-  spin("3 3", 29, 0)
+  spin("3 3", 30, 0)
   expect causes() == own_exit and output().contains("Processor limit: ruled out")
 }
 
@@ -347,11 +347,11 @@ test "growing up to the limit on address space" {
 }
 
 test "two limits at once leave the cause unknown" {
-  watch_changing(29, none, step => FakeProcess {
+  watch_changing(30, none, step => FakeProcess {
     pid: 40,
     cpu: 100ms * step,
     cpu_limit: "3 3",
-    descriptors: 13 + 3 * step,
+    descriptors: 10 + 3 * step,
   })
 
   expect causes()

@@ -1,7 +1,7 @@
 // All that the watcher knows at one moment, and the form in which that's saved.
 import bytes { Bytes }
 import ./death { Death, WatchId }
-import ./gap { Dying, Resumption }
+import ./gap { Dying, LateCount, Resumption }
 import ./oom_ledger { Ledger, Suspect }
 import ./probe { Identity, Machine, OomAdjustment, Sample }
 import ./proc_text { Limits, Pid, Stat, Usage }
@@ -188,6 +188,7 @@ data SavedDeath {
   kills_outlived: Size,
   resumption: Resumption?,
   old_kills: Size = 0,
+  late_count: LateCount? = none,
 }
 
 fn Origin.save_death(self, death: Death) -> SavedDeath {
@@ -204,6 +205,7 @@ fn Origin.save_death(self, death: Death) -> SavedDeath {
     kills_outlived: death.kills_outlived,
     resumption: death.resumption,
     old_kills: death.old_kills,
+    late_count: death.late_count,
   }
 }
 
@@ -221,6 +223,7 @@ fn Origin.load_death(self, saved: SavedDeath) -> Death {
     kills_outlived: saved.kills_outlived,
     resumption: saved.resumption,
     old_kills: saved.old_kills,
+    late_count: saved.late_count,
   }
 }
 

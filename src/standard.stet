@@ -91,17 +91,17 @@ spec fn time_at_work(death: Death) -> Int {
   max(min(until_end, (dying - since).micros()), 0)
 }
 
-// Twice its latest pace would take its use to the goal, in at most twice the time between its last
-// two samples.
-spec fn was_on_course(death: Death, goal: Int, used: fn(Sample) -> Int?) -> Bool {
-  at_last = used(last(death)) else return false
-  if death.record.samples.size < 2 { return false }
+// Twice its latest pace would add what's needed in this many microseconds, and in at most twice the
+// time between its last two samples.
+spec fn was_on_course(death: Death, needed: Int, time: Int, used: fn(Sample) -> Int?) -> Bool {
+  at_last = used(last(death)) else return needed <= 0
+  if death.record.samples.size < 2 { return needed <= 0 }
   previous = death.record.samples[death.record.samples.size - 2]
   span = (last(death).at - previous.at).micros()
   if span > 0 and used(previous) is some(before) and before < at_last {
-    at_last + 2 * (at_last - before) * min(time_at_work(death), 2 * span) / span >= goal
+    2 * (at_last - before) * min(time, 2 * span) / span >= needed
   } else {
-    at_last >= goal
+    needed <= 0
   }
 }
 
@@ -115,7 +115,12 @@ spec fn climbed_to(death: Death, limit: u64?, used: fn(Sample) -> Size?) -> Bool
     and used(first(death)) is some(at_first)
     and used(last(death)) is some(at_last)
     and at_first < at_last
-    and was_on_course(death, (Int(allowed) * 99).ceil_div(100), one => used(one))
+    and was_on_course(
+      death,
+      (Int(allowed) * 99).ceil_div(100) - at_last,
+      time_at_work(death),
+      one => used(one),
+    )
 }
 
 pub spec fn ran_out_of_descriptors(death: Death) -> Bool {
@@ -157,12 +162,21 @@ pub spec fn was_still_working(death: Death) -> Bool {
   }
 }
 
+// From this count, it would come within 0.04 s of the limit in this many microseconds.
+pub spec fn would_count_to(death: Death, limit: u64, counted: Duration, time: Int) -> Bool {
+  needed = Int(limit) * 1_000_000 - 40_000 - counted.micros()
+  was_on_course(death, needed, time, one => one.counted_cpu?.micros())
+    and last(death).stat.threads * time >= needed
+}
+
 pub spec fn ran_out_of_processor_time(death: Death) -> Bool {
   (some(limit), some(counted)) = (fatal_cpu_limit(death), last(death).counted_cpu) else return false
-  goal = Int(limit) * 1_000_000 - 40_000
   was_still_working(death)
-    and was_on_course(death, goal, one => one.counted_cpu?.micros())
-    and counted.micros() + last(death).stat.threads * time_at_work(death) >= goal
+    and would_count_to(death, limit, counted, time_at_work(death))
+    and if death.late_count is some(late) {
+      time_left = max(time_at_work(death) - late.since_sample.micros(), 0)
+      would_count_to(death, limit, late.counted_cpu, time_left)
+    }
 }
 
 // The relative ended at most 3 seconds before it, however late either end was noticed.

@@ -1,7 +1,8 @@
 // One process under watch.
 import system
 import ./death { Death, Restart, Unseen, WatchId }
-import ./gap { Dying, Gap, Resumption }
+import ./exits { Exits }
+import ./gap { Dying, Gap, LateCount, Resumption }
 import ./messages
 import ./oom_clues
 import ./oom_ledger { Suspect }
@@ -127,7 +128,18 @@ pub fn Watched.sample(edit self, edit tracker: Tracker, machine: Machine) {
 // Call this once the tracker is up to date, so that a death isn't reported as a failure to read.
 pub fn Watched.note_running(edit self, at: MonotonicTime) {
   @gap.note_running(at)
+  @follow_cpu_count()
   @report_visibility()
+}
+
+// Shows whether it goes on toward its processor limit, however long it goes without a sample.
+fn Watched.follow_cpu_count(edit self) {
+  latest = @record.latest()
+  if latest.limits.cpu_seconds is none { return }  // Then it has no hard limit either.
+  since_sample = Clock.monotonic() - latest.at
+  if Exits.counted_cpu(@identity.pid) is some(counted_cpu) {
+    @gap.late_count = LateCount { counted_cpu, since_sample }
+  }
 }
 
 fn Watched.report_visibility(edit self) {
@@ -177,6 +189,7 @@ pub fn Watched.death(self, tracker: Tracker) -> Death? {
     kills_outlived: @gap.kills_outlived,
     old_kills: @old_kills_at_end,
     resumption: @gap.resumption,
+    late_count: @gap.late_count,
   }
 }
 
