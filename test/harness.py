@@ -62,6 +62,22 @@ def watch(*arguments, count=1):
     return watcher
 
 
+def child_of(pid):
+    for path in Path("/proc").glob("[0-9]*"):
+        try:
+            if f"\nPPid:\t{pid}\n".encode() in (path / "status").read_bytes():
+                return int(path.name)
+        except OSError:  # That process has just ended.
+            pass
+
+
+def start_script(text="sleep 50; exit $?"):
+    """Returns the pids of the script and its display."""
+    script = start("sh", "-c", text, stdout=subprocess.DEVNULL, stderr=subprocess.DEVNULL)
+    wait_until(lambda: child_of(script.pid))
+    return script.pid, child_of(script.pid)
+
+
 def is_watching(watcher_pid, pid):
     """Says whether the watcher has a pidfd for this process."""
     def info(path):

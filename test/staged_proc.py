@@ -6,6 +6,7 @@ hands this script each such call that its children make. Most go on to the real 
 import ctypes
 import fcntl
 import os
+import signal
 import struct
 import threading
 
@@ -80,3 +81,15 @@ class StagedProc:
 
         error = next((error for pid, error in self.hidden.copy().items() if path.startswith(f"/proc/{pid}/")), 0)
         fcntl.ioctl(self.listener, SEND, struct.pack("QqiI", call, 0, -error, 0 if error else GO_ON))
+
+    def stop_after_end(self, watcher, pid):
+        """Stops the watcher as it first opens the stat of this child of ours once that has ended."""
+        path = f"/proc/{pid}/stat"
+
+        def stop_if_ended():
+            if os.waitid(os.P_PID, pid, os.WEXITED | os.WNOWAIT | os.WNOHANG):
+                watcher.send_signal(signal.SIGSTOP)
+            else:
+                self.hooks[path] = stop_if_ended
+
+        self.hooks[path] = stop_if_ended

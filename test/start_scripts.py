@@ -8,7 +8,7 @@ import time
 from pathlib import Path
 from subprocess import DEVNULL, PIPE
 
-from harness import PROGRAM, accounts, expect, require_kept_statuses, start, wait_until, watch
+from harness import PROGRAM, accounts, expect, require_kept_statuses, start, start_script, watch
 from staged_proc import StagedProc
 
 require_kept_statuses()
@@ -18,22 +18,6 @@ proc.oom_kills = 7
 OWN_EXIT = "Cause: it exited by itself, as its exit status shows.\n"
 KILLED = "Exit status: exited with code 137, which is how a shell reports SIGKILL\n"
 LED_BY_KILL = "What may have led to that: an out-of-memory kill.\n"
-
-
-def child_of(pid):
-    for path in Path("/proc").glob("[0-9]*"):
-        try:
-            if f"\nPPid:\t{pid}\n".encode() in (path / "status").read_bytes():
-                return int(path.name)
-        except OSError:  # That process has just ended.
-            pass
-
-
-def start_script(text="sleep 50; exit $?"):
-    """Returns the pids of the script and its display."""
-    script = start("sh", "-c", text, stdout=DEVNULL, stderr=DEVNULL)
-    wait_until(lambda: child_of(script.pid))
-    return script.pid, child_of(script.pid)
 
 
 def watch_script(*text):
