@@ -10,6 +10,7 @@ import unix
 import ./exits { Exits }
 import ./fake_exits { FakeExits }
 import ./fake_proc { FakeProcess, hide, mib, show, show_boot, show_machine }
+import ./fake_stalls { FakeStalls, StallingFs, Stalls }
 import ./fake_streams { FakeStreams }
 import ./streams { Streams }
 
@@ -20,6 +21,7 @@ with Env = FakeEnv.new(),
   Signals = FakeSignals.new(),
   Process = unix.FakeProcess.new(),
   Streams = FakeStreams {},
+  Stalls = FakeStalls.new(),
   Log = FakeLog.new()
 
 const sighup = 1
@@ -38,13 +40,17 @@ fn end(pid: Int, wait_status: Int?) {
 
 fn pass(time: Duration) { _ = tasks.sleep(time) }
 
+fn run_main() -> u8 {
+  with Fs = StallingFs {} { main() }
+}
+
 // Runs the watcher beside a story, which begins once it's watching. Returns its exit code.
 fn watch(arguments: Str, story: fn()) -> u8 {
   show_machine()
   start(FakeProcess { pid: 1, name: "init", parent: 0 })
   Env.arguments = arguments.words().map(word => "{word}")
   (exit_code, _) = tasks.all(
-    () => main(),
+    () => run_main(),
     () => {
       pass(110ms)
       story()
@@ -1222,7 +1228,7 @@ fn run_until_stop(story: fn(), arguments: Str = resuming) -> u8 {
       story()
       stop()
     },
-    () => main(),
+    () => run_main(),
   )
 
   // The kernel closes what a process leaves open, and nobody gets a signal that came too late.
@@ -2080,4 +2086,115 @@ test "a kill that one run saw counted explains a script's exit in the next" {
   })
 
   expect run_until_stop(() => end(40, command_killed)) == 0 and output().count(led_by_kill) == 1
+}
+
+// These tests hold the watcher up at each of its reads in turn.
+
+// A process that a kill would explain, and how long before or after its death that can come.
+table Victim | memory: Int | wait_status: Int | before: Duration | after: Duration {
+  script     | mib         | command_killed   | 3s               | 1s
+  display    | 900 * mib   | sigkill          | 30s              | 30s
+}
+
+fn blames_a_kill() -> Bool {
+  expect output().count("vanished at") == 1
+  kill_standings() == "well supported"
+}
+
+// Ends pid 40 at about the time of a stall, and tells the story once `delay` has passed.
+fn stall_at_death(wait_status: Int, delay: Duration, story: fn()) {
+  turn = each(0..=40)
+  Stalls.plan(turn, delay + 2s)
+  pass(600ms)
+  end(40, wait_status)
+  pass(delay)
+  story()
+  expect turn < 40 or not Stalls.has_begun
+}
+
+test "wherever the watcher stalls, a kill from too long after a death isn't blamed" {
+  victim = each(Victim.all)
+  start(FakeProcess { pid: 40, memory: victim.memory })
+  expect watch("40", () => {
+    stall_at_death(victim.wait_status, victim.after + 10ms, () => show_machine(1))
+  }) == 0
+
+  expect not blames_a_kill()
+}
+
+test "wherever the watcher stalls, a terminal that closes long after a SIGHUP isn't blamed" {
+  watch_in_session(false, () => stall_at_death(sighup, 3010ms, close_terminal))
+  expect causes() == unknown
+}
+
+test "wherever the watcher stalls for less than the time allowed, a victim keeps its kill" {
+  victim = each(Victim.all)
+  start(FakeProcess { pid: 40, memory: victim.memory })
+  expect watch("40", () => {
+    Stalls.plan(each(0..8), victim.after * 9 / 10)
+    show_machine(1)
+    end(40, victim.wait_status)
+  }) == 0
+
+  expect blames_a_kill()
+}
+
+fn wait_until(is_done: fn() -> Bool) {
+  deadline = Clock.monotonic() + 2m
+  while not is_done() {
+    expect Clock.monotonic() < deadline
+    run_for(5ms)
+  }
+}
+
+test "wherever the watcher stalls, a kill from too long before a death isn't blamed" {
+  set_time_limit(120s)
+  (victim, is_saved, turn) = (each(Victim.all), each(false, true), each(0..60))
+  process = FakeProcess { pid: 40, memory: victim.memory }
+  boot()
+  start(process)
+  if is_saved {
+    run_until_kill(() => {})
+  }
+
+  Streams.messages = []
+  Stalls.plan(turn, victim.before)
+  _ = tasks.all(
+    () => run_until_stop(() => { pass(victim.before + 5s) }, "40 --out accounts --resume"),
+    () => {
+      wait_until(() => Stalls.has_begun)
+      show_machine(1)
+      run_for(victim.before + 10ms)
+      wait_until(() => logged("watching") > 0)
+      end(40, victim.wait_status)
+    },
+  )
+
+  expect not blames_a_kill()
+}
+
+test "wherever either run stalls, a kill that the first one saw doesn't look recent to the next" {
+  set_time_limit(120s)
+  (is_in_first_run, turn) = (each(true, false), each(0..60))
+  watch_until_kill([script()], () => {
+    while saves_during(50ms).is_empty() {}
+    run_for(700ms)
+    show_machine(1)
+    if is_in_first_run {
+      Stalls.plan(turn, 4s)
+      wait_until(() => Stalls.has_begun)
+      run_for(4100ms)
+    } else {
+      run_for(1600ms)
+    }
+  })
+
+  if not is_in_first_run { Stalls.plan(turn, 4s) }
+  expect run_until_stop(() => {
+    wait_until(() => Stalls.has_begun)
+    wait_until(() => logged("watching") > 0)
+    end(40, command_killed)
+  }) == 0
+
+  expect not blames_a_kill()
 }
