@@ -26,6 +26,7 @@
 16. An out-of-memory kill is said to have led to an exit only if the code is 137, and the machine
     counted a kill in the 3 seconds before.
 17. A processor limit that the kernel wasn't about to enforce is never given as the cause.
+18. Wherever the watcher stalls, a kill from outside the allowed time is never blamed.
 
 ## Other rules
 - A captured SIGKILL, SIGTERM or SIGHUP says how a process died and not why, since anyone can send one.
@@ -53,8 +54,8 @@
   last sample and the process looks like a victim. With SIGKILL, it held a tenth of the machine's
   memory (allowing for oom_score_adj), or grew by a quarter and at least 16 MiB during the record. With
   no status, it held that tenth, and either grew like that or the machine had under a tenth free.
-- A kill that's counted while the watcher is stalled is still strong, though it may have come up to
-  30 seconds after the death. For an exit with 137 it's weak, by rule 16.
+- A kill that's counted while the watcher is stalled is still strong, if the counts on either side of
+  the death were read at most 30 seconds apart. An exit with 137 has its own rules, below.
 - The count of kills is read about once a second even if `--every` is longer, and a new kill brings
   the next sample forward.
 - A process that can't be read, and is still running over a second after the watcher sees a kill
@@ -82,9 +83,9 @@
   is weak at most, whichever ended first and whether or not either dumped core. The account says that
   one sender may have signalled both, unless they're known to have ended over 3 seconds apart.
 - A lost session is strong if the process lost its terminal, or had one and lost its session leader,
-  at most 3 seconds before. With SIGHUP, it's also enough that its terminal closed and was seen open
-  at most 3 seconds before, that it had one and the leader ended just afterward, or that a leader
-  other than its parent ended just before.
+  at most 3 seconds before. With SIGHUP, it's also enough that its terminal was seen closed at most
+  3 seconds after it was seen open, that it had one and the leader ended just afterward, or that a
+  leader other than its parent ended just before.
 - With SIGHUP, a closed terminal is strong even if the process led its session.
 - Once a process is seen to be dying, a later kill or a parent's later end isn't blamed, and nor
   is an end that may have been later. Its use of a limit isn't forecast past that time, or more than
@@ -111,10 +112,10 @@
 ### An exit with code 137
 - The process is taken for a script whose command got SIGKILL. Its own memory and oom_score_adj count
   for nothing, even against a rival. A machine with under a tenth of its memory free is still a hint.
-- A kill is strong if the count rose, while the watcher was running, after a sample in the record from
-  at most 3 seconds before the end. It doesn't matter that the script ran on, readable or not.
-- If the watcher was over a second late to notice the end, the 3 seconds are counted from when it did,
-  and a sample has to show the kill, which may otherwise have come after the end.
+- A kill is strong if the count rose, while the watcher was running, after it was read for a sample at
+  most 3 seconds before the end was noticed. It doesn't matter that the script ran on, readable or not.
+- If the watcher may have read the count over a second after the end, a sample has to show the kill,
+  which may otherwise have come later.
 - Any other kill is weak, unless the watcher had seen it counted 3 seconds before the end. If it had
   seen them all by then, the explanation is unlikely.
 - A script uses up its kill, as any death does. It gives way to every process that's known to be dead

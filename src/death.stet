@@ -10,6 +10,11 @@ import ./words
 // A watcher that takes longer than this to notice an end has been held up.
 pub const longest_delay = 1s
 
+// A sample that's older than this says little about the moment of death.
+pub const stale_after = 30s
+
+pub type Delay = Duration where it >= 0s
+
 // A random number that names one watched process in every run. After a restart of the machine, even
 // its pid and its start time can come again.
 pub type WatchId = distinct Int
@@ -33,6 +38,7 @@ pub data Death {
   oom_kills: Size?,                // the machine's count just after it was seen to be dead or dying
   kills_outlived: Size,            // it ran on, unreadable, after the count had reached this
   old_kills: Size = 0,             // the count had reached this 3 seconds before its end
+  look_delay: Delay = 0s,          // from noticing its end to having read that count and terminal
   resumption: Resumption? = none,  // if there was a break in the watch after its last sample
   late_count: LateCount? = none,   // the latest, if it had a processor limit
   unseen: Unseen? = none,
@@ -46,6 +52,11 @@ pub fn Death.lost_its_command(self) -> Bool { @end.status == status.command_kill
 
 // The longest that it may have lived after its last sample.
 pub fn Death.unseen_time(self) -> Duration { max(@end.noticed - @record.latest().at, 0s) }
+
+// The latest that a kill in `oom_kills` can have come.
+pub fn Death.counted_by(self) -> MonotonicTime {
+  if @dying_since is none { @end.noticed + @look_delay } else { @end.noticed }
+}
 
 // How long it can be taken to have gone on working after its last sample. That leaves out the time
 // that it took to die, and any time in which a stalled watcher would have missed its end.

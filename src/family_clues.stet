@@ -104,7 +104,10 @@ fn terminal_fate(death: Death) -> TerminalFate {
   latest = death.record.latest().stat
   if latest.terminal is some(terminal) {
     if not death.is_terminal_gone { return :kept(terminal) }
-    if death.unseen_time() > close_in_time { return :closed_sometime(terminal) }
+    if death.end.noticed + death.look_delay - death.record.latest().at > close_in_time {
+      return :closed_sometime(terminal)
+    }
+
     return :just_closed(terminal)
   }
 

@@ -1,6 +1,6 @@
 // Tests each explanation of a death.
 import ./break_clues
-import ./death { Death }
+import ./death { Death, stale_after }
 import ./family_clues
 import ./limit_clues
 import ./oom_clues
@@ -8,9 +8,6 @@ import ./oom_ledger { Ledger, Share, Suspect }
 import ./standard
 import ./verdicts { Clue, Explanation, Finding, Verdict, weak_against }
 import ./words
-
-// A sample that's older than this says little about the moment of death.
-const stale_after = 30s
 
 pub data Inquest { death: Death, share: Share?, findings: List<Finding>, verdict: Verdict }
 

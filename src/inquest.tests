@@ -44,6 +44,7 @@ fn quiet() -> Sample {
     oom_adjustment: 0,
     is_pty_listed: false,
     machine: Machine {
+      read_at: at(0s),
       oom_kills: 0,
       memory: MachineMemory { total: 1000 * mib, available: 600 * mib },
     },
@@ -56,8 +57,11 @@ fn end_at(time: Duration, order: Int, status: Status?) -> End {
 
 // The samples are a second apart, and the death comes `unseen` after the last.
 fn death_after(samples: [Sample], status: Status?, unseen: Duration = 0s) -> Death {
-  dated =
-    List.filled_by(samples.size, i => Sample { ..samples[i], at: at(1s * (i + 1 - samples.size)) })
+  dated = List.filled_by(samples.size, i => {
+    time = at(1s * (i + 1 - samples.size))
+    Sample { ..samples[i], at: time, machine: Machine { ..samples[i].machine, read_at: time } }
+  })
+
   var record = Record.new(120, dated[0])
   for sample in dated[1..] { record.add(sample) }
 
@@ -231,6 +235,15 @@ test "evidence from the record is weak once it's over 30 seconds old" {
   for i, cause in causes {
     expect cause == if is_strong { strong[i] } else { "unknown" }
   }
+}
+
+test "the counts on either side of a death have to be read within 30 seconds" {
+  (look_delay, cause) = each((29s, "out_of_memory"), (29001ms, "unknown"))
+  victim = Death { ..death_after([holding(900 * mib)], sigkill, 1s), oom_kills: 1, look_delay }
+  expect blamed(victim) == cause
+
+  // This count was read before the stall.
+  expect blamed(Death { ..victim, dying_since: at(500ms) }) == "out_of_memory"
 }
 
 // A relative with an order of 0 ends before the display, and with 2 after it.
@@ -538,7 +551,7 @@ test "a kill that a stalled watcher counted may have come after the script's end
   (delay, standing) = each((1s, "well supported"), (1001ms, "possible"))
   is_sampled = each(false, true)
   var script = script_after([7, if is_sampled { 8 } else { 7 }], 8, 2s)
-  script.end.earliest = at(2s - delay)
+  if each(false, true) { script.end.earliest = at(2s - delay) } else { script.look_delay = delay }
   expect kill_standing(script) == if is_sampled { "well supported" } else { standing }
 }
 

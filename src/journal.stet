@@ -232,14 +232,10 @@ fn Journal.keep_folder(edit self) {
 fn Journal.save_watch(self, snapshot: Snapshot, next_order: Int, is_stopped: Bool) {
   claim if succeeds { io.save returned _ }
 
+  // In this order, a stall can only make what's saved look older than it is.
+  (date, uptime) = (Clock.now(), probe.uptime())
   origin = Origin { time: Clock.monotonic(), order: next_order }
-  file = WatchFile {
-    boot_id: @boot.id,
-    date: Clock.now(),
-    uptime: probe.uptime(),
-    is_stopped,
-    snapshot: snapshot.saved(origin),
-  }
+  file = WatchFile { boot_id: @boot.id, date, uptime, is_stopped, snapshot: snapshot.saved(origin) }
 
   io.save("{@folder}/.watch", with_checksum(bytes.encode(file)))
 }

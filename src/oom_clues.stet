@@ -1,5 +1,5 @@
 // The evidence that the kernel killed a process because memory had run out.
-import ./death { Death }
+import ./death { Death, stale_after }
 import ./oom_ledger { Badness, Share, Suspect }
 import ./probe { Sample }
 import ./proc_text { Pid }
@@ -70,7 +70,11 @@ pub fn looks_like_victim(death: Death, ignored_growth: Int = 0) -> Bool {
 
 fn kill_clue(death: Death, share: Share?) -> Clue {
   counted = "the machine counted a kill at that time"
+  is_dated = death.counted_by() - death.record.latest().machine.read_at <= stale_after
   match share {
+    some(:granted(kill)) if not is_dated => weak_for(
+      "the machine counted a kill, but perhaps not at that time (number {kill} since boot)"
+    )
     some(:granted(kill)) =>
       support(looks_like_victim(death), "{counted} (number {kill} since boot)")
     some(:contested(rival)) => weak_for("{counted}, but its victim may have been pid {rival}")
@@ -121,7 +125,8 @@ fn machine_clues(death: Death) -> List<Clue> {
 pub fn out_of_memory(death: Death, share: Share?) -> List<Clue> {
   claim standard.has_strong_clue(result)
     == (share is some(:granted(_))
-      and (standard.is_script(death) or standard.looks_like_victim(death)))
+      and (standard.is_script(death)
+        or (standard.looks_like_victim(death) and standard.has_close_counts(death))))
 
   if death.lost_its_command() {
     return [script_clues.kill_clue(death, share)] + machine_clues(death)

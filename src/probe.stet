@@ -24,8 +24,9 @@ pub data Sample {
 
 pub type OomAdjustment = Int where -1000 <= it <= 1000
 
-// Either is none if it couldn't be read.
-pub data Machine { oom_kills: Size?, memory: MachineMemory? }
+// A figure is none if it couldn't be read. A kill that the count lacks came after `read_at`, which
+// is well before the time of a sample that has it, if the watcher was held up in between.
+pub data Machine { read_at: MonotonicTime, oom_kills: Size?, memory: MachineMemory? }
 
 pub type Look =
   | alive(Sample)
@@ -47,7 +48,10 @@ fn machine_memory() -> MachineMemory? {
   proc_text.parse_machine_memory(read_text("/proc/meminfo") catch _ { return none })
 }
 
-pub fn machine() -> Machine { Machine { oom_kills: oom_kills(), memory: machine_memory() } }
+pub fn machine() -> Machine {
+  read_at = Clock.monotonic()
+  Machine { read_at, oom_kills: oom_kills(), memory: machine_memory() }
+}
 
 // The id is new at each boot, and a change of the clock only moves the date.
 pub data Boot { id: Text, date: Moment, uptime: Duration, seen_at: MonotonicTime }
@@ -57,12 +61,12 @@ fn read_parsed<T: Owned>(path: Path, parse: fn(Str) -> T?) -> T {
 }
 
 pub fn boot() -> Boot {
-  Boot {
-    id: read_parsed("/proc/sys/kernel/random/boot_id", text => copy try text.words().first()),
-    date: read_parsed("/proc/stat", text => proc_text.parse_boot_date(text)),
-    uptime: uptime(),
-    seen_at: Clock.monotonic(),
-  }
+  id = read_parsed("/proc/sys/kernel/random/boot_id", text => copy try text.words().first())
+  date = read_parsed("/proc/stat", text => proc_text.parse_boot_date(text))
+
+  // In this order, a stall can only make what was saved look older than it is.
+  seen_at = Clock.monotonic()
+  Boot { id, date, uptime: uptime(), seen_at }
 }
 
 pub fn uptime() -> Duration {

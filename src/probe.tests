@@ -23,7 +23,8 @@ test "a sample is still taken without the descriptors or the machine's figures" 
   show(FakeProcess { pid: 40 })
   _ = Fs.files.swap_remove("/proc/40/fd")
   :alive(sample) = look_at_display() else panic("it's alive")
-  expect sample.descriptors is none and sample.machine == Machine { oom_kills: none, memory: none }
+  expect sample.descriptors is none
+    and sample.machine is Machine { oom_kills: none, memory: none, .. }
 }
 
 test "a hidden, forbidden or garbled process is unreadable" {

@@ -45,12 +45,12 @@ pub fn suspect(death: Death) -> Suspect? {
       }
     }
 
-    is_recent = death.end.noticed - sample.at <= time_to_exit
+    is_recent = death.end.noticed - sample.machine.read_at <= time_to_exit
     rise.note(if is_recent { sample.machine.oom_kills } else { none }, sample.follows_break)
   }
 
   // A watcher that was held up may have counted a kill that came after the end.
-  is_prompt = death.end.noticed - death.end.earliest <= longest_delay
+  is_prompt = death.counted_by() - death.end.earliest <= longest_delay
   if is_prompt and death.unseen_time() <= time_to_exit {
     if death.resumption is some(resumed) { rise.note(resumed.oom_kills, follows_break: true) }
     rise.note(death.oom_kills, follows_break: false)

@@ -1,10 +1,10 @@
 // All that the watcher knows at one moment, and the form in which that's saved.
 import bytes { Bytes }
-import ./death { Death, WatchId }
+import ./death { Death, Delay, WatchId }
 import ./gap { Dying, LateCount, Resumption }
 import ./oom_ledger { Ledger, Suspect }
 import ./probe { Identity, Machine, OomAdjustment, Sample }
-import ./proc_text { Limits, Pid, Stat, Usage }
+import ./proc_text { Limits, MachineMemory, Pid, Stat, Usage }
 import ./record { Capacity, Record }
 import ./relatives { Fate, Relative }
 import ./script_clues { time_to_exit }
@@ -54,7 +54,7 @@ pub fn Snapshot.new(
   claim every process in result.living {
     every sample in process.record.samples {
       every kill in ledger.used {
-        if heard_at - sample.at <= 3s
+        if heard_at - sample.machine.read_at <= 3s
             and sample.machine.oom_kills is some(before)
             and before < kill {
           result.ledger.used.has(kill)
@@ -78,13 +78,13 @@ fn kills_survived(record: Record, kills_outlived: Size) -> Size? {
 // recent.
 fn lowest_recent_count(record: Record, end: MonotonicTime) -> Size? {
   claim every sample in record.samples {
-    if end - sample.at <= 3s and sample.machine.oom_kills is some(count) {
+    if end - sample.machine.read_at <= 3s and sample.machine.oom_kills is some(count) {
       result is some(lowest) and lowest <= count
     }
   }
 
   counts = record.samples.filter_map(sample => {
-    if end - sample.at <= time_to_exit { sample.machine.oom_kills } else { none }
+    if end - sample.machine.read_at <= time_to_exit { sample.machine.oom_kills } else { none }
   })
 
   counts.min()
@@ -189,6 +189,7 @@ data SavedDeath {
   resumption: Resumption?,
   old_kills: Size = 0,
   late_count: LateCount? = none,
+  look_delay: Delay = 0s,
 }
 
 fn Origin.save_death(self, death: Death) -> SavedDeath {
@@ -206,6 +207,7 @@ fn Origin.save_death(self, death: Death) -> SavedDeath {
     resumption: death.resumption,
     old_kills: death.old_kills,
     late_count: death.late_count,
+    look_delay: death.look_delay,
   }
 }
 
@@ -224,6 +226,7 @@ fn Origin.load_death(self, saved: SavedDeath) -> Death {
     resumption: saved.resumption,
     old_kills: saved.old_kills,
     late_count: saved.late_count,
+    look_delay: saved.look_delay,
   }
 }
 
@@ -237,10 +240,13 @@ data SavedSample {
   descriptors: Size?,
   oom_adjustment: OomAdjustment,
   is_pty_listed: Bool,
-  machine: Machine,
+  machine: SavedMachine,
   follows_break: Bool,
   counted_cpu: Duration? = none,
 }
+
+// `age` is how long before its sample it was read.
+data SavedMachine { oom_kills: Size?, memory: MachineMemory?, age: Duration = 0s }
 
 fn Origin.save_record(self, record: Record) -> SavedRecord {
   samples = record.samples.map(sample => SavedSample {
@@ -252,7 +258,11 @@ fn Origin.save_record(self, record: Record) -> SavedRecord {
     descriptors: sample.descriptors,
     oom_adjustment: sample.oom_adjustment,
     is_pty_listed: sample.is_pty_listed,
-    machine: sample.machine,
+    machine: SavedMachine {
+      oom_kills: sample.machine.oom_kills,
+      memory: sample.machine.memory,
+      age: sample.at - sample.machine.read_at,
+    },
     follows_break: sample.follows_break,
   })
 
@@ -269,7 +279,11 @@ fn Origin.load_record(self, saved: SavedRecord) -> Record {
     descriptors: sample.descriptors,
     oom_adjustment: sample.oom_adjustment,
     is_pty_listed: sample.is_pty_listed,
-    machine: sample.machine,
+    machine: Machine {
+      read_at: @time + sample.at - sample.machine.age,
+      oom_kills: sample.machine.oom_kills,
+      memory: sample.machine.memory,
+    },
     follows_break: sample.follows_break,
   })
 

@@ -43,6 +43,7 @@ test "a snapshot keeps just the kills that one of its processes could have had" 
   (seen_at, kills_outlived) = each((3, 0), (1, 3))
   sample.machine.oom_kills = seen_at
   sample.at = MonotonicTime.distant_past() + 1h
+  sample.machine.read_at = sample.at
   living = Living { ..model, record: Record.new(2, sample), kills_outlived }
   expect Snapshot.new([living], [], [], ledger, sample.at + 3001ms).ledger.used == Set.of([4, 5])
   expect Snapshot.new([], [], [], ledger, sample.at).ledger == Ledger.new()

@@ -41,11 +41,27 @@ pub spec fn is_timely(death: Death, kill: Int) -> Bool {
     and kill > death.kills_outlived
 }
 
+// When the count after the death had been read. That of a dying process is read before its end.
+spec fn last_count_read(death: Death) -> MonotonicTime {
+  if death.dying_since is not none {
+    death.end.noticed
+  } else {
+    death.end.noticed + death.look_delay
+  }
+}
+
+// The counts on either side of the death were both read within 30 seconds.
+pub spec fn has_close_counts(death: Death) -> Bool {
+  last_count_read(death) - last(death).machine.read_at <= 30s
+}
+
 pub spec fn is_script(death: Death) -> Bool { death.end.status is some(:exited(137)) }
 
-// The sample is from its last 3 seconds, and the machine hadn't yet counted this kill.
+// The sample's count was read in its last 3 seconds, and didn't yet have this kill.
 pub spec fn recently_lacked(death: Death, sample: Sample, kill: Int) -> Bool {
-  death.end.noticed - sample.at <= 3s and sample.machine.oom_kills is some(count) and count < kill
+  death.end.noticed - sample.machine.read_at <= 3s
+    and sample.machine.oom_kills is some(count)
+    and count < kill
 }
 
 // One run of the watcher took both these samples, and all those between.
@@ -75,7 +91,7 @@ pub spec fn came_just_before(death: Death, kill: Int) -> Bool {
     }
   }
 
-  is_prompt = death.end.noticed - death.end.earliest <= 1s
+  is_prompt = last_count_read(death) - death.end.earliest <= 1s
   death.unseen is none
     and (came_between_samples
       or (is_new_at_end and is_prompt and has_counted(death.oom_kills, kill)))
@@ -228,7 +244,8 @@ pub spec fn lost_its_session(death: Death) -> Bool {
   if just_lost_its_terminal(death) or (has_terminal and is_leader_first) { return true }
   if death.end.status is not some(:killed(1, _)) { return false }
 
-  has_just_closed = death.is_terminal_gone and death.end.noticed - last(death).at <= 3s
+  has_just_closed =
+    death.is_terminal_gone and death.end.noticed + death.look_delay - last(death).at <= 3s
   is_leader_close = ended_just_before(death.leader, death) or ended_just_after(death.leader, death)
   (has_terminal and (has_just_closed or is_leader_close))
     or (is_leader_first and death.leader?.pid != death.parent?.pid)
@@ -260,7 +277,7 @@ pub spec fn was_watched(death: Death, explanation: Explanation, share: Share?) -
 // kill from the ledger.
 pub spec fn is_met(death: Death, explanation: Explanation) -> Bool {
   match explanation {
-    :out_of_memory => is_fresh(death) and looks_like_victim(death)
+    :out_of_memory => is_fresh(death) and has_close_counts(death) and looks_like_victim(death)
     :processor_limit => is_fresh(death) and ran_out_of_processor_time(death)
     :memory_limit => is_fresh(death) and ran_out_of_memory_allowed(death)
     :descriptor_limit => is_fresh(death) and ran_out_of_descriptors(death)

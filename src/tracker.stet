@@ -143,7 +143,7 @@ pub fn Tracker.wait(edit self, longest: Duration) {
     if has_ended(old @followed, id) { has_ended(@followed, id) }
   }
 
-  deadline = Clock.monotonic() + longest
+  started = Clock.monotonic()
   ids = match Exits.wait(longest) {
     :ok(ended) => ended
     :failed(cause) => fail error.other("can't wait for processes: {cause.message}")
@@ -154,8 +154,10 @@ pub fn Tracker.wait(edit self, longest: Duration) {
   @note_ends(ids, now, Clock.now())
   @capture_statuses()
 
-  // If the watcher was held up, the kernel's answer may be from before that.
-  @heard_at = min(now, deadline)
+  // If the watcher was held up, the kernel's answer may be from before that. One with an end in it
+  // may have come at once.
+  deadline = started + longest
+  @heard_at = if now <= deadline { now } else if ids.is_empty() { deadline } else { started }
 }
 
 fn Tracker.note_ends(edit self, ids: [Int], now: MonotonicTime, date: Moment) {

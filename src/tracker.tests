@@ -68,6 +68,18 @@ test "an answer that arrives late doesn't vouch for the time in between" {
   expect tracker.end_of(id) is some(end) and end.noticed - end.earliest >= 59m
 }
 
+test "nor does it vouch for the rest of a wait that an end cut short" {
+  var tracker = Tracker.new()
+  (id, _) = (tracker.follow_running(40), tracker.follow_running(41))
+  Exits.end(41, 9)
+  Exits.stall = 1h
+  started = Clock.monotonic()
+  tracker.wait(1s)
+  Exits.end(40, 9)
+  tracker.wait(1s)
+  expect tracker.end_of(id) is some(end) and end.earliest - started < 10ms
+}
+
 test "a status that appears while the watcher is held up is captured" {
   var tracker = Tracker.new()
   id = tracker.follow_running(40)

@@ -1,6 +1,6 @@
 // One process under watch.
 import system
-import ./death { Death, Restart, Unseen, WatchId }
+import ./death { Death, Delay, Restart, Unseen, WatchId }
 import ./exits { Exits }
 import ./gap { Dying, Gap, LateCount, Resumption }
 import ./messages
@@ -27,6 +27,7 @@ pub type Watched {
   is_terminal_gone: Bool = false,
   oom_kills_at_end: Size? = none,
   old_kills_at_end: Size = 0,
+  look_delay: Delay = 0s,
   unreadable_because: Text? = none,
   is_reported_unreadable: Bool = false,
 }
@@ -47,19 +48,14 @@ pub data Living {
 
 pub type CannotWatch = not_running | refused(reason: Text)
 
-pub fn Watched.start(
-  edit tracker: Tracker,
-  pid: Pid,
-  capacity: Capacity,
-  machine: Machine,
-) -> Watched {
+pub fn Watched.start(edit tracker: Tracker, pid: Pid, capacity: Capacity) -> Watched {
   stat = probe.stat(pid) else fail CannotWatch.not_running
   identity = Identity { pid, start_time: stat.start_time }
   followed = tracker.follow(pid, stat.start_time) catch e { fail CannotWatch.refused(e.message) }
   id = followed else fail CannotWatch.not_running
 
   // Finding the same process again shows that it's the one that the tracker has.
-  look = probe.look(identity, machine)
+  look = probe.look(identity, probe.machine())
   :alive(first) = look else {
     tracker.forget(id)
     if look is :unreadable(reason) { fail CannotWatch.refused(reason) }
@@ -156,11 +152,12 @@ fn Watched.report_visibility(edit self) {
 }
 
 // Looks at what the death has left behind. Only the first call counts, since that soon changes.
-pub fn Watched.note_end(edit self, old_kills: Size) {
+pub fn Watched.note_end(edit self, end: End, old_kills: Size) {
   if replace(edit @is_end_noted, true) { return }
   @oom_kills_at_end = probe.oom_kills()
   @old_kills_at_end = old_kills
   @is_terminal_gone = has_terminal_closed(@record.latest())
+  @look_delay = Clock.monotonic() - end.noticed
 }
 
 fn has_terminal_closed(latest: Sample) -> Bool {
@@ -188,6 +185,7 @@ pub fn Watched.death(self, tracker: Tracker) -> Death? {
     oom_kills: if @gap.dying is some(dying) { dying.oom_kills } else { @oom_kills_at_end },
     kills_outlived: @gap.kills_outlived,
     old_kills: @old_kills_at_end,
+    look_delay: @look_delay,
     resumption: @gap.resumption,
     late_count: @gap.late_count,
   }
@@ -232,6 +230,11 @@ pub fn Living.resume(self, edit tracker: Tracker, id: FollowId, capacity: Capaci
   claim result.identity == @identity
 
   last_seen = @record.latest().at
+  parent = @parent.map(relative => relative.resume(edit tracker, last_seen))
+  former_parent = @former_parent.map(relative => relative.resume(edit tracker, last_seen))
+  leader = @leader.map(relative => relative.resume(edit tracker, last_seen))
+
+  // This is read just before the sample, which should have every kill that the process survived.
   machine = probe.machine()
   var process = Watched {
     identity: @identity,
@@ -240,9 +243,9 @@ pub fn Living.resume(self, edit tracker: Tracker, id: FollowId, capacity: Capaci
     record: Record.of(capacity, @record.samples) else panic("a record has a sample"),
     sampled_on: @sampled_on,
     gap: Gap.resume(Resumption { oom_kills: machine.oom_kills }, @dying, @kills_outlived),
-    parent: @parent.map(relative => relative.resume(edit tracker, last_seen)),
-    former_parent: @former_parent.map(relative => relative.resume(edit tracker, last_seen)),
-    leader: @leader.map(relative => relative.resume(edit tracker, last_seen)),
+    parent,
+    former_parent,
+    leader,
   }
 
   process.sample(edit tracker, machine)

@@ -14,7 +14,7 @@ with Fs, Disk, FileInfo, FileControl = FakeDisk.new(),
 fn start_watching(edit tracker: Tracker, process: FakeProcess) -> Watched {
   show_machine()
   show(process)
-  Watched.start(edit tracker, process.pid, 120, probe.machine()) catch _ { panic("it's running") }
+  Watched.start(edit tracker, process.pid, 120) catch _ { panic("it's running") }
 }
 
 fn Watched.see(edit self, edit tracker: Tracker, process: FakeProcess) {
@@ -29,7 +29,7 @@ fn hear(edit tracker: Tracker) {
 fn Watched.see_end(edit self, edit tracker: Tracker) -> Death {
   Exits.end(40, 9)
   hear(edit tracker)
-  @note_end(old_kills: 0)
+  @note_end(tracker.end_of(@id) else panic("it has ended"), old_kills: 0)
   @death(tracker) else panic("it has ended")
 }
 
@@ -47,10 +47,10 @@ test "a kill or a closed terminal that follows the death isn't evidence" {
   Fs.files["/dev/pts/3"] = []
   var tracker = Tracker.new()
   var process = start_watching(edit tracker, FakeProcess { pid: 40, pty: 3 })
-  _ = process.see_end(edit tracker)
+  death = process.see_end(edit tracker)
   show_machine(1)
   _ = Fs.files.swap_remove("/dev/pts/3")
-  process.note_end(old_kills: 0)
+  process.note_end(death.end, old_kills: 0)
   expect process.death(tracker) is some(Death { oom_kills: some(0), is_terminal_gone: false, .. })
 }
 

@@ -127,7 +127,7 @@ pub fn Watcher.settle_doubts(edit self) -> List<Inquest> {
 
 pub fn Watcher.watch(edit self, pid: Pid) {
   if @processes.has(pid) or @doubtful.has(pid) { return }
-  process = Watched.start(edit @tracker, pid, @plan.capacity, probe.machine())
+  process = Watched.start(edit @tracker, pid, @plan.capacity)
   @announcements.push("watching {process.label()}")
   @processes[pid] = process
 }
@@ -199,10 +199,10 @@ pub fn Watcher.step(edit self) {
   @tracker.wait((@next_sample - Clock.monotonic()).clamp(0s, longest_step))
 
   for _, edit process in @processes {
-    if @tracker.end_of(process.id) is none {
-      process.note_running(@tracker.heard_at)
+    if @tracker.end_of(process.id) is some(end) {
+      process.note_end(end, @history.old_kills)
     } else {
-      process.note_end(@history.old_kills)
+      process.note_running(@tracker.heard_at)
     }
   }
 
@@ -219,15 +219,11 @@ fn Watcher.has_new_kill(edit self) -> Bool {
 fn Watcher.sample_all(edit self) {
   @next_sample = Clock.monotonic() + @plan.interval
   @counted_at = Clock.monotonic()
-  var machine = probe.machine(), read_at = @counted_at
+  var machine = probe.machine()
   @oom_kills = machine.oom_kills
   @history.note(machine.oom_kills, Clock.monotonic())
   for _, edit process in @processes {
-    if Clock.monotonic() - read_at > stale_count {
-      read_at = Clock.monotonic()
-      machine = probe.machine()
-    }
-
+    if Clock.monotonic() - machine.read_at > stale_count { machine = probe.machine() }
     if @tracker.end_of(process.id) is none { process.sample(edit @tracker, machine) }
   }
 
