@@ -1660,6 +1660,58 @@ test "saved deaths are written oldest first, even if a pid is then refused" {
   expect output().contains("Machine restart: possible")
 }
 
+// What a pid is at the start. One that's only saved isn't on the command line.
+type PidState = running | dead | saved_running | saved_dead | only_saved_running | only_saved_dead
+
+test "with --resume, all that's running is watched, whichever pids have died" {
+  (states, has_name) = ([each(PidState.all), each(PidState.all), :dead], each(false, true))
+  boot()
+  for at, state in states {
+    if state is not :running | :dead { start(FakeProcess { pid: 40 + at }) }
+  }
+
+  run_until_kill(() => {})
+  var arguments = "--out accounts --resume", running = List<Int>(), missing = List<Int>()
+  for at, state in states {
+    pid = 40 + at
+    if state is not :only_saved_running | :only_saved_dead { arguments.add(" {pid}") }
+    if state is :dead | :saved_dead { missing.push(pid) }
+    if state is :running | :saved_running | :only_saved_running {
+      start(FakeProcess { pid })
+      running.push(pid)
+    } else {
+      end(pid, 0)
+    }
+  }
+
+  if has_name { arguments.add(" --name kds") }
+  exit_code = run_until_stop(() => {
+    run_for(1s)
+    for pid in running { end(pid, 11) }
+  }, arguments)
+
+  expect exit_code == if has_name or not running.is_empty() { 0 } else { 1 }
+  expect saved_accounts().count(account => account.contains("killed by SIGSEGV")) == running.size
+  expect logged("can't find") == missing.size
+  for pid in missing {
+    expect logged("vanished: can't find a running process with pid {pid}") == 1
+  }
+}
+
+test "without --resume, one dead pid is an error, whatever else there is to watch" {
+  start(FakeProcess { pid: 41 })
+  expect watch(each("40 41", "41 40", "40 --name kds", "41 40 --out accounts"), () => {}) == 1
+  expect logged("vanished: can't find a running process with pid 40") == 1
+}
+
+test "with --resume, a pid that's running and can't be watched is still an error" {
+  boot()
+  for pid in [40, 41] { start(FakeProcess { pid }) }
+  Fs.denied = ["/proc/40/limits"]
+  expect run_until_stop(() => {}, "41 39 40 --out accounts --resume") == 1
+  expect logged("vanished: can't watch pid 40") == 1 and logged("process with pid 39") == 1
+}
+
 test "a watcher that resumed after a stop, and was then killed, was cut off" {
   boot()
   start(FakeProcess { pid: 40 })
@@ -2197,4 +2249,18 @@ test "wherever either run stalls, a kill that the first one saw doesn't look rec
   }) == 0
 
   expect not blames_a_kill()
+}
+
+test "with --resume, whenever a process dies as the watch begins, the other is still watched" {
+  boot()
+  for pid in [40, 41] { start(FakeProcess { pid }) }
+  Stalls.plan(each(0..60), 1s)
+  expect run_until_stop(() => {
+    wait_until(() => Stalls.has_begun)
+    end(40, 0)
+    run_for(2s)
+    end(41, 11)
+  }, "40 41 --out accounts --resume") == 0
+
+  expect output().contains("killed by SIGSEGV")
 }
