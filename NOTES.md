@@ -27,6 +27,7 @@
     counted a kill in the 3 seconds before.
 17. A processor limit that the kernel wasn't about to enforce is never given as the cause.
 18. Wherever the watcher stalls, a kill from outside the allowed time is never blamed.
+19. With `--resume`, one process's death never ends the watch of another.
 
 ## Other rules
 - A captured SIGKILL, SIGTERM or SIGHUP says how a process died and not why, since anyone can send one.
@@ -39,7 +40,7 @@
 - `--name` matches the first 15 bytes of a process's name, as /proc/PID/comm has them. Helpers that
   share the name get accounts too. One that lives and dies between two samples is missed.
 - A pid on the command line that isn't running, or can't be read at the start, is an error.
-  One that `--resume` has taken up needn't be readable.
+  `--resume` has exceptions, below.
 - Each process takes up to four of the watcher's descriptors, and 16 are kept spare. When the rest run
   out, a process that has a wanted name is reported and tried again, and a relative isn't followed.
 - An account comes a second after the death, so that its status and related deaths can be included.
@@ -125,7 +126,10 @@
   that death may have been the script's command.
 
 ### With `--resume`
-- It still takes a pid or a `--name`.
+- It still takes a pid or a `--name`. A pid that it has taken up needn't be readable.
+- Each pid that isn't running, or is hidden from /proc, is reported, and the rest are watched. The
+  watcher exits with 1 for that only if there's no other running pid, no saved process that may still
+  be running, and no `--name`. A pid that's found but can't be watched is still an error.
 - What the watcher knows is in `.watch`, at most 5 seconds behind. A newly watched process is saved
   before it's announced, and a death or its status at once. Samples alone wait until 2 seconds after
   the last save. An account goes into `.judged` first, and that file is removed once it's saved.
@@ -146,7 +150,7 @@
 - A death that was seen is judged from the last save, so its status may be missing, and a parent that
   was running then is said to have outlived it.
 - The accounts at a start come in the order of the times that they're named for, and before any pid on
-  the command line is refused. Within a second, deaths that were seen come first.
+  the command line is reported. Within a second, deaths that were seen come first.
 - An unseen death takes no kill from another. What would be strongly for an explanation is only "for",
   and what's against it isn't weakened by the length of the break.
 - Counts of kills and relatives aren't compared across a restart of the machine.

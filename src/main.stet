@@ -2,7 +2,6 @@
 //
 // Watches processes that it didn't start, and writes an account of each one that disappears.
 import cli
-import error
 import io
 import sockets { SignalQueue }
 import system
@@ -63,13 +62,12 @@ fn run(options: Options, signals: SignalQueue) -> u8 {
   var watcher = Watcher.new(plan, journal)
   watcher.report(watcher.resume(), edit outbox)
 
-  var has_failed = false
-  {
-    watch_pids(edit watcher, options.pids)
-    keep_watch(edit watcher, edit outbox, signals)
-  } catch e {
-    _ = complain(1, "{e}")
-    has_failed = true
+  var has_failed = not watch_pids(edit watcher, options)
+  if not has_failed {
+    keep_watch(edit watcher, edit outbox, signals) catch e {
+      _ = complain(1, "{e}")
+      has_failed = true
+    }
   }
 
   // However the watch ended, the deaths that it saw get their accounts.
@@ -78,18 +76,26 @@ fn run(options: Options, signals: SignalQueue) -> u8 {
   if has_failed { 1 } else if outbox.has_lost_any or watcher.has_unsaved_accounts() { 3 } else { 0 }
 }
 
-fn watch_pids(edit watcher: Watcher, pids: [Pid]) {
-  for pid in pids {
+// Returns false if the watch can't go on. With --resume, a pid that isn't running is only reported,
+// since the same command is run again after its death.
+fn watch_pids(edit watcher: Watcher, options: Options) -> Bool {
+  var complaints = List<Text>(), is_refused = false
+  for pid in options.pids {
     watcher.watch(pid) catch e {
-      watcher.keep_up()
-      fail error.other(match e {
+      complaints.push(match e {
         :not_running => "can't find a running process with pid {pid}"
-        :refused(reason) => "can't watch pid {pid}: {system.unquoted_line(reason)}"
+        :refused(reason) => "can't watch pid {pid}: {reason}"
       })
+
+      is_refused = not (options.resume and e is :not_running)
     }
+
+    if is_refused { break }
   }
 
   watcher.keep_up()
+  for complaint in complaints { _ = complain(1, complaint) }
+  not is_refused and watcher.has_work()
 }
 
 fn keep_watch(edit watcher: Watcher, edit outbox: Outbox, signals: SignalQueue) {

@@ -1640,7 +1640,7 @@ fn printed_pids() -> List<Text> {
   output().lines().filter_map(line => "{(try line.strip_prefix("kds (pid ")).cut(')').0}")
 }
 
-test "saved deaths are written oldest first, even if a pid is then refused" {
+test "saved deaths are written oldest first, even if a pid isn't running" {
   watch_until_kill([40, 41, 42, 43, 44].map(pid => FakeProcess { pid }), () => {
     hide(43)
     run_for(3s)
@@ -1651,7 +1651,7 @@ test "saved deaths are written oldest first, even if a pid is then refused" {
   })
 
   for pid in [40, 43] { end(pid, 0) }
-  expect run_until_stop(() => {}, "40 --out accounts --resume") == 1
+  expect run_until_stop(() => {}, "40 --out accounts --resume") == 0
   expect printed_pids() == ["43", "42", "41", "40"] and logged("can't find a running process") == 1
 
   // The one that's left is still saved, and the watcher wasn't cut off.

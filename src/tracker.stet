@@ -56,6 +56,13 @@ pub fn Tracker.follow(edit self, pid: Pid, start_time: Size?) -> FollowId? {
   FollowId(id)
 }
 
+// Only the kernel can tell a process that has just ended from one that can't be read.
+pub fn is_gone(pid: Pid) -> Bool {
+  id = (Exits.follow(pid) catch _ { return false }) else return true
+  Exits.forget(id)
+  false
+}
+
 pub fn Tracker.mark_of(self, id: FollowId) -> Mark { @followed[Int(id)].mark }
 
 // Says whether two marks with one pid are of the same process, or returns none if they don't show.

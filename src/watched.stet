@@ -10,7 +10,7 @@ import ./probe { Identity, Machine, Sample }
 import ./proc_text { Pid }
 import ./record { Capacity, Record }
 import ./relatives { FollowedRelative, Relative }
-import ./tracker { End, FollowId, Mark, Tracker }
+import ./tracker { End, FollowId, Mark, Tracker, is_gone }
 import ./words
 
 pub type Watched {
@@ -58,7 +58,7 @@ pub fn Watched.start(edit tracker: Tracker, pid: Pid, capacity: Capacity) -> Wat
   look = probe.look(identity, probe.machine())
   :alive(first) = look else {
     tracker.forget(id)
-    if look is :unreadable(reason) { fail CannotWatch.refused(reason) }
+    if look is :unreadable(reason) and not is_gone(pid) { fail CannotWatch.refused(reason) }
     fail CannotWatch.not_running
   }
 
