@@ -3,6 +3,7 @@
 import os
 import pty
 import signal
+import sys
 import time
 from subprocess import PIPE
 
@@ -30,6 +31,35 @@ launcher, display = launch(f"{DISPLAY} 2> /dev/null")
 watcher = watch(display)
 os.kill(display, signal.SIGKILL)
 expect(accounts(watcher), "Cause: unknown.", "ended just after it")
+
+# A supervisor adopts the display as it tidies up, and exits once it has no children left.
+SUPERVISOR = """
+import ctypes, os, subprocess, sys
+ctypes.CDLL(None).prctl(36, 1)  # PR_SET_CHILD_SUBREAPER
+launcher = subprocess.Popen(["sh", "-c", 'setpriv --pdeathsig TERM "$@"; exit 1', "sh", *sys.argv[1:]])
+try:
+    while True: os.wait()
+except ChildProcessError: pass
+"""
+TIDY_DISPLAY = """
+import os, signal, time
+def tidy_up(*_):
+    signal.signal(signal.SIGTERM, signal.SIG_IGN)
+    time.sleep(1)
+    signal.signal(signal.SIGTERM, signal.SIG_DFL)
+    signal.raise_signal(signal.SIGTERM)
+signal.signal(signal.SIGTERM, tidy_up)
+print(os.getppid(), os.getpid(), flush=True)
+time.sleep(30)
+"""
+supervisor = start(sys.executable, "-c", SUPERVISOR, sys.executable, "-c", TIDY_DISPLAY, stdout=PIPE, start_new_session=True)
+launcher, display = map(int, supervisor.stdout.readline().split())
+watcher = watch(display)
+os.kill(launcher, signal.SIGKILL)
+expect(
+    accounts(watcher),
+    "Cause: probably its dying parent.", f"sh (pid {launcher}), ended just before it (killed by SIGKILL)",
+)
 
 # One signal goes to the whole group. Either of the two may end first.
 for number in [signal.SIGTERM, signal.SIGKILL]:
