@@ -428,6 +428,34 @@ test "a parent that ended long before isn't blamed" {
   expect causes() == unknown and output().contains("launcher (pid 30), ended 120.")
 }
 
+test "a parent that ends just before is blamed, whatever the next one does after the death" {
+  (gap, is_recent) = each((1s, true), (2800ms, true), (3200ms, false))
+  (is_slow_to_die, delay, wait_status) =
+    (each(false, true), each(0s, 900ms), each<Int?>(0, sigterm, none))
+  start(FakeProcess { pid: 20, name: "supervisor" })
+  watch_with_parent(() => {
+    end(30, sigkill)
+    show(FakeProcess { pid: 40, parent: 20 })
+    if is_slow_to_die {
+      pass(gap - 550ms)
+      start_dying(FakeProcess { pid: 40, parent: 20 })
+      pass(550ms)
+      end(20, wait_status)
+      end(40, sigterm)
+    } else {
+      pass(gap)
+      end(40, sigterm)
+      pass(delay)
+      end(20, wait_status)
+    }
+  })
+
+  expect causes() == if is_recent { "probably its dying parent." } else { unknown }
+  expect output().contains(
+    if is_recent { "launcher (pid 30), ended just before it" } else { "supervisor (pid 20)" }
+  )
+}
+
 test "a crash outranks a dying parent" {
   watch_with_parent(() => {
     orphan_for(0s)

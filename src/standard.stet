@@ -212,10 +212,20 @@ spec fn ended_just_after(relative: Relative?, death: Death) -> Bool {
     and end.earliest - death.end.noticed <= 3s
 }
 
-// It's known to have ended before the process was seen dying, too.
+// It's known to have ended before the process did, and before that was seen dying.
+pub spec fn is_seen_to_end_first(relative: Relative?, death: Death) -> Bool {
+  relative?.fate is some(:ended(end))
+    and end.order < death.end.order
+    and if death.dying_since is some(since) { end.noticed < since }
+}
+
 spec fn went_first(relative: Relative?, death: Death) -> Bool {
-  some(:ended(end)) = relative?.fate else return false
-  ended_just_before(relative, death) and if death.dying_since is some(since) { end.noticed < since }
+  ended_just_before(relative, death) and is_seen_to_end_first(relative, death)
+}
+
+// It has ended, and isn't known to have done so over 3 seconds before the process.
+pub spec fn may_have_just_ended(relative: Relative, death: Death) -> Bool {
+  relative.fate is :ended(end) | :ended_in_break(end) and death.end.earliest - end.noticed <= 3s
 }
 
 // The captured statuses show that one signal killed both it and its parent.

@@ -10,6 +10,7 @@ import ./probe { Identity, Machine, Sample }
 import ./proc_text { Pid }
 import ./record { Capacity, Record }
 import ./relatives { FollowedRelative, Relative }
+import ./standard
 import ./tracker { End, FollowId, Mark, Tracker, is_gone }
 import ./words
 
@@ -168,6 +169,15 @@ pub fn Watched.death(self, tracker: Tracker) -> Death? {
   // Whatever /proc showed, it's dead only if the tracker has its end, and keeps that end's status.
   claim result?.end == tracker.end_of(@id)
   claim if result is some(found) { found.pid == @identity.pid }
+
+  // A parent that may have ended in its last 3 seconds is the one that's weighed, unless the next
+  // one was seen to end before the death too.
+  claim if result is some(found) and @former_parent?.current(tracker) is some(former) {
+    if standard.may_have_just_ended(former, found)
+        and not standard.is_seen_to_end_first(@parent?.current(tracker), found) {
+      found.parent == former
+    }
+  }
 
   end = try tracker.end_of(@id)
   Death {
