@@ -80,6 +80,9 @@
   or blocks SIGXCPU, or if its soft limit rose during the record. Otherwise it's the soft one.
 - A parent's end is strong only if it came first, by at most 3 seconds, and a lost session doesn't
   explain both. A parent that ends just afterward may only be reacting.
+- One parent is weighed. For an orphan that's the old one, unless the new one has ended too. If the old
+  one may have ended in the last 3 seconds, the new one has to be seen to end before the orphan was
+  dead or dying.
 - If the captured statuses show that the same signal killed a process and its parent, the parent's end
   is weak at most, whichever ended first and whether or not either dumped core. The account says that
   one sender may have signalled both, unless they're known to have ended over 3 seconds apart.

@@ -1,4 +1,5 @@
 // Follows a watched process's parent or session leader, so that we know if it went first.
+import ./family_clues { close_in_time }
 import ./probe
 import ./proc_text { Pid }
 import ./tracker { End, FollowId, Mark, Tracker }
@@ -64,10 +65,21 @@ pub fn Relative.after_restart(self) -> Relative {
   if @fate == :running { Relative { ..self, fate: :lost_in_restart, mark: none } } else { self }
 }
 
-// An orphan gets a new parent at once. Unless that one has ended too, the old one is of more
-// interest.
-pub fn parent_of_interest(take parent: Relative?, take former: Relative?) -> Relative? {
-  if parent?.fate.end() is not none { parent } else { former else parent }
+// An orphan gets a new parent at once. The old one is of more interest, unless the new one has
+// ended too. Even then, an end that may have followed the orphan's own doesn't hide one just before
+// it.
+pub fn parent_of_interest(
+  take parent: Relative?,
+  take former: Relative?,
+  own: End,
+  dying_since: MonotonicTime?,
+) -> Relative? {
+  if parent?.fate.end() is none { return former else parent }
+  is_parent_first = parent?.fate is some(:ended(end))
+    and end.order < own.order
+    and not (dying_since is some(since) and since <= end.noticed)
+  is_former_recent = former?.fate.end() is some(end) and own.earliest - end.noticed <= close_in_time
+  if is_former_recent and not is_parent_first { former } else { parent }
 }
 
 pub fn release(edit tracker: Tracker, relative: FollowedRelative?) {

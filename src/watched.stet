@@ -188,6 +188,8 @@ pub fn Watched.death(self, tracker: Tracker) -> Death? {
     parent: relatives.parent_of_interest(
       @parent?.current(tracker),
       @former_parent?.current(tracker),
+      end,
+      @gap.dying?.seen_at,
     ),
     leader: @leader?.current(tracker),
     is_terminal_gone: @is_terminal_gone,
@@ -287,6 +289,8 @@ pub fn Living.death_in_break(self, edit tracker: Tracker, end: End) -> Death {
     parent: relatives.parent_of_interest(
       @parent.map(relative => relative.after_break(edit tracker, latest.at)),
       @former_parent.map(relative => relative.after_break(edit tracker, latest.at)),
+      end,
+      @dying?.seen_at,
     ),
     leader: @leader.map(relative => relative.after_break(edit tracker, latest.at)),
     is_terminal_gone: has_terminal_closed(latest),
@@ -300,7 +304,12 @@ pub fn Living.death_in_restart(self, restart: Restart) -> Death uses Clock {
   end = End { order: 0, earliest, noticed: Clock.monotonic(), date: Clock.now(), status: none }
   Death {
     ..@unseen_death(end, restart),
-    parent: relatives.parent_of_interest(@parent?.after_restart(), @former_parent?.after_restart()),
+    parent: relatives.parent_of_interest(
+      @parent?.after_restart(),
+      @former_parent?.after_restart(),
+      end,
+      @dying?.seen_at,
+    ),
     leader: @leader?.after_restart(),
   }
 }
