@@ -32,6 +32,28 @@ watcher = watch(display)
 os.kill(display, signal.SIGKILL)
 expect(accounts(watcher), "Cause: unknown.", "ended just after it")
 
+launcher, display = launch(f"{DISPLAY} 2> /dev/null")
+watcher = watch(display)
+os.kill(display, signal.SIGTERM)
+expect(accounts(watcher), "ended just after it, perhaps as a result (exited with code 1)")
+
+# The display is signalled as the launcher's main thread ends, and usually beats its other threads.
+THREADED_LAUNCHER = """
+import subprocess, sys, threading, time
+for _ in range(4): threading.Thread(target=time.sleep, args=[30], daemon=True).start()
+subprocess.run(["setpriv", "--pdeathsig", "TERM", "sh", "-c", "echo $$; exec sleep 30"])
+"""
+launchers = [start(sys.executable, "-c", THREADED_LAUNCHER, stdout=PIPE, start_new_session=True) for _ in range(6)]
+watchers = [watch(int(launcher.stdout.readline())) for launcher in launchers]
+time.sleep(1)
+for launcher in launchers:
+    launcher.kill()
+    launcher.wait()
+for account in map(accounts, watchers):
+    assert "ended just after it" not in account, account
+    if "Cause: probably its dying parent." not in account:
+        expect(account, "Cause: unknown.", "ended at about the same time, perhaps first (killed by SIGKILL)")
+
 # A supervisor adopts the display as it tidies up, and exits once it has no children left.
 SUPERVISOR = """
 import ctypes, os, subprocess, sys
