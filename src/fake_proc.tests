@@ -11,6 +11,7 @@ pub data FakeProcess {
   session: Int = 1,
   pty: Int? = none,
   cpu: Duration = 0s,
+  threads: Int = 1,
   memory: Int = 20 * mib,
   descriptors: Int = 5,
   oom_adjustment: Int = 0,
@@ -31,7 +32,7 @@ fn stat_text(process: FakeProcess) -> Text {
   fields[6] = "{process.session}"
   if process.pty is some(number) { fields[7] = "{136 * 256 + number}" }
   fields[14] = "{process.cpu / 10ms}"
-  fields[20] = "1"
+  fields[20] = "{process.threads}"
   fields[22] = "{process.start_time}"
   fields[35] = "1"
   fields[52] = "{process.zombie_status else 0}"

@@ -409,6 +409,36 @@ test "a parent that ends just after is weak evidence" {
   expect causes() == unknown and output().contains("Dying parent: possible")
 }
 
+const perhaps_first = "ended at about the same time, perhaps first (killed by SIGKILL)"
+const as_a_result = "ended just after it, perhaps as a result (killed by SIGKILL)"
+
+test "a relative that was ever seen with threads isn't said to have ended as a result" {
+  (counts, has_threads) =
+    each(([1, 1, 1], false), ([5, 5, 5], true), ([2, 1, 1], true), ([1, 2, 1], true))
+  (parent, session) = each((30, 1), (1, 30), (30, 30))
+  (is_hidden, delay) = (each(false, true), each(0s, 900ms))
+  start(FakeProcess { pid: 30, name: "launcher", threads: counts[0] })
+  start(FakeProcess { pid: 40, parent, session })
+  expect watch("40", () => {
+    if is_hidden { hide(40) }
+    for threads in counts[1..] {
+      show(FakeProcess { pid: 30, name: "launcher", threads })
+      pass(1s)
+    }
+
+    end(40, none)
+    pass(delay)
+    end(30, sigkill)
+  }) == 0
+
+  clues = output().lines().filter(line => line.contains("launcher (pid 30)"))
+  expect causes() == unknown and clues.size == [parent, session].count(pid => pid == 30)
+  for clue in clues {
+    expect clue.starts_with("  for: ")
+    expect clue.ends_with(if has_threads { perhaps_first } else { as_a_result })
+  }
+}
+
 test "the status line says what a shell means by a code, and a clue about a parent doesn't" {
   watch_with_parent(() => {
     for pid in [40, 30] { end(pid, 139 << 8) }
@@ -1825,6 +1855,29 @@ test "a death that was seen is judged from what was saved, and from nothing late
   expect output().contains("launcher (pid 30), outlived it") != is_parent_first
 }
 
+test "a parent that was seen with threads is remembered as such" {
+  has_ended = each(false, true)
+  watch_with_launcher_until_kill(() => {
+    for threads in [5, 1] {
+      show(FakeProcess { pid: 30, name: "launcher", threads })
+      run_for(3s)
+    }
+
+    if has_ended {
+      end(40, sigterm)
+      end(30, sigkill)
+      run_for(300ms)
+    }
+  })
+
+  expect run_until_stop(() => {
+    end(40, sigterm)
+    end(30, sigkill)
+  }) == 0
+
+  _ = expect_one_account(["Dying parent: possible", perhaps_first])
+}
+
 test "a parent is blamed after a break only if its end was seen" {
   ending = each("before", "during", "after")
   watch_with_launcher_until_kill(() => {
@@ -2291,4 +2344,17 @@ test "with --resume, whenever a process dies as the watch begins, the other is s
   }, "40 41 --out accounts --resume") == 0
 
   expect output().contains("killed by SIGSEGV")
+}
+
+test "wherever the watcher stalls, a parent with threads isn't said to have ended as a result" {
+  start(FakeProcess { pid: 30, name: "launcher", threads: 5 })
+  start(FakeProcess { pid: 40, parent: 30 })
+  expect watch("40", () => {
+    Stalls.plan(each(0..4), 2s)
+    end(40, sigterm)
+    pass(100ms)
+    end(30, sigkill)
+  }) == 0
+
+  expect output().contains(perhaps_first)
 }
