@@ -80,6 +80,11 @@
   or blocks SIGXCPU, or if its soft limit rose during the record. Otherwise it's the soft one.
 - A parent's end is strong only if it came first, by at most 3 seconds, and a lost session doesn't
   explain both. A parent that ends just afterward may only be reacting.
+- A parent or a session leader is looked at for threads with each round of samples. If it was ever seen
+  with several, and is seen to end up to a second after the process, it "ended at about the same time,
+  perhaps first". So did one that ended first, up to a second after the process was seen dying. If the
+  watcher was over a second late to notice that end, it goes by the earliest that it may have come. If
+  the two ends may have been over 3 seconds apart, the clue says that it isn't clear how long.
 - One parent is weighed. For an orphan that's the old one, unless the new one has ended too. If the old
   one may have ended in the last 3 seconds, the new one has to be seen to end before the orphan was
   dead or dying.

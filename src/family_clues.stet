@@ -1,5 +1,5 @@
 // The evidence that a process went down with its parent or its session.
-import ./death { Death }
+import ./death { Death, longest_delay }
 import ./proc_text { Terminal }
 import ./relatives { Relative }
 import ./standard
@@ -9,6 +9,9 @@ import ./words
 
 // Two ends that are this close may be connected. It allows for a short, orderly shutdown.
 pub const close_in_time = 3s
+
+// How long the rest of a relative's threads may take to end, once one of them has.
+const threads_lag = 1s
 
 // When a relative ended, compared with the dead process. If it may have ended after the process was
 // seen dying, that counts as `while_dying`. `unwatched` means that they may have ended close
@@ -25,6 +28,15 @@ fn timing(relative: End, own: End) -> Timing {
 
 fn rough_timing(relative: End, own: End) -> Timing {
   if own.earliest - relative.noticed > close_in_time { :apart } else { :unwatched }
+}
+
+// A child is signalled as the thread that started it ends, but the kernel only reports the end of
+// the last thread. So a relative that's seen to end just after this time may have begun to before
+// it.
+fn may_have_led(relative: Relative, end: End, time: MonotonicTime) -> Bool {
+  was_held_up = end.noticed - end.earliest > longest_delay
+  relative.has_threads
+    and (if was_held_up { end.earliest } else { end.noticed }) - time <= threads_lag
 }
 
 fn status_text(end: End) -> Text { end.status?.describe() else "status not captured" }
@@ -49,8 +61,12 @@ fn tell(role: Str, relative: Relative, death: Death) -> (Timing, Text) {
       }
 
       side = if end.order < own.order { "before" } else { "after" }
+      same_time = "at about the same time, perhaps first"
       when = match order {
         :just_before => "just before it"
+        :just_after if may_have_led(relative, end, own.noticed) => same_time
+        :while_dying if death.dying_since is some(since) and may_have_led(relative, end, since) =>
+          same_time
         :while_dying if death.dying_since is some(since) and since <= end.earliest =>
           "when it was already dying"
         :while_dying => "when it may already have been dying"

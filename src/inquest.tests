@@ -270,6 +270,28 @@ test "a relative has to be known to have ended before the process was seen dying
     == if is_strong { "lost_session" } else { "unknown" }
 }
 
+test "a relative with threads may have gone first, if it's seen to end up to a second later" {
+  (time, order, dying_since, when) = each<(Duration, Int, Duration?, Str)>(
+    (1s, 2, none, "at about the same time, perhaps first"),
+    (1001ms, 2, none, "just after it, perhaps as a result"),
+    (0s, 0, none, "just before it"),
+    (0s, 0, -1s, "at about the same time, perhaps first"),
+    (0s, 0, -1001ms, "when it was already dying"),
+  )
+  plain = ended(30, time, order)
+  relative = Relative { ..plain, has_threads: true }
+  var display = death_after([on_terminal()], each(sighup, sigkill))
+  display.dying_since = dying_since.map(since => at(since))
+  threaded = Death { ..display, parent: relative, leader: relative }
+  expect account_of(threaded).count("relative, ended {when} (status not captured)") == 2
+  expect weights(threaded) == weights(Death { ..display, parent: plain, leader: plain })
+}
+
+fn weights(death: Death) -> List<verdicts.Weight> {
+  var ledger = Ledger.new()
+  hold(death, edit ledger, []).findings.flat_map(finding => finding.clues.map(clue => clue.weight))
+}
+
 type Signal = u8 where 1 <= it <= 64
 
 // Returns what the account says about a display's parent, which ended as `end` says.

@@ -1,7 +1,7 @@
 // Follows a watched process's parent or session leader, so that we know if it went first.
 import ./family_clues { close_in_time }
 import ./probe
-import ./proc_text { Pid }
+import ./proc_text { Pid, Stat }
 import ./tracker { End, FollowId, Mark, Tracker }
 import ./words
 
@@ -21,24 +21,43 @@ pub fn Fate.end(self) -> End? {
 }
 
 // One that's running has a mark, by which a later run can find it.
-pub data Relative { pid: Pid, label: Text, fate: Fate, mark: Mark? = none }
+pub data Relative {
+  pid: Pid,
+  label: Text,
+  fate: Fate,
+  mark: Mark? = none,
+  has_threads: Bool = false,  // It has been seen with several.
+}
 
 type Link = followed(FollowId) | known(Fate)
 
-pub type FollowedRelative { pub readonly pid: Pid, label: Text, link: Link }
+pub type FollowedRelative { pub readonly pid: Pid, label: Text, link: Link, has_threads: Bool }
 
 pub fn follow(edit tracker: Tracker, pid: Pid) -> FollowedRelative {
   stat = probe.stat(pid)
   label = stat.map(found => words.process(found.name, pid)) else "pid {pid}"
+  has_threads = shows_threads(stat)
   id = tracker.follow(pid, stat?.start_time) catch _ {
-    return FollowedRelative { pid, label, link: :known(:unknown) }  // The account will say so.
+    // The account will say so.
+    return FollowedRelative { pid, label, link: :known(:unknown), has_threads }
   }
 
   FollowedRelative {
     pid,
     label,
     link: if id is some(found) { :followed(found) } else { :known(:ended_unseen) },
+    has_threads,
   }
+}
+
+fn shows_threads(stat: Stat?) -> Bool { stat is some(found) and found.threads > 1 }
+
+// Many processes may share a relative, so `seen` keeps what has been read in this round.
+pub fn FollowedRelative.look_for_threads(edit self, tracker: Tracker, edit seen: Map<Pid, Bool>) {
+  :followed(id) = @link else return
+  if @has_threads or tracker.end_of(id) is not none { return }
+  if not seen.has(@pid) { seen[@pid] = shows_threads(probe.stat(@pid)) }
+  @has_threads = seen[@pid]
 }
 
 // Follows a relative again after a break. If it was running, that was at `last_seen`.
@@ -50,7 +69,7 @@ pub fn Relative.resume(self, edit tracker: Tracker, last_seen: MonotonicTime) ->
     some(:unsure(_)) => :known(:unknown)
   }
 
-  FollowedRelative { pid: @pid, label: @label, link }
+  FollowedRelative { pid: @pid, label: @label, link, has_threads: @has_threads }
 }
 
 // Returns what has become of it since, without going on following it.
@@ -93,5 +112,5 @@ pub fn FollowedRelative.current(self, tracker: Tracker) -> Relative {
   }
 
   mark = if @link is :followed(id) and fate == :running { tracker.mark_of(id) } else { none }
-  Relative { pid: @pid, label: @label, fate, mark }
+  Relative { pid: @pid, label: @label, fate, mark, has_threads: @has_threads }
 }

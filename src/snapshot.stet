@@ -320,7 +320,13 @@ type SavedFate =
   | lost_in_restart
   | unknown
 
-data SavedRelative { pid: Pid, label: Text, fate: SavedFate, mark: Mark? }
+data SavedRelative {
+  pid: Pid,
+  label: Text,
+  fate: SavedFate,
+  mark: Mark?,
+  has_threads: Bool = false,
+}
 
 fn Origin.save_relative(self, known: Relative?) -> SavedRelative? {
   relative = try known
@@ -333,7 +339,13 @@ fn Origin.save_relative(self, known: Relative?) -> SavedRelative? {
     :unknown => :unknown
   }
 
-  SavedRelative { pid: relative.pid, label: relative.label, fate, mark: relative.mark }
+  SavedRelative {
+    pid: relative.pid,
+    label: relative.label,
+    fate,
+    mark: relative.mark,
+    has_threads: relative.has_threads,
+  }
 }
 
 fn Origin.load_relative(self, known: SavedRelative?) -> Relative? {
@@ -347,5 +359,11 @@ fn Origin.load_relative(self, known: SavedRelative?) -> Relative? {
     :unknown => :unknown
   }
 
-  Relative { pid: saved.pid, label: saved.label, fate, mark: saved.mark }
+  Relative {
+    pid: saved.pid,
+    label: saved.label,
+    fate,
+    mark: saved.mark,
+    has_threads: saved.has_threads,
+  }
 }

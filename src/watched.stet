@@ -91,6 +91,11 @@ fn Watched.follow_relatives(edit self, edit tracker: Tracker) {
   }
 }
 
+pub fn Watched.look_at_relatives(edit self, tracker: Tracker, edit seen: Map<Pid, Bool>) {
+  if edit @parent is some(parent) { parent.look_for_threads(tracker, edit seen) }
+  if edit @leader is some(leader) { leader.look_for_threads(tracker, edit seen) }
+}
+
 pub fn Watched.release(self, edit tracker: Tracker) {
   tracker.forget(@id)
   relatives.release(edit tracker, @parent)

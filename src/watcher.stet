@@ -227,6 +227,9 @@ fn Watcher.sample_all(edit self) {
     if @tracker.end_of(process.id) is none { process.sample(edit @tracker, machine) }
   }
 
+  var seen = Map<Pid, Bool>()
+  for _, edit process in @processes { process.look_at_relatives(@tracker, edit seen) }
+
   if edit @journal is some(journal) and not @processes.is_empty() { journal.note_samples() }
   if not @plan.names.is_empty() { @watch_named() }
 }
