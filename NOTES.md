@@ -1,12 +1,13 @@
 # Notes
 
 ## Open questions
-- If a script and its display are both watched, may one kill explain both? For now rule 2 holds: the
-  display has the kill, and the script's account only calls an out-of-memory kill possible.
+- With `--resume`, should a pid that's running but can't be watched end the watch of the rest? For now
+  it does, with exit code 1. That includes a dead display's pid that has gone to a kernel thread.
 
 ## Rules that must always hold
 1. An exit status captured from the dead process outranks all circumstantial evidence.
-2. One recorded out-of-memory kill never serves as proof for two deaths.
+2. One recorded out-of-memory kill never serves as proof for two deaths, even a script's and its
+   display's.
 3. A process that merely becomes unreadable isn't declared dead.
 4. Weak evidence yields an unknown cause.
 5. Each watched process that dies gets exactly one account, and a process that inherits its number is
