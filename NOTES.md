@@ -151,6 +151,7 @@
   exits with 1. A watcher that can't read the machine's boot id, boot time or uptime exits with 1 too.
 - Hidden files that can't be read count as damaged. The watcher says so and starts afresh, but still
   saves the accounts in `.judged` if that's whole.
+- Hidden files from an older version are taken up, but an older version takes newer ones for damaged.
 - A saved process is still running if the boot id is the same, and the process with its pid has the
   same start time. From Linux 6.9 the kernel can also vouch for one that can't be read.
 - A saved process that can't be followed, or told from another with its pid, is reported once, stays

@@ -124,5 +124,6 @@ static DurationOrNone exits_counted_cpu(int64_t pid) {
   clockid_t clock = (clockid_t)(~(uint32_t)pid << 3);
   struct timespec time = {0};
   bool is_read = clock_gettime(clock, &time) == 0;
-  return (DurationOrNone){.is_some = is_read, .value = time.tv_sec * 1000000LL + time.tv_nsec / 1000};
+  int64_t micros = time.tv_sec * 1000000LL + time.tv_nsec / 1000;
+  return (DurationOrNone){.is_some = is_read, .value = micros};
 }

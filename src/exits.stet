@@ -1,5 +1,6 @@
-// Hears from the kernel when a process ends, though it isn't our child. exits.c answers the port,
-// with a pidfd for each process. A pidfd goes on naming that process even if its pid is reused.
+// Hears from the kernel when a process ends, though it isn't our child, and asks what else /proc
+// doesn't show. exits.c answers the port, with a pidfd for each process. A pidfd goes on naming
+// that process even if its pid is reused.
 import glue
 
 pub port Exits {
