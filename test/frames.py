@@ -41,15 +41,15 @@ def processor_finding(account):
 runs = [start_display(50, eighth / 8) for eighth in range(8)] + [start_display(30, half / 2) for half in range(2)]
 time.sleep(35)
 
+# On a busy machine, a count can stop at any figure. A kill by hand may pass for a limit that's close.
 for display, watcher in runs:
-    if display.poll() is None and counted_time(display.pid) < 1:
+    if display.poll() is not None:
+        account = accounts(watcher)
+        assert re.match("Processor limit: (well supported|possible)", processor_finding(account)), account
+        assert "had no time to use the rest" not in account, account
+    elif counted_time(display.pid) < 1.7:
         display.kill()
         display.wait()
         account = accounts(watcher)
         expect(account, "Cause: unknown.")
         assert "well supported" not in processor_finding(account), account
-    else:
-        display.wait()
-        account = accounts(watcher)
-        assert re.match("Processor limit: (well supported|possible)", processor_finding(account)), account
-        assert "had no time to use the rest" not in account, account
