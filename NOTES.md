@@ -1,34 +1,27 @@
 # Notes
 
-## Open questions
-- With `--resume`, should a pid that's running but can't be watched end the watch of the rest? For now
-  it does, with exit code 1. That includes a dead display's pid that has gone to a kernel thread.
-
 ## Rules that must always hold
-1. An exit status captured from the dead process outranks all circumstantial evidence.
+1. An exit status captured from the dead process outranks all circumstantial evidence. So an account
+   of a captured exit always says "Cause: it exited by itself, as its exit status shows."
 2. One recorded out-of-memory kill never serves as proof for two deaths, even a script's and its
-   display's.
-3. A process that merely becomes unreadable isn't declared dead.
+   display's, and even in different runs that resume in one folder.
+3. A process that's still running is never declared dead, even if it's unreadable or the watch resumes.
 4. Weak evidence yields an unknown cause.
 5. Each watched process that dies gets exactly one account, and a process that inherits its number is
-   never mistaken for it.
+   never mistaken for it. With `--resume`, each saved process that dies gets exactly one saved account,
+   however often and at whatever moment the watcher is killed.
 6. The record stays short, however long the watcher runs.
-7. A dying parent is never given as the cause when the statuses show that the same signal killed both.
-8. A parent killed by that same signal never keeps another well-supported cause from being named.
-9. If the watcher starts with `--out`, it could make a file in that folder at the time.
-10. With `--out`, a terminal that nobody reads never stops the watch.
-11. With `--resume`, each saved process that dies gets exactly one saved account, however often and at
-    whatever moment the watcher is killed.
-12. Resuming never gives an account to a process that's still running.
-13. One out-of-memory kill never proves two deaths, even in different runs that resume in one folder.
-14. Nothing that happened while the watcher wasn't running is strongly for any explanation but a
+7. If the statuses show that the same signal killed a process and its parent, the parent is never given
+   as the cause, and never keeps another well-supported cause from being named.
+8. Wherever the watcher stalls, an out-of-memory kill from outside the allowed time is never blamed.
+   One is said to have led to an exit only if the code is 137, and the machine counted a kill in the
+   3 seconds before.
+9. A processor limit that the kernel wasn't about to enforce is never given as the cause.
+10. Nothing that happened while the watcher wasn't running is strongly for any explanation but a
     restart of the machine, and no other is well supported for a death that nobody saw.
-15. An account of a captured exit always says "Cause: it exited by itself, as its exit status shows."
-16. An out-of-memory kill is said to have led to an exit only if the code is 137, and the machine
-    counted a kill in the 3 seconds before.
-17. A processor limit that the kernel wasn't about to enforce is never given as the cause.
-18. Wherever the watcher stalls, a kill from outside the allowed time is never blamed.
-19. With `--resume`, one process's death never ends the watch of another.
+11. If the watcher starts with `--out`, it could make a file in that folder at the time.
+12. With `--out`, a terminal that nobody reads never stops the watch.
+13. With `--resume`, one process's death never ends the watch of another.
 
 ## Other rules
 - A captured SIGKILL, SIGTERM or SIGHUP says how a process died and not why, since anyone can send one.
@@ -138,7 +131,7 @@
 - It still takes a pid or a `--name`. A pid that it has taken up needn't be readable.
 - Each pid that isn't running, or is hidden from /proc, is reported, and the rest are watched. The
   watcher exits with 1 for that only if there's no other running pid, no saved process that may still
-  be running, and no `--name`. A pid that's found but can't be watched is still an error.
+  be running, and no `--name`.
 - What the watcher knows is in `.watch`, at most 5 seconds behind. A newly watched process is saved
   before it's announced, and a death or its status at once. Samples alone wait until 2 seconds after
   the last save. An account goes into `.judged` first, and that file is removed once it's saved.
