@@ -38,26 +38,52 @@ fn end(pid: Int, wait_status: Int?) {
   Exits.end(pid, wait_status)
 }
 
-fn pass(time: Duration) { _ = tasks.sleep(time) }
+fn boot(id: Str = "first", date: Moment = Moment.epoch()) {
+  show_boot(id, date)
+  show_machine()
+  start(FakeProcess { pid: 1, name: "init", parent: 0 })
+  Fs.files["/proc/uptime"] = copy "60.00 0.00\n".bytes
+}
+
+// Lets time pass, with the machine's uptime keeping up.
+fn pass(time: Duration) {
+  deadline = Clock.monotonic() + time
+  while Clock.monotonic() < deadline {
+    since = Clock.monotonic()
+    _ = tasks.sleep(min(deadline - since, 100ms))
+    uptime = Fs.files["/proc/uptime"].cut(' ').0.to_float() else panic("it's a number")
+    elapsed = (Clock.monotonic() - since).float_seconds()
+    Fs.files["/proc/uptime"] = copy "{(uptime + elapsed).to_fixed(3)} 0.00\n".bytes
+  }
+}
 
 fn run_main() -> u8 {
   with Fs = StallingFs {} { main() }
 }
 
-// Runs the watcher beside a story, which begins once it's watching. Returns its exit code.
+// Runs the watcher beside a story, which begins once it's watching. Returns its exit code. Unless
+// the story stops it, it has to end by itself.
 fn watch(arguments: Str, story: fn()) -> u8 {
-  show_machine()
-  start(FakeProcess { pid: 1, name: "init", parent: 0 })
+  if not Fs.files.has("/proc/uptime") { boot() }
+
+  // The kernel has closed what an earlier run left open, and dropped a signal that came too late.
+  Exits.pidfds = Map()
+  Exits.ready = []
+  Signals.timed = []
+  Signals.scheduled = []
+
   Env.arguments = arguments.words().map(word => "{word}")
-  (exit_code, _) = tasks.all(
-    () => run_main(),
+  (_, exit_code) = tasks.all(
     () => {
-      pass(110ms)
+      pass(if arguments.contains("--resume") { 300ms } else { 110ms })  // That has more to save.
       story()
     },
+    () => run_main(),
   )
   exit_code
 }
+
+fn stop() { Signals.after(0s, :term) }
 
 // With --out, accounts are printed through Streams.
 fn output() -> Text { Stdout.out.utf8_lossy() + Streams.output }
@@ -917,8 +943,6 @@ test "a small rise isn't forecast through all the time that it couldn't be read"
   expect causes() == unknown and output().contains("it had 7 descriptors open")
 }
 
-fn stop() { Signals.after(0s, :term) }
-
 test "a name is watched across restarts, and other names aren't" {
   start(FakeProcess { pid: 40, name: "kitchen-display" })
   start(FakeProcess { pid: 41, name: "kitchen" })
@@ -1258,45 +1282,6 @@ test "a wait that fails is an error, and not a death" {
 const resuming = "--name kds --out accounts --resume"
 const watch_file = "accounts/.watch"
 
-fn boot(id: Str = "first", date: Moment = Moment.epoch()) {
-  show_boot(id, date)
-  show_machine()
-  start(FakeProcess { pid: 1, name: "init", parent: 0 })
-  Fs.files["/proc/uptime"] = copy "60.00 0.00\n".bytes
-}
-
-// Lets time pass, with the machine's uptime keeping up.
-fn run_for(time: Duration) {
-  deadline = Clock.monotonic() + time
-  while Clock.monotonic() < deadline {
-    since = Clock.monotonic()
-    pass(min(deadline - since, 100ms))
-    uptime = Fs.files["/proc/uptime"].cut(' ').0.to_float() else panic("it's a number")
-    elapsed = (Clock.monotonic() - since).float_seconds()
-    Fs.files["/proc/uptime"] = copy "{(uptime + elapsed).to_fixed(3)} 0.00\n".bytes
-  }
-}
-
-// Runs the watcher beside a story, and stops it afterward. Returns its exit code.
-fn run_until_stop(story: fn(), arguments: Str = resuming) -> u8 {
-  Env.arguments = arguments.words().map(word => "{word}")
-  (_, exit_code) = tasks.all(
-    () => {
-      run_for(300ms)
-      story()
-      stop()
-    },
-    () => run_main(),
-  )
-
-  // The kernel closes what a process leaves open, and nobody gets a signal that came too late.
-  Exits.pidfds = Map()
-  Exits.ready = []
-  Signals.timed = []
-  Signals.scheduled = []
-  exit_code
-}
-
 fn folder_names() -> List<Text> { folder_contents().map(((name, _)) => name).sorted() }
 
 // Lets that time pass, and returns the times in it at which the hidden file changed.
@@ -1304,7 +1289,7 @@ fn saves_during(time: Duration) -> List<Duration> {
   var saved = copy Fs.files[watch_file], times = List<Duration>()
   started = Clock.monotonic()
   while Clock.monotonic() - started < time {
-    run_for(10ms)
+    pass(10ms)
     if Fs.files[watch_file] != saved {
       saved = Fs.files[watch_file]
       times.push(Clock.monotonic() - started)
@@ -1317,22 +1302,23 @@ fn saves_during(time: Duration) -> List<Duration> {
 test "samples alone are saved every 2 to 5 seconds, and the file stops growing" {
   boot()
   start(FakeProcess { pid: 40 })
-  expect run_until_stop(() => {
-    run_for(5s)
+  expect watch("{resuming} --every 100ms --keep 5", () => {
+    pass(5s)
     size = Fs.files[watch_file].size
     times = saves_during(20s)
     expect times.size >= 4 and Fs.files[watch_file].size <= size + 8
     for at in 1..times.size { expect 2s <= times[at] - times[at - 1] <= 4s }
-  }, "{resuming} --every 100ms --keep 5") == 0
+    stop()
+  }) == 0
 
   expect folder_names() == [".watch"]
 }
 
 test "a new process, a death and a late status are saved at once, and nothing if all is quiet" {
   boot()
-  expect run_until_stop(() => {
+  expect watch(resuming, () => {
     start(FakeProcess { pid: 40 })
-    while logged("watching") == 0 { run_for(1ms) }
+    while logged("watching") == 0 { pass(1ms) }
     expect Fs.files[watch_file].contains("kds")
 
     end(40, none)
@@ -1342,20 +1328,22 @@ test "a new process, a death and a late status are saved at once, and nothing if
     }
 
     expect saves_during(200ms).size == 1
-    run_for(5s)
+    pass(5s)
     expect saves_during(10s).is_empty()
+    stop()
   }) == 0
 }
 
 test "a failure to save the watch is reported once, and the watcher goes on and keeps trying" {
   boot()
   start(FakeProcess { pid: 40 })
-  expect run_until_stop(() => {
+  expect watch(resuming, () => {
     Fs.denied = [watch_file]
     start(FakeProcess { pid: 41, name: "kds" })
     expect saves_during(10s).is_empty() and logged("watching kds (pid 41)") == 1
     Fs.denied = []
     expect saves_during(2500ms).size > 0
+    stop()
   }) == 0
 
   expect logged("can't save the watch") == 1
@@ -1364,16 +1352,17 @@ test "a failure to save the watch is reported once, and the watcher goes on and 
 test "a second watcher is refused, even once the folder has been cleared away and made again" {
   boot()
   start(FakeProcess { pid: 40 })
-  expect run_until_stop(() => {
+  expect watch(resuming, () => {
     if each(false, true) {
       io.remove_tree("accounts") catch e { panic("the fake disk failed: {e}") }
-      run_for(3s)
+      pass(3s)
     }
 
     with Signals = FakeSignals.new() { expect main() == 1 }
     expect logged("vanished: another watcher is resuming in accounts") == 1
     end(40, 0)
-    run_for(2s)
+    pass(2s)
+    stop()
   }) == 0
 
   expect causes() == own_exit and logged("watching") == 1
@@ -1382,16 +1371,17 @@ test "a second watcher is refused, even once the folder has been cleared away an
 test "the watcher won't resume if it couldn't tell that the machine had restarted" {
   boot()
   Fs.denied = [each("/proc/sys/kernel/random/boot_id", "/proc/stat", "/proc/uptime")]
-  expect run_until_stop(() => {}) == 1 and logged("can't tell when the machine booted") == 1
+  expect watch(resuming, stop) == 1 and logged("can't tell when the machine booted") == 1
 }
 
 // Runs the watcher beside a story, and leaves the folder as a SIGKILL at the end of that would.
 fn run_until_kill(story: fn(), arguments: Str = resuming) {
   var left = folder_contents()
-  _ = run_until_stop(() => {
+  _ = watch(arguments, () => {
     story()
     left = folder_contents()
-  }, arguments)
+    stop()
+  })
 
   Fs.files.retain((path, _) => not path.starts_with("accounts/"))
   for (name, contents) in left { Fs.files["accounts/{name}"] = contents }
@@ -1403,7 +1393,7 @@ fn watch_until_kill(displays: [FakeProcess], story: fn()) {
   boot()
   for display in displays { start(display) }
   run_until_kill(() => {
-    run_for(7s)
+    pass(7s)
     story()
   })
 
@@ -1439,16 +1429,15 @@ const power_cut = "Cause: probably a power cut or a restart of the machine.\n"
 
 test "a display that's still running is taken up, and its record goes on" {
   watch_until_kill([FakeProcess { pid: 40 }], () => {})
-  run_for(10s)
-  expect run_until_stop(
-    () => {
-      expect Streams.messages == ["still watching kds (pid 40)"] and saved_accounts().is_empty()
-      run_for(1s)
-      end(40, sigterm)
-      run_for(2s)
-    },
-    each(resuming, "--name other --out accounts --resume", "40 --out accounts --resume"),
-  ) == 0
+  pass(10s)
+  arguments = each(resuming, "--name other --out accounts --resume", "40 --out accounts --resume")
+  expect watch(arguments, () => {
+    expect Streams.messages == ["still watching kds (pid 40)"] and saved_accounts().is_empty()
+    pass(1s)
+    end(40, sigterm)
+    pass(2s)
+    stop()
+  }) == 0
 
   account = expect_one_account(["vanished at", "Exit status: killed by SIGTERM"])
   expect not account.contains("Machine restart") and 18.0 < sample_ages(account)[0] < 21.0
@@ -1457,13 +1446,13 @@ test "a display that's still running is taken up, and its record goes on" {
 test "a death that was seen gets its account at the next start, and only then" {
   watch_until_kill([FakeProcess { pid: 40 }], () => {
     end(40, 11)
-    run_for(500ms)
+    pass(500ms)
   })
 
   expect saved_accounts().is_empty()
   if each(false, true) { restart_machine() }
   for _ in 0..2 {
-    expect run_until_stop(() => {}) == 0
+    expect watch(resuming, stop) == 0
     account = expect_one_account([
       "vanished at 2027-03-01T09:00:07Z\n",
       "Exit status: killed by SIGSEGV",
@@ -1477,13 +1466,13 @@ test "a death that was seen gets its account at the next start, and only then" {
 test "a kill that's counted while the watcher is down is only a hint" {
   watch_until_kill([FakeProcess { pid: 40 }], () => {
     show(FakeProcess { pid: 40, memory: 120 * mib })
-    run_for(3s)
+    pass(3s)
   })
 
   show_machine(1)
   end(40, sigkill)
-  run_for(1m)
-  expect run_until_stop(() => {}) == 0
+  pass(1m)
+  expect watch(resuming, stop) == 0
   account = expect_one_account([
     "kds (pid 40) vanished between 2027-03-01T09:00:10Z and 2027-03-01T09:01:11Z, while the",
     "Exit status: not captured",
@@ -1501,7 +1490,7 @@ test "no process survives a restart, and its kills and relatives aren't compared
   restart_machine()
   show_machine(1)
   start(FakeProcess { pid: 40 })
-  expect run_until_stop(() => {}) == 0 and Streams.messages == ["watching kds (pid 40)"]
+  expect watch(resuming, stop) == 0 and Streams.messages == ["watching kds (pid 40)"]
   _ = expect_one_account([
     "Machine restart: well supported",
     power_cut,
@@ -1513,10 +1502,14 @@ test "no process survives a restart, and its kills and relatives aren't compared
 test "after a stop in good order, a restart is the cause only if it came soon afterward" {
   boot()
   start(FakeProcess { pid: 40 })
-  expect run_until_stop(() => run_for(7s)) == 0
+  expect watch(resuming, () => {
+    pass(7s)
+    stop()
+  }) == 0
+
   delay = each(1m, 1h, -1h)
   restart_machine(booted_in: delay)
-  expect run_until_stop(() => {}) == 0
+  expect watch(resuming, stop) == 0
   _ = expect_one_account(
     if delay == 1m {
       [power_cut, "Machine restart: well"]
@@ -1530,13 +1523,14 @@ test "a display that can't be read at the start isn't taken for dead" {
   Exits.has_serials = each(true, false)
   watch_until_kill([FakeProcess { pid: 40 }], () => {})
   hide(40)
-  expect run_until_stop(() => {
-    run_for(5s)
+  expect watch(resuming, () => {
+    pass(5s)
     expect saved_accounts().is_empty() and logged("can't be read") == 1
     show(FakeProcess { pid: 40 })
-    run_for(2s)
+    pass(2s)
     end(40, sigterm)
-    run_for(2s)
+    pass(2s)
+    stop()
   }) == 0
 
   _ = expect_one_account(["vanished at", "Exit status: killed by SIGTERM"])
@@ -1554,7 +1548,7 @@ test "damaged files are reported, and the watcher starts afresh" {
     else => saved = saved.replace("kds", "kdt")
   }
 
-  expect run_until_stop(() => {}) == 0 and saved_accounts().is_empty()
+  expect watch(resuming, stop) == 0 and saved_accounts().is_empty()
   expect logged("damaged") == 1 and Streams.messages[1..] == ["watching kds (pid 40)"]
 }
 
@@ -1562,7 +1556,11 @@ test "damaged files are reported, and the watcher starts afresh" {
 // Returns false if it didn't make so many.
 fn cut_off_after(changes: Int, is_power_cut: Bool, story: fn()) -> Bool {
   Fs.snapshot_at = changes
-  _ = run_until_stop(story)
+  _ = watch(resuming, () => {
+    story()
+    stop()
+  })
+
   was_cut_off = Fs.has_snapshot()
   var disk = Fs.at_snapshot()
   if is_power_cut { disk.restart(changes % 3) }
@@ -1594,12 +1592,12 @@ test "wherever the watcher is cut off, each death has one account, and a kill pr
     Fs.denied = ["/proc/41/stat", "/proc/42/stat"]
     Fs.files["/proc/vmstat"] = copy "oom_kill 1\n".bytes
     Exits.end(41, sigkill)
-    run_for(1500ms)
+    pass(1500ms)
     Exits.end(42, sigkill)
   })
 
   expect changes < 90 or not was_cut_off
-  expect run_until_stop(() => {}) == 0
+  expect watch(resuming, stop) == 0
   expect_an_account_each([40, 41, 42])
   expect saved_accounts().count(account => account.contains(oom)) <= 1
 }
@@ -1613,7 +1611,11 @@ test "wherever the first start after a power cut is cut off, a pid that came aga
   was_cut_off = cut_off_after(changes, is_power_cut, () => {})
   expect changes < 55 or not was_cut_off
 
-  expect run_until_stop(() => end(40, 0)) == 0
+  expect watch(resuming, () => {
+    end(40, 0)
+    stop()
+  }) == 0
+
   expect_an_account_each([40, 40])
   expect saved_accounts().count(account => account.contains(power_cut)) == 1
 }
@@ -1621,11 +1623,12 @@ test "wherever the first start after a power cut is cut off, a pid that came aga
 test "whichever change to the disk fails, the account is saved once" {
   failing = each(0..40)
   watch_until_kill([FakeProcess { pid: 40 }], () => {})
-  expect run_until_stop(() => {
+  expect watch(resuming, () => {
     end(40, 0)
     Fs.failing_changes = [failing]
-    run_for(5s)
+    pass(5s)
     Fs.failing_changes = []
+    stop()
   }) == 0
 
   expect_an_account_each([40])
@@ -1636,13 +1639,13 @@ test "an account is saved while the watch can't be, and the next run doesn't giv
   watch_until_kill([FakeProcess { pid: 40 }], () => {
     Fs.denied = [watch_file]
     end(40, 0)
-    run_for(5s)
+    pass(5s)
     _ = expect_one_account([own_exit])
     expect logged("can't save") == 1
   })
 
   Fs.denied = []
-  expect run_until_stop(() => {}) == 0
+  expect watch(resuming, stop) == 0
   expect_an_account_each([40])
 }
 
@@ -1651,24 +1654,26 @@ test "an account that can't be saved is reported once, and kept for a later try 
   boot()
   start(FakeProcess { pid: 40 })
   room = Fs.free_bytes
-  expect run_until_stop(() => {
+  expect watch(resuming, () => {
     end(40, 0)
-    run_for(500ms)
+    pass(500ms)
     if is_disk_full { Fs.free_bytes = 0 } else { Fs.denied = [saved_account] }
-    run_for(10s)
+    pass(10s)
     expect saved_accounts().is_empty() and causes() == own_exit
     if is_mended {
       Fs.free_bytes = room
       Fs.denied = []
-      run_for(2500ms)
+      pass(2500ms)
       expect_an_account_each([40])
     }
+
+    stop()
   }) == if is_mended { 0 } else { 3 }
 
   expect logged("can't save the account of kds (pid 40)") == 1
   Fs.free_bytes = room
   Fs.denied = []
-  expect run_until_stop(() => {}) == 0
+  expect watch(resuming, stop) == 0
   expect_an_account_each([40])
   _ = expect_one_account([own_exit])
 }
@@ -1677,16 +1682,17 @@ test "a resuming watcher replaces no file, even one that appears under the name 
   is_late = each(false, true)
   boot()
   start(FakeProcess { pid: 40 })
-  expect run_until_stop(() => {
+  expect watch(resuming, () => {
     end(40, 0)
     if is_late {
       Fs.denied = [saved_account]
-      run_for(2s)
+      pass(2s)
     }
 
     Fs.files[saved_account] = copy "earlier".bytes
     Fs.denied = []
-    run_for(5s)
+    pass(5s)
+    stop()
   }) == 0
 
   expect Fs.files[saved_account] == "earlier"
@@ -1701,20 +1707,20 @@ fn printed_pids() -> List<Text> {
 test "saved deaths are written oldest first, even if a pid isn't running" {
   watch_until_kill([40, 41, 42, 43, 44].map(pid => FakeProcess { pid }), () => {
     hide(43)
-    run_for(3s)
+    pass(3s)
     end(42, 0)
-    run_for(100ms)
+    pass(100ms)
     end(41, 0)
-    run_for(100ms)
+    pass(100ms)
   })
 
   for pid in [40, 43] { end(pid, 0) }
-  expect run_until_stop(() => {}, "40 --out accounts --resume") == 0
+  expect watch("40 --out accounts --resume", stop) == 0
   expect printed_pids() == ["43", "42", "41", "40"] and logged("can't find a running process") == 1
 
   // The one that's left is still saved, and the watcher wasn't cut off.
   restart_machine(booted_in: 1h)
-  expect run_until_stop(() => {}) == 0 and saved_accounts().size == 5
+  expect watch(resuming, stop) == 0 and saved_accounts().size == 5
   expect output().contains("Machine restart: possible")
 }
 
@@ -1743,10 +1749,11 @@ test "with --resume, all that's running is watched, whichever pids have died" {
   }
 
   if has_name { arguments.add(" --name kds") }
-  exit_code = run_until_stop(() => {
-    run_for(1s)
+  exit_code = watch(arguments, () => {
+    pass(1s)
     for pid in running { end(pid, 11) }
-  }, arguments)
+    stop()
+  })
 
   expect exit_code == if has_name or not running.is_empty() { 0 } else { 1 }
   expect saved_accounts().count(account => account.contains("killed by SIGSEGV")) == running.size
@@ -1766,19 +1773,19 @@ test "with --resume, a pid that's running and can't be watched is still an error
   boot()
   for pid in [40, 41] { start(FakeProcess { pid }) }
   Fs.denied = ["/proc/40/limits"]
-  expect run_until_stop(() => {}, "41 39 40 --out accounts --resume") == 1
+  expect watch("41 39 40 --out accounts --resume", stop) == 1
   expect logged("vanished: can't watch pid 40") == 1 and logged("process with pid 39") == 1
 }
 
 test "a watcher that resumed after a stop, and was then killed, was cut off" {
   boot()
   start(FakeProcess { pid: 40 })
-  expect run_until_stop(() => {}) == 0
+  expect watch(resuming, stop) == 0
   hide(40)
   Exits.has_serials = each(true, false)
   run_until_kill(() => {})
   restart_machine(booted_in: 1h)
-  expect run_until_stop(() => {}) == 0
+  expect watch(resuming, stop) == 0
   _ = expect_one_account([power_cut])
 }
 
@@ -1789,7 +1796,11 @@ test "a change of the clock isn't a restart, and doesn't age the record"
   Clock.jump_after(0s, change)
   show_boot("first", Moment.epoch() + change)
   end(40, sigkill)
-  expect run_until_stop(() => end(41, sigterm)) == 0 and logged("still watching kds (pid 41)") == 1
+  expect watch(resuming, () => {
+    end(41, sigterm)
+    stop()
+  }) == 0 and logged("still watching kds (pid 41)") == 1
+
   expect output().contains("Machine restart: unlikely")
   expect sample_ages(output()).all(age => 0.0 <= age < 9.0)
 }
@@ -1800,9 +1811,10 @@ test "another process with its pid isn't it, whether or not that can be read" {
   end(40, 0)
   start(FakeProcess { pid: 40, name: "other", start_time: 900 })
   if each(false, true) { hide(40) }
-  expect run_until_stop(() => {
+  expect watch(resuming, () => {
     end(40, 11)
-    run_for(2s)
+    pass(2s)
+    stop()
   }) == 0
 
   _ = expect_one_account(["vanished between", "Exit status: not captured"])
@@ -1812,14 +1824,19 @@ test "another process with its pid isn't it, whether or not that can be read" {
 test "a saved process that can't be followed stays saved, and is taken up when it can be" {
   watch_until_kill([FakeProcess { pid: 40 }], () => {})
   Exits.is_out_of_descriptors = true
-  expect run_until_stop(() => run_for(3s)) == 0
-  expect run_until_stop(() => {
-    run_for(3s)
+  expect watch(resuming, () => {
+    pass(3s)
+    stop()
+  }) == 0
+
+  expect watch("40 --out accounts --resume", () => {
+    pass(3s)
     Exits.is_out_of_descriptors = false
-    run_for(1s)
+    pass(1s)
     expect saved_accounts().is_empty()
     end(40, 0)
-  }, "40 --out accounts --resume") == 0
+    stop()
+  }) == 0
 
   refusal = "can't watch pid 40 yet: too many open files"
   expect Streams.messages == [refusal, refusal, "still watching kds (pid 40)"]
@@ -1830,7 +1847,7 @@ test "an unseen death's status is captured if it's still a zombie" {
   watch_until_kill([FakeProcess { pid: 40 }], () => {})
   Exits.end(40, 11)
   show(FakeProcess { pid: 40, zombie_status: 11 })
-  expect run_until_stop(() => {}) == 0
+  expect watch(resuming, stop) == 0
   _ = expect_one_account(["vanished between", "Cause: it crashed", "Machine restart: unlikely"])
 }
 
@@ -1843,14 +1860,14 @@ test "a death that was seen is judged from what was saved, and from nothing late
   (is_parent_first, cause) = each((true, "probably its dying parent."), (false, unknown))
   watch_with_launcher_until_kill(() => {
     if is_parent_first { end(30, 0) }
-    run_for(300ms)
+    pass(300ms)
     end(40, sigkill)
-    run_for(300ms)
+    pass(300ms)
   })
 
   end(30, 0)
   show_machine(1)
-  expect run_until_stop(() => {}) == 0 and causes() == cause
+  expect watch(resuming, stop) == 0 and causes() == cause
   expect output().contains("counted no kill")
   expect output().contains("launcher (pid 30), outlived it") != is_parent_first
 }
@@ -1860,19 +1877,20 @@ test "a parent that was seen with threads is remembered as such" {
   watch_with_launcher_until_kill(() => {
     for threads in [5, 1] {
       show(FakeProcess { pid: 30, name: "launcher", threads })
-      run_for(3s)
+      pass(3s)
     }
 
     if has_ended {
       end(40, sigterm)
       end(30, sigkill)
-      run_for(300ms)
+      pass(300ms)
     }
   })
 
-  expect run_until_stop(() => {
+  expect watch(resuming, () => {
     end(40, sigterm)
     end(30, sigkill)
+    stop()
   }) == 0
 
   _ = expect_one_account(["Dying parent: possible", perhaps_first])
@@ -1885,9 +1903,10 @@ test "a parent is blamed after a break only if its end was seen" {
   })
 
   if ending == "during" { orphan_for(0s) }
-  expect run_until_stop(() => {
+  expect watch(resuming, () => {
     if ending == "after" { orphan_for(200ms) }
     end(40, sigterm)
+    stop()
   }) == 0
 
   expect causes() == if ending == "during" { unknown } else { "probably its dying parent." }
@@ -1900,7 +1919,7 @@ test "a parent and a terminal that are gone are hints for an unseen death" {
   watch_until_kill([shell, FakeProcess { pid: 40, parent: 30, session: 30, pty: 3 }], () => {})
   close_terminal()
   for pid in [30, 40] { end(pid, sighup) }
-  expect run_until_stop(() => {}) == 0 and causes() == unknown and Exits.pidfds.is_empty()
+  expect watch(resuming, stop) == 0 and causes() == unknown and Exits.pidfds.is_empty()
   _ = expect_one_account([
     "Lost session: possible\n  for: its terminal, pts/3, closed",
     "Dying parent: possible\n  for: its parent, bash (pid 30), ended while the watcher wasn't",
@@ -1911,17 +1930,17 @@ test "a leak explains a later death only if the watcher saw it" {
   is_seen = each(true, false)
   watch_until_kill([FakeProcess { pid: 40 }], () => {
     if is_seen { show(FakeProcess { pid: 40, descriptors: 100 }) }
-    run_for(3s)
+    pass(3s)
   })
 
   show(FakeProcess { pid: 40, descriptors: 100 })
   run_until_kill(() => {
-    run_for(2s)
+    pass(2s)
     end(40, none)
-    run_for(300ms)
+    pass(300ms)
   })
 
-  expect run_until_stop(() => {}) == 0
+  expect watch(resuming, stop) == 0
   expect causes() == if is_seen { "probably its descriptor limit." } else { unknown }
 }
 
@@ -1930,7 +1949,11 @@ test "a kill during a break doesn't explain the death of a display that's then s
   watch_until_kill([display], () => {})
   show_machine(1)
   if each(false, true) { start_dying(display) } else { hide(40) }
-  expect run_until_stop(() => end(40, sigkill)) == 0
+  expect watch(resuming, () => {
+    end(40, sigkill)
+    stop()
+  }) == 0
+
   _ = expect_one_account(["vanished at", "Cause: unknown.", "Out-of-memory kill: possible"])
 }
 
@@ -1941,14 +1964,14 @@ test "a kill that one run has used, or found contested, proves nothing in the ne
     show_machine(1)
     start_dying(displays[1])
     end(40, sigkill)
-    run_for(2s)
+    pass(2s)
     end(41, sigkill)
-    run_for(300ms)
+    pass(300ms)
   })
 
   expect saved_accounts().size == 1
   if each(false, true) { restart_machine() }
-  expect run_until_stop(() => {}) == 0 and saved_accounts().size == 2
+  expect watch(resuming, stop) == 0 and saved_accounts().size == 2
   expect saved_accounts().count(account => account.contains(oom)) == expected
 }
 
@@ -1958,11 +1981,11 @@ test "a saved death still gives way to a rival that was dying when it was saved"
     show_machine(1)
     start_dying(victim)
     end(40, sigkill)
-    run_for(100ms)
+    pass(100ms)
   })
 
   end(41, sigkill)
-  expect run_until_stop(() => {}) == 0 and causes() == "{unknown} | {unknown}"
+  expect watch(resuming, stop) == 0 and causes() == "{unknown} | {unknown}"
 }
 
 test "kills are numbered afresh after a restart" {
@@ -1973,10 +1996,10 @@ test "kills are numbered afresh after a restart" {
     run_until_kill(() => {
       for kill in 1..=4 {
         start(FakeProcess { pid: 40, start_time: kill, memory: 400 * mib })
-        run_for(1s)
+        pass(1s)
         show_machine(kill)
         end(40, sigkill)
-        run_for(2s)
+        pass(2s)
       }
     })
   }
@@ -1990,14 +2013,15 @@ test "a kill that was used before a restart doesn't stand for the new boot's" {
     start_dying(displays[1])
     show_machine(1)
     end(40, sigkill)
-    run_for(2s)
+    pass(2s)
   })
 
   restart_machine()
   start(displays[0])
-  expect run_until_stop(() => {
+  expect watch(resuming, () => {
     show_machine(1)
     end(40, sigkill)
+    stop()
   }) == 0
 
   expect saved_accounts().count(account => account.contains(oom)) == 2
@@ -2013,16 +2037,16 @@ test "a verdict keeps its kill, and claims no other, though the watch wasn't sav
     show_machine(kills)
     start_dying(displays[1])
     end(40, sigkill)
-    run_for(700ms)
+    pass(700ms)
     end(41, sigkill)
-    run_for(100ms)
+    pass(100ms)
     Fs.denied = [watch_file]
-    run_for(600ms)
+    pass(600ms)
   })
 
   _ = expect_one_account([oom])
   Fs.denied = []
-  expect run_until_stop(() => {}) == 0
+  expect watch(resuming, stop) == 0
   expect_an_account_each([40, 41])
   expect saved_accounts().count(account => account.contains(oom)) == kills
 }
@@ -2188,7 +2212,11 @@ test "a kill that's counted while the watcher is down is only a hint for a scrip
     show(FakeProcess { ..script(), zombie_status: command_killed })
   }
 
-  expect run_until_stop(() => end(40, command_killed)) == 0
+  expect watch(resuming, () => {
+    end(40, command_killed)
+    stop()
+  }) == 0
+
   when = if is_end_seen { "vanished at" } else { "vanished between" }
   account = expect_one_account([when, sigkill_line, own_exit, "Out-of-memory kill: possible"])
   expect not account.contains("What may have led")
@@ -2200,11 +2228,15 @@ test "a kill that one run has used, or found contested, isn't a script's in the 
   watch_until_kill([script()] + displays, () => {
     show_machine(1)
     for pid in victims { end(pid, sigkill) }
-    run_for(1300ms)
+    pass(1300ms)
   })
 
   expect saved_accounts().count(account => account.contains(oom)) == expected
-  expect run_until_stop(() => end(40, command_killed)) == 0 and kill_standings() == "possible"
+  expect watch(resuming, () => {
+    end(40, command_killed)
+    stop()
+  }) == 0 and kill_standings() == "possible"
+
   expect output().contains("counted a kill in its last 3 seconds, but")
 }
 
@@ -2212,13 +2244,16 @@ test "a kill that one run saw counted explains a script's exit in the next" {
   has_ended = each(false, true)
   watch_until_kill([script(), script(41)], () => {
     show_machine(1)
-    run_for(700ms)
+    pass(700ms)
     end(41, 0)  // Any death is saved at once, with the samples so far.
     if has_ended { end(40, command_killed) }
-    run_for(300ms)
+    pass(300ms)
   })
 
-  expect run_until_stop(() => end(40, command_killed)) == 0 and output().count(led_by_kill) == 1
+  expect watch(resuming, () => {
+    end(40, command_killed)
+    stop()
+  }) == 0 and output().count(led_by_kill) == 1
 }
 
 // These tests hold the watcher up at each of its reads in turn.
@@ -2276,7 +2311,7 @@ fn wait_until(is_done: fn() -> Bool) {
   deadline = Clock.monotonic() + 2m
   while not is_done() {
     expect Clock.monotonic() < deadline
-    run_for(5ms)
+    pass(5ms)
   }
 }
 
@@ -2293,11 +2328,11 @@ test "wherever the watcher stalls, a kill from too long before a death isn't bla
   Streams.messages = []
   Stalls.plan(turn, victim.before)
   _ = tasks.all(
-    () => run_until_stop(() => { pass(victim.before + 5s) }, "40 --out accounts --resume"),
+    () => watch("40 --out accounts --resume", () => {}),
     () => {
       wait_until(() => Stalls.has_begun)
       show_machine(1)
-      run_for(victim.before + 10ms)
+      pass(victim.before + 10ms)
       wait_until(() => logged("watching") > 0)
       end(40, victim.wait_status)
     },
@@ -2311,22 +2346,23 @@ test "wherever either run stalls, a kill that the first one saw doesn't look rec
   (is_in_first_run, turn) = (each(true, false), each(0..60))
   watch_until_kill([script()], () => {
     while saves_during(50ms).is_empty() {}
-    run_for(700ms)
+    pass(700ms)
     show_machine(1)
     if is_in_first_run {
       Stalls.plan(turn, 4s)
       wait_until(() => Stalls.has_begun)
-      run_for(4100ms)
+      pass(4100ms)
     } else {
-      run_for(1600ms)
+      pass(1600ms)
     }
   })
 
   if not is_in_first_run { Stalls.plan(turn, 4s) }
-  expect run_until_stop(() => {
+  expect watch(resuming, () => {
     wait_until(() => Stalls.has_begun)
     wait_until(() => logged("watching") > 0)
     end(40, command_killed)
+    stop()
   }) == 0
 
   expect not blames_a_kill()
@@ -2336,12 +2372,13 @@ test "with --resume, whenever a process dies as the watch begins, the other is s
   boot()
   for pid in [40, 41] { start(FakeProcess { pid }) }
   Stalls.plan(each(0..60), 1s)
-  expect run_until_stop(() => {
+  expect watch("40 41 --out accounts --resume", () => {
     wait_until(() => Stalls.has_begun)
     end(40, 0)
-    run_for(2s)
+    pass(2s)
     end(41, 11)
-  }, "40 41 --out accounts --resume") == 0
+    stop()
+  }) == 0
 
   expect output().contains("killed by SIGSEGV")
 }
