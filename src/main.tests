@@ -38,6 +38,7 @@ fn end(pid: Int, wait_status: Int?) {
   Exits.end(pid, wait_status)
 }
 
+// `watch` does this if the test hasn't.
 fn boot(id: Str = "first", date: Moment = Moment.epoch()) {
   show_boot(id, date)
   show_machine()
@@ -1131,8 +1132,10 @@ test "a folder that can't be made is an error at the start" {
 }
 
 // The names and the contents of all that's in the accounts' folder.
-fn folder_contents() -> List<(Text, List<u8>)> {
-  Fs.files.filter_map((path, bytes) => (try path.strip_prefix("accounts/"), bytes))
+fn folder_contents() -> List<(Text, List<u8>)> { folder_in(Fs.files) }
+
+fn folder_in(files: Map<Text, List<u8>>) -> List<(Text, List<u8>)> {
+  files.filter_map((path, bytes) => (try path.strip_prefix("accounts/"), bytes))
 }
 
 table FolderFault | reason: Str {
@@ -1300,7 +1303,6 @@ fn saves_during(time: Duration) -> List<Duration> {
 }
 
 test "samples alone are saved every 2 to 5 seconds, and the file stops growing" {
-  boot()
   start(FakeProcess { pid: 40 })
   expect watch("{resuming} --every 100ms --keep 5", () => {
     pass(5s)
@@ -1315,7 +1317,6 @@ test "samples alone are saved every 2 to 5 seconds, and the file stops growing" 
 }
 
 test "a new process, a death and a late status are saved at once, and nothing if all is quiet" {
-  boot()
   expect watch(resuming, () => {
     start(FakeProcess { pid: 40 })
     while logged("watching") == 0 { pass(1ms) }
@@ -1335,7 +1336,6 @@ test "a new process, a death and a late status are saved at once, and nothing if
 }
 
 test "a failure to save the watch is reported once, and the watcher goes on and keeps trying" {
-  boot()
   start(FakeProcess { pid: 40 })
   expect watch(resuming, () => {
     Fs.denied = [watch_file]
@@ -1350,7 +1350,6 @@ test "a failure to save the watch is reported once, and the watcher goes on and 
 }
 
 test "a second watcher is refused, even once the folder has been cleared away and made again" {
-  boot()
   start(FakeProcess { pid: 40 })
   expect watch(resuming, () => {
     if each(false, true) {
@@ -1374,25 +1373,29 @@ test "the watcher won't resume if it couldn't tell that the machine had restarte
   expect watch(resuming, stop) == 1 and logged("can't tell when the machine booted") == 1
 }
 
-// Runs the watcher beside a story, and leaves the folder as a SIGKILL at the end of that would.
-fn run_until_kill(story: fn(), arguments: Str = resuming) {
+// A test can't really cut the watcher off, so it stops it, and then puts back what the folder had.
+fn put_folder_back(contents: [(Text, List<u8>)]) {
+  Fs.files.retain((path, _) => not path.starts_with("accounts/"))
+  for (name, bytes) in contents { Fs.files["accounts/{name}"] = bytes }
+}
+
+// Runs the watcher beside a story, and cuts it off at the end of that, as a SIGKILL would.
+fn cut_off_after(story: fn()) {
   var left = folder_contents()
-  _ = watch(arguments, () => {
+  _ = watch(resuming, () => {
     story()
     left = folder_contents()
     stop()
   })
 
-  Fs.files.retain((path, _) => not path.starts_with("accounts/"))
-  for (name, contents) in left { Fs.files["accounts/{name}"] = contents }
+  put_folder_back(left)
   Streams.output = ""
 }
 
-// Watches these displays for 7 seconds, and is killed once the story is over.
-fn watch_until_kill(displays: [FakeProcess], story: fn()) {
-  boot()
+// Watches these displays for 7 seconds, and is cut off once the story is over.
+fn watch_until_cut_off(displays: [FakeProcess], story: fn()) {
   for display in displays { start(display) }
-  run_until_kill(() => {
+  cut_off_after(() => {
     pass(7s)
     story()
   })
@@ -1428,7 +1431,7 @@ fn sample_ages(account: Str) -> List<F64> {
 const power_cut = "Cause: probably a power cut or a restart of the machine.\n"
 
 test "a display that's still running is taken up, and its record goes on" {
-  watch_until_kill([FakeProcess { pid: 40 }], () => {})
+  watch_until_cut_off([FakeProcess { pid: 40 }], () => {})
   pass(10s)
   arguments = each(resuming, "--name other --out accounts --resume", "40 --out accounts --resume")
   expect watch(arguments, () => {
@@ -1444,7 +1447,7 @@ test "a display that's still running is taken up, and its record goes on" {
 }
 
 test "a death that was seen gets its account at the next start, and only then" {
-  watch_until_kill([FakeProcess { pid: 40 }], () => {
+  watch_until_cut_off([FakeProcess { pid: 40 }], () => {
     end(40, 11)
     pass(500ms)
   })
@@ -1464,7 +1467,7 @@ test "a death that was seen gets its account at the next start, and only then" {
 }
 
 test "a kill that's counted while the watcher is down is only a hint" {
-  watch_until_kill([FakeProcess { pid: 40 }], () => {
+  watch_until_cut_off([FakeProcess { pid: 40 }], () => {
     show(FakeProcess { pid: 40, memory: 120 * mib })
     pass(3s)
   })
@@ -1486,7 +1489,7 @@ test "a kill that's counted while the watcher is down is only a hint" {
 }
 
 test "no process survives a restart, and its kills and relatives aren't compared" {
-  watch_until_kill([FakeProcess { pid: 40 }], () => {})
+  watch_until_cut_off([FakeProcess { pid: 40 }], () => {})
   restart_machine()
   show_machine(1)
   start(FakeProcess { pid: 40 })
@@ -1500,7 +1503,6 @@ test "no process survives a restart, and its kills and relatives aren't compared
 }
 
 test "after a stop in good order, a restart is the cause only if it came soon afterward" {
-  boot()
   start(FakeProcess { pid: 40 })
   expect watch(resuming, () => {
     pass(7s)
@@ -1521,7 +1523,7 @@ test "after a stop in good order, a restart is the cause only if it came soon af
 
 test "a display that can't be read at the start isn't taken for dead" {
   Exits.has_serials = each(true, false)
-  watch_until_kill([FakeProcess { pid: 40 }], () => {})
+  watch_until_cut_off([FakeProcess { pid: 40 }], () => {})
   hide(40)
   expect watch(resuming, () => {
     pass(5s)
@@ -1538,7 +1540,7 @@ test "a display that can't be read at the start isn't taken for dead" {
 }
 
 test "damaged files are reported, and the watcher starts afresh" {
-  watch_until_kill([FakeProcess { pid: 40 }], () => {})
+  watch_until_cut_off([FakeProcess { pid: 40 }], () => {})
   damage = each(0..4)
   edit saved = Fs.files[watch_file]
   match damage {
@@ -1554,7 +1556,7 @@ test "damaged files are reported, and the watcher starts afresh" {
 
 // Runs the watcher beside a story, and cuts it off after it has made this many changes to the disk.
 // Returns false if it didn't make so many.
-fn cut_off_after(changes: Int, is_power_cut: Bool, story: fn()) -> Bool {
+fn cut_off_at_change(changes: Int, is_power_cut: Bool, story: fn()) -> Bool {
   Fs.snapshot_at = changes
   _ = watch(resuming, () => {
     story()
@@ -1564,11 +1566,7 @@ fn cut_off_after(changes: Int, is_power_cut: Bool, story: fn()) -> Bool {
   was_cut_off = Fs.has_snapshot()
   var disk = Fs.at_snapshot()
   if is_power_cut { disk.restart(changes % 3) }
-  Fs.files.retain((path, _) => not path.starts_with("accounts/"))
-  for path, contents in disk.files {
-    if path.starts_with("accounts/") { Fs.files[path] = contents }
-  }
-
+  put_folder_back(folder_in(disk.files))
   was_cut_off
 }
 
@@ -1584,11 +1582,11 @@ fn expect_an_account_each(pids: [Int]) {
 test "wherever the watcher is cut off, each death has one account, and a kill proves one" {
   set_time_limit(120s)
   (changes, is_power_cut) = (each(0..=90), each(false, true))
-  watch_until_kill([40, 41, 42, 43].map(pid => FakeProcess { pid, memory: 400 * mib }), () => {})
+  watch_until_cut_off([40, 41, 42, 43].map(pid => FakeProcess { pid, memory: 400 * mib }), () => {})
 
   // One dies unseen, one as a kill is counted, and one that can't be read dies just afterward.
   end(40, sigterm)
-  was_cut_off = cut_off_after(changes, is_power_cut, () => {
+  was_cut_off = cut_off_at_change(changes, is_power_cut, () => {
     Fs.denied = ["/proc/41/stat", "/proc/42/stat"]
     Fs.files["/proc/vmstat"] = copy "oom_kill 1\n".bytes
     Exits.end(41, sigkill)
@@ -1605,10 +1603,10 @@ test "wherever the watcher is cut off, each death has one account, and a kill pr
 test "wherever the first start after a power cut is cut off, a pid that came again is kept apart" {
   set_time_limit(120s)
   (changes, is_power_cut) = (each(0..=55), each(false, true))
-  watch_until_kill([FakeProcess { pid: 40 }], () => {})
+  watch_until_cut_off([FakeProcess { pid: 40 }], () => {})
   restart_machine()
   start(FakeProcess { pid: 40 })
-  was_cut_off = cut_off_after(changes, is_power_cut, () => {})
+  was_cut_off = cut_off_at_change(changes, is_power_cut, () => {})
   expect changes < 55 or not was_cut_off
 
   expect watch(resuming, () => {
@@ -1622,7 +1620,7 @@ test "wherever the first start after a power cut is cut off, a pid that came aga
 
 test "whichever change to the disk fails, the account is saved once" {
   failing = each(0..40)
-  watch_until_kill([FakeProcess { pid: 40 }], () => {})
+  watch_until_cut_off([FakeProcess { pid: 40 }], () => {})
   expect watch(resuming, () => {
     end(40, 0)
     Fs.failing_changes = [failing]
@@ -1636,7 +1634,7 @@ test "whichever change to the disk fails, the account is saved once" {
 }
 
 test "an account is saved while the watch can't be, and the next run doesn't give another" {
-  watch_until_kill([FakeProcess { pid: 40 }], () => {
+  watch_until_cut_off([FakeProcess { pid: 40 }], () => {
     Fs.denied = [watch_file]
     end(40, 0)
     pass(5s)
@@ -1651,7 +1649,6 @@ test "an account is saved while the watch can't be, and the next run doesn't giv
 
 test "an account that can't be saved is reported once, and kept for a later try or the next run" {
   (is_disk_full, is_mended) = (each(false, true), each(false, true))
-  boot()
   start(FakeProcess { pid: 40 })
   room = Fs.free_bytes
   expect watch(resuming, () => {
@@ -1680,7 +1677,6 @@ test "an account that can't be saved is reported once, and kept for a later try 
 
 test "a resuming watcher replaces no file, even one that appears under the name that it chose" {
   is_late = each(false, true)
-  boot()
   start(FakeProcess { pid: 40 })
   expect watch(resuming, () => {
     end(40, 0)
@@ -1705,7 +1701,7 @@ fn printed_pids() -> List<Text> {
 }
 
 test "saved deaths are written oldest first, even if a pid isn't running" {
-  watch_until_kill([40, 41, 42, 43, 44].map(pid => FakeProcess { pid }), () => {
+  watch_until_cut_off([40, 41, 42, 43, 44].map(pid => FakeProcess { pid }), () => {
     hide(43)
     pass(3s)
     end(42, 0)
@@ -1729,12 +1725,11 @@ type PidState = running | dead | saved_running | saved_dead | only_saved_running
 
 test "with --resume, all that's running is watched, whichever pids have died" {
   (states, has_name) = ([each(PidState.all), each(PidState.all), :dead], each(false, true))
-  boot()
   for at, state in states {
     if state is not :running | :dead { start(FakeProcess { pid: 40 + at }) }
   }
 
-  run_until_kill(() => {})
+  cut_off_after(() => {})
   var arguments = "--out accounts --resume", running = List<Int>(), missing = List<Int>()
   for at, state in states {
     pid = 40 + at
@@ -1770,7 +1765,6 @@ test "without --resume, one dead pid is an error, whatever else there is to watc
 }
 
 test "with --resume, a pid that's running and can't be watched is still an error" {
-  boot()
   for pid in [40, 41] { start(FakeProcess { pid }) }
   Fs.denied = ["/proc/40/limits"]
   expect watch("41 39 40 --out accounts --resume", stop) == 1
@@ -1778,12 +1772,11 @@ test "with --resume, a pid that's running and can't be watched is still an error
 }
 
 test "a watcher that resumed after a stop, and was then killed, was cut off" {
-  boot()
   start(FakeProcess { pid: 40 })
   expect watch(resuming, stop) == 0
   hide(40)
   Exits.has_serials = each(true, false)
-  run_until_kill(() => {})
+  cut_off_after(() => {})
   restart_machine(booted_in: 1h)
   expect watch(resuming, stop) == 0
   _ = expect_one_account([power_cut])
@@ -1791,7 +1784,7 @@ test "a watcher that resumed after a stop, and was then killed, was cut off" {
 
 test "a change of the clock isn't a restart, and doesn't age the record"
     with Clock = FakeClock.new() {
-  watch_until_kill([FakeProcess { pid: 40 }, FakeProcess { pid: 41 }], () => {})
+  watch_until_cut_off([FakeProcess { pid: 40 }, FakeProcess { pid: 41 }], () => {})
   change = each(-5h, 5h)
   Clock.jump_after(0s, change)
   show_boot("first", Moment.epoch() + change)
@@ -1807,7 +1800,7 @@ test "a change of the clock isn't a restart, and doesn't age the record"
 
 test "another process with its pid isn't it, whether or not that can be read" {
   Exits.has_serials = each(true, false)
-  watch_until_kill([FakeProcess { pid: 40 }], () => {})
+  watch_until_cut_off([FakeProcess { pid: 40 }], () => {})
   end(40, 0)
   start(FakeProcess { pid: 40, name: "other", start_time: 900 })
   if each(false, true) { hide(40) }
@@ -1822,7 +1815,7 @@ test "another process with its pid isn't it, whether or not that can be read" {
 }
 
 test "a saved process that can't be followed stays saved, and is taken up when it can be" {
-  watch_until_kill([FakeProcess { pid: 40 }], () => {})
+  watch_until_cut_off([FakeProcess { pid: 40 }], () => {})
   Exits.is_out_of_descriptors = true
   expect watch(resuming, () => {
     pass(3s)
@@ -1844,21 +1837,21 @@ test "a saved process that can't be followed stays saved, and is taken up when i
 }
 
 test "an unseen death's status is captured if it's still a zombie" {
-  watch_until_kill([FakeProcess { pid: 40 }], () => {})
+  watch_until_cut_off([FakeProcess { pid: 40 }], () => {})
   Exits.end(40, 11)
   show(FakeProcess { pid: 40, zombie_status: 11 })
   expect watch(resuming, stop) == 0
   _ = expect_one_account(["vanished between", "Cause: it crashed", "Machine restart: unlikely"])
 }
 
-fn watch_with_launcher_until_kill(story: fn()) {
+fn watch_with_launcher_until_cut_off(story: fn()) {
   displays = [FakeProcess { pid: 30, name: "launcher" }, FakeProcess { pid: 40, parent: 30 }]
-  watch_until_kill(displays, story)
+  watch_until_cut_off(displays, story)
 }
 
 test "a death that was seen is judged from what was saved, and from nothing later" {
   (is_parent_first, cause) = each((true, "probably its dying parent."), (false, unknown))
-  watch_with_launcher_until_kill(() => {
+  watch_with_launcher_until_cut_off(() => {
     if is_parent_first { end(30, 0) }
     pass(300ms)
     end(40, sigkill)
@@ -1874,7 +1867,7 @@ test "a death that was seen is judged from what was saved, and from nothing late
 
 test "a parent that was seen with threads is remembered as such" {
   has_ended = each(false, true)
-  watch_with_launcher_until_kill(() => {
+  watch_with_launcher_until_cut_off(() => {
     for threads in [5, 1] {
       show(FakeProcess { pid: 30, name: "launcher", threads })
       pass(3s)
@@ -1898,7 +1891,7 @@ test "a parent that was seen with threads is remembered as such" {
 
 test "a parent is blamed after a break only if its end was seen" {
   ending = each("before", "during", "after")
-  watch_with_launcher_until_kill(() => {
+  watch_with_launcher_until_cut_off(() => {
     if ending == "before" { orphan_for(200ms) }
   })
 
@@ -1916,7 +1909,7 @@ test "a parent is blamed after a break only if its end was seen" {
 test "a parent and a terminal that are gone are hints for an unseen death" {
   Fs.files[pty] = []
   shell = FakeProcess { pid: 30, name: "bash", session: 30, pty: 3 }
-  watch_until_kill([shell, FakeProcess { pid: 40, parent: 30, session: 30, pty: 3 }], () => {})
+  watch_until_cut_off([shell, FakeProcess { pid: 40, parent: 30, session: 30, pty: 3 }], () => {})
   close_terminal()
   for pid in [30, 40] { end(pid, sighup) }
   expect watch(resuming, stop) == 0 and causes() == unknown and Exits.pidfds.is_empty()
@@ -1928,13 +1921,13 @@ test "a parent and a terminal that are gone are hints for an unseen death" {
 
 test "a leak explains a later death only if the watcher saw it" {
   is_seen = each(true, false)
-  watch_until_kill([FakeProcess { pid: 40 }], () => {
+  watch_until_cut_off([FakeProcess { pid: 40 }], () => {
     if is_seen { show(FakeProcess { pid: 40, descriptors: 100 }) }
     pass(3s)
   })
 
   show(FakeProcess { pid: 40, descriptors: 100 })
-  run_until_kill(() => {
+  cut_off_after(() => {
     pass(2s)
     end(40, none)
     pass(300ms)
@@ -1946,7 +1939,7 @@ test "a leak explains a later death only if the watcher saw it" {
 
 test "a kill during a break doesn't explain the death of a display that's then seen to end" {
   display = FakeProcess { pid: 40, memory: 900 * mib }
-  watch_until_kill([display], () => {})
+  watch_until_cut_off([display], () => {})
   show_machine(1)
   if each(false, true) { start_dying(display) } else { hide(40) }
   expect watch(resuming, () => {
@@ -1960,7 +1953,7 @@ test "a kill during a break doesn't explain the death of a display that's then s
 test "a kill that one run has used, or found contested, proves nothing in the next" {
   (memory, expected) = each((700 * mib, 1), (300 * mib, 0))
   displays = [FakeProcess { pid: 40, memory }, FakeProcess { pid: 41, memory: 300 * mib }]
-  watch_until_kill(displays, () => {
+  watch_until_cut_off(displays, () => {
     show_machine(1)
     start_dying(displays[1])
     end(40, sigkill)
@@ -1977,7 +1970,7 @@ test "a kill that one run has used, or found contested, proves nothing in the ne
 
 test "a saved death still gives way to a rival that was dying when it was saved" {
   victim = FakeProcess { pid: 41, memory: 700 * mib }
-  watch_until_kill([FakeProcess { pid: 40, memory: 200 * mib }, victim], () => {
+  watch_until_cut_off([FakeProcess { pid: 40, memory: 200 * mib }, victim], () => {
     show_machine(1)
     start_dying(victim)
     end(40, sigkill)
@@ -1993,7 +1986,7 @@ test "kills are numbered afresh after a restart" {
   for round in 0..2 {
     if round == 1 { restart_machine() }
     start(FakeProcess { pid: 39 })
-    run_until_kill(() => {
+    cut_off_after(() => {
       for kill in 1..=4 {
         start(FakeProcess { pid: 40, start_time: kill, memory: 400 * mib })
         pass(1s)
@@ -2009,7 +2002,7 @@ test "kills are numbered afresh after a restart" {
 
 test "a kill that was used before a restart doesn't stand for the new boot's" {
   displays = [FakeProcess { pid: 40, memory: 700 * mib }, FakeProcess { pid: 41 }]
-  watch_until_kill(displays, () => {
+  watch_until_cut_off(displays, () => {
     start_dying(displays[1])
     show_machine(1)
     end(40, sigkill)
@@ -2033,7 +2026,7 @@ test "a verdict keeps its kill, and claims no other, though the watch wasn't sav
     FakeProcess { pid: 40, memory: 600 * mib },
     FakeProcess { pid: 41, memory: 300 * mib },
   ]
-  watch_until_kill(displays, () => {
+  watch_until_cut_off(displays, () => {
     show_machine(kills)
     start_dying(displays[1])
     end(40, sigkill)
@@ -2052,10 +2045,9 @@ test "a verdict keeps its kill, and claims no other, though the watch wasn't sav
 }
 
 test "damage is mended at once, even if there's nothing to watch" {
-  boot()
   Fs.files[each(watch_file, "accounts/.judged")] = copy "rubbish".bytes
   for _ in 0..2 {
-    run_until_kill(() => {})
+    cut_off_after(() => {})
   }
 
   expect logged("damaged") == 1 and folder_names() == [".watch"]
@@ -2205,7 +2197,7 @@ test "a kill that comes after a script's end, while the watcher is stalled, didn
 
 test "a kill that's counted while the watcher is down is only a hint for a script" {
   is_end_seen = each(false, true)
-  watch_until_kill([script()], () => {})
+  watch_until_cut_off([script()], () => {})
   show_machine(1)
   if not is_end_seen {
     Exits.end(40, command_killed)
@@ -2225,7 +2217,7 @@ test "a kill that's counted while the watcher is down is only a hint for a scrip
 test "a kill that one run has used, or found contested, isn't a script's in the next" {
   (victims, expected) = each<(List<Int>, Int)>(([41], 1), ([41, 42], 0))
   displays = victims.map(pid => FakeProcess { pid, memory: 300 * mib })
-  watch_until_kill([script()] + displays, () => {
+  watch_until_cut_off([script()] + displays, () => {
     show_machine(1)
     for pid in victims { end(pid, sigkill) }
     pass(1300ms)
@@ -2242,7 +2234,7 @@ test "a kill that one run has used, or found contested, isn't a script's in the 
 
 test "a kill that one run saw counted explains a script's exit in the next" {
   has_ended = each(false, true)
-  watch_until_kill([script(), script(41)], () => {
+  watch_until_cut_off([script(), script(41)], () => {
     show_machine(1)
     pass(700ms)
     end(41, 0)  // Any death is saved at once, with the samples so far.
@@ -2322,7 +2314,7 @@ test "wherever the watcher stalls, a kill from too long before a death isn't bla
   boot()
   start(process)
   if is_saved {
-    run_until_kill(() => {})
+    cut_off_after(() => {})
   }
 
   Streams.messages = []
@@ -2344,7 +2336,7 @@ test "wherever the watcher stalls, a kill from too long before a death isn't bla
 test "wherever either run stalls, a kill that the first one saw doesn't look recent to the next" {
   set_time_limit(120s)
   (is_in_first_run, turn) = (each(true, false), each(0..60))
-  watch_until_kill([script()], () => {
+  watch_until_cut_off([script()], () => {
     while saves_during(50ms).is_empty() {}
     pass(700ms)
     show_machine(1)
@@ -2369,7 +2361,6 @@ test "wherever either run stalls, a kill that the first one saw doesn't look rec
 }
 
 test "with --resume, whenever a process dies as the watch begins, the other is still watched" {
-  boot()
   for pid in [40, 41] { start(FakeProcess { pid }) }
   Stalls.plan(each(0..60), 1s)
   expect watch("40 41 --out accounts --resume", () => {
