@@ -14,6 +14,7 @@ pub data FakeProcess {
   threads: Int = 1,
   memory: Int = 20 * mib,
   descriptors: Int = 5,
+  descriptor_limit: Int = 100,
   oom_adjustment: Int = 0,
   ignores_hangup: Bool = false,
   blocks_sigxcpu: Bool = false,
@@ -59,7 +60,7 @@ fn limits_text(process: FakeProcess) -> Text {
   """
     Max cpu time {process.cpu_limit} seconds
     Max data size unlimited unlimited bytes
-    Max open files 100 4096 files
+    Max open files {process.descriptor_limit} 4096 files
     Max address space {process.address_space_limit} unlimited bytes
     """
 }

@@ -3,7 +3,7 @@ import ./exits { Exits }
 import ./fake_proc { FakeProcess }
 import ./fake_stalls { Stalls }
 import ./stories/results { logged, output, saved_accounts }
-import ./stories/story { cut_off_after, end, pass, start, stop, wait_until, watch }
+import ./stories/story { cut_off_after, end, pass, sigterm, start, stop, wait_until, watch }
 
 with main
 
@@ -71,6 +71,16 @@ test "with --resume, a pid that's running and can't be watched is still an error
   Fs.denied = ["/proc/40/limits"]
   expect watch("41 39 40 --out accounts --resume", stop) == 1
   expect logged("vanished: can't watch pid 40") == 1 and logged("process with pid 39") == 1
+}
+
+test "a watch that a pid has ended is taken up by a start without that pid" {
+  for pid in [40, 41] { start(FakeProcess { pid }) }
+  Fs.denied = ["/proc/41/limits"]
+  expect watch("40 41 --out accounts --resume", () => {}) == 1
+  expect logged("can't watch pid 41") == 1 and saved_accounts().is_empty()
+
+  expect watch("40 --out accounts --resume", () => end(40, sigterm)) == 0
+  expect logged("still watching kds (pid 40)") == 1 and saved_accounts().size == 1
 }
 
 test "with --resume, whenever a process dies as the watch begins, the other is still watched" {

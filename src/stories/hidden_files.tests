@@ -6,8 +6,8 @@ import ../fake_proc { FakeProcess, mib }
 import ../main { run_main }
 import ../streams { Streams }
 import ./results {
-  causes, expect_an_account_each, folder_in, folder_names, logged, oom, own_exit, power_cut,
-  saved_accounts, saves_during, watch_file,
+  causes, expect_an_account_each, expect_one_account, folder_in, folder_names, logged, oom, output,
+  own_exit, power_cut, saved_accounts, saves_during, watch_file,
 }
 import ./story {
   boot, cut_off_after, end, pass, put_folder_back, restart_machine, resuming, sigkill, sigterm,
@@ -100,6 +100,23 @@ test "damaged files are reported, and the watcher starts afresh" {
 
   expect watch(resuming, stop) == 0 and saved_accounts().is_empty()
   expect logged("damaged") == 1 and Streams.messages[1..] == ["watching kds (pid 40)"]
+}
+
+test "an account that's waiting in .judged is saved, even if .watch is damaged" {
+  var printed = ""
+  watch_until_cut_off([FakeProcess { pid: 40 }], () => {
+    Fs.denied = ["accounts/2027-03-01T090007Z-pid40.txt"]
+    end(40, sigterm)
+    pass(2s)
+    printed = output()
+  })
+
+  expect folder_names() == [".judged", ".watch"]
+  Fs.denied = []
+  Fs.files[watch_file] = copy "rubbish".bytes
+  expect watch(resuming, stop) == 0
+  expect logged("the hidden files are damaged, so the watch starts afresh") == 1
+  expect "{expect_one_account([])}\n" == printed and not Fs.files.has("accounts/.judged")
 }
 
 test "damage is mended at once, even if there's nothing to watch" {

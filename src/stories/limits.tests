@@ -71,6 +71,16 @@ test "SIGXCPU outranks a record that shows no limit" {
   expect output().contains("Processor limit: confirmed by the exit status")
 }
 
+test "SIGPIPE and SIGXFSZ name their causes too" {
+  (signal, cause) = each(
+    (13, "it wrote to a pipe or a socket that had been closed"),
+    (25, "it reached its limit on a file's size"),
+  )
+  start(FakeProcess { pid: 40 })
+  expect watch("40", () => end(40, signal)) == 0
+  expect causes() == "{cause}, as its exit status shows."
+}
+
 test "an idle process near its processor limit is weak evidence" {
   watch_changing(20, sigkill, _ => FakeProcess { pid: 40, cpu: 2990ms, cpu_limit: "3 3" })
   expect causes() == unknown and output().contains("Processor limit: possible")
@@ -180,6 +190,22 @@ test "a leak of descriptors can lead to an exit" {
   leak_descriptors(1 << 8)
   expect causes() == own_exit
     and output().contains("What may have led to that: its descriptor limit.")
+}
+
+test "a leak of descriptors and a dying parent can both lead to an exit" {
+  display = FakeProcess { pid: 40, parent: 30, descriptor_limit: 40 }
+  start(FakeProcess { pid: 30, name: "launcher" })
+  start(display)
+  expect watch("40", () => {
+    show(FakeProcess { ..display, descriptors: 40 })
+    pass(1s)
+    end(30, sigkill)
+    show(FakeProcess { ..display, descriptors: 40, parent: 1 })
+    pass(1s)
+    end(40, 1 << 8)
+  }) == 0
+
+  expect output().contains("What may have led to that: its descriptor limit and its dying parent.")
 }
 
 test "a leak of descriptors doesn't explain a SIGKILL" {

@@ -32,6 +32,18 @@ test "a display that's still running is taken up, and its record goes on" {
   expect not account.contains("Machine restart") and 18.0 < sample_ages(account)[0] < 21.0
 }
 
+test "a lower --keep shortens a record that's taken up" {
+  watch_until_cut_off([FakeProcess { pid: 40 }], () => {})
+  expect watch("{resuming} --keep 2", () => {
+    expect logged("still watching") == 1
+    pass(2s)
+    end(40, sigterm)
+    stop()
+  }) == 0
+
+  expect sample_ages(expect_one_account(["killed by SIGTERM"])).size == 2
+}
+
 test "a display that can't be read at the start isn't taken for dead" {
   Exits.has_serials = each(true, false)
   watch_until_cut_off([FakeProcess { pid: 40 }], () => {})

@@ -2,8 +2,8 @@
 import ../fake_proc { FakeProcess, hide, mib, show, show_machine }
 import ../main
 import ./results {
-  causes, expect_an_account_each, expect_one_account, one_sender, oom, output, saved_accounts,
-  unknown, watch_file,
+  causes, expect_an_account_each, expect_one_account, kill_standings, one_sender, oom, output,
+  saved_accounts, unknown, watch_file,
 }
 import ./story {
   boot, cut_off_after, end, pass, restart_machine, resuming, sigkill, sigterm, start, start_dying,
@@ -21,6 +21,21 @@ test "two deaths need two kills" {
   }) == 0
 
   expect causes() == if kills == 1 { "{unknown} | {unknown}" } else { "{oom} | {oom}" }
+}
+
+test "two deaths that contest a kill each name the other" {
+  for pid in [40, 41] { start(FakeProcess { pid, oom_adjustment: 300 }) }
+  expect watch("40 41 --out accounts", () => {
+    show_machine(1)
+    for pid in [40, 41] { end(pid, sigkill) }
+  }) == 0
+
+  expect causes() == "{unknown} | {unknown}" and kill_standings() == "possible | possible"
+  for at, rival in [41, 40] {
+    expect saved_accounts()[at].contains(
+      "  for: the machine counted a kill at that time, but its victim may have been pid {rival}\n"
+    )
+  }
 }
 
 test "a captured SIGKILL wins a kill from a larger process that has no status" {

@@ -144,6 +144,21 @@ test "a stop loses no death and invents none, and SIGHUP isn't a stop" {
   expect causes() == "{own_exit} | {unknown}"
 }
 
+test "names and pids can be mixed, and a death just after SIGINT gets its account" {
+  for (pid, name) in [(40, "kds"), (41, "till"), (42, "sleep")] { start(FakeProcess { pid, name }) }
+  expect watch("--name kds --name till 42 40", () => {
+    end(40, sigterm)
+    pass(2s)
+    Signals.after(0s, :int)
+    pass(500ms)
+    end(41, sigterm)
+  }) == 0
+
+  headings = output().lines().filter(line => line.contains("vanished"))
+  expect headings.map(line => line.cut(')').0) == ["kds (pid 40", "till (pid 41"]
+  expect logged("watching") == 3
+}
+
 test "a death just before a wait fails still gets its account" {
   for pid in [40, 41] { start(FakeProcess { pid }) }
   expect watch("40 41", () => {
