@@ -3,15 +3,13 @@
 those that it can't watch, and does its whole job for the rest."""
 import os
 import re
-import shutil
 import time
 from pathlib import Path
 from subprocess import DEVNULL
 
-from harness import PROGRAM, start, wait_until
+from harness import PROGRAM, own_name_for, pids_of, saved_accounts, start, wait_until
 
-NAME = f"many{os.getpid()}"
-shutil.copy(shutil.which("sleep"), NAME)
+NAME = own_name_for("sleep")
 
 displays = [start(f"./{NAME}", "100") for _ in range(40)]
 watchers = {}
@@ -48,7 +46,8 @@ for limit, watcher in watchers.items():
     log = log_of(limit)
     assert "can't watch pid" in log and "can't be read" not in log and "can't look" not in log, log
 
-    saved = "".join(path.read_text() for path in Path(f"accounts{limit}").iterdir())
+    saved = "".join(saved_accounts(f"accounts{limit}"))
     watched = pids_in(log, r"watching .* \(pid (\d+)\)")
-    assert len(watched) >= 4 and pids_in(saved, r"\(pid (\d+)\) vanished") == watched, log
+    assert len(watched) >= 4 and pids_of(saved) == watched, log
+    assert len(os.listdir(f"accounts{limit}")) == len(watched), "something else was left in the folder"
     assert saved.count("Exit status: killed by SIGKILL") == len(watched), saved

@@ -1,14 +1,12 @@
 #!/usr/bin/env python3
 """The watcher only starts if its folder takes files, and finding that out leaves no trace."""
-import os
 import shutil
 import subprocess
 from pathlib import Path
 
-from harness import PROGRAM, accounts, expect, start, watch
+from harness import PROGRAM, accounts, expect, own_name_for, start, watch
 
-NAME = f"kds{os.getpid()}"
-shutil.copy(shutil.which("sleep"), NAME)
+NAME = own_name_for("sleep")
 
 # Not even root can make a file in these.
 display = start(f"./{NAME}", "100")

@@ -2,6 +2,7 @@
 import atexit
 import os
 import re
+import shutil
 import signal
 import subprocess
 import sys
@@ -40,6 +41,13 @@ def start(*command, **options):
     process = subprocess.Popen(command, text=True, preexec_fn=reset_signals, **options)
     atexit.register(process.kill)
     return process
+
+
+def own_name_for(program, title="kds"):
+    """Links the program into this folder, under a name that no other script's processes have, and returns that."""
+    name = f"{title}{os.getpid()}"
+    os.symlink(shutil.which(program), name)
+    return name
 
 
 def wait_until(condition):
@@ -94,6 +102,18 @@ def accounts(watcher):
     output, errors = watcher.communicate()
     assert watcher.returncode == 0, (watcher.returncode, errors)
     return output
+
+
+def saved_accounts(folder="accounts", pid=None):
+    """Returns the accounts that are in the folder so far. It fails on any other file that isn't hidden."""
+    paths = sorted(Path(folder).glob("[!.]*"))
+    assert all(path.suffix == ".txt" for path in paths), paths
+    return [path.read_text() for path in paths if pid is None or path.stem.endswith(f"-pid{pid}")]
+
+
+def pids_of(text):
+    """Returns the pid that each account in the text is about, lowest first."""
+    return sorted(int(pid) for pid in re.findall(r"\(pid (\d+)\) vanished", text))
 
 
 def expect(text, *phrases):

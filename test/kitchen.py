@@ -1,11 +1,10 @@
 """Helpers for the scripts that try --resume."""
-import os
 import sys
 import time
 from pathlib import Path
 from subprocess import DEVNULL, PIPE
 
-from harness import PROGRAM, expect, expect_soon, start
+from harness import PROGRAM, expect, expect_soon, own_name_for, saved_accounts, start
 
 # A display grows by the number of bytes that it's sent.
 DISPLAY = "kept = b'x' * int(input()); input()"
@@ -15,11 +14,10 @@ class Kitchen:
     """Displays with a name of their own, and a watcher that resumes in a folder of its own."""
 
     def __init__(self, title, count=1):
-        self.name = f"{title}{os.getpid()}"
+        self.name = own_name_for(sys.executable, title)
         self.folder = Path(f"accounts-{title}")
         self.log = Path(f"log-{title}")
         self.command = [PROGRAM, "--name", self.name, "--out", str(self.folder), "--resume"]
-        os.symlink(sys.executable, self.name)
 
         self.displays = [start(f"./{self.name}", "-Sc", DISPLAY, stdin=PIPE) for _ in range(count)]
         self.display = self.displays[0]
@@ -57,7 +55,7 @@ class Kitchen:
         expect_soon(lambda: words in self.messages(), f"it didn't say {words!r}")
 
     def accounts(self):
-        return [path.read_text() for path in self.folder.iterdir() if not path.name.startswith(".")]
+        return saved_accounts(self.folder)
 
     def only_account(self, *phrases):
         """Waits for an account, stops the watcher, and checks that there's just that one."""

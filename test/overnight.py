@@ -3,15 +3,12 @@
 import atexit
 import os
 import pty
-import shutil
 import signal
-from pathlib import Path
 from subprocess import PIPE
 
-from harness import PROGRAM, expect, is_watching, reset_signals, start, wait_until
+from harness import PROGRAM, expect, is_watching, own_name_for, reset_signals, saved_accounts, start, wait_until
 
-NAME = f"kds{os.getpid()}"
-shutil.copy(shutil.which("sh"), NAME)
+NAME = own_name_for("sh")
 
 watcher, terminal = pty.fork()
 if watcher == 0:
@@ -27,18 +24,14 @@ def start_display():
     return start(f"./{NAME}", "-c", "read line", stdin=PIPE)
 
 
-def saved():
-    return list(Path("accounts").glob("*.txt"))
-
-
 atexit.register(kill_watcher)
 first = start_display()
 with open(terminal) as screen:
     expect(screen.readline(), f"watching {NAME} (pid {first.pid})")
 
 first.kill()
-wait_until(saved)
-expect(saved()[0].read_text(), f"{NAME} (pid {first.pid}) vanished", "Cause: unknown.")
+wait_until(saved_accounts)
+expect(saved_accounts()[0], f"{NAME} (pid {first.pid}) vanished", "Cause: unknown.")
 
 second = start_display()
 wait_until(lambda: is_watching(watcher, second.pid))
@@ -46,4 +39,4 @@ os.kill(watcher, signal.SIGTERM)
 status = os.waitpid(watcher, 0)[1]
 atexit.unregister(kill_watcher)
 assert status == 0, status
-assert len(saved()) == 1, "the second display is still running"
+assert len(saved_accounts()) == 1, "the second display is still running"

@@ -2,17 +2,14 @@
 """Once a message has waited in vain, later ones don't hold up the watch. They come again when the
 reader does."""
 import os
-import shutil
 import termios
 import time
-from pathlib import Path
 from subprocess import DEVNULL
 
-from harness import PROGRAM, WITHOUT_OVERRIDE, expect_soon, start
+from harness import PROGRAM, WITHOUT_OVERRIDE, expect_soon, own_name_for, saved_accounts, start
 from readers import locked, paused_terminal, read_until
 
-NAME = f"kds{os.getpid()}"
-shutil.copy(shutil.which("sleep"), NAME)
+NAME = own_name_for("sleep")
 
 # One terminal is ordinary, and the watcher may not open the other by name.
 terminals = {"ordinary": paused_terminal(), "locked": locked(*paused_terminal())}
@@ -27,7 +24,7 @@ time.sleep(3)
 for display in displays:
     display.terminate()
 for folder in terminals:
-    expect_soon(lambda: len(list(Path(folder).glob("*.txt"))) == 40, f"{folder}: an account is missing")
+    expect_soon(lambda: len(saved_accounts(folder)) == 40, f"{folder}: an account is missing")
 
 for reader, writer in terminals.values():
     assert os.get_blocking(writer), "the terminal was changed for the others that share it"

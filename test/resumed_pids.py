@@ -2,10 +2,9 @@
 """A real watcher resumes with the same pids, though their processes die one by one."""
 import signal
 import time
-from pathlib import Path
 from subprocess import DEVNULL, PIPE
 
-from harness import PROGRAM, expect, require_kept_statuses, start
+from harness import PROGRAM, expect, require_kept_statuses, saved_accounts, start
 
 require_kept_statuses()
 first, second = start("sleep", "60"), start("sleep", "60")
@@ -28,10 +27,6 @@ def missing(process):
     return f"can't find a running process with pid {process.pid}\n"
 
 
-def saved(pid="*"):
-    return [path.read_text() for path in Path("accounts").glob(f"*-pid{pid}.txt")]
-
-
 watcher = start_watcher(f"watching sleep (pid {first.pid})", f"watching sleep (pid {second.pid})")
 kill(watcher)
 kill(first)
@@ -41,11 +36,11 @@ for _ in range(2):
     watcher = start_watcher(f"still watching sleep (pid {second.pid})", missing(first))
     time.sleep(2)
     assert watcher.poll() is None, watcher.returncode
-    assert len(saved(first.pid)) == len(saved()) == 1
+    assert len(saved_accounts(pid=first.pid)) == len(saved_accounts()) == 1
 
 kill(second, signal.SIGSEGV)
 assert watcher.wait() == 0, watcher.returncode
-expect(saved(second.pid)[0], "vanished at", "killed by SIGSEGV")
+expect(saved_accounts(pid=second.pid)[0], "vanished at", "killed by SIGSEGV")
 
 assert start_watcher(missing(first), missing(second)).wait() == 1
-assert len(saved()) == 2
+assert len(saved_accounts()) == 2

@@ -3,15 +3,13 @@
 keeps every account, still stops, and only reports a failure if an account was lost."""
 import itertools
 import os
-import shutil
 import time
 from pathlib import Path
 
-from harness import PROGRAM, WITHOUT_OVERRIDE, expect_soon, is_watching, start
+from harness import PROGRAM, WITHOUT_OVERRIDE, expect_soon, is_watching, own_name_for, saved_accounts, start
 from readers import full_pipe, full_socket, locked, paused_terminal, unread_pipe, unread_terminal
 
-NAME = f"kds{os.getpid()}"
-shutil.copy(shutil.which("sleep"), NAME)
+NAME = own_name_for("sleep")
 
 STREAMS = [paused_terminal, unread_terminal, full_pipe, unread_pipe, full_socket]
 
@@ -39,7 +37,7 @@ losers = [start_watcher(unread_terminal, is_locked, "--out", "lost") for is_lock
 
 
 def count_accounts(folder):
-    return sum(path.read_text().count("vanished at") for path in folder.glob("*.txt"))
+    return "".join(saved_accounts(folder)).count("vanished at")
 
 
 def start_displays(count):

@@ -5,10 +5,9 @@ import re
 import signal
 import threading
 import time
-from pathlib import Path
 from subprocess import DEVNULL, PIPE
 
-from harness import PROGRAM, accounts, expect, require_kept_statuses, start, start_script, watch
+from harness import PROGRAM, accounts, expect, require_kept_statuses, saved_accounts, start, start_script, watch
 from staged_proc import StagedProc
 
 require_kept_statuses()
@@ -64,7 +63,7 @@ proc.oom_kills += 1
 os.kill(display, signal.SIGKILL)
 os.waitid(os.P_PID, script, os.WEXITED | os.WNOWAIT)
 start(PROGRAM, *arguments, stdout=DEVNULL, stderr=DEVNULL).wait()
-[account] = [path.read_text() for path in Path("accounts").glob("*.txt")]
+[account] = saved_accounts()
 expect(account, "vanished between")
 expect_account(account, KILLED, "possible")
 

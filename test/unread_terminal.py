@@ -1,16 +1,12 @@
 #!/usr/bin/env python3
 """With --out, both streams go to a terminal that nobody reads, and that fills up during the watch."""
-import os
 import pty
-import shutil
 import time
-from pathlib import Path
 
-from harness import PROGRAM, WITHOUT_OVERRIDE, expect_soon, is_watching, start
+from harness import PROGRAM, WITHOUT_OVERRIDE, expect_soon, is_watching, own_name_for, saved_accounts, start
 from readers import locked
 
-NAME = f"kds{os.getpid()}"
-shutil.copy(shutil.which("sleep"), NAME)
+NAME = own_name_for("sleep")
 
 
 def start_displays():
@@ -24,16 +20,13 @@ def end_once_watched(displays, watcher):
         display.terminate()
 
 
-def count_accounts(folder):
-    return len(list(Path(folder).glob("*.txt")))
-
-
 # On an ordinary terminal, an account is cut short. Every one was saved, so that's no failure.
 _, writer = pty.openpty()
 displays = start_displays()
 watcher = start(PROGRAM, *(str(one.pid) for one in displays), "--out", "ordinary", stdout=writer, stderr=writer)
 end_once_watched(displays, watcher)
-assert (watcher.wait(20), count_accounts("ordinary")) == (0, 40), (watcher.returncode, count_accounts("ordinary"))
+assert watcher.wait(20) == 0, watcher.returncode
+assert len(saved_accounts("ordinary")) == 40
 
 # The watcher may not open this terminal by name.
 _, writer = locked(*pty.openpty())
@@ -41,6 +34,6 @@ watcher = start(*WITHOUT_OVERRIDE, PROGRAM, "--name", NAME, "--out", "locked", s
 end_once_watched(start_displays(), watcher)
 time.sleep(6)
 end_once_watched(start_displays(), watcher)
-expect_soon(lambda: count_accounts("locked") == 80, "an account is missing")
+expect_soon(lambda: len(saved_accounts("locked")) == 80, "an account is missing")
 watcher.terminate()
 assert watcher.wait(20) == 0, watcher.returncode
