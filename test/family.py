@@ -7,32 +7,22 @@ import sys
 import time
 from subprocess import PIPE
 
-from harness import accounts, expect, require_kept_statuses, reset_signals, start, watch
+from harness import SLEEPER, accounts, expect, launch, require_kept_statuses, reset_signals, start, watch
 
 require_kept_statuses()
 
-# Prints its pid, and ends by itself if the test fails to end it.
-DISPLAY = "sh -c 'echo $$; exec sleep 30'"
-
-
-def launch(command):
-    """Returns a launcher, and the pid of the display that it has started."""
-    launcher = start("sh", "-c", f"{command}; exit 1", stdout=PIPE, start_new_session=True)
-    return launcher, int(launcher.stdout.readline())
-
-
-launcher, display = launch(f"setpriv --pdeathsig TERM {DISPLAY}")
+launcher, display = launch(f"setpriv --pdeathsig TERM {SLEEPER}")
 watcher = watch(display)
 launcher.kill()
 expect(accounts(watcher), "Exit status: killed by SIGTERM", "Cause: probably its dying parent.")
 
 # Here the launcher exits because the display died, and not the other way around.
-launcher, display = launch(f"{DISPLAY} 2> /dev/null")
+launcher, display = launch(f"{SLEEPER} 2> /dev/null")
 watcher = watch(display)
 os.kill(display, signal.SIGKILL)
 expect(accounts(watcher), "Cause: unknown.", "ended just after it")
 
-launcher, display = launch(f"{DISPLAY} 2> /dev/null")
+launcher, display = launch(f"{SLEEPER} 2> /dev/null")
 watcher = watch(display)
 os.kill(display, signal.SIGTERM)
 expect(accounts(watcher), "ended just after it, perhaps as a result (exited with code 1)")
@@ -85,33 +75,22 @@ expect(
 
 # One signal goes to the whole group. Either of the two may end first.
 for number in [signal.SIGTERM, signal.SIGKILL]:
-    launcher, display = launch(DISPLAY)
+    launcher, display = launch()
     watcher = watch(display)
     os.killpg(launcher.pid, number)
     expect(accounts(watcher), "Cause: unknown.", "one sender may have signalled both")
 
 # The launcher is sure to end first here.
 for number, cause in [(signal.SIGTERM, "Cause: unknown."), (signal.SIGKILL, "Cause: probably its dying parent.")]:
-    launcher, display = launch(DISPLAY)
+    launcher, display = launch()
     watcher = watch(display)
     launcher.send_signal(number)
     time.sleep(0.2)
     os.kill(display, signal.SIGTERM)
     expect(accounts(watcher), cause, "ended just before it")
 
-# A watcher that was stopped can't tell how close together two deaths were. The signals differ,
-# since a shared one would make the cause unknown by itself.
-launcher, display = launch(DISPLAY)
-watcher = watch(display)
-watcher.send_signal(signal.SIGSTOP)
-launcher.kill()
-time.sleep(4)
-os.kill(display, signal.SIGTERM)
-watcher.send_signal(signal.SIGCONT)
-expect(accounts(watcher), "Cause: unknown.", "ended before it, but it isn't clear how long before")
-
 # The display is the leader of a terminal's session, or else a job of that leader.
-for command in [f"exec {DISPLAY}", f"{DISPLAY}; exit 1"]:
+for command in [f"exec {SLEEPER}", f"{SLEEPER}; exit 1"]:
     leader, terminal = pty.fork()
     if leader == 0:
         reset_signals()

@@ -14,6 +14,9 @@ PROGRAM = os.environ["PROGRAM"]
 # Put before a command, this makes it obey a file's mode even if it runs as root.
 WITHOUT_OVERRIDE = ["setpriv", "--bounding-set=-dac_override,-dac_read_search"] if os.geteuid() == 0 else []
 
+# A display that prints its pid, and ends by itself if the test fails to end it.
+SLEEPER = "sh -c 'echo $$; exec sleep 30'"
+
 # Ends a script that hangs, and cleans up after it.
 signal.signal(signal.SIGALRM, lambda *_: sys.exit("the script took too long"))
 signal.alarm(120)
@@ -84,6 +87,12 @@ def start_script(text="sleep 50; exit $?"):
     script = start("sh", "-c", text, stdout=subprocess.DEVNULL, stderr=subprocess.DEVNULL)
     wait_until(lambda: child_of(script.pid))
     return script.pid, child_of(script.pid)
+
+
+def launch(command=SLEEPER):
+    """Returns a launcher that leads a session, and the pid that the display which it starts has printed."""
+    launcher = start("sh", "-c", f"{command}; exit 1", stdout=subprocess.PIPE, start_new_session=True)
+    return launcher, int(launcher.stdout.readline())
 
 
 def is_watching(watcher_pid, pid):

@@ -7,7 +7,7 @@ import time
 from pathlib import Path
 from subprocess import PIPE
 
-from harness import accounts, expect, require_kept_statuses, start, watch
+from harness import SLEEPER, accounts, expect, require_kept_statuses, start, watch
 from staged_proc import StagedProc
 
 require_kept_statuses()
@@ -62,7 +62,7 @@ display.kill()
 expect(accounts(watcher), "Cause: unknown.", "but it ran on afterward")
 
 # Its launcher got SIGKILL just before, which is no rival to the kill.
-launcher = start("sh", "-c", "sh -c 'echo $$; exec sleep 30'; exit 1", stdout=PIPE)
+launcher = start("sh", "-c", f"{SLEEPER}; exit 1", stdout=PIPE)
 pid = int(launcher.stdout.readline())
 Path(f"/proc/{pid}/oom_score_adj").write_text("300")
 watcher = watch(pid, "--every", "100ms")

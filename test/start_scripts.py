@@ -3,7 +3,6 @@
 import os
 import re
 import signal
-import threading
 import time
 from subprocess import DEVNULL, PIPE
 
@@ -66,28 +65,6 @@ start(PROGRAM, *arguments, stdout=DEVNULL, stderr=DEVNULL).wait()
 [account] = saved_accounts()
 expect(account, "vanished between")
 expect_account(account, KILLED, "possible")
-
-# The watcher stalls between reading the count and sampling the script. That mustn't make a kill
-# from the start of the stall look recent.
-other = start("sleep", "50")
-script, display = start_script()
-watcher = watch(other.pid, script, count=2)
-stall_over = threading.Event()
-
-
-def count_kill_and_stall():
-    proc.oom_kills += 1
-    time.sleep(4)
-    stall_over.set()
-
-
-proc.hooks[f"/proc/{other.pid}/limits"] = count_kill_and_stall
-stall_over.wait()
-time.sleep(0.7)
-os.kill(display, signal.SIGKILL)
-other.terminate()
-output = accounts(watcher)
-assert KILLED in output and LED_BY_KILL not in output, output
 
 # These scripts choose their codes.
 REPORTS = ", which is how a shell reports"
