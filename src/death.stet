@@ -50,8 +50,8 @@ pub fn Death.manner(self) -> Manner? { @end.status?.manner() }
 // Whether it exited as a script does when its command gets SIGKILL.
 pub fn Death.lost_its_command(self) -> Bool { @end.status == status.command_killed }
 
-// The longest that it may have lived after its last sample.
-pub fn Death.unseen_time(self) -> Duration { max(@end.noticed - @record.latest().at, 0s) }
+// How old its last sample was when its end was noticed. It may have lived that long afterward.
+pub fn Death.sample_age(self) -> Duration { max(@end.noticed - @record.latest().at, 0s) }
 
 // The latest that a kill in `oom_kills` can have come.
 pub fn Death.counted_by(self) -> MonotonicTime {

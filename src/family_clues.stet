@@ -47,7 +47,7 @@ fn tell(role: Str, relative: Relative, death: Death) -> (Timing, Text) {
   who = "its {role}, {relative.label},"
   match relative.fate {
     :running => (:apart, "{who} outlived it")
-    :ended_unseen => (:apart, "{who} had ended before we could follow it")
+    :already_ended => (:apart, "{who} had ended before we could follow it")
     :unknown => (:unclear, "{who} couldn't be followed")
     :lost_in_restart => (:unclear, "{who} can't be traced across the restart")
     :ended_in_break(end) =>

@@ -26,7 +26,7 @@ fn allow_for_age(death: Death, take clues: List<Clue>) -> List<Clue> {
     not standard.has_strong_clue(result)
   }
 
-  if death.unseen_time() <= stale_after { return clues }
+  if death.sample_age() <= stale_after { return clues }
   for edit clue in clues {
     clue.weight = match clue.weight {
       :strong_for | :weak_for => :weak_for
@@ -34,7 +34,7 @@ fn allow_for_age(death: Death, take clues: List<Clue>) -> List<Clue> {
     }
   }
 
-  clues + [weak_against("the last sample was {words.seconds(death.unseen_time())} old")]
+  clues + [weak_against("the last sample was {words.seconds(death.sample_age())} old")]
 }
 
 // Weakens the clues for an explanation as far as the watcher missed what they rest on.

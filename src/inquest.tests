@@ -55,8 +55,8 @@ fn end_at(time: Duration, order: Int, status: Status?) -> End {
   End { order, earliest: at(time), noticed: at(time), date: Moment.epoch(), status }
 }
 
-// The samples are a second apart, and the death comes `unseen` after the last.
-fn death_after(samples: [Sample], status: Status?, unseen: Duration = 0s) -> Death {
+// The samples are a second apart, and the death comes `age` after the last.
+fn death_after(samples: [Sample], status: Status?, age: Duration = 0s) -> Death {
   dated = List.filled_by(samples.size, i => {
     time = at(1s * (i + 1 - samples.size))
     Sample { ..samples[i], at: time, machine: Machine { ..samples[i].machine, read_at: time } }
@@ -69,7 +69,7 @@ fn death_after(samples: [Sample], status: Status?, unseen: Duration = 0s) -> Dea
     pid: 40,
     watch_id: WatchId(1),
     record,
-    end: end_at(unseen, 1, status),
+    end: end_at(age, 1, status),
     parent: none,
     leader: none,
     is_terminal_gone: false,
@@ -97,8 +97,8 @@ fn holding(memory: Size, available: Size = 600 * mib, oom_adjustment: Int = 0) -
   sample
 }
 
-fn with_kill(samples: [Sample], status: Status?, unseen: Duration = 0s) -> Text {
-  blamed(Death { ..death_after(samples, status, unseen), oom_kills: 1 })
+fn with_kill(samples: [Sample], status: Status?, age: Duration = 0s) -> Text {
+  blamed(Death { ..death_after(samples, status, age), oom_kills: 1 })
 }
 
 test "a victim holds a tenth of the machine's memory, allowing for its adjustment" {
@@ -154,7 +154,7 @@ test "use has to be rising, and reach 99% of a limit at twice its latest pace" {
     ([9999, 9000, 9999], "unknown"),
   )
   samples = amounts.map(amount => using(amount, resource))
-  expect blamed(death_after(samples, none, unseen: 1s)) == expected
+  expect blamed(death_after(samples, none, age: 1s)) == expected
 }
 
 fn counted(cpu: Duration?, threads: Size = 1, limit: u64 = 120) -> Sample {
@@ -165,8 +165,8 @@ fn counted(cpu: Duration?, threads: Size = 1, limit: u64 = 120) -> Sample {
   sample
 }
 
-fn computing(times: [Duration], unseen: Duration, threads: Size = 1, limit: u64 = 120) -> Text {
-  blamed(death_after(times.map(cpu => counted(cpu, threads, limit)), sigkill, unseen))
+fn computing(times: [Duration], age: Duration, threads: Size = 1, limit: u64 = 120) -> Text {
+  blamed(death_after(times.map(cpu => counted(cpu, threads, limit)), sigkill, age))
 }
 
 test "processor time has to come within 0.04 s of its limit, at a pace that it could keep" {
@@ -207,12 +207,12 @@ test "a clue says whose count it gives, if the table of last moments has another
 }
 
 test "a pace is forecast for at most twice the time that it was measured over" {
-  unseen = each(2s, 2001ms, 30s)
+  age = each(2s, 2001ms, 30s)
   (resource, limit) = each(("descriptors", "descriptor_limit"), ("data", "memory_limit"))
   (start, is_enough) = each((0, true), (-1, false))
   samples = [using(9400 + start, resource), using(9500 + start, resource)]
-  expect blamed(death_after(samples, none, unseen)) == if is_enough { limit } else { "unknown" }
-  expect computing([119.46s + 10ms * start, 119.56s + 10ms * start], unseen)
+  expect blamed(death_after(samples, none, age)) == if is_enough { limit } else { "unknown" }
+  expect computing([119.46s + 10ms * start, 119.56s + 10ms * start], age)
     == if is_enough { "processor_limit" } else { "unknown" }
 }
 
@@ -222,13 +222,13 @@ test "a short processor limit has the same margin" {
 }
 
 test "evidence from the record is weak once it's over 30 seconds old" {
-  (unseen, is_strong) = each((30s, true), (30001ms, false))
+  (age, is_strong) = each((30s, true), (30001ms, false))
   causes = [
-    with_kill([holding(900 * mib)], sigkill, unseen),
-    computing([118s, 119s], unseen),
-    blamed(death_after([using(9000, "data"), using(9999, "data")], none, unseen)),
-    blamed(death_after([using(9000, "descriptors"), using(9999, "descriptors")], none, unseen)),
-    blamed(Death { ..death_after([on_terminal()], none, unseen), leader: ended(20, unseen, 0) }),
+    with_kill([holding(900 * mib)], sigkill, age),
+    computing([118s, 119s], age),
+    blamed(death_after([using(9000, "data"), using(9999, "data")], none, age)),
+    blamed(death_after([using(9000, "descriptors"), using(9999, "descriptors")], none, age)),
+    blamed(Death { ..death_after([on_terminal()], none, age), leader: ended(20, age, 0) }),
   ]
 
   strong = ["out_of_memory", "processor_limit", "memory_limit", "descriptor_limit", "lost_session"]
@@ -511,14 +511,14 @@ test "a terminal that may have gone during a break is only a hint" {
 }
 
 // A script whose samples showed these counts of kills. The count was `oom_kills` at its end.
-fn script_after(counts: [Size?], oom_kills: Size?, unseen: Duration = 0s) -> Death {
+fn script_after(counts: [Size?], oom_kills: Size?, age: Duration = 0s) -> Death {
   samples = counts.map(count => {
     var sample = quiet()
     sample.machine.oom_kills = count
     sample
   })
 
-  Death { ..death_after(samples, :exited(137), unseen), oom_kills }
+  Death { ..death_after(samples, :exited(137), age), oom_kills }
 }
 
 // Returns what a script's account makes of an out-of-memory kill.
@@ -532,9 +532,9 @@ fn kill_standing(script: Death) -> Text {
 }
 
 test "a script's kill is strong if a sample from its last 3 seconds lacks it" {
-  (unseen, standing) =
+  (age, standing) =
     each((0s, "well supported"), (1ms, "possible"), (999ms, "possible"), (1s, "unlikely"))
-  expect kill_standing(script_after([7, 7, 8, 8, 8], 8, unseen)) == standing
+  expect kill_standing(script_after([7, 7, 8, 8, 8], 8, age)) == standing
   expect kill_standing(script_after([7], 8, 3s)) == "well supported"
   expect kill_standing(script_after([7], 8, each(3001ms, 1m))) == "possible"
 }

@@ -23,7 +23,7 @@ const visible_drift = 100ms
 
 // How much more it may have used in this time, going at up to twice its latest pace. A pace says
 // little about a time that's much longer than the one that it was measured over.
-fn unseen_growth(death: Death, time: Duration, used: fn(Sample) -> Int?) -> i128? {
+fn forecast_growth(death: Death, time: Duration, used: fn(Sample) -> Int?) -> i128? {
   (previous, latest) = (try death.record.previous(), death.record.latest())
   span = (latest.at - previous.at).micros()
   if span <= 0 { return none }
@@ -79,7 +79,7 @@ fn would_reach(limit: u64, death: Death, counted: Duration, time: Duration) -> B
   claim result == standard.would_count_to(death, limit, counted, time.micros())
 
   needed = cpu_left(limit, counted)
-  growth = unseen_growth(death, time, sample => sample.counted_cpu?.micros()) else 0
+  growth = forecast_growth(death, time, sample => sample.counted_cpu?.micros()) else 0
   growth >= needed and i128(death.record.latest().stat.threads) * time.micros() >= needed
 }
 
@@ -100,7 +100,7 @@ pub fn processor(death: Death) -> List<Clue> {
   var usage = "it had used {words.seconds(counted)} of the {limit} s allowed"
   if (counted - latest.stat.cpu).abs() > visible_drift { usage.add(", by the kernel's own count") }
 
-  if i128(latest.stat.threads) * death.unseen_time().micros() < cpu_left(limit, counted) {
+  if i128(latest.stat.threads) * death.sample_age().micros() < cpu_left(limit, counted) {
     return [strong_against("{usage}, and had no time to use the rest")]
   }
 
@@ -121,7 +121,7 @@ fn percent_of(limit: u64, percent: Int) -> i128 { (i128(limit) * percent + 99) /
 // only strong if it was climbing toward it.
 fn climb_toward(limit: u64, death: Death, usage: Str, used: fn(Sample) -> Int?) -> Clue {
   last = used(death.record.latest()) else panic("the caller has read this amount")
-  forecast = (unseen_growth(death, death.working_time(), used) else 0) + last
+  forecast = (forecast_growth(death, death.working_time(), used) else 0) + last
   if has_grown(death, used) and forecast >= percent_of(limit, reached_percent) {
     strong_for("{usage}, and had been using more and more")
   } else if last >= percent_of(limit, near_percent) {

@@ -8,7 +8,7 @@ import ./words
 pub type Fate =
   | running
   | ended(End)
-  | ended_unseen         // It had ended before we could follow it.
+  | already_ended        // It had ended before we could follow it.
   | ended_in_break(End)  // It was found gone when the watch resumed.
   | lost_in_restart      // It was last seen running, before the machine restarted.
   | unknown
@@ -16,7 +16,7 @@ pub type Fate =
 pub fn Fate.end(self) -> End? {
   match self {
     :ended(end) | :ended_in_break(end) => end
-    :running | :ended_unseen | :lost_in_restart | :unknown => none
+    :running | :already_ended | :lost_in_restart | :unknown => none
   }
 }
 
@@ -45,7 +45,7 @@ pub fn follow(edit tracker: Tracker, pid: Pid) -> FollowedRelative {
   FollowedRelative {
     pid,
     label,
-    link: if id is some(found) { :followed(found) } else { :known(:ended_unseen) },
+    link: if id is some(found) { :followed(found) } else { :known(:already_ended) },
     has_threads,
   }
 }

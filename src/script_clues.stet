@@ -51,7 +51,7 @@ pub fn suspect(death: Death) -> Suspect? {
 
   // A watcher that was held up may have counted a kill that came after the end.
   is_prompt = death.counted_by() - death.end.earliest <= longest_delay
-  if is_prompt and death.unseen_time() <= time_to_exit {
+  if is_prompt and death.sample_age() <= time_to_exit {
     if death.resumption is some(resumed) { rise.note(resumed.oom_kills, follows_break: true) }
     rise.note(death.oom_kills, follows_break: false)
   }

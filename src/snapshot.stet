@@ -315,10 +315,12 @@ fn Origin.load_end(self, saved: SavedEnd) -> End {
 type SavedFate =
   | running
   | ended(SavedEnd)
-  | ended_unseen
+  | already_ended
   | ended_in_break(SavedEnd)
   | lost_in_restart
   | unknown
+
+SavedFate is Bytes { already_ended as "ended_unseen" }
 
 data SavedRelative {
   pid: Pid,
@@ -333,7 +335,7 @@ fn Origin.save_relative(self, known: Relative?) -> SavedRelative? {
   fate: SavedFate = match relative.fate {
     :running => :running
     :ended(end) => :ended(@save_end(end))
-    :ended_unseen => :ended_unseen
+    :already_ended => :already_ended
     :ended_in_break(end) => :ended_in_break(@save_end(end))
     :lost_in_restart => :lost_in_restart
     :unknown => :unknown
@@ -353,7 +355,7 @@ fn Origin.load_relative(self, known: SavedRelative?) -> Relative? {
   fate: Fate = match saved.fate {
     :running => :running
     :ended(end) => :ended(@load_end(end))
-    :ended_unseen => :ended_unseen
+    :already_ended => :already_ended
     :ended_in_break(end) => :ended_in_break(@load_end(end))
     :lost_in_restart => :lost_in_restart
     :unknown => :unknown

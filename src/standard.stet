@@ -153,8 +153,8 @@ pub spec fn ran_out_of_memory_allowed(death: Death) -> Bool {
 pub spec fn may_have_counted_to(death: Death, limit: u64?, margin: Int) -> Bool {
   seconds = limit else return false
   counted = last(death).counted_cpu else return true
-  unseen = max((death.end.noticed - last(death).at).micros(), 0)
-  counted.micros() + last(death).stat.threads * unseen + margin >= Int(seconds) * 1_000_000
+  age = max((death.end.noticed - last(death).at).micros(), 0)
+  counted.micros() + last(death).stat.threads * age + margin >= Int(seconds) * 1_000_000
 }
 
 pub spec fn fatal_cpu_limit(death: Death) -> u64? {
