@@ -1,10 +1,9 @@
 // What the watcher has learned of a process since its last sample.
+import ./kill_history { KillHistory }
 
 // An out-of-memory victim usually ends within this time. A large one can take longer, but if it
 // can't be read, nothing tells it from a bystander.
 const time_to_die = 1s
-
-data Count { kills: Size, seen_at: MonotonicTime }
 
 // When it was first seen to be dying, and the machine's count of kills just after that.
 pub data Dying { seen_at: MonotonicTime, oom_kills: Size? }
@@ -18,23 +17,23 @@ pub data LateCount { counted_cpu: Duration, since_sample: Duration } where since
 pub type Gap {
   pub readonly resumption: Resumption? = none,
   pub readonly dying: Dying? = none,
-  pub readonly kills_outlived: Size = 0,  // It ran on after the machine's count had reached this.
   pub late_count: LateCount? = none,
-  recent_counts: List<Count> = [],
+  kills: KillHistory = KillHistory.new(),  // those that were counted while it couldn't be read
 }
 
 pub fn Gap.new() -> Gap { Gap {} }
 
 // Carries on from what an earlier run had learned.
 pub fn Gap.resume(resumption: Resumption, dying: Dying?, kills_outlived: Size) -> Gap {
-  Gap { resumption, dying, kills_outlived }
+  Gap { resumption, dying, kills: KillHistory.new(kills_outlived) }
 }
 
+// It ran on after the machine's count had reached this.
+pub fn Gap.kills_outlived(self) -> Size { @kills.old_kills }
+
 // Notes the machine's count of out-of-memory kills, at a time when the process couldn't be read.
-pub fn Gap.note_unreadable(edit self, kills: Size, now: MonotonicTime) {
-  if @dying is none and kills > (@recent_counts.last()?.kills else @kills_outlived) {
-    @recent_counts.push(Count { kills, seen_at: now })
-  }
+pub fn Gap.note_unreadable(edit self, kills: Size?, now: MonotonicTime) {
+  if @dying is none { @kills.note(kills, now) }
 }
 
 // Nothing that happens after the first call can have caused the death.
@@ -44,7 +43,5 @@ pub fn Gap.note_dying(edit self, take dying: Dying) {
 
 // Notes that the kernel had reported no end by this time.
 pub fn Gap.note_running(edit self, at: MonotonicTime) {
-  while @recent_counts.first() is some(count) and at - count.seen_at > time_to_die {
-    @kills_outlived = @recent_counts.remove(0).kills
-  }
+  @kills.advance_to(at, age => age > time_to_die)
 }

@@ -1,3 +1,5 @@
+import ./kill_history { recent_size }
+
 fn at(time: Duration) -> MonotonicTime { MonotonicTime.distant_past() + time }
 
 test "each kill is outlived a second after it was first seen" {
@@ -8,7 +10,7 @@ test "each kill is outlived a second after it was first seen" {
 
   outlived = [1000ms, 1001ms, 1800ms, 1801ms].map(time => {
     gap.note_running(at(time))
-    gap.kills_outlived
+    gap.kills_outlived()
   })
 
   expect outlived == [0, 4, 4, 6]
@@ -19,10 +21,10 @@ test "a long gap keeps only the counts of its last second" {
   for kills in 1..=1000 {
     gap.note_unreadable(kills, at(100ms * kills))
     gap.note_running(at(100ms * kills))
-    expect gap.recent_counts.size <= 11
+    expect recent_size(gap.kills) <= 11
   }
 
-  expect gap.kills_outlived == 989
+  expect gap.kills_outlived() == 989
 }
 
 test "a process that's dying outlives no more kills, and its dying isn't dated again" {
@@ -32,5 +34,5 @@ test "a process that's dying outlives no more kills, and its dying isn't dated a
   gap.note_dying(Dying { seen_at: at(1s), oom_kills: 2 })
   gap.note_unreadable(2, at(2s))
   gap.note_running(at(9s))
-  expect gap.dying == first and gap.kills_outlived == 0
+  expect gap.dying == first and gap.kills_outlived() == 0
 }

@@ -1,12 +1,10 @@
-// Knows which out-of-memory kills are too old to explain a script's exit. The script's own record
-// may not show that, if it's short or the script couldn't be read.
-import ./script_clues { time_to_exit }
+// Follows the machine's count of out-of-memory kills, to know which of them are old.
 
 data Count { kills: Size, seen_at: MonotonicTime }
 
-pub type KillHistory { pub readonly old_kills: Size = 0, recent_counts: List<Count> = [] }
+pub type KillHistory { pub readonly old_kills: Size, recent_counts: List<Count> = [] }
 
-pub fn KillHistory.new() -> KillHistory { KillHistory {} }
+pub fn KillHistory.new(old_kills: Size = 0) -> KillHistory { KillHistory { old_kills } }
 
 // Notes the machine's count, which has just been read.
 pub fn KillHistory.note(edit self, count: Size?, now: MonotonicTime) {
@@ -15,9 +13,9 @@ pub fn KillHistory.note(edit self, count: Size?, now: MonotonicTime) {
   }
 }
 
-// Brings `old_kills` up to date, for the scripts that were still running at this time.
-pub fn KillHistory.advance_to(edit self, time: MonotonicTime) {
-  while @recent_counts.first() is some(count) and time - count.seen_at >= time_to_exit {
+// Brings `old_kills` up to this time. `is_old` is given how long ago a kill was first seen.
+pub fn KillHistory.advance_to(edit self, time: MonotonicTime, is_old: fn(Duration) -> Bool) {
+  while @recent_counts.first() is some(count) and is_old(time - count.seen_at) {
     @old_kills = @recent_counts.remove(0).kills
   }
 }

@@ -8,6 +8,9 @@ import ./verdicts { Clue, strong_against, strong_for, weak_against, weak_for }
 // A command takes a while to die, and its script may tidy up afterward.
 pub const time_to_exit = 3s
 
+// Whether a kill that was first seen this long ago is too old to explain a later exit.
+pub fn is_old_kill(age: Duration) -> Bool { age >= time_to_exit }
+
 // Follows the machine's count of kills through readings that are given to it in order.
 type Rise {
   start: Size? = none,         // the first count since the latest break

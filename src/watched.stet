@@ -122,7 +122,7 @@ pub fn Watched.sample(edit self, edit tracker: Tracker, machine: Machine) {
     }
     :unreadable(reason) => {
       @unreadable_because = reason
-      if machine.oom_kills is some(kills) { @gap.note_unreadable(kills, Clock.monotonic()) }
+      @gap.note_unreadable(machine.oom_kills, Clock.monotonic())
     }
   }
 }
@@ -200,7 +200,7 @@ pub fn Watched.death(self, tracker: Tracker) -> Death? {
     is_terminal_gone: @is_terminal_gone,
     dying_since: @gap.dying?.seen_at,
     oom_kills: if @gap.dying is some(dying) { dying.oom_kills } else { @oom_kills_at_end },
-    kills_outlived: @gap.kills_outlived,
+    kills_outlived: @gap.kills_outlived(),
     old_kills: @old_kills_at_end,
     look_delay: @look_delay,
     resumption: @gap.resumption,
@@ -217,7 +217,7 @@ pub fn Watched.suspect(self, tracker: Tracker, machine: Machine) -> Suspect? {
   oom_clues.suspect(
     @identity.pid,
     @record.latest(),
-    @gap.kills_outlived,
+    @gap.kills_outlived(),
     @gap.dying?.oom_kills else machine.oom_kills,
     has_sigkill: true,
   )
@@ -231,7 +231,7 @@ pub fn Watched.living(self, tracker: Tracker) -> Living {
     record: @record,
     sampled_on: @sampled_on,
     dying: @gap.dying,
-    kills_outlived: @gap.kills_outlived,
+    kills_outlived: @gap.kills_outlived(),
     parent: @parent?.current(tracker),
     former_parent: @former_parent?.current(tracker),
     leader: @leader?.current(tracker),

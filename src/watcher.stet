@@ -11,6 +11,7 @@ import ./outbox { Outbox }
 import ./probe
 import ./proc_text { Pid }
 import ./record { Capacity }
+import ./script_clues
 import ./snapshot { Snapshot }
 import ./tracker { Tracker, settling_time }
 import ./watched { Living, Watched }
@@ -36,7 +37,7 @@ pub type Watcher {
   next_sample: MonotonicTime,
   oom_kills: Size?,
   counted_at: MonotonicTime,
-  history: KillHistory,
+  history: KillHistory,  // A script's own record may be too short to show which kills are old.
   announcements: List<Text> = [],
   last_complaints: Set<Text> = Set(),
 }
@@ -194,7 +195,7 @@ pub fn Watcher.has_work(self) -> Bool {
 // Takes the samples that are due, and then waits a short while for a process to end.
 pub fn Watcher.step(edit self) {
   if Clock.monotonic() >= @next_sample or @has_new_kill() { @sample_all() }
-  @history.advance_to(@tracker.heard_at)
+  @history.advance_to(@tracker.heard_at, script_clues.is_old_kill)
   heard = (@tracker.ends_seen, @tracker.statuses_captured)
   @tracker.wait((@next_sample - Clock.monotonic()).clamp(0s, longest_step))
 
