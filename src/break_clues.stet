@@ -76,7 +76,7 @@ fn was_rise_missed(death: Death, used: fn(Sample) -> Int?) -> Bool {
 
 // Its terminal may have gone during a break that ended just before the death.
 fn was_hangup_missed(death: Death) -> Bool {
-  if death.resumption is not none and death.is_terminal_gone { return true }
+  if death.resumption is not none and death.last_look.is_terminal_gone { return true }
   samples = death.record.samples
   for at in 1..samples.size {
     is_lost = samples[at - 1].stat.terminal is not none and samples[at].stat.terminal is none

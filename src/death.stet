@@ -1,5 +1,5 @@
 // All that's known about one death.
-import ./gap { LateCount, Resumption }
+import ./gap { Dying, LateCount, Resumption }
 import ./proc_text { Pid }
 import ./record { Record }
 import ./relatives { Relative }
@@ -26,19 +26,24 @@ pub data Restart { booted: Moment, stopped: Moment? }
 // last sample.
 pub data Unseen { found: Moment, restart: Restart? }
 
+// What the watcher read once it knew of the end. By default, nothing was read.
+pub data LastLook {
+  oom_kills: Size? = none,         // the machine's count
+  old_kills: Size = 0,             // the count had reached this 3 seconds before the end
+  is_terminal_gone: Bool = false,  // its pseudo-terminal closed after the last sample
+  delay: Delay = 0s,               // from noticing the end to having read that count and terminal
+}
+
 pub data Death {
   pid: Pid,
   watch_id: WatchId,
   record: Record,
   end: End,
   parent: Relative?,
-  leader: Relative?,               // none if it led its own session
-  is_terminal_gone: Bool,          // its pseudo-terminal closed after the last sample
-  dying_since: MonotonicTime?,     // when it was first seen to be dying, if it was
-  oom_kills: Size?,                // the machine's count just after it was seen to be dead or dying
+  leader: Relative?,  // none if it led its own session
+  dying: Dying?,      // if it was seen to be dying before its end
+  last_look: LastLook,
   kills_outlived: Size,            // it ran on, unreadable, after the count had reached this
-  old_kills: Size = 0,             // the count had reached this 3 seconds before its end
-  look_delay: Delay = 0s,          // from noticing its end to having read that count and terminal
   resumption: Resumption? = none,  // if there was a break in the watch after its last sample
   late_count: LateCount? = none,   // the latest, if it had a processor limit
   unseen: Unseen? = none,
@@ -53,15 +58,20 @@ pub fn Death.lost_its_command(self) -> Bool { @end.status == status.command_kill
 // How old its last sample was when its end was noticed. It may have lived that long afterward.
 pub fn Death.sample_age(self) -> Duration { max(@end.noticed - @record.latest().at, 0s) }
 
-// The latest that a kill in `oom_kills` can have come.
+// The machine's count just after it was first seen to be dying or dead. No later kill was its own.
+pub fn Death.kills_after(self) -> Size? {
+  if @dying is some(dying) { dying.oom_kills } else { @last_look.oom_kills }
+}
+
+// The latest that a kill in that count can have come.
 pub fn Death.counted_by(self) -> MonotonicTime {
-  if @dying_since is none { @end.noticed + @look_delay } else { @end.noticed }
+  if @dying is none { @end.noticed + @last_look.delay } else { @end.noticed }
 }
 
 // How long it can be taken to have gone on working after its last sample. That leaves out the time
 // that it took to die, and any time in which a stalled watcher would have missed its end.
 pub fn Death.working_time(self) -> Duration {
-  stopped = min(@dying_since else @end.noticed, min(@end.noticed, @end.earliest + longest_delay))
+  stopped = min(@dying?.seen_at else @end.noticed, min(@end.noticed, @end.earliest + longest_delay))
   max(stopped - @record.latest().at, 0s)
 }
 

@@ -56,7 +56,7 @@ fn tell(role: Str, relative: Relative, death: Death) -> (Timing, Text) {
       (rough_timing(end, own), "{who} ended at {words.date(end.date)} ({status_text(end)})")
     :ended(end) => {
       var order = timing(end, own)
-      if order == :just_before and death.dying_since is some(since) and since <= end.noticed {
+      if order == :just_before and death.dying?.seen_at is some(since) and since <= end.noticed {
         order = :while_dying
       }
 
@@ -65,9 +65,9 @@ fn tell(role: Str, relative: Relative, death: Death) -> (Timing, Text) {
       when = match order {
         :just_before => "just before it"
         :just_after if may_have_led(relative, end, own.noticed) => same_time
-        :while_dying if death.dying_since is some(since) and may_have_led(relative, end, since) =>
-          same_time
-        :while_dying if death.dying_since is some(since) and since <= end.earliest =>
+        :while_dying
+          if death.dying?.seen_at is some(since) and may_have_led(relative, end, since) => same_time
+        :while_dying if death.dying?.seen_at is some(since) and since <= end.earliest =>
           "when it was already dying"
         :while_dying => "when it may already have been dying"
         :just_after => "just after it, perhaps as a result"
@@ -119,8 +119,8 @@ type TerminalFate =
 fn terminal_fate(death: Death) -> TerminalFate {
   latest = death.record.latest().stat
   if latest.terminal is some(terminal) {
-    if not death.is_terminal_gone { return :kept(terminal) }
-    if death.end.noticed + death.look_delay - death.record.latest().at > close_in_time {
+    if not death.last_look.is_terminal_gone { return :kept(terminal) }
+    if death.end.noticed + death.last_look.delay - death.record.latest().at > close_in_time {
       return :closed_sometime(terminal)
     }
 

@@ -131,8 +131,8 @@ pub fn hold(death: Death, edit ledger: Ledger, others: [Suspect]) -> Inquest {
   }
 
   // Nor after a parent that may still have been running when the process was already dying.
-  claim if result.verdict == :likely(:dying_parent) and death.dying_since is some(since) {
-    death.parent?.fate is some(:ended(end)) and end.noticed < since
+  claim if result.verdict == :likely(:dying_parent) and death.dying is some(dying) {
+    death.parent?.fate is some(:ended(end)) and end.noticed < dying.seen_at
   }
 
   // Nor after a leak, when the process was last seen with under a sixth of what it was allowed.

@@ -1,7 +1,7 @@
 // Tries each line between strong and weak evidence from both sides. The numbers are NOTES.md's.
 import ./account
-import ./death { Restart, Unseen, WatchId }
-import ./gap { LateCount, Resumption }
+import ./death { LastLook, Restart, Unseen, WatchId }
+import ./gap { Dying, LateCount, Resumption }
 import ./probe { Machine, Sample }
 import ./proc_text { Limits, MachineMemory, Stat, Terminal, Usage }
 import ./record { Record }
@@ -72,12 +72,23 @@ fn death_after(samples: [Sample], status: Status?, age: Duration = 0s) -> Death 
     end: end_at(age, 1, status),
     parent: none,
     leader: none,
-    is_terminal_gone: false,
-    dying_since: none,
-    oom_kills: 0,
+    dying: none,
+    last_look: LastLook { oom_kills: 0 },
     kills_outlived: 0,
   }
 }
+
+fn counting(take death: Death, oom_kills: Size?) -> Death {
+  death.last_look.oom_kills = oom_kills
+  death
+}
+
+fn closing_terminal(take death: Death) -> Death {
+  death.last_look.is_terminal_gone = true
+  death
+}
+
+fn dying_at(time: Duration, oom_kills: Size = 0) -> Dying { Dying { seen_at: at(time), oom_kills } }
 
 // Returns the name of the explanation that's blamed.
 fn blamed(death: Death) -> Text {
@@ -98,7 +109,7 @@ fn holding(memory: Size, available: Size = 600 * mib, oom_adjustment: Int = 0) -
 }
 
 fn with_kill(samples: [Sample], status: Status?, age: Duration = 0s) -> Text {
-  blamed(Death { ..death_after(samples, status, age), oom_kills: 1 })
+  blamed(counting(death_after(samples, status, age), 1))
 }
 
 test "a victim holds a tenth of the machine's memory, allowing for its adjustment" {
@@ -239,11 +250,12 @@ test "evidence from the record is weak once it's over 30 seconds old" {
 
 test "the counts on either side of a death have to be read within 30 seconds" {
   (look_delay, cause) = each((29s, "out_of_memory"), (29001ms, "unknown"))
-  victim = Death { ..death_after([holding(900 * mib)], sigkill, 1s), oom_kills: 1, look_delay }
+  var victim = counting(death_after([holding(900 * mib)], sigkill, 1s), 1)
+  victim.last_look.delay = look_delay
   expect blamed(victim) == cause
 
   // This count was read before the stall.
-  expect blamed(Death { ..victim, dying_since: at(500ms) }) == "out_of_memory"
+  expect blamed(Death { ..victim, dying: dying_at(500ms, oom_kills: 1) }) == "out_of_memory"
 }
 
 // A relative with an order of 0 ends before the display, and with 2 after it.
@@ -263,7 +275,7 @@ test "a relative has to be known to have ended before the process was seen dying
     each((-1300ms, false), (-1200ms, false), (-1100ms, false), (-1s, false), (-999ms, true))
   end = End { ..end_at(-1s, 0, none), earliest: at(-1200ms) }
   relative = Relative { pid: 30, label: "relative", fate: :ended(end) }
-  display = Death { ..death_after([on_terminal()], none), dying_since: at(seen_dying) }
+  display = Death { ..death_after([on_terminal()], none), dying: dying_at(seen_dying) }
   expect blamed(Death { ..display, parent: relative })
     == if is_strong { "dying_parent" } else { "unknown" }
   expect blamed(Death { ..display, leader: relative })
@@ -281,7 +293,7 @@ test "a relative with threads may have gone first, if it's seen to end up to a s
   plain = ended(30, time, order)
   relative = Relative { ..plain, has_threads: true }
   var display = death_after([on_terminal()], each(sighup, sigkill))
-  display.dying_since = dying_since.map(since => at(since))
+  display.dying = dying_since.map(since => dying_at(since))
   threaded = Death { ..display, parent: relative, leader: relative }
   expect account_of(threaded).count("relative, ended {when} (status not captured)") == 2
   expect weights(threaded) == weights(Death { ..display, parent: plain, leader: plain })
@@ -313,7 +325,7 @@ test "a parent that the same signal killed is weak evidence, and within 3 second
   was_dying: Bool,
 ) {
   var display = death_after([quiet()], :killed(signal, display_dumped))
-  if was_dying { display.dying_since = at(-10s) }
+  if was_dying { display.dying = dying_at(-10s) }
   (time, order) = each((-3001ms, 0), (-3s, 0), (0s, 0), (0s, 2), (3s, 2), (3001ms, 2))
   finding = parent_finding(display, end_at(time, order, :killed(signal, parent_dumped)))
   expect not finding.has(:strong_for)
@@ -345,7 +357,7 @@ test "a terminal has to have been there at most 3 seconds before" {
   (late, expected) = each((0s, "lost_session"), (1ms, "unknown"))
   expect blamed(death_after([on_terminal(), quiet()], none, 2s + late)) == expected
   hung_up = death_after([on_terminal()], sighup, 3s + late)
-  expect blamed(Death { ..hung_up, is_terminal_gone: true }) == expected
+  expect blamed(closing_terminal(hung_up)) == expected
 }
 
 test "a process that starts a new session hasn't lost its terminal" {
@@ -416,14 +428,14 @@ test "the status of an unseen death counts as any other does" {
 
 test "an unseen death takes no kill, and one that's been taken doesn't count for it" {
   victim = [holding(10 * mib), holding(900 * mib)]
-  unseen = Death { ..unseen_after(victim, each(none, sigkill)), oom_kills: 1 }
+  unseen = counting(unseen_after(victim, each(none, sigkill)), 1)
   var ledger = Ledger.new()
   first = hold(unseen, edit ledger, [])
   expect first.verdict == :unknown and ledger == Ledger.new()
   expect account.write(first)
     .contains("Out-of-memory kill: possible\n  for: the machine counted a kill meanwhile\n")
 
-  seen = Death { ..death_after(victim, sigkill), oom_kills: 1 }
+  seen = counting(death_after(victim, sigkill), 1)
   expect hold(seen, edit ledger, []).verdict == :likely(:out_of_memory)
   expect hold(unseen, edit ledger, []).share == :all_used
 }
@@ -496,7 +508,7 @@ test "growth during a break doesn't make a victim, but growth on either side of 
 test "a kill is strong only if it was counted after the watch resumed" {
   (oom_kills, is_strong) = each<(Size?, Bool)>((0, true), (1, false), (none, false))
   var death = death_after([holding(900 * mib)], sigkill)
-  death.oom_kills = 1
+  death.last_look.oom_kills = 1
   death.resumption = Resumption { oom_kills }
   expect blamed(death) == if is_strong { "out_of_memory" } else { "unknown" }
 }
@@ -506,7 +518,7 @@ test "a terminal that may have gone during a break is only a hint" {
   expect blamed(death_after(with_break(samples, 1), sighup)) == "lost_session"
   expect blamed(death_after(with_break(samples, 2), sighup)) == "unknown"
 
-  closed = Death { ..death_after([on_terminal()], sighup), is_terminal_gone: true }
+  closed = closing_terminal(death_after([on_terminal()], sighup))
   expect blamed(Death { ..closed, resumption: Resumption { oom_kills: 0 } }) == "unknown"
 }
 
@@ -518,7 +530,7 @@ fn script_after(counts: [Size?], oom_kills: Size?, age: Duration = 0s) -> Death 
     sample
   })
 
-  Death { ..death_after(samples, :exited(137), age), oom_kills }
+  counting(death_after(samples, :exited(137), age), oom_kills)
 }
 
 // Returns what a script's account makes of an out-of-memory kill.
@@ -560,7 +572,7 @@ test "a script's own memory and adjustment count for nothing" {
     ),
   )
   samples = [quiet(), holding(each(mib, 900 * mib), oom_adjustment: each(-1000, 0, 1000))]
-  expect account_of(Death { ..death_after(samples, :exited(137)), oom_kills })
+  expect account_of(counting(death_after(samples, :exited(137)), oom_kills))
     .contains("Out-of-memory kill: {clue}\nProcessor limit: ruled out")
 }
 
@@ -573,7 +585,12 @@ test "a kill that a stalled watcher counted may have come after the script's end
   (delay, standing) = each((1s, "well supported"), (1001ms, "possible"))
   is_sampled = each(false, true)
   var script = script_after([7, if is_sampled { 8 } else { 7 }], 8, 2s)
-  if each(false, true) { script.end.earliest = at(2s - delay) } else { script.look_delay = delay }
+  if each(false, true) {
+    script.end.earliest = at(2s - delay)
+  } else {
+    script.last_look.delay = delay
+  }
+
   expect kill_standing(script) == if is_sampled { "well supported" } else { standing }
 }
 

@@ -46,7 +46,7 @@ pub fn dead_suspect(death: Death) -> Suspect? {
     death.pid,
     death.record.latest(),
     death.kills_outlived,
-    death.oom_kills,
+    death.kills_after(),
     death.manner() == :sigkill,
   )
 }

@@ -56,7 +56,7 @@ pub fn suspect(death: Death) -> Suspect? {
   is_prompt = death.counted_by() - death.end.earliest <= longest_delay
   if is_prompt and death.sample_age() <= time_to_exit {
     if death.resumption is some(resumed) { rise.note(resumed.oom_kills, follows_break: true) }
-    rise.note(death.oom_kills, follows_break: false)
+    rise.note(death.kills_after(), follows_break: false)
   }
 
   (kills_before, kills_after) = try rise.span
@@ -87,10 +87,11 @@ pub fn kill_clue(death: Death, share: Share?) -> Clue {
 
 // No kill is known to be from the script's last 3 seconds, but one may be.
 fn undated_clue(death: Death) -> Clue {
-  old_kills = max(death.old_kills, death.record.kills_by(death.end.earliest - time_to_exit))
-  if (death.oom_kills else death.record.kills_by(death.end.noticed)) > old_kills {
+  old_kills =
+    max(death.last_look.old_kills, death.record.kills_by(death.end.earliest - time_to_exit))
+  if (death.kills_after() else death.record.kills_by(death.end.noticed)) > old_kills {
     weak_for("the machine counted a kill, but it wasn't seen to come in its last 3 seconds")
-  } else if death.oom_kills is none {
+  } else if death.kills_after() is none {
     weak_against("the machine's count of kills couldn't be read")
   } else {
     strong_against("the machine counted no kill in its last 3 seconds")

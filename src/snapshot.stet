@@ -1,6 +1,6 @@
 // All that the watcher knows at one moment, and the form in which that's saved.
 import bytes { Bytes }
-import ./death { Death, Delay, WatchId }
+import ./death { Death, Delay, LastLook, WatchId }
 import ./gap { Dying, LateCount, Resumption }
 import ./oom_ledger { Ledger, Suspect }
 import ./probe { Identity, Machine, OomAdjustment, Sample }
@@ -175,6 +175,8 @@ fn Origin.load_living(self, saved: SavedLiving) -> Living {
   }
 }
 
+// This keeps the layout that earlier versions saved. Of a death's two counts of kills, it only has
+// the one that's weighed.
 data SavedDeath {
   pid: Pid,
   watch_id: WatchId,
@@ -200,14 +202,14 @@ fn Origin.save_death(self, death: Death) -> SavedDeath {
     end: @save_end(death.end),
     parent: @save_relative(death.parent),
     leader: @save_relative(death.leader),
-    is_terminal_gone: death.is_terminal_gone,
-    dying_since: death.dying_since.map(since => since - @time),
-    oom_kills: death.oom_kills,
+    is_terminal_gone: death.last_look.is_terminal_gone,
+    dying_since: death.dying.map(dying => dying.seen_at - @time),
+    oom_kills: death.kills_after(),
     kills_outlived: death.kills_outlived,
     resumption: death.resumption,
-    old_kills: death.old_kills,
+    old_kills: death.last_look.old_kills,
     late_count: death.late_count,
-    look_delay: death.look_delay,
+    look_delay: death.last_look.delay,
   }
 }
 
@@ -219,14 +221,19 @@ fn Origin.load_death(self, saved: SavedDeath) -> Death {
     end: @load_end(saved.end),
     parent: @load_relative(saved.parent),
     leader: @load_relative(saved.leader),
-    is_terminal_gone: saved.is_terminal_gone,
-    dying_since: saved.dying_since.map(since => @time + since),
-    oom_kills: saved.oom_kills,
+    dying: saved.dying_since.map(since => Dying {
+      seen_at: @time + since,
+      oom_kills: saved.oom_kills,
+    }),
+    last_look: LastLook {
+      oom_kills: if saved.dying_since is none { saved.oom_kills } else { none },
+      old_kills: saved.old_kills,
+      is_terminal_gone: saved.is_terminal_gone,
+      delay: saved.look_delay,
+    },
     kills_outlived: saved.kills_outlived,
     resumption: saved.resumption,
-    old_kills: saved.old_kills,
     late_count: saved.late_count,
-    look_delay: saved.look_delay,
   }
 }
 

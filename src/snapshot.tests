@@ -8,8 +8,11 @@ test "a snapshot reads back as it was" (
   _ = ledger.share(Suspect { ..suspect, kills_before: 0, kills_outlived: 0, kills_after: 1 }, [])
 
   // An unseen death is judged as it's found, so it's never in a snapshot.
-  deaths: List<Death> = [Death { ..death, unseen: none }]
-  snapshot = Snapshot { living: [living], deaths, suspects: [suspect], ledger }
+  var seen = Death { ..death, unseen: none }
+
+  // If it was seen dying, the count from that time is the only one that's weighed, or saved.
+  if seen.dying is not none { seen.last_look.oom_kills = none }
+  snapshot = Snapshot { living: [living], deaths: [seen], suspects: [suspect], ledger }
   origin = Origin { time, order: 0 }
   encoded = bytes.encode(snapshot.saved(origin))
   expect bytes.try_decode<SavedSnapshot>(encoded)?.loaded(origin) == snapshot

@@ -33,20 +33,28 @@ pub spec fn looks_like_victim(death: Death) -> Bool {
   }
 }
 
+// The count after the death. That of a process that was seen dying is the one from that time.
+spec fn last_count(death: Death) -> Size? {
+  match death.dying {
+    some(dying) => dying.oom_kills
+    none => death.last_look.oom_kills
+  }
+}
+
 // The kill came after the last sample, and by the time of the death, and the process didn't run on.
 pub spec fn is_timely(death: Death, kill: Int) -> Bool {
   last(death).machine.oom_kills is some(before)
-    and death.oom_kills is some(after)
+    and last_count(death) is some(after)
     and before < kill <= after
     and kill > death.kills_outlived
 }
 
 // When the count after the death had been read. That of a dying process is read before its end.
 spec fn last_count_read(death: Death) -> MonotonicTime {
-  if death.dying_since is not none {
+  if death.dying is not none {
     death.end.noticed
   } else {
-    death.end.noticed + death.look_delay
+    death.end.noticed + death.last_look.delay
   }
 }
 
@@ -94,7 +102,7 @@ pub spec fn came_just_before(death: Death, kill: Int) -> Bool {
   is_prompt = last_count_read(death) - death.end.earliest <= 1s
   death.unseen is none
     and (came_between_samples
-      or (is_new_at_end and is_prompt and has_counted(death.oom_kills, kill)))
+      or (is_new_at_end and is_prompt and has_counted(last_count(death), kill)))
 }
 
 // The microseconds from its last sample until it died, was seen dying, or the watcher had stalled
@@ -103,8 +111,8 @@ spec fn time_at_work(death: Death) -> Int {
   since = last(death).at
   until_end =
     min((death.end.noticed - since).micros(), (death.end.earliest - since).micros() + 1_000_000)
-  dying = death.dying_since else return max(until_end, 0)
-  max(min(until_end, (dying - since).micros()), 0)
+  dying = death.dying else return max(until_end, 0)
+  max(min(until_end, (dying.seen_at - since).micros()), 0)
 }
 
 // Twice its latest pace would add what's needed in this many microseconds, and in at most twice the
@@ -216,7 +224,7 @@ spec fn ended_just_after(relative: Relative?, death: Death) -> Bool {
 pub spec fn is_seen_to_end_first(relative: Relative?, death: Death) -> Bool {
   relative?.fate is some(:ended(end))
     and end.order < death.end.order
-    and if death.dying_since is some(since) { end.noticed < since }
+    and if death.dying is some(dying) { end.noticed < dying.seen_at }
 }
 
 spec fn went_first(relative: Relative?, death: Death) -> Bool {
@@ -254,8 +262,8 @@ pub spec fn lost_its_session(death: Death) -> Bool {
   if just_lost_its_terminal(death) or (has_terminal and is_leader_first) { return true }
   if death.end.status is not some(:killed(1, _)) { return false }
 
-  has_just_closed =
-    death.is_terminal_gone and death.end.noticed + death.look_delay - last(death).at <= 3s
+  has_just_closed = death.last_look.is_terminal_gone
+    and death.end.noticed + death.last_look.delay - last(death).at <= 3s
   is_leader_close = ended_just_before(death.leader, death) or ended_just_after(death.leader, death)
   (has_terminal and (has_just_closed or is_leader_close))
     or (is_leader_first and death.leader?.pid != death.parent?.pid)

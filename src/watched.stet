@@ -1,6 +1,6 @@
 // One process under watch.
 import system
-import ./death { Death, Delay, Restart, Unseen, WatchId }
+import ./death { Death, LastLook, Restart, Unseen, WatchId }
 import ./exits { Exits }
 import ./gap { Dying, Gap, LateCount, Resumption }
 import ./messages
@@ -24,11 +24,7 @@ pub type Watched {
   parent: FollowedRelative? = none,
   former_parent: FollowedRelative? = none,
   leader: FollowedRelative? = none,
-  is_end_noted: Bool = false,
-  is_terminal_gone: Bool = false,
-  oom_kills_at_end: Size? = none,
-  old_kills_at_end: Size = 0,
-  look_delay: Delay = 0s,
+  last_look: LastLook? = none,
   unreadable_because: Text? = none,
   is_reported_unreadable: Bool = false,
 }
@@ -159,11 +155,11 @@ fn Watched.report_visibility(edit self) {
 
 // Looks at what the death has left behind. Only the first call counts, since that soon changes.
 pub fn Watched.note_end(edit self, end: End, old_kills: Size) {
-  if replace(edit @is_end_noted, true) { return }
-  @oom_kills_at_end = probe.oom_kills()
-  @old_kills_at_end = old_kills
-  @is_terminal_gone = has_terminal_closed(@record.latest())
-  @look_delay = Clock.monotonic() - end.noticed
+  if @last_look is not none { return }
+  oom_kills = probe.oom_kills()
+  is_terminal_gone = has_terminal_closed(@record.latest())
+  delay = Clock.monotonic() - end.noticed
+  @last_look = LastLook { oom_kills, old_kills, is_terminal_gone, delay }
 }
 
 fn has_terminal_closed(latest: Sample) -> Bool {
@@ -197,12 +193,9 @@ pub fn Watched.death(self, tracker: Tracker) -> Death? {
       @gap.dying?.seen_at,
     ),
     leader: @leader?.current(tracker),
-    is_terminal_gone: @is_terminal_gone,
-    dying_since: @gap.dying?.seen_at,
-    oom_kills: if @gap.dying is some(dying) { dying.oom_kills } else { @oom_kills_at_end },
+    dying: @gap.dying,
+    last_look: @last_look else LastLook {},
     kills_outlived: @gap.kills_outlived(),
-    old_kills: @old_kills_at_end,
-    look_delay: @look_delay,
     resumption: @gap.resumption,
     late_count: @gap.late_count,
   }
@@ -278,9 +271,8 @@ fn Living.unseen_death(self, end: End, restart: Restart?) -> Death {
     end: End { ..end, date: @sampled_on },
     parent: none,
     leader: none,
-    is_terminal_gone: false,
-    dying_since: @dying?.seen_at,
-    oom_kills: @dying?.oom_kills,
+    dying: @dying,
+    last_look: LastLook {},
     kills_outlived: @kills_outlived,
     unseen: Unseen { found: end.date, restart },
   }
@@ -298,8 +290,10 @@ pub fn Living.death_in_break(self, edit tracker: Tracker, end: End) -> Death {
       @dying?.seen_at,
     ),
     leader: @leader.map(relative => relative.after_break(edit tracker, latest.at)),
-    is_terminal_gone: has_terminal_closed(latest),
-    oom_kills: if @dying is some(dying) { dying.oom_kills } else { probe.oom_kills() },
+    last_look: LastLook {
+      is_terminal_gone: has_terminal_closed(latest),
+      oom_kills: probe.oom_kills(),
+    },
   }
 }
 

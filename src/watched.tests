@@ -40,7 +40,7 @@ test "a kill that comes between reading the machine and the process is still its
   show_machine(1)
   show(FakeProcess { pid: 40, has_sigkill_pending: true })
   process.sample(edit tracker, machine)
-  expect process.see_end(edit tracker).oom_kills == 1
+  expect process.see_end(edit tracker).kills_after() == 1
 }
 
 test "a kill or a closed terminal that follows the death isn't evidence" {
@@ -51,13 +51,14 @@ test "a kill or a closed terminal that follows the death isn't evidence" {
   show_machine(1)
   _ = Fs.files.swap_remove("/dev/pts/3")
   process.note_end(death.end, old_kills: 0)
-  expect process.death(tracker) is some(Death { oom_kills: some(0), is_terminal_gone: false, .. })
+  later = process.death(tracker) else panic("it has ended")
+  expect later.kills_after() == 0 and not later.last_look.is_terminal_gone
 }
 
 test "a terminal that was never in our /dev/pts isn't taken to have closed" {
   var tracker = Tracker.new()
   var process = start_watching(edit tracker, FakeProcess { pid: 40, pty: 3 })
-  expect not process.see_end(edit tracker).is_terminal_gone
+  expect not process.see_end(edit tracker).last_look.is_terminal_gone
 }
 
 test "an orphan's new parent is the one of interest only if it has ended too" {
