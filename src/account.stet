@@ -1,8 +1,9 @@
 // Writes the account of a death.
 import unicode
-import ./death { Death, longest_delay }
+import ./death { Death }
 import ./inquest { Inquest }
 import ./probe { Sample }
+import ./tracker { longest_delay }
 import ./verdicts { Explanation, Standing, Verdict, Weight }
 import ./words
 

@@ -1,10 +1,10 @@
 // Weighs what happened during a break in the watch, when the watcher wasn't running.
 import ./death { Death, Restart }
-import ./family_clues { close_in_time }
 import ./oom_clues
 import ./oom_ledger { Share }
 import ./probe { Sample }
 import ./standard
+import ./timing { close_in_time }
 import ./verdicts { Clue, Explanation, strong_against, strong_for, support }
 import ./words
 

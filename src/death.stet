@@ -4,11 +4,8 @@ import ./proc_text { Pid }
 import ./record { Record }
 import ./relatives { Relative }
 import ./status { Manner }
-import ./tracker { End }
+import ./tracker { End, longest_delay }
 import ./words
-
-// A watcher that takes longer than this to notice an end has been held up.
-pub const longest_delay = 1s
 
 // A sample that's older than this says little about the moment of death.
 pub const stale_after = 30s

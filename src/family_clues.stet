@@ -1,83 +1,55 @@
 // The evidence that a process went down with its parent or its session.
-import ./death { Death, longest_delay }
+import ./death { Death }
 import ./proc_text { Terminal }
 import ./relatives { Relative }
 import ./standard
+import ./timing { Sequence, Timing, close_in_time }
 import ./tracker { End }
 import ./verdicts { Clue, strong_against, strong_for, support, weak_against, weak_for }
 import ./words
 
-// Two ends that are this close may be connected. It allows for a short, orderly shutdown.
-pub const close_in_time = 3s
-
-// How long the rest of a relative's threads may take to end, once one of them has.
-const threads_lag = 1s
-
-// When a relative ended, compared with the dead process. If it may have ended after the process was
-// seen dying, that counts as `while_dying`. `unwatched` means that they may have ended close
-// together, but the watcher wasn't running for one of the ends.
-type Timing = just_before | while_dying | just_after | apart | unclear | unwatched
-
-fn timing(relative: End, own: End) -> Timing {
-  is_before = relative.order < own.order
-  (first, second) = if is_before { (relative, own) } else { (own, relative) }
-  if second.earliest - first.noticed > close_in_time { return :apart }
-  if second.noticed - first.earliest > close_in_time { return :unclear }
-  if is_before { :just_before } else { :just_after }
+fn timing_of(relative: Relative, death: Death) -> Timing {
+  match relative.fate {
+    :running | :already_ended => :apart
+    :unknown | :lost_in_restart => :unclear
+    :ended(end) if death.unseen is none =>
+      timing.seen(end, relative.has_threads, death.end, death.dying)
+    :ended(end) | :ended_in_break(end) => timing.across_break(end, death.end)
+  }
 }
 
-fn rough_timing(relative: End, own: End) -> Timing {
-  if own.earliest - relative.noticed > close_in_time { :apart } else { :unwatched }
+table sequence_text(sequence: Sequence) -> Str {
+  :perhaps_first       => "at about the same time, perhaps first"
+  :perhaps_while_dying => "when it may already have been dying"
+  :while_dying         => "when it was already dying"
+  :just_after          => "just after it, perhaps as a result"
 }
 
-// A child is signalled as the thread that started it ends, but the kernel only reports the end of
-// the last thread. So a relative that's seen to end just after this time may have begun to before
-// it.
-fn may_have_led(relative: Relative, end: End, time: MonotonicTime) -> Bool {
-  was_held_up = end.noticed - end.earliest > longest_delay
-  relative.has_threads
-    and (if was_held_up { end.earliest } else { end.noticed }) - time <= threads_lag
+fn timing_text(when: Timing, relative: End, own: End) -> Text {
+  side = if relative.order < own.order { "before" } else { "after" }
+  match when {
+    :just_before => "just before it"
+    :close(sequence) => sequence_text(sequence)
+    :apart => "{words.seconds((own.noticed - relative.noticed).abs())} {side} it"
+    :unclear | :unwatched => "{side} it, but it isn't clear how long {side}"
+  }
 }
 
 fn status_text(end: End) -> Text { end.status?.describe() else "status not captured" }
 
-// Returns when the relative ended, and a sentence that says so.
-fn tell(role: Str, relative: Relative, death: Death) -> (Timing, Text) {
-  own = death.end
-  who = "its {role}, {relative.label},"
-  match relative.fate {
-    :running => (:apart, "{who} outlived it")
-    :already_ended => (:apart, "{who} had ended before we could follow it")
-    :unknown => (:unclear, "{who} couldn't be followed")
-    :lost_in_restart => (:unclear, "{who} can't be traced across the restart")
-    :ended_in_break(end) =>
-      (rough_timing(end, own), "{who} ended while the watcher wasn't running ({status_text(end)})")
-    :ended(end) if death.unseen is not none =>
-      (rough_timing(end, own), "{who} ended at {words.date(end.date)} ({status_text(end)})")
-    :ended(end) => {
-      var order = timing(end, own)
-      if order == :just_before and death.dying?.seen_at is some(since) and since <= end.noticed {
-        order = :while_dying
-      }
-
-      side = if end.order < own.order { "before" } else { "after" }
-      same_time = "at about the same time, perhaps first"
-      when = match order {
-        :just_before => "just before it"
-        :just_after if may_have_led(relative, end, own.noticed) => same_time
-        :while_dying
-          if death.dying?.seen_at is some(since) and may_have_led(relative, end, since) => same_time
-        :while_dying if death.dying?.seen_at is some(since) and since <= end.earliest =>
-          "when it was already dying"
-        :while_dying => "when it may already have been dying"
-        :just_after => "just after it, perhaps as a result"
-        :apart => "{words.seconds((own.noticed - end.noticed).abs())} {side} it"
-        :unclear | :unwatched => "{side} it, but it isn't clear how long {side}"
-      }
-
-      (order, "{who} ended {when} ({status_text(end)})")
-    }
+fn describe(role: Str, relative: Relative, when: Timing, death: Death) -> Text {
+  fate = match relative.fate {
+    :running => "outlived it"
+    :already_ended => "had ended before we could follow it"
+    :unknown => "couldn't be followed"
+    :lost_in_restart => "can't be traced across the restart"
+    :ended(end) if death.unseen is none =>
+      "ended {timing_text(when, end, death.end)} ({status_text(end)})"
+    :ended(end) => "ended at {words.date(end.date)} ({status_text(end)})"
+    :ended_in_break(end) => "ended while the watcher wasn't running ({status_text(end)})"
   }
+
+  "its {role}, {relative.label}, {fate}"
 }
 
 pub fn parent(death: Death, is_session_lost: Bool) -> List<Clue> {
@@ -85,12 +57,13 @@ pub fn parent(death: Death, is_session_lost: Bool) -> List<Clue> {
     == (standard.lost_its_parent(death) and not is_session_lost)
 
   relative = death.parent else return [weak_against("it had no parent that we could see")]
-  (order, text) = tell("parent", relative, death)
+  when = timing_of(relative, death)
+  text = describe("parent", relative, when, death)
   is_signal_shared = is_killed_by_same_signal(relative, death)
-  clue = match order {
+  clue = match when {
     :apart => return [strong_against(text)]
     :unclear => weak_against(text)
-    :while_dying | :just_after | :unwatched => weak_for(text)
+    :close(_) | :unwatched => weak_for(text)
     :just_before if is_session_lost => weak_for("{text}, as the session was lost")
     :just_before => support(not is_signal_shared, text)
   }
@@ -160,13 +133,14 @@ fn terminal_clue(fate: TerminalFate, is_hangup: Bool) -> Clue {
 
 fn leader_clue(death: Death, leader: Relative, had_terminal: Bool) -> Clue {
   is_hangup = death.manner() == :hangup
-  (order, text) = tell("session leader", leader, death)
-  match order {
+  when = timing_of(leader, death)
+  text = describe("session leader", leader, when, death)
+  match when {
     // Without a terminal, the kernel sends no SIGHUP when a leader ends. A login manager may, but
     // so may a parent's death.
     :just_before => support(had_terminal or (is_hangup and death.parent?.pid != leader.pid), text)
     // A leader hangs up its terminal on the way out, so its jobs can finish dying before it does.
-    :while_dying | :just_after => support(had_terminal and is_hangup, text)
+    :close(_) => support(had_terminal and is_hangup, text)
     :unwatched => weak_for(text)
     :apart | :unclear => weak_against(text)
   }

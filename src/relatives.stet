@@ -1,7 +1,8 @@
 // Follows a watched process's parent or session leader, so that we know if it went first.
-import ./family_clues { close_in_time }
+import ./gap { Dying }
 import ./probe
 import ./proc_text { Pid, Stat }
+import ./timing
 import ./tracker { End, FollowId, Mark, Tracker }
 import ./words
 
@@ -91,13 +92,11 @@ pub fn parent_of_interest(
   take parent: Relative?,
   take former: Relative?,
   own: End,
-  dying_since: MonotonicTime?,
+  dying: Dying?,
 ) -> Relative? {
   if parent?.fate.end() is none { return former else parent }
-  is_parent_first = parent?.fate is some(:ended(end))
-    and end.order < own.order
-    and not (dying_since is some(since) and since <= end.noticed)
-  is_former_recent = former?.fate.end() is some(end) and own.earliest - end.noticed <= close_in_time
+  is_parent_first = parent?.fate is some(:ended(end)) and timing.ended_first(end, own, dying)
+  is_former_recent = former?.fate.end() is some(end) and not timing.is_long_before(end, own)
   if is_former_recent and not is_parent_first { former } else { parent }
 }
 

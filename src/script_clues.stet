@@ -1,8 +1,9 @@
 // The evidence that a script exited with 137 because the kernel had killed its command for memory.
 // The script outlives that kill, and its own memory says nothing about it.
-import ./death { Death, longest_delay }
+import ./death { Death }
 import ./oom_ledger { Share, Suspect }
 import ./standard
+import ./tracker { longest_delay }
 import ./verdicts { Clue, strong_against, strong_for, weak_against, weak_for }
 
 // A command takes a while to die, and its script may tidy up afterward.

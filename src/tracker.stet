@@ -9,6 +9,9 @@ import ./status { Status }
 // How long a death takes to settle: for its status to appear, and the deaths that go with it.
 pub const settling_time = 1s
 
+// A watcher that takes longer than this to notice an end has been held up.
+pub const longest_delay = 1s
+
 pub type FollowId = distinct Int
 
 // The end of a process. It came between `earliest` and `noticed`, which are close together unless

@@ -190,7 +190,7 @@ pub fn Watched.death(self, tracker: Tracker) -> Death? {
       @parent?.current(tracker),
       @former_parent?.current(tracker),
       end,
-      @gap.dying?.seen_at,
+      @gap.dying,
     ),
     leader: @leader?.current(tracker),
     dying: @gap.dying,
@@ -287,7 +287,7 @@ pub fn Living.death_in_break(self, edit tracker: Tracker, end: End) -> Death {
       @parent.map(relative => relative.after_break(edit tracker, latest.at)),
       @former_parent.map(relative => relative.after_break(edit tracker, latest.at)),
       end,
-      @dying?.seen_at,
+      @dying,
     ),
     leader: @leader.map(relative => relative.after_break(edit tracker, latest.at)),
     last_look: LastLook {
@@ -307,7 +307,7 @@ pub fn Living.death_in_restart(self, restart: Restart) -> Death uses Clock {
       @parent?.after_restart(),
       @former_parent?.after_restart(),
       end,
-      @dying?.seen_at,
+      @dying,
     ),
     leader: @leader?.after_restart(),
   }
