@@ -10,7 +10,7 @@ import error
 import io
 import ./death { Death, Restart, WatchId }
 import ./messages
-import ./oom_ledger { Ledger }
+import ./oom_ledger { Ledger, SavedLedger }
 import ./outbox
 import ./probe { Boot }
 import ./snapshot { Origin, SavedSnapshot, Snapshot }
@@ -34,9 +34,9 @@ WatchFile is Bytes { is_saved = true }
 data Account { label: Text, stem: Text, text: Text, name: Text? = none, is_reported: Bool = false }
 
 data JudgedFile {
-  watch_ids: Set<WatchId> = Set(),  // the judged processes that .watch may still have
-  accounts: List<Account> = [],     // those that may not have been saved yet
-  ledger: (Text, Ledger)? = none,   // a boot's id, and its ledger after the latest verdict
+  watch_ids: Set<WatchId> = Set(),      // the judged processes that .watch may still have
+  accounts: List<Account> = [],         // those that may not have been saved yet
+  ledger: (Text, SavedLedger)? = none,  // a boot's id, and its ledger after the latest verdict
 }
 
 JudgedFile is Bytes { is_saved = true }
@@ -105,7 +105,7 @@ pub fn Journal.recover(edit self) -> Recovered? {
   var snapshot = file.snapshot.loaded(Origin { time: @boot.seen_at - age, order: 0 })
   snapshot.drop_judged(@judged.watch_ids)
   if @judged.ledger is some((boot_id, ledger)) and boot_id == file.boot_id {
-    snapshot.ledger = ledger
+    snapshot.ledger = ledger.loaded()
   }
 
   Recovered { snapshot, restart }
@@ -118,7 +118,7 @@ pub fn Journal.add_accounts(edit self, accounts: [(Death, Text)], ledger: Ledger
     @judged.accounts.push(Account { label: death.label(), stem: outbox.name_stem(death), text })
   }
 
-  @judged.ledger = (@boot.id, ledger)
+  @judged.ledger = (@boot.id, ledger.saved())
 }
 
 pub fn Journal.has_unsaved_accounts(self) -> Bool { not @judged.accounts.is_empty() }

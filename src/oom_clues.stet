@@ -1,6 +1,6 @@
 // The evidence that the kernel killed a process because memory had run out.
 import ./death { Death, stale_after }
-import ./oom_ledger { Badness, Share, Suspect }
+import ./oom_ledger { Badness, Share, Suspect, Victim }
 import ./probe { Sample }
 import ./proc_text { Pid }
 import ./script_clues
@@ -31,10 +31,8 @@ pub fn suspect(
   Suspect {
     pid,
     kills_before: try latest.machine.oom_kills,
-    kills_outlived,
     kills_after: try kills_after,
-    has_sigkill,
-    badness: badness(latest),
+    role: :victim(Victim { kills_outlived, has_sigkill, badness: badness(latest) }),
   }
 }
 

@@ -3,15 +3,21 @@
 import bytes { Bytes }
 import ./proc_text { Pid }
 
-// A process that one of the kills may have ended.
+// A process whose end one of the kills may explain.
 pub data Suspect {
   pid: Pid,
-  kills_before: Size,    // the count when it was last seen unharmed
+  kills_before: Size,  // the count when it was last seen unharmed
+  kills_after: Size,   // the count once it was seen to be dead or dying
+  role: Role,
+}
+
+// The kill would have hit the process itself, or the command that it ran as a script.
+pub type Role = victim(Victim) | script
+
+pub data Victim {
   kills_outlived: Size,  // it ran on after the count had reached this, though it couldn't be read
-  kills_after: Size,     // the count once it was seen to be dead or dying
   has_sigkill: Bool,     // it's known to have got SIGKILL
   badness: Badness,
-  is_script: Bool = false,  // the victim would have been its command
 }
 
 // How the kernel ranks its victims: thousandths of the machine's memory, plus oom_score_adj.
@@ -20,17 +26,31 @@ pub type Badness = Int where -1000 <= it <= 1 << 60
 // A lead of a tenth of the machine's memory.
 const clear_lead = 100
 
-pub fn Suspect.could_be(self, kill: Int) -> Bool {
-  max(@kills_before, @kills_outlived) < kill <= @kills_after
+// It could have had the kills after the first of these counts, up to the second.
+fn Suspect.span(self) -> (Size, Size) {
+  match @role {
+    :victim(victim) => (max(@kills_before, victim.kills_outlived), @kills_after)
+    :script => (@kills_before, @kills_after)
+  }
 }
 
-fn Suspect.span(self) -> (Size, Size) { (max(@kills_before, @kills_outlived), @kills_after) }
+pub fn Suspect.could_be(self, kill: Int) -> Bool {
+  (low, high) = @span()
+  low < kill <= high
+}
 
 fn Suspect.outranks(self, other: Suspect) -> Bool {
-  if @is_script != other.is_script { return other.is_script }
+  match (@role, other.role) {
+    (:victim(own), :victim(theirs)) => own.outranks(theirs)
+    (:victim(_), :script) => true
+    (:script, :victim(_)) => false
+    // Nothing is known of two scripts' commands, but one that has a later kill can do without
+    // these.
+    (:script, :script) => @kills_after < other.kills_after
+  }
+}
 
-  // Nothing is known of two scripts' commands, but one that has a later kill can do without these.
-  if @is_script { return @kills_after < other.kills_after }
+fn Victim.outranks(self, other: Victim) -> Bool {
   if @has_sigkill != other.has_sigkill { return @has_sigkill }
   @badness >= other.badness + clear_lead
 }
@@ -50,23 +70,24 @@ pub type Ledger {
   passed_over: List<Suspect> = [],
 }
 
-pub Ledger is Bytes
-
 pub fn Ledger.new() -> Ledger { Ledger {} }
+
+spec fn has_outlived(suspect: Suspect, kill: Int) -> Bool {
+  suspect.role is :victim(victim) and kill <= victim.kills_outlived
+}
 
 // Whether a suspect has to give way to this rival over a kill. It repeats NOTES.md, and not the
 // code.
 spec fn has_as_good_a_claim(rival: Suspect, suspect: Suspect, kill: Int) -> Bool {
-  is_timely = rival.kills_before < kill <= rival.kills_after and kill > rival.kills_outlived
+  is_timely = rival.kills_before < kill <= rival.kills_after and not has_outlived(rival, kill)
+  :victim(theirs) = rival.role
+    else return is_timely and suspect.role == :script and rival.kills_after <= suspect.kills_after
+  :victim(own) = suspect.role else return is_timely
   is_timely
-    and if rival.is_script {
-      suspect.is_script and rival.kills_after <= suspect.kills_after
-    } else if suspect.is_script {
-      true
-    } else if rival.has_sigkill == suspect.has_sigkill {
-      suspect.badness - rival.badness < 100
+    and if theirs.has_sigkill == own.has_sigkill {
+      own.badness - theirs.badness < 100
     } else {
-      rival.has_sigkill
+      theirs.has_sigkill
     }
 }
 
@@ -75,13 +96,14 @@ spec fn has_as_good_a_claim(rival: Suspect, suspect: Suspect, kill: Int) -> Bool
 pub fn Ledger.share(edit self, suspect: Suspect, others: [Suspect]) -> Share {
   claim if result is :granted(kill) {
     suspect.kills_before < kill <= suspect.kills_after
-      and kill > suspect.kills_outlived
+      and not has_outlived(suspect, kill)
       and not (old @used).has(kill)
       and @used.has(kill)
   }
 
   // A single kill goes to the suspect if it's the clear winner, and only then.
-  claim if suspect.kills_outlived <= suspect.kills_before == suspect.kills_after - 1 {
+  claim if suspect.kills_before == suspect.kills_after - 1
+      and not has_outlived(suspect, suspect.kills_after) {
     kill = suspect.kills_after
     (result == :granted(kill))
       == (not (old @used).has(kill)
@@ -104,7 +126,11 @@ pub fn Ledger.share(edit self, suspect: Suspect, others: [Suspect]) -> Share {
   rivals = (others + @passed_over).filter(
     other => not suspect.outranks(other) and free.any(kill => other.could_be(kill))
   )
-  choices = if suspect.is_script { spare_kills(free, suspect, others) } else { copy free }
+  choices = match suspect.role {
+    :victim(_) => copy free
+    :script => spare_kills(free, suspect, others)
+  }
+
   if rivals.size >= free.size or choices.is_empty() {
     @passed_over.push(suspect)
     return :contested(rivals[0].pid)
@@ -119,7 +145,7 @@ pub fn Ledger.share(edit self, suspect: Suspect, others: [Suspect]) -> Share {
 // Returns the kills that a script may take, at no cost to a suspect that may itself be a victim. If
 // those all have the script's span of kills, it only matters that there are enough to go around.
 fn spare_kills(free: [Int], script: Suspect, others: [Suspect]) -> List<Int> {
-  victims = others.filter(other => not other.is_script and other.could_be(other.kills_after))
+  victims = others.filter(other => other.role is :victim(_) and other.could_be(other.kills_after))
   are_alike = victims.all(victim => victim.span() == script.span())
   free.filter(kill => are_alike or not victims.any(victim => victim.could_be(kill)))
 }
@@ -167,4 +193,55 @@ fn Ledger.needed_sooner(self, suspect: Suspect, others: [Suspect]) -> Set<Int> {
   }
 
   needed
+}
+
+// This keeps the layout that earlier versions saved, in which a script has zeros for a victim's
+// figures.
+pub data SavedSuspect {
+  pid: Pid,
+  kills_before: Size,
+  kills_outlived: Size,
+  kills_after: Size,
+  has_sigkill: Bool,
+  badness: Badness,
+  is_script: Bool = false,
+}
+
+pub fn Suspect.saved(self) -> SavedSuspect {
+  victim = match @role {
+    :victim(figures) => figures
+    :script => Victim { kills_outlived: 0, has_sigkill: false, badness: 0 }
+  }
+
+  SavedSuspect {
+    pid: @pid,
+    kills_before: @kills_before,
+    kills_outlived: victim.kills_outlived,
+    kills_after: @kills_after,
+    has_sigkill: victim.has_sigkill,
+    badness: victim.badness,
+    is_script: @role == :script,
+  }
+}
+
+pub fn SavedSuspect.loaded(self) -> Suspect {
+  victim = Victim { kills_outlived: @kills_outlived, has_sigkill: @has_sigkill, badness: @badness }
+  role: Role = if @is_script { :script } else { :victim(victim) }
+  Suspect { pid: @pid, kills_before: @kills_before, kills_after: @kills_after, role }
+}
+
+pub data SavedLedger { used: Set<Int> = Set(), passed_over: List<SavedSuspect> = [] }
+
+pub SavedLedger is Bytes
+
+pub fn Ledger.saved(self) -> SavedLedger {
+  claim result.used == @used
+
+  SavedLedger { used: @used, passed_over: @passed_over.map(rival => rival.saved()) }
+}
+
+pub fn SavedLedger.loaded(self) -> Ledger {
+  claim result.used == @used
+
+  Ledger { used: @used, passed_over: @passed_over.map(rival => rival.loaded()) }
 }

@@ -4,8 +4,14 @@ fn suspect(
   kills_after: Size,
   badness: Badness = 300,
   has_sigkill: Bool = true,
+  kills_outlived: Size = 0,
 ) -> Suspect {
-  Suspect { pid, kills_before, kills_outlived: 0, kills_after, has_sigkill, badness }
+  Suspect {
+    pid,
+    kills_before,
+    kills_after,
+    role: :victim(Victim { kills_outlived, has_sigkill, badness }),
+  }
 }
 
 // Judges them in order, each against those that come after it.
@@ -53,7 +59,7 @@ test "an old contest doesn't affect a new kill" {
 }
 
 test "a suspect neither gets nor contests a kill that it outlived" {
-  survivor = Suspect { ..suspect(1, 0, 1, badness: 900), kills_outlived: 1 }
+  survivor = suspect(1, 0, 1, badness: 900, kills_outlived: 1)
   expect shares([survivor, suspect(2, 0, 1)]) == [:outlived, :granted(1)]
   expect shares([suspect(2, 0, 1), survivor]) == [:granted(1), :all_used]
   expect shares([Suspect { ..survivor, kills_after: 2 }]) == [:granted(2)]
@@ -70,9 +76,9 @@ test "no kill is granted twice" (cases: List<(Count, Count, Badness, Bool)>) {
 }
 
 // A real victim, whose span of time takes in some of the kills on each side of its own.
-data Victim { earlier: Count, later: Count, turn: u8 }
+data Casualty { earlier: Count, later: Count, turn: u8 }
 
-test "if equal suspects each had a kill, none finds them all used" (victims: List<Victim>) {
+test "if equal suspects each had a kill, none finds them all used" (victims: List<Casualty>) {
   suspects = List.filled_by(victims.size, at => {
     victim = victims[at]
     suspect(at + 1, max(at - victim.earlier, 0), min(at + 1 + victim.later, victims.size))
@@ -89,7 +95,7 @@ test "a kill is left for a stronger suspect, but not for a weaker one at a rival
 }
 
 fn script(pid: Pid, kills_before: Size, kills_after: Size) -> Suspect {
-  Suspect { ..suspect(pid, kills_before, kills_after), is_script: true }
+  Suspect { pid, kills_before, kills_after, role: :script }
 }
 
 test "a script gives way to the weakest of other suspects, whichever is judged first" {
@@ -120,17 +126,18 @@ test "the other suspects that get a kill are those that would with no scripts" (
   suspects = List.filled_by(entrants.size, at => {
     Entrant { earlier, kills, is_large, is_script } = entrants[at]
     badness: Badness = if is_large { 700 } else { 20 }
-    Suspect { ..suspect(at + 1, earlier, earlier + kills, badness), is_script }
+    (pid, later) = (at + 1, earlier + kills)
+    if is_script { script(pid, earlier, later) } else { suspect(pid, earlier, later, badness) }
   })
 
-  expect victims(suspects) == victims(suspects.filter(one => not one.is_script))
+  expect victims(suspects) == victims(suspects.filter(one => one.role != :script))
 }
 
 // Returns the suspects that are granted a kill, apart from scripts.
 fn victims(suspects: [Suspect]) -> List<Suspect> {
   var found = List<Suspect>()
   for at, share in shares(suspects) {
-    if share is :granted(_) and not suspects[at].is_script { found.push(suspects[at]) }
+    if share is :granted(_) and suspects[at].role != :script { found.push(suspects[at]) }
   }
 
   found

@@ -61,15 +61,7 @@ pub fn suspect(death: Death) -> Suspect? {
   }
 
   (kills_before, kills_after) = try rise.span
-  Suspect {
-    pid: death.pid,
-    kills_before,
-    kills_outlived: 0,
-    kills_after,
-    has_sigkill: false,
-    badness: 0,
-    is_script: true,
-  }
+  Suspect { pid: death.pid, kills_before, kills_after, role: :script }
 }
 
 // `share` is none if the script wasn't a suspect.

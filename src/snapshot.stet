@@ -2,7 +2,7 @@
 import bytes { Bytes }
 import ./death { Death, Delay, LastLook, WatchId }
 import ./gap { Dying, LateCount, Resumption }
-import ./oom_ledger { Ledger, Suspect }
+import ./oom_ledger { Ledger, SavedLedger, SavedSuspect, Suspect }
 import ./probe { Identity, Machine, OomAdjustment, Sample }
 import ./proc_text { Limits, MachineMemory, Pid, Stat, Usage }
 import ./record { Capacity, Record }
@@ -108,8 +108,8 @@ pub data Origin { time: MonotonicTime, order: Int }
 pub data SavedSnapshot {
   living: List<SavedLiving>,
   deaths: List<SavedDeath>,
-  suspects: List<Suspect>,
-  ledger: Ledger,
+  suspects: List<SavedSuspect>,
+  ledger: SavedLedger,
 }
 
 pub SavedSnapshot is Bytes
@@ -118,8 +118,8 @@ pub fn Snapshot.saved(self, origin: Origin) -> SavedSnapshot {
   SavedSnapshot {
     living: @living.map(process => origin.save_living(process)),
     deaths: @deaths.map(death => origin.save_death(death)),
-    suspects: @suspects,
-    ledger: @ledger,
+    suspects: @suspects.map(suspect => suspect.saved()),
+    ledger: @ledger.saved(),
   }
 }
 
@@ -127,8 +127,8 @@ pub fn SavedSnapshot.loaded(self, origin: Origin) -> Snapshot {
   Snapshot {
     living: @living.map(process => origin.load_living(process)),
     deaths: @deaths.map(death => origin.load_death(death)),
-    suspects: @suspects,
-    ledger: @ledger,
+    suspects: @suspects.map(suspect => suspect.loaded()),
+    ledger: @ledger.loaded(),
   }
 }
 

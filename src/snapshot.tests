@@ -1,3 +1,9 @@
+import ./oom_ledger { Badness, Role, Victim }
+
+fn victim(badness: Badness) -> Role {
+  :victim(Victim { kills_outlived: 0, has_sigkill: true, badness })
+}
+
 test "a snapshot reads back as it was" (
   living: Living,
   death: Death,
@@ -5,7 +11,11 @@ test "a snapshot reads back as it was" (
   time: MonotonicTime,
 ) {
   var ledger = Ledger.new()
-  _ = ledger.share(Suspect { ..suspect, kills_before: 0, kills_outlived: 0, kills_after: 1 }, [])
+  _ = ledger.share(Suspect { ..suspect, kills_before: 0, kills_after: 1, role: victim(0) }, [])
+
+  // Unless it has outlived the second kill, this passes it over.
+  rival = Suspect { ..suspect, kills_before: 1, kills_after: 2 }
+  _ = ledger.share(rival, [rival])
 
   // An unseen death is judged as it's found, so it's never in a snapshot.
   var seen = Death { ..death, unseen: none }
@@ -29,16 +39,8 @@ test "a saved end keeps its age, and comes before any that the next run sees" {
 test "a snapshot keeps just the kills that one of its processes could have had" (model: Living) {
   var ledger = Ledger.new()
   for count in 0..5 {
-    winner = Suspect {
-      pid: 40,
-      kills_before: count,
-      kills_outlived: 0,
-      kills_after: count + 1,
-      has_sigkill: true,
-      badness: 900,
-    }
-
-    expect ledger.share(Suspect { ..winner, badness: 0 }, [winner]) == :contested(40)
+    winner = Suspect { pid: 40, kills_before: count, kills_after: count + 1, role: victim(900) }
+    expect ledger.share(Suspect { ..winner, role: victim(0) }, [winner]) == :contested(40)
     expect ledger.share(winner, []) == :granted(count + 1)
   }
 
