@@ -49,8 +49,15 @@ pub data Death {
 // Returns none if no status was captured.
 pub fn Death.manner(self) -> Manner? { @end.status?.manner() }
 
-// Whether it exited as a script does when its command gets SIGKILL.
-pub fn Death.lost_its_command(self) -> Bool { @end.status == status.command_killed }
+// Whom an out-of-memory kill would have hit, to lead to a death.
+pub type Target = itself | its_command
+
+// A process that exited as a script does when its command gets SIGKILL is taken for a script.
+pub fn Death.kill_target(self) -> Target {
+  claim (result == :its_command) == (@end.status is some(:exited(137)))
+
+  if @end.status == status.command_killed { :its_command } else { :itself }
+}
 
 // How old its last sample was when its end was noticed. It may have lived that long afterward.
 pub fn Death.sample_age(self) -> Duration { max(@end.noticed - @record.latest().at, 0s) }

@@ -5,6 +5,7 @@ import ./family_clues
 import ./limit_clues
 import ./oom_clues
 import ./oom_ledger { Ledger, Share, Suspect }
+import ./script_clues
 import ./standard
 import ./verdicts { Clue, Explanation, Finding, Verdict, weak_against }
 import ./words
@@ -37,20 +38,45 @@ fn allow_for_age(death: Death, take clues: List<Clue>) -> List<Clue> {
   clues + [weak_against("the last sample was {words.seconds(death.sample_age())} old")]
 }
 
-// Weakens the clues for an explanation as far as the watcher missed what they rest on.
-fn weigh(death: Death, share: Share?, explanation: Explanation, take clues: List<Clue>) -> Finding {
-  // A script's clue goes by when the kill was counted, so it has allowed for breaks and for age.
-  if explanation == :out_of_memory and death.lost_its_command() {
-    return Finding { explanation, clues }
-  }
-
+// Weakens clues that rest on the record, as far as the watcher missed what they're about.
+fn from_record(
+  death: Death,
+  share: Share?,
+  explanation: Explanation,
+  take clues: List<Clue>,
+) -> Finding {
   if break_clues.may_rest_on_break(death, explanation, share) {
     clues = break_clues.as_hints(clues)
   }
 
   // An unseen death may have come right after its last sample, so that has no known age.
-  if death.unseen is none and explanation != :dying_parent { clues = allow_for_age(death, clues) }
+  if death.unseen is none { clues = allow_for_age(death, clues) }
   Finding { explanation, clues }
+}
+
+// Clues that go by the time of an event, such as a parent's end, have allowed for all that already.
+fn from_events(explanation: Explanation, take clues: List<Clue>) -> Finding {
+  Finding { explanation, clues }
+}
+
+// Returns its claim to an out-of-memory kill, if it has one.
+pub fn suspect(death: Death) -> Suspect? {
+  match death.kill_target() {
+    :itself => oom_clues.dead_suspect(death)
+    :its_command => script_clues.suspect(death)
+  }
+}
+
+fn kill_finding(death: Death, share: Share?) -> Finding {
+  // A script's clue is strong just when it has been granted a kill.
+  claim if standard.is_script(death) {
+    standard.has_strong_clue(result.clues) == (share is some(:granted(_)))
+  }
+
+  match death.kill_target() {
+    :itself => from_record(death, share, :out_of_memory, oom_clues.out_of_memory(death, share))
+    :its_command => from_events(:out_of_memory, script_clues.out_of_memory(death, share))
+  }
 }
 
 fn gather(death: Death, share: Share?) -> List<Finding> {
@@ -69,17 +95,17 @@ fn gather(death: Death, share: Share?) -> List<Finding> {
   // The record's age isn't allowed for here, or doubt about the session would convict the parent.
   is_session_lost = session.standing(death.end.status) == :supported
   findings: List<Finding> = [
-    weigh(death, share, :out_of_memory, oom_clues.out_of_memory(death, share)),
-    weigh(death, share, :processor_limit, limit_clues.processor(death)),
-    weigh(death, share, :memory_limit, limit_clues.memory(death)),
-    weigh(death, share, :descriptor_limit, limit_clues.descriptors(death)),
-    weigh(death, share, :lost_session, session.clues),
-    weigh(death, share, :dying_parent, family_clues.parent(death, is_session_lost)),
+    kill_finding(death, share),
+    from_record(death, share, :processor_limit, limit_clues.processor(death)),
+    from_record(death, share, :memory_limit, limit_clues.memory(death)),
+    from_record(death, share, :descriptor_limit, limit_clues.descriptors(death)),
+    from_record(death, share, :lost_session, session.clues),
+    from_events(:dying_parent, family_clues.parent(death, is_session_lost)),
   ]
 
   unseen = death.unseen else return findings
   restart = break_clues.machine_restart(unseen.restart)
-  findings + [Finding { explanation: :machine_restart, clues: [restart] }]
+  findings + [from_events(:machine_restart, [restart])]
 }
 
 spec fn is_a_sixth_of(used: Int, limit: u64?) -> Bool {
@@ -179,8 +205,8 @@ pub fn hold(death: Death, edit ledger: Ledger, others: [Suspect]) -> Inquest {
     standard.was_watched(death, explanation, result.share)
   }
 
-  share = oom_clues.dead_suspect(death).map(suspect => {
-    if death.unseen is none { ledger.share(suspect, others) } else { ledger.left_for(suspect) }
+  share = suspect(death).map(found => {
+    if death.unseen is none { ledger.share(found, others) } else { ledger.left_for(found) }
   })
 
   findings = gather(death, share)

@@ -1,9 +1,8 @@
-// The evidence that the kernel killed a process because memory had run out.
+// The evidence that the kernel killed the process itself because memory had run out.
 import ./death { Death, stale_after }
 import ./oom_ledger { Badness, Share, Suspect, Victim }
 import ./probe { Sample }
 import ./proc_text { Pid }
-import ./script_clues
 import ./standard
 import ./verdicts { Clue, strong_against, support, weak_against, weak_for }
 import ./words
@@ -39,7 +38,6 @@ pub fn suspect(
 // A death whose status rules out a kill doesn't compete for one.
 pub fn dead_suspect(death: Death) -> Suspect? {
   if not verdicts.fits(:out_of_memory, death.end.status) { return none }
-  if death.lost_its_command() { return script_clues.suspect(death) }
   suspect(
     death.pid,
     death.record.latest(),
@@ -114,7 +112,7 @@ fn memory_clues(death: Death) -> List<Clue> {
   clues
 }
 
-fn machine_clues(death: Death) -> List<Clue> {
+pub fn machine_clues(death: Death) -> List<Clue> {
   if not is_machine_short(death.record.latest()) { return [] }
   [weak_for("less than a tenth of the machine's memory was free")]
 }
@@ -123,12 +121,8 @@ fn machine_clues(death: Death) -> List<Clue> {
 pub fn out_of_memory(death: Death, share: Share?) -> List<Clue> {
   claim standard.has_strong_clue(result)
     == (share is some(:granted(_))
-      and (standard.is_script(death)
-        or (standard.looks_like_victim(death) and standard.has_close_counts(death))))
-
-  if death.lost_its_command() {
-    return [script_clues.kill_clue(death, share)] + machine_clues(death)
-  }
+      and standard.looks_like_victim(death)
+      and standard.has_close_counts(death))
 
   [kill_clue(death, share)] + memory_clues(death) + machine_clues(death)
 }

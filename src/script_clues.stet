@@ -1,6 +1,7 @@
 // The evidence that a script exited with 137 because the kernel had killed its command for memory.
 // The script outlives that kill, and its own memory says nothing about it.
 import ./death { Death }
+import ./oom_clues
 import ./oom_ledger { Share, Suspect }
 import ./standard
 import ./tracker { longest_delay }
@@ -65,9 +66,13 @@ pub fn suspect(death: Death) -> Suspect? {
 }
 
 // `share` is none if the script wasn't a suspect.
-pub fn kill_clue(death: Death, share: Share?) -> Clue {
-  claim (result.weight == :strong_for) == (share is some(:granted(_)))
+pub fn out_of_memory(death: Death, share: Share?) -> List<Clue> {
+  claim standard.has_strong_clue(result) == (share is some(:granted(_)))
 
+  [kill_clue(death, share)] + oom_clues.machine_clues(death)
+}
+
+fn kill_clue(death: Death, share: Share?) -> Clue {
   counted = "the machine counted a kill in its last 3 seconds"
   match share {
     some(:granted(kill)) => strong_for("{counted} (number {kill} since boot)")

@@ -3,6 +3,7 @@ import system
 import ./death { Death, LastLook, Restart, Unseen, WatchId }
 import ./exits { Exits }
 import ./gap { Dying, Gap, LateCount, Resumption }
+import ./inquest
 import ./messages
 import ./oom_clues
 import ./oom_ledger { Suspect }
@@ -204,7 +205,7 @@ pub fn Watched.death(self, tracker: Tracker) -> Death? {
 // Returns its claim to an out-of-memory kill, if it's dead or dying. A large victim can take
 // seconds to die, and a smaller process that died meanwhile mustn't get its kill.
 pub fn Watched.suspect(self, tracker: Tracker, machine: Machine) -> Suspect? {
-  if @death(tracker) is some(dead) { return oom_clues.dead_suspect(dead) }
+  if @death(tracker) is some(dead) { return inquest.suspect(dead) }
   if machine.oom_kills == @record.latest().machine.oom_kills { return none }
   if @gap.dying is none and probe.look(@identity, machine) is not :leaving { return none }
   oom_clues.suspect(

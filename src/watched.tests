@@ -4,7 +4,6 @@ import ./account
 import ./exits { Exits }
 import ./fake_exits { FakeExits }
 import ./fake_proc { FakeProcess, show, show_machine }
-import ./inquest
 import ./oom_ledger { Ledger }
 
 with Fs, Disk, FileInfo, FileControl = FakeDisk.new(),
