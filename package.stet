@@ -4,7 +4,7 @@ stet 55 sha384:26ddffcae810c9e652173bd82c143449b901fbec22662ef3d37be99e9c436ea6b
 limits src/main.stet
   may read /proc, /dev/pts
   may edit $--out
-  only src/journal, src/outbox, src/probe may use files
+  only src/account_file, src/journal, src/outbox, src/probe may use files
 
   // The runtime's own writes can wait for their reader forever, even under a time limit. src/main
   // only uses them to report on the command line, and src/outbox only if there's no --out.

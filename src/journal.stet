@@ -8,10 +8,10 @@ import bytes { Bytes }
 import crc
 import error
 import io
-import ./death { Death, Restart, WatchId }
+import ./account_file { AccountFile }
+import ./death { Restart, WatchId }
 import ./messages
 import ./oom_ledger { Ledger, SavedLedger }
-import ./outbox
 import ./probe { Boot }
 import ./snapshot { Origin, SavedSnapshot, Snapshot }
 
@@ -31,11 +31,9 @@ data WatchFile {
 
 WatchFile is Bytes { is_saved = true }
 
-data Account { label: Text, stem: Text, text: Text, name: Text? = none, is_reported: Bool = false }
-
 data JudgedFile {
   watch_ids: Set<WatchId> = Set(),      // the judged processes that .watch may still have
-  accounts: List<Account> = [],         // those that may not have been saved yet
+  accounts: List<AccountFile> = [],     // those that may not have been saved yet
   ledger: (Text, SavedLedger)? = none,  // a boot's id, and its ledger after the latest verdict
 }
 
@@ -111,13 +109,14 @@ pub fn Journal.recover(edit self) -> Recovered? {
   Recovered { snapshot, restart }
 }
 
-// Takes the accounts of deaths that have just been judged. The next save writes them.
-pub fn Journal.add_accounts(edit self, accounts: [(Death, Text)], ledger: Ledger) {
-  for (death, text) in accounts {
-    @judged.watch_ids.add(death.watch_id)
-    @judged.accounts.push(Account { label: death.label(), stem: outbox.name_stem(death), text })
-  }
+// Takes the account of a death that has just been judged. The next save writes it.
+pub fn Journal.add_account(edit self, watch_id: WatchId, take account: AccountFile) {
+  @judged.watch_ids.add(watch_id)
+  @judged.accounts.push(account)
+}
 
+// Takes the ledger as it is after the latest verdict.
+pub fn Journal.note_ledger(edit self, ledger: Ledger) {
   @judged.ledger = (@boot.id, ledger.saved())
 }
 
@@ -146,7 +145,7 @@ pub fn Journal.save(edit self, snapshot: Snapshot, next_order: Int, is_stopped: 
 // Fails if a hidden file can't be saved.
 fn Journal.save_in_order(edit self, snapshot: Snapshot, next_order: Int, is_stopped: Bool) {
   // Until .judged has the new accounts, none is saved, and .watch doesn't drop their processes.
-  claim before Account.save(_, _) { Journal.save_judged returned _ }
+  claim before AccountFile.save(_, _) { Journal.save_judged returned _ }
   claim before Journal.save_watch(_, _, _, _) {
     (old @judged).accounts.is_empty() or Journal.save_judged returned _
   }
@@ -182,13 +181,7 @@ fn Journal.save_in_order(edit self, snapshot: Snapshot, next_order: Int, is_stop
 
 fn Journal.name_accounts(edit self) {
   var taken = Set.of(io.list_names(@folder) + @judged.accounts.filter_map(account => account.name))
-  for edit account in @judged.accounts {
-    if account.name is not none { continue }
-    var copies = 1
-    while taken.has(outbox.file_name(account.stem, copies)) { copies += 1 }
-    account.name = outbox.file_name(account.stem, copies)
-    taken.add(outbox.file_name(account.stem, copies))
-  }
+  for edit account in @judged.accounts { account.reserve_name(edit taken) }
 }
 
 fn Journal.save_judged(self) {
@@ -199,27 +192,13 @@ fn Journal.save_judged(self) {
 
 // Keeps those that can't be saved for the next try.
 fn Journal.save_accounts(edit self) {
+  // Under any name but the one in .judged, a later run would save it again.
+  require @judged.accounts.all(account => account.name is not none)
+
   for saving in replace(edit @judged.accounts, []) {
     var account = saving
-    account.save(@folder) catch e {
-      account.report(e)
-      @judged.accounts.push(account)
-    }
+    if not account.save(@folder) { @judged.accounts.push(account) }
   }
-}
-
-fn Account.save(edit self, folder: Path) {
-  path: Path = "{folder}/{@name else panic("it was named before .judged was saved")}"
-  io.save_new(path, @text) catch io.Error { reason: :exists, .. } {
-    // The name was free when it was chosen, so the same text there is this very account.
-    if io.read(path) == @text.bytes { return }
-    @name = none
-    fail io.error(path, :exists)
-  }
-}
-
-fn Account.report(edit self, failure: io.Error) {
-  if not replace(edit @is_reported, true) { outbox.report_unsaved(@label, failure) }
 }
 
 // If the folder has been cleared away, it's made again, and the new one has to be locked.

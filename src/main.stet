@@ -6,7 +6,6 @@ import io
 import sockets { SignalQueue }
 import system
 import ./inquest
-import ./journal { Journal }
 import ./messages { ErrorStream, Messages }
 import ./oom_ledger
 import ./outbox { Outbox }
@@ -52,28 +51,23 @@ fn run(options: Options, signals: SignalQueue) -> u8 {
   claim before Watcher.watch(_, _) { options.out is none or io.save_new returned _ }
   claim before Watcher.resume(_) { options.out is none or io.save_new returned _ }
 
-  var outbox = Outbox.open(options.out?.path()) catch e { return complain(1, "{e}") }
-  var journal: Journal? = none
-  if options.resume and options.out is some(folder) {
-    journal = Journal.open(folder.path()) catch e { return complain(1, "{e}") }
-  }
-
+  outbox = Outbox.open(options.out?.path(), options.resume) catch e { return complain(1, "{e}") }
   plan = Plan { names: options.names, interval: options.every, capacity: options.keep }
-  var watcher = Watcher.new(plan, journal)
-  watcher.report(watcher.resume(), edit outbox)
+  var watcher = Watcher.new(plan, outbox)
+  watcher.report(watcher.resume())
 
   var has_failed = not watch_pids(edit watcher, options)
   if not has_failed {
-    keep_watch(edit watcher, edit outbox, signals) catch e {
+    keep_watch(edit watcher, signals) catch e {
       _ = complain(1, "{e}")
       has_failed = true
     }
   }
 
   // However the watch ended, the deaths that it saw get their accounts.
-  watcher.report(watcher.judge_all(), edit outbox)
+  watcher.report(watcher.judge_all())
   watcher.save(is_stopped: true)
-  if has_failed { 1 } else if outbox.has_lost_any or watcher.has_unsaved_accounts() { 3 } else { 0 }
+  if has_failed { 1 } else if watcher.outbox.has_lost_any() { 3 } else { 0 }
 }
 
 // Returns false if the watch can't go on. With --resume, a pid that isn't running is only reported,
@@ -98,11 +92,11 @@ fn watch_pids(edit watcher: Watcher, options: Options) -> Bool {
   not is_refused and watcher.has_work()
 }
 
-fn keep_watch(edit watcher: Watcher, edit outbox: Outbox, signals: SignalQueue) {
-  while watcher.has_work() and outbox.is_usable() and not is_asked_to_stop(signals) {
+fn keep_watch(edit watcher: Watcher, signals: SignalQueue) {
+  while watcher.has_work() and watcher.outbox.is_usable() and not is_asked_to_stop(signals) {
     watcher.step()
-    watcher.report(watcher.judge_settled(), edit outbox)
-    watcher.report(watcher.settle_doubts(), edit outbox)
+    watcher.report(watcher.judge_settled())
+    watcher.report(watcher.settle_doubts())
   }
 
   watcher.linger()

@@ -1,35 +1,43 @@
-// Sends each account to standard output, and to a folder if there is one. Neither failing stops the
-// other, since the terminal may have gone with the process, and the disk may be full.
+// Keeps each account, and prints it. With --out the folder keeps it, and neither failing stops the
+// other, since the terminal may have gone with the process, and the disk may be full. With --resume
+// a journal saves it there, along with the watch, and tries again if that fails.
 import error
 import io
 import system
-import ./account
-import ./death { Death }
+import ./account_file { AccountFile }
 import ./inquest { Inquest }
+import ./journal { Journal, Recovered }
 import ./messages
+import ./oom_ledger { Ledger }
+import ./snapshot { Snapshot }
 import ./streams { Streams }
-import ./words
 
 // If accounts are being saved, a reader that stalls for this long is given up on.
 const printing_patience = 2s
 
+// An account is lost if it doesn't reach its keeper.
+type Keeper = reader | folder(Path) | journal(Journal)
+
 pub type Outbox {
-  folder: Path?,
+  keeper: Keeper,
+  unsent: List<AccountFile> = [],
   is_printing: Bool = true,
-  pub readonly has_lost_any: Bool = false,  // an account is missing from the place that keeps them
+  has_dropped_any: Bool = false,
 }
 
-pub fn Outbox.open(take folder: Path?) -> Outbox {
+pub fn Outbox.open(take folder: Path?, is_resuming: Bool = false) -> Outbox {
   claim if succeeds and old folder is not none { io.save_new returned _ }
 
-  if folder is some(path) {
-    io.make_folders(path)
-    try_saving(path) catch e {
-      fail error.other("can't save accounts in {io.error(path, e.reason)}")
-    }
+  // The claims on printing go by this.
+  claim if succeeds { (result.keeper is :reader) == (old folder is none) }
+
+  path = folder else return Outbox { keeper: :reader }
+  io.make_folders(path)
+  try_saving(path) catch e {
+    fail error.other("can't save accounts in {io.error(path, e.reason)}")
   }
 
-  Outbox { folder }
+  Outbox { keeper: if is_resuming { :journal(Journal.open(path)) } else { :folder(path) } }
 }
 
 // Saves a hidden file just as an account is saved, and removes it. Permissions alone wouldn't show
@@ -47,37 +55,53 @@ fn try_saving(folder: Path) {
   }
 }
 
-// Whether there's still any point in watching.
-pub fn Outbox.is_usable(self) -> Bool { @folder is not none or not @has_lost_any }
+// Whether an account has failed to reach its keeper. A journal may yet mend that.
+pub fn Outbox.has_lost_any(self) -> Bool {
+  match @keeper {
+    :reader | :folder(_) => @has_dropped_any
+    :journal(journal) => journal.has_unsaved_accounts()
+  }
+}
 
-pub fn Outbox.send(edit self, inquest: Inquest) {
+// Whether there's still any point in watching.
+pub fn Outbox.is_usable(self) -> Bool { @keeper is not :reader or not @has_lost_any() }
+
+// Takes the accounts of deaths that have just been judged, and the ledger after those verdicts.
+pub fn Outbox.add(edit self, inquests: [Inquest], ledger: Ledger) {
+  if inquests.is_empty() { return }
+  if edit @keeper is :journal(journal) { journal.note_ledger(ledger) }
+  for held in inquests {
+    account = AccountFile.new(held)
+    if edit @keeper is :journal(journal) { journal.add_account(held.death.watch_id, account) }
+    @unsent.push(account)
+  }
+}
+
+// Sends what has been added. Call `save_watch` first, since that's when a journal saves accounts.
+pub fn Outbox.send(edit self) {
   // With a folder, nothing is printed by the runtime. That could freeze the watch on a stalled
   // terminal, or turn the exit code into 101.
-  claim if old @folder is not none {
+  claim if old @keeper is not :reader {
     Stdout.write never called and Stdout.write_unbuffered never called and Stdout.flush never called
   }
 
-  text = account.write(inquest)
-  if @folder is some(folder) {
-    save(folder, inquest.death, text) catch e {
-      @has_lost_any = true
-      report_unsaved(inquest.death.label(), e)
-    }
+  var accounts = replace(edit @unsent, [])
+  for edit account in accounts {
+    if @keeper is :folder(folder) and not account.save(folder) { @has_dropped_any = true }
+    @print(account)
   }
-
-  @print(inquest.death, text)
 }
 
-// Only prints an account, which leaves saving it to the caller.
-pub fn Outbox.print(edit self, death: Death, text: Str) {
-  claim if old @folder is not none {
+fn Outbox.print(edit self, account: AccountFile) {
+  claim if old @keeper is not :reader {
     Stdout.write never called and Stdout.write_unbuffered never called and Stdout.flush never called
   }
 
   if not @is_printing { return }
-  (if @folder is none { io.write_stdout("{text}\n") } else { print_copy("{text}\n") }) catch e {
-    if @folder is none { @has_lost_any = true } else { @is_printing = false }
-    messages.tell("can't print the account of {system.unquoted_line(death.label())}: {e}")
+  text = "{account.text}\n"
+  (if @keeper is :reader { io.write_stdout(text) } else { print_copy(text) }) catch e {
+    if @keeper is :reader { @has_dropped_any = true } else { @is_printing = false }
+    messages.tell("can't print the account of {system.unquoted_line(account.label)}: {e}")
   }
 }
 
@@ -93,33 +117,19 @@ fn print_copy(text: Str) {
   fail io.Error { path: "standard output", reason }
 }
 
-pub fn report_unsaved(label: Str, failure: io.Error) {
-  messages.tell("can't save the account of {system.unquoted_line(label)}: {failure}")
+// The rest is about the watch itself, which only a journal keeps.
+
+pub fn Outbox.recover(edit self) -> Recovered? {
+  if edit @keeper is :journal(journal) { journal.recover() } else { none }
 }
 
-// The start of the name of a death's account.
-pub fn name_stem(death: Death) -> Text {
-  "{words.date(death.end.date).replace(":", "")}-pid{death.pid}"
+pub fn Outbox.note_samples(edit self) {
+  if edit @keeper is :journal(journal) { journal.note_samples() }
 }
 
-// A machine without a clock battery can repeat both a time and a pid.
-pub fn file_name(stem: Str, copies: Int) -> Text {
-  if copies == 1 { "{stem}.txt" } else { "{stem}-{copies}.txt" }
-}
+pub fn Outbox.is_save_due(self) -> Bool { @keeper is :journal(journal) and journal.is_due() }
 
-// Never replaces a file.
-fn save(folder: Path, death: Death, text: Str) {
-  io.make_folders(folder)  // Someone may have cleared it away.
-  var copies = 1
-  loop {
-    io.save_new(
-      "{folder}/{file_name(name_stem(death), copies)}",
-      text,
-    ) catch io.Error { reason: :exists, .. } {
-      copies += 1
-      continue
-    }
-
-    return
-  }
+// `next_order` is the order that the next end will get.
+pub fn Outbox.save_watch(edit self, next_order: Int, is_stopped: Bool, snapshot: fn() -> Snapshot) {
+  if edit @keeper is :journal(journal) { journal.save(snapshot(), next_order, is_stopped) }
 }

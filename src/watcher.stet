@@ -1,9 +1,7 @@
 // Samples the watched processes, and judges each death once it has settled.
 import system
-import ./account
 import ./death { Death, Restart }
 import ./inquest { Inquest }
-import ./journal { Journal }
 import ./kill_history { KillHistory }
 import ./messages
 import ./oom_ledger { Ledger, Suspect }
@@ -29,7 +27,7 @@ const stale_count = 100ms
 
 pub type Watcher {
   plan: Plan,
-  journal: Journal?,
+  pub readonly outbox: Outbox,
   tracker: Tracker,
   ledger: Ledger,
   processes: Map<Pid, Watched>,
@@ -48,7 +46,7 @@ pub type Watcher {
     every kill in old @ledger.used { @ledger.used.has(kill) }
   }
 
-pub fn Watcher.new(take plan: Plan, take journal: Journal?) -> Watcher {
+pub fn Watcher.new(take plan: Plan, take outbox: Outbox) -> Watcher {
   // Names are looked for at once.
   next_sample = Clock.monotonic() + if plan.names.is_empty() { plan.interval } else { 0s }
   oom_kills = probe.oom_kills()
@@ -56,7 +54,7 @@ pub fn Watcher.new(take plan: Plan, take journal: Journal?) -> Watcher {
   history.note(oom_kills, Clock.monotonic())
   Watcher {
     plan,
-    journal,
+    outbox,
     tracker: Tracker.new(),
     ledger: Ledger.new(),
     processes: Map(),
@@ -69,8 +67,7 @@ pub fn Watcher.new(take plan: Plan, take journal: Journal?) -> Watcher {
 
 // Takes up what an earlier run saved, and judges the deaths in it, oldest first.
 pub fn Watcher.resume(edit self) -> List<Inquest> {
-  recovered = if edit @journal is some(journal) { journal.recover() } else { none }
-  if recovered is some(found) { @take_over(found.snapshot, found.restart) } else { [] }
+  if @outbox.recover() is some(found) { @take_over(found.snapshot, found.restart) } else { [] }
 }
 
 fn Watcher.take_over(edit self, snapshot: Snapshot, restart: Restart?) -> List<Inquest> {
@@ -136,33 +133,40 @@ pub fn Watcher.watch(edit self, pid: Pid) {
 // Saves the watch if that's due, and then says which processes are newly watched. In that order,
 // whoever hears it can rely on their having been saved.
 pub fn Watcher.keep_up(edit self, has_news: Bool = false) {
-  if has_news or not @announcements.is_empty() or @journal?.is_due() == true { @save() }
+  if has_news or not @announcements.is_empty() or @outbox.is_save_due() { @save() }
   for line in replace(edit @announcements, []) { messages.tell("{system.unquoted_line(line)}") }
 }
 
-fn Watcher.suspects(self) -> List<Suspect> {
+fn suspects_among(processes: Map<Pid, Watched>, tracker: Tracker) -> List<Suspect> {
   machine = probe.machine()
-  @processes.filter_map((_, process) => process.suspect(@tracker, machine))
+  processes.filter_map((_, process) => process.suspect(tracker, machine))
 }
 
-fn Watcher.snapshot(self) -> Snapshot {
-  var living = @doubtful.values(), deaths = List<Death>()
-  for _, process in @processes {
-    match process.death(@tracker) {
+fn snapshot_of(
+  processes: Map<Pid, Watched>,
+  doubtful: Map<Pid, Living>,
+  tracker: Tracker,
+  ledger: Ledger,
+) -> Snapshot {
+  var living = doubtful.values(), deaths = List<Death>()
+  for _, process in processes {
+    match process.death(tracker) {
       some(death) => deaths.push(death)
-      none => living.push(process.living(@tracker))
+      none => living.push(process.living(tracker))
     }
   }
 
-  suspects = if deaths.is_empty() { List<Suspect>() } else { @suspects() }
-  Snapshot.new(living, deaths, suspects, @ledger, @tracker.heard_at)
+  suspects = if deaths.is_empty() { List<Suspect>() } else { suspects_among(processes, tracker) }
+  Snapshot.new(living, deaths, suspects, ledger, tracker.heard_at)
 }
 
 // Does nothing without --resume.
 pub fn Watcher.save(edit self, is_stopped: Bool = false) {
-  if @journal is none { return }
-  snapshot = @snapshot()
-  if edit @journal is some(journal) { journal.save(snapshot, @tracker.ends_seen, is_stopped) }
+  @outbox.save_watch(
+    @tracker.ends_seen,
+    is_stopped,
+    () => snapshot_of(@processes, @doubtful, @tracker, @ledger),
+  )
 }
 
 // Starts to watch each new process that has one of the plan's names. What fails is tried again next
@@ -231,7 +235,7 @@ fn Watcher.sample_all(edit self) {
   var seen = Map<Pid, Bool>()
   for _, edit process in @processes { process.look_at_relatives(@tracker, edit seen) }
 
-  if edit @journal is some(journal) and not @processes.is_empty() { journal.note_samples() }
+  if not @processes.is_empty() { @outbox.note_samples() }
   if not @plan.names.is_empty() { @watch_named() }
 }
 
@@ -322,7 +326,7 @@ fn Watcher.judge_until(edit self, cutoff: MonotonicTime) -> List<Inquest> {
   deaths = @due_deaths(cutoff)
   if deaths.is_empty() { return [] }
 
-  suspects = @suspects()
+  suspects = suspects_among(@processes, @tracker)
   for at, death in deaths {
     invariant every pid: Pid {
       @processes.has(pid)
@@ -367,19 +371,8 @@ fn judge_each(
 
 // Saves and prints the accounts of these deaths. Call it before anything else can save the watch,
 // which no longer has their processes.
-pub fn Watcher.report(edit self, inquests: [Inquest], edit outbox: Outbox) {
-  if @journal is none {
-    for held in inquests { outbox.send(held) }
-    return
-  }
-
-  accounts = inquests.map(held => (held.death, account.write(held)))
-  if edit @journal is some(journal) and not accounts.is_empty() {
-    journal.add_accounts(accounts, @ledger)
-  }
-
-  @keep_up(has_news: not accounts.is_empty())
-  for (death, text) in accounts { outbox.print(death, text) }
+pub fn Watcher.report(edit self, inquests: [Inquest]) {
+  @outbox.add(inquests, @ledger)
+  @keep_up(has_news: not inquests.is_empty())
+  @outbox.send()
 }
-
-pub fn Watcher.has_unsaved_accounts(self) -> Bool { @journal?.has_unsaved_accounts() == true }
