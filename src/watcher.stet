@@ -9,10 +9,10 @@ import ./outbox { Outbox }
 import ./probe
 import ./proc_text { Pid }
 import ./record { Capacity }
+import ./roster { Roster }
 import ./script_clues
 import ./snapshot { Snapshot }
-import ./tracker { Tracker, settling_time }
-import ./watched { Living, Watched }
+import ./tracker { settling_time }
 
 pub data Plan { names: List<Text>, interval: Duration, capacity: Capacity }
 
@@ -22,25 +22,17 @@ const longest_step = 200ms
 // The longest that the count of out-of-memory kills goes unread, however far apart the samples are.
 const count_interval = 1s
 
-// A sample's count dates a kill for a script, so a round that's slow or held up reads it again.
-const stale_count = 100ms
-
 pub type Watcher {
   plan: Plan,
   pub readonly outbox: Outbox,
-  tracker: Tracker,
+  roster: Roster,
   ledger: Ledger,
-  processes: Map<Pid, Watched>,
-  doubtful: Map<Pid, Living> = Map(),  // saved processes that haven't been found running or gone
   next_sample: MonotonicTime,
   oom_kills: Size?,
   counted_at: MonotonicTime,
   history: KillHistory,  // A script's own record may be too short to show which kills are old.
-  announcements: List<Text> = [],
   last_complaints: Set<Text> = Set(),
 }
-  claim every pid, process in @processes { process.identity.pid == pid }
-
   // A kill that has been used stays used, for as long as the watcher runs.
   claim every method {
     every kill in old @ledger.used { @ledger.used.has(kill) }
@@ -53,11 +45,10 @@ pub fn Watcher.new(take plan: Plan, take outbox: Outbox) -> Watcher {
   var history = KillHistory.new()
   history.note(oom_kills, Clock.monotonic())
   Watcher {
+    roster: Roster.new(plan.capacity),
     plan,
     outbox,
-    tracker: Tracker.new(),
     ledger: Ledger.new(),
-    processes: Map(),
     next_sample,
     oom_kills,
     counted_at: Clock.monotonic(),
@@ -89,7 +80,7 @@ fn Watcher.take_over(edit self, snapshot: Snapshot, restart: Restart?) -> List<I
     judge_each(deaths, edit ledger, snapshot.suspects)
   } else {
     @ledger.take_over(snapshot.ledger)
-    deaths += living.filter_map(process => @take_up(process))
+    deaths += living.filter_map(process => @roster.take_up(process))
     judge_each(deaths, edit @ledger, snapshot.suspects)
   }
 
@@ -97,76 +88,25 @@ fn Watcher.take_over(edit self, snapshot: Snapshot, restart: Restart?) -> List<I
   inquests
 }
 
-// Watches a saved process again if it's still running, or returns its death if it's gone.
-fn Watcher.take_up(edit self, saved: Living) -> Death? {
-  pid = saved.identity.pid
-  was_doubtful = @doubtful.swap_remove(pid) is not none
-  match @tracker.find(saved.mark(), saved.record.latest().at) {
-    :gone(end) => return saved.death_in_break(edit @tracker, end)
-    :running(id) => {
-      process = saved.resume(edit @tracker, id, @plan.capacity)
-      @announcements.push("still watching {process.label()}")
-      @processes[pid] = process
-    }
-    :unsure(reason) => {
-      if not was_doubtful { @announcements.push("can't watch pid {pid} yet: {reason}") }
-      @doubtful[pid] = saved
-    }
-  }
-
-  none
-}
-
 // Looks again for the saved processes that are in doubt, and judges those that are gone.
 pub fn Watcher.settle_doubts(edit self) -> List<Inquest> {
-  deaths = @doubtful.values().filter_map(process => @take_up(process))
+  deaths = @roster.settle_doubts()
   judge_each(deaths, edit @ledger, [])
 }
 
-pub fn Watcher.watch(edit self, pid: Pid) {
-  if @processes.has(pid) or @doubtful.has(pid) { return }
-  process = Watched.start(edit @tracker, pid, @plan.capacity)
-  @announcements.push("watching {process.label()}")
-  @processes[pid] = process
-}
+pub fn Watcher.watch(edit self, pid: Pid) { @roster.watch(pid) }
 
 // Saves the watch if that's due, and then says which processes are newly watched. In that order,
 // whoever hears it can rely on their having been saved.
 pub fn Watcher.keep_up(edit self, has_news: Bool = false) {
-  if has_news or not @announcements.is_empty() or @outbox.is_save_due() { @save() }
-  for line in replace(edit @announcements, []) { messages.tell("{system.unquoted_line(line)}") }
-}
-
-fn suspects_among(processes: Map<Pid, Watched>, tracker: Tracker) -> List<Suspect> {
-  machine = probe.machine()
-  processes.filter_map((_, process) => process.suspect(tracker, machine))
-}
-
-fn snapshot_of(
-  processes: Map<Pid, Watched>,
-  doubtful: Map<Pid, Living>,
-  tracker: Tracker,
-  ledger: Ledger,
-) -> Snapshot {
-  var living = doubtful.values(), deaths = List<Death>()
-  for _, process in processes {
-    match process.death(tracker) {
-      some(death) => deaths.push(death)
-      none => living.push(process.living(tracker))
-    }
-  }
-
-  suspects = if deaths.is_empty() { List<Suspect>() } else { suspects_among(processes, tracker) }
-  Snapshot.new(living, deaths, suspects, ledger, tracker.heard_at)
+  announcements = @roster.take_announcements()
+  if has_news or not announcements.is_empty() or @outbox.is_save_due() { @save() }
+  for line in announcements { messages.tell("{system.unquoted_line(line)}") }
 }
 
 // Does nothing without --resume.
 pub fn Watcher.save(edit self, is_stopped: Bool = false) {
-  @outbox.save_watch(
-    @tracker.ends_seen,
-    is_stopped,
-    () => snapshot_of(@processes, @doubtful, @tracker, @ledger),
-  )
+  @outbox.save_watch(@roster.tracker.ends_seen, is_stopped, () => @roster.snapshot(@ledger))
 }
 
 // Starts to watch each new process that has one of the plan's names. What fails is tried again next
@@ -192,26 +132,14 @@ fn Watcher.watch_named(edit self) {
   @last_complaints = complaints
 }
 
-pub fn Watcher.has_work(self) -> Bool {
-  not (@processes.is_empty() and @doubtful.is_empty() and @plan.names.is_empty())
-}
+pub fn Watcher.has_work(self) -> Bool { not (@roster.is_empty() and @plan.names.is_empty()) }
 
 // Takes the samples that are due, and then waits a short while for a process to end.
 pub fn Watcher.step(edit self) {
   if Clock.monotonic() >= @next_sample or @has_new_kill() { @sample_all() }
-  @history.advance_to(@tracker.heard_at, script_clues.is_old_kill)
-  heard = (@tracker.ends_seen, @tracker.statuses_captured)
-  @tracker.wait((@next_sample - Clock.monotonic()).clamp(0s, longest_step))
-
-  for _, edit process in @processes {
-    if @tracker.end_of(process.id) is some(end) {
-      process.note_end(end, @history.old_kills)
-    } else {
-      process.note_running(@tracker.heard_at)
-    }
-  }
-
-  @keep_up(has_news: (@tracker.ends_seen, @tracker.statuses_captured) != heard)
+  @history.advance_to(@roster.tracker.heard_at, script_clues.is_old_kill)
+  longest = (@next_sample - Clock.monotonic()).clamp(0s, longest_step)
+  @keep_up(has_news: @roster.wait(longest, @history.old_kills))
 }
 
 // A new kill brings the samples forward, to show which processes survived it.
@@ -224,69 +152,29 @@ fn Watcher.has_new_kill(edit self) -> Bool {
 fn Watcher.sample_all(edit self) {
   @next_sample = Clock.monotonic() + @plan.interval
   @counted_at = Clock.monotonic()
-  var machine = probe.machine()
+  machine = probe.machine()
   @oom_kills = machine.oom_kills
   @history.note(machine.oom_kills, Clock.monotonic())
-  for _, edit process in @processes {
-    if Clock.monotonic() - machine.read_at > stale_count { machine = probe.machine() }
-    if @tracker.end_of(process.id) is none { process.sample(edit @tracker, machine) }
-  }
-
-  var seen = Map<Pid, Bool>()
-  for _, edit process in @processes { process.look_at_relatives(@tracker, edit seen) }
-
-  if not @processes.is_empty() { @outbox.note_samples() }
+  @roster.sample(machine)
+  if not @roster.processes.is_empty() { @outbox.note_samples() }
   if not @plan.names.is_empty() { @watch_named() }
 }
 
 // This goes by the tracker's time, since after a stall it hasn't yet heard of the related deaths.
 pub fn Watcher.judge_settled(edit self) -> List<Inquest> {
-  @judge_until(@tracker.heard_at - settling_time)
+  @judge_until(@roster.tracker.heard_at - settling_time)
 }
 
 // Watches a little longer, because whatever is stopping the watcher, such as a shutdown, may be
 // ending its processes too.
 pub fn Watcher.linger(edit self) {
   deadline = Clock.monotonic() + settling_time
-  while not @processes.is_empty() and Clock.monotonic() < deadline { @step() }
+  while not @roster.processes.is_empty() and Clock.monotonic() < deadline { @step() }
 }
 
 // Judges all the deaths that are left, whether or not they've settled.
 pub fn Watcher.judge_all(edit self) -> List<Inquest> {
   @judge_until(MonotonicTime.distant_future())
-}
-
-spec fn Watcher.is_due(self, pid: Pid, cutoff: MonotonicTime) -> Bool {
-  @processes.get(pid) is some(process)
-    and @tracker.end_of(process.id) is some(end)
-    and end.noticed <= cutoff
-}
-
-spec fn Watcher.has_heard_of(self, death: Death) -> Bool {
-  @processes.get(death.pid) is some(process) and @tracker.end_of(process.id) == death.end
-}
-
-// Returns the deaths that were noticed by `cutoff`, earliest first.
-fn Watcher.due_deaths(self, cutoff: MonotonicTime) -> List<Death> {
-  claim every death in result { @has_heard_of(death) }
-  claim every pid: Pid {
-    result.count(death => death.pid == pid) == if @is_due(pid, cutoff) { 1 } else { 0 }
-  }
-
-  var deaths = List<Death>()
-  for _, process in @processes {
-    invariant every pid: Pid {
-      deaths.count(death => death.pid == pid)
-        == if @is_due(pid, cutoff) and not _rest.has(pid) { 1 } else { 0 }
-    }
-
-    if @tracker.end_of(process.id) is some(end) and end.noticed <= cutoff {
-      deaths.push(process.death(@tracker) else panic("it has ended"))
-    }
-  }
-
-  deaths.sort_by(death => death.end.order)
-  deaths
 }
 
 spec fn blamed_kill(inquest: Inquest) -> Int? {
@@ -313,30 +201,21 @@ fn Watcher.judge_until(edit self, cutoff: MonotonicTime) -> List<Inquest> {
   claim uses_new_kills(result, old @ledger, @ledger)
 
   // An inquest is only held on a process whose end the tracker has, and has that end's status.
-  claim every held in result { (old self).has_heard_of(held.death) }
+  claim every held in result { (old @roster).has_heard_of(held.death) }
 
   // Each death that's due gets one inquest, and can't get another. The other processes stay
   // watched.
   claim every pid: Pid {
-    is_due = (old self).is_due(pid, cutoff)
-    @processes.has(pid) == ((old @processes).has(pid) and not is_due)
+    is_due = (old @roster).is_due(pid, cutoff)
+    @roster.processes.has(pid) == ((old @roster.processes).has(pid) and not is_due)
       and result.count(held => held.death.pid == pid) == if is_due { 1 } else { 0 }
   }
 
-  deaths = @due_deaths(cutoff)
+  deaths = @roster.due_deaths(cutoff)
   if deaths.is_empty() { return [] }
 
-  suspects = suspects_among(@processes, @tracker)
-  for at, death in deaths {
-    invariant every pid: Pid {
-      @processes.has(pid)
-        == ((old @processes).has(pid) and deaths[..at].count(one => one.pid == pid) == 0)
-    }
-
-    process = @processes.swap_remove(death.pid) else panic("it was being watched")
-    process.release(edit @tracker)
-  }
-
+  suspects = @roster.suspects()
+  @roster.release(deaths)
   judge_each(deaths, edit @ledger, suspects)
 }
 
