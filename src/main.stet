@@ -6,6 +6,7 @@ import io
 import sockets { SignalQueue }
 import system
 import ./inquest
+import ./judging
 import ./messages { ErrorStream, Messages }
 import ./oom_ledger
 import ./outbox { Outbox }
@@ -14,7 +15,7 @@ import ./record { Capacity }
 import ./watcher { Plan, Watcher }
 
 // Every death is judged in one place, against the one ledger of out-of-memory kills for its boot.
-claim never uses inquest.hold except [watcher.judge_each]
+claim never uses inquest.hold except [judging.judge_each]
 claim before oom_ledger.Ledger.new() { not oom_ledger.Ledger.new called }
 
 // Watches running processes, and says why each one disappears.
@@ -54,7 +55,7 @@ fn run(options: Options, signals: SignalQueue) -> u8 {
   outbox = Outbox.open(options.out?.path(), options.resume) catch e { return complain(1, "{e}") }
   plan = Plan { names: options.names, interval: options.every, capacity: options.keep }
   var watcher = Watcher.new(plan, outbox)
-  watcher.report(watcher.resume())
+  watcher.resume()
 
   var has_failed = not watch_pids(edit watcher, options)
   if not has_failed {
@@ -65,8 +66,7 @@ fn run(options: Options, signals: SignalQueue) -> u8 {
   }
 
   // However the watch ended, the deaths that it saw get their accounts.
-  watcher.report(watcher.judge_all())
-  watcher.save(is_stopped: true)
+  watcher.finish()
   if has_failed { 1 } else if watcher.outbox.has_lost_any() { 3 } else { 0 }
 }
 
@@ -95,8 +95,7 @@ fn watch_pids(edit watcher: Watcher, options: Options) -> Bool {
 fn keep_watch(edit watcher: Watcher, signals: SignalQueue) {
   while watcher.has_work() and watcher.outbox.is_usable() and not is_asked_to_stop(signals) {
     watcher.step()
-    watcher.report(watcher.judge_settled())
-    watcher.report(watcher.settle_doubts())
+    watcher.report_settled()
   }
 
   watcher.linger()

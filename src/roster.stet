@@ -53,7 +53,7 @@ pub fn Roster.take_up(edit self, saved: Living) -> Death? {
 
 // Looks again for the saved processes that are in doubt, and returns the deaths of those that are
 // gone.
-pub fn Roster.settle_doubts(edit self) -> List<Death> {
+pub fn Roster.recheck_doubtful(edit self) -> List<Death> {
   @doubtful.values().filter_map(process => @take_up(process))
 }
 

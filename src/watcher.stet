@@ -1,17 +1,16 @@
 // Samples the watched processes, and judges each death once it has settled.
 import system
-import ./death { Death, Restart }
 import ./inquest { Inquest }
+import ./judging
 import ./kill_history { KillHistory }
 import ./messages
-import ./oom_ledger { Ledger, Suspect }
+import ./oom_ledger { Ledger }
 import ./outbox { Outbox }
 import ./probe
 import ./proc_text { Pid }
 import ./record { Capacity }
 import ./roster { Roster }
 import ./script_clues
-import ./snapshot { Snapshot }
 import ./tracker { settling_time }
 
 pub data Plan { names: List<Text>, interval: Duration, capacity: Capacity }
@@ -56,42 +55,12 @@ pub fn Watcher.new(take plan: Plan, take outbox: Outbox) -> Watcher {
   }
 }
 
-// Takes up what an earlier run saved, and judges the deaths in it, oldest first.
-pub fn Watcher.resume(edit self) -> List<Inquest> {
-  if @outbox.recover() is some(found) { @take_over(found.snapshot, found.restart) } else { [] }
-}
-
-fn Watcher.take_over(edit self, snapshot: Snapshot, restart: Restart?) -> List<Inquest> {
-  // A kill that the saved ledger has used is blamed neither now, nor later in the same boot.
-  claim every held in result {
-    if blamed_kill(held) is some(kill) { not snapshot.ledger.used.has(kill) }
-  }
-
-  claim if restart is none {
-    every kill in snapshot.ledger.used { @ledger.used.has(kill) }
-  }
-
-  var deaths = snapshot.deaths.sorted_by(death => death.end.order)
-  living = snapshot.living.sorted_by(process => process.record.latest().at)
-  var inquests = if restart is some(found) {
-    // The machine numbers its kills from 1 again, so the old ledger ends with these deaths.
-    var ledger = snapshot.ledger
-    deaths += living.map(process => process.death_in_restart(found))
-    judge_each(deaths, edit ledger, snapshot.suspects)
-  } else {
-    @ledger.take_over(snapshot.ledger)
-    deaths += living.filter_map(process => @roster.take_up(process))
-    judge_each(deaths, edit @ledger, snapshot.suspects)
-  }
-
-  inquests.sort_by(held => held.death.end.date.seconds())
-  inquests
-}
-
-// Looks again for the saved processes that are in doubt, and judges those that are gone.
-pub fn Watcher.settle_doubts(edit self) -> List<Inquest> {
-  deaths = @roster.settle_doubts()
-  judge_each(deaths, edit @ledger, [])
+// Takes up what an earlier run saved, and gives the accounts of the deaths in it.
+pub fn Watcher.resume(edit self) {
+  @report(match @outbox.recover() {
+    some(found) => judging.take_over(edit @roster, edit @ledger, found.snapshot, found.restart)
+    none => []
+  })
 }
 
 pub fn Watcher.watch(edit self, pid: Pid) { @roster.watch(pid) }
@@ -105,7 +74,7 @@ pub fn Watcher.keep_up(edit self, has_news: Bool = false) {
 }
 
 // Does nothing without --resume.
-pub fn Watcher.save(edit self, is_stopped: Bool = false) {
+fn Watcher.save(edit self, is_stopped: Bool = false) {
   @outbox.save_watch(@roster.tracker.ends_seen, is_stopped, () => @roster.snapshot(@ledger))
 }
 
@@ -160,9 +129,12 @@ fn Watcher.sample_all(edit self) {
   if not @plan.names.is_empty() { @watch_named() }
 }
 
-// This goes by the tracker's time, since after a stall it hasn't yet heard of the related deaths.
-pub fn Watcher.judge_settled(edit self) -> List<Inquest> {
-  @judge_until(@roster.tracker.heard_at - settling_time)
+// Gives the accounts of the deaths that have settled, and of saved processes that are found gone.
+pub fn Watcher.report_settled(edit self) {
+  // This goes by the tracker's time, since after a stall it hasn't yet heard of the related deaths.
+  cutoff = @roster.tracker.heard_at - settling_time
+  @report(judging.judge_until(edit @roster, edit @ledger, cutoff))
+  @report(judging.settle_doubts(edit @roster, edit @ledger))
 }
 
 // Watches a little longer, because whatever is stopping the watcher, such as a shutdown, may be
@@ -172,85 +144,15 @@ pub fn Watcher.linger(edit self) {
   while not @roster.processes.is_empty() and Clock.monotonic() < deadline { @step() }
 }
 
-// Judges all the deaths that are left, whether or not they've settled.
-pub fn Watcher.judge_all(edit self) -> List<Inquest> {
-  @judge_until(MonotonicTime.distant_future())
-}
-
-spec fn blamed_kill(inquest: Inquest) -> Int? {
-  if inquest.blames_a_kill() and inquest.share is some(:granted(kill)) { kill } else { none }
-}
-
-// Each inquest that blames an out-of-memory kill has its own, which was used up between the two
-// ledgers.
-spec fn uses_new_kills(inquests: [Inquest], earlier: Ledger, later: Ledger) -> Bool {
-  every i in 0..inquests.size {
-    if inquests[i].blames_a_kill() {
-      blamed_kill(inquests[i]) is some(kill)
-        and not earlier.used.has(kill)
-        and later.used.has(kill)
-        and every j in 0..i { blamed_kill(inquests[j]) != kill }
-    }
-  }
-}
-
-// Judges the deaths that were noticed by `cutoff`, earliest first, and stops watching those
-// processes.
-fn Watcher.judge_until(edit self, cutoff: MonotonicTime) -> List<Inquest> {
-  // No kill is blamed twice, in this call or in two.
-  claim uses_new_kills(result, old @ledger, @ledger)
-
-  // An inquest is only held on a process whose end the tracker has, and has that end's status.
-  claim every held in result { (old @roster).has_heard_of(held.death) }
-
-  // Each death that's due gets one inquest, and can't get another. The other processes stay
-  // watched.
-  claim every pid: Pid {
-    is_due = (old @roster).is_due(pid, cutoff)
-    @roster.processes.has(pid) == ((old @roster.processes).has(pid) and not is_due)
-      and result.count(held => held.death.pid == pid) == if is_due { 1 } else { 0 }
-  }
-
-  deaths = @roster.due_deaths(cutoff)
-  if deaths.is_empty() { return [] }
-
-  suspects = @roster.suspects()
-  @roster.release(deaths)
-  judge_each(deaths, edit @ledger, suspects)
-}
-
-// Holds an inquest on each death in turn. Each competes with the suspects that are still unjudged.
-fn judge_each(
-  take deaths: List<Death>,
-  edit ledger: Ledger,
-  take suspects: List<Suspect>,
-) -> List<Inquest> {
-  claim uses_new_kills(result, old ledger, ledger)
-  claim every kill in (old ledger).used { ledger.used.has(kill) }
-  claim every held in result {
-    any death in old deaths { death.pid == held.death.pid and death.end == held.death.end }
-  }
-
-  claim every pid: Pid {
-    result.count(held => held.death.pid == pid) == (old deaths).count(death => death.pid == pid)
-  }
-
-  var inquests = List<Inquest>()
-  for death in take deaths {
-    // Each kill that's been blamed is in the ledger, so the next inquest can't be granted it.
-    invariant uses_new_kills(inquests, old ledger, ledger)
-    invariant every kill in (old ledger).used { ledger.used.has(kill) }
-
-    suspects.retain(suspect => suspect.pid != death.pid)
-    inquests.push(inquest.hold(death, edit ledger, suspects))
-  }
-
-  inquests
+// Gives the accounts of all the deaths that are left, settled or not, and stops in good order.
+pub fn Watcher.finish(edit self) {
+  @report(judging.judge_until(edit @roster, edit @ledger, MonotonicTime.distant_future()))
+  @save(is_stopped: true)
 }
 
 // Saves and prints the accounts of these deaths. Call it before anything else can save the watch,
 // which no longer has their processes.
-pub fn Watcher.report(edit self, inquests: [Inquest]) {
+fn Watcher.report(edit self, inquests: [Inquest]) {
   @outbox.add(inquests, @ledger)
   @keep_up(has_news: not inquests.is_empty())
   @outbox.send()
