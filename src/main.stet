@@ -12,6 +12,7 @@ import ./oom_ledger
 import ./outbox { Outbox }
 import ./proc_text { Pid }
 import ./record { Capacity }
+import ./roster { Roster }
 import ./watcher { Plan, Watcher }
 
 // Every death is judged in one place, against the one ledger of out-of-memory kills for its boot.
@@ -49,7 +50,7 @@ fn complain(exit_code: u8, message: Str) -> u8 {
 
 fn run(options: Options, signals: SignalQueue) -> u8 {
   // With --out, nothing is watched until a file has been saved. The limits allow no other folder.
-  claim before Watcher.watch(_, _) { options.out is none or io.save_new returned _ }
+  claim before Roster.watch(_, _) { options.out is none or io.save_new returned _ }
   claim before Watcher.resume(_) { options.out is none or io.save_new returned _ }
 
   outbox = Outbox.open(options.out?.path(), options.resume) catch e { return complain(1, "{e}") }

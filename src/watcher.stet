@@ -1,36 +1,25 @@
-// Samples the watched processes, and judges each death once it has settled.
+// Runs the parts of the watch in the right order. Each of them has its own module.
 import system
 import ./inquest { Inquest }
 import ./judging
-import ./kill_history { KillHistory }
 import ./messages
+import ./name_search { NameSearch }
 import ./oom_ledger { Ledger }
 import ./outbox { Outbox }
-import ./probe
 import ./proc_text { Pid }
 import ./record { Capacity }
 import ./roster { Roster }
-import ./script_clues
+import ./sampler { Sampler }
 import ./tracker { settling_time }
 
 pub data Plan { names: List<Text>, interval: Duration, capacity: Capacity }
 
-// The longest that a step waits. It bounds how late a settled death is noticed.
-const longest_step = 200ms
-
-// The longest that the count of out-of-memory kills goes unread, however far apart the samples are.
-const count_interval = 1s
-
 pub type Watcher {
-  plan: Plan,
-  pub readonly outbox: Outbox,
+  sampler: Sampler,
+  search: NameSearch,
   roster: Roster,
   ledger: Ledger,
-  next_sample: MonotonicTime,
-  oom_kills: Size?,
-  counted_at: MonotonicTime,
-  history: KillHistory,  // A script's own record may be too short to show which kills are old.
-  last_complaints: Set<Text> = Set(),
+  pub readonly outbox: Outbox,
 }
   // A kill that has been used stays used, for as long as the watcher runs.
   claim every method {
@@ -39,19 +28,13 @@ pub type Watcher {
 
 pub fn Watcher.new(take plan: Plan, take outbox: Outbox) -> Watcher {
   // Names are looked for at once.
-  next_sample = Clock.monotonic() + if plan.names.is_empty() { plan.interval } else { 0s }
-  oom_kills = probe.oom_kills()
-  var history = KillHistory.new()
-  history.note(oom_kills, Clock.monotonic())
+  first_after = if plan.names.is_empty() { plan.interval } else { 0s }
   Watcher {
+    sampler: Sampler.new(plan.interval, first_after),
+    search: NameSearch.new(plan.names),
     roster: Roster.new(plan.capacity),
-    plan,
-    outbox,
     ledger: Ledger.new(),
-    next_sample,
-    oom_kills,
-    counted_at: Clock.monotonic(),
-    history,
+    outbox,
   }
 }
 
@@ -70,7 +53,7 @@ pub fn Watcher.watch(edit self, pid: Pid) { @roster.watch(pid) }
 pub fn Watcher.keep_up(edit self, has_news: Bool = false) {
   announcements = @roster.take_announcements()
   if has_news or not announcements.is_empty() or @outbox.is_save_due() { @save() }
-  for line in announcements { messages.tell("{system.unquoted_line(line)}") }
+  tell_each(announcements)
 }
 
 // Does nothing without --resume.
@@ -78,55 +61,27 @@ fn Watcher.save(edit self, is_stopped: Bool = false) {
   @outbox.save_watch(@roster.tracker.ends_seen, is_stopped, () => @roster.snapshot(@ledger))
 }
 
-// Starts to watch each new process that has one of the plan's names. What fails is tried again next
-// time, but is only reported once.
 fn Watcher.watch_named(edit self) {
-  var complaints = Set<Text>()
-  pids = probe.find_named(@plan.names) catch e {
-    complaints.add("can't look for processes: {e.unquoted()}")
-    []
-  }
-
-  for pid in pids {
-    @watch(pid) catch e {
-      if e is :refused(reason) { complaints.add("can't watch pid {pid}: {reason}") }
-    }
-  }
-
+  complaints = @search.run(edit @roster)
   @keep_up()
-  for complaint in complaints.difference(@last_complaints) {
-    messages.tell("{system.unquoted_line(complaint)}")
-  }
-
-  @last_complaints = complaints
+  tell_each(complaints)
 }
 
-pub fn Watcher.has_work(self) -> Bool { not (@roster.is_empty() and @plan.names.is_empty()) }
+fn tell_each(lines: [Text]) {
+  for line in lines { messages.tell("{system.unquoted_line(line)}") }
+}
+
+pub fn Watcher.has_work(self) -> Bool { not (@roster.is_empty() and @search.names.is_empty()) }
 
 // Takes the samples that are due, and then waits a short while for a process to end.
 pub fn Watcher.step(edit self) {
-  if Clock.monotonic() >= @next_sample or @has_new_kill() { @sample_all() }
-  @history.advance_to(@roster.tracker.heard_at, script_clues.is_old_kill)
-  longest = (@next_sample - Clock.monotonic()).clamp(0s, longest_step)
-  @keep_up(has_news: @roster.wait(longest, @history.old_kills))
-}
+  if @sampler.is_due() {
+    @sampler.sample(edit @roster)
+    if not @roster.processes.is_empty() { @outbox.note_samples() }
+    if not @search.names.is_empty() { @watch_named() }
+  }
 
-// A new kill brings the samples forward, to show which processes survived it.
-fn Watcher.has_new_kill(edit self) -> Bool {
-  if Clock.monotonic() - @counted_at < count_interval { return false }
-  @counted_at = Clock.monotonic()
-  probe.oom_kills() != @oom_kills
-}
-
-fn Watcher.sample_all(edit self) {
-  @next_sample = Clock.monotonic() + @plan.interval
-  @counted_at = Clock.monotonic()
-  machine = probe.machine()
-  @oom_kills = machine.oom_kills
-  @history.note(machine.oom_kills, Clock.monotonic())
-  @roster.sample(machine)
-  if not @roster.processes.is_empty() { @outbox.note_samples() }
-  if not @plan.names.is_empty() { @watch_named() }
+  @keep_up(has_news: @sampler.wait(edit @roster))
 }
 
 // Gives the accounts of the deaths that have settled, and of saved processes that are found gone.
