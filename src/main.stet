@@ -6,7 +6,7 @@ import io
 import sockets { SignalQueue }
 import system
 import ./inquest
-import ./judging
+import ./judge
 import ./messages { ErrorStream, Messages }
 import ./oom_ledger
 import ./outbox { Outbox }
@@ -16,7 +16,7 @@ import ./roster { Roster }
 import ./watcher { Plan, Watcher }
 
 // Every death is judged in one place, against the one ledger of out-of-memory kills for its boot.
-claim never uses inquest.hold except [judging.judge_each]
+claim never uses inquest.hold except [judge.judge_each]
 claim before oom_ledger.Ledger.new() { not oom_ledger.Ledger.new called }
 
 // Watches running processes, and says why each one disappears.

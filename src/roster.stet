@@ -11,7 +11,8 @@ import ./watched { Living, Watched }
 // A sample's count dates a kill for a script, so a round that's slow or held up reads it again.
 const stale_count = 100ms
 
-pub type Roster {
+// It can't be copied, or each copy could give a death its own account.
+pub unique type Roster {
   capacity: Capacity,
   pub readonly tracker: Tracker,
   pub readonly processes: Map<Pid, Watched> = Map(),

@@ -1,10 +1,9 @@
 // Runs the parts of the watch in the right order. Each of them has its own module.
 import system
 import ./inquest { Inquest }
-import ./judging
+import ./judge { Judge }
 import ./messages
 import ./name_search { NameSearch }
-import ./oom_ledger { Ledger }
 import ./outbox { Outbox }
 import ./proc_text { Pid }
 import ./record { Capacity }
@@ -18,12 +17,12 @@ pub type Watcher {
   sampler: Sampler,
   search: NameSearch,
   roster: Roster,
-  ledger: Ledger,
+  judge: Judge,
   pub readonly outbox: Outbox,
 }
   // A kill that has been used stays used, for as long as the watcher runs.
   claim every method {
-    every kill in old @ledger.used { @ledger.used.has(kill) }
+    every kill in old @judge.ledger.used { @judge.ledger.used.has(kill) }
   }
 
 pub fn Watcher.new(take plan: Plan, take outbox: Outbox) -> Watcher {
@@ -33,7 +32,7 @@ pub fn Watcher.new(take plan: Plan, take outbox: Outbox) -> Watcher {
     sampler: Sampler.new(plan.interval, first_after),
     search: NameSearch.new(plan.names),
     roster: Roster.new(plan.capacity),
-    ledger: Ledger.new(),
+    judge: Judge.new(),
     outbox,
   }
 }
@@ -41,7 +40,7 @@ pub fn Watcher.new(take plan: Plan, take outbox: Outbox) -> Watcher {
 // Takes up what an earlier run saved, and gives the accounts of the deaths in it.
 pub fn Watcher.resume(edit self) {
   @report(match @outbox.recover() {
-    some(found) => judging.take_over(edit @roster, edit @ledger, found.snapshot, found.restart)
+    some(found) => @judge.take_over(edit @roster, found.snapshot, found.restart)
     none => []
   })
 }
@@ -58,7 +57,7 @@ pub fn Watcher.keep_up(edit self, has_news: Bool = false) {
 
 // Does nothing without --resume.
 fn Watcher.save(edit self, is_stopped: Bool = false) {
-  @outbox.save_watch(@roster.tracker.ends_seen, is_stopped, () => @roster.snapshot(@ledger))
+  @outbox.save_watch(@roster.tracker.ends_seen, is_stopped, () => @roster.snapshot(@judge.ledger))
 }
 
 fn Watcher.watch_named(edit self) {
@@ -88,8 +87,8 @@ pub fn Watcher.step(edit self) {
 pub fn Watcher.report_settled(edit self) {
   // This goes by the tracker's time, since after a stall it hasn't yet heard of the related deaths.
   cutoff = @roster.tracker.heard_at - settling_time
-  @report(judging.judge_until(edit @roster, edit @ledger, cutoff))
-  @report(judging.settle_doubts(edit @roster, edit @ledger))
+  @report(@judge.judge_until(edit @roster, cutoff))
+  @report(@judge.settle_doubts(edit @roster))
 }
 
 // Watches a little longer, because whatever is stopping the watcher, such as a shutdown, may be
@@ -101,14 +100,14 @@ pub fn Watcher.linger(edit self) {
 
 // Gives the accounts of all the deaths that are left, settled or not, and stops in good order.
 pub fn Watcher.finish(edit self) {
-  @report(judging.judge_until(edit @roster, edit @ledger, MonotonicTime.distant_future()))
+  @report(@judge.judge_until(edit @roster, MonotonicTime.distant_future()))
   @save(is_stopped: true)
 }
 
 // Saves and prints the accounts of these deaths. Call it before anything else can save the watch,
 // which no longer has their processes.
 fn Watcher.report(edit self, inquests: [Inquest]) {
-  @outbox.add(inquests, @ledger)
+  @outbox.add(inquests, @judge.ledger)
   @keep_up(has_news: not inquests.is_empty())
   @outbox.send()
 }

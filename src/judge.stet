@@ -6,6 +6,15 @@ import ./proc_text { Pid }
 import ./roster { Roster }
 import ./snapshot { Snapshot }
 
+// It can't be copied, or each copy could use the same kill.
+pub unique type Judge { pub readonly ledger: Ledger }
+  // A kill that has been used stays used.
+  claim every method {
+    every kill in old @ledger.used { @ledger.used.has(kill) }
+  }
+
+pub fn Judge.new() -> Judge { Judge { ledger: Ledger.new() } }
+
 spec fn blamed_kill(inquest: Inquest) -> Int? {
   if inquest.blames_a_kill() and inquest.share is some(:granted(kill)) { kill } else { none }
 }
@@ -25,13 +34,9 @@ spec fn uses_new_kills(inquests: [Inquest], earlier: Ledger, later: Ledger) -> B
 
 // Judges the deaths that were noticed by `cutoff`, earliest first, and stops watching those
 // processes.
-pub fn judge_until(
-  edit roster: Roster,
-  edit ledger: Ledger,
-  cutoff: MonotonicTime,
-) -> List<Inquest> {
+pub fn Judge.judge_until(edit self, edit roster: Roster, cutoff: MonotonicTime) -> List<Inquest> {
   // No kill is blamed twice, in this call or in two.
-  claim uses_new_kills(result, old ledger, ledger)
+  claim uses_new_kills(result, old @ledger, @ledger)
 
   // An inquest is only held on a process whose end the tracker has, and has that end's status.
   claim every held in result { (old roster).has_heard_of(held.death) }
@@ -49,13 +54,13 @@ pub fn judge_until(
 
   suspects = roster.suspects()
   roster.release(deaths)
-  judge_each(deaths, edit ledger, suspects)
+  judge_each(deaths, edit @ledger, suspects)
 }
 
 // Takes up what an earlier run saved, and judges the deaths in it, oldest first.
-pub fn take_over(
+pub fn Judge.take_over(
+  edit self,
   edit roster: Roster,
-  edit ledger: Ledger,
   snapshot: Snapshot,
   restart: Restart?,
 ) -> List<Inquest> {
@@ -65,7 +70,7 @@ pub fn take_over(
   }
 
   claim if restart is none {
-    every kill in snapshot.ledger.used { ledger.used.has(kill) }
+    every kill in snapshot.ledger.used { @ledger.used.has(kill) }
   }
 
   var deaths = snapshot.deaths.sorted_by(death => death.end.order)
@@ -76,9 +81,9 @@ pub fn take_over(
     deaths += living.map(process => process.death_in_restart(found))
     judge_each(deaths, edit earlier, snapshot.suspects)
   } else {
-    ledger.take_over(snapshot.ledger)
+    @ledger.take_over(snapshot.ledger)
     deaths += living.filter_map(process => roster.take_up(process))
-    judge_each(deaths, edit ledger, snapshot.suspects)
+    judge_each(deaths, edit @ledger, snapshot.suspects)
   }
 
   inquests.sort_by(held => held.death.end.date.seconds())
@@ -86,8 +91,8 @@ pub fn take_over(
 }
 
 // Judges the saved processes that were in doubt, and have now been found gone.
-pub fn settle_doubts(edit roster: Roster, edit ledger: Ledger) -> List<Inquest> {
-  judge_each(roster.recheck_doubtful(), edit ledger, [])
+pub fn Judge.settle_doubts(edit self, edit roster: Roster) -> List<Inquest> {
+  judge_each(roster.recheck_doubtful(), edit @ledger, [])
 }
 
 // Holds an inquest on each death in turn. Each competes with the suspects that are still unjudged.
