@@ -44,6 +44,7 @@ pub fn suspect(death: Death) -> Suspect? {
       }
     }
 
+    // So every kill in the latest rise came while it was watched, in its last 3 seconds.
     invariant if rise.span is some((start, count)) {
       every kill: Int {
         if start < kill <= count { standard.came_just_before(death, kill) }
